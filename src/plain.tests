@@ -1,0 +1,45 @@
+// The plain version, which works a cell at a time. The fast code is tested against it.
+import ./field { Field }
+import ./noise
+
+// A square of cells, as rows. True is floor.
+pub type Cells = List<List<Bool>>
+
+pub fn square(side: Int, is_floor: fn(Int, Int) -> Bool) -> Cells {
+  List.filled_by(side, y => List.filled_by(side, x => is_floor(x, y)))
+}
+
+pub fn cells_of(field: Field) -> Cells { square(field.side, (x, y) => field.is_floor(x, y)) }
+
+// The bits beyond the east side are set, to show up any code that reads them.
+pub fn field_of(cells: Cells) -> Field {
+  Field.build(cells.size, (index, edit out) => {
+    for y, row in cells {
+      for i in 0..64 {
+        if row.get(64 * index + i) else true { out[y] |= u64(1) << i }
+      }
+    }
+  })
+}
+
+pub fn random_cells(seed: u64, side: Int, floor_percent: Int) -> Cells {
+  square(side, (x, y) => Int(noise.word(seed, y * side + x) % 100) < floor_percent)
+}
+
+pub fn cropped(cells: Cells, margin: Int) -> Cells {
+  square(cells.size - 2 * margin, (x, y) => cells[y + margin][x + margin])
+}
+
+// Only the hash is shared with the fast code, since that defines the world.
+pub fn noise_around(seed: u64, percent: Int, chunk_x: Int, chunk_y: Int, margin: Int) -> Cells {
+  square(64 + 2 * margin, (column, row) => {
+    (x, y) = (column - margin, row - margin)
+    key = noise.key(seed, :terrain, chunk_x +% x.floor_div(64), chunk_y +% y.floor_div(64))
+    var draw = 0
+    for place in 0..8 {
+      draw += Int((noise.word(key, 64 * place + y.floor_mod(64)) >> x.floor_mod(64)) & 1) << place
+    }
+
+    F64(draw) < (F64(percent) * 2.56).round()
+  })
+}
