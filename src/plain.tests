@@ -1,6 +1,7 @@
 // The plain version, which works a cell at a time. The fast code is tested against it.
 import ./field { Field }
 import ./noise
+import ./passes { Rule }
 
 // A square of cells, as rows. True is floor.
 pub type Cells = List<List<Bool>>
@@ -41,5 +42,21 @@ pub fn noise_around(seed: u64, percent: Int, chunk_x: Int, chunk_y: Int, margin:
     }
 
     F64(draw) < (F64(percent) * 2.56).round()
+  })
+}
+
+pub fn after_pass(cells: Cells, rule: Rule) -> Cells {
+  square(cells.size - 2, (x, y) => {
+    var count = 0
+    for dy in 0..3 {
+      for dx in 0..3 { count += Int(cells[y + dy][x + dx]) }
+    }
+
+    match rule {
+      :smooth => count > 9 - count
+      :melt => count is 4 | 6..=9
+      :grow => count > 0
+      :shrink => count == 9
+    }
   })
 }
