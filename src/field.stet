@@ -7,7 +7,7 @@
 // The words are stored in vertical strips that are 64 cells wide, so that a loop down a strip is
 // vectorized. A word's lowest bit is its westmost cell. Bits beyond the east side mean nothing, and
 // there's a spare strip of them so that every real strip has one to its east.
-pub type Field { pub readonly side: Size, words: List<u64> }
+pub data Field { side: Size, words: List<u64> }
 
 // Makes a field by having `fill` write each strip, given its index.
 pub inline fn Field.build(side: Size, fill: fn(Int, edit [u64])) -> Field {

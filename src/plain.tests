@@ -60,3 +60,42 @@ pub fn after_pass(cells: Cells, rule: Rule) -> Cells {
     }
   })
 }
+
+// Returns each group of true cells that are joined by their sides.
+pub fn regions(cells: Cells) -> List<List<(Int, Int)>> {
+  var left = copy cells, all = List<List<(Int, Int)>>()
+  for top in 0..cells.size {
+    for start in 0..cells[top].size {
+      if not left[top][start] { continue }
+      left[top][start] = false
+      var region: List<(Int, Int)> = [(start, top)], next = 0
+      while next < region.size {
+        (x, y) = region[next]
+        for (nx, ny) in [(x - 1, y), (x + 1, y), (x, y - 1), (x, y + 1)] {
+          if 0 <= ny < left.size and 0 <= nx < left[ny].size and left[ny][nx] {
+            left[ny][nx] = false
+            region.push((nx, ny))
+          }
+        }
+
+        next += 1
+      }
+
+      all.push(region)
+    }
+  }
+
+  all
+}
+
+// The result is the same size, so it may be wrong about a pocket that the square cuts off.
+pub fn without_tiny_pockets(cells: Cells, min_cells: Int) -> Cells {
+  var filled = copy cells
+  for region in regions(cells) {
+    if region.size < min_cells {
+      for (x, y) in region { filled[y][x] = false }
+    }
+  }
+
+  filled
+}

@@ -1,0 +1,31 @@
+import ./plain
+
+type MinCells = Int where 1 <= it <= 40
+type FloorPercent = Int where 30 <= it <= 70
+
+// The plain version is given more of the world, so this also shows that the reach is enough.
+test "it fills what the plain version fills" (
+  seed: u64,
+  min_cells: MinCells,
+  percent: FloorPercent,
+) {
+  world = plain.random_cells(seed, 100, percent)
+  filled = fill_tiny(plain.field_of(plain.cropped(world, 4)), min_cells)
+  expected = plain.cropped(plain.without_tiny_pockets(world, min_cells), 4 + reach(min_cells))
+  expect plain.cells_of(filled) == expected
+}
+
+test "a straight pocket is kept only if it's long enough, though just its tip is in the result" {
+  min_cells = each(2, 33, 64, 65, 66)
+  (dx, dy) = each((1, 0), (-1, 0), (0, 1), (0, -1))
+  length = each(min_cells - 1, min_cells)
+  middle = reach(min_cells)
+  var cells = plain.square(2 * middle + 1, (_, _) => false)
+  for step in 0..length { cells[middle + step * dy][middle + step * dx] = true }
+  expect plain.cells_of(fill_tiny(plain.field_of(cells), min_cells)) == [[length == min_cells]]
+}
+
+test "cells that only touch at a corner are separate pockets" {
+  checkers = plain.square(70, (x, y) => (x + y) % 2 == 0)
+  expect plain.cells_of(fill_tiny(plain.field_of(checkers), 2)) == plain.square(68, (_, _) => false)
+}

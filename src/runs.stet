@@ -1,0 +1,37 @@
+// Runs of floor within one word.
+
+// Returns the whole of each run of floor that has a seed in it.
+pub inline fn containing(floor: u64, seeds: u64) -> u64 {
+  spread_east(floor, seeds) | spread_west(floor, seeds)
+}
+
+inline fn spread_east(floor: u64, seeds: u64) -> u64 {
+  // A cell is reached if it's floor, and it's a seed or its neighbor to the west is reached.
+  claim result == floor & (seeds | (result <<% 1)) by bits
+
+  // Adding a seed to its run sends a carry along the rest of the run.
+  starts = seeds & floor
+  (((floor +% starts) ^ floor) | starts) & floor
+}
+
+inline fn spread_west(floor: u64, seeds: u64) -> u64 {
+  claim result == floor & (seeds | (result >> 1)) by bits
+
+  // A carry can't go this way, so it takes strides that double in length.
+  var reached = seeds & floor, clear = floor
+  for power in 0..6 {
+    reached |= clear & (reached >> (1 << power))
+    clear &= clear >> (1 << power)
+  }
+
+  reached
+}
+
+pub inline fn lowest_bit(word: u64) -> u64 { word & (~word +% 1) }
+
+// Returns a word with the bits from start up to end set, as far as they lie within it.
+pub inline fn span(start: Int, end: Int) -> u64 { below(end) & ~below(start) }
+
+inline fn below(end: Int) -> u64 {
+  if end <= 0 { 0 } else if end >= 64 { u64.max_value() } else { (u64(1) << end) - 1 }
+}
