@@ -99,3 +99,43 @@ pub fn without_tiny_pockets(cells: Cells, min_cells: Int) -> Cells {
 
   filled
 }
+
+// Says where the northwest corner of the player can be.
+pub fn standing_places(cells: Cells, width: Int) -> Cells {
+  square(cells.size - width + 1, (x, y) => {
+    cells[y..y + width].all(row => row[x..x + width].all(is_floor => is_floor))
+  })
+}
+
+// Returns the floor that the player can cover.
+pub fn coverable(cells: Cells, width: Int) -> Cells {
+  var covered = square(cells.size, (_, _) => false)
+  for y, places in standing_places(cells, width) {
+    for x, can_stand in places {
+      if not can_stand { continue }
+      for edit row in covered[y..y + width] { row[x..x + width].fill(true) }
+    }
+  }
+
+  covered
+}
+
+// The result is the same size, so it may be wrong near the sides.
+pub fn widened(cells: Cells, width: Int) -> Cells {
+  covered = coverable(cells, width)
+  radius = width / 2
+  var wider = copy cells
+  for y in radius..cells.size - radius {
+    for x in radius..cells.size - radius {
+      if not cells[y][x] or covered[y][x] { continue }
+      for edit row in wider[y - radius..y + radius + 1] {
+        row[x - radius..x + radius + 1].fill(true)
+      }
+    }
+  }
+
+  wider
+}
+
+// Reads a drawing in which # is rock.
+pub fn drawn(drawing: Str) -> Cells { drawing.lines().map(line => line.bytes.map(b => b != '#')) }
