@@ -2,6 +2,7 @@
 import ./field { Field }
 import ./noise
 import ./passes { Rule }
+import ./recipe { Recipe }
 
 // A square of cells, as rows. True is floor.
 pub type Cells = List<List<Bool>>
@@ -139,3 +140,21 @@ pub fn widened(cells: Cells, width: Int) -> Cells {
 
 // Reads a drawing in which # is rock.
 pub fn drawn(drawing: Str) -> Cells { drawing.lines().map(line => line.bytes.map(b => b != '#')) }
+
+// Returns a chunk's terrain and `extra` cells around it, given plenty of noise beyond those.
+pub fn terrain(seed: u64, recipe: Recipe, x: Int, y: Int, extra: Int, noise_margin: Int) -> Cells {
+  var cells = noise_around(seed, recipe.floor_percent, x, y, extra + noise_margin)
+  for pass in recipe.passes {
+    (rule, times) = match pass {
+      :smooth(n) => (Rule.smooth, n)
+      :melt(n) => (Rule.melt, n)
+      :grow(n) => (Rule.grow, n)
+      :shrink(n) => (Rule.shrink, n)
+    }
+
+    for _ in 0..times { cells = after_pass(cells, rule) }
+  }
+
+  cells = widened(without_tiny_pockets(cells, Int(recipe.tiny_pocket) + 1), recipe.player_width)
+  cropped(cells, (cells.size - 64) / 2 - extra)
+}

@@ -1,0 +1,25 @@
+import ./plain
+import ./samples
+
+test "the terrain is what a far wider margin would give" (seed: u64, x: Int, y: Int) {
+  sample = samples.recipe(seed)
+  cells = plain.cells_of(Terrain.new(seed, sample).around(x, y))
+  expect cells == plain.terrain(seed, sample, x, y, 1, 60)
+}
+
+test "each chunk's terrain is its part of one large sheet" {
+  sheet = plain.terrain(9, Recipe {}, 0, 0, 65, 70)
+  terrain = Terrain.new(9, Recipe {})
+  for y in 0..3 {
+    for x in 0..3 {
+      part = plain.square(66, (column, row) => sheet[64 * y + row][64 * x + column])
+      expect plain.cells_of(terrain.around(x - 1, y - 1)) == part
+    }
+  }
+}
+
+test "the widest margin is accepted, and one more cell is refused" {
+  widest = Recipe { passes: [:melt(100)], tiny_pocket: 153, player_width: 2 }
+  expect Terrain.new(1, widest).around(0, 0).side == 66
+  expect Terrain.new(1, Recipe { ..widest, tiny_pocket: 154 }) fails MarginTooWide { margin: 257 }
+}
