@@ -35,3 +35,38 @@ pub inline fn span(start: Int, end: Int) -> u64 { below(end) & ~below(start) }
 inline fn below(end: Int) -> u64 {
   if end <= 0 { 0 } else if end >= 64 { u64.max_value() } else { (u64(1) << end) - 1 }
 }
+
+// Returns the runs of floor that have at least `width` cells.
+pub fn at_least(floor: u64, width: Int) -> u64 {
+  require 1 <= width < 64
+  claim result & ~floor == 0 by bits
+  claim if floor & span(0, width) == span(0, width) { result & 1 == 1 } by bits
+  claim if floor & span(64 - width, 64) == span(64 - width, 64) { result >> 63 == 1 } by bits
+
+  extended(starts(floor, width), width)
+}
+
+// Returns the cells at which `width` cells of floor begin, going east.
+pub inline fn starts(floor: u64, width: Int) -> u64 {
+  var found = floor
+  each_doubling(width, step => { found &= found >> step })
+  found
+}
+
+// Returns the `width` cells that begin at each of the starts, going east.
+pub inline fn extended(starts: u64, width: Int) -> u64 {
+  var cells = starts
+  each_doubling(width, step => { cells |= cells <<% step })
+  cells
+}
+
+// Calls `extend` with the steps that take a length from 1 to `width`. Each doubles it, apart from
+// the last, which may overlap.
+pub inline fn each_doubling(width: Int, extend: fn(Int)) {
+  require 1 <= width < 64
+
+  for power in 0..6 {
+    length = 1 << power
+    if length < width { extend(min(length, width - length)) }
+  }
+}

@@ -1,0 +1,79 @@
+// Decides where a chunk is open to its neighbors. The two chunks at a seam work it out separately,
+// from the same cells of terrain and the same key, so they get the same answer.
+import ./field { Field }
+import ./noise
+import ./pinches { PlayerWidth }
+import ./runs
+
+// The floor along each side of a chunk. Bit 0 is at the side's west or north end.
+pub data Border { north: u64, south: u64, west: u64, east: u64 }
+
+// `terrain` is the chunk's, with a ring of its neighbors' cells around it.
+pub fn Border.of(terrain: Field, seed: u64, x: Int, y: Int, width: PlayerWidth) -> Border {
+  require terrain.side == 66
+
+  northwest = is_corner_open(terrain, 0, 0)
+  northeast = is_corner_open(terrain, 64, 0)
+  southwest = is_corner_open(terrain, 0, 64)
+  southeast = is_corner_open(terrain, 64, 64)
+
+  // A seam's key is that of the chunk to its south or east.
+  north_key = noise.key(seed, :north_door, x, y)
+  south_key = noise.key(seed, :north_door, x, y +% 1)
+  west_key = noise.key(seed, :west_door, x, y)
+  east_key = noise.key(seed, :west_door, x +% 1, y)
+  Border {
+    north: openings(floor_in_rows(terrain, 0), northwest, northeast, width, north_key),
+    south: openings(floor_in_rows(terrain, 64), southwest, southeast, width, south_key),
+    west: openings(floor_in_columns(terrain, 0), northwest, southwest, width, west_key),
+    east: openings(floor_in_columns(terrain, 64), northeast, southeast, width, east_key),
+  }
+}
+
+// Returns a seam's openings, given where the terrain has floor on both sides of it.
+fn openings(
+  floor: u64,
+  is_start_open: Bool,
+  is_end_open: Bool,
+  width: PlayerWidth,
+  key: u64,
+) -> u64 {
+  claim result != 0 by bits
+  claim (result & 1 == 1) == is_start_open and (result >> 63 == 1) == is_end_open by bits
+
+  // A corner cell is on two seams, so all four seams that meet there have to treat it alike. An
+  // open one gets a cell more than the player needs, so that they can always step out of it.
+  var open = floor & runs.span(1, 63)
+  if is_start_open { open |= runs.span(0, width + 1) }
+  if is_end_open { open |= runs.span(63 - width, 64) }
+
+  wide_enough = runs.at_least(open, width)
+  if wide_enough != 0 { return wide_enough }
+
+  // The terrain has no way across, so a door is cut somewhere between the corners.
+  door = 1 + Int(key.mul_high(u64(63 - width)))
+  runs.span(door, door + width)
+}
+
+fn is_corner_open(terrain: Field, x: Int, y: Int) -> Bool {
+  terrain.is_floor(x, y)
+    and terrain.is_floor(x + 1, y)
+    and terrain.is_floor(x, y + 1)
+    and terrain.is_floor(x + 1, y + 1)
+}
+
+// Returns where this row and the next are both floor, leaving out the ring's columns.
+fn floor_in_rows(terrain: Field, y: Int) -> u64 {
+  (west, east) = (terrain.strip(0), terrain.strip(1))
+  field.window(west[y] & west[y + 1], east[y] & east[y + 1], 1)
+}
+
+// The same for a column and the next. They're the first two of a strip.
+fn floor_in_columns(terrain: Field, x: Int) -> u64 {
+  require x == 0 or x == 64
+
+  rows = terrain.strip(x / 64)[1..65]
+  var floor: u64 = 0
+  for y in 0..64 { floor |= (rows[y] & (rows[y] >> 1) & 1) <<% y }
+  floor
+}
