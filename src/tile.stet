@@ -57,12 +57,21 @@ pub simd fn covered(places: Tile, width: PlayerWidth) -> Tile {
 }
 
 // Returns the cells of a row that are in the tile or share a side with a cell that is.
-pub inline fn near(tile: Tile, y: Int) -> u64 {
+inline fn near(tile: Tile, y: Int) -> u64 {
   require 0 <= y < 64
 
   above = if y > 0 { tile[y - 1] } else { 0 }
   below = if y < 63 { tile[y + 1] } else { 0 }
   above | below | tile[y] | (tile[y] <<% 1) | (tile[y] >> 1)
+}
+
+// Returns the same for every row. The first and last are done apart, so that the rest vectorize.
+pub inline fn with_neighbors(tile: Tile) -> Tile {
+  var grown = empty
+  grown[0] = near(tile, 0)
+  for y in 1..63 { grown[y] = near(tile, y) }
+  grown[63] = near(tile, 63)
+  grown
 }
 
 // Adds to `reached` every open cell that a walk over open cells can get to from it.
