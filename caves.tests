@@ -1,0 +1,85 @@
+import ./src/plain { Cells }
+import ./src/samples
+
+fn cells_of(chunk: Chunk) -> Cells { plain.square(64, (x, y) => chunk.is_floor(x, y)) }
+
+// Checks all that's promised of one chunk, a cell at a time.
+fn expect_playable(chunk: Chunk, width: Int) {
+  cells = cells_of(chunk)
+  expect plain.coverable(cells, width) == cells
+  expect plain.regions(plain.standing_places(cells, width)).size == 1
+  expect cells[0].has(true) and cells[63].has(true)
+  expect cells.any(row => row[0]) and cells.any(row => row[63])
+}
+
+fn expect_agreement(cave: Cave, x: Int, y: Int) {
+  (here, east, south) = (cave.chunk(x, y), cave.chunk(x +% 1, y), cave.chunk(x, y +% 1))
+  for at in 0..64 {
+    expect here.is_floor(63, at) == east.is_floor(0, at)
+    expect here.is_floor(at, 63) == south.is_floor(at, 0)
+  }
+}
+
+test "the player can get to all of a chunk's floor, and out by each side" (
+  seed: u64,
+  x: Int,
+  y: Int,
+) {
+  sample = samples.recipe(seed)
+  expect_playable(Cave.new(seed, sample).chunk(x, y), sample.player_width)
+}
+
+test "neighbors match cell for cell where they meet" (seed: u64, x: Int, y: Int) {
+  expect_agreement(Cave.new(seed, samples.recipe(seed)), x, y)
+}
+
+test "both hold for any recipe that's accepted" (seed: u64, any_recipe: Recipe, x: Int, y: Int) {
+  cave = Cave.new(seed, any_recipe) catch _ { return }
+  expect_playable(cave.chunk(x, y), any_recipe.player_width)
+  expect_agreement(cave, x, y)
+}
+
+test "both hold for every width, from solid rock to open floor" {
+  width = each(1..=62)
+  floor_percent = each(0, 50, 100)
+  cave = Cave.new(u64(width), Recipe { floor_percent, passes: [:melt(20)], player_width: width })
+  expect_playable(cave.chunk(0, 0), width)
+  expect_agreement(cave, 0, 0)
+}
+
+test "both hold at the ends of the world" {
+  (x, y) = (each(Int.min_value(), -1, Int.max_value()), each(Int.min_value(), -1, Int.max_value()))
+  expect_playable(Cave.new(1).chunk(x, y), 2)
+  expect_agreement(Cave.new(1), x, y)
+}
+
+test "the player can walk across a patch of chunks" (seed: u64) {
+  sample = samples.recipe(seed)
+  cave = Cave.new(seed, sample)
+  chunks = List.filled_by(4, i => cave.chunk(i % 2 - 1, i / 2 - 1))
+  patch = plain.square(128, (x, y) => chunks[y / 64 * 2 + x / 64].is_floor(x % 64, y % 64))
+  expect plain.regions(plain.standing_places(patch, sample.player_width)).size == 1
+}
+
+test "a chunk is the same whatever was generated before it" (seed: u64, route: List<(i8, i8)>) {
+  cave = Cave.new(seed, samples.recipe(seed))
+  outward = route.map(((x, y)) => cave.chunk(x, y))
+  for step, (x, y) in reverse route {
+    expect Cave.new(seed, samples.recipe(seed)).chunk(x, y) == outward[step]
+  }
+}
+
+test "away from the sides, the terrain is only ever dug into" (seed: u64) {
+  sample = samples.recipe(seed)
+  (cave, width) = (Cave.new(seed, sample), sample.player_width)
+  (before, after) = (cave.terrain.around(0, 0), cave.chunk(0, 0))
+  for y in width..64 - width {
+    for x in width..64 - width {
+      expect after.is_floor(x, y) or not before.is_floor(x + 1, y + 1)
+    }
+  }
+}
+
+test "an open world has no walls or pillars at its seams" {
+  expect Cave.new(1, Recipe { floor_percent: 100 }).chunk(3, 4).rows == [u64.max_value(); 64]
+}
