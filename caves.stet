@@ -13,6 +13,7 @@ import ./src/border { Border }
 import ./src/noise
 import ./src/pinches
 import ./src/recipe
+import ./src/runs
 import ./src/terrain { Terrain }
 import ./src/tile
 import ./src/tunnels
@@ -47,10 +48,61 @@ pub fn Cave.chunk(self, x: Int, y: Int) -> Chunk uses nothing {
   cells = @terrain.around(x, y)
   var rows = Border.of(cells, seed, x, y, width).cut(cells, width)
   tunnels.connect(edit rows, width, noise.key(seed, :tunnels, x, y))
-  Chunk { rows }
+  Chunk { rows, player_width: width }
+}
+
+// Splits a cell's x or y in the world into its chunk's, and its offset within that chunk.
+pub fn locate(cell: Int) -> (Int, Offset) {
+  claim result.0 * chunk_size + result.1 == cell
+
+  (cell.floor_div(chunk_size), cell.floor_mod(chunk_size))
 }
 
 // Cell (x, y) is bit x of `rows[y]`, which is 1 for floor and 0 for rock.
-pub data Chunk { rows: [u64; chunk_size] }
+pub type Chunk { pub readonly rows: [u64; chunk_size], pub readonly player_width: PlayerWidth }
+
+pub Chunk is Equal
 
 pub fn Chunk.is_floor(self, x: Offset, y: Offset) -> Bool { tile.has(@rows, x, y) }
+
+// Returns a place to put the player, as near to a cell as there is one. It's the northwest cell of
+// their square, and they can walk from there to every opening.
+pub fn Chunk.nearest_place(self, x: Offset, y: Offset) -> (Offset, Offset) {
+  var nearest: (Offset, Offset)? = none, least = Int.max_value()
+  for row, places in tile.places(@rows, @player_width) {
+    for column in 0..chunk_size {
+      distance = (column - x) * (column - x) + (row - y) * (row - y)
+      if (places >> column) & 1 == 1 and distance < least {
+        nearest = (column, row)
+        least = distance
+      }
+    }
+  }
+
+  nearest else panic("every chunk has an opening that the player fits in")
+}
+
+pub type Side = north | south | west | east
+
+// A stretch of floor along a side. `start` is an x for north and south, and a y for west and east.
+pub data Opening { start: Offset, width: Int }
+
+// Returns all the floor along a side, in order. There's at least one opening, each is as wide as
+// the player or wider, and the neighbor has the same ones on its facing side.
+pub fn Chunk.openings(self, side: Side) -> List<Opening> {
+  var floor = match side {
+    :north => @rows[0]
+    :south => @rows[chunk_size - 1]
+    :west => tile.column(@rows, 0)
+    :east => tile.column(@rows, chunk_size - 1)
+  }
+
+  var found = List<Opening>()
+  while floor != 0 {
+    run = runs.containing(floor, runs.lowest_bit(floor))
+    found.push(Opening { start: run.trailing_zeros(), width: run.count_ones() })
+    floor ^= run
+  }
+
+  found
+}

@@ -83,3 +83,45 @@ test "away from the sides, the terrain is only ever dug into" (seed: u64) {
 test "an open world has no walls or pillars at its seams" {
   expect Cave.new(1, Recipe { floor_percent: 100 }).chunk(3, 4).rows == [u64.max_value(); 64]
 }
+
+fn plain_openings(line: [Bool]) -> List<Opening> {
+  plain.regions([copy line]).map(run => Opening { start: run[0].0, width: run.size })
+}
+
+test "the openings are all the floor along each side" (seed: u64, x: Int, y: Int) {
+  chunk = Cave.new(seed, samples.recipe(seed)).chunk(x, y)
+  cells = cells_of(chunk)
+  expect chunk.openings(:north) == plain_openings(cells[0])
+  expect chunk.openings(:south) == plain_openings(cells[63])
+  expect chunk.openings(:west) == plain_openings(cells.map(row => row[0]))
+  expect chunk.openings(:east) == plain_openings(cells.map(row => row[63]))
+}
+
+test "the player can stand anywhere along an opening" (seed: u64, x: Int, y: Int) {
+  chunk = Cave.new(seed, samples.recipe(seed)).chunk(x, y)
+  width = chunk.player_width
+  places = plain.standing_places(cells_of(chunk), width)
+  for side in Side.all {
+    for opening in chunk.openings(side) {
+      expect opening.width >= width
+      for at in opening.start..=opening.start + opening.width - width {
+        expect match side {
+          :north => places[0][at]
+          :south => places[64 - width][at]
+          :west => places[at][0]
+          :east => places[at][64 - width]
+        }
+      }
+    }
+  }
+}
+
+test "the nearest place holds the player, and none is nearer" (seed: u64, x: Offset, y: Offset) {
+  chunk = Cave.new(seed, samples.recipe(seed)).chunk(0, 0)
+  places = plain.regions(plain.standing_places(cells_of(chunk), chunk.player_width))[0]
+  distances = places.map(((column, row)) => (column - x).pow(2) + (row - y).pow(2))
+  found = places.find(chunk.nearest_place(x, y)) else panic("the player doesn't fit there")
+  expect distances[found] == distances.min()
+}
+
+expect locate(0) == (0, 0) and locate(-1) == (-1, 63) and locate(130) == (2, 2)

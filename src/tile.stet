@@ -11,6 +11,15 @@ pub inline fn has(tile: Tile, x: Int, y: Int) -> Bool {
   0 <= x < 64 and 0 <= y < 64 and (tile[y] >> x) & 1 == 1
 }
 
+// Returns a column as a word, with its northmost cell in bit 0.
+pub fn column(tile: Tile, x: Int) -> u64 {
+  require 0 <= x < 64
+
+  var cells: u64 = 0
+  for y in 0..64 { cells |= ((tile[y] >> x) & 1) << y }
+  cells
+}
+
 // Returns the westmost cell of the northmost row that has one.
 pub fn first(tile: Tile) -> (Int, Int)? {
   y = try tile.find_where(row => row != 0)
