@@ -13,7 +13,7 @@ pub type Pass = smooth(u16) | melt(u16) | grow(u16) | shrink(u16)
 
 pub data Recipe {
   floor_percent: Percent = 49,  // How much of the noise is floor, before any pass.
-  passes: List<Pass> = [:melt(12), :smooth(3)],
+  passes: List<Pass> = [:melt(20), :smooth(3)],
   tiny_pocket: u16 = 40,  // A pocket of at most this many cells is filled.
   player_width: PlayerWidth = 2,
 }
