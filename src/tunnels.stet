@@ -11,6 +11,11 @@ import ./tile { Tile }
 // so a tunnel wanders along the soft ones.
 const hard_period = 4
 
+// The places in a rim along the sides are harder still. Otherwise two neighbors often join the same
+// pair of openings by twin tunnels along their seam, which gives the seam away.
+const rim_width = 7
+const rim_period = 4 * hard_period
+
 // No tunnel touches the chunk's outermost cells, since the neighbors wouldn't know of it. So each
 // part of the floor needs a place that's clear of those cells, or is one step from being so.
 pub fn connect(edit floor: Tile, width: PlayerWidth, key: u64) {
@@ -30,17 +35,22 @@ pub fn connect(edit floor: Tile, width: PlayerWidth, key: u64) {
   }
 }
 
-// `waves[i]` has every place that the search had got to after i waves.
-type Search { key: u64, diggable: Tile, soft: Tile, waves: List<Tile> = [] }
+// Each of `diggable`, `inner` and `soft` is part of the one before. `waves[i]` has every place that
+// the search had got to after i waves.
+type Search { key: u64, diggable: Tile, inner: Tile, soft: Tile, waves: List<Tile> = [] }
 
 fn Search.new(width: PlayerWidth, key: u64) -> Search {
-  var diggable = tile.empty, soft = tile.empty
-  for y in 1..64 - width {
-    diggable[y] = runs.span(1, 64 - width)
-    soft[y] = diggable[y] & noise.word(key, y)
-  }
+  inner = places_clear_of_sides(width, rim_width)
+  var soft = tile.empty
+  for y in 0..64 { soft[y] = inner[y] & noise.word(key, y) }
+  Search { key, diggable: places_clear_of_sides(width, 1), inner, soft }
+}
 
-  Search { key, diggable, soft }
+fn places_clear_of_sides(width: PlayerWidth, gap: Int) -> Tile {
+  end = 64 - width - gap + 1
+  var places = tile.empty
+  for y in gap..end { places[y] = runs.span(gap, end) }
+  places
 }
 
 // Spreads from everything that's reached at once, and returns the places on the way to the first
@@ -52,11 +62,13 @@ simd fn Search.nearest_tunnel(edit self, places: Tile, reached: Tile) -> Tile {
   @waves.clear()
   loop {
     @waves.push(seen)
+    is_rim_wave = @waves.size % rim_period == 0
     is_hard_wave = @waves.size % hard_period == 0
+    allowed = if is_rim_wave { @diggable } else if is_hard_wave { @inner } else { @soft }
     near = tile.with_neighbors(seen)
     var arrivals = tile.empty, any_arrival: u64 = 0, any_progress: u64 = 0
     for y in 0..64 {
-      dug = near[y] & (if is_hard_wave { @diggable[y] } else { @soft[y] })
+      dug = near[y] & allowed[y]
       arrivals[y] = near[y] & goals[y]
       any_arrival |= arrivals[y]
       any_progress |= dug & ~seen[y]
@@ -64,7 +76,7 @@ simd fn Search.nearest_tunnel(edit self, places: Tile, reached: Tile) -> Tile {
     }
 
     if any_arrival != 0 and tile.first(arrivals) is some((x, y)) { return @way_back(x, y) }
-    if is_hard_wave and any_progress == 0 { panic("no tunnel can reach some of the floor") }
+    if is_rim_wave and any_progress == 0 { panic("no tunnel can reach some of the floor") }
   }
 }
 
