@@ -1,3 +1,4 @@
+import parallel
 import ./src/plain { Cells }
 import ./src/samples
 
@@ -125,3 +126,26 @@ test "the nearest place holds the player, and none is nearer" (seed: u64, x: Off
 }
 
 expect locate(0) == (0, 0) and locate(-1) == (-1, 63) and locate(130) == (2, 2)
+
+test "threads that share a cave get the chunks that one thread would" {
+  cave = Cave.new(5)
+  spots = List.filled_by(16, i => (i % 4, i / 4))
+  expect parallel.map(spots, ((x, y)) => cave.chunk(x, y))
+    == spots.map(((x, y)) => cave.chunk(x, y))
+}
+
+fn fingerprint(cave: Cave) -> u64 {
+  var hash: u64 = 0
+  for i in 0..9 {
+    for row in cave.chunk(i % 3 - 1, i / 3 - 1).rows { hash = noise.word(hash ^ row, 0) }
+  }
+
+  hash
+}
+
+// A game saves only its seed and recipe, so a change to these numbers changes its players' worlds.
+test "a seed gives the cave that it always has" {
+  sparse = Recipe { floor_percent: 45, passes: [:melt(9), :shrink(1), :grow(2)], player_width: 3 }
+  expect fingerprint(Cave.new(2027)) == 7_370_155_141_752_456_854
+  expect fingerprint(Cave.new(1, sparse)) == 7_971_027_033_057_784_872
+}

@@ -1,5 +1,5 @@
 // Draws part of a cave in the terminal, generating only the chunks that are in view.
-import caves { Cave, Chunk, Pass, Percent, PlayerWidth, Recipe }
+import caves { Cave, Chunk, PlayerWidth, Recipe }
 import cli
 
 // Draws part of an endless cave. The floor is filled in, and the rock is blank.

@@ -47,14 +47,14 @@ pub fn at_least(floor: u64, width: Int) -> u64 {
 }
 
 // Returns the cells at which `width` cells of floor begin, going east.
-pub inline fn starts(floor: u64, width: Int) -> u64 {
+inline fn starts(floor: u64, width: Int) -> u64 {
   var found = floor
   each_doubling(width, step => { found &= found >> step })
   found
 }
 
 // Returns the `width` cells that begin at each of the starts, going east.
-pub inline fn extended(starts: u64, width: Int) -> u64 {
+inline fn extended(starts: u64, width: Int) -> u64 {
   var cells = starts
   each_doubling(width, step => { cells |= cells <<% step })
   cells
