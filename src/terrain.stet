@@ -52,6 +52,7 @@ pub fn Terrain.around(self, chunk_x: Int, chunk_y: Int) -> Field {
 
   var cells = noise.around(@seed, @floor_percent, chunk_x, chunk_y, @margin)
   for done, rule in @rules {
+    // Each pass takes one cell of margin from every side.
     invariant cells.side == 64 + 2 * (@margin - done)
 
     cells = passes.apply(cells, rule)
