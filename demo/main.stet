@@ -1,6 +1,7 @@
 // Draws part of a cave in the terminal, generating only the chunks that are in view.
-import caves { Cave, Chunk, PlayerWidth, Recipe }
+import caves { Cave, Chunk, PlayerWidth }
 import cli
+import ./styles { Style }
 
 // Draws part of an endless cave. The floor is filled in, and the rock is blank.
 data Options {
@@ -14,26 +15,6 @@ data Options {
 }
 
 Options is cli.Cli { style as "--style", x as "-x", y as "-y" }
-
-type Style = caverns | warren | grottoes | tunnels
-
-fn recipe_for(style: Style, player_width: PlayerWidth) -> Recipe {
-  match style {
-    :caverns => Recipe { player_width }
-    :warren => Recipe { floor_percent: 48, passes: [:smooth(4)], player_width }
-    :grottoes => Recipe {
-      floor_percent: 47,
-      passes: [:melt(25), :smooth(3), :grow(1), :smooth(2)],
-      tiny_pocket: 60,
-      player_width,
-    }
-    :tunnels => Recipe {
-      floor_percent: 48,
-      passes: [:melt(20), :shrink(2), :smooth(2)],
-      player_width,
-    }
-  }
-}
 
 // The chunks that have been looked at. A game could drop any of them, and get it back later.
 type World { cave: Cave, chunks: Map<(Int, Int), Chunk> = Map() }
@@ -55,9 +36,7 @@ table symbol(is_upper_floor: Bool, is_lower_floor: Bool) -> Str {
 }
 
 fn draw(options: Options) -> List<Text> {
-  var world = World {
-    cave: Cave.new(options.seed, recipe_for(options.style, options.player_width)),
-  }
+  var world = World { cave: Cave.new(options.seed, options.style.recipe(options.player_width)) }
 
   var lines = List<Text>()
   for line in 0..Int(options.lines) {
