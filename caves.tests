@@ -1,4 +1,5 @@
 import parallel
+import ./demo/styles { Style }
 import ./src/plain { Cells }
 import ./src/samples
 
@@ -19,6 +20,16 @@ fn expect_agreement(cave: Cave, x: Int, y: Int) {
     expect here.is_floor(63, at) == east.is_floor(0, at)
     expect here.is_floor(at, 63) == south.is_floor(at, 0)
   }
+}
+
+test "a chunk is the plain version's" (seed: u64, x: Int, y: Int) {
+  sample = samples.recipe(seed)
+  expect cells_of(Cave.new(seed, sample).chunk(x, y)) == plain.chunk(seed, sample, x, y)
+}
+
+test "so is a chunk of each of the demo's recipes" {
+  sample = each(Style.all).recipe(each(1..=4))
+  expect cells_of(Cave.new(3, sample).chunk(-1, 2)) == plain.chunk(3, sample, -1, 2)
 }
 
 test "the player can get to all of a chunk's floor, and out by each side" (

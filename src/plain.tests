@@ -171,3 +171,110 @@ pub fn tile_of(cells: Cells) -> Tile {
 
   rows
 }
+
+fn is_set(cells: Cells, x: Int, y: Int) -> Bool {
+  0 <= x < cells.size and 0 <= y < cells.size and cells[y][x]
+}
+
+// Returns which of a seam's 64 cells are open. `is_crossable` says where the terrain has floor on
+// both sides of it, from the cell before its start to the one after its end.
+fn seam(width: Int, key: u64, is_crossable: fn(Int) -> Bool) -> List<Bool> {
+  var open = List.filled_by(64, at => 0 < at < 63 and is_crossable(at + 1))
+  if is_crossable(0) and is_crossable(1) { open[..width + 1].fill(true) }
+  if is_crossable(64) and is_crossable(65) { open[63 - width..].fill(true) }
+
+  wide_enough = without_tiny_pockets([open], width)[0]
+  if wide_enough.has(true) { return wide_enough }
+  door = 1 + Int(key.mul_high(u64(63 - width)))
+  List.filled_by(64, at => door <= at < door + width)
+}
+
+// Cuts a chunk's openings, given its terrain with a ring of cells around it.
+fn with_openings(ringed: Cells, seed: u64, chunk_x: Int, chunk_y: Int, width: Int) -> Cells {
+  across = List.filled_by(2, far => {
+    key = noise.key(seed, :north_door, chunk_x, chunk_y +% far)
+    seam(width, key, x => ringed[64 * far][x] and ringed[64 * far + 1][x])
+  })
+
+  down = List.filled_by(2, far => {
+    key = noise.key(seed, :west_door, chunk_x +% far, chunk_y)
+    seam(width, key, y => ringed[y][64 * far] and ringed[y][64 * far + 1])
+  })
+
+  cut = square(64, (x, y) => {
+    (0 < x < 63 and 0 < y < 63 and ringed[y + 1][x + 1])
+      or (y < width and across[0][x])
+      or (y >= 64 - width and across[1][x])
+      or (x < width and down[0][y])
+      or (x >= 64 - width and down[1][y])
+  })
+
+  coverable(cut, width)
+}
+
+const steps = [(1, 0), (0, 1), (-1, 0), (0, -1)]
+const unseen = Int.max_value()
+
+// A search may enter a place on every so many waves, or never.
+fn period_of(x: Int, y: Int, width: Int, key: u64) -> Int? {
+  gap = min(min(x, y), 64 - width - max(x, y))
+  if gap < 1 { return none }
+  if gap < 7 { 16 } else if (noise.word(key, y) >> x) & 1 == 1 { 1 } else { 4 }
+}
+
+// Spreads from the places whose time is 0, and notes the wave that enters each of the others.
+// Returns the first place that the waves come next to, of those where the player fits already.
+fn search(places: Cells, edit times: List<List<Int>>, width: Int, key: u64) -> (Int, Int) {
+  // Each item is the place's y and x, under the wave that enters it.
+  var due = Map<Int, List<(Int, Int)>>(), wave = 0
+  for y, row in times {
+    for x, time in row {
+      if time == 0 { due.get_or_insert(0, []).push((y, x)) }
+    }
+  }
+
+  loop {
+    entered = due.swap_remove(wave) else []
+    if wave > 0 and entered.filter(((y, x)) => places[y][x]).min() is some((y, x)) { return (x, y) }
+    for (from_y, from_x) in entered {
+      for (dx, dy) in steps {
+        (x, y) = (from_x + dx, from_y + dy)
+        period = (if is_set(places, x, y) { 1 } else { period_of(x, y, width, key) }) else continue
+        if times[y][x] != unseen { continue }
+        times[y][x] = (wave + 1).round_up(period)
+        due.get_or_insert(times[y][x], []).push((y, x))
+      }
+    }
+
+    wave += 1
+  }
+}
+
+// Digs from the first region of places to the nearest other one, until there's only one.
+pub fn connected(take cells: Cells, width: Int, key: u64) -> Cells {
+  loop {
+    places = standing_places(cells, width)
+    parts = regions(places)
+    if parts.size <= 1 { return cells }
+
+    var times = places.map(row => row.map(_ => unseen))
+    for (x, y) in parts[0] { times[y][x] = 0 }
+    var at = search(places, edit times, width, key)
+    while times[at.1][at.0] > 0 {
+      (x, y) = at
+      first_choice = Int(noise.word(key, 64 + 64 * y + x) % 4)
+      for turn in reverse 0..4 {
+        (dx, dy) = steps[(first_choice + turn) % 4]
+        if (times.get(y + dy)?.get(x + dx) else unseen) < times[y][x] { at = (x + dx, y + dy) }
+      }
+
+      for edit row in cells[at.1..at.1 + width] { row[at.0..at.0 + width].fill(true) }
+    }
+  }
+}
+
+pub fn chunk(seed: u64, recipe: Recipe, x: Int, y: Int) -> Cells {
+  width = recipe.player_width
+  cells = with_openings(terrain(seed, recipe, x, y, 1, recipe.margin()), seed, x, y, width)
+  connected(cells, width, noise.key(seed, :tunnels, x, y))
+}

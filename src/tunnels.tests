@@ -29,6 +29,13 @@ test "all the rooms are joined, and none is lost" (seed: u64, count: u8, width: 
   }
 }
 
+test "the tunnels are the plain version's" (seed: u64, width: PlayerWidth) {
+  var floor = scattered_rooms(seed, 2 + Int(seed % 7), width)
+  expected = plain.connected(plain.cells_of_tile(floor), width, seed)
+  connect(edit floor, width, seed)
+  expect plain.cells_of_tile(floor) == expected
+}
+
 test "floor that's joined already is left as it is" (seed: u64, width: SmallWidth) {
   var floor = scattered_rooms(seed, 20, width)
   connect(edit floor, width, seed)
