@@ -46,8 +46,8 @@ pub fn Cave.new(seed: u64, recipe: Recipe = Recipe {}) -> Cave fails MarginTooWi
 pub fn Cave.chunk(self, x: Int, y: Int) -> Chunk uses nothing {
   (seed, width) = (@terrain.seed, @terrain.player_width)
   cells = @terrain.around(x, y)
-  var rows = Border.of(cells, seed, x, y, width).cut(cells, width)
-  tunnels.connect(edit rows, width, noise.key(seed, :tunnels, x, y))
+  rooms = Border.of(cells, seed, x, y, width).cut(cells, width)
+  rows = tunnels.connected(rooms, width, noise.key(seed, :tunnels, x, y))
   Chunk { rows, player_width: width }
 }
 
@@ -63,13 +63,13 @@ pub type Chunk { pub readonly rows: [u64; chunk_size], pub readonly player_width
 
 pub Chunk is Equal
 
-pub fn Chunk.is_floor(self, x: Offset, y: Offset) -> Bool { tile.has(@rows, x, y) }
+pub fn Chunk.is_floor(self, x: Offset, y: Offset) -> Bool { (@rows[y] >> x) & 1 == 1 }
 
 // Returns a place to put the player, as near to a cell as there is one. It's the northwest cell of
 // their square, and they can walk from there to every opening.
 pub fn Chunk.nearest_place(self, x: Offset, y: Offset) -> (Offset, Offset) {
   var nearest: (Offset, Offset)? = none, least = Int.max_value()
-  for row, places in tile.places(@rows, @player_width) {
+  for row, places in tile.to_rows(tile.places(tile.of_rows(@rows), @player_width)) {
     for column in 0..chunk_size {
       distance = (column - x) * (column - x) + (row - y) * (row - y)
       if (places >> column) & 1 == 1 and distance < least {

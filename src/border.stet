@@ -4,7 +4,7 @@ import ./field { Field }
 import ./noise
 import ./pinches { PlayerWidth }
 import ./runs
-import ./tile { Tile }
+import ./tile { Rows }
 
 // The floor along each side of a chunk. Bit 0 is at the side's west or north end.
 pub data Border { north: u64, south: u64, west: u64, east: u64 }
@@ -81,12 +81,12 @@ fn floor_in_columns(terrain: Field, x: Int) -> u64 {
 
 // Returns the chunk's terrain with exactly these openings in its sides. Each is cleared far enough
 // in for the player to stand in it, wholly inside the chunk.
-pub simd fn Border.cut(self, terrain: Field, width: PlayerWidth) -> Tile {
+pub simd fn Border.cut(self, terrain: Field, width: PlayerWidth) -> Rows {
   require terrain.side == 66
 
   (west, east) = (terrain.strip(0)[1..65], terrain.strip(1)[1..65])
   (west_step, east_step) = (runs.span(0, width), runs.span(64 - width, 64))
-  var floor = tile.empty
+  var floor = [u64(0); 64]
   for y in 0..64 {
     inside = if 0 < y < 63 { field.window(west[y], east[y], 1) & runs.span(1, 63) } else { 0 }
     floor[y] = inside
@@ -97,5 +97,5 @@ pub simd fn Border.cut(self, terrain: Field, width: PlayerWidth) -> Tile {
   }
 
   // Closing the rest of a side can leave a sliver of floor behind it that's too thin to enter.
-  tile.covered(tile.places(floor, width), width)
+  tile.to_rows(tile.covered(tile.places(tile.of_rows(floor), width), width))
 }

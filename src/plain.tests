@@ -3,7 +3,7 @@ import ./field { Field }
 import ./noise
 import ./passes { Rule }
 import ./recipe { Recipe }
-import ./tile { Tile }
+import ./tile { Rows }
 
 // A square of cells, as rows. True is floor.
 pub type Cells = List<List<Bool>>
@@ -160,11 +160,11 @@ pub fn terrain(seed: u64, recipe: Recipe, x: Int, y: Int, extra: Int, noise_marg
   cropped(cells, (cells.size - 64) / 2 - extra)
 }
 
-pub fn cells_of_tile(rows: Tile) -> Cells { square(64, (x, y) => (rows[y] >> x) & 1 == 1) }
+pub fn cells_of_rows(rows: Rows) -> Cells { square(64, (x, y) => (rows[y] >> x) & 1 == 1) }
 
 // Whatever a smaller square doesn't reach is rock.
-pub fn tile_of(cells: Cells) -> Tile {
-  var rows = tile.empty
+pub fn rows_of(cells: Cells) -> Rows {
+  var rows = [u64(0); 64]
   for y, row in cells {
     for x, is_floor in row { rows[y] |= u64(is_floor) << x }
   }
