@@ -3,6 +3,10 @@ import ./plain
 type MinCells = Int where 1 <= it <= 40
 type FloorPercent = Int where 30 <= it <= 70
 
+fn fill_within_reach(cells: Field, min_cells: Int) -> Field {
+  fill_tiny(cells, min_cells, reach(min_cells)) else panic("the reach wasn't enough")
+}
+
 // The plain version is given more of the world, so this also shows that the reach is enough.
 test "it fills what the plain version fills" (
   seed: u64,
@@ -10,7 +14,7 @@ test "it fills what the plain version fills" (
   percent: FloorPercent,
 ) {
   world = plain.random_cells(seed, 100, percent)
-  filled = fill_tiny(plain.field_of(plain.cropped(world, 4)), min_cells)
+  filled = fill_within_reach(plain.field_of(plain.cropped(world, 4)), min_cells)
   expected = plain.cropped(plain.without_tiny_pockets(world, min_cells), 4 + reach(min_cells))
   expect plain.cells_of(filled) == expected
 }
@@ -22,10 +26,32 @@ test "a straight pocket is kept only if it's long enough, though just its tip is
   middle = reach(min_cells)
   var cells = plain.square(2 * middle + 1, (_, _) => false)
   for step in 0..length { cells[middle + step * dy][middle + step * dx] = true }
-  expect plain.cells_of(fill_tiny(plain.field_of(cells), min_cells)) == [[length == min_cells]]
+  expect plain.cells_of(fill_within_reach(plain.field_of(cells), min_cells))
+    == [[length == min_cells]]
 }
 
 test "cells that only touch at a corner are separate pockets" {
   checkers = plain.square(70, (x, y) => (x + y) % 2 == 0)
-  expect plain.cells_of(fill_tiny(plain.field_of(checkers), 2)) == plain.square(68, (_, _) => false)
+  expect plain.cells_of(fill_within_reach(plain.field_of(checkers), 2))
+    == plain.square(68, (_, _) => false)
+}
+
+test "with a narrower margin, it gives the same answer or none" (seed: u64, min_cells: MinCells) {
+  world = plain.random_cells(seed, 120, 30 + Int(seed % 40))
+  expected = plain.cropped(plain.without_tiny_pockets(world, min_cells), 42)
+  for margin in 1..20 {
+    field = plain.field_of(plain.cropped(world, 42 - margin))
+    if fill_tiny(field, min_cells, margin) is some(filled) {
+      expect plain.cells_of(filled) == expected
+    }
+  }
+}
+
+test "a pocket that leaves the field is settled only if enough of it shows" {
+  (dx, dy) = each((1, 0), (-1, 0), (0, 1), (0, -1))
+  margin = each(3, 40)
+  var cells = plain.square(2 * margin + 1, (_, _) => false)
+  for step in 0..=margin { cells[margin + step * dy][margin + step * dx] = true }
+  expect fill_tiny(plain.field_of(cells), margin + 1, margin) is not none
+  expect fill_tiny(plain.field_of(cells), margin + 2, margin) is none
 }

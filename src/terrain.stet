@@ -47,16 +47,34 @@ pub fn Terrain.new(seed: u64, recipe: Recipe) -> Terrain fails MarginTooWide {
 
 // Returns a chunk's terrain, with a ring of its neighbors' cells around it.
 pub fn Terrain.around(self, chunk_x: Int, chunk_y: Int) -> Field {
-  // Each step uses up its own part of the margin, and together they leave just the ring.
-  claim result.side == 64 + 2 * recipe.ring
+  tested claim result.side == 64 + 2 * recipe.ring
 
-  var cells = noise.around(@seed, @floor_percent, chunk_x, chunk_y, @margin)
+  // Only a pocket that's one cell wide needs all of its reach. Most are rounder, so a small part of
+  // it is tried first. Any part that settles every pocket gives the same terrain.
+  reach = pockets.reach(@min_pocket)
+  var slack = min(@min_pocket.isqrt(), reach)
+  loop {
+    if @with_slack(chunk_x, chunk_y, slack) is some(cells) { return cells }
+    if slack == reach { panic("a pocket is settled within its reach") }
+    slack = min(3 * slack, reach)
+  }
+}
+
+// Tries to make that terrain by following each pocket only `slack` cells beyond what's needed.
+fn Terrain.with_slack(self, chunk_x: Int, chunk_y: Int, slack: Size) -> Field? {
+  require slack <= pockets.reach(@min_pocket)
+
+  // Each step uses up its own part of the margin, and together they leave just the ring.
+  tested claim if result is some(made) { made.side == 64 + 2 * recipe.ring }
+
+  margin = @margin - pockets.reach(@min_pocket) + slack
+  var cells = noise.around(@seed, @floor_percent, chunk_x, chunk_y, margin)
   for done, rule in @rules {
     // Each pass takes one cell of margin from every side.
-    invariant cells.side == 64 + 2 * (@margin - done)
+    invariant cells.side == 64 + 2 * (margin - done)
 
     cells = passes.apply(cells, rule)
   }
 
-  pinches.widen(pockets.fill_tiny(cells, @min_pocket), @player_width)
+  pinches.widen(try pockets.fill_tiny(cells, @min_pocket, slack), @player_width)
 }
