@@ -5,12 +5,13 @@ import ./noise
 import ./pinches { PlayerWidth }
 import ./runs
 import ./tile { Rows }
+import ./vector
 
 // The floor along each side of a chunk. Bit 0 is at the side's west or north end.
 pub data Border { north: u64, south: u64, west: u64, east: u64 }
 
 // `terrain` is the chunk's, with a ring of its neighbors' cells around it.
-pub fn Border.of(terrain: Field, seed: u64, x: Int, y: Int, width: PlayerWidth) -> Border {
+pub simd fn Border.of(terrain: Field, seed: u64, x: Int, y: Int, width: PlayerWidth) -> Border {
   require terrain.side == 66
 
   northwest = is_corner_open(terrain, 0, 0)
@@ -56,7 +57,7 @@ fn openings(
   runs.span(door, door + width)
 }
 
-fn is_corner_open(terrain: Field, x: Int, y: Int) -> Bool {
+inline fn is_corner_open(terrain: Field, x: Int, y: Int) -> Bool {
   terrain.is_floor(x, y)
     and terrain.is_floor(x + 1, y)
     and terrain.is_floor(x, y + 1)
@@ -64,18 +65,30 @@ fn is_corner_open(terrain: Field, x: Int, y: Int) -> Bool {
 }
 
 // Returns where this row and the next are both floor, leaving out the ring's columns.
-fn floor_in_rows(terrain: Field, y: Int) -> u64 {
-  (west, east) = (terrain.strip(0), terrain.strip(1))
-  field.window(west[y] & west[y + 1], east[y] & east[y + 1], 1)
+inline fn floor_in_rows(terrain: Field, y: Int) -> u64 {
+  row_of(terrain, y) & row_of(terrain, y + 1)
+}
+
+inline fn row_of(terrain: Field, y: Int) -> u64 {
+  (words, stride) = (terrain.words[..], terrain.stride)
+  without_ring(words[y], words[stride + y], words[2 * stride + y])
+}
+
+inline fn without_ring(west: u64, middle: u64, east: u64) -> u64 {
+  (west >> 1) | (middle <<% 31) | (east <<% 63)
 }
 
 // The same for a column and the next. They're the first two of a strip.
-fn floor_in_columns(terrain: Field, x: Int) -> u64 {
+inline fn floor_in_columns(terrain: Field, x: Int) -> u64 {
   require x == 0 or x == 64
 
-  rows = terrain.strip(x / 64)[1..65]
   var floor: u64 = 0
-  for y in 0..64 { floor |= (rows[y] & (rows[y] >> 1) & 1) <<% y }
+  for part in 0..4 {
+    rows = terrain.load(x / 32 * terrain.stride + 1 + 16 * part)
+    floor |= u64(vector.nonzero_rows(vector.patch(k => rows[k] & (rows[k] >> 1) & 1)))
+      << (16 * part)
+  }
+
   floor
 }
 
@@ -84,11 +97,17 @@ fn floor_in_columns(terrain: Field, x: Int) -> u64 {
 pub simd fn Border.cut(self, terrain: Field, width: PlayerWidth) -> Rows {
   require terrain.side == 66
 
-  (west, east) = (terrain.strip(0)[1..65], terrain.strip(1)[1..65])
+  (words, stride) = (terrain.words[1..], terrain.stride)
+  (west, middle, east) = (words[..64], words[stride..][..64], words[2 * stride..][..64])
   (west_step, east_step) = (runs.span(0, width), runs.span(64 - width, 64))
   var floor = [u64(0); 64]
   for y in 0..64 {
-    inside = if 0 < y < 63 { field.window(west[y], east[y], 1) & runs.span(1, 63) } else { 0 }
+    inside = if 0 < y < 63 {
+      without_ring(west[y], middle[y], east[y]) & runs.span(1, 63)
+    } else {
+      0
+    }
+
     floor[y] = inside
       | (if y < width { @north } else { 0 })
       | (if y >= 64 - width { @south } else { 0 })

@@ -1,55 +1,88 @@
 // A square of cells, with one bit for each: 1 for floor and 0 for rock.
 //
-// A step that looks at a cell's neighbors returns a smaller field, without the cells whose
-// neighbors it couldn't see. So every cell of a field is exactly what it would be in an endless
-// world, and nothing is ever assumed about what lies outside.
+// A step that looks at a cell's neighbors leaves a smaller field, without the cells whose neighbors
+// it couldn't see. So every cell of a field is exactly what it would be in an endless world, and
+// nothing is ever assumed about what lies outside.
+import ./vector { Patch, patch }
 
-// The words are stored in vertical strips that are 64 cells wide, so that a loop down a strip is
-// vectorized. A word's lowest bit is its westmost cell. Bits beyond the east side mean nothing, and
-// there's a spare strip of them so that every real strip has one to its east.
-pub data Field { side: Size, words: List<u64> }
+// The widest margin makes a field of 576 cells, and this range lets the compiler drop guards.
+pub type Length = Int where 0 <= it < 1024
 
-// Makes a field by having `fill` write each strip, given its index.
-pub inline fn Field.build(side: Size, fill: fn(Int, edit [u64])) -> Field {
-  strips = side.ceil_div(64)
-  var words = List.filled((strips + 1) * side, u64(0))
-  for index in 0..strips { fill(index, edit words[index * side..(index + 1) * side]) }
-  Field { side, words }
+// The words are stored in vertical strips that are 32 cells wide and `stride` words apart. A word's
+// lowest bit is its westmost cell. Bits beyond the east and south sides mean nothing, and there are
+// enough of them that a step can always work on whole patches and read the ones beside them.
+pub data Field { side: Length, stride: Length, words: List<u32> }
+
+pub inline fn Field.new(side: Length) -> Field {
+  stride = side.round_up(32)
+  Field { side, stride, words: List.filled((stride / 32 + 1) * stride + 32, u32(0)) }
 }
-
-// Returns one word for each row, holding the cells from column 64 * index on.
-pub inline fn Field.strip(self, index: Int) -> [u64] { @words[index * @side..(index + 1) * @side] }
 
 pub fn Field.is_floor(self, x: Int, y: Int) -> Bool {
   require 0 <= x < @side, 0 <= y < @side
 
-  (@strip(x / 64)[y] >> (x % 64)) & 1 == 1
+  (@words[x / 32 * @stride + y] >> (x % 32)) & 1 == 1
 }
 
-// Returns the field without its outer `margin` cells on every side.
-pub simd fn Field.cropped(self, margin: Size) -> Field {
-  require 2 * margin <= @side
+pub inline fn Field.load(self, at: Size) -> Patch {
+  rows = @words[at..at + 16]
+  patch(k => rows[k])
+}
 
-  Field.build(@side - 2 * margin, (index, edit out) => {
-    west = @strip(index + margin / 64)[margin..margin + out.size]
-    east = @strip(index + margin / 64 + 1)[margin..margin + out.size]
-    for y in 0..out.size { out[y] = window(west[y], east[y], margin % 64) }
+pub inline fn Field.store(edit self, at: Size, cells: Patch) {
+  edit rows = @words[at..at + 16]
+  for k in 0..16 { rows[k] = cells[k] }
+}
+
+// Returns the patch whose northwest cell is (x, y).
+pub inline fn Field.patch_at(self, x: Length, y: Length) -> Patch {
+  at = x / 32 * @stride + y
+  (west, east) = (@load(at), @load(at + @stride))
+  patch(k => window(west[k], east[k], x % 32))
+}
+
+// Calls `visit` with the strip and the first row of each patch of a square. A step can work in
+// place in this order, so long as it only looks south and east.
+pub inline fn each_patch(side: Length, visit: fn(Length, Length)) {
+  for strip in 0..side.ceil_div(32) {
+    for y in 0..side by 16 { visit(strip, y) }
+  }
+}
+
+// Keeps only the square whose northwest cell is (x, y).
+pub simd fn Field.keep_square(edit self, x: Length, y: Length, side: Length) {
+  require x + side <= @side, y + side <= @side
+  tested claim @side == side
+
+  stride = @stride
+  each_patch(side, (strip, row) => {
+    at = strip * stride + row
+    from = at + x / 32 * stride + y
+    (west, east) = (@load(from), @load(from + stride))
+    @store(at, patch(k => window(west[k], east[k], x % 32)))
   })
+
+  @side = side
 }
 
-// Returns the 64 cells that start `offset` cells into two words that lie side by side.
-pub inline fn window(west: u64, east: u64, offset: Int) -> u64 {
-  require 0 <= offset < 64
-  claim every i in 0..64 {
+// Removes the outer `margin` cells on every side.
+pub inline fn Field.crop(edit self, margin: Length) {
+  @keep_square(margin, margin, @side - 2 * margin)
+}
+
+// Returns the 32 cells that start `offset` cells into two words that lie side by side.
+pub inline fn window(west: u32, east: u32, offset: Int) -> u32 {
+  require 0 <= offset < 32
+  claim every i in 0..32 {
     bit(result, i)
-      == if i + offset < 64 { bit(west, i + offset) } else { bit(east, i + offset - 64) }
+      == if i + offset < 32 { bit(west, i + offset) } else { bit(east, i + offset - 32) }
   } by bits
 
   // The shift is in two parts because the offset may be 0.
-  (west >> offset) | ((east <<% 1) <<% (63 - offset))
+  (west >> offset) | ((east <<% 1) <<% (31 - offset))
 }
 
 // A word's cell, for claims. It's 0 outside the word.
-pub spec fn bit(word: u64, index: Int) -> Int {
-  if 0 <= index < 64 and (word >> index) & 1 == 1 { 1 } else { 0 }
+pub spec fn bit(word: u32, index: Int) -> Int {
+  if 0 <= index < 32 and (word >> index) & 1 == 1 { 1 } else { 0 }
 }

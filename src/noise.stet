@@ -1,7 +1,8 @@
 // Seeded noise that can be read anywhere in the world, 64 cells at a time.
 //
 // Every saved seed depends on these functions. Changing one changes everybody's caves.
-import ./field { Field }
+import ./field { Field, Length }
+import ./vector { Words, patch, words }
 
 pub type Percent = Int where 0 <= it <= 100
 
@@ -16,10 +17,10 @@ pub fn key(seed: u64, purpose: Purpose, chunk_x: Int, chunk_y: Int) -> u64 {
   mix(mix(word(mix(seed), Int(purpose)) ^ u64.wrap(chunk_x)) ^ u64.wrap(chunk_y))
 }
 
+const gamma: u64 = 0x9e37_79b9_7f4a_7c15
+
 // Returns the word at an index of a key's random sequence. This is SplitMix64.
-pub inline fn word(key: u64, index: Int) -> u64 {
-  mix(key +% (u64.wrap(index) +% 1) *% 0x9e37_79b9_7f4a_7c15)
-}
+pub inline fn word(key: u64, index: Int) -> u64 { mix(key +% (u64.wrap(index) +% 1) *% gamma) }
 
 inline fn mix(n: u64) -> u64 {
   a = (n ^ (n >> 30)) *% 0xbf58_476d_1ce4_e5b9
@@ -29,59 +30,62 @@ inline fn mix(n: u64) -> u64 {
 
 // Returns the noise in a chunk and in `margin` cells all around it. Chunk coordinates wrap around,
 // so that even the last chunk has neighbors.
-pub fn around(
+pub simd fn around(
   seed: u64,
   floor_percent: Percent,
   chunk_x: Int,
   chunk_y: Int,
-  margin: Size,
+  margin: Length,
 ) -> Field {
+  tested claim result.side == 64 + 2 * margin
+
   threshold = ((floor_percent << draw_bits) + 50) / 100
-  side = 64 + 2 * margin
 
-  // The field starts `offset` cells into the chunk that's `reach` chunks to the northwest.
-  reach = margin.ceil_div(64)
-  offset = (-margin).floor_mod(64)
-  west_x = chunk_x -% reach
-  north_y = chunk_y -% reach
-
-  var west = List.filled(side, u64(0)), east = List.filled(side, u64(0))
-  fill_column(seed, threshold, west_x, north_y, offset, edit east)
-  Field.build(side, (index, edit out) => {
-    swap(edit west, edit east)
-    if 64 * (index + 1) < offset + side {
-      fill_column(seed, threshold, west_x +% index +% 1, north_y, offset, edit east)
+  // It's drawn in whole words, and eight rows at a time, and then cut down to size.
+  (reach, tall_margin) = (margin.ceil_div(64), margin.round_up(8))
+  var cells = Field.new(64 + 128 * reach)
+  for column in 0..=2 * reach {
+    x = chunk_x +% (column - reach)
+    for row in 0..64 + 2 * tall_margin by 16 {
+      y = row - tall_margin
+      (upper, lower) = draw(states(seed, x, chunk_y, y), states(seed, x, chunk_y, y + 8), threshold)
+      at = 2 * column * cells.stride + row
+      cells.store(at, patch(k => u32.wrap(if k < 8 { upper[k] } else { lower[k - 8] })))
+      cells.store(
+        at + cells.stride,
+        patch(k => u32((if k < 8 { upper[k] } else { lower[k - 8] }) >> 32)),
+      )
     }
+  }
 
-    for y in 0..side { out[y] = field.window(west[y], east[y], offset) }
-  })
+  cells.keep_square(64 * reach - margin, tall_margin - margin, 64 + 2 * margin)
+  cells
 }
 
-// Fills `out` with rows of noise, going south from a row of one chunk into those below it.
-fn fill_column(seed: u64, threshold: Int, chunk_x: Int, chunk_y: Int, row: Int, edit out: [u64]) {
-  for top in -row..out.size by 64 {
-    chunk_key = key(seed, :terrain, chunk_x, chunk_y +% (top + row) / 64)
-    start = max(top, 0)
-    fill_rows(chunk_key, threshold, start - top, edit out[start..min(top + 64, out.size)])
-  }
+// Returns what's mixed to give the first word of each of eight rows. `y` counts from the top of a
+// chunk, and may be in another.
+inline fn states(seed: u64, chunk_x: Int, chunk_y: Int, y: Int) -> Words {
+  first = key(seed, :terrain, chunk_x, chunk_y +% (y >> 6)) +% u64(y & 63) *% gamma
+  words(k => first +% u64(k + 1) *% gamma)
 }
 
-// Compares the draws of 64 cells with the threshold at once. Each random word holds one bit of
-// every cell's draw, and the highest bit that differs from the threshold's decides.
-simd fn fill_rows(chunk_key: u64, threshold: Int, first_row: Int, edit out: [u64]) {
-  if threshold == 1 << draw_bits {
-    out.fill(u64.max_value())
-    return
-  }
+// Compares the draws of sixteen rows with the threshold at once. Each random word holds one bit of
+// 64 cells' draws, and the highest bit that differs from the threshold's decides.
+inline fn draw(upper_states: Words, lower_states: Words, threshold: Int) -> (Words, Words) {
+  start = if threshold == 1 << draw_bits { u64.max_value() } else { 0 }
+  var upper = [start; 8], lower = [start; 8]
 
   // No draw can be under the threshold on account of the threshold's lowest zeros.
-  out.fill(0)
   for place in threshold.trailing_zeros()..draw_bits {
-    is_set = (threshold >> place) & 1 == 1
-    first_index = 64 * place + first_row
-    for y in 0..out.size {
-      zeros = ~word(chunk_key, first_index +% y)
-      out[y] = if is_set { out[y] | zeros } else { out[y] & zeros }
+    skip = u64(64 * place) *% gamma
+    if (threshold >> place) & 1 == 1 {
+      upper = words(k => upper[k] | ~mix(upper_states[k] +% skip))
+      lower = words(k => lower[k] | ~mix(lower_states[k] +% skip))
+    } else {
+      upper = words(k => upper[k] & ~mix(upper_states[k] +% skip))
+      lower = words(k => lower[k] & ~mix(lower_states[k] +% skip))
     }
   }
+
+  (upper, lower)
 }

@@ -1,100 +1,130 @@
 // The passes of a recipe. Each one counts the floor in the 3 by 3 block around every cell, itself
 // included, and decides from that count whether the cell is floor.
 import ./field { Field, bit }
+import ./vector { Patch, patch }
 
 pub type Rule = smooth | melt | grow | shrink
 
-// Applies a rule once. The result is a cell smaller on every side.
-pub fn apply(cells: Field, rule: Rule) -> Field {
-  require cells.side >= 2
+// Applies each rule in turn. Each leaves the field a cell smaller on every side.
+//
+// The work is done on squares of 32 by 32 cells, with the even rows in one patch and the odd rows
+// in the next. So each lane has two rows that are neighbors, and they share most of their counting.
+pub simd fn apply(edit cells: Field, rules: [Rule]) {
+  require cells.side >= 2 * rules.size
+  tested claim cells.side == old cells.side - 2 * rules.size
 
-  // Each arm gets its own copy of the loop, with only its rule's operations in it.
-  match rule {
-    :smooth => smoothed(cells)
-    :melt => melted(cells)
-    :grow => grown(cells)
-    :shrink => shrunk(cells)
+  reorder_rows(edit cells, k => k % 16 * 2 + k / 16)
+  for rule in rules {
+    cells.side -= 2
+
+    // Each arm gets its own copy of the loop, with only its rule's operations in it.
+    match rule {
+      :smooth => sweep(edit cells, :smooth)
+      :melt => sweep(edit cells, :melt)
+      :grow => sweep(edit cells, :grow)
+      :shrink => sweep(edit cells, :shrink)
+    }
+  }
+
+  reorder_rows(edit cells, k => k % 2 * 16 + k / 2)
+}
+
+// Gives each row k of every square the cells of its row `source(k)`.
+inline fn reorder_rows(edit cells: Field, source: fn(Int) -> Int) {
+  for strip in 0..cells.side.ceil_div(32) {
+    for y in 0..cells.side by 32 {
+      at = strip * cells.stride + y
+      (upper, lower) = (cells.load(at), cells.load(at + 16))
+      cells.store(at, patch(k => row_of(upper, lower, source(k))))
+      cells.store(at + 16, patch(k => row_of(upper, lower, source(16 + k))))
+    }
   }
 }
 
-simd fn smoothed(cells: Field) -> Field { sweep(cells, :smooth) }
-simd fn melted(cells: Field) -> Field { sweep(cells, :melt) }
-simd fn grown(cells: Field) -> Field { sweep(cells, :grow) }
-simd fn shrunk(cells: Field) -> Field { sweep(cells, :shrink) }
-
-inline fn sweep(cells: Field, rule: Rule) -> Field {
-  // Each row is added up once, and then used by the three rows of the result that it touches.
-  var ones = List.filled(cells.side, u64(0)), twos = List.filled(cells.side, u64(0))
-  Field.build(cells.side - 2, (index, edit out) => {
-    add_rows(cells.strip(index), cells.strip(index + 1), edit ones, edit twos)
-    decide_rows(rule, ones, twos, edit out)
-  })
+inline fn row_of(upper: Patch, lower: Patch, k: Int) -> u32 {
+  if k < 16 { upper[k] } else { lower[k - 16] }
 }
 
-inline fn add_rows(west: [u64], east: [u64], edit ones: [u64], edit twos: [u64]) {
-  require east.size == west.size, ones.size == west.size, twos.size == west.size
-
-  for y in 0..west.size {
-    sum = add_across(west[y], east[y])
-    ones[y] = sum.ones
-    twos[y] = sum.twos
+// Each cell of the result takes the place of the northwest cell of its block.
+inline fn sweep(edit cells: Field, rule: Rule) {
+  (count, stride) = (cells.side.ceil_div(32), cells.stride)
+  for strip in 0..count {
+    start = strip * stride
+    var even = sums_at(cells, start), odd = sums_at(cells, start + 16)
+    for square in 0..count {
+      at = start + 32 * square
+      (next_even, next_odd) = (sums_at(cells, at + 32), sums_at(cells, at + 48))
+      (third, fourth) = (even.moved_up(next_even), odd.moved_up(next_odd))
+      cells.store(at, patch(k => decide(rule, odd.row(k), third.row(k), even.row(k))))
+      cells.store(at + 16, patch(k => decide(rule, odd.row(k), third.row(k), fourth.row(k))))
+      (even, odd) = (next_even, next_odd)
+    }
   }
 }
 
-inline fn decide_rows(rule: Rule, ones: [u64], twos: [u64], edit out: [u64]) {
-  require ones.size == out.size + 2, twos.size == out.size + 2
+// 32 numbers from 0 to 3, with a word for each binary digit.
+type Sum { ones: u32, twos: u32 }
 
-  for y in 0..out.size {
-    above = Sum { ones: ones[y], twos: twos[y] }
-    middle = Sum { ones: ones[y + 1], twos: twos[y + 1] }
-    below = Sum { ones: ones[y + 2], twos: twos[y + 2] }
-    out[y] = decide(rule, add_down(above, middle, below))
+// The same for each row of a patch.
+type Sums { ones: Patch, twos: Patch }
+
+inline fn Sums.row(self, k: vector.Lane16) -> Sum { Sum { ones: @ones[k], twos: @twos[k] } }
+
+inline fn Sums.moved_up(self, next: Sums) -> Sums {
+  Sums {
+    ones: patch(k => row_of(@ones, next.ones, k + 1)),
+    twos: patch(k => row_of(@twos, next.twos, k + 1)),
   }
 }
 
-// 64 numbers from 0 to 3, with a word for each binary digit.
-type Sum { ones: u64, twos: u64 }
+inline fn sums_at(cells: Field, at: Size) -> Sums {
+  (west, east) = (cells.load(at), cells.load(at + cells.stride))
+  Sums {
+    ones: patch(k => add_across(west[k], east[k]).ones),
+    twos: patch(k => add_across(west[k], east[k]).twos),
+  }
+}
 
-// 64 numbers from 0 to 9, in the same form.
-type Count { ones: u64, twos: u64, fours: u64, eights: u64 }
+inline fn majority(a: u32, b: u32, c: u32) -> u32 { (a & b) | ((a | b) & c) }
 
-inline fn full_adder(a: u64, b: u64, c: u64) -> Sum {
-  Sum { ones: a ^ b ^ c, twos: (a & b) | ((a ^ b) & c) }
+inline fn full_adder(a: u32, b: u32, c: u32) -> Sum {
+  // The carry is worked out without `a`, so that the sum can overwrite its register.
+  ones = a ^ b ^ c
+  Sum { ones, twos: majority(~ones, b, c) }
 }
 
 // Adds each cell of a word to the two cells to its east.
-inline fn add_across(west: u64, east: u64) -> Sum {
-  claim every i in 0..64 {
+inline fn add_across(west: u32, east: u32) -> Sum {
+  claim every i in 0..32 {
     result.at(i) == cell(west, east, i) + cell(west, east, i + 1) + cell(west, east, i + 2)
   } by bits
 
-  full_adder(west, field.window(west, east, 1), field.window(west, east, 2))
+  full_adder(west, (west >> 1) | (east <<% 31), (west >> 2) | (east <<% 30))
 }
 
-inline fn add_down(above: Sum, middle: Sum, below: Sum) -> Count {
-  claim every i in 0..64 { result.at(i) == above.at(i) + middle.at(i) + below.at(i) } by bits
-
-  low = full_adder(above.ones, middle.ones, below.ones)
-  high = full_adder(above.twos, middle.twos, below.twos)
-  carry = low.twos & high.ones
-  Count {
-    ones: low.ones,
-    twos: low.twos ^ high.ones,
-    fours: high.twos ^ carry,
-    eights: high.twos & carry,
-  }
-}
-
-inline fn decide(rule: Rule, count: Count) -> u64 {
-  claim every i in 0..64 {
-    if count.at(i) <= 9 { (bit(result, i) == 1) == makes_floor(rule, count.at(i)) }
+// Adds up a block's three rows, as far as the rule needs. Whatever depends only on `a` and `b` is
+// shared with the other block that has those rows.
+inline fn decide(rule: Rule, a: Sum, b: Sum, other: Sum) -> u32 {
+  claim every i in 0..32 {
+    (bit(result, i) == 1) == makes_floor(rule, a.at(i) + b.at(i) + other.at(i))
   } by bits
 
   match rule {
-    :smooth => count.eights | (count.fours & (count.twos | count.ones))
-    :melt => count.eights | (count.fours & (count.twos | ~count.ones))
-    :grow => count.eights | count.fours | count.twos | count.ones
-    :shrink => count.eights & count.ones
+    :smooth => {
+      // The count is 5 or more if it has three twos, once any odd one is rounded up.
+      pairs = full_adder(a.ones & b.ones, a.twos, b.twos)
+      rounded = (a.ones ^ b.ones) | other.ones
+      majority(pairs.ones, pairs.twos, majority(rounded, other.twos, pairs.twos))
+    }
+    :melt => {
+      // The first two votes differ when the count is 4 or 5, and then its parity decides. This
+      // circuit came from a search for the one with the fewest gates of three inputs.
+      lent = a.twos ^ ((a.ones ^ b.twos) & (b.ones ^ b.twos))
+      is_even = ~(other.ones ^ a.ones ^ b.ones)
+      majority(majority(a.twos, b.twos, ~lent), majority(other.ones, other.twos, lent), is_even)
+    }
+    :grow => a.ones | a.twos | b.ones | b.twos | other.ones | other.twos
+    :shrink => a.ones & a.twos & b.ones & b.twos & other.ones & other.twos
   }
 }
 
@@ -108,10 +138,6 @@ spec fn makes_floor(rule: Rule, count: Int) -> Bool {
   }
 }
 
-spec fn cell(west: u64, east: u64, i: Int) -> Int { bit(west, i) + bit(east, i - 64) }
+spec fn cell(west: u32, east: u32, i: Int) -> Int { bit(west, i) + bit(east, i - 32) }
 
 spec fn Sum.at(self, i: Int) -> Int { bit(@ones, i) + 2 * bit(@twos, i) }
-
-spec fn Count.at(self, i: Int) -> Int {
-  bit(@ones, i) + 2 * bit(@twos, i) + 4 * bit(@fours, i) + 8 * bit(@eights, i)
-}

@@ -1,5 +1,6 @@
 // Widens the floor wherever it's too narrow for the player.
-import ./field { Field }
+import ./field { Field, Length }
+import ./vector { Patch, patch }
 
 // The side of the player's square. The widest is the one that fits between a chunk's corner cells.
 pub type PlayerWidth = Int where 1 <= it <= 62
@@ -9,51 +10,63 @@ pub type PlayerWidth = Int where 1 <= it <= 62
 pub fn reach(width: PlayerWidth) -> Int { width / 2 + width - 1 }
 
 // A pinch is a floor cell that the player can't cover, however they stand. This clears a square
-// that's centered on each one, and is the smallest such square that holds the player. The result is
-// smaller by `reach` on every side.
-pub simd fn widen(cells: Field, width: PlayerWidth) -> Field {
+// that's centered on each one, and is the smallest such square that holds the player. The field
+// ends up smaller by `reach` on every side.
+pub simd fn widen(edit cells: Field, width: PlayerWidth) {
   require cells.side >= 2 * reach(width)
+  tested claim cells.side == old cells.side - 2 * reach(width)
 
-  if width == 1 { return cells }
-  standing = fold_squares(cells, width, (a, b) => a & b)
-  covered = fold_squares(standing, width, (a, b) => a | b)
-  pinches = merge(cells.cropped(width - 1), covered, (floor, is_covered) => floor & ~is_covered)
-  cleared = fold_squares(pinches, 2 * (width / 2) + 1, (a, b) => a | b)
-  merge(cells.cropped(reach(width)), cleared, (a, b) => a | b)
+  if width == 1 { return }
+
+  // This is where the player can stand, then what they cover, then the pinches, and then what's
+  // cleared around those.
+  var work = copy cells
+  fold_squares(edit work, width, (a, b) => a & b)
+  fold_squares(edit work, width, (a, b) => a | b)
+  merge(edit work, cells, (is_covered, floor) => floor & ~is_covered)
+  fold_squares(edit work, 2 * (width / 2) + 1, (a, b) => a | b)
+  merge(edit work, cells, (a, b) => a | b)
+  cells = work
 }
 
-// Each cell of the result combines the square whose northwest corner is at that cell. The squares
+// Each cell becomes a combination of the square whose northwest corner is at that cell. The squares
 // double in size at each step, and overlap at the last.
-inline fn fold_squares(cells: Field, width: Int, combine: fn(u64, u64) -> u64) -> Field {
+inline fn fold_squares(edit cells: Field, width: Int, combine: fn(u32, u32) -> u32) {
   require 2 <= width < 64
 
-  var folded = fold_corners(cells, 1, combine), size = 2
+  var size = 1
   while size < width {
     step = min(size, width - size)
-    folded = fold_corners(folded, step, combine)
+    fold_corners(edit cells, step, combine)
     size += step
   }
-
-  folded
 }
 
-inline fn fold_corners(cells: Field, step: Int, combine: fn(u64, u64) -> u64) -> Field {
-  require 1 <= step < 64
+inline fn fold_corners(edit cells: Field, step: Int, combine: fn(u32, u32) -> u32) {
+  require 1 <= step < 32
 
-  Field.build(cells.side - step, (index, edit out) => {
-    (west, east) = (cells.strip(index), cells.strip(index + 1))
-    (upper_west, lower_west) = (west[..out.size], west[step..step + out.size])
-    (upper_east, lower_east) = (east[..out.size], east[step..step + out.size])
-    for y in 0..out.size {
-      near = combine(upper_west[y], lower_west[y])
-      out[y] = combine(near, field.window(near, combine(upper_east[y], lower_east[y]), step))
-    }
+  cells.side -= step
+  stride = cells.stride
+  field.each_patch(cells.side, (strip, y) => {
+    at = strip * stride + y
+    (upper_west, lower_west) = (cells.load(at), cells.load(at + step))
+    (upper_east, lower_east) = (cells.load(at + stride), cells.load(at + stride + step))
+    cells.store(at, patch(k => {
+      near = combine(upper_west[k], lower_west[k])
+      combine(near, field.window(near, combine(upper_east[k], lower_east[k]), step))
+    }))
   })
 }
 
-inline fn merge(take first: Field, second: Field, combine: fn(u64, u64) -> u64) -> Field {
-  require first.side == second.side, first.words.size == second.words.size
+// Combines a field with the middle of a larger one.
+inline fn merge(edit cells: Field, larger: Field, combine: fn(u32, u32) -> u32) {
+  require cells.side <= larger.side, cells.stride == larger.stride
 
-  for at in 0..first.words.size { first.words[at] = combine(first.words[at], second.words[at]) }
-  first
+  (margin, stride) = ((larger.side - cells.side) / 2, cells.stride)
+  field.each_patch(cells.side, (strip, y) => {
+    at = strip * stride + y
+    from = at + margin / 32 * stride + margin
+    (own, west, east) = (cells.load(at), larger.load(from), larger.load(from + stride))
+    cells.store(at, patch(k => combine(own[k], field.window(west[k], east[k], margin % 32))))
+  })
 }

@@ -13,8 +13,12 @@ fn rooms(seed: u64, side: Int, width: Int) -> Cells {
   cells
 }
 
+fn widened(cells: Cells, width: PlayerWidth) -> Cells {
+  plain.after_step(cells, (edit made) => widen(edit made, width))
+}
+
 fn expect_plain_answer(world: Cells, width: PlayerWidth) {
-  wider = plain.cells_of(widen(plain.field_of(plain.cropped(world, 3)), width))
+  wider = widened(plain.cropped(world, 3), width)
   expect wider == plain.cropped(plain.widened(world, width), 3 + reach(width))
 }
 
@@ -29,7 +33,7 @@ test "it does so for the widest players" {
 }
 
 test "afterward the player can cover all of the floor" (seed: u64, width: SmallWidth) {
-  wider = plain.cells_of(widen(plain.field_of(rooms(seed, 100, width)), width))
+  wider = widened(rooms(seed, 100, width), width)
   expect plain.cropped(plain.coverable(wider, width), width) == plain.cropped(wider, width)
 }
 
@@ -58,5 +62,5 @@ test "a crack is widened, and the rooms at its ends are left alone" {
     #######
     """)
 
-  expect plain.cells_of(widen(plain.field_of(before), 2)) == after
+  expect widened(before, 2) == after
 }

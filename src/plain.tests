@@ -14,15 +14,24 @@ pub fn square(side: Int, is_floor: fn(Int, Int) -> Bool) -> Cells {
 
 pub fn cells_of(field: Field) -> Cells { square(field.side, (x, y) => field.is_floor(x, y)) }
 
-// The bits beyond the east side are set, to show up any code that reads them.
+// The bits beyond the east and south sides are set, to show up any code that reads them.
 pub fn field_of(cells: Cells) -> Field {
-  Field.build(cells.size, (index, edit out) => {
-    for y, row in cells {
-      for i in 0..64 {
-        if row.get(64 * index + i) else true { out[y] |= u64(1) << i }
-      }
+  var made = Field.new(cells.size)
+  made.words.fill(u32.max_value())
+  for y, row in cells {
+    for x, is_floor in row {
+      if not is_floor { made.words[x / 32 * made.stride + y] ^= u32(1) << (x % 32) }
     }
-  })
+  }
+
+  made
+}
+
+// Returns what a step of the fast code makes of some cells.
+pub fn after_step(cells: Cells, step: fn(edit Field)) -> Cells {
+  var made = field_of(cells)
+  step(edit made)
+  cells_of(made)
 }
 
 pub fn random_cells(seed: u64, side: Int, floor_percent: Int) -> Cells {

@@ -1,10 +1,15 @@
-import ./plain
+import ./plain { Cells }
 
 type MinCells = Int where 1 <= it <= 40
 type FloorPercent = Int where 30 <= it <= 70
 
-fn fill_within_reach(cells: Field, min_cells: Int) -> Field {
-  fill_tiny(cells, min_cells, reach(min_cells)) else panic("the reach wasn't enough")
+fn filled_within(cells: Cells, min_cells: Int, margin: Int) -> Cells? {
+  var made = plain.field_of(cells)
+  if fill_tiny(edit made, min_cells, margin) { plain.cells_of(made) } else { none }
+}
+
+fn fill_within_reach(cells: Cells, min_cells: Int) -> Cells {
+  filled_within(cells, min_cells, reach(min_cells)) else panic("the reach wasn't enough")
 }
 
 // The plain version is given more of the world, so this also shows that the reach is enough.
@@ -14,9 +19,9 @@ test "it fills what the plain version fills" (
   percent: FloorPercent,
 ) {
   world = plain.random_cells(seed, 100, percent)
-  filled = fill_within_reach(plain.field_of(plain.cropped(world, 4)), min_cells)
+  filled = fill_within_reach(plain.cropped(world, 4), min_cells)
   expected = plain.cropped(plain.without_tiny_pockets(world, min_cells), 4 + reach(min_cells))
-  expect plain.cells_of(filled) == expected
+  expect filled == expected
 }
 
 test "a straight pocket is kept only if it's long enough, though just its tip is in the result" {
@@ -26,23 +31,20 @@ test "a straight pocket is kept only if it's long enough, though just its tip is
   middle = reach(min_cells)
   var cells = plain.square(2 * middle + 1, (_, _) => false)
   for step in 0..length { cells[middle + step * dy][middle + step * dx] = true }
-  expect plain.cells_of(fill_within_reach(plain.field_of(cells), min_cells))
-    == [[length == min_cells]]
+  expect fill_within_reach(cells, min_cells) == [[length == min_cells]]
 }
 
 test "cells that only touch at a corner are separate pockets" {
   checkers = plain.square(70, (x, y) => (x + y) % 2 == 0)
-  expect plain.cells_of(fill_within_reach(plain.field_of(checkers), 2))
-    == plain.square(68, (_, _) => false)
+  expect fill_within_reach(checkers, 2) == plain.square(68, (_, _) => false)
 }
 
 test "with a narrower margin, it gives the same answer or none" (seed: u64, min_cells: MinCells) {
   world = plain.random_cells(seed, 120, 30 + Int(seed % 40))
   expected = plain.cropped(plain.without_tiny_pockets(world, min_cells), 42)
   for margin in 1..20 {
-    field = plain.field_of(plain.cropped(world, 42 - margin))
-    if fill_tiny(field, min_cells, margin) is some(filled) {
-      expect plain.cells_of(filled) == expected
+    if filled_within(plain.cropped(world, 42 - margin), min_cells, margin) is some(filled) {
+      expect filled == expected
     }
   }
 }
@@ -52,6 +54,6 @@ test "a pocket that leaves the field is settled only if enough of it shows" {
   margin = each(3, 40)
   var cells = plain.square(2 * margin + 1, (_, _) => false)
   for step in 0..=margin { cells[margin + step * dy][margin + step * dx] = true }
-  expect fill_tiny(plain.field_of(cells), margin + 1, margin) is not none
-  expect fill_tiny(plain.field_of(cells), margin + 2, margin) is none
+  expect filled_within(cells, margin + 1, margin) is not none
+  expect filled_within(cells, margin + 2, margin) is none
 }

@@ -52,7 +52,7 @@ pub fn Terrain.around(self, chunk_x: Int, chunk_y: Int) -> Field {
   // Only a pocket that's one cell wide needs all of its reach. Most are rounder, so a small part of
   // it is tried first. Any part that settles every pocket gives the same terrain.
   reach = pockets.reach(@min_pocket)
-  var slack = min(@min_pocket.isqrt(), reach)
+  var slack = min(@min_pocket.isqrt() + 3, reach)
   loop {
     if @with_slack(chunk_x, chunk_y, slack) is some(cells) { return cells }
     if slack == reach { panic("a pocket is settled within its reach") }
@@ -69,12 +69,8 @@ fn Terrain.with_slack(self, chunk_x: Int, chunk_y: Int, slack: Size) -> Field? {
 
   margin = @margin - pockets.reach(@min_pocket) + slack
   var cells = noise.around(@seed, @floor_percent, chunk_x, chunk_y, margin)
-  for done, rule in @rules {
-    // Each pass takes one cell of margin from every side.
-    invariant cells.side == 64 + 2 * (margin - done)
-
-    cells = passes.apply(cells, rule)
-  }
-
-  pinches.widen(try pockets.fill_tiny(cells, @min_pocket, slack), @player_width)
+  passes.apply(edit cells, @rules)
+  if not pockets.fill_tiny(edit cells, @min_pocket, slack) { return none }
+  pinches.widen(edit cells, @player_width)
+  cells
 }
