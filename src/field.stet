@@ -41,6 +41,14 @@ pub inline fn Field.patch_at(self, x: Length, y: Length) -> Patch {
   patch(k => window(west[k], east[k], x % 32))
 }
 
+// Turns some cells of that patch to rock.
+pub inline fn Field.fill_at(edit self, x: Length, y: Length, cells: Patch) {
+  (at, offset) = (x / 32 * @stride + y, x % 32)
+  (west, east) = (@load(at), @load(at + @stride))
+  @store(at, patch(k => west[k] & ~(cells[k] <<% offset)))
+  @store(at + @stride, patch(k => east[k] & ~((cells[k] >> 1) >> (31 - offset))))
+}
+
 // Calls `visit` with the strip and the first row of each patch of a square. A step can work in
 // place in this order, so long as it only looks south and east.
 pub inline fn each_patch(side: Length, visit: fn(Length, Length)) {

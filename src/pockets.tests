@@ -24,14 +24,20 @@ test "it fills what the plain version fills" (
   expect filled == expected
 }
 
+// A line of floor that starts at the edge of the middle 31 by 31 cells, and leads away from them.
+fn line_into_margin(margin: Int, length: Int, dx: Int, dy: Int) -> Cells {
+  middle = margin + 15
+  var cells = plain.square(2 * middle + 1, (_, _) => false)
+  for step in 15..15 + length { cells[middle + step * dy][middle + step * dx] = true }
+  cells
+}
+
 test "a straight pocket is kept only if it's long enough, though just its tip is in the result" {
   min_cells = each(2, 33, 64, 65, 66)
   (dx, dy) = each((1, 0), (-1, 0), (0, 1), (0, -1))
   length = each(min_cells - 1, min_cells)
-  middle = reach(min_cells)
-  var cells = plain.square(2 * middle + 1, (_, _) => false)
-  for step in 0..length { cells[middle + step * dy][middle + step * dx] = true }
-  expect fill_within_reach(cells, min_cells) == [[length == min_cells]]
+  filled = fill_within_reach(line_into_margin(reach(min_cells), length, dx, dy), min_cells)
+  expect filled == line_into_margin(0, Int(length == min_cells), dx, dy)
 }
 
 test "cells that only touch at a corner are separate pockets" {
@@ -52,8 +58,7 @@ test "with a narrower margin, it gives the same answer or none" (seed: u64, min_
 test "a pocket that leaves the field is settled only if enough of it shows" {
   (dx, dy) = each((1, 0), (-1, 0), (0, 1), (0, -1))
   margin = each(3, 40)
-  var cells = plain.square(2 * margin + 1, (_, _) => false)
-  for step in 0..=margin { cells[margin + step * dy][margin + step * dx] = true }
+  cells = line_into_margin(margin, margin + 1, dx, dy)
   expect filled_within(cells, margin + 1, margin) is not none
   expect filled_within(cells, margin + 2, margin) is none
 }
