@@ -22,6 +22,15 @@ pub inline fn build(word_at: fn(Lane8, Lane8) -> u64) -> Tile {
   made
 }
 
+// These move a tile between memory and registers. An assignment would copy it through the stack.
+pub inline fn load(stored: Tile) -> Tile { build((v, k) => stored[v][k]) }
+
+pub inline fn store(edit stored: Tile, tile: Tile) {
+  for v in 0..8 {
+    for k in 0..8 { stored[v][k] = tile[v][k] }
+  }
+}
+
 pub inline fn of_cell(cell: Cell) -> Tile {
   row = u64(1) << (cell % 64)
   build((v, k) => if 8 * k + v == cell / 64 { row } else { 0 })
@@ -68,6 +77,8 @@ pub simd fn column(rows: Rows, x: Int) -> u64 {
 pub inline fn union(a: Tile, b: Tile) -> Tile { build((v, k) => a[v][k] | b[v][k]) }
 
 pub inline fn intersection(a: Tile, b: Tile) -> Tile { build((v, k) => a[v][k] & b[v][k]) }
+
+pub inline fn difference(a: Tile, b: Tile) -> Tile { build((v, k) => a[v][k] & ~b[v][k]) }
 
 pub inline fn overlaps(a: Tile, b: Tile) -> Bool {
   var even = [u64(0); 8], odd = [u64(0); 8]
@@ -148,7 +159,7 @@ pub inline fn neighbors(tile: Tile) -> Tile {
   var near = empty
   for v in 0..8 {
     (north, rows, south) = (above(tile, v), tile[v], below(tile, v))
-    near[v] = words(k => north[k] | south[k] | (rows[k] <<% 1) | (rows[k] >> 1))
+    near[v] = words(k => north[k] | south[k] | (rows[k] +% rows[k]) | (rows[k] >> 1))
   }
 
   near
@@ -164,26 +175,34 @@ pub inline fn spread(tile: Tile, allowed: Tile) -> Tile {
 pub simd fn flood(open: Tile, edit cells: Tile) {
   hint.no_inline()
   mirrored_open = mirrored(open)
-  var reached = cells
+  var reached = load(cells)
   loop {
-    // A carry only runs east, so the way west is taken in a mirror.
-    reached = mirrored(sweep(mirrored_open, mirrored(sweep(open, reached))))
-    if not overlaps(reached, neighbors(build((v, k) => open[v][k] & ~reached[v][k]))) { break }
+    reached = flood_round(open, mirrored_open, reached)
+    if not can_spread(reached, open) { break }
   }
 
-  cells = reached
+  store(edit cells, reached)
 }
 
-inline fn mirrored(tile: Tile) -> Tile { build((v, k) => tile[v][k].reverse_bits()) }
+pub inline fn can_spread(tile: Tile, open: Tile) -> Bool {
+  overlaps(neighbors(tile), difference(open, tile))
+}
+
+// Does part of a flood. A carry only runs east, so the way west is taken in a mirror.
+pub inline fn flood_round(open: Tile, mirrored_open: Tile, reached: Tile) -> Tile {
+  mirrored(sweep(mirrored_open, mirrored(sweep(open, reached))))
+}
+
+pub inline fn mirrored(tile: Tile) -> Tile { build((v, k) => tile[v][k].reverse_bits()) }
 
 // Walks as far east as it can, and then south and north, into each band and across it.
 inline fn sweep(open: Tile, starts: Tile) -> Tile {
   var reached = build((v, k) => starts[v][k] | (open[v][k] & ~(open[v][k] +% starts[v][k])))
+  var north = above(reached, 0), south = below(reached, 7)
   for v in 0..8 {
-    north = above(reached, v)
     reached[v] = words(k => reached[v][k] | (open[v][k] & north[k]))
-    south = below(reached, 7 - v)
     reached[7 - v] = words(k => reached[7 - v][k] | (open[7 - v][k] & south[k]))
+    (north, south) = (reached[v], reached[7 - v])
   }
 
   reached

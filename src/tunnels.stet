@@ -21,21 +21,54 @@ const rim_period = 4 * hard_period
 // No tunnel touches the chunk's outermost cells, since the neighbors wouldn't know of it. So each
 // part of the floor needs a place that's clear of those cells, or is one step from being so.
 pub simd fn connected(rooms: Rows, width: PlayerWidth, key: u64) -> Rows {
-  var floor = tile.of_rows(rooms), places = tile.places(floor, width)
-  var reached = tile.of_cell(tile.first(places) else return rooms)
+  var dig = Dig {}
+  tile.store(edit dig.floor, tile.of_rows(rooms))
+  tile.store(edit dig.places, tile.places(tile.load(dig.floor), width))
+  tile.store(edit dig.reached, tile.of_cell(tile.first(dig.places) else return rooms))
+  tile.flood(dig.places, edit dig.reached)
+  if dig.is_done() { return rooms }
+
   ground = Ground.new(width, key)
   var waves = Waves.new()
   loop {
-    // This is the only way out of the loop, so no chunk is returned in pieces.
-    tile.flood(places, edit reached)
-    goals = tile.build((v, k) => places[v][k] & ~reached[v][k])
-    if tile.is_empty(goals) { return tile.to_rows(floor) }
-
-    goal = ground.nearest_goal(reached, goals, edit waves)
-    waves.mark_way_back(goal, key, edit reached)
-    floor = tile.union(floor, tile.covered(reached, width))
-    places = tile.places(floor, width)
+    goal = ground.nearest_goal(dig, edit waves)
+    dig.tunnel_to(goal, waves, width, key)
+    if dig.is_done() { return tile.to_rows(dig.floor) }
   }
+}
+
+// `reached` has every place that the player can walk to from the first one.
+type Dig { floor: Tile = tile.empty, places: Tile = tile.empty, reached: Tile = tile.empty }
+
+inline fn Dig.goals(self) -> Tile { tile.difference(@places, @reached) }
+
+// Nothing is returned until this is so, and so no chunk is returned in pieces.
+inline fn Dig.is_done(self) -> Bool { tile.is_empty(@goals()) }
+
+simd fn Dig.tunnel_to(edit self, goal: tile.Cell, waves: Waves, width: PlayerWidth, key: u64) {
+  hint.no_inline()
+
+  // Each step of the walk has to wait for the last, so the goal's region is flooded meanwhile.
+  open = tile.load(@places)
+  mirrored_open = tile.mirrored(open)
+  var walk = waves.walk_from(goal), region = tile.of_cell(goal)
+  loop {
+    walk.step(waves, key, edit @reached)
+    region = tile.flood_round(open, mirrored_open, region)
+    if walk.is_done() { break }
+    walk.step(waves, key, edit @reached)
+    if walk.is_done() { break }
+  }
+
+  floor = tile.union(@floor, tile.covered(tile.load(@reached), width))
+  tile.store(edit @floor, floor)
+  places = tile.places(floor, width)
+  tile.store(edit @places, places)
+
+  // The tunnel may have made new places beside itself, and the flood may not have finished.
+  reached = tile.spread(tile.union(@reached, region), places)
+  tile.store(edit @reached, reached)
+  if tile.can_spread(reached, places) { tile.flood(@places, edit @reached) }
 }
 
 // Each of `diggable`, `inner` and `soft` is part of the one before. `near_inner` has the inner
@@ -57,21 +90,20 @@ inline fn places_clear_of_sides(width: PlayerWidth, gap: Int) -> Tile {
 
 // Spreads from everything that's reached at once, until a wave is next to a goal, and returns the
 // first such goal. It leaves out any waves that can't affect the way back from there.
-simd fn Ground.nearest_goal(self, reached: Tile, goals: Tile, edit waves: Waves) -> tile.Cell {
+simd fn Ground.nearest_goal(self, dig: Dig, edit waves: Waves) -> tile.Cell {
   hint.no_inline()
   waves.clear()
-  waves.push(reached)
-  near_goals = tile.intersection(tile.neighbors(goals), @diggable)
+  waves.push(dig.reached)
+  near_goals = tile.intersection(tile.neighbors(dig.goals()), @diggable)
 
   // Until the search gets to the inner places, only the rim's waves move it.
-  var seen = reached
-  if not tile.overlaps(seen, @near_inner) {
+  if not tile.overlaps(dig.reached, @near_inner) {
     hint.cold_path()
-    @add_rim_waves(@cross_rim(seen, near_goals).steps, edit waves)
-    seen = waves.last()
+    @add_rim_waves(@cross_rim(tile.load(dig.reached), near_goals).steps, edit waves)
   }
 
   // Once it's nearer to a goal than any inner place is, only those matter again.
+  seen = waves.last()
   approach = @cross_rim(near_goals, seen)
   if not tile.overlaps(seen, approach.places) {
     loop {
@@ -89,7 +121,7 @@ simd fn Ground.nearest_goal(self, reached: Tile, goals: Tile, edit waves: Waves)
     waves.drop_last(late)
   }
 
-  arrivals = tile.intersection(tile.neighbors(waves.last()), goals)
+  arrivals = tile.intersection(tile.neighbors(waves.last()), dig.goals())
   tile.first(arrivals) else panic("a wave is next to a goal")
 }
 

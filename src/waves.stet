@@ -41,70 +41,85 @@ pub inline fn Waves.last(self, back: u8 = 0) -> Tile {
 
 pub inline fn Waves.drop_last(edit self, count: u8) { @end -= 64 * Int(count) }
 
-// Follows the waves back to the first, from a place next to the last one, and adds each place on
-// the way to a tile.
-pub simd fn Waves.mark_way_back(self, goal: tile.Cell, key: u64, edit way: Tile) {
-  hint.no_inline()
-  var place = goal, start = @end - 64 - first_wave
-  while start >= 0 {
-    recent = @words[start..start + first_wave + 64]
-    (x, rows) = (place % 64, slots[place / 64])
-    here = recent[first_wave + Int(rows.here)]
-    ways = bit(here >> 1, x)
-      + 2 * bit(recent[first_wave + Int(rows.south)], x)
-      + 4 * (bit(here <<% 1, x) + 2 * bit(recent[first_wave + Int(rows.north)], x))
-    way[rows.here / 8][rows.here % 8] |= u64(1) << x
+// A walk back through the waves. `slot` is where its place's row is among a wave's words, and
+// `start` is where the waves that it looks at next begin.
+pub type Walk { place: Int, slot: Slot, start: Int }
 
-    // Ties are broken at random, or every tunnel would bend the same way.
-    place += steps[Int(noise.word(key, 64 + place) % 4)][ways]
+// Starts from a place next to the last wave.
+pub inline fn Waves.walk_from(self, goal: tile.Cell) -> Walk {
+  Walk { place: goal, slot: slot_of(goal / 64), start: @end - 64 - first_wave }
+}
 
-    // The next step is into the last wave that doesn't have this place.
-    (next_x, slot) = (place % 64, Int(slots[place / 64].here))
-    older = (bit(recent[slot], next_x) + bit(recent[64 + slot], next_x))
-      + (bit(recent[128 + slot], next_x) + bit(recent[192 + slot], next_x))
-    start -= 64 + 64 * older
-    if older == lookback {
-      while bit(@words[start + first_wave + slot], next_x) == 1 { start -= 64 }
-    }
+pub inline fn Walk.is_done(self) -> Bool { @start < 0 }
+
+// Adds the walk's place to `way`, and steps into the last wave that doesn't have that place.
+pub inline fn Walk.step(edit self, waves: Waves, key: u64, edit way: Tile) {
+  recent = waves.words[@start..@start + first_wave + 64]
+  (x, beside) = (@place & 63, rows_beside[@slot])
+  here = recent[first_wave + @slot]
+  ways = (bit(here >> 1, x) + 2 * bit(recent[first_wave + Int(beside.south)], x))
+    + 4 * (bit(here <<% 1, x) + 2 * bit(recent[first_wave + Int(beside.north)], x))
+  way[@slot / 8][@slot % 8] |= u64(1) << x
+
+  // Ties are broken at random, or every tunnel would bend the same way.
+  move = moves[@slot / 8][Int(noise.word(key, 64 + @place) % 4)][ways]
+  @place += move.place
+  @slot += move.slot
+
+  next_x = @place & 63
+  older = (bit(recent[@slot], next_x) + bit(recent[64 + @slot], next_x))
+    + (bit(recent[128 + @slot], next_x) + bit(recent[192 + @slot], next_x))
+  @start = @start - 64 - 64 * older
+  if older == lookback {
+    hint.cold_path()
+    while bit(waves.words[@start + first_wave + @slot], next_x) == 1 { @start -= 64 }
   }
 }
 
 inline fn bit(row: u64, x: Int) -> Int { Int((row >> x) & 1) }
 
-// Where a row and its neighbors are among a wave's words. A row stands in for a neighbor that it
-// doesn't have, which is harmless, since a place is never in the wave that it steps into.
-type Slots { north: Slot, here: Slot, south: Slot }
-type Slot = u8 where it < 64
+type Slot = Int where 0 <= it < 64
 
-const slots = all_slots()
+fn slot_of(y: Slot) -> Slot { y % 8 * 8 + y / 8 }
 
-fn all_slots() -> [Slots; 64] {
-  var all = [Slots { north: 0, here: 0, south: 0 }; 64]
+// The slots of the rows beside each slot's. A row stands in for a neighbor that it doesn't have,
+// which is harmless, since a place is never in the wave that it steps into.
+const rows_beside = all_rows_beside()
+
+type Beside { north: u8, south: u8 } where north < 64, south < 64
+
+fn all_rows_beside() -> [Beside; 64] {
+  var all = [Beside { north: 0, south: 0 }; 64]
   for y in 0..64 {
-    all[y] = Slots {
-      north: slot_of(max(y - 1, 0)),
-      here: slot_of(y),
-      south: slot_of(min(y + 1, 63)),
+    all[slot_of(y)] = Beside {
+      north: u8(slot_of(max(y - 1, 0))),
+      south: u8(slot_of(min(y + 1, 63))),
     }
   }
 
   all
 }
 
-fn slot_of(y: Int) -> Slot { u8(y % 8 * 8 + y / 8) }
+const directions = [(1, 0), (0, 1), (-1, 0), (0, -1)]
 
-// What a step east, south, west or north adds to a cell's number.
-const directions: [i8; 4] = [1, 64, -1, -64]
+// What a step adds to a walk. It's found by the row within its band, the direction to try first,
+// and a bit for each direction that's possible.
+const moves = all_moves()
 
-// The step to take, by the direction to try first, and a bit for each direction that's possible.
-const steps = all_steps()
+type Move { place: i8 = 0, slot: i8 = 0 }
 
-fn all_steps() -> [[i8; 16]; 4] {
-  var all = [[i8(0); 16]; 4]
-  for first_choice in 0..4 {
-    for ways in 1..16 {
-      turns = (u8(ways + 16 * ways) >> first_choice).trailing_zeros()
-      all[first_choice][ways] = directions[(first_choice + turns) % 4]
+fn all_moves() -> [[[Move; 16]; 4]; 8] {
+  var all = [[[Move {}; 16]; 4]; 8]
+  for y in 8..16 {
+    for first_choice in 0..4 {
+      for ways in 1..16 {
+        turns = (u8(ways + 16 * ways) >> first_choice).trailing_zeros()
+        (dx, dy) = directions[(first_choice + turns) % 4]
+        all[y % 8][first_choice][ways] = Move {
+          place: i8(64 * dy + dx),
+          slot: i8(slot_of(y + dy) - slot_of(y)),
+        }
+      }
     }
   }
 
