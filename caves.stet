@@ -13,7 +13,6 @@ import ./src/border { Border }
 import ./src/noise
 import ./src/pinches
 import ./src/recipe
-import ./src/runs
 import ./src/terrain { Terrain }
 import ./src/tile
 import ./src/tunnels
@@ -89,19 +88,21 @@ pub data Opening { start: Offset, width: Int }
 
 // Returns all the floor along a side, in order. There's at least one opening, each is as wide as
 // the player or wider, and the neighbor has the same ones on its facing side.
-pub fn Chunk.openings(self, side: Side) -> List<Opening> {
-  var floor = match side {
+pub simd fn Chunk.openings(self, side: Side) -> List<Opening> {
+  floor = match side {
     :north => @rows[0]
     :south => @rows[chunk_size - 1]
     :west => tile.column(@rows, 0)
     :east => tile.column(@rows, chunk_size - 1)
   }
 
-  var found = List<Opening>()
-  while floor != 0 {
-    run = runs.containing(floor, runs.lowest_bit(floor))
-    found.push(Opening { start: run.trailing_zeros(), width: run.count_ones() })
-    floor ^= run
+  var starts = floor & ~(floor <<% 1), ends = floor & ~(floor >> 1), found = List<Opening>()
+  found.reserve(starts.count_ones())
+  while starts != 0 {
+    start = starts.trailing_zeros()
+    found.push(Opening { start, width: ends.trailing_zeros() + 1 - start })
+    starts &= starts - 1
+    ends &= ends - 1
   }
 
   found

@@ -102,23 +102,20 @@ simd fn Ground.nearest_goal(self, dig: Dig, edit waves: Waves) -> tile.Cell {
     @add_rim_waves(@cross_rim(tile.load(dig.reached), near_goals).steps, edit waves)
   }
 
-  // Once it's nearer to a goal than any inner place is, only those matter again.
-  seen = waves.last()
-  approach = @cross_rim(near_goals, seen)
-  if not tile.overlaps(seen, approach.places) {
+  if tile.overlaps(near_goals, @inner) {
     loop {
       waves.make_room(rim_period)
-      if @add_period(approach.places, edit waves) { break }
+      if @add_period_until(near_goals, edit waves) { break }
     }
-  }
-
-  if approach.steps > 0 {
-    @add_rim_waves(approach.steps, edit waves)
   } else {
-    // The last few waves may have come after the one that arrived.
-    var late: u8 = 0
-    for back in 1..hard_period { late += u8(tile.overlaps(waves.last(u8(back)), near_goals)) }
-    waves.drop_last(late)
+    // Once it's nearer to a goal than any inner place is, only those matter again.
+    approach = @cross_rim(tile.load(near_goals), waves.last())
+    while not tile.overlaps(waves.last(), approach.places) {
+      waves.make_room(rim_period)
+      @add_period(edit waves)
+    }
+
+    @add_rim_waves(approach.steps, edit waves)
   }
 
   arrivals = tile.intersection(tile.neighbors(waves.last()), dig.goals())
@@ -150,20 +147,29 @@ inline fn Ground.add_rim_waves(self, count: u8, edit waves: Waves) {
   }
 }
 
-// Adds waves up to the next one that enters the rim. Returns true if they meet a target, and then
-// stops at the first hard wave that has done so.
-simd fn Ground.add_period(self, targets: Tile, edit waves: Waves) -> Bool {
+simd fn Ground.add_period(self, edit waves: Waves) {
   hint.no_inline()
+  _ = @spread_for_period(edit waves, _ => false)
+}
+
+simd fn Ground.add_period_until(self, targets: Tile, edit waves: Waves) -> Bool {
+  hint.no_inline()
+  @spread_for_period(edit waves, seen => tile.overlaps(seen, targets))
+}
+
+// Adds waves up to the next one that enters the rim. Returns true if it arrives before that.
+inline fn Ground.spread_for_period(self, edit waves: Waves, has_arrived: fn(Tile) -> Bool) -> Bool {
   var seen = waves.last()
   for left in reverse 0..rim_period / hard_period {
     for _ in 1..hard_period {
+      if has_arrived(seen) { return true }
       seen = tile.spread(seen, @soft)
       waves.push(seen)
     }
 
+    if has_arrived(seen) { return true }
     seen = tile.spread(seen, if left == 0 { @diggable } else { @inner })
     waves.push(seen)
-    if tile.overlaps(seen, targets) { return true }
   }
 
   false
