@@ -5,7 +5,7 @@ pub inline fn containing(floor: u64, seeds: u64) -> u64 {
   spread_east(floor, seeds) | spread_west(floor, seeds)
 }
 
-inline fn spread_east(floor: u64, seeds: u64) -> u64 {
+pub inline fn spread_east(floor: u64, seeds: u64) -> u64 {
   // A cell is reached if it's floor, and it's a seed or its neighbor to the west is reached.
   claim result == floor & (seeds | (result <<% 1)) by bits
 
@@ -17,9 +17,15 @@ inline fn spread_east(floor: u64, seeds: u64) -> u64 {
 inline fn spread_west(floor: u64, seeds: u64) -> u64 {
   claim result == floor & (seeds | (result >> 1)) by bits
 
-  // A carry can't go this way, so it takes strides that double in length.
-  var reached = seeds & floor, clear = floor
-  for power in 0..6 {
+  stride_west(floor, seeds & floor, 6)
+}
+
+// A carry can't go west, so this spreads some floor that way by strides that double in length.
+pub inline fn stride_west(floor: u64, starts: u64, strides: Int) -> u64 {
+  require 0 <= strides <= 6
+
+  var reached = starts, clear = floor
+  for power in 0..strides {
     reached |= clear & (reached >> (1 << power))
     clear &= clear >> (1 << power)
   }

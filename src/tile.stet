@@ -1,6 +1,7 @@
 // Sets of cells within one chunk.
 import hint
 import ./pinches { PlayerWidth }
+import ./runs
 import ./vector { Lane8, Words, words }
 
 // Cell (x, y) is bit x of row y.
@@ -174,10 +175,9 @@ pub inline fn spread(tile: Tile, allowed: Tile) -> Tile {
 // Adds to some open cells every other that a walk over open cells can get to from them.
 pub simd fn flood(open: Tile, edit cells: Tile) {
   hint.no_inline()
-  mirrored_open = mirrored(open)
   var reached = load(cells)
   loop {
-    reached = flood_round(open, mirrored_open, reached)
+    reached = flood_round(open, reached)
     if not can_spread(reached, open) { break }
   }
 
@@ -188,16 +188,23 @@ pub inline fn can_spread(tile: Tile, open: Tile) -> Bool {
   overlaps(neighbors(tile), difference(open, tile))
 }
 
-// Does part of a flood. A carry only runs east, so the way west is taken in a mirror.
-pub inline fn flood_round(open: Tile, mirrored_open: Tile, reached: Tile) -> Tile {
-  mirrored(sweep(mirrored_open, mirrored(sweep(open, reached))))
+// Does part of a flood, by walking in each direction in turn.
+pub inline fn flood_round(open: Tile, reached: Tile) -> Tile {
+  walk_north_and_south(open, walk_west(open, walk_east(open, reached)))
 }
 
-pub inline fn mirrored(tile: Tile) -> Tile { build((v, k) => tile[v][k].reverse_bits()) }
+inline fn walk_east(open: Tile, starts: Tile) -> Tile {
+  build((v, k) => runs.spread_east(open[v][k], starts[v][k]))
+}
 
-// Walks as far east as it can, and then south and north, into each band and across it.
-inline fn sweep(open: Tile, starts: Tile) -> Tile {
-  var reached = build((v, k) => starts[v][k] | (open[v][k] & ~(open[v][k] +% starts[v][k])))
+// It stops after 15 cells, since a longer stride seldom saves a round.
+inline fn walk_west(open: Tile, starts: Tile) -> Tile {
+  build((v, k) => runs.stride_west(open[v][k], starts[v][k], 4))
+}
+
+// It goes into the next band and across that one, and no further.
+inline fn walk_north_and_south(open: Tile, starts: Tile) -> Tile {
+  var reached = starts
   var north = above(reached, 0), south = below(reached, 7)
   for v in 0..8 {
     reached[v] = words(k => reached[v][k] | (open[v][k] & north[k]))

@@ -29,7 +29,7 @@ pub simd fn connected(rooms: Rows, width: PlayerWidth, key: u64) -> Rows {
   if dig.is_done() { return rooms }
 
   ground = Ground.new(width, key)
-  var waves = Waves.new()
+  var waves = Waves.new(1 + rim_period)
   loop {
     goal = ground.nearest_goal(dig, edit waves)
     dig.tunnel_to(goal, waves, width, key)
@@ -50,11 +50,10 @@ simd fn Dig.tunnel_to(edit self, goal: tile.Cell, waves: Waves, width: PlayerWid
 
   // Each step of the walk has to wait for the last, so the goal's region is flooded meanwhile.
   open = tile.load(@places)
-  mirrored_open = tile.mirrored(open)
   var walk = waves.walk_from(goal), region = tile.of_cell(goal)
   loop {
     walk.step(waves, key, edit @reached)
-    region = tile.flood_round(open, mirrored_open, region)
+    region = tile.flood_round(open, region)
     if walk.is_done() { break }
     walk.step(waves, key, edit @reached)
     if walk.is_done() { break }

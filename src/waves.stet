@@ -11,7 +11,9 @@ const first_wave = 64 * lookback
 // from `end` on are spare.
 pub type Waves { words: List<u64>, end: Size = first_wave }
 
-pub fn Waves.new() -> Waves { Waves { words: List.filled(first_wave + 64 * 24, u64(0)) } }
+pub fn Waves.new(room: u8) -> Waves {
+  Waves { words: List.filled(first_wave + 64 * Int(room), u64(0)) }
+}
 
 pub inline fn Waves.clear(edit self) { @end = first_wave }
 
@@ -32,14 +34,10 @@ pub inline fn Waves.push(edit self, seen: Tile) {
   @end += 64
 }
 
-// Returns the last wave, or the one that's `back` before it.
-pub inline fn Waves.last(self, back: u8 = 0) -> Tile {
-  start = @end - 64 * (Int(back) + 1)
-  wave = @words[start..start + 64]
+pub inline fn Waves.last(self) -> Tile {
+  wave = @words[@end - 64..@end]
   tile.build((v, k) => wave[8 * v + k])
 }
-
-pub inline fn Waves.drop_last(edit self, count: u8) { @end -= 64 * Int(count) }
 
 // A walk back through the waves. `slot` is where its place's row is among a wave's words, and
 // `start` is where the waves that it looks at next begin.
