@@ -45,7 +45,7 @@ pub simd fn around(
   (reach, tall_margin) = (margin.ceil_div(64), margin.round_up(8))
   var cells = Field.new(64 + 128 * reach)
   for column in 0..=2 * reach {
-    var rows = Rows.new(seed, chunk_x +% (column - reach), chunk_y, -tall_margin)
+    var rows = RowCursor.new(seed, chunk_x +% (column - reach), chunk_y, -tall_margin)
     for row in 0..64 + 2 * tall_margin by 16 {
       (upper, lower) = draw(rows.next_eight(), rows.next_eight(), threshold)
       at = 2 * column * cells.stride + row
@@ -63,17 +63,17 @@ pub simd fn around(
 
 // Goes south through a column of chunks. `y` counts from the top of the one at `chunk_y`, and `key`
 // is that of the one that it's in.
-type Rows { seed: u64, chunk_x: Int, chunk_y: Int, y: Int, key: u64 }
+type RowCursor { seed: u64, chunk_x: Int, chunk_y: Int, y: Int, key: u64 }
 
-inline fn Rows.new(seed: u64, chunk_x: Int, chunk_y: Int, y: Int) -> Rows {
-  Rows { seed, chunk_x, chunk_y, y, key: key(seed, :terrain, chunk_x, chunk_y +% (y >> 6)) }
+inline fn RowCursor.new(seed: u64, chunk_x: Int, chunk_y: Int, y: Int) -> RowCursor {
+  RowCursor { seed, chunk_x, chunk_y, y, key: key(seed, :terrain, chunk_x, chunk_y +% (y >> 6)) }
 }
 
 // Returns what `word` would mix to give the first word of each row.
-inline fn Rows.next_eight(edit self) -> Words {
+inline fn RowCursor.next_eight(edit self) -> Words {
   first = @key +% u64(@y & 63) *% gamma
   @y += 8
-  if @y & 63 == 0 { self = Rows.new(@seed, @chunk_x, @chunk_y, @y) }
+  if @y & 63 == 0 { self = RowCursor.new(@seed, @chunk_x, @chunk_y, @y) }
   words(k => first +% u64(k + 1) *% gamma)
 }
 

@@ -15,10 +15,15 @@ pub data Probe {
 // A pocket lies mostly south of its top, so the patch has only this many rows to the north.
 const headroom = 4
 
+// A top is known by its east end, so that goes a little east of the middle.
+const top_column = 18
+
 pub inline fn Probe.new(cells: Field, top: Top) -> Probe {
-  // The flood starts from the top's whole run, or from as much of it as the patch has.
-  x = (top.x - 18).clamp(0, cells.side - 32)
+  x = (top.x - top_column).clamp(0, cells.side - 32)
   y = (top.y - headroom).clamp(0, cells.side - 16)
+
+  // The flood starts from the top's whole run, or from as much of it as the patch has. That's
+  // nothing if the pocket has been filled from another of its tops.
   at = x / 32 * cells.stride + top.y
   row = (u64(cells.words[at]) | (u64(cells.words[at + cells.stride]) << 32)) >> (x % 32)
   up_to_end = (u64(2) << (top.x - x)) - 1

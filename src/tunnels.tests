@@ -1,5 +1,6 @@
 import random
 import ./plain
+import ./runs
 
 type SmallWidth = Int where 1 <= it <= 12
 
