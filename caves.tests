@@ -160,3 +160,12 @@ test "a seed gives the cave that it always has" {
   expect fingerprint(Cave.new(2027)) == 7_370_155_141_752_456_854
   expect fingerprint(Cave.new(1, sparse)) == 7_971_027_033_057_784_872
 }
+
+test "so does a recipe with the most passes, the largest pockets or a wide player" {
+  molten = Recipe { floor_percent: 50, passes: [:melt(255)], tiny_pocket: 0, player_width: 1 }
+  raw = Recipe { floor_percent: 55, passes: [], tiny_pocket: 255, player_width: 1 }
+  expect fingerprint(Cave.new(4, molten)) == 17_913_986_447_443_749_846
+  expect fingerprint(Cave.new(4, raw)) == 4_476_187_466_238_014_516
+  expect fingerprint(Cave.new(4, Recipe { floor_percent: 44, player_width: 13 }))
+    == 17_033_216_279_699_799_739
+}

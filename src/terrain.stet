@@ -49,10 +49,9 @@ pub fn Terrain.new(seed: u64, recipe: Recipe) -> Terrain fails MarginTooWide {
 pub fn Terrain.around(self, chunk_x: Int, chunk_y: Int) -> Field {
   tested claim result.side == 64 + 2 * recipe.ring
 
-  // Only a pocket that's one cell wide needs all of its reach. Most are rounder, so a small part of
-  // it is tried first. Any part that settles every pocket gives the same terrain.
+  // Any slack that settles every pocket gives the same terrain.
   reach = pockets.reach(@min_pocket)
-  var slack = min(@min_pocket.isqrt() + 3, reach)
+  var slack = @first_slack()
   loop {
     if @with_slack(chunk_x, chunk_y, slack) is some(cells) { return cells }
     if slack == reach { panic("a pocket is settled within its reach") }
@@ -60,7 +59,10 @@ pub fn Terrain.around(self, chunk_x: Int, chunk_y: Int) -> Field {
   }
 }
 
-// Tries to make that terrain by following each pocket only `slack` cells beyond what's needed.
+// Only a pocket that's one cell wide needs all of its reach, and most are far rounder.
+fn Terrain.first_slack(self) -> Size { min(@min_pocket.isqrt() + 3, pockets.reach(@min_pocket)) }
+
+// Tries to make the terrain by following each pocket only `slack` cells beyond what's needed.
 fn Terrain.with_slack(self, chunk_x: Int, chunk_y: Int, slack: Size) -> Field? {
   require slack <= pockets.reach(@min_pocket)
 

@@ -23,3 +23,10 @@ test "the widest margin is accepted, and one more cell is refused" {
   expect Terrain.new(1, widest).around(0, 0).side == 66
   expect Terrain.new(1, Recipe { ..widest, tiny_pocket: 154 }) fails MarginTooWide { margin: 257 }
 }
+
+test "it's the same when a straggling pocket makes it try again with a wider margin" {
+  raw = Recipe { floor_percent: 55, passes: [], tiny_pocket: 100 }
+  terrain = Terrain.new(1, raw)
+  expect terrain.with_slack(0, 0, terrain.first_slack()) is none
+  expect plain.cells_of(terrain.around(0, 0)) == plain.terrain(1, raw, 0, 0, 1, 110)
+}

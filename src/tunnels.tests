@@ -55,3 +55,14 @@ test "a checkerboard, which has the most pockets, is joined" {
   floor = connected(plain.rows_of(checkers), 1, 0)
   expect region_count(floor, 1) == 1
 }
+
+test "the longest tunnel along the rim is dug, for a player with few inner places or none" {
+  width = each(49..=52)
+  far = 63 - width
+  rooms = plain.square(64, (x, y) => {
+    (1 <= min(x, y) and max(x, y) <= width) or (far <= min(x, y) and max(x, y) < 63)
+  })
+
+  floor = connected(plain.rows_of(rooms), width, 1)
+  expect plain.cells_of_rows(floor) == plain.connected(rooms, width, 1)
+}
