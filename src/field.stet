@@ -60,7 +60,7 @@ pub inline fn each_patch(side: Length, visit: fn(Length, Length)) {
 // Keeps only the square whose northwest cell is (x, y).
 pub simd fn Field.keep_square(edit self, x: Length, y: Length, side: Length) {
   require x + side <= @side, y + side <= @side
-  tested claim @side == side
+  claim @side == side
 
   stride = @stride
   each_patch(side, (strip, row) => {

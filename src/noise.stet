@@ -37,7 +37,7 @@ pub simd fn around(
   chunk_y: Int,
   margin: Length,
 ) -> Field {
-  tested claim result.side == 64 + 2 * margin
+  claim result.side == 64 + 2 * margin
 
   threshold = ((floor_percent << draw_bits) + 50) / 100
 

@@ -11,7 +11,7 @@ pub type Rule = smooth | melt | grow | shrink
 // in the next. So each lane has two rows that are neighbors, and they share most of their counting.
 pub simd fn apply(edit cells: Field, rules: [Rule]) {
   require cells.side >= 2 * rules.size
-  tested claim cells.side == old cells.side - 2 * rules.size
+  claim cells.side == old cells.side - 2 * rules.size
 
   reorder_rows(edit cells, k => k % 16 * 2 + k / 16)
   for rule in rules {

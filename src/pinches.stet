@@ -14,7 +14,7 @@ pub fn reach(width: PlayerWidth) -> Int { width / 2 + width - 1 }
 // ends up smaller by `reach` on every side.
 pub simd fn widen(edit cells: Field, width: PlayerWidth) {
   require cells.side >= 2 * reach(width)
-  tested claim cells.side == old cells.side - 2 * reach(width)
+  claim cells.side == old cells.side - 2 * reach(width)
 
   if width == 1 { return }
 
@@ -36,6 +36,8 @@ inline fn fold_squares(edit cells: Field, width: Int, combine: fn(u32, u32) -> u
 
   var size = 1
   while size < width {
+    invariant size <= width and cells.side == old cells.side - (size - 1)
+
     step = min(size, width - size)
     fold_corners(edit cells, step, combine)
     size += step

@@ -18,7 +18,7 @@ pub fn reach(min_cells: Int) -> Int { min_cells - 1 }
 // field is then of no use.
 pub fn fill_tiny(edit cells: Field, min_cells: Int, margin: Length) -> Bool {
   require min_cells >= 1, 2 * margin <= cells.side, cells.side >= 32, margin > 0 or min_cells == 1
-  tested claim if result { cells.side == old cells.side - 2 * margin }
+  claim if result { cells.side == old cells.side - 2 * margin }
 
   if min_cells > 1 {
     // Only the pockets that show in the result are explored.
