@@ -1,5 +1,4 @@
 // How hard each of a chunk's places is to dig, and the search for the easiest tunnel through them.
-import hint
 import ./noise
 import ./pinches { PlayerWidth }
 import ./runs
@@ -36,14 +35,12 @@ inline fn places_clear_of_sides(width: PlayerWidth, gap: Int) -> Tile {
 // that isn't. Returns the first such goal. It leaves out any waves that can't affect the way back
 // from there.
 pub simd fn Ground.nearest_goal(self, places: Tile, reached: Tile, edit waves: Waves) -> tile.Cell {
-  hint.no_inline()
   waves.clear()
   waves.push(reached)
   near_goals = tile.intersection(tile.neighbors(tile.difference(places, reached)), @diggable)
 
   // Until the search gets to the inner places, only the rim's waves move it.
   if not tile.overlaps(reached, @near_inner) {
-    hint.cold_path()
     @add_rim_waves(@cross_rim(tile.load(reached), near_goals).steps, edit waves)
   }
 
@@ -94,12 +91,10 @@ inline fn Ground.add_rim_waves(self, count: u8, edit waves: Waves) {
 }
 
 simd fn Ground.add_period(self, edit waves: Waves) {
-  hint.no_inline()
   _ = @spread_for_period(edit waves, _ => false)
 }
 
 simd fn Ground.add_period_until(self, targets: Tile, edit waves: Waves) -> Bool {
-  hint.no_inline()
   @spread_for_period(edit waves, seen => tile.overlaps(seen, targets))
 }
 

@@ -3,7 +3,6 @@
 //
 // Every pocket has a top: a run of floor with none just north of it. A probe floods a patch around
 // each top, and a survey follows the few pockets that leave their patches with too few cells.
-import hint
 import ./field { Field, Length }
 import ./probe { Probe }
 import ./survey { Piece, Survey }
@@ -39,7 +38,6 @@ const later_steps = 4
 
 // Fills the tiny pockets that fit in their patches. Returns the tops that it can't settle.
 simd fn probe_all(edit cells: Field, starts: [Top], min_cells: Int) -> List<Top> {
-  hint.no_inline()
   var unsettled = List<Top>(), small = [Probe {}; batch_size], next = 0
   while next < starts.size {
     // The probes that are still small are set aside without a branch, so that several overlap.
@@ -73,7 +71,6 @@ simd fn probe_all(edit cells: Field, starts: [Top], min_cells: Int) -> List<Top>
 }
 
 fn survey_all(edit cells: Field, starts: [Top], min_cells: Int) -> Bool {
-  hint.no_inline()
   var search = Survey.new(edit cells)
   for Top { x, y } in starts {
     seed = Piece { strip: x / 32, y, cells: u32(1) << (x % 32) }

@@ -1,5 +1,4 @@
 // Sets of cells within one chunk.
-import hint
 import ./pinches { PlayerWidth }
 import ./runs
 import ./vector { Lane8, Words, words }
@@ -174,7 +173,6 @@ pub inline fn spread(tile: Tile, allowed: Tile) -> Tile {
 
 // Adds to some open cells every other that a walk over open cells can get to from them.
 pub simd fn flood(open: Tile, edit cells: Tile) {
-  hint.no_inline()
   var reached = load(cells)
   loop {
     reached = flood_round(open, reached)

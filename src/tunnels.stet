@@ -2,7 +2,6 @@
 //
 // The work is done on the player's places and not on cells, so a tunnel is always wide enough, and
 // a gap that the player can't get through counts as a wall.
-import hint
 import ./ground { Ground, rim_period }
 import ./pinches { PlayerWidth }
 import ./tile { Rows, Tile }
@@ -34,8 +33,6 @@ type Dig { floor: Tile = tile.empty, places: Tile = tile.empty, reached: Tile = 
 inline fn Dig.is_done(self) -> Bool { tile.is_empty(tile.difference(@places, @reached)) }
 
 simd fn Dig.tunnel_to(edit self, goal: tile.Cell, waves: Waves, width: PlayerWidth, key: u64) {
-  hint.no_inline()
-
   // Each step of the walk has to wait for the last, so the goal's region is flooded meanwhile.
   open = tile.load(@places)
   var walk = waves.walk_from(goal), region = tile.of_cell(goal)

@@ -1,5 +1,4 @@
 // The record of a search that spreads through a chunk, and the way back through it.
-import hint
 import ./noise
 import ./tile { Tile }
 
@@ -19,10 +18,7 @@ pub inline fn Waves.clear(edit self) { @end = first_wave }
 
 // Growing is kept apart from `push`, since a call in a loop drives its vectors out of registers.
 pub inline fn Waves.make_room(edit self, count: u8) {
-  if @words.size < @end + 64 * Int(count) {
-    hint.cold_path()
-    @words.grow_to(@end + 64 * Int(count), 0)
-  }
+  if @words.size < @end + 64 * Int(count) { @words.grow_to(@end + 64 * Int(count), 0) }
 }
 
 pub inline fn Waves.push(edit self, seen: Tile) {
@@ -69,7 +65,6 @@ pub inline fn Walk.step(edit self, waves: Waves, key: u64, edit way: Tile) {
     + (bit(recent[128 + @slot], next_x) + bit(recent[192 + @slot], next_x))
   @start = @start - 64 - 64 * older
   if older == lookback {
-    hint.cold_path()
     while bit(waves.words[@start + first_wave + @slot], next_x) == 1 { @start -= 64 }
   }
 }
