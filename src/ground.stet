@@ -12,7 +12,7 @@ const hard_period = 4
 // The places in a rim along the sides are harder still. Otherwise two neighbors often join the same
 // pair of openings by twin tunnels along their seam, which gives the seam away.
 const rim_width = 7
-pub const rim_period = 4 * hard_period
+const rim_period = 4 * hard_period
 
 // Each of `diggable`, `inner` and `soft` is part of the one before. `near_inner` has the inner
 // places and those next to them.

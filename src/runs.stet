@@ -33,8 +33,6 @@ pub inline fn stride_west(floor: u64, starts: u64, strides: Int) -> u64 {
   reached
 }
 
-pub inline fn lowest_bit(word: u64) -> u64 { word & (~word +% 1) }
-
 // Returns a word with the bits from start up to end set, as far as they lie within it.
 pub inline fn span(start: Int, end: Int) -> u64 { below(end) & ~below(start) }
 
@@ -68,7 +66,7 @@ inline fn extended(starts: u64, width: Int) -> u64 {
 
 // Calls `extend` with the steps that take a length from 1 to `width`. Each doubles it, apart from
 // the last, which may overlap.
-pub inline fn each_doubling(width: Int, extend: fn(Int)) {
+inline fn each_doubling(width: Int, extend: fn(Int)) {
   require 1 <= width < 64
 
   for power in 0..6 {

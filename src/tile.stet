@@ -154,7 +154,8 @@ pub inline fn covered(places: Tile, width: PlayerWidth) -> Tile {
   cells
 }
 
-// Returns the cells that share a side with one of the tile's.
+// Returns the cells that share a side with one of the tile's. Doubling a row moves it east, and
+// leaves the processor's shifters free to move it west.
 pub inline fn neighbors(tile: Tile) -> Tile {
   var near = empty
   for v in 0..8 {

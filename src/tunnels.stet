@@ -2,7 +2,7 @@
 //
 // The work is done on the player's places and not on cells, so a tunnel is always wide enough, and
 // a gap that the player can't get through counts as a wall.
-import ./ground { Ground, rim_period }
+import ./ground { Ground }
 import ./pinches { PlayerWidth }
 import ./tile { Rows, Tile }
 import ./waves { Waves }
@@ -18,7 +18,7 @@ pub simd fn connected(rooms: Rows, width: PlayerWidth, key: u64) -> Rows {
   if dig.is_done() { return rooms }
 
   rock = Ground.new(width, key)
-  var waves = Waves.new(1 + rim_period)
+  var waves = Waves.new()
   loop {
     goal = rock.nearest_goal(dig.places, dig.reached, edit waves)
     dig.tunnel_to(goal, waves, width, key)

@@ -10,8 +10,16 @@ const first_wave = 64 * lookback
 // from `end` on are spare.
 pub type Waves { words: List<u64>, end: Size = first_wave }
 
-pub fn Waves.new(room: u8) -> Waves {
-  Waves { words: List.filled(first_wave + 64 * Int(room), u64(0)) }
+// Few searches have more waves than this, so the list seldom has to move. Only those that are used
+// are ever written to.
+const usual_count = 56
+
+// There's room for the first wave already.
+pub fn Waves.new() -> Waves {
+  var words = List<u64>()
+  words.reserve_exact(first_wave + 64 * usual_count)
+  words.grow_to(first_wave + 64, 0)
+  Waves { words }
 }
 
 pub inline fn Waves.clear(edit self) { @end = first_wave }
