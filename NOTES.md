@@ -4,6 +4,7 @@
 - SPEC.md doesn't give a chunk's size. It's 64 by 64 cells, so that a row is one word.
 - SPEC.md doesn't give the player's shape. It's a square that moves a cell at a time, and never diagonally. The widest is 62 cells, which is what fits between a chunk's corners.
 - "Within a frame" is taken as a sixtieth of a second, on one core. No recipe of unlimited length could keep to that, so one that needs a margin of over 256 cells is refused. That leaves most of the frame for the game, and room for slower machines.
+- "64 cells at once" is taken as the least. The bitwise adders work on vectors of 512 cells.
 - SPEC.md doesn't define a pinch. It's a floor cell that the player can't cover. Two rooms that only overlap at a corner have no such cell, so that gap is opened only if the tunnels choose it. The player may have to go around.
 
 ## Rules that must always hold

@@ -35,9 +35,9 @@ x grows to the east and y to the south, and a chunk's coordinates can be any Int
 | `chunk.openings(side)` | The stretches of floor along `:north`, `:south`, `:west` or `:east` |
 | `chunk.nearest_place(x, y)` | Where the northwest cell of the player can go |
 | `caves.locate(cell)` | The chunk and the offset in it, for a world x or y |
-| `recipe.margin()` | How many cells of noise a chunk needs on each side |
+| `recipe.margin()` | The most cells of noise that a chunk can need on each side |
 
-demo/main.stet draws a cave in the terminal, and has four recipes to start from:
+demo/main.stet draws a cave in the terminal, and demo/styles.stet has four recipes to start from:
 
     stet build demo/main.stet -o tmp/demo
     tmp/demo --style grottoes --seed 7 --player-width 3 -x -50
@@ -62,18 +62,30 @@ A pass counts the floor in the 3 by 3 block around each cell.
 The margin is the number of repeats, plus `tiny_pocket`, plus one and a half times `player_width`, rounded down. `Cave.new` fails with `MarginTooWide` if that's over 256.
 
 ## How a chunk is made
-1. Noise is drawn for the chunk and its margin (src/noise.stet).
-2. The passes run, with bitwise adders that count for 64 cells at once (src/passes.stet).
+1. Noise is drawn for the chunk and its margin (src/noise.stet). Little of the margin for pockets is drawn at first, and if a pocket turns out to need more, steps 1 to 3 are done again.
+2. The passes run, with bitwise adders that count for a vector of 512 cells at once (src/passes.stet).
 3. Tiny pockets are filled, and floor that's too narrow for the player is widened (src/pockets.stet, src/pinches.stet). Each step so far uses up some of the margin, and none knows where chunks begin.
 4. A side is open wherever the player could cross it, or else gets a door (src/border.stet).
-5. Tunnels are dug until everything is joined (src/tunnels.stet).
+5. Tunnels are dug until everything is joined (src/tunnels.stet, src/ground.stet).
 
-On one core of a recent Xeon, a chunk of the default recipe takes about 40 µs, and one of the costliest recipes under 1 ms. To time yours: `stet build test/frame.stet -o tmp/frame && tmp/frame`.
+## Speed
+These are for one core of a recent AMD EPYC. A program picks the code for its processor as it runs.
+
+| | With AVX-512 | With AVX2 alone |
+|-|-|-|
+| A chunk of the default recipe | 4.5 µs | 11 µs |
+| A chunk with the most passes | 80 µs | 370 µs |
+| bench/main.stet, which explores 250,000 chunks | 1.25 s | 3.0 s |
+
+The benchmark's whole process takes about half a megabyte, and nothing is kept between chunks. To time your machine:
+
+    stet build bench/main.stet -o tmp/bench && tmp/bench
+    stet build test/frame.stet -o tmp/frame && tmp/frame
 
 ## What's proved, and what isn't
 **Proved**
-- The adders give the right count for each of a word's 64 cells, and each pass turns a count into rock or floor as the table above says. The loops that feed them are only tested.
-- The margin is as given above, a recipe is refused exactly when that's over 256, and the steps use up all of it but the one ring of cells that the openings need.
+- For each cell of a word, the adders count a row of three cells correctly, and each pass turns three such counts into rock or floor as the table above says. The loops that feed them are only tested.
+- The margin is as given above, a recipe is refused exactly when that's over 256, and the steps use up all of the margin that's drawn but the one ring of cells that the openings need. That drawing less of it never changes the terrain is only tested.
 - The openings chosen for a seam are never none, and each of its ends is open exactly when that corner is. Cutting them into the chunk is only tested.
 - `locate` gives a chunk and an offset that add up to the cell.
 
@@ -82,6 +94,7 @@ On one core of a recent Xeon, a chunk of the default recipe takes about 40 µs, 
 **Checked on every call:** tunneling only stops once a flood from one place has reached everywhere that the player fits. That flood is only tested, and so is the fact that tunneling stops.
 
 **Only tested**
-- The terrain is the same as that of a plain version (src/plain.tests), which works a cell at a time with a wider margin.
+- The terrain, the openings and the tunnels are the same as those of a plain version (src/plain.tests), which works a cell at a time with a wider margin.
 - Neighbors agree, openings are wide enough, and a plain search can walk the player to all of the floor. These are tried on generated recipes, on every player width, and at the ends of the world.
-- A seed gives the cave that it always has, no chunk panics, and the costliest recipes fit in a frame.
+- A seed gives the cave that it always has. test/load.sh checks that on an optimized build, for 250,000 chunks.
+- No chunk panics, and the costliest recipes fit in a frame.

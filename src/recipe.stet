@@ -21,7 +21,7 @@ pub data Recipe {
 // A chunk also needs the nearest cells of its neighbors, to agree on its openings.
 pub const ring = 1
 
-// Returns how many cells of noise a chunk needs on each of its sides.
+// Returns the most cells of noise that a chunk can need on each of its sides.
 pub fn Recipe.margin(self) -> Int {
   claim result
     == @passes.sum(pass => pass.times()) + @tiny_pocket + @player_width + @player_width / 2
