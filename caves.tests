@@ -27,6 +27,24 @@ test "a chunk is the plain version's" (seed: u64, x: Int, y: Int) {
   expect cells_of(Cave.new(seed, sample).chunk(x, y)) == plain.chunk(seed, sample, x, y)
 }
 
+test "so is a chunk with a wide player or large pockets" (seed: u64, x: Int, y: Int) {
+  set_time_limit(120s)
+  sample = samples.large_recipe(seed)
+  expect cells_of(Cave.new(seed, sample).chunk(x, y)) == plain.chunk(seed, sample, x, y)
+}
+
+test "so is a chunk at the limits of the margin" {
+  set_time_limit(120s)
+  sample = each(
+    Recipe { floor_percent: 58, passes: [], tiny_pocket: 163, player_width: 62 },
+    Recipe { floor_percent: 55, passes: [], tiny_pocket: 255, player_width: 1 },
+    Recipe { floor_percent: 42, passes: [:smooth(2)], tiny_pocket: 224, player_width: 20 },
+  )
+
+  expect sample.margin() == max_margin
+  expect cells_of(Cave.new(1, sample).chunk(0, 0)) == plain.chunk(1, sample, 0, 0)
+}
+
 test "so is a chunk of each of the demo's recipes" {
   sample = each(Style.all).recipe(each(1..=4))
   expect cells_of(Cave.new(3, sample).chunk(-1, 2)) == plain.chunk(3, sample, -1, 2)

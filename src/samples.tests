@@ -1,6 +1,7 @@
 // Recipes for the tests.
 import random
 import ./recipe { Pass, Recipe }
+import ./terrain
 
 // Returns a recipe with a margin of at most 50. Most of these make a mix of rock and floor, which
 // a recipe that was generated field by field seldom would.
@@ -22,4 +23,15 @@ pub fn recipe(seed: u64) -> Recipe {
     tiny_pocket: u16(rng.below(30)),
     player_width: 1 + rng.below(6),
   }
+}
+
+// Returns a recipe that may have any player, and any size of pocket that the margin has room for.
+// Half of them have no passes, since raw noise has the most large pockets, and the most straggling.
+pub fn large_recipe(seed: u64) -> Recipe {
+  var rng = random.new(~seed), made = recipe(seed)
+  if rng.below(2) == 0 { made.passes = [] }
+  made.player_width = 1 + rng.below(if rng.below(2) == 0 { 62 } else { 12 })
+  made.tiny_pocket = 0
+  made.tiny_pocket = u16(rng.below(1 + terrain.max_margin - made.margin()))
+  made
 }
