@@ -1,7 +1,10 @@
 // Sets of cells within one chunk.
 import ./pinches { PlayerWidth }
+import ./points { Point }
 import ./runs
 import ./vector { Lane8, Words, words }
+
+part proofs/tile
 
 // Cell (x, y) is bit x of row y.
 pub type Rows = [u64; 64]
@@ -17,28 +20,46 @@ pub const empty: Tile = [[0; 8]; 8]
 
 // Makes a tile from the word for each vector and lane.
 pub inline fn build(word_at: fn(Lane8, Lane8) -> u64) -> Tile {
+  claim every v in 0..8 {
+    every k in 0..8 { result[v][k] == word_at(v, k) }
+  }
+
   var made = [[u64(0); 8]; 8]
   for v in 0..8 { made[v] = words(k => word_at(v, k)) }
   made
 }
 
 // These move a tile between memory and registers. An assignment would copy it through the stack.
-pub inline fn load(stored: Tile) -> Tile { build((v, k) => stored[v][k]) }
+pub inline fn load(stored: Tile) -> Tile {
+  claim result == stored
+
+  build((v, k) => stored[v][k])
+}
 
 pub inline fn store(edit stored: Tile, tile: Tile) {
+  claim stored == tile
+
   for v in 0..8 {
     for k in 0..8 { stored[v][k] = tile[v][k] }
   }
 }
 
 pub inline fn of_cell(cell: Cell) -> Tile {
+  claim every p: Point { has(result, p) == (p == point_of(cell)) }
+
   row = u64(1) << (cell % 64)
   build((v, k) => if 8 * k + v == cell / 64 { row } else { 0 })
 }
 
-pub inline fn of_rows(rows: Rows) -> Tile { transposed(build((v, k) => rows[8 * v + k])) }
+pub inline fn of_rows(rows: Rows) -> Tile {
+  claim every p: Point { has(result, p) == rows_have(rows, p) }
+
+  transposed(build((v, k) => rows[8 * v + k]))
+}
 
 pub inline fn to_rows(tile: Tile) -> Rows {
+  claim every p: Point { rows_have(result, p) == has(tile, p) }
+
   bands = transposed(tile)
   var rows = [u64(0); 64]
   for v in 0..8 {
@@ -49,7 +70,13 @@ pub inline fn to_rows(tile: Tile) -> Rows {
 }
 
 // Swaps vectors with lanes, by three perfect shuffles.
-inline fn transposed(tile: Tile) -> Tile { shuffled(shuffled(shuffled(tile))) }
+inline fn transposed(tile: Tile) -> Tile {
+  claim every v in 0..8 {
+    every k in 0..8 { result[v][k] == tile[k][v] }
+  }
+
+  shuffled(shuffled(shuffled(tile)))
+}
 
 inline fn shuffled(tile: Tile) -> Tile {
   var made = [[u64(0); 8]; 8]
@@ -65,6 +92,7 @@ inline fn shuffled(tile: Tile) -> Tile {
 // Returns a column as a word, with its northmost cell in bit 0.
 pub simd fn column(rows: Rows, x: Int) -> u64 {
   require 0 <= x < 64
+  claim every y in 0..64 { has_bit(result, y) == has_bit(rows[y], x) }
 
   var cells: u64 = 0
   for v in 0..8 {
@@ -74,28 +102,61 @@ pub simd fn column(rows: Rows, x: Int) -> u64 {
   cells
 }
 
-pub inline fn union(a: Tile, b: Tile) -> Tile { build((v, k) => a[v][k] | b[v][k]) }
+pub inline fn union(a: Tile, b: Tile) -> Tile {
+  claim every p: Point { has(result, p) == (has(a, p) or has(b, p)) }
 
-pub inline fn intersection(a: Tile, b: Tile) -> Tile { build((v, k) => a[v][k] & b[v][k]) }
+  build((v, k) => a[v][k] | b[v][k])
+}
 
-pub inline fn difference(a: Tile, b: Tile) -> Tile { build((v, k) => a[v][k] & ~b[v][k]) }
+pub inline fn intersection(a: Tile, b: Tile) -> Tile {
+  claim every p: Point { has(result, p) == (has(a, p) and has(b, p)) }
+
+  build((v, k) => a[v][k] & b[v][k])
+}
+
+pub inline fn difference(a: Tile, b: Tile) -> Tile {
+  claim every p: Point { has(result, p) == (has(a, p) and not has(b, p)) }
+
+  build((v, k) => a[v][k] & ~b[v][k])
+}
 
 pub inline fn overlaps(a: Tile, b: Tile) -> Bool {
+  claim result == any p: Point { has(a, p) and has(b, p) }
+
   var even = [u64(0); 8], odd = [u64(0); 8]
   for v in 0..4 {
     even = words(k => even[k] | (a[2 * v][k] & b[2 * v][k]))
     odd = words(k => odd[k] | (a[2 * v + 1][k] & b[2 * v + 1][k]))
   }
 
+  prove every k in 0..8 {
+    (even[k] | odd[k] == 0) == every v in 0..8 { a[v][k] & b[v][k] == 0 }
+  }
+
+  proof overlap_by_words(a, b)
   vector.nonzero(words(k => even[k] | odd[k])) != 0
 }
 
-pub inline fn is_empty(tile: Tile) -> Bool { not overlaps(tile, tile) }
+pub inline fn is_empty(tile: Tile) -> Bool {
+  claim result == every p: Point { not has(tile, p) }
+
+  not overlaps(tile, tile)
+}
 
 // Returns the westmost cell of the northmost row that has one.
 pub inline fn first(tile: Tile) -> Cell? {
+  claim if result is some(cell) { has(tile, point_of(cell)) }
+  claim if result is none {
+    every p: Point { not has(tile, p) }
+  }
+
   var top = tile[7], depth = [u64(7); 8]
   for v in reverse 0..7 {
+    invariant every k in 0..8 { depth[k] < 8 and top[k] == tile[Int(depth[k])][k] }
+    invariant every k in 0..8 {
+      top[k] != 0 or every later in v..8 { tile[later][k] == 0 }
+    }
+
     top = words(k => if tile[v][k] != 0 { tile[v][k] } else { top[k] })
     depth = words(k => if tile[v][k] != 0 { u64(v) } else { depth[k] })
   }
@@ -107,6 +168,8 @@ pub inline fn first(tile: Tile) -> Cell? {
 
 // Returns the rows that are just north of a vector's.
 inline fn above(tile: Tile, v: Lane8) -> Words {
+  claim every k in 0..8 { result[k] == row_at(tile, 8 * k + v - 1) }
+
   rows = tile[(v + 7) % 8]
   if v > 0 {
     rows
@@ -116,6 +179,8 @@ inline fn above(tile: Tile, v: Lane8) -> Words {
 }
 
 inline fn below(tile: Tile, v: Lane8) -> Words {
+  claim every k in 0..8 { result[k] == row_at(tile, 8 * k + v + 1) }
+
   rows = tile[(v + 1) % 8]
   if v < 7 {
     rows
@@ -126,41 +191,113 @@ inline fn below(tile: Tile, v: Lane8) -> Words {
 
 // Returns the places where the player fits. A place is the northwest cell of the player's square.
 pub inline fn places(floor: Tile, width: PlayerWidth) -> Tile {
+  claim every p: Point { has(result, p) == fits(floor, width, p) }
+
   var found = floor
-  for _ in 1..width {
-    var south = empty
-    for v in 0..8 { south[v] = below(found, v) }
-    found = build((v, k) => {
-      both = found[v][k] & south[v][k]
-      both & (both >> 1)
-    })
+  for size in 1..width {
+    invariant every p: Point { has(found, p) == fits(floor, size, p) }
+
+    found = shrunk(found)
+    prove every p: Point { has(found, p) == fits(floor, size + 1, p) } by {
+      larger_square_fits(floor, size, p)
+    }
   }
 
   found
 }
 
+// Keeps the cells that are the northwest of a square of four.
+inline fn shrunk(tile: Tile) -> Tile {
+  claim every p: Point { has(result, p) == are_four_set(tile, p) }
+
+  var south = empty
+  for v in 0..8 { south[v] = below(tile, v) }
+  made = build((v, k) => {
+    both = tile[v][k] & south[v][k]
+    both & (both >> 1)
+  })
+
+  prove every p: Point { has(made, p) == are_four_set(tile, p) } by {
+    both = row_at(tile, p.y) & row_at(tile, p.y + 1)
+    prove row_at(made, p.y) == both & (both >> 1)
+    shrunk_bits(row_at(tile, p.y), row_at(tile, p.y + 1), p.x)
+  }
+
+  made
+}
+
 // Returns the cells that the player covers from any of these places.
 pub inline fn covered(places: Tile, width: PlayerWidth) -> Tile {
+  claim every p: Point {
+    has(result, p) == (p.is_between(0, 64) and is_covered(places, width, p))
+  }
+
   var cells = places
-  for _ in 1..width {
-    var north = empty
-    for v in 0..8 { north[v] = above(cells, v) }
-    cells = build((v, k) => {
-      either = cells[v][k] | north[v][k]
-      either | (either <<% 1)
-    })
+  for size in 1..width {
+    invariant every p: Point {
+      has(cells, p) == (p.is_between(0, 64) and is_covered(places, size, p))
+    }
+
+    cells = grown(cells)
+    prove every p: Point {
+      has(cells, p) == (p.is_between(0, 64) and is_covered(places, size + 1, p))
+    } by {
+      larger_square_covers(places, size, p)
+    }
   }
 
   cells
 }
 
+// Makes each cell the northwest of a square of four.
+inline fn grown(tile: Tile) -> Tile {
+  claim every p: Point {
+    has(result, p) == (p.is_between(0, 64) and is_one_of_four_set(tile, p))
+  }
+
+  var north = empty
+  for v in 0..8 { north[v] = above(tile, v) }
+  made = build((v, k) => {
+    either = tile[v][k] | north[v][k]
+    either | (either <<% 1)
+  })
+
+  prove every p: Point {
+    has(made, p) == (p.is_between(0, 64) and is_one_of_four_set(tile, p))
+  } by {
+    either = row_at(tile, p.y) | row_at(tile, p.y - 1)
+    prove if p.y < 64 { row_at(made, p.y) == either | (either <<% 1) }
+    grown_bits(row_at(tile, p.y), row_at(tile, p.y - 1), p.x)
+  }
+
+  made
+}
+
 // Returns the cells that share a side with one of the tile's. Doubling a row moves it east, and
 // leaves the processor's shifters free to move it west.
 pub inline fn neighbors(tile: Tile) -> Tile {
+  claim every p: Point {
+    has(result, p) == (p.is_between(0, 64) and is_next_to(tile, p))
+  }
+
   var near = empty
   for v in 0..8 {
     (north, rows, south) = (above(tile, v), tile[v], below(tile, v))
     near[v] = words(k => north[k] | south[k] | (rows[k] +% rows[k]) | (rows[k] >> 1))
+  }
+
+  prove every y in 0..64 {
+    row_at(near, y)
+      == row_at(tile, y - 1)
+        | row_at(tile, y + 1)
+        | (row_at(tile, y) +% row_at(tile, y))
+        | (row_at(tile, y) >> 1)
+  }
+
+  prove every p: Point {
+    has(near, p) == (p.is_between(0, 64) and is_next_to(tile, p))
+  } by {
+    neighbor_bits(row_at(tile, p.y - 1), row_at(tile, p.y), row_at(tile, p.y + 1), p.x)
   }
 
   near
@@ -168,6 +305,10 @@ pub inline fn neighbors(tile: Tile) -> Tile {
 
 // Returns the tile with those of its neighbors that are allowed.
 pub inline fn spread(tile: Tile, allowed: Tile) -> Tile {
+  claim every p: Point {
+    has(result, p) == (has(tile, p) or (has(allowed, p) and is_next_to(tile, p)))
+  }
+
   near = neighbors(tile)
   build((v, k) => tile[v][k] | (near[v][k] & allowed[v][k]))
 }
@@ -212,4 +353,48 @@ inline fn walk_north_and_south(open: Tile, starts: Tile) -> Tile {
   }
 
   reached
+}
+
+// The rest is for claims.
+
+// True if the tile has a cell. It has none that are outside the chunk.
+pub spec fn has(tile: Tile, p: Point) -> Bool {
+  opaque
+
+  claim if result { p.is_between(0, 64) }
+
+  has_bit(row_at(tile, p.y), p.x)
+}
+
+pub spec fn row_at(tile: Tile, y: Int) -> u64 {
+  if 0 <= y < 64 { tile[y % 8][y / 8] } else { 0 }
+}
+
+pub spec fn rows_have(rows: Rows, p: Point) -> Bool { 0 <= p.y < 64 and has_bit(rows[p.y], p.x) }
+
+pub spec fn point_of(cell: Int) -> Point { Point { x: cell % 64, y: cell / 64 } }
+
+pub spec fn is_next_to(tile: Tile, p: Point) -> Bool {
+  has(tile, p.moved(-1, 0))
+    or has(tile, p.moved(1, 0))
+    or has(tile, p.moved(0, -1))
+    or has(tile, p.moved(0, 1))
+}
+
+pub spec fn is_within(part: Tile, whole: Tile) -> Bool {
+  every p: Point {
+    if has(part, p) { has(whole, p) }
+  }
+}
+
+// True if a player whose northwest cell is at `place` has only floor under them.
+pub spec fn fits(floor: Tile, width: Int, place: Point) -> Bool {
+  every p: Point {
+    if p.is_in_square(place, width) { has(floor, p) }
+  }
+}
+
+// True if a player at one of these places is over the cell.
+pub spec fn is_covered(places: Tile, width: Int, p: Point) -> Bool {
+  any place: Point { has(places, place) and p.is_in_square(place, width) }
 }

@@ -1,0 +1,23 @@
+// The words that claims use for where a cell is.
+
+pub spec data Point { x: Int, y: Int }
+
+pub spec fn Point.moved(self, east: Int, south: Int) -> Point {
+  Point { x: @x + east, y: @y + south }
+}
+
+// True if the two cells share a side.
+pub spec fn Point.is_beside(self, other: Point) -> Bool {
+  (@y == other.y and (@x == other.x + 1 or @x == other.x - 1))
+    or (@x == other.x and (@y == other.y + 1 or @y == other.y - 1))
+}
+
+// True if both of its coordinates are in start..end.
+pub spec fn Point.is_between(self, start: Int, end: Int) -> Bool {
+  start <= @x < end and start <= @y < end
+}
+
+// True if it's in the square that has this northwest cell.
+pub spec fn Point.is_in_square(self, corner: Point, side: Int) -> Bool {
+  corner.x <= @x < corner.x + side and corner.y <= @y < corner.y + side
+}
