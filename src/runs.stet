@@ -74,3 +74,51 @@ inline fn each_doubling(width: Int, extend: fn(Int)) {
     if length < width { extend(min(length, width - length)) }
   }
 }
+
+// The rest is for claims.
+
+// True if `made` is some floor that a walk along the row can get to from the starts, and has at
+// least each cell whose neighbor at `from` is a start.
+pub spec fn walks(floor: u64, starts: u64, made: u64, from: Int) -> Bool {
+  (every x in 0..64 {
+    if has_bit(made, x) { has_bit(floor, x) }
+  })
+    and (every x in 0..64 {
+      if has_bit(floor, x) and (has_bit(starts, x) or has_bit(starts, x + from)) {
+        has_bit(made, x)
+      }
+    })
+    and starts & ~made == 0
+    and every piece: u64 {
+      if starts & ~piece == 0 and (every x in 0..63 { is_sealed_at(piece, made, x) }) {
+        made & ~piece == 0
+      }
+    }
+}
+
+// True if a step between the open cells x and x + 1 doesn't leave `piece`.
+pub spec fn is_sealed_at(piece: u64, open: u64, x: Int) -> Bool {
+  not (has_bit(open, x) and has_bit(open, x + 1)) or has_bit(piece, x) == has_bit(piece, x + 1)
+}
+
+pub proof fn east_is_a_walk(floor: u64, starts: u64) {
+  require starts & ~floor == 0
+  claim walks(floor, starts, spread_east(floor, starts), -1) by bits
+}
+
+pub proof fn west_is_a_walk(floor: u64, starts: u64) {
+  require starts & ~floor == 0
+  claim walks(floor, starts, stride_west(floor, starts, 4), 1)
+
+  made = stride_west(floor, starts, 4)
+  prove made & ~(floor & (starts | (made >> 1))) == 0 by bits
+  prove floor & (starts | (starts >> 1)) & ~made == 0 by bits
+  steps_west_are_a_walk(floor, starts, made)
+}
+
+proof fn steps_west_are_a_walk(floor: u64, starts: u64, made: u64) {
+  require starts & ~floor == 0
+  require made & ~(floor & (starts | (made >> 1))) == 0,
+    floor & (starts | (starts >> 1)) & ~made == 0
+  claim walks(floor, starts, made, 1) by bits
+}

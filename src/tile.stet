@@ -1,6 +1,7 @@
 // Sets of cells within one chunk.
 import ./pinches { PlayerWidth }
 import ./points { Point }
+import ./regions { grows_from }
 import ./runs
 import ./vector { Lane8, Words, words }
 
@@ -315,9 +316,20 @@ pub inline fn spread(tile: Tile, allowed: Tile) -> Tile {
 
 // Adds to some open cells every other that a walk over open cells can get to from them.
 pub simd fn flood(open: Tile, edit cells: Tile) {
+  proved require is_within(cells, open)
+  claim is_within(cells, open) and grows_from(old cells, cells) and regions.is_flooded(cells, open)
+  claim terminates
+
   var reached = load(cells)
+  proof regions.grows_by_a_step(cells, reached)
   loop {
+    invariant is_within(reached, open) and grows_from(cells, reached)
+    decreases regions.missing(reached)
+
+    spec before = reached
     reached = flood_round(open, reached)
+    proof regions.grows_further(cells, before, reached)
+    proof regions.fewer_missing(before, reached)
     if not can_spread(reached, open) { break }
   }
 
@@ -325,30 +337,97 @@ pub simd fn flood(open: Tile, edit cells: Tile) {
 }
 
 pub inline fn can_spread(tile: Tile, open: Tile) -> Bool {
+  claim result == not regions.is_flooded(tile, open)
+
   overlaps(neighbors(tile), difference(open, tile))
 }
 
 // Does part of a flood, by walking in each direction in turn.
 pub inline fn flood_round(open: Tile, reached: Tile) -> Tile {
-  walk_north_and_south(open, walk_west(open, walk_east(open, reached)))
+  proved require is_within(reached, open)
+  claim is_within(result, open) and grows_from(reached, result)
+  claim every p: Point {
+    if has(open, p) and is_next_to(reached, p) { has(result, p) }
+  }
+
+  east = walk_east(open, reached)
+  west = walk_west(open, east)
+  all = walk_north_and_south(open, west)
+  proof regions.grows_further(reached, east, west)
+  proof regions.grows_further(reached, west, all)
+  all
 }
 
 inline fn walk_east(open: Tile, starts: Tile) -> Tile {
-  build((v, k) => runs.spread_east(open[v][k], starts[v][k]))
+  proved require is_within(starts, open)
+  claim is_within(result, open) and grows_from(starts, result)
+  claim every p: Point {
+    if has(open, p) and has(starts, p.moved(-1, 0)) { has(result, p) }
+  }
+
+  made = build((v, k) => runs.spread_east(open[v][k], starts[v][k]))
+  prove every y in 0..64 {
+    runs.walks(row_at(open, y), row_at(starts, y), row_at(made, y), -1)
+  } by {
+    row_is_within(starts, open, y)
+    runs.east_is_a_walk(row_at(open, y), row_at(starts, y))
+  }
+
+  proof walks_in_each_row(open, starts, made, -1)
+  made
 }
 
 // It stops after 15 cells, since a longer stride seldom saves a round.
 inline fn walk_west(open: Tile, starts: Tile) -> Tile {
-  build((v, k) => runs.stride_west(open[v][k], starts[v][k], 4))
+  proved require is_within(starts, open)
+  claim is_within(result, open) and grows_from(starts, result)
+  claim every p: Point {
+    if has(open, p) and has(starts, p.moved(1, 0)) { has(result, p) }
+  }
+
+  made = build((v, k) => runs.stride_west(open[v][k], starts[v][k], 4))
+  prove every y in 0..64 {
+    runs.walks(row_at(open, y), row_at(starts, y), row_at(made, y), 1)
+  } by {
+    row_is_within(starts, open, y)
+    runs.west_is_a_walk(row_at(open, y), row_at(starts, y))
+  }
+
+  proof walks_in_each_row(open, starts, made, 1)
+  made
 }
 
 // It goes into the next band and across that one, and no further.
 inline fn walk_north_and_south(open: Tile, starts: Tile) -> Tile {
+  proved require is_within(starts, open)
+  claim is_within(result, open) and grows_from(starts, result)
+  claim every p: Point {
+    if has(open, p) and (has(starts, p.moved(0, -1)) or has(starts, p.moved(0, 1))) {
+      has(result, p)
+    }
+  }
+
   var reached = starts
   var north = above(reached, 0), south = below(reached, 7)
+  proof regions.grows_by_a_step(starts, reached)
   for v in 0..8 {
+    invariant is_within(reached, open) and grows_from(starts, reached)
+    invariant lies_between(starts, north, reached, v - 1)
+    invariant lies_between(starts, south, reached, 8 - v)
+    invariant every p: Point {
+      if p.y % 8 < v and has(open, p) and has(starts, p.moved(0, -1)) { has(reached, p) }
+    }
+
+    invariant every p: Point {
+      if p.y % 8 > 7 - v and has(open, p) and has(starts, p.moved(0, 1)) { has(reached, p) }
+    }
+
+    spec before = reached
     reached[v] = words(k => reached[v][k] | (open[v][k] & north[k]))
+    proof enters_rows(open, starts, before, reached, v, north, -1)
+    spec halfway = reached
     reached[7 - v] = words(k => reached[7 - v][k] | (open[7 - v][k] & south[k]))
+    proof enters_rows(open, starts, halfway, reached, 7 - v, south, 1)
     (north, south) = (reached[v], reached[7 - v])
   }
 

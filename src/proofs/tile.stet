@@ -69,3 +69,88 @@ proof fn grown_bits(a: u64, b: u64, x: Int) {
   claim has_bit((a | b) | ((a | b) <<% 1), x)
     == (0 <= x < 64 and (has_bit(a, x) or has_bit(b, x) or has_bit(a, x - 1) or has_bit(b, x - 1)))
 }
+
+proof fn row_is_within(a: Tile, b: Tile, y: Int) {
+  require is_within(a, b)
+  claim row_at(a, y) & ~row_at(b, y) == 0
+
+  p = Point { x: (row_at(a, y) & ~row_at(b, y)).trailing_zeros(), y }
+  prove if has(a, p) { has(b, p) }
+}
+
+proof fn walks_in_each_row(open: Tile, starts: Tile, made: Tile, from: Int) {
+  require every y in 0..64 {
+    runs.walks(row_at(open, y), row_at(starts, y), row_at(made, y), from)
+  }
+
+  claim is_within(made, open) and grows_from(starts, made)
+  claim every p: Point {
+    if has(open, p) and has(starts, p.moved(from, 0)) { has(made, p) }
+  }
+
+  prove is_within(starts, made)
+  prove every piece: Tile {
+    if regions.is_sealed(piece, made) and is_within(starts, piece) { is_within(made, piece) }
+  } by {
+    prove every p: Point {
+      if has(made, p) { has(piece, p) }
+    } by {
+      prove every x in 0..63 { runs.is_sealed_at(row_at(piece, p.y), row_at(made, p.y), x) } by {
+        (here, east) = (Point { x, y: p.y }, Point { x: x + 1, y: p.y })
+        prove if has(made, here) and has(made, east) { has(piece, here) == has(piece, east) }
+      }
+
+      row_is_within(starts, piece, p.y)
+      prove row_at(made, p.y) & ~row_at(piece, p.y) == 0
+    }
+  }
+
+  unfold grows_from(starts, made)
+}
+
+// True if `rows` has at least the first tile's cells and at most the second's, in one row of each
+// band.
+spec fn lies_between(least: Tile, rows: Words, most: Tile, row: Int) -> Bool {
+  every p: Point {
+    if (p.y - row) % 8 == 0 and 0 <= p.y - row < 64 {
+      is_set = has_bit(rows[(p.y - row) / 8], p.x)
+      (is_set or not has(least, p)) and (has(most, p) or not is_set)
+    } else {
+      true
+    }
+  }
+}
+
+// Each of a vector's rows takes the open cells of the row that's `from` rows south of it.
+proof fn enters_rows(
+  open: Tile,
+  starts: Tile,
+  before: Tile,
+  after: Tile,
+  v: Int,
+  rows: Words,
+  from: Int,
+) {
+  require 0 <= v < 8, from == 1 or from == -1
+  require is_within(before, open),
+    grows_from(starts, before),
+    lies_between(starts, rows, before, v + from)
+  require every other in 0..8 { other == v or after[other] == before[other] }
+  require every k in 0..8 { after[v][k] == before[v][k] | (open[v][k] & rows[k]) }
+  claim is_within(before, after), is_within(after, open), grows_from(starts, after)
+  claim every p: Point {
+    if p.y % 8 == v and has(open, p) and has(starts, p.moved(0, from)) { has(after, p) }
+  }
+
+  prove every p: Point {
+    has(after, p)
+      == (has(before, p) or (has(open, p) and p.y % 8 == v and has_bit(rows[p.y / 8], p.x)))
+  }
+
+  prove every p: Point {
+    if has(after, p) { has(before, p) or has(before, p.moved(0, from)) }
+  }
+
+  regions.grows_by_a_step(before, after)
+  regions.grows_further(starts, before, after)
+}

@@ -1,0 +1,157 @@
+// What it means for some of a chunk's cells to be joined, and the lemmas about that.
+//
+// Callers are told of paths. The proofs use a test that's easier to carry through bitwise code:
+// cells are joined if no part of them is sealed off from the rest.
+import ./points { Point }
+import ./tile { Tile, has, is_next_to, is_within }
+
+// True if no step between two open cells leaves `piece`.
+pub spec fn is_sealed(piece: Tile, open: Tile) -> Bool {
+  every from: Point {
+    every to: Point {
+      if has(piece, from) and has(open, from) and has(open, to) and to.is_beside(from) {
+        has(piece, to)
+      }
+    }
+  }
+}
+
+pub spec fn meets(a: Tile, b: Tile) -> Bool {
+  any p: Point { has(a, p) and has(b, p) }
+}
+
+pub spec fn is_joined(cells: Tile) -> Bool {
+  opaque
+
+  every piece: Tile {
+    if is_sealed(piece, cells) and meets(piece, cells) { is_within(cells, piece) }
+  }
+}
+
+// True if `cells` has all of `starts`, and each of the rest is joined to one of those.
+pub spec fn grows_from(starts: Tile, cells: Tile) -> Bool {
+  opaque
+
+  claim if result { is_within(starts, cells) }
+
+  is_within(starts, cells) and every piece: Tile {
+    if is_sealed(piece, cells) and is_within(starts, piece) { is_within(cells, piece) }
+  }
+}
+
+// True if a flood has nowhere left to go.
+pub spec fn is_flooded(cells: Tile, open: Tile) -> Bool {
+  every p: Point {
+    if has(open, p) and is_next_to(cells, p) { has(cells, p) }
+  }
+}
+
+// How many of the chunk's cells a tile lacks. Each loop that grows a tile ends because this falls.
+pub spec fn missing(cells: Tile) -> Int {
+  opaque
+
+  claim result >= 0
+
+  range_list(0, 4096).count(cell => not has(cells, tile.point_of(cell)))
+}
+
+pub proof fn fewer_missing(before: Tile, after: Tile) {
+  require is_within(before, after)
+  claim missing(after) <= missing(before)
+  claim is_within(after, before) or missing(after) < missing(before)
+
+  unfold missing(before)
+  unfold missing(after)
+  fewer_missing_up_to(before, after, 4096)
+  prove every p: Point {
+    if has(after, p) and not has(before, p) { missing(after) < missing(before) }
+  } by {
+    prove tile.point_of(64 * p.y + p.x) == p
+  }
+}
+
+proof fn fewer_missing_up_to(before: Tile, after: Tile, end: Int) {
+  require is_within(before, after), end >= 0
+
+  spec now = range_list(0, end).count(cell => not has(after, tile.point_of(cell)))
+  spec then = range_list(0, end).count(cell => not has(before, tile.point_of(cell)))
+
+  claim now <= then
+  claim every cell in 0..end {
+    if has(after, tile.point_of(cell)) and not has(before, tile.point_of(cell)) { now < then }
+  }
+
+  if end > 0 { fewer_missing_up_to(before, after, end - 1) }
+}
+
+pub proof fn grows_by_a_step(starts: Tile, cells: Tile) {
+  require is_within(starts, cells)
+  require every p: Point {
+    if has(cells, p) { has(starts, p) or is_next_to(starts, p) }
+  }
+
+  claim grows_from(starts, cells)
+
+  unfold grows_from(starts, cells)
+}
+
+pub proof fn grows_further(a: Tile, b: Tile, c: Tile) {
+  require grows_from(a, b), grows_from(b, c)
+  claim grows_from(a, c)
+
+  unfold grows_from(a, b)
+  unfold grows_from(b, c)
+  unfold grows_from(a, c)
+  prove every piece: Tile {
+    if is_sealed(piece, c) and is_within(a, piece) { is_within(c, piece) }
+  } by {
+    prove is_sealed(piece, b)
+    prove is_within(b, piece)
+  }
+}
+
+pub proof fn growth_stays_joined(starts: Tile, cells: Tile) {
+  require is_joined(starts), grows_from(starts, cells)
+  claim is_joined(cells)
+
+  unfold is_joined(starts)
+  unfold is_joined(cells)
+  unfold grows_from(starts, cells)
+  prove every piece: Tile {
+    if is_sealed(piece, cells) and meets(piece, cells) { is_within(cells, piece) }
+  } by {
+    rest = tile.difference(cells, piece)
+    prove is_sealed(piece, starts)
+    prove is_sealed(rest, cells)
+    prove if not meets(piece, starts) { is_within(starts, rest) and is_within(cells, rest) }
+    prove is_within(starts, piece)
+  }
+}
+
+pub proof fn one_cell_is_joined(cells: Tile, only: Point) {
+  require every p: Point {
+    if has(cells, p) { p == only }
+  }
+
+  claim is_joined(cells)
+
+  unfold is_joined(cells)
+}
+
+// Two joined sets make one, if they share a cell.
+pub proof fn joins_up(a: Tile, b: Tile, both: Tile) {
+  require is_joined(a), is_joined(b), meets(a, b)
+  require every p: Point { has(both, p) == (has(a, p) or has(b, p)) }
+  claim is_joined(both)
+
+  unfold is_joined(a)
+  unfold is_joined(b)
+  unfold is_joined(both)
+  prove every piece: Tile {
+    if is_sealed(piece, both) and meets(piece, both) { is_within(both, piece) }
+  } by {
+    prove is_sealed(piece, a) and is_sealed(piece, b)
+    prove if meets(piece, a) { is_within(a, piece) }
+    prove if meets(piece, b) { is_within(b, piece) }
+  }
+}
