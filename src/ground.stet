@@ -35,8 +35,7 @@ inline fn places_clear_of_sides(width: PlayerWidth, gap: Int) -> Tile {
 // that isn't. Returns the first such goal. It leaves out any waves that can't affect the way back
 // from there.
 pub simd fn Ground.nearest_goal(self, places: Tile, reached: Tile, edit waves: Waves) -> tile.Cell {
-  waves.clear()
-  waves.push(reached)
+  waves.restart(reached, @diggable)
   near_goals = tile.intersection(tile.neighbors(tile.difference(places, reached)), @diggable)
 
   // Until the search gets to the inner places, only the rim's waves move it.

@@ -1,6 +1,9 @@
 // The record of a search that spreads through a chunk, and the way back through it.
 import ./noise
-import ./tile { Tile }
+import ./points { Point }
+import ./tile { Tile, has, is_next_to, is_within }
+
+part proofs/waves
 
 // The way back looks at this many earlier waves at once, so as many empty ones come first.
 const lookback = 4
@@ -8,7 +11,38 @@ const first_wave = 64 * lookback
 
 // Each wave is a tile's 64 words, and has every place that the search had got to by then. The words
 // from `end` on are spare.
-pub type Waves { words: List<u64>, end: Size = first_wave }
+pub type Waves {
+  words: List<u64>,
+  end: Size = first_wave,
+  pub readonly starts: ProofOnly<Tile> = proof_only(tile.empty),
+  pub readonly diggable: ProofOnly<Tile> = proof_only(tile.empty),
+  pub readonly newest: ProofOnly<Tile> = proof_only(tile.empty),
+}
+  claim @end % 64 == 0 and first_wave <= @end <= @words.size and first_wave + 64 <= @words.size
+  claim every at in 0..first_wave { @words[at] == 0 }
+  claim @end == first_wave or is_record(@words, @count(), @starts, @diggable, @newest)
+
+pub spec fn Waves.count(self) -> Int { (@end - first_wave) / 64 }
+
+// How many more waves fit.
+pub spec fn Waves.room(self) -> Int { (@words.size - @end) / 64 }
+
+// True if both are records of the search from the same starts, through the same ground.
+pub spec fn Waves.continues(self, earlier: Waves) -> Bool {
+  @starts == earlier.starts
+    and @diggable == earlier.diggable
+    and @count() >= earlier.count()
+    and is_within(earlier.newest, @newest)
+}
+
+// True if `after` has all of `before`, and nothing else but some diggable places next to it.
+pub spec fn is_step(before: Tile, after: Tile, diggable: Tile) -> Bool {
+  is_within(before, after) and every p: Point {
+    if has(after, p) {
+      has(before, p) or (has(diggable, p) and is_next_to(before, p))
+    }
+  }
+}
 
 // Few searches have more waves than this, so the list seldom has to move. Only those that are used
 // are ever written to.
@@ -22,24 +56,64 @@ pub fn Waves.new() -> Waves {
   Waves { words }
 }
 
-pub inline fn Waves.clear(edit self) { @end = first_wave }
+// Forgets the last search, and starts another that only spreads into `diggable`.
+pub inline fn Waves.restart(edit self, starts: Tile, diggable: Tile) {
+  proved require every p: Point {
+    if has(diggable, p) { p.is_between(1, 63) }
+  }
+
+  claim @starts == starts and @diggable == diggable and @newest == starts and @count() == 1
+
+  write(edit @words, first_wave, starts)
+  @end = first_wave + 64
+  @starts = proof_only(starts)
+  @diggable = proof_only(diggable)
+  @newest = proof_only(starts)
+  proof starts_a_record(@words, starts, diggable)
+}
 
 // Growing is kept apart from `push`, since a call in a loop drives its vectors out of registers.
 pub inline fn Waves.make_room(edit self, count: u8) {
+  claim @room() >= count
+  claim @continues(old self) and @count() == (old self).count() and @newest == old @newest
+
+  spec before = @words
   if @words.size < @end + 64 * Int(count) { @words.grow_to(@end + 64 * Int(count), 0) }
+  proof if @count() > 0 {
+    record_is_kept(before, @words, @count(), @starts, @diggable, @newest)
+  }
 }
 
 pub inline fn Waves.push(edit self, seen: Tile) {
-  edit wave = @words[@end..@end + 64]
+  proved require @count() >= 1, @room() >= 1, is_step(@newest, seen, @diggable)
+  claim @continues(old self) and @newest == seen
+  claim @count() == (old self).count() + 1 and @room() == (old self).room() - 1
+
+  spec before = @words
+  write(edit @words, @end, seen)
+  proof record_is_kept(before, @words, @count(), @starts, @diggable, @newest)
+  proof extends_a_record(@words, @count(), @starts, @diggable, @newest, seen)
+  @end += 64
+  @newest = proof_only(seen)
+}
+
+inline fn write(edit words: [u64], at: Size, seen: Tile) {
+  proved require at + 64 <= words.size
+  claim holds_at(words, at, seen)
+  claim every earlier in 0..at { words[earlier] == (old words)[earlier] }
+
+  edit wave = words[at..at + 64]
   for v in 0..8 {
     for k in 0..8 { wave[8 * v + k] = seen[v][k] }
   }
-
-  @end += 64
 }
 
 pub inline fn Waves.last(self) -> Tile {
+  proved require @count() >= 1
+  claim result == @newest
+
   wave = @words[@end - 64..@end]
+  proof unfold is_record(@words, @count(), @starts, @diggable, @newest)
   tile.build((v, k) => wave[8 * v + k])
 }
 
@@ -47,8 +121,35 @@ pub inline fn Waves.last(self) -> Tile {
 // `start` is where the waves that it looks at next begin.
 pub type Walk { place: Int, slot: Slot, start: Int }
 
+pub spec fn Walk.point(self) -> Point { tile.point_of(@place) }
+
+// The most steps that it may still take.
+pub spec fn Walk.steps_left(self) -> Int { (@start + 64) / 64 }
+
+// True if it has got back to the starts and is done, or else has a wave beside it to step into.
+pub spec fn Walk.is_on_way(self, waves: Waves) -> Bool {
+  opaque
+
+  claim if result {
+    @steps_left() >= 0 and @is_done() == has(waves.starts, @point())
+  }
+
+  0 <= @place < 4096
+    and @slot == slot_of(@place / 64)
+    and @start % 64 == 0
+    and 0 <= @steps_left() <= waves.count()
+    and waves.count() >= 1
+    and (@start < 0) == has(waves.starts, @point())
+    and (@start < 0 or is_next_to_wave(waves.words, @start / 64, @point()))
+}
+
 // Starts from a place next to the last wave.
 pub inline fn Waves.walk_from(self, goal: tile.Cell) -> Walk {
+  proved require @count() >= 1
+  proved require is_next_to(@newest, tile.point_of(goal)), not has(@starts, tile.point_of(goal))
+  claim result.is_on_way(self) and result.point() == tile.point_of(goal)
+
+  proof newest_wave(@words, @count(), @starts, @diggable, @newest)
   Walk { place: goal, slot: slot_of(goal / 64), start: @end - 64 - first_wave }
 }
 
@@ -56,28 +157,77 @@ pub inline fn Walk.is_done(self) -> Bool { @start < 0 }
 
 // Adds the walk's place to `way`, and steps into the last wave that doesn't have that place.
 pub inline fn Walk.step(edit self, waves: Waves, key: u64, edit way: Tile) {
+  proved require @is_on_way(waves), not @is_done()
+  claim @is_on_way(waves) and @steps_left() < (old self).steps_left()
+  claim @point().is_beside((old self).point()) and (@is_done() or has(waves.diggable, @point()))
+  claim every p: Point { has(way, p) == (has(old way, p) or p == (old self).point()) }
+  claim never panics
+  claim terminates
+
+  spec (n, from, count) = (@start / 64, @point(), waves.count())
+  proof unfold @is_on_way(waves)
+  proof unfold is_record(waves.words, count, waves.starts, waves.diggable, waves.newest)
   recent = waves.words[@start..@start + first_wave + 64]
   (x, beside) = (@place & 63, rows_beside[@slot])
   here = recent[first_wave + @slot]
   ways = (bit(here >> 1, x) + 2 * bit(recent[first_wave + Int(beside.south)], x))
     + 4 * (bit(here <<% 1, x) + 2 * bit(recent[first_wave + Int(beside.north)], x))
-  way[@slot / 8][@slot % 8] |= u64(1) << x
+  proof rows_beside_are_right(from.y)
+  proof shifted_bits(here, x)
+  prove not wave_has(waves.words, n, from) or 0 < from.y < 63
+  prove ways == ways_into(waves.words, n, from)
+  add_place(edit way, @slot, x)
 
   // Ties are broken at random, or every tunnel would bend the same way.
-  move = moves[@slot / 8][Int(noise.word(key, 64 + @place) % 4)][ways]
+  first_choice = Int(noise.word(key, 64 + @place) % 4)
+  move = moves[@slot / 8][first_choice][ways]
+  proof moves_into_the_wave(waves.words, n, @place, first_choice)
   @place += move.place
   @slot += move.slot
 
   next_x = @place & 63
   older = (bit(recent[@slot], next_x) + bit(recent[64 + @slot], next_x))
     + (bit(recent[128 + @slot], next_x) + bit(recent[192 + @slot], next_x))
+  spec to = @point()
+  prove older
+    == Int(wave_has(waves.words, n - 4, to))
+      + Int(wave_has(waves.words, n - 3, to))
+      + Int(wave_has(waves.words, n - 2, to))
+      + Int(wave_has(waves.words, n - 1, to))
+  prove wave_has(waves.words, n - older, to)
+  prove older == lookback or not wave_has(waves.words, n - older - 1, to)
   @start = @start - 64 - 64 * older
   if older == lookback {
-    while bit(waves.words[@start + first_wave + @slot], next_x) == 1 { @start -= 64 }
+    while bit(waves.words[@start + first_wave + @slot], next_x) == 1 {
+      invariant @start % 64 == 0
+        and -64 <= @start < 64 * n
+        and wave_has(waves.words, @start / 64 + 1, to)
+      decreases @start + 64
+
+      prove wave_has(waves.words, @start / 64, to)
+      @start -= 64
+    }
   }
+
+  prove wave_has(waves.words, @start / 64 + 1, to) and not wave_has(waves.words, @start / 64, to)
+  proof unfold waves_are_steps(waves.words, count)
+  proof unfold @is_on_way(waves)
 }
 
-inline fn bit(row: u64, x: Int) -> Int { Int((row >> x) & 1) }
+inline fn add_place(edit way: Tile, slot: Slot, x: Int) {
+  require 0 <= x < 64
+  claim every p: Point {
+    has(way, p) == (has(old way, p) or p == Point { x, y: slot_of(slot) })
+  }
+
+  way[slot / 8][slot % 8] |= u64(1) << x
+}
+
+inline fn bit(row: u64, x: Int) -> Int {
+  claim result == Int(has_bit(row, x))
+
+  Int((row >> x) & 1)
+}
 
 type Slot = Int where 0 <= it < 64
 
