@@ -21,3 +21,8 @@ pub spec fn Point.is_between(self, start: Int, end: Int) -> Bool {
 pub spec fn Point.is_in_square(self, corner: Point, side: Int) -> Bool {
   corner.x <= @x < corner.x + side and corner.y <= @y < corner.y + side
 }
+
+// How many steps along x or y it takes to get to another cell.
+pub spec fn Point.distance(self, other: Point) -> Int {
+  max(@x - other.x, other.x - @x) + max(@y - other.y, other.y - @y)
+}

@@ -34,7 +34,11 @@ pub inline fn stride_west(floor: u64, starts: u64, strides: Int) -> u64 {
 }
 
 // Returns a word with the bits from start up to end set, as far as they lie within it.
-pub inline fn span(start: Int, end: Int) -> u64 { below(end) & ~below(start) }
+pub inline fn span(start: Int, end: Int) -> u64 {
+  claim every x in 0..64 { has_bit(result, x) == (start <= x < end) }
+
+  below(end) & ~below(start)
+}
 
 inline fn below(end: Int) -> u64 {
   if end <= 0 { 0 } else if end >= 64 { u64.max_value() } else { (u64(1) << end) - 1 }

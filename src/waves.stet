@@ -21,6 +21,9 @@ pub type Waves {
   claim @end % 64 == 0 and first_wave <= @end <= @words.size and first_wave + 64 <= @words.size
   claim every at in 0..first_wave { @words[at] == 0 }
   claim @end == first_wave or is_record(@words, @count(), @starts, @diggable, @newest)
+  claim every p: Point {
+    if has(@newest, p) { has(@starts, p) or has(@diggable, p) }
+  }
 
 pub spec fn Waves.count(self) -> Int { (@end - first_wave) / 64 }
 
@@ -131,7 +134,7 @@ pub spec fn Walk.is_on_way(self, waves: Waves) -> Bool {
   opaque
 
   claim if result {
-    @steps_left() >= 0 and @is_done() == has(waves.starts, @point())
+    @point().is_between(0, 64) and @steps_left() >= 0 and @is_done() == has(waves.starts, @point())
   }
 
   0 <= @place < 4096

@@ -1,0 +1,203 @@
+// Why a search arrives. The diggable places are a square, so a search that enters them all spreads
+// like a diamond.
+part of ground
+
+spec fn Ground.is_searched_by(self, waves: Waves) -> Bool {
+  waves.count() >= 1 and waves.diggable == @diggable
+}
+
+// True if the place is diggable, or beside one that is.
+spec fn is_way_in(width: Int, p: Point) -> Bool {
+  p.is_between(0, 65 - width) and out_of_corner(width, p) == p
+}
+
+spec fn has_way_in(places: Tile, width: Int) -> Bool {
+  any p: Point { has(places, p) and is_way_in(width, p) }
+}
+
+spec fn way_in(places: Tile, width: Int) -> Point {
+  opaque
+
+  claim if has_way_in(places, width) { has(places, result) and is_way_in(width, result) }
+
+  ways = range_list(0, 4096)
+    .find_where(cell => has(places, tile.point_of(cell)) and is_way_in(width, tile.point_of(cell)))
+  prove every p: Point {
+    if has(places, p) and is_way_in(width, p) { ways is not none }
+  } by {
+    prove tile.point_of(range_list(0, 4096)[64 * p.y + p.x]) == p
+  }
+
+  tile.point_of(ways else 0)
+}
+
+spec fn some_point(places: Tile) -> Point {
+  opaque
+
+  claim every p: Point {
+    if has(places, p) { has(places, result) }
+  }
+
+  tile.point_of(tile.first(places) else 0)
+}
+
+// True if `seen` has the place `from`, and each diggable one within so many steps of it.
+spec fn has_all_within(seen: Tile, width: Int, from: Point, steps: Int) -> Bool {
+  has(seen, from) and every p: Point {
+    if is_diggable(width, p) and from.distance(p) <= steps { has(seen, p) }
+  }
+}
+
+// True if each of the places is within so many steps of a start.
+spec fn is_no_further(places: Tile, starts: Tile, steps: Int) -> Bool {
+  every p: Point {
+    if has(places, p) {
+      any start: Point { has(starts, start) and p.distance(start) <= steps }
+    }
+  }
+}
+
+// True if `after` has all of `before`, and each diggable place next to it.
+spec fn has_spread(before: Tile, after: Tile, width: Int) -> Bool {
+  is_within(before, after) and every p: Point {
+    if is_diggable(width, p) and is_next_to(before, p) { has(after, p) }
+  }
+}
+
+proof fn spreads_a_step(before: Tile, after: Tile, width: PlayerWidth, from: Point, steps: Int) {
+  require is_way_in(width, from),
+    steps >= 0,
+    has_all_within(before, width, from, steps),
+    has_spread(before, after, width)
+  claim has_all_within(after, width, from, steps + 1)
+
+  prove every p: Point {
+    if is_diggable(width, p) and from.distance(p) <= steps + 1 { has(after, p) }
+  } by {
+    prove p == from or is_next_to(before, p)
+  }
+}
+
+proof fn goes_one_further(before: Tile, after: Tile, starts: Tile, steps: Int) {
+  require is_no_further(before, starts, steps),
+    every p: Point {
+      if has(after, p) { has(before, p) or is_next_to(before, p) }
+    }
+
+  claim is_no_further(after, starts, steps + 1)
+}
+
+// The diggable or inner place that's nearest to `p`.
+spec fn nearest(p: Point, start: Int, end: Int) -> Point {
+  Point { x: min(max(p.x, start), end - 1), y: min(max(p.y, start), end - 1) }
+}
+
+// The rim is either narrow, or all that there is, and then it's small.
+proof fn rim_is_crossed(
+  before: Tile,
+  after: Tile,
+  ends: Tile,
+  width: PlayerWidth,
+  from: Point,
+  to: Point,
+) {
+  require is_way_in(width, from), is_way_in(width, to), has(ends, to)
+  require has_all_within(before, width, from, 4 * rim_width - 1), is_within(before, after)
+  require if is_next_to(before, to) { has(after, to) }
+  require every p: Point {
+    if p.is_between(rim_width, 65 - width - rim_width) { has(ends, p) }
+  }
+
+  claim meets(after, ends)
+
+  if rim_width < 65 - width - rim_width {
+    inner = nearest(from, rim_width, 65 - width - rim_width)
+    prove has(before, inner) and has(ends, inner)
+  } else {
+    prove has(before, nearest(to, 1, 64 - width))
+    prove has(after, to)
+  }
+}
+
+proof fn search_has_two_ends(
+  places: Tile,
+  reached: Tile,
+  goals: Tile,
+  near_goals: Tile,
+  width: PlayerWidth,
+) {
+  require has_ways_out(places, width),
+    is_within(reached, places),
+    regions.is_flooded(reached, places)
+  require meets(reached, places), not is_within(places, reached)
+  require every p: Point { has(goals, p) == (has(places, p) and not has(reached, p)) }
+  require every p: Point {
+    has(near_goals, p) == (is_diggable(width, p) and is_next_to(goals, p))
+  }
+
+  spec from = out_of_corner(width, some_point(reached))
+
+  claim has_ways_out(reached, width) and has(reached, from) and is_way_in(width, from)
+  claim has(near_goals, some_point(near_goals))
+
+  unfold has_ways_out(places, width)
+  prove every p: Point {
+    if has(places, p) { has(reached, p) == has(reached, out_of_corner(width, p)) }
+  }
+
+  unfold has_ways_out(reached, width)
+  goal = out_of_corner(width, some_point(goals))
+  prove has(goals, goal) and is_way_in(width, goal)
+  prove has(reached, from) and is_way_in(width, from)
+  prove not from.is_beside(goal) and from != goal
+  prove is_next_to(near_goals, goal)
+}
+
+proof fn approach_arrives(
+  reached: Tile,
+  met: Tile,
+  last: Tile,
+  near_goals: Tile,
+  approach: Tile,
+  steps: Int,
+  width: PlayerWidth,
+) {
+  require has_ways_out(reached, width),
+    is_within(reached, met),
+    meets(met, approach),
+    is_no_further(approach, near_goals, steps)
+  require every p: Point {
+    if has(met, p) { has(reached, p) or is_diggable(width, p) }
+  }
+
+  require every p: Point {
+    if has(near_goals, p) { is_diggable(width, p) }
+  }
+
+  require every p: Point {
+    if has(met, p) and is_way_in(width, p) { has_all_within(last, width, p, steps) }
+  }
+
+  claim meets(last, near_goals)
+
+  prove every p: Point {
+    if has(met, p) and has(approach, p) { meets(last, near_goals) }
+  } by {
+    unfold has_ways_out(reached, width)
+    prove has(met, out_of_corner(width, p)) and is_way_in(width, out_of_corner(width, p))
+    prove has_all_within(last, width, out_of_corner(width, p), steps)
+  }
+}
+
+proof fn goal_is_beside(last: Tile, near_goals: Tile, goals: Tile, arrivals: Tile) {
+  require meets(last, near_goals),
+    every p: Point {
+      if has(near_goals, p) { is_next_to(goals, p) }
+    }
+
+  require every p: Point {
+    if has(goals, p) and is_next_to(last, p) { has(arrivals, p) }
+  }
+
+  claim any p: Point { has(arrivals, p) }
+}
