@@ -154,3 +154,15 @@ proof fn enters_rows(
   regions.grows_by_a_step(before, after)
   regions.grows_further(starts, before, after)
 }
+
+pub proof fn same_cells(a: Tile, b: Tile) {
+  require every p: Point { has(a, p) == has(b, p) }
+  claim a == b
+
+  prove every v in 0..8 {
+    every k in 0..8 { a[v][k] == b[v][k] }
+  } by {
+    row_is_within(a, b, 8 * k + v)
+    row_is_within(b, a, 8 * k + v)
+  }
+}
