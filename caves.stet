@@ -12,10 +12,15 @@ pub module
 import ./src/border { Border }
 import ./src/noise
 import ./src/pinches
+import ./src/points { Point }
 import ./src/recipe
+import ./src/regions { Path }
+import ./src/runs
 import ./src/terrain { Terrain }
 import ./src/tile
 import ./src/tunnels
+
+part src/proofs/caves
 
 // How many cells a chunk has along each side.
 pub const chunk_size = 64
@@ -43,10 +48,14 @@ pub fn Cave.new(seed: u64, recipe: Recipe = Recipe {}) -> Cave fails MarginTooWi
 
 // Generates the chunk whose northwest cell is (64 * x, 64 * y).
 pub fn Cave.chunk(self, x: Int, y: Int) -> Chunk uses nothing {
+  claim result.player_width == @terrain.player_width
+
   (seed, width) = (@terrain.seed, @terrain.player_width)
   cells = @terrain.around(x, y)
-  rooms = Border.of(cells, seed, x, y, width).cut(cells, width)
+  sides = Border.of(cells, seed, x, y, width)
+  rooms = sides.cut(cells, width)
   rows = tunnels.connected(rooms, width, noise.key(seed, :tunnels, x, y))
+  proof makes_a_chunk(sides, tile.of_rows(rooms), rows, width)
   Chunk { rows, player_width: width }
 }
 
@@ -59,18 +68,51 @@ pub fn locate(cell: Int) -> (Int, Offset) {
 
 // Cell (x, y) is bit x of `rows[y]`, which is 1 for floor and 0 for rock.
 pub type Chunk { pub readonly rows: [u64; chunk_size], pub readonly player_width: PlayerWidth }
+  // The player can walk between any two places where they fit, without leaving the chunk.
+  claim is_in_one_piece(@rows, @player_width)
+
+  // They can get to all of its floor.
+  claim has_no_pinch(@rows, @player_width)
+
+  // Each side has an opening, none is too narrow, and they can stand anywhere along one.
+  claim every side: Side { is_open(@rows, @player_width, side) }
 
 pub Chunk is Equal
 
-pub fn Chunk.is_floor(self, x: Offset, y: Offset) -> Bool { (@rows[y] >> x) & 1 == 1 }
+pub fn Chunk.is_floor(self, x: Offset, y: Offset) -> Bool {
+  claim result == has_floor(@rows, Point { x, y })
+
+  (@rows[y] >> x) & 1 == 1
+}
 
 // Returns a place to put the player, as near to a cell as there is one. It's the northwest cell of
 // their square, and they can walk from there to every opening.
 pub fn Chunk.nearest_place(self, x: Offset, y: Offset) -> (Offset, Offset) {
+  spec cell = Point { x, y }
+
+  claim fits(@rows, @player_width, Point { x: result.0, y: result.1 })
+  claim every p: Point {
+    if fits(@rows, @player_width, p) {
+      square_distance(Point { x: result.0, y: result.1 }, cell) <= square_distance(p, cell)
+    }
+  }
+
+  claim never panics
+
   var nearest: (Offset, Offset)? = none, least = Int.max_value()
-  for row, places in tile.to_rows(tile.places(tile.of_rows(@rows), @player_width)) {
+  all_places = tile.to_rows(tile.places(tile.of_rows(@rows), @player_width))
+  proof lists_the_places(@rows, @player_width, all_places)
+  for row, places in all_places {
+    invariant is_nearest_so_far(all_places, cell, Point { x: 0, y: row }, nearest, least)
+
     for column in 0..chunk_size {
+      invariant is_nearest_so_far(all_places, cell, Point { x: column, y: row }, nearest, least)
+
       distance = (column - x) * (column - x) + (row - y) * (row - y)
+      prove distance == square_distance(Point { x: column, y: row }, cell) by {
+        unfold square_distance(Point { x: column, y: row }, cell)
+      }
+
       if (places >> column) & 1 == 1 and distance < least {
         nearest = (column, row)
         least = distance
@@ -78,6 +120,7 @@ pub fn Chunk.nearest_place(self, x: Offset, y: Offset) -> (Offset, Offset) {
     }
   }
 
+  proof has_a_place(@rows, @player_width)
   nearest else panic("every chunk has an opening that the player fits in")
 }
 
@@ -89,21 +132,142 @@ pub data Opening { start: Offset, width: Int }
 // Returns all the floor along a side, in order. There's at least one opening, each is as wide as
 // the player or wider, and the neighbor has the same ones on its facing side.
 pub simd fn Chunk.openings(self, side: Side) -> List<Opening> {
-  floor = match side {
-    :north => @rows[0]
-    :south => @rows[chunk_size - 1]
-    :west => tile.column(@rows, 0)
-    :east => tile.column(@rows, chunk_size - 1)
+  spec floor = floor_along(@rows, side)
+
+  claim result.size >= 1 and every opening in result { opening.width >= @player_width }
+  claim is_list_of(floor, result)
+  claim never panics
+  claim terminates
+
+  found = openings_in(floor_along(@rows, side))
+  proof openings_are_wide(@rows, @player_width, side, found)
+  found
+}
+
+inline fn floor_along(rows: tile.Rows, side: Side) -> u64 {
+  claim every at in 0..64 { has_bit(result, at) == has_floor(rows, side.place(at, 1)) }
+
+  match side {
+    :north => rows[0]
+    :south => rows[chunk_size - 1]
+    :west => tile.column(rows, 0)
+    :east => tile.column(rows, chunk_size - 1)
   }
+}
+
+inline fn openings_in(floor: u64) -> List<Opening> {
+  claim is_list_of(floor, result)
 
   var starts = floor & ~(floor <<% 1), ends = floor & ~(floor >> 1), found = List<Opening>()
   found.reserve(starts.count_ones())
+  spec var rest = floor
+  spec var done = 0
   while starts != 0 {
+    invariant 0 <= done <= 64 and found.size <= done
+    invariant is_rest(floor, rest, done)
+      and starts == rest & ~(rest <<% 1)
+      and ends == rest & ~(rest >> 1)
+    invariant lists_up_to(floor, found, done)
+    decreases 64 - done
+
     start = starts.trailing_zeros()
+    spec end = ends.trailing_zeros() + 1
+    proof takes_a_run(floor, rest, done)
+    proof lists_one_more(floor, found, done, Opening { start, width: end - start })
     found.push(Opening { start, width: ends.trailing_zeros() + 1 - start })
     starts &= starts - 1
     ends &= ends - 1
+    spec rest = without_first_run(rest)
+    spec done = end
   }
 
+  prove rest == 0
   found
+}
+
+// The rest is what the claims above mean. Cells outside the chunk count as rock.
+
+spec fn has_floor(rows: tile.Rows, p: Point) -> Bool {
+  p.is_between(0, 64) and has_bit(rows[p.y], p.x)
+}
+
+// True if a player whose northwest cell is at `place` has only floor under them.
+spec fn fits(rows: tile.Rows, width: Int, place: Point) -> Bool {
+  every p: Point {
+    if p.is_in_square(place, width) { has_floor(rows, p) }
+  }
+}
+
+spec fn can_walk(rows: tile.Rows, width: Int, from: Point, to: Point) -> Bool {
+  any path: Path {
+    path.goes(from, to) and every place in path.points { fits(rows, width, place) }
+  }
+}
+
+spec fn is_in_one_piece(rows: tile.Rows, width: Int) -> Bool {
+  opaque
+
+  every from: Point {
+    every to: Point {
+      if fits(rows, width, from) and fits(rows, width, to) { can_walk(rows, width, from, to) }
+    }
+  }
+}
+
+spec fn has_no_pinch(rows: tile.Rows, width: Int) -> Bool {
+  opaque
+
+  every p: Point {
+    if has_floor(rows, p) {
+      any place: Point { p.is_in_square(place, width) and fits(rows, width, place) }
+    }
+  }
+}
+
+// Where a square of some width is, when it's against this side and `at` cells along it.
+spec fn Side.place(self, at: Int, width: Int) -> Point {
+  match self {
+    :north => Point { x: at, y: 0 }
+    :south => Point { x: at, y: 64 - width }
+    :west => Point { x: 0, y: at }
+    :east => Point { x: 64 - width, y: at }
+  }
+}
+
+spec fn is_open(rows: tile.Rows, width: Int, side: Side) -> Bool {
+  opaque
+
+  floor = floor_along(rows, side)
+  floor != 0
+    and (every at in 0..64 {
+      if has_bit(floor, at) { runs.is_in_run(floor, width, at) }
+    })
+    and every at in 0..64 {
+      if runs.is_run(floor, at, width) { fits(rows, width, side.place(at, width)) }
+    }
+}
+
+// True if it's the whole of a stretch of floor, with rock or a corner at each end.
+spec fn Opening.is_of(self, floor: u64) -> Bool {
+  @width >= 1
+    and runs.is_run(floor, @start, @width)
+    and not has_bit(floor, @start - 1)
+    and not has_bit(floor, @start + @width)
+}
+
+// True if these are all the stretches of floor, in order.
+spec fn is_list_of(floor: u64, openings: [Opening]) -> Bool {
+  (every opening in openings { opening.is_of(floor) })
+    and (every i in 1..openings.size { openings[i - 1].start < openings[i].start })
+    and every at in 0..64 {
+      if has_bit(floor, at) {
+        any opening in openings { opening.start <= at < opening.start + opening.width }
+      }
+    }
+}
+
+spec fn square_distance(a: Point, b: Point) -> Int {
+  opaque
+
+  (a.x - b.x) * (a.x - b.x) + (a.y - b.y) * (a.y - b.y)
 }

@@ -13,20 +13,20 @@ test "neighbors agree about the seam between them" (seed: u64, x: Int, y: Int) {
   expect here.south == border_at(terrain, x, y +% 1).north
 }
 
-fn has(word: u64, at: Int) -> Bool { 0 <= at < 64 and (word >> at) & 1 == 1 }
+fn is_set(word: u64, at: Int) -> Bool { 0 <= at < 64 and (word >> at) & 1 == 1 }
 
 // Returns how many cells the run of floor at a cell has, or 0 if it's rock.
 fn run_length(word: u64, at: Int) -> Int {
-  if not has(word, at) { return 0 }
+  if not is_set(word, at) { return 0 }
   var start = at, end = at
-  while has(word, start - 1) { start -= 1 }
-  while has(word, end) { end += 1 }
+  while is_set(word, start - 1) { start -= 1 }
+  while is_set(word, end) { end += 1 }
   end - start
 }
 
 test "no opening is too narrow" (floor: u64, start: Bool, end: Bool, width: PlayerWidth, key: u64) {
   open = openings(floor, start, end, width, key)
-  for at in 0..64 { expect not has(open, at) or run_length(open, at) >= width }
+  for at in 0..64 { expect not is_set(open, at) or run_length(open, at) >= width }
 }
 
 test "the openings are where the player could cross the terrain" {
@@ -49,9 +49,9 @@ test "each side is read from its own two lines of terrain" (seed: u64) {
   cells = plain.random_cells(seed, 66, 80)
   border = Border.of(plain.field_of(cells), seed, 0, 0, 1)
   for at in 2..62 {
-    expect has(border.north, at) == (cells[0][at + 1] and cells[1][at + 1])
-    expect has(border.south, at) == (cells[64][at + 1] and cells[65][at + 1])
-    expect has(border.west, at) == (cells[at + 1][0] and cells[at + 1][1])
-    expect has(border.east, at) == (cells[at + 1][64] and cells[at + 1][65])
+    expect is_set(border.north, at) == (cells[0][at + 1] and cells[1][at + 1])
+    expect is_set(border.south, at) == (cells[64][at + 1] and cells[65][at + 1])
+    expect is_set(border.west, at) == (cells[at + 1][0] and cells[at + 1][1])
+    expect is_set(border.east, at) == (cells[at + 1][64] and cells[at + 1][65])
   }
 }

@@ -3,6 +3,7 @@
 // A step that looks at a cell's neighbors leaves a smaller field, without the cells whose neighbors
 // it couldn't see. So every cell of a field is exactly what it would be in an endless world, and
 // nothing is ever assumed about what lies outside.
+import ./points { Point }
 import ./vector { Patch, patch }
 
 // The widest margin makes a field of 576 cells, and this range lets the compiler drop guards.
@@ -20,6 +21,8 @@ pub inline fn Field.new(side: Length) -> Field {
 
 pub fn Field.is_floor(self, x: Int, y: Int) -> Bool {
   require 0 <= x < @side, 0 <= y < @side
+  proved require @is_laid_out()
+  claim result == @has(Point { x, y })
 
   (@words[x / 32 * @stride + y] >> (x % 32)) & 1 == 1
 }
@@ -93,4 +96,22 @@ pub inline fn window(west: u32, east: u32, offset: Int) -> u32 {
 // A word's cell, for claims. It's 0 outside the word.
 pub spec fn bit(word: u32, index: Int) -> Int {
   if 0 <= index < 32 and (word >> index) & 1 == 1 { 1 } else { 0 }
+}
+
+// True if it has all the words that `new` gives a field of its stride.
+pub spec fn Field.is_laid_out(self) -> Bool {
+  @side <= @stride and @stride % 32 == 0 and @words.size == (@stride / 32 + 1) * @stride + 32
+}
+
+pub spec fn Field.word(self, at: Int) -> u32 {
+  if 0 <= at < @words.size { @words[at] } else { 0 }
+}
+
+// True if a cell is floor. None is, outside the field.
+pub spec fn Field.has(self, p: Point) -> Bool {
+  opaque
+
+  claim if result { p.is_between(0, @side) }
+
+  p.is_between(0, @side) and has_bit32(@word(p.x / 32 * @stride + p.y), p.x % 32)
 }

@@ -5,6 +5,24 @@
 import ./points { Point }
 import ./tile { Tile, has, is_next_to, is_within }
 
+pub spec data Path { points: List<Point> }
+
+// True if it goes from one cell to the other, and each of its steps is to a cell beside the last.
+pub spec fn Path.goes(self, from: Point, to: Point) -> Bool {
+  @points.size >= 1
+    and @points[0] == from
+    and @points[@points.size - 1] == to
+    and every i in 1..@points.size { @points[i].is_beside(@points[i - 1]) }
+}
+
+pub spec fn has_path(open: Tile, from: Point, to: Point) -> Bool {
+  opaque
+
+  any path: Path {
+    path.goes(from, to) and every p in path.points { has(open, p) }
+  }
+}
+
 // True if no step between two open cells leaves `piece`.
 pub spec fn is_sealed(piece: Tile, open: Tile) -> Bool {
   every from: Point {
@@ -153,5 +171,69 @@ pub proof fn joins_up(a: Tile, b: Tile, both: Tile) {
     prove is_sealed(piece, a) and is_sealed(piece, b)
     prove if meets(piece, a) { is_within(a, piece) }
     prove if meets(piece, b) { is_within(b, piece) }
+  }
+}
+
+pub proof fn joined_cells_have_paths(cells: Tile, from: Point) {
+  require is_joined(cells), has(cells, from)
+  claim every to: Point {
+    if has(cells, to) { has_path(cells, from, to) }
+  }
+
+  prove Path { points: [from] }.goes(from, from)
+
+  unfold has_path(cells, from, from)
+  prove tile.point_of(64 * from.y + from.x) == from
+  paths_spread(cells, from, tile.of_cell(64 * from.y + from.x))
+}
+
+proof fn paths_spread(cells: Tile, from: Point, seen: Tile) {
+  require is_joined(cells), has(seen, from), is_within(seen, cells)
+  require every p: Point {
+    if has(seen, p) { has_path(cells, from, p) }
+  }
+
+  decreases missing(seen)
+  claim every to: Point {
+    if has(cells, to) { has_path(cells, from, to) }
+  }
+
+  next = tile.spread(seen, cells)
+  fewer_missing(seen, next)
+  if is_within(next, seen) {
+    prove is_sealed(seen, cells) by {
+      prove every p: Point {
+        if has(cells, p) and is_next_to(seen, p) { has(next, p) }
+      }
+    }
+
+    unfold is_joined(cells)
+  } else {
+    prove every p: Point {
+      if has(next, p) { has_path(cells, from, p) }
+    } by {
+      path_takes_a_step(cells, from, p.moved(-1, 0), p)
+      path_takes_a_step(cells, from, p.moved(1, 0), p)
+      path_takes_a_step(cells, from, p.moved(0, -1), p)
+      path_takes_a_step(cells, from, p.moved(0, 1), p)
+    }
+
+    paths_spread(cells, from, next)
+  }
+}
+
+proof fn path_takes_a_step(open: Tile, from: Point, last: Point, to: Point) {
+  require to.is_beside(last), has(open, to)
+  claim if has_path(open, from, last) { has_path(open, from, to) }
+
+  unfold has_path(open, from, last)
+  prove every path: Path {
+    if path.goes(from, last) and (every p in path.points { has(open, p) }) {
+      has_path(open, from, to)
+    }
+  } by {
+    longer = Path { points: path.points + [to] }
+    prove longer.goes(from, to) and every p in longer.points { has(open, p) }
+    unfold has_path(open, from, to)
   }
 }

@@ -1,4 +1,5 @@
 // Runs of floor within one word.
+part proofs/runs
 
 // Returns the whole of each run of floor that has a seed in it.
 pub inline fn containing(floor: u64, seeds: u64) -> u64 {
@@ -47,36 +48,62 @@ inline fn below(end: Int) -> u64 {
 // Returns the runs of floor that have at least `width` cells.
 pub fn at_least(floor: u64, width: Int) -> u64 {
   require 1 <= width < 64
-  claim result & ~floor == 0 by bits
-  claim if floor & span(0, width) == span(0, width) { result & 1 == 1 } by bits
-  claim if floor & span(64 - width, 64) == span(64 - width, 64) { result >> 63 == 1 } by bits
+  claim every x in 0..64 { has_bit(result, x) == is_in_run(floor, width, x) }
+  claim result & ~floor == 0
+  claim if floor & span(0, width) == span(0, width) { result & 1 == 1 }
+  claim if floor & span(64 - width, 64) == span(64 - width, 64) { result >> 63 == 1 }
 
-  extended(starts(floor, width), width)
+  kept = extended(starts(floor, width), width)
+  prove every x in 0..64 { has_bit(kept, x) == is_in_run(floor, width, x) }
+  proof bits_are_within(kept, floor)
+  proof span_is_a_run(floor, 0, width)
+  proof span_is_a_run(floor, 64 - width, width)
+  prove has_bit(kept, 0) == is_in_run(floor, width, 0)
+    and has_bit(kept, 63) == is_in_run(floor, width, 63)
+  kept
 }
 
-// Returns the cells at which `width` cells of floor begin, going east.
+// Returns the cells at which `width` cells of floor begin, going east. Each step doubles the
+// length, apart from the last, which may overlap.
 inline fn starts(floor: u64, width: Int) -> u64 {
+  require 1 <= width < 64
+  claim every x in 0..64 { has_bit(result, x) == is_run(floor, x, width) }
+
   var found = floor
-  each_doubling(width, step => { found &= found >> step })
+  for power in 0..6 {
+    invariant every x in 0..64 {
+      has_bit(found, x) == is_run(floor, x, min(1 << power, width))
+    }
+
+    length = 1 << power
+    if length < width {
+      proof runs_get_longer(floor, found, length, min(length, width - length))
+      found &= found >> min(length, width - length)
+    }
+  }
+
   found
 }
 
 // Returns the `width` cells that begin at each of the starts, going east.
 inline fn extended(starts: u64, width: Int) -> u64 {
-  var cells = starts
-  each_doubling(width, step => { cells |= cells <<% step })
-  cells
-}
-
-// Calls `extend` with the steps that take a length from 1 to `width`. Each doubles it, apart from
-// the last, which may overlap.
-inline fn each_doubling(width: Int, extend: fn(Int)) {
   require 1 <= width < 64
+  claim every x in 0..64 { has_bit(result, x) == has_one_behind(starts, x, width) }
 
+  var cells = starts
   for power in 0..6 {
+    invariant every x in 0..64 {
+      has_bit(cells, x) == has_one_behind(starts, x, min(1 << power, width))
+    }
+
     length = 1 << power
-    if length < width { extend(min(length, width - length)) }
+    if length < width {
+      proof reach_gets_longer(starts, cells, length, min(length, width - length))
+      cells |= cells <<% min(length, width - length)
+    }
   }
+
+  cells
 }
 
 // The rest is for claims.
@@ -105,24 +132,12 @@ pub spec fn is_sealed_at(piece: u64, open: u64, x: Int) -> Bool {
   not (has_bit(open, x) and has_bit(open, x + 1)) or has_bit(piece, x) == has_bit(piece, x + 1)
 }
 
-pub proof fn east_is_a_walk(floor: u64, starts: u64) {
-  require starts & ~floor == 0
-  claim walks(floor, starts, spread_east(floor, starts), -1) by bits
+// True if `width` cells of floor begin at `start`.
+pub spec fn is_run(floor: u64, start: Int, width: Int) -> Bool {
+  0 <= start <= 64 - width and every x in start..start + width { has_bit(floor, x) }
 }
 
-pub proof fn west_is_a_walk(floor: u64, starts: u64) {
-  require starts & ~floor == 0
-  claim walks(floor, starts, stride_west(floor, starts, 4), 1)
-
-  made = stride_west(floor, starts, 4)
-  prove made & ~(floor & (starts | (made >> 1))) == 0 by bits
-  prove floor & (starts | (starts >> 1)) & ~made == 0 by bits
-  steps_west_are_a_walk(floor, starts, made)
-}
-
-proof fn steps_west_are_a_walk(floor: u64, starts: u64, made: u64) {
-  require starts & ~floor == 0
-  require made & ~(floor & (starts | (made >> 1))) == 0,
-    floor & (starts | (starts >> 1)) & ~made == 0
-  claim walks(floor, starts, made, 1) by bits
+// True if cell x is one of `width` cells of floor in a row.
+pub spec fn is_in_run(floor: u64, width: Int, x: Int) -> Bool {
+  any start in x - width + 1..x + 1 { is_run(floor, start, width) }
 }

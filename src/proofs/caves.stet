@@ -1,0 +1,215 @@
+// Turns what's proved of each step into the promises about a chunk.
+part of caves
+
+proof fn lists_the_places(rows: tile.Rows, width: PlayerWidth, places: tile.Rows) {
+  require places == tile.to_rows(tile.places(tile.of_rows(rows), width))
+  claim every p: Point { has_floor(places, p) == fits(rows, width, p) }
+
+  fits_are_the_same(rows, width)
+  prove every p: Point { has_floor(places, p) == tile.rows_have(places, p) }
+}
+
+proof fn fits_are_the_same(rows: tile.Rows, width: Int) {
+  claim every p: Point { has_floor(rows, p) == tile.has(tile.of_rows(rows), p) }
+  claim every p: Point {
+    fits(rows, width, p) == tile.fits(tile.of_rows(rows), width, p)
+  }
+
+  prove every p: Point { has_floor(rows, p) == tile.has(tile.of_rows(rows), p) }
+}
+
+proof fn makes_a_chunk(sides: Border, rooms: tile.Tile, rows: tile.Rows, width: PlayerWidth) {
+  spec floor = tile.of_rows(rows)
+
+  require sides.is_sound(width), sides.is_around(rooms), sides.is_cleared_in(rooms, width)
+  require tunnels.is_dug_from(rooms, floor),
+    tunnels.has_no_pinch(floor, width),
+    regions.is_joined(tile.places(floor, width))
+
+  claim is_in_one_piece(rows, width) and has_no_pinch(rows, width)
+  claim every side: Side {
+    floor_along(rows, side) == side.of(sides) and is_open(rows, width, side)
+  }
+
+  joined_is_one_piece(rows, width)
+  fits_are_the_same(rows, width)
+  prove has_no_pinch(rows, width) by {
+    unfold tunnels.has_no_pinch(floor, width)
+    unfold has_no_pinch(rows, width)
+  }
+
+  prove every side: Side {
+    floor_along(rows, side) == side.of(sides) and is_open(rows, width, side)
+  } by {
+    side_is_kept(sides, rooms, rows, width, side)
+  }
+}
+
+spec fn Side.of(self, sides: Border) -> u64 {
+  match self {
+    :north => sides.north
+    :south => sides.south
+    :west => sides.west
+    :east => sides.east
+  }
+}
+
+proof fn side_is_kept(
+  sides: Border,
+  rooms: tile.Tile,
+  rows: tile.Rows,
+  width: PlayerWidth,
+  side: Side,
+) {
+  require sides.is_sound(width), sides.is_around(rooms), sides.is_cleared_in(rooms, width)
+  require tunnels.is_dug_from(rooms, tile.of_rows(rows))
+  claim floor_along(rows, side) == side.of(sides) and is_open(rows, width, side)
+
+  fits_are_the_same(rows, width)
+  prove every at in 0..64 {
+    has_floor(rows, side.place(at, 1)) == has_bit(side.of(sides), at)
+  }
+
+  runs.same_bits(floor_along(rows, side), side.of(sides))
+  prove border.is_passable(side.of(sides), width)
+  prove every at in 0..64 {
+    if runs.is_run(side.of(sides), at, width) { fits(rows, width, side.place(at, width)) }
+  } by {
+    prove tile.fits(rooms, width, side.place(at, width))
+  }
+
+  unfold is_open(rows, width, side)
+}
+
+proof fn joined_is_one_piece(rows: tile.Rows, width: PlayerWidth) {
+  spec places = tile.places(tile.of_rows(rows), width)
+
+  require regions.is_joined(places)
+
+  claim is_in_one_piece(rows, width)
+
+  fits_are_the_same(rows, width)
+  prove every from: Point {
+    every to: Point {
+      if fits(rows, width, from) and fits(rows, width, to) { can_walk(rows, width, from, to) }
+    }
+  } by {
+    regions.joined_cells_have_paths(places, from)
+    prove regions.has_path(places, from, to)
+    unfold regions.has_path(places, from, to)
+  }
+
+  unfold is_in_one_piece(rows, width)
+}
+
+proof fn has_a_place(rows: tile.Rows, width: PlayerWidth) {
+  require every side: Side { is_open(rows, width, side) }
+  claim any p: Point { p.is_between(0, 64) and fits(rows, width, p) }
+
+  prove is_open(rows, width, :north)
+
+  unfold is_open(rows, width, :north)
+  floor = floor_along(rows, :north)
+  prove has_bit(floor, floor.trailing_zeros())
+}
+
+// True if `nearest` is the best of the places that come before `next`, in order of rows.
+spec fn is_nearest_so_far(
+  places: tile.Rows,
+  cell: Point,
+  next: Point,
+  nearest: (Offset, Offset)?,
+  least: Int,
+) -> Bool {
+  (if nearest is some((x, y)) {
+    has_floor(places, Point { x, y }) and least == square_distance(Point { x, y }, cell)
+  } else {
+    least == Int.max_value()
+  })
+    and every p: Point {
+      if has_floor(places, p) and 64 * p.y + p.x < 64 * next.y + next.x {
+        nearest is not none and least <= square_distance(p, cell)
+      }
+    }
+}
+
+// True if `rest` is the floor from `done` on, and that doesn't cut a run in two.
+spec fn is_rest(floor: u64, rest: u64, done: Int) -> Bool {
+  (done == 0 or not has_bit(floor, done))
+    and every x in 0..64 { has_bit(rest, x) == (x >= done and has_bit(floor, x)) }
+}
+
+spec fn without_first_run(floor: u64) -> u64 { floor & (floor +% (floor & ~(floor -% 1))) }
+
+spec fn lists_up_to(floor: u64, openings: [Opening], done: Int) -> Bool {
+  (every opening in openings { opening.is_of(floor) and opening.start < done })
+    and (every i in 1..openings.size { openings[i - 1].start < openings[i].start })
+    and every at in 0..done {
+      if has_bit(floor, at) {
+        any opening in openings { opening.start <= at < opening.start + opening.width }
+      }
+    }
+}
+
+proof fn takes_a_run(floor: u64, rest: u64, done: Int) {
+  spec starts = rest & ~(rest <<% 1)
+  spec ends = rest & ~(rest >> 1)
+  spec start = starts.trailing_zeros()
+  spec end = ends.trailing_zeros() + 1
+  spec next = without_first_run(rest)
+
+  require is_rest(floor, rest, done), starts != 0, 0 <= done <= 64
+
+  claim done <= start < end <= 64 and ends != 0
+  claim Opening { start, width: end - start }.is_of(floor)
+    and every at in done..start { not has_bit(floor, at) }
+  claim is_rest(floor, next, end)
+  claim starts & (starts -% 1) == next & ~(next <<% 1) and ends & (ends -% 1) == next & ~(next >> 1)
+
+  first_run(rest)
+  prove has_bit(rest, start) and not has_bit(rest, start - 1) and not has_bit(rest, end)
+  prove every x in start..end { has_bit(floor, x) } by { prove has_bit(rest, x) }
+}
+
+proof fn first_run(floor: u64) {
+  spec starts = floor & ~(floor <<% 1)
+  spec ends = floor & ~(floor >> 1)
+  spec start = starts.trailing_zeros()
+  spec end = ends.trailing_zeros() + 1
+  spec next = without_first_run(floor)
+
+  require starts != 0
+
+  claim start < end <= 64 and ends != 0 by bits
+  claim every x in 0..64 {
+    if x <= end { has_bit(floor, x) == (start <= x < end) }
+  } by bits
+
+  claim every x in 0..64 { has_bit(next, x) == (x >= end and has_bit(floor, x)) } by bits
+  claim starts & (starts -% 1) == next & ~(next <<% 1)
+    and ends & (ends -% 1) == next & ~(next >> 1) by bits
+}
+
+proof fn lists_one_more(floor: u64, found: [Opening], done: Int, next: Opening) {
+  require lists_up_to(floor, found, done), next.is_of(floor), done <= next.start
+  require every at in done..next.start { not has_bit(floor, at) }
+  claim lists_up_to(floor, found + [next], next.start + next.width)
+
+  prove (found + [next])[found.size] == next
+  prove every i in 0..found.size { (found + [next])[i] == found[i] }
+}
+
+proof fn openings_are_wide(rows: tile.Rows, width: PlayerWidth, side: Side, found: [Opening]) {
+  spec floor = floor_along(rows, side)
+
+  require is_open(rows, width, side), is_list_of(floor, found)
+
+  claim found.size >= 1 and every opening in found { opening.width >= width }
+
+  unfold is_open(rows, width, side)
+  prove has_bit(floor, floor.trailing_zeros())
+  prove every opening in found { opening.width >= width } by {
+    prove opening.is_of(floor) and has_bit(floor, opening.start)
+    prove runs.is_in_run(floor, width, opening.start)
+  }
+}
