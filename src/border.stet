@@ -60,7 +60,6 @@ pub spec fn Border.is_cleared_in(self, floor: Tile, width: Int) -> Bool {
 // `terrain` is the chunk's, with a ring of its neighbors' cells around it.
 pub simd fn Border.of(terrain: Field, seed: u64, x: Int, y: Int, width: PlayerWidth) -> Border {
   require terrain.side == 66
-  proved require terrain.is_laid_out()
   claim result.is_sound(width)
 
   northwest = is_corner_open(terrain, 0, 0)
@@ -121,8 +120,6 @@ fn openings(
 }
 
 inline fn is_corner_open(terrain: Field, x: Int, y: Int) -> Bool {
-  proved require terrain.is_laid_out()
-
   terrain.is_floor(x, y)
     and terrain.is_floor(x + 1, y)
     and terrain.is_floor(x, y + 1)
@@ -135,8 +132,7 @@ inline fn floor_in_rows(terrain: Field, y: Int) -> u64 {
 }
 
 inline fn row_of(terrain: Field, y: Int) -> u64 {
-  (words, stride) = (terrain.words[..], terrain.stride)
-  without_ring(words[y], words[stride + y], words[2 * stride + y])
+  without_ring(terrain.row(0, y), terrain.row(1, y), terrain.row(2, y))
 }
 
 inline fn without_ring(west: u64, middle: u64, east: u64) -> u64 {
@@ -149,7 +145,7 @@ inline fn floor_in_columns(terrain: Field, x: Int) -> u64 {
 
   var floor: u64 = 0
   for part in 0..4 {
-    rows = terrain.load(x / 32 * terrain.stride + 1 + 16 * part)
+    rows = terrain.load(x / 32, 1 + 16 * part)
     floor |= u64(vector.nonzero_rows(vector.patch(k => rows[k] & (rows[k] >> 1) & 1)))
       << (16 * part)
   }
@@ -161,7 +157,7 @@ inline fn floor_in_columns(terrain: Field, x: Int) -> u64 {
 // in for the player to stand in it, wholly inside the chunk.
 pub simd fn Border.cut(self, terrain: Field, width: PlayerWidth) -> Rows {
   require terrain.side == 66
-  proved require terrain.is_laid_out(), @is_sound(width)
+  proved require @is_sound(width)
   claim @is_around(tile.of_rows(result)) and @is_cleared_in(tile.of_rows(result), width)
   claim tunnels.has_no_pinch(tile.of_rows(result), width)
     and tunnels.has_no_nook(tile.of_rows(result), width)

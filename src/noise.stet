@@ -48,10 +48,14 @@ pub simd fn around(
     var rows = RowCursor.new(seed, chunk_x +% (column - reach), chunk_y, -tall_margin)
     for row in 0..64 + 2 * tall_margin by 16 {
       (upper, lower) = draw(rows.next_eight(), rows.next_eight(), threshold)
-      at = 2 * column * cells.stride + row
-      cells.store(at, patch(k => u32.wrap(if k < 8 { upper[k] } else { lower[k - 8] })))
       cells.store(
-        at + cells.stride,
+        2 * column,
+        row,
+        patch(k => u32.wrap(if k < 8 { upper[k] } else { lower[k - 8] })),
+      )
+      cells.store(
+        2 * column + 1,
+        row,
         patch(k => u32((if k < 8 { upper[k] } else { lower[k - 8] }) >> 32)),
       )
     }

@@ -1,6 +1,6 @@
 // The passes of a recipe. Each one counts the floor in the 3 by 3 block around every cell, itself
 // included, and decides from that count whether the cell is floor.
-import ./field { Field, bit }
+import ./field { Field, Length, bit }
 import ./vector { Patch, patch }
 
 pub type Rule = smooth | melt | grow | shrink
@@ -15,7 +15,7 @@ pub simd fn apply(edit cells: Field, rules: [Rule]) {
 
   reorder_rows(edit cells, k => k % 16 * 2 + k / 16)
   for rule in rules {
-    cells.side -= 2
+    cells.trim(2)
 
     // Each arm gets its own copy of the loop, with only its rule's operations in it.
     match rule {
@@ -33,10 +33,9 @@ pub simd fn apply(edit cells: Field, rules: [Rule]) {
 inline fn reorder_rows(edit cells: Field, source: fn(Int) -> Int) {
   for strip in 0..cells.side.ceil_div(32) {
     for y in 0..cells.side by 32 {
-      at = strip * cells.stride + y
-      (upper, lower) = (cells.load(at), cells.load(at + 16))
-      cells.store(at, patch(k => row_of(upper, lower, source(k))))
-      cells.store(at + 16, patch(k => row_of(upper, lower, source(16 + k))))
+      (upper, lower) = (cells.load(strip, y), cells.load(strip, y + 16))
+      cells.store(strip, y, patch(k => row_of(upper, lower, source(k))))
+      cells.store(strip, y + 16, patch(k => row_of(upper, lower, source(16 + k))))
     }
   }
 }
@@ -47,16 +46,15 @@ inline fn row_of(upper: Patch, lower: Patch, k: Int) -> u32 {
 
 // Each cell of the result takes the place of the northwest cell of its block.
 inline fn sweep(edit cells: Field, rule: Rule) {
-  (count, stride) = (cells.side.ceil_div(32), cells.stride)
+  count = cells.side.ceil_div(32)
   for strip in 0..count {
-    start = strip * stride
-    var even = sums_at(cells, start), odd = sums_at(cells, start + 16)
+    var even = sums_at(cells, strip, 0), odd = sums_at(cells, strip, 16)
     for square in 0..count {
-      at = start + 32 * square
-      (next_even, next_odd) = (sums_at(cells, at + 32), sums_at(cells, at + 48))
+      y = 32 * square
+      (next_even, next_odd) = (sums_at(cells, strip, y + 32), sums_at(cells, strip, y + 48))
       (third, fourth) = (even.moved_up(next_even), odd.moved_up(next_odd))
-      cells.store(at, patch(k => decide(rule, odd.row(k), third.row(k), even.row(k))))
-      cells.store(at + 16, patch(k => decide(rule, odd.row(k), third.row(k), fourth.row(k))))
+      cells.store(strip, y, patch(k => decide(rule, odd.row(k), third.row(k), even.row(k))))
+      cells.store(strip, y + 16, patch(k => decide(rule, odd.row(k), third.row(k), fourth.row(k))))
       (even, odd) = (next_even, next_odd)
     }
   }
@@ -77,8 +75,8 @@ inline fn Sums.moved_up(self, next: Sums) -> Sums {
   }
 }
 
-inline fn sums_at(cells: Field, at: Size) -> Sums {
-  (west, east) = (cells.load(at), cells.load(at + cells.stride))
+inline fn sums_at(cells: Field, strip: Length, y: Size) -> Sums {
+  (west, east) = (cells.load(strip, y), cells.load(strip + 1, y))
   Sums {
     ones: patch(k => add_across(west[k], east[k]).ones),
     twos: patch(k => add_across(west[k], east[k]).twos),

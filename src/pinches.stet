@@ -47,13 +47,11 @@ inline fn fold_squares(edit cells: Field, width: Int, combine: fn(u32, u32) -> u
 inline fn fold_corners(edit cells: Field, step: Int, combine: fn(u32, u32) -> u32) {
   require 1 <= step < 32
 
-  cells.side -= step
-  stride = cells.stride
+  cells.trim(step)
   field.each_patch(cells.side, (strip, y) => {
-    at = strip * stride + y
-    (upper_west, lower_west) = (cells.load(at), cells.load(at + step))
-    (upper_east, lower_east) = (cells.load(at + stride), cells.load(at + stride + step))
-    cells.store(at, patch(k => {
+    (upper_west, lower_west) = (cells.load(strip, y), cells.load(strip, y + step))
+    (upper_east, lower_east) = (cells.load(strip + 1, y), cells.load(strip + 1, y + step))
+    cells.store(strip, y, patch(k => {
       near = combine(upper_west[k], lower_west[k])
       combine(near, field.window(near, combine(upper_east[k], lower_east[k]), step))
     }))
@@ -64,11 +62,9 @@ inline fn fold_corners(edit cells: Field, step: Int, combine: fn(u32, u32) -> u3
 inline fn merge(edit cells: Field, larger: Field, combine: fn(u32, u32) -> u32) {
   require cells.side <= larger.side, cells.stride == larger.stride
 
-  (margin, stride) = ((larger.side - cells.side) / 2, cells.stride)
+  margin = (larger.side - cells.side) / 2
   field.each_patch(cells.side, (strip, y) => {
-    at = strip * stride + y
-    from = at + margin / 32 * stride + margin
-    (own, west, east) = (cells.load(at), larger.load(from), larger.load(from + stride))
-    cells.store(at, patch(k => combine(own[k], field.window(west[k], east[k], margin % 32))))
+    (own, other) = (cells.load(strip, y), larger.patch_at(32 * strip + margin, y + margin))
+    cells.store(strip, y, patch(k => combine(own[k], other[k])))
   })
 }

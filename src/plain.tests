@@ -17,10 +17,15 @@ pub fn cells_of(field: Field) -> Cells { square(field.side, (x, y) => field.is_f
 // The bits beyond the east and south sides are set, to show up any code that reads them.
 pub fn field_of(cells: Cells) -> Field {
   var made = Field.new(cells.size)
-  made.words.fill(u32.max_value())
+  for strip in 0..=made.stride / 32 {
+    for y in 0..made.stride { made.set_row(strip, y, u32.max_value()) }
+  }
+
   for y, row in cells {
     for x, is_floor in row {
-      if not is_floor { made.words[x / 32 * made.stride + y] ^= u32(1) << (x % 32) }
+      if not is_floor {
+        made.set_row(x / 32, y, made.row(x / 32, y) ^ (u32(1) << (x % 32)))
+      }
     }
   }
 

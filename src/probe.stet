@@ -24,8 +24,7 @@ pub inline fn Probe.new(cells: Field, top: Top) -> Probe {
 
   // The flood starts from the top's whole run, or from as much of it as the patch has. That's
   // nothing if the pocket has been filled from another of its tops.
-  at = x / 32 * cells.stride + top.y
-  row = (u64(cells.words[at]) | (u64(cells.words[at + cells.stride]) << 32)) >> (x % 32)
+  row = (u64(cells.row(x / 32, top.y)) | (u64(cells.row(x / 32 + 1, top.y)) << 32)) >> (x % 32)
   up_to_end = (u64(2) << (top.x - x)) - 1
   start = (up_to_end & ~row).bit_width()
   run = u32.wrap((up_to_end >> start) <<% start)

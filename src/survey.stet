@@ -1,19 +1,20 @@
 // Measures pockets of any shape, by following them a word at a time.
-import ./field { Field, Length }
+import ./field { Field, Length, each_patch }
 import ./runs
+import ./vector { patch }
 
 // Some cells of one of a field's words.
 pub data Piece { strip: Length, y: Length, cells: u32 }
 
 // Floor is taken out of the field as it's explored. `kept` has whatever is known to be in a large
-// pocket, laid out as the field's words are, and `found` has the pocket that's being explored.
-pub type Survey { kept: List<u32>, found: List<Piece> = [] }
+// pocket, and `found` has the pocket that's being explored.
+pub type Survey { kept: Field, found: List<Piece> = [] }
 
 pub fn Survey.new(edit field: Field) -> Survey {
   // The bits beyond the east side mustn't be taken for floor.
-  (start, inside) = (field.side / 32 * field.stride, u32(runs.span(0, field.side % 32)))
-  for edit word in field.words[start..start + field.side] { word &= inside }
-  Survey { kept: List.filled(start + field.side, u32(0)) }
+  (strip, inside) = (field.side / 32, u32(runs.span(0, field.side % 32)))
+  for y in 0..field.side { field.set_row(strip, y, field.row(strip, y) & inside) }
+  Survey { kept: Field.new(field.side) }
 }
 
 // Explores the pocket that has a seed, and keeps what it saw unless the pocket turns out to be
@@ -21,7 +22,7 @@ pub fn Survey.new(edit field: Field) -> Survey {
 pub fn Survey.explore(edit self, edit field: Field, seed: Piece, min_cells: Int) -> Bool {
   @found.clear()
   if @visit(edit field, seed) or @is_large(edit field, min_cells) {
-    for piece in @found { @kept[piece.strip * field.stride + piece.y] |= piece.cells }
+    for Piece { strip, y, cells } in @found { @kept.set_row(strip, y, @kept.row(strip, y) | cells) }
     return true
   }
 
@@ -30,8 +31,10 @@ pub fn Survey.explore(edit self, edit field: Field, seed: Piece, min_cells: Int)
 
 // Puts the large pockets back in the field.
 pub simd fn Survey.restore_kept(self, edit field: Field) {
-  edit words = field.words[..@kept.size]
-  for at in 0..words.size { words[at] |= @kept[at] }
+  each_patch(field.side, (strip, y) => {
+    (left, kept) = (field.load(strip, y), @kept.load(strip, y))
+    field.store(strip, y, patch(k => left[k] | kept[k]))
+  })
 }
 
 fn Piece.is_at_edge(self, side: Length) -> Bool {
@@ -60,12 +63,12 @@ inline fn Survey.is_large(edit self, edit field: Field, min_cells: Int) -> Bool 
 
 // Adds any new floor at the seeds to the pocket. Returns true if they lead to a large pocket.
 inline fn Survey.visit(edit self, edit field: Field, seeds: Piece) -> Bool {
-  at = seeds.strip * field.stride + seeds.y
-  if field.words[at] & seeds.cells != 0 {
-    cells = u32(runs.containing(field.words[at], seeds.cells))
-    field.words[at] &= ~cells
+  floor = field.row(seeds.strip, seeds.y)
+  if floor & seeds.cells != 0 {
+    cells = u32(runs.containing(floor, seeds.cells))
+    field.set_row(seeds.strip, seeds.y, floor & ~cells)
     @found.push(Piece { ..seeds, cells })
   }
 
-  @kept[at] & seeds.cells != 0
+  @kept.row(seeds.strip, seeds.y) & seeds.cells != 0
 }

@@ -47,7 +47,6 @@ pub fn Terrain.new(seed: u64, recipe: Recipe) -> Terrain fails MarginTooWide {
 
 // Returns a chunk's terrain, with a ring of its neighbors' cells around it.
 pub fn Terrain.around(self, chunk_x: Int, chunk_y: Int) -> Field {
-  claim result.is_laid_out()
   claim result.side == 64 + 2 * recipe.ring
 
   // Any slack that settles every pocket gives the same terrain.
@@ -68,7 +67,7 @@ fn Terrain.with_slack(self, chunk_x: Int, chunk_y: Int, slack: Size) -> Field? {
   require slack <= pockets.reach(@min_pocket)
 
   // Each step uses up its own part of the margin, and together they leave just the ring.
-  claim if result is some(made) { made.is_laid_out() and made.side == 64 + 2 * recipe.ring }
+  claim if result is some(made) { made.side == 64 + 2 * recipe.ring }
 
   margin = @margin - pockets.reach(@min_pocket) + slack
   var cells = noise.around(@seed, @floor_percent, chunk_x, chunk_y, margin)

@@ -47,8 +47,8 @@ inline fn mark_all(cells: Field, margin: Length, height: Int) -> List<u32> {
     var west = [u32(0); 16], carry = [u32(0); 16], columns = first_columns
     for strip in 0..strips {
       if strip == strips - 1 { columns &= last_columns }
-      at = (first_strip + strip) * cells.stride + margin + row
-      (here, north) = (cells.load(at), cells.load(at - 1))
+      y = margin + row
+      (here, north) = (cells.load(first_strip + strip, y), cells.load(first_strip + strip, y - 1))
       floor = patch(k => if u32(k) < u32(end - margin - row) { here[k] & columns } else { 0 })
       bare = patch(k => if u32(k) + u32(row) > 0 { floor[k] & ~north[k] } else { floor[k] })
 

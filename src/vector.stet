@@ -18,6 +18,8 @@ pub inline fn words(word_at: fn(Lane8) -> u64) -> Words {
 }
 
 pub inline fn patch(row_at: fn(Lane16) -> u32) -> Patch {
+  claim every k in 0..16 { result[k] == row_at(k) }
+
   var made = [u32(0); 16]
   for k in 0..16 { made[k] = row_at(k) }
   made

@@ -1,0 +1,64 @@
+// Where a field's cells are among its words.
+part of field
+
+pub proof fn strip_is_inside(cells: Field, strip: Int) {
+  require 0 <= 32 * strip <= cells.stride
+  claim 0 <= strip * cells.stride and strip * cells.stride + cells.stride + 32 <= cells.words.size
+
+  unfold word_count(cells.stride)
+}
+
+pub proof fn strips_are_apart(stride: Int, a: Int, b: Int) {
+  require stride >= 0
+  claim if a < b { a * stride + stride <= b * stride }
+  claim if b < a { b * stride + stride <= a * stride }
+}
+
+proof fn stores_a_patch(before: Field, after: Field, strip: Int, y: Int, cells: Patch) {
+  spec (at, corner) = (strip * before.stride + y, Point { x: 32 * strip, y })
+
+  require after.stride == before.stride,
+    0 <= 32 * strip <= before.stride,
+    0 <= y <= before.stride - 16
+  require every i in 0..before.words.size {
+    after.words[i] == if at <= i < at + 16 { cells[i - at] } else { before.words[i] }
+  }
+
+  claim every s in 0..64 {
+    every row in 0..before.stride {
+      after.word(s, row)
+        == if s == strip and y <= row < y + 16 { cells[row - y] } else { before.word(s, row) }
+    }
+  }
+
+  claim every p: Point {
+    after.bit_at(p)
+      == if is_in_patch(p, corner) { patch_has(cells, corner, p) } else { before.bit_at(p) }
+  }
+
+  strip_is_inside(before, strip)
+  prove every s in 0..64 {
+    every row in 0..before.stride {
+      after.word(s, row)
+        == if s == strip and y <= row < y + 16 { cells[row - y] } else { before.word(s, row) }
+    }
+  } by {
+    strips_are_apart(before.stride, s, strip)
+    unfold word_in(after.words, before.stride, s, row)
+    unfold word_in(before.words, before.stride, s, row)
+  }
+}
+
+pub proof fn window_bits(west: u32, east: u32, offset: Int, i: Int) {
+  require 0 <= offset < 32, 0 <= i < 32
+  claim has_bit32(window(west, east, offset), i)
+    == (has_bit32(west, i + offset) or has_bit32(east, i + offset - 32))
+}
+
+proof fn cleared_bits(west: u32, east: u32, cells: u32, offset: Int, i: Int) {
+  require 0 <= offset < 32, 0 <= i < 32
+  claim has_bit32(west & ~(cells <<% offset), i)
+    == (has_bit32(west, i) and not has_bit32(cells, i - offset))
+  claim has_bit32(east & ~((cells >> 1) >> (31 - offset)), i)
+    == (has_bit32(east, i) and not has_bit32(cells, i + 32 - offset))
+}
