@@ -2,7 +2,10 @@
 //
 // Every saved seed depends on these functions. Changing one changes everybody's caves.
 import ./field { Field, Length }
-import ./vector { Words, patch, words }
+import ./points { Point }
+import ./vector { Lane8, Words, patch, words }
+
+part proofs/noise
 
 pub type Percent = Int where 0 <= it <= 100
 
@@ -37,32 +40,79 @@ pub simd fn around(
   chunk_y: Int,
   margin: Length,
 ) -> Field {
+  spec noise = Noise { seed, floor_percent, chunk_x, chunk_y }
+
+  require margin <= 448
   claim result.side == 64 + 2 * margin
+  claim every p: Point {
+    if p.is_between(0, result.side) { result.has(p) == noise.has(p.moved(-margin, -margin)) }
+  }
+
+  claim never panics
+  claim terminates
 
   threshold = ((floor_percent << draw_bits) + 50) / 100
 
   // It's drawn in whole words, and eight rows at a time, and then cut down to size.
   (reach, tall_margin) = (margin.ceil_div(64), margin.round_up(8))
   var cells = Field.new(64 + 128 * reach)
-  for column in 0..=2 * reach {
+  spec corner = Point { x: -64 * reach, y: -tall_margin }
+  spec height = 64 + 2 * tall_margin
+  for column in 0..2 * reach + 1 {
+    invariant cells.side == 64 + 128 * reach and cells.stride == cells.side
+    invariant noise.is_drawn(cells, corner, height, column, 0)
+
     var rows = RowCursor.new(seed, chunk_x +% (column - reach), chunk_y, -tall_margin)
-    for row in 0..64 + 2 * tall_margin by 16 {
-      (upper, lower) = draw(rows.next_eight(), rows.next_eight(), threshold)
-      cells.store(
-        2 * column,
-        row,
-        patch(k => u32.wrap(if k < 8 { upper[k] } else { lower[k - 8] })),
-      )
-      cells.store(
-        2 * column + 1,
-        row,
-        patch(k => u32((if k < 8 { upper[k] } else { lower[k - 8] }) >> 32)),
-      )
+    for part in 0..4 + tall_margin / 8 {
+      invariant cells.side == 64 + 128 * reach and cells.stride == cells.side
+      invariant noise.is_drawn(cells, corner, height, column, 16 * part)
+      invariant rows.seed == seed
+        and rows.chunk_x == chunk_x +% (column - reach)
+        and rows.chunk_y == chunk_y
+        and rows.y == 16 * part - tall_margin
+        and rows.has_its_key()
+
+      row = 16 * part
+      spec before = cells
+      (upper_states, lower_states) = (rows.next_eight(), rows.next_eight())
+      (upper, lower) = draw(upper_states, lower_states, threshold)
+      proof draws_eight_rows(noise, column - reach, row - tall_margin, upper_states, upper)
+      proof draws_eight_rows(noise, column - reach, row + 8 - tall_margin, lower_states, lower)
+      store_words(edit cells, column, row, upper, lower)
+      proof draws_more(noise, before, cells, corner, height, column, row, upper, lower)
     }
+
+    proof draws_a_column(noise, cells, corner, height, column)
   }
 
+  spec drawn = cells
   cells.keep_square(64 * reach - margin, tall_margin - margin, 64 + 2 * margin)
+  proof {
+    unfold noise.is_drawn(drawn, corner, height, 2 * reach + 1, 0)
+  }
+
   cells
+}
+
+// Stores sixteen rows of 64 cells, which take two strips.
+inline fn store_words(edit cells: Field, column: Length, row: Length, upper: Words, lower: Words) {
+  require 64 * column < cells.stride, row + 16 <= cells.stride
+  claim cells.stride == old cells.stride and cells.side == old cells.side
+  claim has_stored(old cells, cells, column, row, upper, lower)
+
+  cells.store(2 * column, row, patch(k => u32.wrap(if k < 8 { upper[k] } else { lower[k - 8] })))
+  cells.store(
+    2 * column + 1,
+    row,
+    patch(k => u32((if k < 8 { upper[k] } else { lower[k - 8] }) >> 32)),
+  )
+  prove every p: Point {
+    cells.bit_at(p) == stored_bit(old cells, column, row, upper, lower, p)
+  } by {
+    if row <= p.y < row + 16 {
+      halves(if p.y - row < 8 { upper[p.y - row] } else { lower[p.y - row - 8] }, p.x % 32)
+    }
+  }
 }
 
 // Goes south through a column of chunks. `y` counts from the top of the one at `chunk_y`, and `key`
@@ -75,20 +125,42 @@ inline fn RowCursor.new(seed: u64, chunk_x: Int, chunk_y: Int, y: Int) -> RowCur
 
 // Returns what `word` would mix to give the first word of each row.
 inline fn RowCursor.next_eight(edit self) -> Words {
+  require @y % 8 == 0, -1024 < @y < 1024
+  proved require @has_its_key()
+  claim @has_its_key() and @y == old @y + 8
+  claim @seed == old @seed and @chunk_x == old @chunk_x and @chunk_y == old @chunk_y
+  claim every k in 0..8 { result[k] == state_of(old @key, (old @y).floor_mod(64) + k) }
+
   first = @key +% u64(@y & 63) *% gamma
   @y += 8
   if @y & 63 == 0 { self = RowCursor.new(@seed, @chunk_x, @chunk_y, @y) }
+  proof rows_follow(old @key, (old @y).floor_mod(64))
   words(k => first +% u64(k + 1) *% gamma)
 }
 
 // Compares the draws of sixteen rows with the threshold at once. Each random word holds one bit of
 // 64 cells' draws, and the highest bit that differs from the threshold's decides.
 inline fn draw(upper_states: Words, lower_states: Words, threshold: Int) -> (Words, Words) {
+  require 0 <= threshold <= 256
+  claim every k in 0..8 {
+    is_compared(result.0[k], upper_states[k], threshold, 8)
+      and is_compared(result.1[k], lower_states[k], threshold, 8)
+  }
+
   start = if threshold == 1 << draw_bits { u64.max_value() } else { 0 }
   var upper = [start; 8], lower = [start; 8]
 
+  proof starts_comparing(threshold)
+
   // No draw can be under the threshold on account of the threshold's lowest zeros.
   for place in threshold.trailing_zeros()..draw_bits {
+    invariant threshold == 0 or every k in 0..8 {
+      is_compared(upper[k], upper_states[k], threshold, place)
+        and is_compared(lower[k], lower_states[k], threshold, place)
+    }
+
+    proof compares_a_place(upper, upper_states, threshold, place)
+    proof compares_a_place(lower, lower_states, threshold, place)
     skip = u64(64 * place) *% gamma
     if (threshold >> place) & 1 == 1 {
       upper = words(k => upper[k] | ~mix(upper_states[k] +% skip))
@@ -100,4 +172,45 @@ inline fn draw(upper_states: Words, lower_states: Words, threshold: Int) -> (Wor
   }
 
   (upper, lower)
+}
+
+// The rest is what the claims mean.
+
+// The endless noise, with cell (0, 0) at the northwest of one chunk.
+pub spec data Noise { seed: u64, floor_percent: Percent, chunk_x: Int, chunk_y: Int }
+
+pub spec fn Noise.has(self, p: Point) -> Bool {
+  opaque
+
+  drawn(
+    @key_at(p.x.floor_div(64), p.y.floor_div(64)),
+    p.x.floor_mod(64),
+    p.y.floor_mod(64),
+    draw_bits,
+  ) < @threshold()
+}
+
+// The percentage, to the nearest 256th.
+spec fn Noise.threshold(self) -> Int { (256 * @floor_percent + 50) / 100 }
+
+// The key of the chunk that's so many east and south.
+spec fn Noise.key_at(self, east: Int, south: Int) -> u64 {
+  terrain_key(@seed, wrapped(@chunk_x + east), wrapped(@chunk_y + south))
+}
+
+spec fn terrain_key(seed: u64, chunk_x: Int, chunk_y: Int) -> u64 {
+  opaque
+
+  key(seed, :terrain, wrapped(chunk_x), wrapped(chunk_y))
+}
+
+pub spec fn wrapped(n: Int) -> Int { (n + (1 << 63)).floor_mod(1 << 64) - (1 << 63) }
+
+// The lowest bits of the number that a cell of a chunk draws.
+spec fn drawn(key: u64, x: Int, y: Int, bits: Int) -> Int {
+  opaque
+
+  if bits <= 0 or bits > 8 or y < 0 or y >= 64 { return 0 }
+  drawn(key, x, y, bits - 1)
+    + if has_bit(word(key, 64 * (bits - 1) + y), x) { 1 << (bits - 1) } else { 0 }
 }
