@@ -26,3 +26,8 @@ pub spec fn Point.is_in_square(self, corner: Point, side: Int) -> Bool {
 pub spec fn Point.distance(self, other: Point) -> Int {
   max(@x - other.x, other.x - @x) + max(@y - other.y, other.y - @y)
 }
+
+// True if neither of its coordinates is further than this from the other cell's.
+pub spec fn Point.is_within(self, radius: Int, other: Point) -> Bool {
+  other.x - radius <= @x <= other.x + radius and other.y - radius <= @y <= other.y + radius
+}
