@@ -3,7 +3,7 @@
 // A step that looks at a cell's neighbors leaves a smaller field, without the cells whose neighbors
 // it couldn't see. So every cell of a field is exactly what it would be in an endless world, and
 // nothing is ever assumed about what lies outside.
-import ./hollows { Cells }
+import ./hollows { CellSet }
 import ./points { Point }
 import ./vector { Patch, patch }
 
@@ -262,7 +262,7 @@ pub spec fn bit_in(words: [u32], stride: Int, p: Point) -> Bool {
 // True if a cell is floor. None is, outside the field.
 pub spec fn Field.has(self, p: Point) -> Bool { p.is_between(0, @side) and @bit_at(p) }
 
-pub spec fn Field.floor(self) -> Cells {
+pub spec fn Field.floor(self) -> CellSet {
   opaque
 
   claim every p: Point { result.has(p) == @has(p) }

@@ -4,10 +4,10 @@
 // a cell's pocket is the smallest hollow that has it.
 import ./points { Point }
 
-pub type Cells = SpecSet<Point>
+pub type CellSet = SpecSet<Point>
 
 // True if it's floor, and no step along the floor leaves it.
-pub spec fn is_hollow(part: Cells, floor: Cells) -> Bool {
+pub spec fn is_hollow(part: CellSet, floor: CellSet) -> Bool {
   opaque
 
   claim if result {
@@ -27,40 +27,40 @@ pub spec fn is_hollow(part: Cells, floor: Cells) -> Bool {
 }
 
 // True if two cells are in the same pocket.
-pub spec fn are_joined(floor: Cells, a: Point, b: Point) -> Bool {
+pub spec fn are_joined(floor: CellSet, a: Point, b: Point) -> Bool {
   opaque
 
   claim if result { floor.has(a) and floor.has(b) }
 
-  floor.has(a) and floor.has(b) and every part: Cells {
+  floor.has(a) and floor.has(b) and every part: CellSet {
     if is_hollow(part, floor) { part.has(a) == part.has(b) }
   }
 }
 
 // True if a cell's pocket has enough cells, whatever lies beyond this floor.
-pub spec fn is_large(floor: Cells, min_cells: Int, p: Point) -> Bool {
+pub spec fn is_large(floor: CellSet, min_cells: Int, p: Point) -> Bool {
   opaque
 
-  every part: Cells {
+  every part: CellSet {
     if is_hollow(part, floor) and part.has(p) { part.size() >= min_cells }
   }
 }
 
 // True if a hollow has too few cells, and stays clear of a field's edges, so it can't go on.
-pub spec fn is_tiny_hollow(part: Cells, floor: Cells, side: Int, min_cells: Int) -> Bool {
+pub spec fn is_tiny_hollow(part: CellSet, floor: CellSet, side: Int, min_cells: Int) -> Bool {
   is_hollow(part, floor) and part.size() < min_cells and every p: Point {
     if part.has(p) { p.is_between(1, side - 1) }
   }
 }
 
-pub spec fn is_tiny(floor: Cells, side: Int, min_cells: Int, p: Point) -> Bool {
+pub spec fn is_tiny(floor: CellSet, side: Int, min_cells: Int, p: Point) -> Bool {
   opaque
 
-  any part: Cells { part.has(p) and is_tiny_hollow(part, floor, side, min_cells) }
+  any part: CellSet { part.has(p) and is_tiny_hollow(part, floor, side, min_cells) }
 }
 
 // True if `left` is the floor without some of its tiny pockets.
-pub spec fn is_thinned(floor: Cells, left: Cells, side: Int, min_cells: Int) -> Bool {
+pub spec fn is_thinned(floor: CellSet, left: CellSet, side: Int, min_cells: Int) -> Bool {
   opaque
 
   claim if result { is_hollow(left, floor) }
@@ -71,12 +71,12 @@ pub spec fn is_thinned(floor: Cells, left: Cells, side: Int, min_cells: Int) -> 
 }
 
 // True if a cell has been filled, or needn't be.
-pub spec fn is_settled(floor: Cells, left: Cells, min_cells: Int, p: Point) -> Bool {
+pub spec fn is_settled(floor: CellSet, left: CellSet, min_cells: Int, p: Point) -> Bool {
   not left.has(p) or is_large(floor, min_cells, p)
 }
 
 // All the cells of a rectangle whose northwest one is (0, 0).
-pub spec fn rows(width: Int, height: Int) -> Cells {
+pub spec fn rows(width: Int, height: Int) -> CellSet {
   opaque
 
   claim every p: Point { result.has(p) == (0 <= p.x < width and 0 <= p.y < height) }
@@ -84,7 +84,7 @@ pub spec fn rows(width: Int, height: Int) -> Cells {
   if height <= 0 { SpecSet<Point>() } else { rows(width, height - 1).union(row(width, height - 1)) }
 }
 
-spec fn row(width: Int, y: Int) -> Cells {
+spec fn row(width: Int, y: Int) -> CellSet {
   opaque
 
   claim every p: Point { result.has(p) == (0 <= p.x < width and p.y == y) }
@@ -93,7 +93,7 @@ spec fn row(width: Int, y: Int) -> Cells {
 }
 
 // The cells of a word, given where its westmost one is.
-pub spec fn of_word(word: u32, west: Point) -> Cells {
+pub spec fn of_word(word: u32, west: Point) -> CellSet {
   opaque
 
   claim every p: Point {
@@ -105,7 +105,7 @@ pub spec fn of_word(word: u32, west: Point) -> Cells {
   of_low_bits(word, west, 32)
 }
 
-spec fn of_low_bits(word: u32, west: Point, count: Int) -> Cells {
+spec fn of_low_bits(word: u32, west: Point, count: Int) -> CellSet {
   opaque
 
   claim every p: Point {
@@ -130,12 +130,12 @@ proof fn counts_a_bit(word: u32, i: Int) {
   } by bits
 }
 
-pub proof fn sizes_add_up(a: Cells, b: Cells) {
+pub proof fn sizes_add_up(a: CellSet, b: CellSet) {
   require every p: Point { not (a.has(p) and b.has(p)) }
   claim a.union(b).size() == a.size() + b.size()
 }
 
-pub proof fn part_is_no_larger(part: Cells, whole: Cells) {
+pub proof fn part_is_no_larger(part: CellSet, whole: CellSet) {
   require every p: Point {
     if part.has(p) { whole.has(p) }
   }
@@ -148,7 +148,7 @@ pub proof fn part_is_no_larger(part: Cells, whole: Cells) {
   }
 }
 
-pub proof fn joins_spread(floor: Cells, start: Point) {
+pub proof fn joins_spread(floor: CellSet, start: Point) {
   claim floor.has(start) == are_joined(floor, start, start) by {
     unfold are_joined(floor, start, start)
   }
@@ -160,7 +160,7 @@ pub proof fn joins_spread(floor: Cells, start: Point) {
       }
     }
   } by {
-    prove every part: Cells {
+    prove every part: CellSet {
       if is_hollow(part, floor) { part.has(from) == part.has(to) }
     } by {
       unfold is_hollow(part, floor)
@@ -171,7 +171,33 @@ pub proof fn joins_spread(floor: Cells, start: Point) {
   }
 }
 
-proof fn hollow_of_less(part: Cells, floor: Cells, less: Cells) {
+// A word's cell is joined to the start, if each one is or else has another at `step` from it.
+pub proof fn joins_along_a_word(
+  floor: CellSet,
+  start: Point,
+  west: Point,
+  word: u32,
+  step: Int,
+  i: Int,
+) {
+  require step == 1 or step == -1, has_bit32(word, i)
+  require every j in 0..32 {
+    if has_bit32(word, j) {
+      floor.has(west.moved(j, 0))
+        and (are_joined(floor, start, west.moved(j, 0)) or has_bit32(word, j + step))
+    }
+  }
+
+  decreases if step == 1 { 32 - i } else { i }
+  claim are_joined(floor, start, west.moved(i, 0))
+
+  if not are_joined(floor, start, west.moved(i, 0)) {
+    joins_along_a_word(floor, start, west, word, step, i + step)
+    joins_spread(floor, start)
+  }
+}
+
+proof fn hollow_of_less(part: CellSet, floor: CellSet, less: CellSet) {
   require is_hollow(part, floor),
     every p: Point {
       if less.has(p) { floor.has(p) }
@@ -183,7 +209,7 @@ proof fn hollow_of_less(part: Cells, floor: Cells, less: Cells) {
   unfold is_hollow(part.intersection(less), less)
 }
 
-proof fn hollow_of_a_hollow(part: Cells, left: Cells, floor: Cells) {
+proof fn hollow_of_a_hollow(part: CellSet, left: CellSet, floor: CellSet) {
   require is_hollow(part, left), is_hollow(left, floor)
   claim is_hollow(part, floor)
 
@@ -192,7 +218,7 @@ proof fn hollow_of_a_hollow(part: Cells, left: Cells, floor: Cells) {
   unfold is_hollow(part, floor)
 }
 
-pub proof fn joined_in_more(less: Cells, floor: Cells, start: Point) {
+pub proof fn joined_in_more(less: CellSet, floor: CellSet, start: Point) {
   require every p: Point {
     if less.has(p) { floor.has(p) }
   }
@@ -201,7 +227,7 @@ pub proof fn joined_in_more(less: Cells, floor: Cells, start: Point) {
     if are_joined(less, start, p) { are_joined(floor, start, p) }
   } by {
     unfold are_joined(less, start, p)
-    prove every part: Cells {
+    prove every part: CellSet {
       if is_hollow(part, floor) { part.has(start) == part.has(p) }
     } by {
       hollow_of_less(part, floor, less)
@@ -211,7 +237,7 @@ pub proof fn joined_in_more(less: Cells, floor: Cells, start: Point) {
   }
 }
 
-pub proof fn many_are_large(floor: Cells, min_cells: Int, start: Point, seen: Cells) {
+pub proof fn many_are_large(floor: CellSet, min_cells: Int, start: Point, seen: CellSet) {
   require seen.size() >= min_cells,
     every p: Point {
       if seen.has(p) { are_joined(floor, start, p) }
@@ -219,7 +245,7 @@ pub proof fn many_are_large(floor: Cells, min_cells: Int, start: Point, seen: Ce
 
   claim is_large(floor, min_cells, start)
 
-  prove every part: Cells {
+  prove every part: CellSet {
     if is_hollow(part, floor) and part.has(start) { part.size() >= min_cells }
   } by {
     prove every p: Point {
@@ -234,7 +260,7 @@ pub proof fn many_are_large(floor: Cells, min_cells: Int, start: Point, seen: Ce
   unfold is_large(floor, min_cells, start)
 }
 
-pub proof fn joined_are_alike(floor: Cells, min_cells: Int, start: Point) {
+pub proof fn joined_are_alike(floor: CellSet, min_cells: Int, start: Point) {
   claim every p: Point {
     if are_joined(floor, start, p) {
       is_large(floor, min_cells, p) == is_large(floor, min_cells, start)
@@ -246,7 +272,7 @@ pub proof fn joined_are_alike(floor: Cells, min_cells: Int, start: Point) {
   }
 }
 
-pub proof fn thins_nothing(floor: Cells, left: Cells, side: Int, min_cells: Int) {
+pub proof fn thins_nothing(floor: CellSet, left: CellSet, side: Int, min_cells: Int) {
   require every p: Point { left.has(p) == floor.has(p) }
   claim is_thinned(floor, left, side, min_cells)
 
@@ -255,10 +281,10 @@ pub proof fn thins_nothing(floor: Cells, left: Cells, side: Int, min_cells: Int)
 }
 
 pub proof fn fills_a_hollow(
-  floor: Cells,
-  before: Cells,
-  after: Cells,
-  part: Cells,
+  floor: CellSet,
+  before: CellSet,
+  after: CellSet,
+  part: CellSet,
   side: Int,
   min_cells: Int,
 ) {
@@ -282,14 +308,14 @@ pub proof fn fills_a_hollow(
   unfold is_thinned(floor, after, side, min_cells)
 }
 
-pub proof fn thinning_keeps_sizes(floor: Cells, left: Cells, min_cells: Int) {
+pub proof fn thinning_keeps_sizes(floor: CellSet, left: CellSet, min_cells: Int) {
   require is_hollow(left, floor)
   claim every p: Point {
     if left.has(p) {
       is_large(left, min_cells, p) == is_large(floor, min_cells, p)
     }
   } by {
-    prove every part: Cells {
+    prove every part: CellSet {
       if is_hollow(part, left) { is_hollow(part, floor) }
     } by {
       hollow_of_a_hollow(part, left, floor)
@@ -297,7 +323,7 @@ pub proof fn thinning_keeps_sizes(floor: Cells, left: Cells, min_cells: Int) {
 
     unfold is_large(left, min_cells, p)
     unfold is_large(floor, min_cells, p)
-    prove every part: Cells {
+    prove every part: CellSet {
       if is_large(left, min_cells, p) and is_hollow(part, floor) and part.has(p) {
         part.size() >= min_cells
       }
@@ -307,7 +333,13 @@ pub proof fn thinning_keeps_sizes(floor: Cells, left: Cells, min_cells: Int) {
   }
 }
 
-pub proof fn thins_further(floor: Cells, before: Cells, after: Cells, side: Int, min_cells: Int) {
+pub proof fn thins_further(
+  floor: CellSet,
+  before: CellSet,
+  after: CellSet,
+  side: Int,
+  min_cells: Int,
+) {
   require is_thinned(floor, before, side, min_cells), is_thinned(before, after, side, min_cells)
   claim is_thinned(floor, after, side, min_cells)
   claim every p: Point {
@@ -321,7 +353,7 @@ pub proof fn thins_further(floor: Cells, before: Cells, after: Cells, side: Int,
   prove every p: Point {
     if is_tiny(before, side, min_cells, p) { is_tiny(floor, side, min_cells, p) }
   } by {
-    prove every part: Cells {
+    prove every part: CellSet {
       if is_hollow(part, before) { is_hollow(part, floor) }
     } by {
       hollow_of_a_hollow(part, before, floor)
@@ -343,8 +375,8 @@ pub spec fn depth(p: Point, side: Int) -> Int {
 
 // A pocket that gets from some depth to the edge has a cell at each depth on the way.
 pub proof fn crosses_each_depth(
-  floor: Cells,
-  part: Cells,
+  floor: CellSet,
+  part: CellSet,
   side: Int,
   start: Point,
   end: Point,
@@ -373,7 +405,7 @@ pub proof fn crosses_each_depth(
   }
 }
 
-pub spec fn shallower(cells: Cells, side: Int, limit: Int) -> Cells {
+pub spec fn shallower(cells: CellSet, side: Int, limit: Int) -> CellSet {
   opaque
 
   claim result.size() <= cells.size()

@@ -1,13 +1,17 @@
-// Fills each pocket of floor that has too few cells. Cells are joined by their sides, and not by
+// Fills each pocket of floor that has too few cells. CellSet are joined by their sides, and not by
 // their corners.
 //
 // Every pocket has a top: a run of floor with none just north of it. A probe floods a patch around
 // each top, and a survey follows the few pockets that leave their patches with too few cells.
 import ./field { Field, Length }
+import ./hollows { CellSet, is_settled, is_thinned }
+import ./points { Point }
 import ./probe { Probe }
 import ./survey { Piece, Survey }
 import ./tops { Top }
-import ./vector { patch }
+import ./vector { Patch, patch }
+
+part proofs/pockets
 
 // How far from a cell it has to look. A pocket that gets this far has enough cells already.
 pub fn reach(min_cells: Int) -> Int { min_cells - 1 }
@@ -38,36 +42,105 @@ const later_steps = 4
 
 // Fills the tiny pockets that fit in their patches. Returns the tops that it can't settle.
 simd fn probe_all(edit cells: Field, starts: [Top], min_cells: Int) -> List<Top> {
+  spec floor = (old cells).floor()
+  spec side = (old cells).side
+
+  require cells.side >= 32
+  proved require every top in starts { top.cell().is_between(0, cells.side) }
+  claim cells.side == side and is_thinned(floor, cells.floor(), side, min_cells)
+  claim every top in starts {
+    is_settled(floor, cells.floor(), min_cells, top.cell()) or result.has(top)
+  }
+
+  claim every top in result { starts.has(top) }
+  claim never panics
+  claim terminates
+
   var unsettled = List<Top>(), small = [Probe {}; batch_size], next = 0
+  proof hollows.thins_nothing(floor, floor, side, min_cells)
   while next < starts.size {
+    invariant 0 <= next <= starts.size
+      and cells.side == side
+      and is_thinned(floor, cells.floor(), side, min_cells)
+    invariant every top in unsettled { starts.has(top) }
+    invariant every j in 0..next {
+      is_settled(floor, cells.floor(), min_cells, starts[j].cell()) or unsettled.has(starts[j])
+    }
+
+    decreases starts.size - next
+
     // The probes that are still small are set aside without a branch, so that several overlap.
     var count = 0
+    spec first = next
     while next < starts.size and count < batch_size {
+      invariant 0 <= count <= batch_size and first + count <= next <= starts.size
+      invariant every i in 0..count {
+        is_waiting(small[i], floor, cells) and starts.has(small[i].top)
+      }
+
+      invariant every j in 0..next {
+        is_settled(floor, cells.floor(), min_cells, starts[j].cell())
+          or unsettled.has(starts[j])
+          or any i in 0..count { small[i].top == starts[j] }
+      }
+
       var each = Probe.new(cells, starts[next])
+      proof probe.shows_whole_pockets(each, cells, floor)
       each.spread(first_steps)
+      proof probe.finds_a_large_pocket(each, floor, side, min_cells)
       small[count] = each
+      prove small[count].top == starts[next]
       count += Int(each.size() < min_cells)
       next += 1
     }
 
     for i in 0..count {
-      var each = copy small[i]
-      loop {
-        each.spread(later_steps)
-        if (each.size() >= min_cells) | (not each.can_spread()) { break }
+      invariant cells.side == side and is_thinned(floor, cells.floor(), side, min_cells)
+      invariant every top in unsettled { starts.has(top) }
+      invariant every later in i..count { is_waiting(small[later], floor, cells) }
+      invariant every j in 0..next {
+        is_settled(floor, cells.floor(), min_cells, starts[j].cell())
+          or unsettled.has(starts[j])
+          or any later in i..count { small[later].top == starts[j] }
       }
 
+      var each = copy small[i]
+      flood(edit each, min_cells)
       is_small = each.size() < min_cells
       if is_small & each.is_at_edge() {
         unsettled.push(each.top)
       } else {
         mask = u32(is_small) * u32.max_value()
-        cells.fill_at(each.x, each.y, patch(k => each.reached[k] & mask))
+        spec before = cells
+        filled = patch(k => each.reached[k] & mask)
+        cells.fill_at(each.x, each.y, filled)
+        proof settles_a_top(floor, before, cells, each, filled, min_cells)
       }
     }
   }
 
   unsettled
+}
+
+// Spreads a probe until it has enough cells, or has nowhere left to go.
+inline fn flood(edit each: Probe, min_cells: Int) {
+  proved require each.is_sound()
+  claim each.is_sound()
+    and each.floor == old each.floor
+    and each.corner() == (old each).corner()
+    and each.top == old each.top
+  claim each.pocket().size() >= min_cells or each.is_flooded()
+
+  loop {
+    invariant each.is_sound()
+      and each.floor == old each.floor
+      and each.corner() == (old each).corner()
+      and each.top == old each.top
+    decreases 2 * max(min_cells - each.pocket().size(), 0) + Int(each.is_flooded())
+
+    each.spread(later_steps)
+    if (each.size() >= min_cells) | (not each.can_spread()) { break }
+  }
 }
 
 fn survey_all(edit cells: Field, starts: [Top], min_cells: Int) -> Bool {
