@@ -25,9 +25,16 @@ pub type Field {
 pub inline fn Field.new(side: Length) -> Field {
   require side <= 992
   claim result.side == side and result.stride == side.round_up(32)
+  claim every p: Point { not result.bit_at(p) }
 
   stride = side.round_up(32)
-  Field { side, stride, words: List.filled((stride / 32 + 1) * stride + 32, u32(0)) }
+  words = List.filled((stride / 32 + 1) * stride + 32, u32(0))
+  prove every p: Point { not bit_in(words, stride, p) } by {
+    unfold bit_in(words, stride, p)
+    unfold word_in(words, stride, p.x / 32, p.y)
+  }
+
+  Field { side, stride, words }
 }
 
 pub fn Field.is_floor(self, x: Int, y: Int) -> Bool {
@@ -40,6 +47,9 @@ pub fn Field.is_floor(self, x: Int, y: Int) -> Bool {
 pub inline fn Field.row(self, strip: Length, y: Length) -> u32 {
   require 32 * strip <= @stride, y < @stride
   claim result == @word(strip, y)
+  claim every p: Point {
+    if p.y == y and 0 <= p.x - 32 * strip < 32 { @bit_at(p) == has_bit32(result, p.x - 32 * strip) }
+  }
 
   proof strip_is_inside(self, strip)
   @words[strip * @stride + y]

@@ -80,6 +80,7 @@ pub spec fn rows(width: Int, height: Int) -> CellSet {
   opaque
 
   claim every p: Point { result.has(p) == (0 <= p.x < width and 0 <= p.y < height) }
+  claim width > 1024 or result.size() <= 1024 * max(height, 0)
 
   if height <= 0 { SpecSet<Point>() } else { rows(width, height - 1).union(row(width, height - 1)) }
 }
@@ -88,6 +89,7 @@ spec fn row(width: Int, y: Int) -> CellSet {
   opaque
 
   claim every p: Point { result.has(p) == (0 <= p.x < width and p.y == y) }
+  claim result.size() <= max(width, 0)
 
   if width <= 0 { SpecSet<Point>() } else { row(width - 1, y).with_key(Point { x: width - 1, y }) }
 }

@@ -7,7 +7,7 @@ import ./field { Field, Length }
 import ./hollows { CellSet, is_settled, is_thinned }
 import ./points { Point }
 import ./probe { Probe }
-import ./survey { Piece, Survey }
+import ./survey { Survey }
 import ./tops { Top }
 import ./vector { Patch, patch }
 
@@ -144,12 +144,38 @@ inline fn flood(edit each: Probe, min_cells: Int) {
 }
 
 fn survey_all(edit cells: Field, starts: [Top], min_cells: Int) -> Bool {
-  var search = Survey.new(edit cells)
-  for Top { x, y } in starts {
-    seed = Piece { strip: x / 32, y, cells: u32(1) << (x % 32) }
-    if not search.explore(edit cells, seed, min_cells) { return false }
+  spec floor = (old cells).floor()
+  spec side = (old cells).side
+
+  proved require min_cells >= 1, every top in starts { top.cell().is_between(0, cells.side) }
+  claim if result {
+    cells.side == side
+      and is_thinned(floor, cells.floor(), side, min_cells)
+      and every top in starts { is_settled(floor, cells.floor(), min_cells, top.cell()) }
+  } else {
+    any top in starts { hollows.depth(top.cell(), side) < reach(min_cells) }
+  }
+
+  claim never panics
+  claim terminates
+
+  var search = Survey.new(edit cells, min_cells)
+  proof hollows.thins_nothing(floor, floor, side, min_cells)
+  for done, top in starts {
+    invariant cells.side == side and search.is_ready(cells) and search.min_cells == min_cells
+    invariant is_thinned(floor, search.floor, side, min_cells)
+    invariant every i in 0..done { is_settled(floor, search.floor, min_cells, starts[i].cell()) }
+
+    spec before = search.floor
+    if not search.explore(edit cells, top) { return false }
+    proof hollows.thins_further(floor, before, search.floor, side, min_cells)
   }
 
   search.restore_kept(edit cells)
+  proof {
+    hollows.thins_nothing(search.floor, cells.floor(), side, min_cells)
+    hollows.thins_further(floor, search.floor, cells.floor(), side, min_cells)
+  }
+
   true
 }

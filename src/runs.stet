@@ -15,7 +15,7 @@ pub inline fn spread_east(floor: u64, seeds: u64) -> u64 {
   (((floor +% starts) ^ floor) | starts) & floor
 }
 
-inline fn spread_west(floor: u64, seeds: u64) -> u64 {
+pub inline fn spread_west(floor: u64, seeds: u64) -> u64 {
   claim result == floor & (seeds | (result >> 1)) by bits
 
   stride_west(floor, seeds & floor, 6)
