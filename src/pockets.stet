@@ -21,17 +21,44 @@ pub fn reach(min_cells: Int) -> Int { min_cells - 1 }
 // field is then of no use.
 pub fn fill_tiny(edit cells: Field, min_cells: Int, margin: Length) -> Bool {
   require min_cells >= 1, 2 * margin <= cells.side, cells.side >= 32, margin > 0 or min_cells == 1
-  claim if result { cells.side == old cells.side - 2 * margin }
+  claim result or margin < reach(min_cells)
+  claim if result {
+    cells.side == old cells.side - 2 * margin and is_filled(old cells, cells, min_cells, margin)
+  }
+
+  claim never panics
+  claim terminates
 
   if min_cells > 1 {
     // Only the pockets that show in the result are explored.
-    unsettled = probe_all(edit cells, tops.inside(cells, margin), min_cells)
+    starts = tops.inside(cells, margin)
+    unsettled = probe_all(edit cells, starts, min_cells)
+    spec probed = cells
     if not unsettled.is_empty() and not survey_all(edit cells, unsettled, min_cells) {
       return false
     }
+
+    proof {
+      if unsettled.is_empty() {
+        hollows.thins_nothing(probed.floor(), cells.floor(), cells.side, min_cells)
+      }
+
+      hollows.thins_further(
+        (old cells).floor(),
+        probed.floor(),
+        cells.floor(),
+        cells.side,
+        min_cells,
+      )
+      settles_every_pocket(old cells, cells, starts, min_cells, margin)
+    }
+  } else {
+    proof no_pocket_is_tiny(cells, margin)
   }
 
+  spec settled = cells
   cells.crop(margin)
+  proof crops_the_margin(old cells, settled, cells, min_cells, margin)
   true
 }
 
@@ -178,4 +205,24 @@ fn survey_all(edit cells: Field, starts: [Top], min_cells: Int) -> Bool {
   }
 
   true
+}
+
+// True if `after` is what's inside the margin of `before`, and has just the floor of its large
+// pockets. The rest of the floor is in pockets that are tiny, whatever lies beyond `before`.
+pub spec fn is_filled(before: Field, after: Field, min_cells: Int, margin: Int) -> Bool {
+  opaque
+
+  every p: Point {
+    if p.is_between(0, after.side) {
+      is_verdict(before, min_cells, p.moved(margin, margin), after.has(p))
+    }
+  }
+}
+
+pub spec fn is_verdict(cells: Field, min_cells: Int, p: Point, is_kept: Bool) -> Bool {
+  if is_kept {
+    cells.has(p) and hollows.is_large(cells.floor(), min_cells, p)
+  } else {
+    not cells.has(p) or hollows.is_tiny(cells.floor(), cells.side, min_cells, p)
+  }
 }

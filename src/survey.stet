@@ -64,6 +64,7 @@ pub fn Survey.explore(edit self, edit field: Field, top: Top) -> Bool {
   proof starts_at(old self, self, field, seed)
   if @visit(edit field, seed) or @is_large(edit field) {
     @keep_pocket(field)
+    proof hollows.thins_nothing(@floor, @floor, field.side, @min_cells)
   } else if @found.any(piece => piece.is_at_edge(field.side)) {
     proof reaches_the_edge(self, field)
     return false
@@ -100,7 +101,6 @@ pub simd fn Survey.restore_kept(self, edit field: Field) {
 inline fn Survey.keep_pocket(edit self, field: Field) {
   proved require @is_sound(field), hollows.is_large(@floor, @min_cells, @start)
   claim @is_ready(field) and @min_cells == old @min_cells and identical(@floor, old @floor)
-  claim hollows.is_thinned(@floor, @floor, field.side, @min_cells)
 
   proof pieces_are_inside(self, field)
   for done, piece in @found {

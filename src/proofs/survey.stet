@@ -587,9 +587,7 @@ proof fn keeps_a_pocket(before: Survey, after: Survey, field: Field) {
   }
 
   claim after.is_ready(field)
-    and hollows.is_thinned(after.floor, after.floor, field.side, after.min_cells)
 
-  hollows.thins_nothing(after.floor, after.floor, field.side, after.min_cells)
   hollows.joined_are_alike(before.floor, before.min_cells, before.start)
   unfold before.is_sound(field)
   prove every p: Point {
