@@ -36,6 +36,8 @@ internal fn Recipe.min_pocket(self) -> Int { Int(@tiny_pocket) + 1 }
 
 // Returns the passes with their repeats written out.
 internal fn Recipe.rules(self) -> List<Rule> {
+  claim result.size == @passes.sum(pass => pass.times())
+
   @passes.flat_map(pass => List.filled(pass.times(), pass.rule()))
 }
 

@@ -235,3 +235,17 @@ proof fn draws_a_column(noise: Noise, cells: Field, corner: Point, height: Int, 
   unfold noise.is_drawn(cells, corner, height, column, height)
   unfold noise.is_drawn(cells, corner, height, column + 1, 0)
 }
+
+// The noise is the same whichever chunk it's seen from.
+pub proof fn is_one_sheet(seed: u64, floor_percent: Percent, chunk: Point, p: Point) {
+  spec here = Noise { seed, floor_percent, chunk_x: wrapped(chunk.x), chunk_y: wrapped(chunk.y) }
+  spec origin = Noise { seed, floor_percent, chunk_x: 0, chunk_y: 0 }
+  spec place = p.moved(64 * chunk.x, 64 * chunk.y)
+
+  claim here.has(p) == origin.has(place)
+
+  prove wrapped(wrapped(chunk.x) + p.x.floor_div(64)) == wrapped(place.x.floor_div(64))
+  prove wrapped(wrapped(chunk.y) + p.y.floor_div(64)) == wrapped(place.y.floor_div(64))
+  unfold here.has(p)
+  unfold origin.has(place)
+}
