@@ -10,6 +10,7 @@
 pub module
 
 import ./src/border { Border }
+import ./src/field
 import ./src/noise
 import ./src/pinches
 import ./src/points { Point }
@@ -49,6 +50,9 @@ pub fn Cave.new(seed: u64, recipe: Recipe = Recipe {}) -> Cave fails MarginTooWi
 // Generates the chunk whose northwest cell is (64 * x, 64 * y).
 pub fn Cave.chunk(self, x: Int, y: Int) -> Chunk uses nothing {
   claim result.player_width == @terrain.player_width
+  claim @has_the_sides(x, y, result.rows)
+  claim never panics
+  claim terminates
 
   (seed, width) = (@terrain.seed, @terrain.player_width)
   cells = @terrain.around(x, y)
@@ -56,7 +60,31 @@ pub fn Cave.chunk(self, x: Int, y: Int) -> Chunk uses nothing {
   rooms = sides.cut(cells, width)
   rows = tunnels.connected(rooms, width, noise.key(seed, :tunnels, x, y))
   proof makes_a_chunk(sides, tile.of_rows(rooms), rows, width)
+  proof {
+    prove @has_sides_from(cells, x, y, rows) by { unfold @has_sides_from(cells, x, y, rows) }
+    unfold @has_the_sides(x, y, rows)
+  }
+
   Chunk { rows, player_width: width }
+}
+
+// Neighbors have the same cells where they meet, and so the same openings, even where the
+// coordinates wrap around.
+pub proof fn neighbors_agree(cave: Cave, x: Int, y: Int) {
+  claim if cave.chunk(x, y) returns here and cave.chunk(x +% 1, y) returns east {
+    (every at in 0..64 { here.is_floor(63, at) == east.is_floor(0, at) })
+      and here.openings(:east) == east.openings(:west)
+  }
+
+  claim if cave.chunk(x, y) returns here and cave.chunk(x, y +% 1) returns south {
+    (every at in 0..64 { here.is_floor(at, 63) == south.is_floor(at, 0) })
+      and here.openings(:south) == south.openings(:north)
+  }
+
+  if cave.chunk(x, y) returns here {
+    if cave.chunk(x +% 1, y) returns east { seams_agree(cave, x, y, here.rows, east.rows) }
+    if cave.chunk(x, y +% 1) returns south { seams_agree(cave, x, y, here.rows, south.rows) }
+  }
 }
 
 // Splits a cell's x or y in the world into its chunk's, and its offset within that chunk.

@@ -128,11 +128,22 @@ inline fn is_corner_open(terrain: Field, x: Int, y: Int) -> Bool {
 
 // Returns where this row and the next are both floor, leaving out the ring's columns.
 inline fn floor_in_rows(terrain: Field, y: Int) -> u64 {
+  require y == 0 or y == 64, terrain.side == 66
+  claim every at in 0..64 {
+    has_bit(result, at)
+      == (terrain.has(Point { x: at + 1, y }) and terrain.has(Point { x: at + 1, y: y + 1 }))
+  }
+
   row_of(terrain, y) & row_of(terrain, y + 1)
 }
 
 inline fn row_of(terrain: Field, y: Int) -> u64 {
-  without_ring(terrain.row(0, y), terrain.row(1, y), terrain.row(2, y))
+  require 0 <= y < 66, terrain.side == 66
+  claim every at in 0..64 { has_bit(result, at) == terrain.has(Point { x: at + 1, y }) }
+
+  (west, middle, east) = (terrain.row(0, y), terrain.row(1, y), terrain.row(2, y))
+  proof leaves_out_the_ring(west, middle, east)
+  without_ring(west, middle, east)
 }
 
 inline fn without_ring(west: u64, middle: u64, east: u64) -> u64 {
@@ -141,13 +152,25 @@ inline fn without_ring(west: u64, middle: u64, east: u64) -> u64 {
 
 // The same for a column and the next. They're the first two of a strip.
 inline fn floor_in_columns(terrain: Field, x: Int) -> u64 {
-  require x == 0 or x == 64
+  require x == 0 or x == 64, terrain.side == 66
+  claim every at in 0..64 { has_bit(result, at) == is_floor_across(terrain, x, at + 1) }
 
   var floor: u64 = 0
   for part in 0..4 {
+    invariant every at in 0..64 {
+      has_bit(floor, at) == (at < 16 * part and is_floor_across(terrain, x, at + 1))
+    }
+
     rows = terrain.load(x / 32, 1 + 16 * part)
-    floor |= u64(vector.nonzero_rows(vector.patch(k => rows[k] & (rows[k] >> 1) & 1)))
-      << (16 * part)
+    found = vector.nonzero_rows(vector.patch(k => rows[k] & (rows[k] >> 1) & 1))
+    prove every k in 0..16 {
+      has_bit(found, k) == is_floor_across(terrain, x, 1 + 16 * part + k)
+    } by {
+      reads_two_columns(terrain, x, 1 + 16 * part + k)
+    }
+
+    proof runs.adds_sixteen_bits(floor, found, part)
+    floor |= u64(found) << (16 * part)
   }
 
   floor

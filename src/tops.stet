@@ -3,6 +3,7 @@
 import ./field { Field, Length }
 import ./hollows { are_joined }
 import ./points { Point }
+import ./runs
 import ./vector { Patch, patch }
 
 part proofs/tops
@@ -74,7 +75,7 @@ inline fn nonzero_words(words: [u32]) -> u64 {
     invariant every i in 0..64 { has_bit(found, i) == (i < 16 * part and words[i] != 0) }
 
     rows = vector.nonzero_rows(patch(k => words[16 * part + k]))
-    proof adds_sixteen_bits(found, rows, part)
+    proof runs.adds_sixteen_bits(found, rows, part)
     found |= u64(rows) << (16 * part)
   }
 

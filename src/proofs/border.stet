@@ -1,4 +1,4 @@
-// Why the openings are wide enough, and are cut just as they were chosen.
+// Why the openings are wide enough, are the same for both neighbors, and are cut just as chosen.
 part of border
 
 proof fn keeps_wide_runs(open: u64, kept: u64, width: PlayerWidth) {
@@ -144,4 +144,57 @@ proof fn keeps_the_openings(border: Border, floor: Tile, rooms: Tile, width: Pla
   prove if has_bit(border.south, 63) { is_run(border.south, 63 - width, width) }
 
   unfold tunnels.has_no_nook(rooms, width)
+}
+
+proof fn leaves_out_the_ring(west: u32, middle: u32, east: u32) {
+  claim every at in 0..64 {
+    has_bit(without_ring(west, middle, east), at)
+      == (has_bit32(west, at + 1) or has_bit32(middle, at - 31) or has_bit32(east, at - 63))
+  } by bits
+}
+
+spec fn is_floor_across(terrain: Field, x: Int, y: Int) -> Bool {
+  terrain.has(Point { x, y }) and terrain.has(Point { x: x + 1, y })
+}
+
+proof fn reads_two_columns(terrain: Field, x: Int, y: Int) {
+  spec row = terrain.word(x / 32, y)
+
+  require x == 0 or x == 64, terrain.side == 66, 0 <= y < 66
+
+  claim (row & (row >> 1) & 1 != 0) == is_floor_across(terrain, x, y)
+
+  unfold field.bit_in(terrain.words, terrain.stride, Point { x, y })
+  unfold field.bit_in(terrain.words, terrain.stride, Point { x: x + 1, y })
+}
+
+// True if two chunks' terrain is the same where it overlaps, given how far apart they are in cells.
+pub spec fn overlap_is_the_same(a: Field, b: Field, east: Int, south: Int) -> Bool {
+  a.side == 66 and b.side == 66 and every p: Point {
+    if p.is_between(0, 66) and p.moved(east, south).is_between(0, 66) {
+      b.has(p) == a.has(p.moved(east, south))
+    }
+  }
+}
+
+pub proof fn east_meets_west(a: Field, b: Field, seed: u64, x: Int, y: Int, width: PlayerWidth) {
+  require overlap_is_the_same(a, b, 64, 0), noise.wrapped(x) == x, noise.wrapped(y) == y
+  claim Border.of(a, seed, x, y, width).east
+    == Border.of(b, seed, noise.wrapped(x + 1), y, width).west
+
+  prove is_corner_open(a, 64, 0) == is_corner_open(b, 0, 0)
+    and is_corner_open(a, 64, 64) == is_corner_open(b, 0, 64)
+
+  runs.same_bits(floor_in_columns(a, 64), floor_in_columns(b, 0))
+}
+
+pub proof fn south_meets_north(a: Field, b: Field, seed: u64, x: Int, y: Int, width: PlayerWidth) {
+  require overlap_is_the_same(a, b, 0, 64), noise.wrapped(x) == x, noise.wrapped(y) == y
+  claim Border.of(a, seed, x, y, width).south
+    == Border.of(b, seed, x, noise.wrapped(y + 1), width).north
+
+  prove is_corner_open(a, 0, 64) == is_corner_open(b, 0, 0)
+    and is_corner_open(a, 64, 64) == is_corner_open(b, 64, 0)
+
+  runs.same_bits(floor_in_rows(a, 64), floor_in_rows(b, 0))
 }

@@ -213,3 +213,85 @@ proof fn openings_are_wide(rows: tile.Rows, width: PlayerWidth, side: Side, foun
     prove runs.is_in_run(floor, width, opening.start)
   }
 }
+
+// True if a chunk's sides are the ones that are chosen for its part of the sheet.
+spec fn Cave.has_the_sides(self, x: Int, y: Int, rows: tile.Rows) -> Bool {
+  opaque
+
+  any cells: field.Field {
+    @has_sides_from(cells, noise.wrapped(x), noise.wrapped(y), rows)
+  }
+}
+
+spec fn Cave.has_sides_from(self, cells: field.Field, x: Int, y: Int, rows: tile.Rows) -> Bool {
+  opaque
+
+  cells.side == 66 and @terrain.is_around(cells, x, y) and every side: Side {
+    floor_along(rows, side) == side.of(
+      Border.of(cells, @terrain.seed, noise.wrapped(x), noise.wrapped(y), @terrain.player_width)
+    )
+  }
+}
+
+proof fn seams_agree(cave: Cave, x: Int, y: Int, here: tile.Rows, next: tile.Rows) {
+  spec (east, south) = (noise.wrapped(x + 1), noise.wrapped(y + 1))
+
+  require noise.wrapped(x) == x, noise.wrapped(y) == y, cave.has_the_sides(x, y, here)
+
+  claim if cave.has_the_sides(east, y, next) {
+    floor_along(here, :east) == floor_along(next, :west)
+  }
+
+  claim if cave.has_the_sides(x, south, next) {
+    floor_along(here, :south) == floor_along(next, :north)
+  }
+
+  (seed, width) = (cave.terrain.seed, cave.terrain.player_width)
+  prove every a: field.Field {
+    every b: field.Field {
+      if cave.has_sides_from(a, x, y, here) and cave.has_sides_from(b, east, y, next) {
+        floor_along(here, :east) == floor_along(next, :west)
+      }
+    }
+  } by {
+    unfold cave.has_sides_from(a, x, y, here)
+    unfold cave.has_sides_from(b, east, y, next)
+    overlap_is_one_sheet(cave.terrain, a, b, Point { x, y }, Point { x: x + 1, y })
+    border.east_meets_west(a, b, seed, x, y, width)
+  }
+
+  prove every a: field.Field {
+    every b: field.Field {
+      if cave.has_sides_from(a, x, y, here) and cave.has_sides_from(b, x, south, next) {
+        floor_along(here, :south) == floor_along(next, :north)
+      }
+    }
+  } by {
+    unfold cave.has_sides_from(a, x, y, here)
+    unfold cave.has_sides_from(b, x, south, next)
+    overlap_is_one_sheet(cave.terrain, a, b, Point { x, y }, Point { x, y: y + 1 })
+    border.south_meets_north(a, b, seed, x, y, width)
+  }
+
+  unfold cave.has_the_sides(x, y, here)
+  unfold cave.has_the_sides(east, y, next)
+  unfold cave.has_the_sides(x, south, next)
+}
+
+proof fn overlap_is_one_sheet(
+  ground: Terrain,
+  a: field.Field,
+  b: field.Field,
+  first: Point,
+  second: Point,
+) {
+  require a.side == 66, ground.is_around(a, noise.wrapped(first.x), noise.wrapped(first.y))
+  require b.side == 66, ground.is_around(b, noise.wrapped(second.x), noise.wrapped(second.y))
+  claim border.overlap_is_the_same(a, b, 64 * (second.x - first.x), 64 * (second.y - first.y))
+
+  prove ground.sheet().is_shown_by(a, terrain.ring_corner(first))
+    and ground.sheet().is_shown_by(b, terrain.ring_corner(second))
+
+  unfold ground.sheet().is_shown_by(a, terrain.ring_corner(first))
+  unfold ground.sheet().is_shown_by(b, terrain.ring_corner(second))
+}

@@ -68,3 +68,11 @@ proof fn reach_gets_longer(starts: u64, cells: u64, length: Int, step: Int) {
     prove has_bit(cells, x - step) == has_one_behind(starts, x - step, length)
   }
 }
+
+pub proof fn adds_sixteen_bits(word: u64, bits: u16, part: Int) {
+  require 0 <= part < 4
+  claim every i in 0..64 {
+    has_bit(word | (u64(bits) << (16 * part)), i)
+      == (has_bit(word, i) or has_bit(bits, i - 16 * part))
+  }
+}

@@ -387,14 +387,6 @@ proof fn clears_the_lowest_mark(word: u32) {
   } by bits
 }
 
-proof fn adds_sixteen_bits(word: u64, bits: u16, part: Int) {
-  require 0 <= part < 4
-  claim every i in 0..64 {
-    has_bit(word | (u64(bits) << (16 * part)), i)
-      == (has_bit(word, i) or has_bit(bits, i - 16 * part))
-  }
-}
-
 proof fn shares_its_top(cells: Field, tops: [Top], from: Point, to: Point) {
   require to.is_beside(from), cells.has(to), has_a_top(cells, tops, from)
   claim has_a_top(cells, tops, to)
