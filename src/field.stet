@@ -45,7 +45,7 @@ pub fn Field.is_floor(self, x: Int, y: Int) -> Bool {
 }
 
 pub inline fn Field.row(self, strip: Length, y: Length) -> u32 {
-  require 32 * strip <= @stride, y < @stride
+  proved require 32 * strip <= @stride, y < @stride
   claim result == @word(strip, y)
   claim every p: Point {
     if p.y == y and 0 <= p.x - 32 * strip < 32 { @bit_at(p) == has_bit32(result, p.x - 32 * strip) }
@@ -56,7 +56,7 @@ pub inline fn Field.row(self, strip: Length, y: Length) -> u32 {
 }
 
 pub inline fn Field.set_row(edit self, strip: Length, y: Length, cells: u32) {
-  require 32 * strip <= @stride, y < @stride
+  proved require 32 * strip <= @stride, y < @stride
   claim @stride == old @stride and @side == old @side
   claim every p: Point {
     @bit_at(p)
@@ -87,7 +87,7 @@ pub inline fn Field.set_row(edit self, strip: Length, y: Length, cells: u32) {
 
 // Returns sixteen rows of a strip. Those beyond the stride mean nothing.
 pub inline fn Field.load(self, strip: Length, y: Size) -> Patch {
-  require 32 * strip <= @stride, y <= @stride + 16
+  proved require 32 * strip <= @stride, y <= @stride + 16
   claim every k in 0..16 { result[k] == @word(strip, y + k) }
 
   proof strip_is_inside(self, strip)
@@ -97,7 +97,7 @@ pub inline fn Field.load(self, strip: Length, y: Size) -> Patch {
 }
 
 pub inline fn Field.store(edit self, strip: Length, y: Length, cells: Patch) {
-  require 32 * strip <= @stride, y + 16 <= @stride
+  proved require 32 * strip <= @stride, y + 16 <= @stride
   claim @stride == old @stride and @side == old @side
   claim every s in 0..64 {
     every row in 0..@stride {
@@ -124,7 +124,7 @@ pub inline fn Field.store(edit self, strip: Length, y: Length, cells: Patch) {
 
 // Returns the patch whose northwest cell is (x, y).
 pub inline fn Field.patch_at(self, x: Length, y: Length) -> Patch {
-  require x < @stride, y < @stride
+  proved require x < @stride, y < @stride
   claim every p: Point {
     if is_in_patch(p, Point { x, y }) and p.y < @stride {
       patch_has(result, Point { x, y }, p) == @bit_at(p)
@@ -147,7 +147,7 @@ pub inline fn Field.patch_at(self, x: Length, y: Length) -> Patch {
 
 // Turns some cells of that patch to rock.
 pub inline fn Field.fill_at(edit self, x: Length, y: Length, cells: Patch) {
-  require x < @stride, y + 16 <= @stride
+  proved require x < @stride, y + 16 <= @stride
   claim @stride == old @stride and @side == old @side
   claim every p: Point {
     @has(p) == ((old self).has(p) and not patch_has(cells, Point { x, y }, p))

@@ -96,7 +96,7 @@ pub simd fn around(
 
 // Stores sixteen rows of 64 cells, which take two strips.
 inline fn store_words(edit cells: Field, column: Length, row: Length, upper: Words, lower: Words) {
-  require 64 * column < cells.stride, row + 16 <= cells.stride
+  proved require 64 * column < cells.stride, row + 16 <= cells.stride
   claim cells.stride == old cells.stride and cells.side == old cells.side
   claim has_stored(old cells, cells, column, row, upper, lower)
 
@@ -125,7 +125,7 @@ inline fn RowCursor.new(seed: u64, chunk_x: Int, chunk_y: Int, y: Int) -> RowCur
 
 // Returns what `word` would mix to give the first word of each row.
 inline fn RowCursor.next_eight(edit self) -> Words {
-  require @y % 8 == 0, -1024 < @y < 1024
+  proved require @y % 8 == 0, -1024 < @y < 1024
   proved require @has_its_key()
   claim @has_its_key() and @y == old @y + 8
   claim @seed == old @seed and @chunk_x == old @chunk_x and @chunk_y == old @chunk_y

@@ -159,7 +159,7 @@ inline fn Sums.moved_up(self, next: Sums) -> Sums {
 }
 
 inline fn sums_at(cells: Field, strip: Length, y: Size) -> Sums {
-  require 32 * strip < cells.stride, y <= cells.stride + 16
+  proved require 32 * strip < cells.stride, y <= cells.stride + 16
   claim every k in 0..16 {
     is_sum_across(result.row(k), cells.word(strip, y + k), cells.word(strip + 1, y + k))
   }

@@ -91,6 +91,7 @@ pub simd fn Survey.restore_kept(self, edit field: Field) {
       }
     }
 
+    prove y % 16 == 0 and 0 <= y < field.side
     (left, kept) = (field.load(strip, y), @kept.load(strip, y))
     both = patch(k => left[k] | kept[k])
     proof restores_a_patch(field, @kept, strip, y, both)

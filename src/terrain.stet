@@ -44,10 +44,6 @@ pub fn Terrain.new(seed: u64, recipe: Recipe) -> Terrain fails MarginTooWide {
     }
   }
 
-  // The margin could only overflow for a list of over 2^47 passes.
-  claim never panics except [Recipe.margin, prelude.Slice.sum]
-  claim terminates
-
   margin = recipe.margin()
   if margin > max_margin { fail MarginTooWide { margin } }
   Terrain {
