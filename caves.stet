@@ -8,6 +8,8 @@
 // time along x or y.
 
 pub module
+must not panic
+must terminate
 
 import ./src/border { Border }
 import ./src/field
@@ -43,10 +45,6 @@ pub type Cave { terrain: Terrain }
 
 pub fn Cave.new(seed: u64, recipe: Recipe = Recipe {}) -> Cave fails MarginTooWide {
   claim fails == (recipe.margin() > max_margin)
-
-  // The margin could only overflow for a list of over 2^47 passes.
-  claim never panics except [Recipe.margin, prelude.Slice.sum]
-  claim terminates
 
   Cave { terrain: Terrain.new(seed, recipe) }
 }

@@ -14,7 +14,11 @@ import ./vector { Patch, patch }
 part proofs/pockets
 
 // How far from a cell it has to look. A pocket that gets this far has enough cells already.
-pub fn reach(min_cells: Int) -> Int { min_cells - 1 }
+pub fn reach(min_cells: Int) -> Int {
+  require min_cells >= 1
+
+  min_cells - 1
+}
 
 // Fills the tiny pockets, and leaves the field smaller by `margin` on every side. Returns false if
 // it can't tell whether one is tiny, which only happens if the margin is less than `reach`. The

@@ -21,15 +21,17 @@ pub data Recipe {
 // A chunk also needs the nearest cells of its neighbors, to agree on its openings.
 pub const ring = 1
 
-// Returns the most cells of noise that a chunk can need on each of its sides.
+// Returns the most cells of noise that a chunk can need on each of its sides. It stops at the
+// largest Int, so that even a recipe of 2^48 passes is refused and doesn't overflow.
 pub fn Recipe.margin(self) -> Int {
-  claim result
-    == @passes.sum(pass => pass.times()) + @tiny_pocket + @player_width + @player_width / 2
+  claim result == min(
+    @passes.sum(pass => pass.times()) + @tiny_pocket + @player_width + @player_width / 2,
+    Int.max_value(),
+  )
 
-  @passes.sum(pass => Int(pass.times()))
-    + pockets.reach(@min_pocket())
-    + pinches.reach(@player_width)
-    + ring
+  repeats = @passes.sum(pass => i128(pass.times()))
+  others = pockets.reach(@min_pocket()) + pinches.reach(@player_width) + ring
+  Int(min(repeats + others, Int.max_value()))
 }
 
 internal fn Recipe.min_pocket(self) -> Int { Int(@tiny_pocket) + 1 }
