@@ -35,6 +35,29 @@ test "the tunnels are the plain version's" (seed: u64, width: PlayerWidth) {
   expect plain.cells_of_rows(connected(rooms, width, seed)) == expected
 }
 
+// The search skips waves when it starts or ends in the rim, so each of these rooms is in or near
+// it.
+fn rooms_by_the_sides(seed: u64, count: Int, width: Int) -> Rows {
+  var rng = random.new(seed), floor = [u64(0); 64]
+  for _ in 0..count {
+    (along, inset) = (1 + rng.below(63 - width), rng.below(10))
+    across = if rng.below(2) == 0 { 1 + inset } else { 63 - width - inset }
+    (x, y) = if rng.below(2) == 0 { (along, across) } else { (across, along) }
+    for edit row in floor[y..y + width] { row |= runs.span(x, x + width) }
+  }
+
+  floor
+}
+
+test "so are those between rooms by the sides, though waves are skipped" (
+  seed: u64,
+  width: SmallWidth,
+) {
+  rooms = rooms_by_the_sides(seed, 2 + Int(seed % 4), width)
+  expected = plain.connected(plain.cells_of_rows(rooms), width, seed)
+  expect plain.cells_of_rows(connected(rooms, width, seed)) == expected
+}
+
 test "floor that's joined already is left as it is" (seed: u64, width: SmallWidth) {
   joined = connected(scattered_rooms(seed, 20, width), width, seed)
   expect connected(joined, width, seed +% 1) == joined
