@@ -9,7 +9,6 @@
 
 pub module
 must not panic
-must terminate
 
 import ./src/border { Border }
 import ./src/field
@@ -45,6 +44,8 @@ pub type Cave { terrain: Terrain }
 
 pub fn Cave.new(seed: u64, recipe: Recipe = Recipe {}) -> Cave fails MarginTooWide {
   claim fails == (recipe.margin() > max_margin)
+  claim never panics
+  claim terminates
 
   Cave { terrain: Terrain.new(seed, recipe) }
 }
@@ -128,6 +129,7 @@ pub fn Chunk.nearest_place(self, x: Offset, y: Offset) -> (Offset, Offset) {
   }
 
   claim never panics
+  claim terminates
 
   var nearest: (Offset, Offset)? = none, least = Int.max_value()
   all_places = tile.to_rows(tile.places(tile.of_rows(@rows), @player_width))
