@@ -63,11 +63,7 @@ pub fn Cave.chunk(self, x: Int, y: Int) -> Chunk uses nothing {
   rooms = sides.cut(cells, width)
   rows = tunnels.connected(rooms, width, noise.key(seed, :tunnels, x, y))
   proof makes_a_chunk(sides, tile.of_rows(rooms), rows, width)
-  proof {
-    prove @has_sides_from(cells, x, y, rows) by { unfold @has_sides_from(cells, x, y, rows) }
-    unfold @has_the_sides(x, y, rows)
-  }
-
+  prove @has_sides_from(cells, x, y, rows)
   Chunk { rows, player_width: width }
 }
 
@@ -141,9 +137,7 @@ pub fn Chunk.nearest_place(self, x: Offset, y: Offset) -> (Offset, Offset) {
       invariant is_nearest_so_far(all_places, cell, Point { x: column, y: row }, nearest, least)
 
       distance = (column - x) * (column - x) + (row - y) * (row - y)
-      prove distance == square_distance(Point { x: column, y: row }, cell) by {
-        unfold square_distance(Point { x: column, y: row }, cell)
-      }
+      prove distance == square_distance(Point { x: column, y: row }, cell)
 
       if (places >> column) & 1 == 1 and distance < least {
         nearest = (column, row)
@@ -195,7 +189,6 @@ inline fn openings_in(floor: u64) -> List<Opening> {
   spec var rest = floor
   spec var done = 0
   while starts != 0 {
-    invariant 0 <= done <= 64 and found.size <= done
     invariant is_rest(floor, rest, done)
       and starts == rest & ~(rest <<% 1)
       and ends == rest & ~(rest >> 1)
@@ -205,7 +198,6 @@ inline fn openings_in(floor: u64) -> List<Opening> {
     start = starts.trailing_zeros()
     spec end = ends.trailing_zeros() + 1
     proof takes_a_run(floor, rest, done)
-    proof lists_one_more(floor, found, done, Opening { start, width: end - start })
     found.push(Opening { start, width: ends.trailing_zeros() + 1 - start })
     starts &= starts - 1
     ends &= ends - 1

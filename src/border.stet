@@ -142,7 +142,6 @@ inline fn row_of(terrain: Field, y: Int) -> u64 {
   claim every at in 0..64 { has_bit(result, at) == terrain.has(Point { x: at + 1, y }) }
 
   (west, middle, east) = (terrain.row(0, y), terrain.row(1, y), terrain.row(2, y))
-  proof leaves_out_the_ring(west, middle, east)
   without_ring(west, middle, east)
 }
 
@@ -169,7 +168,6 @@ inline fn floor_in_columns(terrain: Field, x: Int) -> u64 {
       reads_two_columns(terrain, x, 1 + 16 * part + k)
     }
 
-    proof runs.adds_sixteen_bits(floor, found, part)
     floor |= u64(found) << (16 * part)
   }
 
@@ -190,8 +188,6 @@ pub simd fn Border.cut(self, terrain: Field, width: PlayerWidth) -> Rows {
   (west_step, east_step) = (runs.span(0, width), runs.span(64 - width, 64))
   var floor = [u64(0); 64]
   for y in 0..64 {
-    invariant every done in 0..y { @is_cut_into(floor[done], done, width) }
-
     inside = if 0 < y < 63 {
       without_ring(west[y], middle[y], east[y]) & runs.span(1, 63)
     } else {

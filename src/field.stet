@@ -29,10 +29,6 @@ pub inline fn Field.new(side: Length) -> Field {
 
   stride = side.round_up(32)
   words = List.filled((stride / 32 + 1) * stride + 32, u32(0))
-  prove every p: Point { not bit_in(words, stride, p) } by {
-    unfold bit_in(words, stride, p)
-    unfold word_in(words, stride, p.x / 32, p.y)
-  }
 
   Field { side, stride, words }
 }
@@ -51,7 +47,6 @@ pub inline fn Field.row(self, strip: Length, y: Length) -> u32 {
     if p.y == y and 0 <= p.x - 32 * strip < 32 { @bit_at(p) == has_bit32(result, p.x - 32 * strip) }
   }
 
-  proof strip_is_inside(self, strip)
   @words[strip * @stride + y]
 }
 
@@ -67,22 +62,7 @@ pub inline fn Field.set_row(edit self, strip: Length, y: Length, cells: u32) {
       }
   }
 
-  proof strip_is_inside(self, strip)
   @words[strip * @stride + y] = cells
-  prove every p: Point {
-    @bit_at(p)
-      == if p.y == y and 0 <= p.x - 32 * strip < 32 {
-        has_bit32(cells, p.x - 32 * strip)
-      } else {
-        (old self).bit_at(p)
-      }
-  } by {
-    strips_are_apart(@stride, p.x / 32, strip)
-    unfold bit_in(@words, @stride, p)
-    unfold bit_in(old @words, @stride, p)
-    unfold word_in(@words, @stride, p.x / 32, p.y)
-    unfold word_in(old @words, @stride, p.x / 32, p.y)
-  }
 }
 
 // Returns sixteen rows of a strip. Those beyond the stride mean nothing.
@@ -164,8 +144,6 @@ pub inline fn Field.fill_at(edit self, x: Length, y: Length, cells: Patch) {
     if y <= p.y < y + 16 {
       cleared_bits(west[p.y - y], east[p.y - y], cells[p.y - y], offset, p.x % 32)
     }
-
-    unfold bit_in(old @words, @stride, p)
   }
 }
 

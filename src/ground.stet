@@ -64,7 +64,6 @@ pub inline fn Ground.new(width: PlayerWidth, key: u64) -> Ground {
     if has(soft, p) { has(inner, p) }
   } by {
     unfold has(soft, p)
-    unfold has(inner, p)
   }
 
   Ground {
@@ -117,9 +116,7 @@ pub simd fn Ground.nearest_goal(self, places: Tile, reached: Tile, edit waves: W
 
   if tile.overlaps(near_goals, @inner) {
     loop {
-      invariant @is_searched_by(waves)
-        and waves.starts == reached
-        and is_within(reached, waves.newest)
+      // The search has all that's within `periods` steps of `from`, so it can't go on beyond `to`.
       invariant periods >= 0 and has_all_within(waves.newest, @width, from, periods)
       decreases from.distance(to) - periods
 
@@ -135,16 +132,11 @@ pub simd fn Ground.nearest_goal(self, places: Tile, reached: Tile, edit waves: W
     prove has(near_goals, to) and has(waves.newest, from)
     approach = @cross_rim(tile.load(near_goals), waves.last())
     while not tile.overlaps(waves.last(), approach.places) {
-      invariant @is_searched_by(waves)
-        and waves.starts == reached
-        and is_within(reached, waves.newest)
       invariant periods >= 0 and has_all_within(waves.newest, @width, from, periods)
       decreases from.distance(to) - periods
 
       waves.make_room(rim_period)
-      spec before = waves.newest
       @add_period(edit waves)
-      proof spreads_a_step(before, waves.newest, @width, from, periods)
       spec periods += 1
     }
 
@@ -155,7 +147,6 @@ pub simd fn Ground.nearest_goal(self, places: Tile, reached: Tile, edit waves: W
     )
   }
 
-  prove meets(waves.newest, near_goals)
   arrivals = tile.intersection(tile.neighbors(waves.last()), tile.difference(places, reached))
   proof goal_is_beside(waves.newest, near_goals, goals, arrivals)
   tile.first(arrivals) else panic("a wave is next to a goal")
@@ -174,7 +165,7 @@ inline fn Ground.cross_rim(self, starts: Tile, others: Tile) -> Crossing {
   var places = starts, steps: u8 = 0
   spec (from, to) = (way_in(starts, @width), way_in(others, @width))
   while not tile.overlaps(places, ends) {
-    invariant is_within(starts, places) and is_no_further(places, starts, steps)
+    // The places have all that's within `steps` of `from`, which is why the limit is enough.
     invariant has_all_within(places, @width, from, steps)
     invariant steps <= 4 * rim_width and (steps < 4 * rim_width or meets(places, ends))
     decreases 4 * rim_width - steps
@@ -253,10 +244,6 @@ inline fn Ground.spread_for_period(self, edit waves: Waves, has_arrived: fn(Tile
 
   var seen = waves.last()
   for left in reverse 0..rim_period / hard_period {
-    invariant waves.continues(old waves)
-      and waves.newest == seen
-      and waves.room() >= hard_period * left
-    invariant seen == old waves.newest or not has_arrived(old waves.newest)
     invariant left > 0
       or (has_spread(old waves.newest, seen, @width) and not has_arrived(old waves.newest))
 
@@ -264,7 +251,6 @@ inline fn Ground.spread_for_period(self, edit waves: Waves, has_arrived: fn(Tile
       invariant waves.continues(old waves)
         and waves.newest == seen
         and waves.room() > hard_period * (left + 1) - step
-      invariant seen == old waves.newest or not has_arrived(old waves.newest)
 
       if has_arrived(seen) { return true }
       seen = tile.spread(seen, @soft)

@@ -151,9 +151,7 @@ pub proof fn part_is_no_larger(part: CellSet, whole: CellSet) {
 }
 
 pub proof fn joins_spread(floor: CellSet, start: Point) {
-  claim floor.has(start) == are_joined(floor, start, start) by {
-    unfold are_joined(floor, start, start)
-  }
+  claim floor.has(start) == are_joined(floor, start, start)
 
   claim every from: Point {
     every to: Point {
@@ -161,15 +159,6 @@ pub proof fn joins_spread(floor: CellSet, start: Point) {
         are_joined(floor, start, to)
       }
     }
-  } by {
-    prove every part: CellSet {
-      if is_hollow(part, floor) { part.has(from) == part.has(to) }
-    } by {
-      unfold is_hollow(part, floor)
-    }
-
-    unfold are_joined(floor, start, from)
-    unfold are_joined(floor, start, to)
   }
 }
 
@@ -195,7 +184,6 @@ pub proof fn joins_along_a_word(
 
   if not are_joined(floor, start, west.moved(i, 0)) {
     joins_along_a_word(floor, start, west, word, step, i + step)
-    joins_spread(floor, start)
   }
 }
 
@@ -206,18 +194,11 @@ proof fn hollow_of_less(part: CellSet, floor: CellSet, less: CellSet) {
     }
 
   claim is_hollow(part.intersection(less), less) and part.intersection(less).size() <= part.size()
-
-  unfold is_hollow(part, floor)
-  unfold is_hollow(part.intersection(less), less)
 }
 
 proof fn hollow_of_a_hollow(part: CellSet, left: CellSet, floor: CellSet) {
   require is_hollow(part, left), is_hollow(left, floor)
   claim is_hollow(part, floor)
-
-  unfold is_hollow(part, left)
-  unfold is_hollow(left, floor)
-  unfold is_hollow(part, floor)
 }
 
 pub proof fn joined_in_more(less: CellSet, floor: CellSet, start: Point) {
@@ -228,14 +209,11 @@ pub proof fn joined_in_more(less: CellSet, floor: CellSet, start: Point) {
   claim every p: Point {
     if are_joined(less, start, p) { are_joined(floor, start, p) }
   } by {
-    unfold are_joined(less, start, p)
     prove every part: CellSet {
       if is_hollow(part, floor) { part.has(start) == part.has(p) }
     } by {
       hollow_of_less(part, floor, less)
     }
-
-    unfold are_joined(floor, start, p)
   }
 }
 
@@ -250,16 +228,8 @@ pub proof fn many_are_large(floor: CellSet, min_cells: Int, start: Point, seen: 
   prove every part: CellSet {
     if is_hollow(part, floor) and part.has(start) { part.size() >= min_cells }
   } by {
-    prove every p: Point {
-      if seen.has(p) { part.has(p) }
-    } by {
-      unfold are_joined(floor, start, p)
-    }
-
     part_is_no_larger(seen, part)
   }
-
-  unfold is_large(floor, min_cells, start)
 }
 
 pub proof fn joined_are_alike(floor: CellSet, min_cells: Int, start: Point) {
@@ -267,19 +237,12 @@ pub proof fn joined_are_alike(floor: CellSet, min_cells: Int, start: Point) {
     if are_joined(floor, start, p) {
       is_large(floor, min_cells, p) == is_large(floor, min_cells, start)
     }
-  } by {
-    unfold are_joined(floor, start, p)
-    unfold is_large(floor, min_cells, start)
-    unfold is_large(floor, min_cells, p)
   }
 }
 
 pub proof fn thins_nothing(floor: CellSet, left: CellSet, side: Int, min_cells: Int) {
   require every p: Point { left.has(p) == floor.has(p) }
   claim is_thinned(floor, left, side, min_cells)
-
-  unfold is_hollow(left, floor)
-  unfold is_thinned(floor, left, side, min_cells)
 }
 
 pub proof fn fills_a_hollow(
@@ -293,21 +256,6 @@ pub proof fn fills_a_hollow(
   require is_thinned(floor, before, side, min_cells), is_tiny_hollow(part, floor, side, min_cells)
   require every p: Point { after.has(p) == (before.has(p) and not part.has(p)) }
   claim is_thinned(floor, after, side, min_cells)
-
-  prove is_hollow(after, floor) by {
-    unfold is_hollow(before, floor)
-    unfold is_hollow(part, floor)
-    unfold is_hollow(after, floor)
-  }
-
-  prove every p: Point {
-    if part.has(p) { is_tiny(floor, side, min_cells, p) }
-  } by {
-    unfold is_tiny(floor, side, min_cells, p)
-  }
-
-  unfold is_thinned(floor, before, side, min_cells)
-  unfold is_thinned(floor, after, side, min_cells)
 }
 
 pub proof fn thinning_keeps_sizes(floor: CellSet, left: CellSet, min_cells: Int) {
@@ -317,14 +265,6 @@ pub proof fn thinning_keeps_sizes(floor: CellSet, left: CellSet, min_cells: Int)
       is_large(left, min_cells, p) == is_large(floor, min_cells, p)
     }
   } by {
-    prove every part: CellSet {
-      if is_hollow(part, left) { is_hollow(part, floor) }
-    } by {
-      hollow_of_a_hollow(part, left, floor)
-    }
-
-    unfold is_large(left, min_cells, p)
-    unfold is_large(floor, min_cells, p)
     prove every part: CellSet {
       if is_large(left, min_cells, p) and is_hollow(part, floor) and part.has(p) {
         part.size() >= min_cells
@@ -352,22 +292,6 @@ pub proof fn thins_further(
 
   hollow_of_a_hollow(after, before, floor)
   thinning_keeps_sizes(floor, before, min_cells)
-  prove every p: Point {
-    if is_tiny(before, side, min_cells, p) { is_tiny(floor, side, min_cells, p) }
-  } by {
-    prove every part: CellSet {
-      if is_hollow(part, before) { is_hollow(part, floor) }
-    } by {
-      hollow_of_a_hollow(part, before, floor)
-    }
-
-    unfold is_tiny(before, side, min_cells, p)
-    unfold is_tiny(floor, side, min_cells, p)
-  }
-
-  unfold is_thinned(floor, before, side, min_cells)
-  unfold is_thinned(before, after, side, min_cells)
-  unfold is_thinned(floor, after, side, min_cells)
 }
 
 // How many cells lie between a cell and the nearest edge of a field.
@@ -393,17 +317,10 @@ pub proof fn crosses_each_depth(
 
   if count > 0 {
     crosses_each_depth(floor, part, side, start, end, count - 1)
-    deeper = part.difference(shallower(part, side, count))
-    prove any p: Point { part.has(p) and depth(p, side) == count - 1 } by {
-      unfold is_hollow(part, floor)
-      unfold is_hollow(deeper, floor)
-      unfold are_joined(floor, start, end)
-    }
 
+    // Otherwise the deeper cells would be a hollow that has the start, and not the end.
+    prove any p: Point { part.has(p) and depth(p, side) == count - 1 }
     part_is_no_larger(shallower(part, side, count - 1), shallower(part, side, count))
-    prove any p: Point {
-      shallower(part, side, count).has(p) and not shallower(part, side, count - 1).has(p)
-    }
   }
 }
 

@@ -59,13 +59,8 @@ pub simd fn around(
   spec corner = Point { x: -64 * reach, y: -tall_margin }
   spec height = 64 + 2 * tall_margin
   for column in 0..2 * reach + 1 {
-    invariant cells.side == 64 + 128 * reach and cells.stride == cells.side
-    invariant noise.is_drawn(cells, corner, height, column, 0)
-
     var rows = RowCursor.new(seed, chunk_x +% (column - reach), chunk_y, -tall_margin)
     for part in 0..4 + tall_margin / 8 {
-      invariant cells.side == 64 + 128 * reach and cells.stride == cells.side
-      invariant noise.is_drawn(cells, corner, height, column, 16 * part)
       invariant rows.seed == seed
         and rows.chunk_x == chunk_x +% (column - reach)
         and rows.chunk_y == chunk_y
@@ -81,15 +76,9 @@ pub simd fn around(
       store_words(edit cells, column, row, upper, lower)
       proof draws_more(noise, before, cells, corner, height, column, row, upper, lower)
     }
-
-    proof draws_a_column(noise, cells, corner, height, column)
   }
 
-  spec drawn = cells
   cells.keep_square(64 * reach - margin, tall_margin - margin, 64 + 2 * margin)
-  proof {
-    unfold noise.is_drawn(drawn, corner, height, 2 * reach + 1, 0)
-  }
 
   cells
 }
@@ -106,13 +95,6 @@ inline fn store_words(edit cells: Field, column: Length, row: Length, upper: Wor
     row,
     patch(k => u32((if k < 8 { upper[k] } else { lower[k - 8] }) >> 32)),
   )
-  prove every p: Point {
-    cells.bit_at(p) == stored_bit(old cells, column, row, upper, lower, p)
-  } by {
-    if row <= p.y < row + 16 {
-      halves(if p.y - row < 8 { upper[p.y - row] } else { lower[p.y - row - 8] }, p.x % 32)
-    }
-  }
 }
 
 // Goes south through a column of chunks. `y` counts from the top of the one at `chunk_y`, and `key`

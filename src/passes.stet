@@ -27,6 +27,7 @@ pub simd fn apply(edit cells: Field, rules: [Rule]) {
   reorder_rows(edit cells, k => k % 16 * 2 + k / 16)
   proof weaves(old cells, cells, rules)
   for done, rule in rules {
+    // The cells have had the rules so far, and their rows are still reordered.
     invariant cells.side == old cells.side - 2 * done and has_had(old cells, rules, done, cells)
 
     spec before = cells
@@ -61,16 +62,7 @@ inline fn reorder_rows(edit cells: Field, source: fn(Int) -> Int) {
 
   count = cells.side.ceil_div(32)
   for strip in 0..count {
-    invariant cells.side == old cells.side and cells.stride == old cells.stride
-    invariant every s in 0..count {
-      every y in 0..32 * count {
-        cells.word(s, y)
-          == (old cells).word(s, if s < strip { y / 32 * 32 + source(y % 32) } else { y })
-      }
-    }
-
     for square in 0..count {
-      invariant cells.side == old cells.side and cells.stride == old cells.stride
       invariant every s in 0..count {
         every y in 0..32 * count {
           cells.word(s, y) == (old cells).word(
@@ -102,17 +94,11 @@ inline fn sweep(edit cells: Field, rule: Rule) {
   claim is_swept(old cells, cells, rule, cells.side.ceil_div(32), 0)
 
   count = cells.side.ceil_div(32)
-  proof { unfold is_swept(cells, cells, rule, 0, 0) }
   for strip in 0..count {
-    invariant cells.side == old cells.side and cells.stride == old cells.stride
-    invariant is_swept(old cells, cells, rule, strip, 0)
-
     var even = sums_at(cells, strip, 0), odd = sums_at(cells, strip, 16)
     proof reads_the_old_rows(old cells, cells, rule, strip, 0, 0, even, odd)
     for square in 0..count {
-      invariant cells.side == old cells.side and cells.stride == old cells.stride
       invariant is_swept(old cells, cells, rule, strip, 32 * square)
-      invariant are_sums_of(old cells, strip, 32 * square, even, odd)
 
       y = 32 * square
       spec before = cells
@@ -138,8 +124,6 @@ inline fn sweep(edit cells: Field, rule: Rule) {
       proof sweeps_a_square(old cells, before, cells, rule, strip, y, upper, lower)
       (even, odd) = (next_even, next_odd)
     }
-
-    proof sweeps_a_strip(old cells, cells, rule, strip)
   }
 }
 

@@ -27,10 +27,7 @@ pub simd fn widen(edit cells: Field, width: PlayerWidth) {
   claim never panics
   claim terminates
 
-  if width == 1 {
-    proof has_no_pinch_for_one_cell(cells)
-    return
-  }
+  if width == 1 { return }
 
   // This is where the player can stand, then what they cover, then the pinches, and then what's
   // cleared around those.
@@ -72,12 +69,12 @@ inline fn fold_squares(edit cells: Field, width: Int, gate: Gate) {
   claim has_squares(old cells, cells, width, gate)
 
   var size = 1
-  proof has_squares_of_one(cells, gate)
   while size < width {
+    // Each cell stands for its square of this size.
+    invariant has_squares(old cells, cells, size, gate)
     invariant 1 <= size <= width
       and cells.side == old cells.side - (size - 1)
       and cells.stride == old cells.stride
-    invariant has_squares(old cells, cells, size, gate)
 
     step = min(size, width - size)
     spec before = cells
@@ -96,9 +93,6 @@ inline fn fold_corners(edit cells: Field, step: Int, gate: Gate) {
 
   cells.trim(step)
   field.each_patch(cells.side, (strip, y) => {
-    invariant cells.side == old cells.side - step
-      and cells.stride == old cells.stride
-      and cells.is_untouched_from(strip, y, old cells)
     invariant every p: Point {
       if p.is_between(0, cells.side) and comes_before(p, strip, y) {
         cells.bit_at(p) == of_corners(old cells, step, gate, p)

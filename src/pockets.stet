@@ -43,10 +43,6 @@ pub fn fill_tiny(edit cells: Field, min_cells: Int, margin: Length) -> Bool {
     }
 
     proof {
-      if unsettled.is_empty() {
-        hollows.thins_nothing(probed.floor(), cells.floor(), cells.side, min_cells)
-      }
-
       hollows.thins_further(
         (old cells).floor(),
         probed.floor(),
@@ -60,9 +56,7 @@ pub fn fill_tiny(edit cells: Field, min_cells: Int, margin: Length) -> Bool {
     proof no_pocket_is_tiny(cells, margin)
   }
 
-  spec settled = cells
   cells.crop(margin)
-  proof crops_the_margin(old cells, settled, cells, min_cells, margin)
   true
 }
 
@@ -88,12 +82,9 @@ simd fn probe_all(edit cells: Field, starts: [Top], min_cells: Int) -> List<Top>
   claim terminates
 
   var unsettled = List<Top>(), small = [Probe {}; batch_size], next = 0
-  proof hollows.thins_nothing(floor, floor, side, min_cells)
   while next < starts.size {
-    invariant 0 <= next <= starts.size
-      and cells.side == side
-      and is_thinned(floor, cells.floor(), side, min_cells)
-    invariant every top in unsettled { starts.has(top) }
+    // Only tiny pockets have been filled, and no top has been forgotten.
+    invariant cells.side == side and is_thinned(floor, cells.floor(), side, min_cells)
     invariant every j in 0..next {
       is_settled(floor, cells.floor(), min_cells, starts[j].cell()) or unsettled.has(starts[j])
     }
@@ -102,17 +93,9 @@ simd fn probe_all(edit cells: Field, starts: [Top], min_cells: Int) -> List<Top>
 
     // The probes that are still small are set aside without a branch, so that several overlap.
     var count = 0
-    spec first = next
     while next < starts.size and count < batch_size {
-      invariant 0 <= count <= batch_size and first + count <= next <= starts.size
       invariant every i in 0..count {
         is_waiting(small[i], floor, cells) and starts.has(small[i].top)
-      }
-
-      invariant every j in 0..next {
-        is_settled(floor, cells.floor(), min_cells, starts[j].cell())
-          or unsettled.has(starts[j])
-          or any i in 0..count { small[i].top == starts[j] }
       }
 
       var each = Probe.new(cells, starts[next])
@@ -120,14 +103,12 @@ simd fn probe_all(edit cells: Field, starts: [Top], min_cells: Int) -> List<Top>
       each.spread(first_steps)
       proof probe.finds_a_large_pocket(each, floor, side, min_cells)
       small[count] = each
-      prove small[count].top == starts[next]
       count += Int(each.size() < min_cells)
       next += 1
     }
 
     for i in 0..count {
       invariant cells.side == side and is_thinned(floor, cells.floor(), side, min_cells)
-      invariant every top in unsettled { starts.has(top) }
       invariant every later in i..count { is_waiting(small[later], floor, cells) }
       invariant every j in 0..next {
         is_settled(floor, cells.floor(), min_cells, starts[j].cell())
@@ -163,10 +144,7 @@ inline fn flood(edit each: Probe, min_cells: Int) {
   claim each.pocket().size() >= min_cells or each.is_flooded()
 
   loop {
-    invariant each.is_sound()
-      and each.floor == old each.floor
-      and each.corner() == (old each).corner()
-      and each.top == old each.top
+    // Each round adds a cell, except that the first may find the probe flooded already.
     decreases 2 * max(min_cells - each.pocket().size(), 0) + Int(each.is_flooded())
 
     each.spread(later_steps)
@@ -191,10 +169,7 @@ fn survey_all(edit cells: Field, starts: [Top], min_cells: Int) -> Bool {
   claim terminates
 
   var search = Survey.new(edit cells, min_cells)
-  proof hollows.thins_nothing(floor, floor, side, min_cells)
   for done, top in starts {
-    invariant cells.side == side and search.is_ready(cells) and search.min_cells == min_cells
-    invariant is_thinned(floor, search.floor, side, min_cells)
     invariant every i in 0..done { is_settled(floor, search.floor, min_cells, starts[i].cell()) }
 
     spec before = search.floor
@@ -203,10 +178,7 @@ fn survey_all(edit cells: Field, starts: [Top], min_cells: Int) -> Bool {
   }
 
   search.restore_kept(edit cells)
-  proof {
-    hollows.thins_nothing(search.floor, cells.floor(), side, min_cells)
-    hollows.thins_further(floor, search.floor, cells.floor(), side, min_cells)
-  }
+  proof hollows.thins_nothing(search.floor, cells.floor(), side, min_cells)
 
   true
 }

@@ -92,8 +92,6 @@ pub inline fn Probe.spread(edit self, steps: Int) {
   var cells = patch(k => @reached[k] | near[k])
   proof takes_the_first_step(self, near, cells)
   for _ in 1..steps {
-    invariant @has_spread_to(cells)
-
     spec before = cells
     cells = @floor_next_to(cells)
     proof takes_another_step(self, before, cells)
@@ -109,12 +107,7 @@ pub inline fn Probe.can_spread(self) -> Bool {
   near = @floor_next_to(@reached)
   fresh = patch(k => near[k] & ~@reached[k])
   proof has_no_cell_if_zero(fresh, @corner())
-  prove every p: Point {
-    patch_has(fresh, @corner(), p)
-      == (patch_has(near, @corner(), p) and not patch_has(@reached, @corner(), p))
-  }
 
-  proof { unfold @is_flooded() }
   vector.nonzero_rows(fresh) != 0
 }
 
@@ -123,8 +116,6 @@ pub inline fn Probe.size(self) -> Int {
 
   var total: u32 = 0
   for k in 0..16 {
-    invariant total <= 32 * k and total == of_rows(@reached, @corner(), k).size()
-
     proof counts_a_row(@reached, @corner(), k)
     total += u32(@reached[k].count_ones())
   }

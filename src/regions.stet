@@ -78,8 +78,6 @@ pub proof fn fewer_missing(before: Tile, after: Tile) {
   claim missing(after) <= missing(before)
   claim is_within(after, before) or missing(after) < missing(before)
 
-  unfold missing(before)
-  unfold missing(after)
   fewer_missing_up_to(before, after, 4096)
   prove every p: Point {
     if has(after, p) and not has(before, p) { missing(after) < missing(before) }
@@ -109,23 +107,11 @@ pub proof fn grows_by_a_step(starts: Tile, cells: Tile) {
   }
 
   claim grows_from(starts, cells)
-
-  unfold grows_from(starts, cells)
 }
 
 pub proof fn grows_further(a: Tile, b: Tile, c: Tile) {
   require grows_from(a, b), grows_from(b, c)
   claim grows_from(a, c)
-
-  unfold grows_from(a, b)
-  unfold grows_from(b, c)
-  unfold grows_from(a, c)
-  prove every piece: Tile {
-    if is_sealed(piece, c) and is_within(a, piece) { is_within(c, piece) }
-  } by {
-    prove is_sealed(piece, b)
-    prove is_within(b, piece)
-  }
 }
 
 pub proof fn growth_stays_joined(starts: Tile, cells: Tile) {
@@ -152,8 +138,6 @@ pub proof fn one_cell_is_joined(cells: Tile, only: Point) {
   }
 
   claim is_joined(cells)
-
-  unfold is_joined(cells)
 }
 
 // Two joined sets make one, if they share a cell.
@@ -161,17 +145,6 @@ pub proof fn joins_up(a: Tile, b: Tile, both: Tile) {
   require is_joined(a), is_joined(b), meets(a, b)
   require every p: Point { has(both, p) == (has(a, p) or has(b, p)) }
   claim is_joined(both)
-
-  unfold is_joined(a)
-  unfold is_joined(b)
-  unfold is_joined(both)
-  prove every piece: Tile {
-    if is_sealed(piece, both) and meets(piece, both) { is_within(both, piece) }
-  } by {
-    prove is_sealed(piece, a) and is_sealed(piece, b)
-    prove if meets(piece, a) { is_within(a, piece) }
-    prove if meets(piece, b) { is_within(b, piece) }
-  }
 }
 
 pub proof fn joined_cells_have_paths(cells: Tile, from: Point) {
@@ -182,8 +155,6 @@ pub proof fn joined_cells_have_paths(cells: Tile, from: Point) {
 
   prove Path { points: [from] }.goes(from, from)
 
-  unfold has_path(cells, from, from)
-  prove tile.point_of(64 * from.y + from.x) == from
   paths_spread(cells, from, tile.of_cell(64 * from.y + from.x))
 }
 
@@ -201,13 +172,7 @@ proof fn paths_spread(cells: Tile, from: Point, seen: Tile) {
   next = tile.spread(seen, cells)
   fewer_missing(seen, next)
   if is_within(next, seen) {
-    prove is_sealed(seen, cells) by {
-      prove every p: Point {
-        if has(cells, p) and is_next_to(seen, p) { has(next, p) }
-      }
-    }
-
-    unfold is_joined(cells)
+    prove is_sealed(seen, cells)
   } else {
     prove every p: Point {
       if has(next, p) { has_path(cells, from, p) }
@@ -226,7 +191,6 @@ proof fn path_takes_a_step(open: Tile, from: Point, last: Point, to: Point) {
   require to.is_beside(last), has(open, to)
   claim if has_path(open, from, last) { has_path(open, from, to) }
 
-  unfold has_path(open, from, last)
   prove every path: Path {
     if path.goes(from, last) and (every p in path.points { has(open, p) }) {
       has_path(open, from, to)
@@ -234,6 +198,5 @@ proof fn path_takes_a_step(open: Tile, from: Point, last: Point, to: Point) {
   } by {
     longer = Path { points: path.points + [to] }
     prove longer.goes(from, to) and every p in longer.points { has(open, p) }
-    unfold has_path(open, from, to)
   }
 }

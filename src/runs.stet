@@ -55,11 +55,7 @@ pub fn at_least(floor: u64, width: Int) -> u64 {
 
   kept = extended(starts(floor, width), width)
   prove every x in 0..64 { has_bit(kept, x) == is_in_run(floor, width, x) }
-  proof bits_are_within(kept, floor)
-  proof span_is_a_run(floor, 0, width)
   proof span_is_a_run(floor, 64 - width, width)
-  prove has_bit(kept, 0) == is_in_run(floor, width, 0)
-    and has_bit(kept, 63) == is_in_run(floor, width, 63)
   kept
 }
 
@@ -76,10 +72,7 @@ inline fn starts(floor: u64, width: Int) -> u64 {
     }
 
     length = 1 << power
-    if length < width {
-      proof runs_get_longer(floor, found, length, min(length, width - length))
-      found &= found >> min(length, width - length)
-    }
+    if length < width { found &= found >> min(length, width - length) }
   }
 
   found
@@ -97,10 +90,7 @@ inline fn extended(starts: u64, width: Int) -> u64 {
     }
 
     length = 1 << power
-    if length < width {
-      proof reach_gets_longer(starts, cells, length, min(length, width - length))
-      cells |= cells <<% min(length, width - length)
-    }
+    if length < width { cells |= cells <<% min(length, width - length) }
   }
 
   cells

@@ -29,12 +29,10 @@ pub fn Survey.new(edit field: Field, min_cells: Int) -> Survey {
   // The bits beyond the east side mustn't be taken for floor.
   (strip, inside) = (field.side / 32, u32(runs.span(0, field.side % 32)))
   for y in 0..field.side {
-    invariant field.side == old field.side
     invariant every p: Point {
       field.bit_at(p) == ((old field).bit_at(p) and not (p.y < y and is_beyond(p, field.side)))
     }
 
-    proof masks_a_row(field.row(strip, y), field.side % 32)
     field.set_row(strip, y, field.row(strip, y) & inside)
   }
 
@@ -61,10 +59,8 @@ pub fn Survey.explore(edit self, edit field: Field, top: Top) -> Bool {
 
   @start = proof_only(top.cell())
   seed = Piece { strip: top.x / 32, y: top.y, cells: u32(1) << (top.x % 32) }
-  proof starts_at(old self, self, field, seed)
   if @visit(edit field, seed) or @is_large(edit field) {
     @keep_pocket(field)
-    proof hollows.thins_nothing(@floor, @floor, field.side, @min_cells)
   } else if @found.any(piece => piece.is_at_edge(field.side)) {
     proof reaches_the_edge(self, field)
     return false
@@ -80,7 +76,6 @@ pub simd fn Survey.restore_kept(self, edit field: Field) {
   proved require @is_ready(field)
   claim field.side == old field.side and every p: Point { field.has(p) == @floor.has(p) }
 
-  proof has_no_pocket(self, field)
   each_patch(field.side, (strip, y) => {
     invariant field.side == old field.side
       and field.stride == old field.stride
@@ -105,7 +100,6 @@ inline fn Survey.keep_pocket(edit self, field: Field) {
 
   proof pieces_are_inside(self, field)
   for done, piece in @found {
-    invariant @kept.side == field.side
     invariant every p: Point {
       @kept.bit_at(p) == ((old @kept).bit_at(p) or any i in 0..done { @found[i].has(p) })
     }
@@ -151,9 +145,7 @@ inline fn Survey.is_large(edit self, edit field: Field) -> Bool {
 
   var size = 0, next = 0
   spec var counted = SpecSet<Point>()
-  proof counts_nothing(self)
   while next < @found.size {
-    invariant @is_sound(field) and @follows(old self) and field.side == old field.side
     invariant 0 <= next <= @found.size
       and size == counted.size()
       and size < @min_cells

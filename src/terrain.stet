@@ -66,7 +66,6 @@ pub fn Terrain.around(self, chunk_x: Int, chunk_y: Int) -> Field {
   reach = pockets.reach(@min_pocket)
   var slack = @first_slack()
   loop {
-    invariant slack <= reach and (slack > 0 or reach == 0)
     decreases reach - slack
 
     if @with_slack(chunk_x, chunk_y, slack) is some(cells) { return cells }

@@ -199,9 +199,6 @@ pub inline fn places(floor: Tile, width: PlayerWidth) -> Tile {
     invariant every p: Point { has(found, p) == fits(floor, size, p) }
 
     found = shrunk(found)
-    prove every p: Point { has(found, p) == fits(floor, size + 1, p) } by {
-      larger_square_fits(floor, size, p)
-    }
   }
 
   found
@@ -240,11 +237,6 @@ pub inline fn covered(places: Tile, width: PlayerWidth) -> Tile {
     }
 
     cells = grown(cells)
-    prove every p: Point {
-      has(cells, p) == (p.is_between(0, 64) and is_covered(places, size + 1, p))
-    } by {
-      larger_square_covers(places, size, p)
-    }
   }
 
   cells
@@ -321,14 +313,12 @@ pub simd fn flood(open: Tile, edit cells: Tile) {
   claim terminates
 
   var reached = load(cells)
-  proof regions.grows_by_a_step(cells, reached)
   loop {
     invariant is_within(reached, open) and grows_from(cells, reached)
     decreases regions.missing(reached)
 
     spec before = reached
     reached = flood_round(open, reached)
-    proof regions.grows_further(cells, before, reached)
     proof regions.fewer_missing(before, reached)
     if not can_spread(reached, open) { break }
   }
@@ -353,8 +343,6 @@ pub inline fn flood_round(open: Tile, reached: Tile) -> Tile {
   east = walk_east(open, reached)
   west = walk_west(open, east)
   all = walk_north_and_south(open, west)
-  proof regions.grows_further(reached, east, west)
-  proof regions.grows_further(reached, west, all)
   all
 }
 
@@ -411,7 +399,6 @@ inline fn walk_north_and_south(open: Tile, starts: Tile) -> Tile {
   var north = above(reached, 0), south = below(reached, 7)
   proof regions.grows_by_a_step(starts, reached)
   for v in 0..8 {
-    invariant is_within(reached, open) and grows_from(starts, reached)
     invariant lies_between(starts, north, reached, v - 1)
     invariant lies_between(starts, south, reached, 8 - v)
     invariant every p: Point {

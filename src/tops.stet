@@ -30,12 +30,8 @@ pub simd fn inside(cells: Field, margin: Length) -> List<Top> {
   var found = List<Top>()
   found.reserve(64)
   for block in 0..marks.size / 64 {
-    invariant every top in found { top.cell().is_between(margin, cells.side - margin) }
-    invariant every at in 0..64 * block { is_listed(found, margin, height, at, marks[at]) }
-
     start = 64 * block
     var marked = nonzero_words(marks[start..start + 64])
-    proof lists_no_marks(found, margin, height)
     while marked != 0 {
       invariant every top in found { top.cell().is_between(margin, cells.side - margin) }
       invariant every at in 0..start + 64 {
@@ -48,10 +44,8 @@ pub simd fn inside(cells: Field, margin: Length) -> List<Top> {
       at = start + marked.trailing_zeros()
       proof clears_the_lowest(marked)
       marked &= marked - 1
-      spec before = found
       proof marks_are_inside(cells, margin, height, marks, at)
       list_word(edit found, margin / 32 + at / height, margin + at % height, marks[at])
-      proof lists_more(before, found, margin, height, at, marks[at])
     }
   }
 
@@ -75,7 +69,6 @@ inline fn nonzero_words(words: [u32]) -> u64 {
     invariant every i in 0..64 { has_bit(found, i) == (i < 16 * part and words[i] != 0) }
 
     rows = vector.nonzero_rows(patch(k => words[16 * part + k]))
-    proof runs.adds_sixteen_bits(found, rows, part)
     found |= u64(rows) << (16 * part)
   }
 
@@ -99,11 +92,6 @@ inline fn list_word(edit found: List<Top>, strip: Length, y: Length, marks: u32)
 
   var bits = marks
   while bits != 0 {
-    invariant found.size >= old found.size and every i, top in old found { found[i] == top }
-    invariant every i in old found.size..found.size {
-      found[i].y == y and has_bit32(marks, found[i].x + 1 - 32 * strip)
-    }
-
     invariant every i in 0..32 {
       if has_bit32(bits, i) {
         has_bit32(marks, i)
@@ -114,7 +102,6 @@ inline fn list_word(edit found: List<Top>, strip: Length, y: Length, marks: u32)
 
     decreases bits
 
-    proof clears_the_lowest_mark(bits)
     found.push(Top { x: 32 * strip + bits.trailing_zeros() - 1, y })
     prove found[found.size - 1].cell() == Point { x: 32 * strip + bits.trailing_zeros() - 1, y }
     bits &= bits - 1

@@ -55,13 +55,9 @@ pub simd fn connected(rooms: Rows, width: PlayerWidth, key: u64) -> Rows {
   var dig = Dig {}
   tile.store(edit dig.floor, tile.of_rows(rooms))
   tile.store(edit dig.places, tile.places(tile.load(dig.floor), width))
-  start = tile.first(dig.places) else {
-    proof regions.one_cell_is_joined(dig.places, Point { x: 0, y: 0 })
-    return rooms
-  }
+  start = tile.first(dig.places) else return rooms
 
   tile.store(edit dig.reached, tile.of_cell(start))
-  proof regions.one_cell_is_joined(dig.reached, tile.point_of(start))
   tile.flood(dig.places, edit dig.reached)
   proof regions.growth_stays_joined(tile.of_cell(start), dig.reached)
   if dig.is_done() {
@@ -72,11 +68,6 @@ pub simd fn connected(rooms: Rows, width: PlayerWidth, key: u64) -> Rows {
   rock = Ground.new(width, key)
   var waves = Waves.new()
   loop {
-    invariant dig.is_sound(width)
-      and has(dig.reached, tile.point_of(start))
-      and not is_within(dig.places, dig.reached)
-    invariant is_dug_from(before, dig.floor)
-    invariant if has_no_pinch(before, width) { has_no_pinch(dig.floor, width) }
     decreases regions.missing(dig.reached)
 
     proof nooks_stay_away(before, dig.floor, dig.places, width)
@@ -87,7 +78,6 @@ pub simd fn connected(rooms: Rows, width: PlayerWidth, key: u64) -> Rows {
     if dig.is_done() {
       rows = tile.to_rows(dig.floor)
       proof tile.same_cells(tile.of_rows(rows), dig.floor)
-      proof all_are_joined(dig, rows, width)
       return rows
     }
   }
@@ -116,12 +106,7 @@ simd fn Dig.tunnel_to(edit self, goal: tile.Cell, waves: Waves, width: PlayerWid
   // Each step of the walk has to wait for the last, so the goal's region is flooded meanwhile.
   open = tile.load(@places)
   var walk = waves.walk_from(goal), region = tile.of_cell(goal)
-  proof starts_a_trail(waves, target)
-  proof regions.one_cell_is_joined(region, target)
   loop {
-    invariant walk.is_on_way(waves)
-      and not walk.is_done()
-      and is_trail(waves, @reached, target, walk.point())
     invariant is_joined(region) and is_within(region, open) and has(region, target)
     decreases walk.steps_left()
 

@@ -116,7 +116,6 @@ pub inline fn Waves.last(self) -> Tile {
   claim result == @newest
 
   wave = @words[@end - 64..@end]
-  proof unfold is_record(@words, @count(), @starts, @diggable, @newest)
   tile.build((v, k) => wave[8 * v + k])
 }
 
@@ -168,8 +167,6 @@ pub inline fn Walk.step(edit self, waves: Waves, key: u64, edit way: Tile) {
   claim terminates
 
   spec (n, from, count) = (@start / 64, @point(), waves.count())
-  proof unfold @is_on_way(waves)
-  proof unfold is_record(waves.words, count, waves.starts, waves.diggable, waves.newest)
   recent = waves.words[@start..@start + first_wave + 64]
   (x, beside) = (@place & 63, rows_beside[@slot])
   here = recent[first_wave + @slot]
@@ -207,14 +204,11 @@ pub inline fn Walk.step(edit self, waves: Waves, key: u64, edit way: Tile) {
         and wave_has(waves.words, @start / 64 + 1, to)
       decreases @start + 64
 
-      prove wave_has(waves.words, @start / 64, to)
       @start -= 64
     }
   }
 
   prove wave_has(waves.words, @start / 64 + 1, to) and not wave_has(waves.words, @start / 64, to)
-  proof unfold waves_are_steps(waves.words, count)
-  proof unfold @is_on_way(waves)
 }
 
 inline fn add_place(edit way: Tile, slot: Slot, x: Int) {

@@ -16,10 +16,6 @@ proof fn keeps_wide_runs(open: u64, kept: u64, width: PlayerWidth) {
     is_run(kept, 63 - width, width + 1) and has_bit(kept, 63)
   }
 
-  prove every start in 0..64 {
-    if is_run(open, start, width) { is_run(kept, start, width) and has_bit(kept, start) }
-  }
-
   prove if is_run(open, 0, width + 1) { is_run(open, 0, width) and is_run(open, 1, width) }
   prove if is_run(open, 63 - width, width + 1) {
     is_run(open, 63 - width, width) and is_run(open, 64 - width, width)
@@ -66,12 +62,6 @@ proof fn cuts_a_row(border: Border, inside: u64, y: Int, width: PlayerWidth) {
     | (if (border.east >> y) & 1 == 1 { runs.span(64 - width, 64) } else { 0 })
 
   claim border.is_cut_into(row, y, width)
-
-  prove every x in 0..64 {
-    has_bit(row, x) == (has_bit(inside, x) or border.clears(Point { x, y }, width))
-  }
-
-  unfold border.is_cut_into(row, y, width)
 }
 
 proof fn cuts_the_openings(border: Border, rows: Rows, width: PlayerWidth) {
@@ -85,12 +75,7 @@ proof fn cuts_the_openings(border: Border, rows: Rows, width: PlayerWidth) {
     if p.is_between(0, 64) {
       if border.clears(p, width) { has(floor, p) } else { not has(floor, p) or p.is_between(1, 63) }
     }
-  } by {
-    unfold border.is_cut_into(rows[p.y], p.y, width)
-    prove has(floor, p) == has_bit(rows[p.y], p.x)
   }
-
-  prove border.is_around(floor)
 }
 
 proof fn trims_only_slivers(floor: Tile, rooms: Tile, width: PlayerWidth) {
@@ -99,14 +84,6 @@ proof fn trims_only_slivers(floor: Tile, rooms: Tile, width: PlayerWidth) {
   claim every p: Point {
     if fits(floor, width, p) { fits(rooms, width, p) }
   }
-
-  prove every p: Point {
-    if fits(floor, width, p) { fits(rooms, width, p) }
-  } by {
-    prove has(tile.places(floor, width), p)
-  }
-
-  unfold tunnels.has_no_pinch(rooms, width)
 }
 
 proof fn keeps_the_openings(border: Border, floor: Tile, rooms: Tile, width: PlayerWidth) {
@@ -136,21 +113,6 @@ proof fn keeps_the_openings(border: Border, floor: Tile, rooms: Tile, width: Pla
   prove every at in 0..64 {
     if has_bit(border.east, at) { has(rooms, Point { x: 63, y: at }) }
   }
-
-  prove border.is_around(rooms)
-  prove if has_bit(border.north, 0) { is_run(border.north, 1, width) }
-  prove if has_bit(border.south, 0) { is_run(border.south, 1, width) }
-  prove if has_bit(border.north, 63) { is_run(border.north, 63 - width, width) }
-  prove if has_bit(border.south, 63) { is_run(border.south, 63 - width, width) }
-
-  unfold tunnels.has_no_nook(rooms, width)
-}
-
-proof fn leaves_out_the_ring(west: u32, middle: u32, east: u32) {
-  claim every at in 0..64 {
-    has_bit(without_ring(west, middle, east), at)
-      == (has_bit32(west, at + 1) or has_bit32(middle, at - 31) or has_bit32(east, at - 63))
-  } by bits
 }
 
 spec fn is_floor_across(terrain: Field, x: Int, y: Int) -> Bool {
@@ -163,9 +125,6 @@ proof fn reads_two_columns(terrain: Field, x: Int, y: Int) {
   require x == 0 or x == 64, terrain.side == 66, 0 <= y < 66
 
   claim (row & (row >> 1) & 1 != 0) == is_floor_across(terrain, x, y)
-
-  unfold field.bit_in(terrain.words, terrain.stride, Point { x, y })
-  unfold field.bit_in(terrain.words, terrain.stride, Point { x: x + 1, y })
 }
 
 // True if two chunks' terrain is the same where it overlaps, given how far apart they are in cells.

@@ -4,9 +4,6 @@ part of caves
 proof fn lists_the_places(rows: tile.Rows, width: PlayerWidth, places: tile.Rows) {
   require places == tile.to_rows(tile.places(tile.of_rows(rows), width))
   claim every p: Point { has_floor(places, p) == fits(rows, width, p) }
-
-  fits_are_the_same(rows, width)
-  prove every p: Point { has_floor(places, p) == tile.rows_have(places, p) }
 }
 
 proof fn fits_are_the_same(rows: tile.Rows, width: Int) {
@@ -14,8 +11,6 @@ proof fn fits_are_the_same(rows: tile.Rows, width: Int) {
   claim every p: Point {
     fits(rows, width, p) == tile.fits(tile.of_rows(rows), width, p)
   }
-
-  prove every p: Point { has_floor(rows, p) == tile.has(tile.of_rows(rows), p) }
 }
 
 proof fn makes_a_chunk(sides: Border, rooms: tile.Tile, rows: tile.Rows, width: PlayerWidth) {
@@ -33,10 +28,7 @@ proof fn makes_a_chunk(sides: Border, rooms: tile.Tile, rows: tile.Rows, width: 
 
   joined_is_one_piece(rows, width)
   fits_are_the_same(rows, width)
-  prove has_no_pinch(rows, width) by {
-    unfold tunnels.has_no_pinch(floor, width)
-    unfold has_no_pinch(rows, width)
-  }
+  prove has_no_pinch(rows, width) by { unfold tunnels.has_no_pinch(floor, width) }
 
   prove every side: Side {
     floor_along(rows, side) == side.of(sides) and is_open(rows, width, side)
@@ -66,19 +58,9 @@ proof fn side_is_kept(
   claim floor_along(rows, side) == side.of(sides) and is_open(rows, width, side)
 
   fits_are_the_same(rows, width)
-  prove every at in 0..64 {
-    has_floor(rows, side.place(at, 1)) == has_bit(side.of(sides), at)
-  }
 
   runs.same_bits(floor_along(rows, side), side.of(sides))
   prove border.is_passable(side.of(sides), width)
-  prove every at in 0..64 {
-    if runs.is_run(side.of(sides), at, width) { fits(rows, width, side.place(at, width)) }
-  } by {
-    prove tile.fits(rooms, width, side.place(at, width))
-  }
-
-  unfold is_open(rows, width, side)
 }
 
 proof fn joined_is_one_piece(rows: tile.Rows, width: PlayerWidth) {
@@ -95,11 +77,7 @@ proof fn joined_is_one_piece(rows: tile.Rows, width: PlayerWidth) {
     }
   } by {
     regions.joined_cells_have_paths(places, from)
-    prove regions.has_path(places, from, to)
-    unfold regions.has_path(places, from, to)
   }
-
-  unfold is_in_one_piece(rows, width)
 }
 
 proof fn has_a_place(rows: tile.Rows, width: PlayerWidth) {
@@ -109,8 +87,6 @@ proof fn has_a_place(rows: tile.Rows, width: PlayerWidth) {
   prove is_open(rows, width, :north)
 
   unfold is_open(rows, width, :north)
-  floor = floor_along(rows, :north)
-  prove has_bit(floor, floor.trailing_zeros())
 }
 
 // True if `nearest` is the best of the places that come before `next`, in order of rows.
@@ -167,7 +143,6 @@ proof fn takes_a_run(floor: u64, rest: u64, done: Int) {
   claim starts & (starts -% 1) == next & ~(next <<% 1) and ends & (ends -% 1) == next & ~(next >> 1)
 
   first_run(rest)
-  prove has_bit(rest, start) and not has_bit(rest, start - 1) and not has_bit(rest, end)
   prove every x in start..end { has_bit(floor, x) } by { prove has_bit(rest, x) }
 }
 
@@ -190,15 +165,6 @@ proof fn first_run(floor: u64) {
     and ends & (ends -% 1) == next & ~(next >> 1) by bits
 }
 
-proof fn lists_one_more(floor: u64, found: [Opening], done: Int, next: Opening) {
-  require lists_up_to(floor, found, done), next.is_of(floor), done <= next.start
-  require every at in done..next.start { not has_bit(floor, at) }
-  claim lists_up_to(floor, found + [next], next.start + next.width)
-
-  prove (found + [next])[found.size] == next
-  prove every i in 0..found.size { (found + [next])[i] == found[i] }
-}
-
 proof fn openings_are_wide(rows: tile.Rows, width: PlayerWidth, side: Side, found: [Opening]) {
   spec floor = floor_along(rows, side)
 
@@ -206,11 +172,8 @@ proof fn openings_are_wide(rows: tile.Rows, width: PlayerWidth, side: Side, foun
 
   claim found.size >= 1 and every opening in found { opening.width >= width }
 
-  unfold is_open(rows, width, side)
-  prove has_bit(floor, floor.trailing_zeros())
   prove every opening in found { opening.width >= width } by {
     prove opening.is_of(floor) and has_bit(floor, opening.start)
-    prove runs.is_in_run(floor, width, opening.start)
   }
 }
 
@@ -267,15 +230,10 @@ proof fn seams_agree(cave: Cave, x: Int, y: Int, here: tile.Rows, next: tile.Row
       }
     }
   } by {
-    unfold cave.has_sides_from(a, x, y, here)
     unfold cave.has_sides_from(b, x, south, next)
     overlap_is_one_sheet(cave.terrain, a, b, Point { x, y }, Point { x, y: y + 1 })
     border.south_meets_north(a, b, seed, x, y, width)
   }
-
-  unfold cave.has_the_sides(x, y, here)
-  unfold cave.has_the_sides(east, y, next)
-  unfold cave.has_the_sides(x, south, next)
 }
 
 proof fn overlap_is_one_sheet(
@@ -288,10 +246,4 @@ proof fn overlap_is_one_sheet(
   require a.side == 66, ground.is_around(a, noise.wrapped(first.x), noise.wrapped(first.y))
   require b.side == 66, ground.is_around(b, noise.wrapped(second.x), noise.wrapped(second.y))
   claim border.overlap_is_the_same(a, b, 64 * (second.x - first.x), 64 * (second.y - first.y))
-
-  prove ground.sheet().is_shown_by(a, terrain.ring_corner(first))
-    and ground.sheet().is_shown_by(b, terrain.ring_corner(second))
-
-  unfold ground.sheet().is_shown_by(a, terrain.ring_corner(first))
-  unfold ground.sheet().is_shown_by(b, terrain.ring_corner(second))
 }

@@ -4,8 +4,6 @@ part of field
 pub proof fn strip_is_inside(cells: Field, strip: Int) {
   require 0 <= 32 * strip <= cells.stride
   claim 0 <= strip * cells.stride and strip * cells.stride + cells.stride + 32 <= cells.words.size
-
-  unfold word_count(cells.stride)
 }
 
 pub proof fn strips_are_apart(stride: Int, a: Int, b: Int) {
@@ -34,18 +32,6 @@ proof fn stores_a_patch(before: Field, after: Field, strip: Int, y: Int, cells: 
   claim every p: Point {
     after.bit_at(p)
       == if is_in_patch(p, corner) { patch_has(cells, corner, p) } else { before.bit_at(p) }
-  }
-
-  strip_is_inside(before, strip)
-  prove every s in 0..64 {
-    every row in 0..before.stride {
-      after.word(s, row)
-        == if s == strip and y <= row < y + 16 { cells[row - y] } else { before.word(s, row) }
-    }
-  } by {
-    strips_are_apart(before.stride, s, strip)
-    unfold word_in(after.words, before.stride, s, row)
-    unfold word_in(before.words, before.stride, s, row)
   }
 }
 

@@ -70,12 +70,6 @@ proof fn spreads_a_step(before: Tile, after: Tile, width: PlayerWidth, from: Poi
     has_all_within(before, width, from, steps),
     has_spread(before, after, width)
   claim has_all_within(after, width, from, steps + 1)
-
-  prove every p: Point {
-    if is_diggable(width, p) and from.distance(p) <= steps + 1 { has(after, p) }
-  } by {
-    prove p == from or is_next_to(before, p)
-  }
 }
 
 proof fn goes_one_further(before: Tile, after: Tile, starts: Tile, steps: Int) {
@@ -113,9 +107,6 @@ proof fn rim_is_crossed(
   if rim_width < 65 - width - rim_width {
     inner = nearest(from, rim_width, 65 - width - rim_width)
     prove has(before, inner) and has(ends, inner)
-  } else {
-    prove has(before, nearest(to, 1, 64 - width))
-    prove has(after, to)
   }
 }
 
@@ -140,12 +131,6 @@ proof fn search_has_two_ends(
   claim has_ways_out(reached, width) and has(reached, from) and is_way_in(width, from)
   claim has(near_goals, some_point(near_goals))
 
-  unfold has_ways_out(places, width)
-  prove every p: Point {
-    if has(places, p) { has(reached, p) == has(reached, out_of_corner(width, p)) }
-  }
-
-  unfold has_ways_out(reached, width)
   goal = out_of_corner(width, some_point(goals))
   prove has(goals, goal) and is_way_in(width, goal)
   prove has(reached, from) and is_way_in(width, from)
@@ -182,10 +167,6 @@ proof fn approach_arrives(
 
   prove every p: Point {
     if has(met, p) and has(approach, p) { meets(last, near_goals) }
-  } by {
-    unfold has_ways_out(reached, width)
-    prove has(met, out_of_corner(width, p)) and is_way_in(width, out_of_corner(width, p))
-    prove has_all_within(last, width, out_of_corner(width, p), steps)
   }
 }
 

@@ -16,8 +16,6 @@ proof fn rows_follow(key: u64, y: Int) {
   require 0 <= y <= 56
   claim every k in 0..8 {
     key +% u64(y) *% gamma +% u64(k + 1) *% gamma == state_of(key, y + k)
-  } by {
-    unfold state_of(key, y + k)
   }
 }
 
@@ -52,11 +50,7 @@ proof fn starts_comparing(threshold: Int) {
 
   spec bits = min(threshold.trailing_zeros(), 8)
   spec start = if threshold == 256 { u64.max_value() } else { u64(0) }
-  claim every state: u64 { is_compared(start, state, threshold, bits) } by {
-    unfold is_compared(start, state, threshold, bits)
-  }
-
-  prove threshold % (1 << bits) == 0
+  claim every state: u64 { is_compared(start, state, threshold, bits) }
 }
 
 proof fn compares_a_place(rows: Words, states: Words, threshold: Int, place: Int) {
@@ -71,7 +65,6 @@ proof fn compares_a_place(rows: Words, states: Words, threshold: Int, place: Int
       place + 1,
     )
   } by {
-    unfold bits_of(states[k], place)
     compares_a_row(rows[k], states[k], threshold, place)
   }
 }
@@ -86,34 +79,15 @@ proof fn compares_a_row(row: u64, state: u64, threshold: Int, place: Lane8) {
   spec next = next_row(row, bits_of(state, place), threshold, place)
   claim is_compared(next, state, threshold, place + 1)
 
-  unfold is_compared(row, state, threshold, place)
   prove threshold % (1 << (place + 1))
-      == threshold % (1 << place) + if (threshold >> place) & 1 == 1 { 1 << place } else { 0 } by {
-    cases place
-  }
-
-  prove every x in 0..64 {
-    has_bit(next, x) == (low_bits(state, x, place + 1) < threshold % (1 << (place + 1)))
-  } by {
-    unfold low_bits(state, x, place + 1)
-  }
-
-  unfold is_compared(next, state, threshold, place + 1)
+    == threshold % (1 << place) + if (threshold >> place) & 1 == 1 { 1 << place } else { 0 }
 }
 
 proof fn draws_are_the_same(key: u64, x: Int, y: Int, bits: Int) {
   require 0 <= y < 64, 0 <= bits <= 8
   claim low_bits(state_of(key, y), x, bits) == drawn(key, x, y, bits)
 
-  unfold low_bits(state_of(key, y), x, bits)
-  unfold drawn(key, x, y, bits)
-  if bits > 0 {
-    draws_are_the_same(key, x, y, bits - 1)
-    unfold state_of(key, y)
-    unfold bits_of(state_of(key, y), bits - 1)
-    prove state_of(key, y) +% u64(64 * (bits - 1)) *% gamma
-      == key +% (u64.wrap(64 * (bits - 1) + y) +% 1) *% gamma
-  }
+  if bits > 0 { draws_are_the_same(key, x, y, bits - 1) }
 }
 
 // True if these are eight rows of the noise, in the column of chunks that's so many east.
@@ -141,19 +115,8 @@ proof fn draws_eight_rows(noise: Noise, east: Int, y: Int, states: Words, rows: 
       noise.has(p) == has_bit(rows[p.y - y], p.x - 64 * east)
     }
   } by {
-    prove p.x.floor_div(64) == east
-      and p.y.floor_div(64) == y.floor_div(64)
-      and p.y.floor_mod(64) == y.floor_mod(64) + p.y - y
-    unfold noise.has(p)
     unfold is_compared(rows[p.y - y], states[p.y - y], noise.threshold(), 8)
     draws_are_the_same(key, p.x - 64 * east, p.y.floor_mod(64), 8)
-  }
-}
-
-proof fn halves(word: u64, i: Int) {
-  claim if 0 <= i < 32 {
-    has_bit32(u32.wrap(word), i) == has_bit(word, i)
-      and has_bit32(u32(word >> 32), i) == has_bit(word, i + 32)
   }
 }
 
@@ -223,17 +186,6 @@ proof fn draws_more(
   require noise.has_rows(column + corner.x.floor_div(64), row + corner.y, upper),
     noise.has_rows(column + corner.x.floor_div(64), row + corner.y + 8, lower)
   claim noise.is_drawn(after, corner, height, column, row + 16)
-
-  unfold noise.is_drawn(before, corner, height, column, row)
-  unfold noise.is_drawn(after, corner, height, column, row + 16)
-}
-
-proof fn draws_a_column(noise: Noise, cells: Field, corner: Point, height: Int, column: Int) {
-  require noise.is_drawn(cells, corner, height, column, height)
-  claim noise.is_drawn(cells, corner, height, column + 1, 0)
-
-  unfold noise.is_drawn(cells, corner, height, column, height)
-  unfold noise.is_drawn(cells, corner, height, column + 1, 0)
 }
 
 // The noise is the same whichever chunk it's seen from.
@@ -243,9 +195,4 @@ pub proof fn is_one_sheet(seed: u64, floor_percent: Percent, chunk: Point, p: Po
   spec place = p.moved(64 * chunk.x, 64 * chunk.y)
 
   claim here.has(p) == origin.has(place)
-
-  prove wrapped(wrapped(chunk.x) + p.x.floor_div(64)) == wrapped(place.x.floor_div(64))
-  prove wrapped(wrapped(chunk.y) + p.y.floor_div(64)) == wrapped(place.y.floor_div(64))
-  unfold here.has(p)
-  unfold origin.has(place)
 }

@@ -35,14 +35,7 @@ proof fn weaves(start: Field, cells: Field, rules: [Rule]) {
     if p.is_between(0, cells.side) {
       is_woven_floor(cells, p) == is_floor_after(start, rules, 0, p)
     }
-  } by {
-    unfold is_woven_floor(cells, p)
-    unfold is_floor_after(start, rules, 0, p)
-    unfold field.bit_in(start.words, start.stride, p)
-    prove cells.word(p.x / 32, woven_row(p.y)) == start.word(p.x / 32, p.y)
   }
-
-  unfold has_had(start, rules, 0, cells)
 }
 
 proof fn unweaves(start: Field, rules: [Rule], woven: Field, cells: Field) {
@@ -55,11 +48,6 @@ proof fn unweaves(start: Field, rules: [Rule], woven: Field, cells: Field) {
 
   claim every p: Point {
     if p.is_between(0, cells.side) { cells.has(p) == is_floor_after(start, rules, rules.size, p) }
-  } by {
-    unfold has_had(start, rules, rules.size, woven)
-    unfold is_woven_floor(woven, p)
-    unfold field.bit_in(cells.words, cells.stride, p)
-    prove cells.word(p.x / 32, p.y) == woven.word(p.x / 32, woven_row(p.y))
   }
 }
 
@@ -135,18 +123,14 @@ proof fn reads_the_old_rows(
 
   claim are_sums_of(start, strip, y, even, odd)
 
-  unfold is_swept(start, cells, rule, strip, row)
   prove every k in 0..16 { is_sum_of(start, strip, y + 2 * k, even.row(k)) } by {
     if y < start.stride { sums_a_row(start, strip, y + 2 * k, y + k, even.row(k)) }
-    unfold is_sum_of(start, strip, y + 2 * k, even.row(k))
   }
 
   prove every k in 0..16 { is_sum_of(start, strip, y + 2 * k + 1, odd.row(k)) } by {
     if y < start.stride {
       sums_a_row(start, strip, y + 2 * k + 1, y + 16 + k, odd.row(k))
     }
-
-    unfold is_sum_of(start, strip, y + 2 * k + 1, odd.row(k))
   }
 }
 
@@ -156,14 +140,6 @@ proof fn sums_a_row(cells: Field, strip: Int, y: Int, stored: Int, sum: Sum) {
   require strip >= 0, y >= 0, stored == woven_row(y), is_sum_across(sum, west, east)
 
   claim is_sum_of(cells, strip, y, sum)
-
-  prove every i in 0..34 {
-    cell(west, east, i) == Int(is_woven_floor(cells, Point { x: 32 * strip + i, y }))
-  } by {
-    unfold is_woven_floor(cells, Point { x: 32 * strip + i, y })
-  }
-
-  unfold is_sum_of(cells, strip, y, sum)
 }
 
 spec fn is_next_row(cells: Field, rule: Rule, strip: Int, y: Int, row: u32) -> Bool {
@@ -189,19 +165,6 @@ proof fn decides_a_row(
     is_sum_of(cells, strip, y + 2, third)
   require row == decide(rule, second, third, first) or row == decide(rule, first, second, third)
   claim is_next_row(cells, rule, strip, y, row)
-
-  unfold is_sum_of(cells, strip, y, first)
-  unfold is_sum_of(cells, strip, y + 1, second)
-  unfold is_sum_of(cells, strip, y + 2, third)
-  prove every i in 0..32 {
-    y + 2 >= cells.stride
-      or has_bit32(row, i) == is_next_floor(cells, rule, Point { x: 32 * strip + i, y })
-  } by {
-    prove (bit(row, i) == 1) == makes_floor(rule, first.at(i) + second.at(i) + third.at(i))
-    unfold is_next_floor(cells, rule, Point { x: 32 * strip + i, y })
-  }
-
-  unfold is_next_row(cells, rule, strip, y, row)
 }
 
 spec fn is_next_square(
@@ -248,8 +211,6 @@ proof fn decides_a_square(
     is_next_row(cells, rule, strip, y + 2 * k, upper[k])
       and is_next_row(cells, rule, strip, y + 2 * k + 1, lower[k])
   } by {
-    prove third.row(k) == (if k < 15 { even.row(k + 1) } else { next_even.row(0) })
-    prove fourth.row(k) == (if k < 15 { odd.row(k + 1) } else { next_odd.row(0) })
     decides_a_row(cells, rule, strip, y + 2 * k, even.row(k), odd.row(k), third.row(k), upper[k])
     decides_a_row(
       cells,
@@ -294,7 +255,6 @@ proof fn sweeps_a_square(
 
   claim is_swept(start, cells, rule, strip, y + 32)
 
-  unfold is_swept(start, before, rule, strip, y)
   prove every p: Point {
     if p.is_between(0, start.side)
         and p.y + 2 < start.stride
@@ -308,21 +268,9 @@ proof fn sweeps_a_square(
     if not field.comes_before(p, strip, y) {
       k = p.y % 32 / 2
       row = if p.y % 2 == 0 { upper[k] } else { lower[k] }
-      prove cells.word(strip, woven_row(p.y)) == row
       prove is_next_row(start, rule, strip, p.y, row)
-      unfold is_next_row(start, rule, strip, p.y, row)
     }
   }
-
-  unfold is_swept(start, cells, rule, strip, y + 32)
-}
-
-proof fn sweeps_a_strip(start: Field, cells: Field, rule: Rule, strip: Int) {
-  require is_swept(start, cells, rule, strip, 32 * start.side.ceil_div(32))
-  claim is_swept(start, cells, rule, strip + 1, 0)
-
-  unfold is_swept(start, cells, rule, strip, 32 * start.side.ceil_div(32))
-  unfold is_swept(start, cells, rule, strip + 1, 0)
 }
 
 proof fn has_one_more(
@@ -341,15 +289,10 @@ proof fn has_one_more(
   require is_swept(trimmed, cells, rules[done], cells.side.ceil_div(32), 0)
   claim has_had(start, rules, done + 1, cells)
 
-  unfold has_had(start, rules, done, before)
-  unfold is_swept(trimmed, cells, rules[done], cells.side.ceil_div(32), 0)
   prove every p: Point {
     if p.is_between(0, before.side) {
       is_woven_floor(trimmed, p) == is_floor_after(start, rules, done, p)
     }
-  } by {
-    unfold is_woven_floor(trimmed, p)
-    unfold is_woven_floor(before, p)
   }
 
   prove every p: Point {
@@ -359,10 +302,7 @@ proof fn has_one_more(
   } by {
     unfold is_next_floor(trimmed, rules[done], p)
     unfold is_floor_after(start, rules, done + 1, p)
-    unfold three_after(start, rules, done, p)
     unfold three_after(start, rules, done, p.moved(0, 1))
     unfold three_after(start, rules, done, p.moved(0, 2))
   }
-
-  unfold has_had(start, rules, done + 1, cells)
 }

@@ -56,19 +56,7 @@ proof fn folds_a_patch(
     )
     i = p.x - 32 * strip
     field.window_bits(west, east, step, i)
-    prove made[p.y - y] == gate.combine(west, field.window(west, east, step))
-    prove has_bit32(west, i) == gate.passes(cells.bit_at(p), cells.bit_at(p.moved(0, step))) by {
-      unfold field.bit_in(cells.words, cells.stride, p)
-      unfold field.bit_in(cells.words, cells.stride, p.moved(0, step))
-    }
-
-    prove has_bit32(field.window(west, east, step), i)
-        == gate.passes(cells.bit_at(p.moved(step, 0)), cells.bit_at(p.moved(step, step))) by {
-      unfold field.bit_in(cells.words, cells.stride, p.moved(step, 0))
-      unfold field.bit_in(cells.words, cells.stride, p.moved(step, step))
-    }
-
-    unfold of_corners(start, step, gate, p)
+    prove has_bit32(west, i) == gate.passes(cells.bit_at(p), cells.bit_at(p.moved(0, step)))
   }
 }
 
@@ -97,10 +85,6 @@ proof fn merges_a_patch(
       patch_has(made, corner, p)
         == gate.passes(cells.bit_at(p), larger.bit_at(p.moved(margin, margin)))
     }
-  } by {
-    unfold field.bit_in(cells.words, cells.stride, p)
-    prove patch_has(other, corner.moved(margin, margin), p.moved(margin, margin))
-      == larger.bit_at(p.moved(margin, margin))
   }
 }
 
@@ -123,14 +107,6 @@ spec fn has_squares(start: Field, cells: Field, size: Int, gate: Gate) -> Bool {
   }
 }
 
-proof fn has_squares_of_one(cells: Field, gate: Gate) {
-  claim has_squares(cells, cells, 1, gate)
-
-  prove every p: Point { cells.has(p) == of_square(cells, 1, gate, p) } by {
-    unfold of_square(cells, 1, gate, p)
-  }
-}
-
 proof fn squares_grow(start: Field, before: Field, cells: Field, size: Int, step: Int, gate: Gate) {
   require 1 <= step <= size,
     gate is :both | :either,
@@ -144,33 +120,6 @@ proof fn squares_grow(start: Field, before: Field, cells: Field, size: Int, step
 
   prove every p: Point {
     if p.is_between(0, cells.side) { cells.has(p) == of_square(start, size + step, gate, p) }
-  } by {
-    unfold of_corners(before, step, gate, p)
-    four_squares(start, size, step, gate, p)
-  }
-}
-
-proof fn four_squares(cells: Field, size: Int, step: Int, gate: Gate, p: Point) {
-  require 1 <= step <= size, gate is :both | :either
-  claim of_square(cells, size + step, gate, p) == gate.passes(
-    gate.passes(of_square(cells, size, gate, p), of_square(cells, size, gate, p.moved(0, step))),
-    gate.passes(
-      of_square(cells, size, gate, p.moved(step, 0)),
-      of_square(cells, size, gate, p.moved(step, step)),
-    ),
-  )
-
-  unfold of_square(cells, size + step, gate, p)
-  unfold of_square(cells, size, gate, p)
-  unfold of_square(cells, size, gate, p.moved(0, step))
-  unfold of_square(cells, size, gate, p.moved(step, 0))
-  unfold of_square(cells, size, gate, p.moved(step, step))
-}
-
-proof fn has_no_pinch_for_one_cell(cells: Field) {
-  claim every p: Point { is_widened(cells, 1, p) == cells.has(p) } by {
-    unfold is_widened(cells, 1, p)
-    unfold is_pinch(cells, 1, p)
   }
 }
 
@@ -197,16 +146,6 @@ proof fn finds_the_pinches(
     if p.is_between(0, pinches.side) {
       pinches.has(p) == is_pinch(cells, width, p.moved(inset, inset))
     }
-  } by {
-    prove every place: Point {
-      if place.is_between(0, places.side) { places.has(place) == fits(cells, width, place) }
-    } by {
-      unfold fits(cells, width, place)
-      unfold of_square(cells, width, :both, place)
-    }
-
-    unfold of_square(places, width, :either, p)
-    unfold is_pinch(cells, width, p.moved(inset, inset))
   }
 }
 
@@ -245,15 +184,5 @@ proof fn clears_the_pinches(
         pinches.has(q.moved(-inset, -inset)) and q.moved(-inset, -inset).is_in_square(p, brush)
       }
     }
-
-    prove every q: Point {
-      if q.is_in_square(p, brush) and pinches.has(q) {
-        is_pinch(cells, width, q.moved(inset, inset))
-          and q.moved(inset, inset).is_within(width / 2, middle)
-      }
-    }
-
-    unfold of_square(pinches, brush, :either, p)
-    unfold is_widened(cells, width, middle)
   }
 }

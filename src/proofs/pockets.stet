@@ -36,9 +36,6 @@ proof fn settles_a_top(
 
   if is_small {
     probe.finds_a_tiny_pocket(each, floor, before.side, min_cells)
-    prove every p: Point {
-      field.patch_has(filled, each.corner(), p) == each.pocket().has(p)
-    }
 
     hollows.fills_a_hollow(
       floor,
@@ -51,7 +48,6 @@ proof fn settles_a_top(
   } else {
     probe.finds_a_large_pocket(each, floor, before.side, min_cells)
     hollows.thins_nothing(before.floor(), after.floor(), before.side, min_cells)
-    hollows.thins_further(floor, before.floor(), after.floor(), before.side, min_cells)
   }
 }
 
@@ -80,40 +76,7 @@ proof fn settles_every_pocket(
 
   prove every p: Point {
     if p.is_between(margin, before.side - margin) { is_verdict(before, min_cells, p, after.has(p)) }
-  } by {
-    unfold is_thinned(floor, left, before.side, min_cells)
-    prove left.has(p) == after.has(p) and floor.has(p) == before.has(p)
-    unfold tops.has_a_top(before, starts, p)
-    prove every top in starts {
-      if hollows.are_joined(floor, top.cell(), p) { is_settled(floor, left, min_cells, p) }
-    } by {
-      hollows.joined_are_alike(floor, min_cells, top.cell())
-      unfold hollows.are_joined(floor, top.cell(), p)
-    }
   }
 }
 
-proof fn no_pocket_is_tiny(cells: Field, margin: Int) {
-  claim is_judged(cells, cells, 1, margin)
-
-  prove every p: Point { hollows.is_large(cells.floor(), 1, p) } by {
-    unfold hollows.is_large(cells.floor(), 1, p)
-  }
-}
-
-proof fn crops_the_margin(
-  before: Field,
-  settled: Field,
-  after: Field,
-  min_cells: Int,
-  margin: Int,
-) {
-  require is_judged(before, settled, min_cells, margin), after.side == before.side - 2 * margin
-  require every p: Point {
-    if p.is_between(0, after.side) { after.has(p) == settled.has(p.moved(margin, margin)) }
-  }
-
-  claim is_filled(before, after, min_cells, margin)
-
-  unfold is_filled(before, after, min_cells, margin)
-}
+proof fn no_pocket_is_tiny(cells: Field, margin: Int) { claim is_judged(cells, cells, 1, margin) }

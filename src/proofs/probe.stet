@@ -55,8 +55,6 @@ proof fn starts_with_a_run(probe: Probe, cells: Field, run: u32) {
   } by {
     hollows.joins_along_a_word(probe.open(), top, west, run, 1, p.x - corner.x)
   }
-
-  unfold probe.is_sound()
 }
 
 proof fn spreads_a_row(cells: u32, north: u32, south: u32, floor: u32, i: Int) {
@@ -96,7 +94,6 @@ proof fn takes_the_first_step(probe: Probe, near: Patch, cells: Patch) {
 
   claim probe.has_spread_to(cells)
 
-  unfold probe.is_sound()
   hollows.joins_spread(probe.open(), probe.top.cell())
   prove every p: Point {
     patch_has(cells, corner, p) == (probe.pocket().has(p) or patch_has(near, corner, p))
@@ -111,8 +108,6 @@ proof fn takes_the_first_step(probe: Probe, near: Patch, cells: Patch) {
       or probe.pocket().has(p.moved(0, -1))
       or probe.pocket().has(p.moved(0, 1))
   }
-
-  unfold probe.has_spread_to(cells)
 }
 
 proof fn takes_another_step(probe: Probe, before: Patch, cells: Patch) {
@@ -126,15 +121,12 @@ proof fn takes_another_step(probe: Probe, before: Patch, cells: Patch) {
 
   claim probe.has_spread_to(cells)
 
-  unfold probe.has_spread_to(before)
   hollows.joins_spread(probe.open(), probe.top.cell())
   prove every p: Point {
     if patch_has(cells, corner, p) { are_joined(probe.open(), probe.top.cell(), p) }
   } by {
     prove probe.open().has(p)
   }
-
-  unfold probe.has_spread_to(cells)
 }
 
 proof fn keeps_the_steps(before: Probe, cells: Patch, after: Probe) {
@@ -150,27 +142,21 @@ proof fn keeps_the_steps(before: Probe, cells: Patch, after: Probe) {
   claim after.is_sound()
     and after.pocket().size() >= before.pocket().size() + Int(not before.is_flooded())
 
-  unfold before.is_sound()
-  unfold before.has_spread_to(cells)
   prove every p: Point {
     after.pocket().has(p) == (before.pocket().has(p) or patch_has(cells, corner, p))
   }
 
-  unfold after.is_sound()
   hollows.part_is_no_larger(before.pocket(), after.pocket())
   prove every p: Point {
     if patch_has(before.floor, corner, p) and is_next_to(before.reached, corner, p) {
       after.pocket().has(p)
     }
   } by {
-    prove before.open().has(p)
     prove before.pocket().has(p.moved(-1, 0))
       or before.pocket().has(p.moved(1, 0))
       or before.pocket().has(p.moved(0, -1))
       or before.pocket().has(p.moved(0, 1))
   }
-
-  unfold before.is_flooded()
 }
 
 proof fn has_no_cell_if_zero(cells: Patch, corner: Point) {
@@ -187,7 +173,6 @@ proof fn counts_a_row(cells: Patch, corner: Point, k: Int) {
     == of_rows(cells, corner, k).size() + cells[k].count_ones()
 
   hollows.sizes_add_up(of_rows(cells, corner, k), hollows.of_word(cells[k], corner.moved(0, k)))
-  unfold of_rows(cells, corner, k + 1)
 }
 
 // True if its patch is inside a field, and has whole pockets of this floor as far as the patch
@@ -218,13 +203,6 @@ spec fn is_window(open: CellSet, corner: Point, floor: CellSet, side: Int) -> Bo
 pub proof fn shows_whole_pockets(probe: Probe, cells: Field, floor: CellSet) {
   require probe.shows(cells), hollows.is_hollow(cells.floor(), floor)
   claim probe.is_in(floor, cells.side)
-
-  unfold hollows.is_hollow(cells.floor(), floor)
-  prove every p: Point {
-    probe.open().has(p) == (is_in_patch(p, probe.corner()) and cells.floor().has(p))
-  }
-
-  unfold is_window(probe.open(), probe.corner(), floor, cells.side)
 }
 
 pub proof fn finds_a_large_pocket(probe: Probe, floor: CellSet, side: Int, min_cells: Int) {
@@ -233,8 +211,6 @@ pub proof fn finds_a_large_pocket(probe: Probe, floor: CellSet, side: Int, min_c
     hollows.is_large(floor, min_cells, probe.top.cell())
   }
 
-  unfold probe.is_sound()
-  unfold is_window(probe.open(), probe.corner(), floor, side)
   hollows.joined_in_more(probe.open(), floor, probe.top.cell())
   if probe.pocket().size() >= min_cells {
     hollows.many_are_large(floor, min_cells, probe.top.cell(), probe.pocket())
@@ -251,7 +227,6 @@ pub proof fn finds_a_tiny_pocket(probe: Probe, floor: CellSet, side: Int, min_ce
   claim probe.pocket().has(probe.top.cell()) == probe.open().has(probe.top.cell())
 
   unfold probe.is_sound()
-  unfold probe.is_flooded()
   unfold is_window(probe.open(), probe.corner(), floor, side)
   prove every from: Point {
     every to: Point {
@@ -259,12 +234,5 @@ pub proof fn finds_a_tiny_pocket(probe: Probe, floor: CellSet, side: Int, min_ce
         probe.pocket().has(to)
       }
     }
-  } by {
-    prove patch_has(probe.reached, probe.corner(), from)
-      and probe.open().has(from)
-      and is_in_patch(to, probe.corner())
-    prove probe.open().has(to) and is_next_to(probe.reached, probe.corner(), to)
   }
-
-  unfold hollows.is_hollow(probe.pocket(), floor)
 }

@@ -11,8 +11,6 @@ pub proof fn west_is_a_walk(floor: u64, starts: u64) {
   claim walks(floor, starts, stride_west(floor, starts, 4), 1)
 
   made = stride_west(floor, starts, 4)
-  prove made & ~(floor & (starts | (made >> 1))) == 0 by bits
-  prove floor & (starts | (starts >> 1)) & ~made == 0 by bits
   steps_west_are_a_walk(floor, starts, made)
 }
 
@@ -45,28 +43,6 @@ proof fn span_is_a_run(floor: u64, start: Int, width: Int) {
 
 spec fn has_one_behind(starts: u64, x: Int, width: Int) -> Bool {
   any start in x - width + 1..x + 1 { has_bit(starts, start) }
-}
-
-proof fn runs_get_longer(floor: u64, found: u64, length: Int, step: Int) {
-  require 1 <= step <= length < 64,
-    every x in 0..64 { has_bit(found, x) == is_run(floor, x, length) }
-  claim every x in 0..64 {
-    has_bit(found & (found >> step), x) == is_run(floor, x, length + step)
-  } by {
-    prove has_bit(found & (found >> step), x) == (has_bit(found, x) and has_bit(found, x + step))
-    prove has_bit(found, x + step) == is_run(floor, x + step, length)
-  }
-}
-
-proof fn reach_gets_longer(starts: u64, cells: u64, length: Int, step: Int) {
-  require 1 <= step <= length < 64,
-    every x in 0..64 { has_bit(cells, x) == has_one_behind(starts, x, length) }
-  claim every x in 0..64 {
-    has_bit(cells | (cells <<% step), x) == has_one_behind(starts, x, length + step)
-  } by {
-    prove has_bit(cells | (cells <<% step), x) == (has_bit(cells, x) or has_bit(cells, x - step))
-    prove has_bit(cells, x - step) == has_one_behind(starts, x - step, length)
-  }
 }
 
 pub proof fn adds_sixteen_bits(word: u64, bits: u16, part: Int) {

@@ -65,9 +65,6 @@ pub proof fn steps_show_the_sheet(
     if p.is_between(0, drawn.side) {
       drawn.has(p) == sheet.is_floor_after(0, p.moved(corner.x, corner.y))
     }
-  } by {
-    noise.is_one_sheet(sheet.seed, sheet.floor_percent, chunk, p.moved(-margin, -margin))
-    unfold sheet.is_floor_after(0, p.moved(corner.x, corner.y))
   }
 
   passes_show_the_sheet(sheet, drawn, corner, passed)
@@ -85,8 +82,6 @@ pub proof fn steps_show_the_sheet(
       p.moved(reach, reach),
     )
   }
-
-  unfold sheet.is_shown_by(widened, corner.moved(passed + slack + reach, passed + slack + reach))
 }
 
 proof fn passes_show_the_sheet(sheet: Sheet, cells: Field, corner: Point, done: Int) {
@@ -97,19 +92,13 @@ proof fn passes_show_the_sheet(sheet: Sheet, cells: Field, corner: Point, done: 
         == sheet.is_floor_after(done, p.moved(corner.x + done, corner.y + done))
     }
   } by {
-    unfold passes.is_floor_after(cells, sheet.rules, done, p)
     if done > 0 {
       middle = p.moved(corner.x + done, corner.y + done)
       passes_show_the_sheet(sheet, cells, corner, done - 1)
       prove every row in 0..3 {
         passes.three_after(cells, sheet.rules, done - 1, p.moved(0, row))
           == sheet.three_after(done - 1, middle.moved(0, row - 1))
-      } by {
-        unfold passes.three_after(cells, sheet.rules, done - 1, p.moved(0, row))
-        unfold sheet.three_after(done - 1, middle.moved(0, row - 1))
       }
-
-      unfold sheet.is_floor_after(done, middle)
     }
   }
 }
@@ -126,20 +115,16 @@ proof fn filling_shows_the_sheet(
   require slack >= 0, after.side == before.side - 2 * slack
   claim sheet.shows_what_is_left(after, corner.moved(slack, slack))
 
-  unfold pockets.is_filled(before, after, sheet.min_pocket, slack)
   prove every p: Point {
     if p.is_between(0, after.side) {
       after.has(p) == sheet.is_left(p.moved(corner.x + slack, corner.y + slack))
     }
   } by {
     inner = p.moved(slack, slack)
-    prove pockets.is_verdict(before, sheet.min_pocket, inner, after.has(p))
     if after.has(p) {
       large_is_left(sheet, before, corner, inner)
     } else if before.has(inner) {
       tiny_is_filled(sheet, before, corner, inner)
-    } else {
-      unfold sheet.is_left(inner.moved(corner.x, corner.y))
     }
   }
 }
@@ -157,25 +142,12 @@ proof fn large_is_left(sheet: Sheet, field: Field, corner: Point, p: Point) {
     if cells.has(place) and sheet.is_walled_in(cells) { cells.size() >= sheet.min_pocket }
   } by {
     part = shifted(cells, -corner.x, -corner.y).intersection(field.floor())
-    unfold sheet.is_walled_in(cells)
     prove every from: Point {
       every to: Point {
         if part.has(from) and field.floor().has(to) and to.is_beside(from) { part.has(to) }
       }
-    } by {
-      prove cells.has(from.moved(corner.x, corner.y))
-        and sheet.is_floor_after(sheet.rules.size, to.moved(corner.x, corner.y))
-      prove cells.has(to.moved(corner.x, corner.y))
     }
-
-    prove hollows.is_hollow(part, field.floor()) and part.has(p) by {
-      unfold hollows.is_hollow(part, field.floor())
-    }
-
-    unfold hollows.is_large(field.floor(), sheet.min_pocket, p)
   }
-
-  unfold sheet.is_left(place)
 }
 
 proof fn tiny_is_filled(sheet: Sheet, field: Field, corner: Point, p: Point) {
@@ -199,16 +171,8 @@ proof fn tiny_is_filled(sheet: Sheet, field: Field, corner: Point, p: Point) {
           cells.has(to)
         }
       }
-    } by {
-      prove part.has(from.moved(-corner.x, -corner.y)) and field.has(to.moved(-corner.x, -corner.y))
-      prove field.floor().has(to.moved(-corner.x, -corner.y))
     }
-
-    prove sheet.is_walled_in(cells) and cells.has(place) by { unfold sheet.is_walled_in(cells) }
-    unfold sheet.is_left(place)
   }
-
-  unfold hollows.is_tiny(field.floor(), field.side, sheet.min_pocket, p)
 }
 
 spec fn shifted(cells: CellSet, east: Int, south: Int) -> CellSet {
@@ -243,9 +207,6 @@ proof fn widening_shows_the_sheet(sheet: Sheet, cells: Field, corner: Point, p: 
       pinches.is_pinch(cells, width, q.moved(-corner.x, -corner.y))
     }
   }
-
-  unfold pinches.is_widened(cells, width, p)
-  unfold sheet.has(place)
 }
 
 proof fn pinches_are_the_same(sheet: Sheet, cells: Field, corner: Point, p: Point) {
@@ -270,9 +231,6 @@ proof fn pinches_are_the_same(sheet: Sheet, cells: Field, corner: Point, p: Poin
       pinches.fits(cells, width, q.moved(-corner.x, -corner.y))
     }
   }
-
-  unfold pinches.is_pinch(cells, width, p)
-  unfold sheet.is_pinch(place)
 }
 
 proof fn fits_are_the_same(sheet: Sheet, cells: Field, corner: Point, p: Point) {
@@ -285,11 +243,4 @@ proof fn fits_are_the_same(sheet: Sheet, cells: Field, corner: Point, p: Point) 
   prove every q: Point {
     if q.is_in_square(place, width) { sheet.is_left(q) == cells.has(q.moved(-corner.x, -corner.y)) }
   }
-
-  prove every q: Point {
-    if q.is_in_square(p, width) { sheet.is_left(q.moved(corner.x, corner.y)) == cells.has(q) }
-  }
-
-  unfold pinches.fits(cells, width, p)
-  unfold sheet.fits(place)
 }

@@ -140,14 +140,6 @@ spec fn Survey.has_counted(self, counted: CellSet, next: Int) -> Bool {
     }
 }
 
-proof fn masks_a_row(word: u32, count: Int) {
-  require 0 <= count < 32
-  claim runs.span(0, count) <= u32.max_value()
-  claim every i in 0..32 {
-    has_bit32(word & u32.wrap(runs.span(0, count)), i) == (i < count and has_bit32(word, i))
-  } by bits
-}
-
 proof fn begins(survey: Survey, field: Field) {
   require is_clean(field), survey.kept.side == field.side, survey.found.size == 0
   require every p: Point {
@@ -155,21 +147,6 @@ proof fn begins(survey: Survey, field: Field) {
   }
 
   claim survey.is_ready(field)
-
-  unfold is_split(survey.floor, field.floor(), survey.kept.floor(), survey.pocket, survey.min_cells)
-  unfold is_list_of(survey.pocket, survey.found, field.side)
-  unfold survey.is_sound(field)
-}
-
-proof fn has_no_pocket(survey: Survey, field: Field) {
-  require survey.is_ready(field)
-  claim every p: Point {
-    not survey.pocket.has(p) and survey.floor.has(p) == (field.has(p) or survey.kept.has(p))
-  }
-
-  unfold survey.is_sound(field)
-  unfold is_split(survey.floor, field.floor(), survey.kept.floor(), survey.pocket, survey.min_cells)
-  unfold is_list_of(survey.pocket, survey.found, field.side)
 }
 
 proof fn restores_a_patch(left: Field, kept: Field, strip: Int, y: Int, both: Patch) {
@@ -182,29 +159,7 @@ proof fn restores_a_patch(left: Field, kept: Field, strip: Int, y: Int, both: Pa
     if p.is_between(0, left.side) and field.is_in_patch(p, corner) {
       field.patch_has(both, corner, p) == (left.bit_at(p) or kept.bit_at(p))
     }
-  } by {
-    unfold field.bit_in(left.words, left.stride, p)
-    unfold field.bit_in(kept.words, kept.stride, p)
   }
-}
-
-proof fn starts_at(before: Survey, survey: Survey, field: Field, seed: Piece) {
-  require before.is_ready(field),
-    identical(survey, Survey { ..before, start: survey.start }),
-    survey.start.is_between(0, field.side)
-  require seed.strip == survey.start.x / 32,
-    seed.y == survey.start.y,
-    seed.cells == u32(1) << (survey.start.x % 32)
-  claim survey.is_sound(field)
-    and seed.has(survey.start)
-    and is_joined_row(survey.floor, survey.start, seed.west(), seed.cells)
-
-  has_no_pocket(before, field)
-  unfold before.is_sound(field)
-  unfold survey.is_sound(field)
-  hollows.joins_spread(survey.floor, survey.start)
-  prove every i in 0..32 { has_bit32(seed.cells, i) == (i == survey.start.x % 32) }
-  unfold is_joined_row(survey.floor, survey.start, seed.west(), seed.cells)
 }
 
 proof fn takes_whole_runs(floor: u32, seeds: u32) {
@@ -269,10 +224,6 @@ proof fn runs_are_joined(field: Field, seeds: Piece, piece: Piece, floor: CellSe
   takes_whole_runs(row, seeds.cells)
   row_is_floor(field, seeds)
   unfold is_joined_row(floor, start, seeds.west(), seeds.cells)
-  prove every i in 0..32 { has_bit32(row, i) == field.has(seeds.west().moved(i, 0)) }
-  prove every i in 0..32 {
-    has_bit32(piece.cells, i) == (has_bit32(east, i) or has_bit32(west, i))
-  }
 
   prove every p: Point {
     if piece.has(p) { field.has(p) and are_joined(floor, start, p) }
@@ -292,8 +243,6 @@ proof fn row_is_floor(cells: Field, seeds: Piece) {
     if p.y == seeds.y and 0 <= p.x - 32 * seeds.strip < 32 {
       cells.has(p) == row_has(seeds.west(), cells.word(seeds.strip, seeds.y), p)
     }
-  } by {
-    unfold field.bit_in(cells.words, cells.stride, p)
   }
 }
 
@@ -324,48 +273,25 @@ proof fn takes_a_piece(
 
   claim after.is_sound(field) and every p: Point { not (seeds.has(p) and field.has(p)) }
 
-  unfold before.is_sound(old_field)
-  unfold is_split(
-    before.floor,
-    old_field.floor(),
-    before.kept.floor(),
-    before.pocket,
-    before.min_cells,
-  )
-  prove every p: Point {
-    if old_field.has(p) { before.floor.has(p) and not before.pocket.has(p) }
-  } by {
-    prove old_field.floor().has(p)
-  }
-
   runs_are_joined(old_field, seeds, piece, before.floor, before.start)
   prove is_split(after.floor, field.floor(), after.kept.floor(), after.pocket, after.min_cells) by {
     prove every p: Point {
       field.floor().has(p) == (old_field.floor().has(p) and not piece.has(p))
     }
-
-    unfold is_split(after.floor, field.floor(), after.kept.floor(), after.pocket, after.min_cells)
   }
 
   lists_a_piece(before.pocket, after.pocket, before.found, piece, field.side)
-  unfold after.is_sound(field)
 }
 
 proof fn lists_a_piece(before: CellSet, after: CellSet, pieces: [Piece], piece: Piece, side: Int) {
   require is_list_of(before, pieces, side), piece.is_inside(side), piece.cells != 0
   require every p: Point { Int(after.has(p)) == Int(before.has(p)) + Int(piece.has(p)) }
   claim is_list_of(after, pieces + [piece], side)
-
-  unfold is_list_of(before, pieces, side)
-  prove (pieces + [piece])[pieces.size] == piece
-    and every i in 0..pieces.size { (pieces + [piece])[i] == pieces[i] }
-  unfold is_list_of(after, pieces + [piece], side)
 }
 
 proof fn share_a_cell(west: Point, a: u32, b: u32) {
   claim (a & b != 0) == any p: Point { row_has(west, a, p) and row_has(west, b, p) }
 
-  prove every i in 0..32 { has_bit32(a & b, i) == (has_bit32(a, i) and has_bit32(b, i)) }
   prove a & b == 0
     or (row_has(west, a, west.moved((a & b).trailing_zeros(), 0))
       and row_has(west, b, west.moved((a & b).trailing_zeros(), 0)))
@@ -383,16 +309,12 @@ proof fn visits_the_seeds(survey: Survey, field: Field, seeds: Piece) {
     survey.has_visited(seeds.west(), seeds.cells)
   }
 
-  unfold survey.is_sound(field)
-  row_is_floor(field, seeds)
   row_is_floor(survey.kept, seeds)
   share_a_cell(seeds.west(), field.word(seeds.strip, seeds.y), seeds.cells)
   share_a_cell(seeds.west(), survey.kept.word(seeds.strip, seeds.y), seeds.cells)
   prove every p: Point { not (seeds.has(p) and field.floor().has(p)) }
   prove (survey.kept.word(seeds.strip, seeds.y) & seeds.cells != 0)
     == any p: Point { seeds.has(p) and survey.kept.floor().has(p) }
-  unfold is_split(survey.floor, field.floor(), survey.kept.floor(), survey.pocket, survey.min_cells)
-  unfold is_joined_row(survey.floor, survey.start, seeds.west(), seeds.cells)
   hollows.joined_are_alike(survey.floor, survey.min_cells, survey.start)
 }
 
@@ -410,10 +332,6 @@ proof fn pieces_are_inside(survey: Survey, field: Field) {
   claim every p: Point {
     if survey.pocket.has(p) { are_joined(survey.floor, survey.start, p) }
   }
-
-  unfold survey.is_sound(field)
-  unfold is_list_of(survey.pocket, survey.found, field.side)
-  unfold is_split(survey.floor, field.floor(), survey.kept.floor(), survey.pocket, survey.min_cells)
 }
 
 proof fn ends_of_a_word(cells: u32) {
@@ -438,13 +356,7 @@ proof fn sides_are_joined(survey: Survey, field: Field, piece: Piece) {
   pieces_are_inside(survey, field)
   hollows.joins_spread(floor, start)
   ends_of_a_word(piece.cells)
-  prove every p: Point {
-    if piece.has(p) { are_joined(floor, start, p) }
-  } by {
-    prove survey.pocket.has(p)
-  }
 
-  prove if has_bit32(piece.cells, 0) { are_joined(floor, start, west) }
   prove if has_bit32(piece.cells, 31) { are_joined(floor, start, west.moved(31, 0)) }
   prove every p: Point {
     if row_has(west.moved(0, -1), piece.cells, p) { are_joined(floor, start, p.moved(0, 1)) }
@@ -453,11 +365,6 @@ proof fn sides_are_joined(survey: Survey, field: Field, piece: Piece) {
   prove every p: Point {
     if row_has(west.moved(0, 1), piece.cells, p) { are_joined(floor, start, p.moved(0, -1)) }
   }
-
-  unfold is_joined_row(floor, start, west.moved(0, -1), piece.cells)
-  unfold is_joined_row(floor, start, west.moved(0, 1), piece.cells)
-  unfold is_joined_row(floor, start, west.moved(-32, 0), piece.cells <<% 31)
-  unfold is_joined_row(floor, start, west.moved(32, 0), 1)
 }
 
 proof fn has_every_side(survey: Survey, field: Field, piece: Piece) {
@@ -471,23 +378,12 @@ proof fn has_every_side(survey: Survey, field: Field, piece: Piece) {
 
   claim survey.has_all_around(piece)
 
-  pieces_are_inside(survey, field)
   ends_of_a_word(piece.cells)
-  unfold survey.is_sound(field)
-  unfold is_split(survey.floor, field.floor(), survey.kept.floor(), survey.pocket, survey.min_cells)
   prove every from: Point {
     every to: Point {
       if piece.has(from) and survey.floor.has(to) and to.is_beside(from) { survey.pocket.has(to) }
     }
-  } by {
-    prove survey.pocket.has(from) and survey.floor.has(from) and to.is_between(0, field.side)
   }
-}
-
-proof fn counts_nothing(survey: Survey) {
-  claim survey.has_counted(SpecSet<Point>(), 0)
-
-  unfold survey.has_counted(SpecSet<Point>(), 0)
 }
 
 proof fn counts_a_piece(survey: Survey, field: Field, counted: CellSet, next: Int) {
@@ -502,13 +398,8 @@ proof fn counts_a_piece(survey: Survey, field: Field, counted: CellSet, next: In
   }
 
   pieces_are_inside(survey, field)
-  unfold survey.is_sound(field)
-  unfold is_list_of(survey.pocket, survey.found, field.side)
   unfold survey.has_counted(counted, next)
   hollows.sizes_add_up(counted, piece.as_set())
-  prove every p: Point {
-    if counted.union(piece.as_set()).has(p) { survey.pocket.has(p) }
-  }
 
   hollows.part_is_no_larger(counted.union(piece.as_set()), hollows.rows(1024, 1024))
   if size >= survey.min_cells {
@@ -527,10 +418,6 @@ proof fn counts_more(before: Survey, after: Survey, counted: CellSet, next: Int)
     after.follows(before),
     after.has_all_around(before.found[next])
   claim after.has_counted(counted.union(before.found[next].as_set()), next + 1)
-
-  unfold before.has_counted(counted, next)
-  prove every i in 0..next + 1 { after.found[i] == before.found[i] }
-  unfold after.has_counted(counted.union(before.found[next].as_set()), next + 1)
 }
 
 proof fn counts_all(survey: Survey, field: Field, counted: CellSet) {
@@ -538,10 +425,7 @@ proof fn counts_all(survey: Survey, field: Field, counted: CellSet) {
   claim hollows.is_hollow(survey.pocket, survey.floor) and survey.pocket.size() <= counted.size()
 
   pieces_are_inside(survey, field)
-  unfold survey.has_counted(counted, survey.found.size)
   prove every p: Point { survey.pocket.has(p) == counted.has(p) }
-  hollows.part_is_no_larger(survey.pocket, counted)
-  unfold hollows.is_hollow(survey.pocket, survey.floor)
 }
 
 proof fn has_a_cell_outside(piece: Piece, inside: u64) {
@@ -549,10 +433,6 @@ proof fn has_a_cell_outside(piece: Piece, inside: u64) {
 
   claim (outside != 0)
     == any p: Point { piece.has(p) and not has_bit(inside, p.x - 32 * piece.strip) }
-
-  prove every i in 0..64 {
-    has_bit(outside, i) == (has_bit32(piece.cells, i) and not has_bit(inside, i))
-  }
 
   prove outside == 0
     or (has_bit(outside, outside.trailing_zeros())
@@ -565,8 +445,6 @@ proof fn reaches_the_edge(survey: Survey, field: Field) {
     any piece in survey.found { piece.is_at_edge(field.side) }
   claim hollows.depth(survey.start, field.side) + 1 < survey.min_cells
 
-  pieces_are_inside(survey, field)
-  prove any p: Point { survey.pocket.has(p) and not p.is_between(1, field.side - 1) }
   count = hollows.depth(survey.start, field.side) + 1
   prove every p: Point {
     if survey.pocket.has(p) and not p.is_between(1, field.side - 1) { count < survey.min_cells }
@@ -589,14 +467,10 @@ proof fn keeps_a_pocket(before: Survey, after: Survey, field: Field) {
   claim after.is_ready(field)
 
   hollows.joined_are_alike(before.floor, before.min_cells, before.start)
-  unfold before.is_sound(field)
   prove every p: Point {
     after.kept.floor().has(p) == (before.kept.floor().has(p) or before.pocket.has(p))
   }
 
-  unfold is_split(before.floor, field.floor(), before.kept.floor(), before.pocket, before.min_cells)
-  unfold is_split(after.floor, field.floor(), after.kept.floor(), after.pocket, after.min_cells)
-  unfold is_list_of(after.pocket, after.found, field.side)
   unfold after.is_sound(field)
 }
 
@@ -616,14 +490,9 @@ proof fn drops_a_pocket(before: Survey, after: Survey, field: Field) {
     and hollows.is_thinned(before.floor, after.floor, field.side, after.min_cells)
 
   pieces_are_inside(before, field)
-  hollows.thins_nothing(before.floor, before.floor, field.side, before.min_cells)
   hollows.fills_a_hollow(
     before.floor, before.floor, after.floor, before.pocket, field.side, before.min_cells,
   )
   hollows.thinning_keeps_sizes(before.floor, after.floor, before.min_cells)
-  unfold before.is_sound(field)
-  unfold is_split(before.floor, field.floor(), before.kept.floor(), before.pocket, before.min_cells)
   unfold is_split(after.floor, field.floor(), after.kept.floor(), after.pocket, after.min_cells)
-  unfold is_list_of(after.pocket, after.found, field.side)
-  unfold after.is_sound(field)
 }

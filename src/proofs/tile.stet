@@ -28,24 +28,6 @@ proof fn neighbor_bits(north: u64, row: u64, south: u64, x: Int) {
       and (has_bit(north, x) or has_bit(south, x) or has_bit(row, x - 1) or has_bit(row, x + 1)))
 }
 
-proof fn larger_square_fits(floor: Tile, size: Int, p: Point) {
-  require size >= 1
-  claim fits(floor, size + 1, p)
-    == (fits(floor, size, p)
-      and fits(floor, size, p.moved(1, 0))
-      and fits(floor, size, p.moved(0, 1))
-      and fits(floor, size, p.moved(1, 1)))
-}
-
-proof fn larger_square_covers(places: Tile, size: Int, p: Point) {
-  require size >= 1
-  claim is_covered(places, size + 1, p)
-    == (is_covered(places, size, p)
-      or is_covered(places, size, p.moved(-1, 0))
-      or is_covered(places, size, p.moved(0, -1))
-      or is_covered(places, size, p.moved(-1, -1)))
-}
-
 spec fn are_four_set(tile: Tile, p: Point) -> Bool {
   has(tile, p)
     and has(tile, p.moved(1, 0))
@@ -88,7 +70,6 @@ proof fn walks_in_each_row(open: Tile, starts: Tile, made: Tile, from: Int) {
     if has(open, p) and has(starts, p.moved(from, 0)) { has(made, p) }
   }
 
-  prove is_within(starts, made)
   prove every piece: Tile {
     if regions.is_sealed(piece, made) and is_within(starts, piece) { is_within(made, piece) }
   } by {
@@ -101,11 +82,8 @@ proof fn walks_in_each_row(open: Tile, starts: Tile, made: Tile, from: Int) {
       }
 
       row_is_within(starts, piece, p.y)
-      prove row_at(made, p.y) & ~row_at(piece, p.y) == 0
     }
   }
-
-  unfold grows_from(starts, made)
 }
 
 // True if `rows` has at least the first tile's cells and at most the second's, in one row of each
@@ -150,9 +128,6 @@ proof fn enters_rows(
   prove every p: Point {
     if has(after, p) { has(before, p) or has(before, p.moved(0, from)) }
   }
-
-  regions.grows_by_a_step(before, after)
-  regions.grows_further(starts, before, after)
 }
 
 pub proof fn same_cells(a: Tile, b: Tile) {

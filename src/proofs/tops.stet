@@ -46,9 +46,7 @@ spec fn comes_from_west(
 
 proof fn starts_a_band(cells: Field, margin: Int, strip: Int, y: Int) {
   require 32 * strip <= margin
-  claim every k in 0..16 { comes_from_west(cells, margin, strip, y + k, 0, 0) } by {
-    unfold comes_from_west(cells, margin, strip, y + k, 0, 0)
-  }
+  claim every k in 0..16 { comes_from_west(cells, margin, strip, y + k, 0, 0) }
 }
 
 proof fn masks_the_margin(margin: Length, end: Length, strip: Int, columns: u32) {
@@ -92,16 +90,6 @@ proof fn reads_a_row(
   require floor == if y < cells.side - margin { cells.word(strip, y) & columns } else { 0 }
   require bare == if y > margin { floor & ~cells.word(strip, y - 1) } else { floor }
   claim is_row_of(cells, margin, strip, y, floor, bare)
-
-  prove every i in 0..32 {
-    has_bit32(floor, i) == is_inner(cells, margin, Point { x: 32 * strip + i, y })
-      and has_bit32(bare, i)
-        == (has_bit32(floor, i)
-          and not is_inner(cells, margin, Point { x: 32 * strip + i, y: y - 1 }))
-  } by {
-    unfold field.bit_in(cells.words, cells.stride, Point { x: 32 * strip + i, y })
-    unfold field.bit_in(cells.words, cells.stride, Point { x: 32 * strip + i, y: y - 1 })
-  }
 }
 
 // `run` has the cells that a carry passes through.
@@ -127,11 +115,6 @@ proof fn carries_go_east(floor: u32, bare: u32, west: u32, carry: u32) {
   } by bits
 }
 
-proof fn bare_is_floor(floor: u32, bare: u32) {
-  require every i in 0..32 { has_bit32(floor, i) or not has_bit32(bare, i) }
-  claim bare & ~floor == 0 by bits
-}
-
 proof fn carries_follow_bare_runs(
   cells: Field,
   margin: Int,
@@ -155,10 +138,7 @@ proof fn carries_follow_bare_runs(
 
   if count > 0 {
     carries_follow_bare_runs(cells, margin, strip, y, floor, bare, west, carry, count - 1)
-    unfold comes_from_west(cells, margin, strip, y, west, carry)
-    bare_is_floor(floor, bare)
     carries_go_east(floor, bare, west, carry)
-    unfold is_bare_to(cells, margin, Point { x: 32 * strip + count - 1, y })
     prove has_bit32(run, count - 1)
       == is_bare_to(cells, margin, Point { x: 32 * strip + count - 1, y })
   }
@@ -182,14 +162,8 @@ proof fn marks_a_row(
   claim is_row_of_marks(cells, margin, strip, y, sum & ~floor)
   claim comes_from_west(cells, margin, strip + 1, y, floor, (bare & ~sum) >> 31)
 
-  unfold comes_from_west(cells, margin, strip, y, west, carry)
-  bare_is_floor(floor, bare)
   carries_go_east(floor, bare, west, carry)
   carries_follow_bare_runs(cells, margin, strip, y, floor, bare, west, carry, 32)
-  prove has_bit32(bare & ~sum, 31) == is_bare_to(cells, margin, Point { x: 32 * strip + 31, y })
-  prove has_bit32(floor, 31) == is_inner(cells, margin, Point { x: 32 * strip + 31, y })
-  unfold is_row_of_marks(cells, margin, strip, y, sum & ~floor)
-  unfold comes_from_west(cells, margin, strip + 1, y, floor, (bare & ~sum) >> 31)
 }
 
 spec fn strip_count(cells: Field, margin: Int) -> Int {
@@ -237,9 +211,6 @@ proof fn band_is_inside(
     height >= 0
   claim 0 <= strip * height
     and strip * height + height <= strip_count(cells, margin) * height <= marks.size
-
-  unfold are_marked(cells, margin, height, marks, row, strip)
-  field.strips_are_apart(height, strip, strip_count(cells, margin))
 }
 
 proof fn marks_a_patch(
@@ -266,26 +237,6 @@ proof fn marks_a_patch(
     }
 
   claim are_marked(cells, margin, height, marks, row, strip + 1)
-
-  band_is_inside(cells, margin, height, before, row, strip)
-  unfold are_marked(cells, margin, height, before, row, strip)
-  prove every s in 0..strip_count(cells, margin) {
-    every r in 0..(if s < strip + 1 { row + 16 } else { row }) {
-      is_row_of_marks(
-        cells,
-        margin,
-        margin / 32 + s,
-        margin + r,
-        field.word_in(marks, height, s, r),
-      )
-    }
-  } by {
-    field.strips_are_apart(height, s, strip)
-    unfold field.word_in(marks, height, s, r)
-    unfold field.word_in(before, height, s, r)
-  }
-
-  unfold are_marked(cells, margin, height, marks, row, strip + 1)
 }
 
 // The top that a mark stands for.
@@ -299,34 +250,6 @@ spec fn is_listed(found: [Top], margin: Int, height: Int, at: Int, marks: u32) -
 
   every i in 0..32 {
     if has_bit32(marks, i) { is_in(found, marked_top(margin, height, at, i)) }
-  }
-}
-
-proof fn lists_no_marks(found: [Top], margin: Int, height: Int) {
-  claim every at: Int { is_listed(found, margin, height, at, 0) } by {
-    unfold is_listed(found, margin, height, at, 0)
-  }
-}
-
-proof fn lists_more(before: [Top], found: [Top], margin: Int, height: Int, at: Int, marks: u32) {
-  require found.size >= before.size, every i, top in before { found[i] == top }
-  require every i in 0..32 {
-    if has_bit32(marks, i) { is_in(found, marked_top(margin, height, at, i)) }
-  }
-
-  claim is_listed(found, margin, height, at, marks) by {
-    unfold is_listed(found, margin, height, at, marks)
-  }
-
-  claim every other: Int {
-    every word: u32 {
-      if is_listed(before, margin, height, other, word) {
-        is_listed(found, margin, height, other, word)
-      }
-    }
-  } by {
-    unfold is_listed(before, margin, height, other, word)
-    unfold is_listed(found, margin, height, other, word)
   }
 }
 
@@ -344,10 +267,7 @@ proof fn marks_are_inside(cells: Field, margin: Int, height: Int, marks: [u32], 
   }
 
   unfold are_marked(cells, margin, height, marks, height, 0)
-  prove height > 0 and 0 <= at / height < strip_count(cells, margin)
-  unfold field.word_in(marks, height, at / height, at % height)
   unfold is_row_of_marks(cells, margin, margin / 32 + at / height, margin + at % height, marks[at])
-  prove has_bit32(marks[at], marks[at].trailing_zeros())
 }
 
 proof fn lists_every_top(cells: Field, margin: Int, height: Int, marks: [u32], found: [Top]) {
@@ -360,14 +280,9 @@ proof fn lists_every_top(cells: Field, margin: Int, height: Int, marks: [u32], f
   } by {
     (strip, row) = ((p.x + 1) / 32 - margin / 32, p.y - margin)
     at = strip * height + row
-    unfold are_marked(cells, margin, height, marks, height, 0)
-    field.strips_are_apart(height, strip, strip_count(cells, margin))
-    prove 0 <= at < marks.size and at / height == strip and at % height == row
     unfold field.word_in(marks, height, strip, row)
-    unfold is_row_of_marks(cells, margin, (p.x + 1) / 32, p.y, marks[at])
     prove has_bit32(marks[at], (p.x + 1) % 32)
       and marked_top(margin, height, at, (p.x + 1) % 32) == p
-    unfold is_listed(found, margin, height, at, marks[at])
   }
 }
 
@@ -377,28 +292,6 @@ proof fn clears_the_lowest(word: u64) {
   claim every i in 0..64 {
     has_bit(word & (word - 1), i) == (has_bit(word, i) and i != word.trailing_zeros())
   } by bits
-}
-
-proof fn clears_the_lowest_mark(word: u32) {
-  require word != 0
-  claim word & (word - 1) < word and has_bit32(word, word.trailing_zeros()) by bits
-  claim every i in 0..32 {
-    has_bit32(word & (word - 1), i) == (has_bit32(word, i) and i != word.trailing_zeros())
-  } by bits
-}
-
-proof fn shares_its_top(cells: Field, tops: [Top], from: Point, to: Point) {
-  require to.is_beside(from), cells.has(to), has_a_top(cells, tops, from)
-  claim has_a_top(cells, tops, to)
-
-  unfold has_a_top(cells, tops, from)
-  prove every top in tops {
-    if are_joined(cells.floor(), top.cell(), from) { are_joined(cells.floor(), top.cell(), to) }
-  } by {
-    hollows.joins_spread(cells.floor(), top.cell())
-  }
-
-  unfold has_a_top(cells, tops, to)
 }
 
 // A cell leads north, if its run isn't bare, or else east to its run's end, which is a top.
@@ -411,11 +304,7 @@ proof fn finds_a_top(cells: Field, margin: Int, tops: [Top], p: Point) {
   decreases (p.y, if is_bare_to(cells, margin, p) { 1024 + cells.side - p.x } else { p.x })
   claim has_a_top(cells, tops, p)
 
-  if is_top(cells, margin, p) {
-    hollows.joins_spread(cells.floor(), p)
-    unfold has_a_top(cells, tops, p)
-  } else {
-    unfold is_bare_to(cells, margin, p)
+  if not is_top(cells, margin, p) {
     next = if is_bare_to(cells, margin, p) {
       p.moved(1, 0)
     } else if is_inner(cells, margin, p.moved(0, -1)) {
@@ -425,6 +314,5 @@ proof fn finds_a_top(cells: Field, margin: Int, tops: [Top], p: Point) {
     }
 
     finds_a_top(cells, margin, tops, next)
-    shares_its_top(cells, tops, next, p)
   }
 }

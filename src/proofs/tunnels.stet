@@ -12,8 +12,6 @@ spec fn Dig.is_sound(self, width: Int) -> Bool {
 proof fn all_are_joined(dig: Dig, rows: Rows, width: PlayerWidth) {
   require dig.is_sound(width), is_within(dig.places, dig.reached), tile.of_rows(rows) == dig.floor
   claim is_joined(tile.places(tile.of_rows(rows), width))
-
-  tile.same_cells(tile.places(dig.floor, width), dig.reached)
 }
 
 proof fn nooks_stay_away(rooms: Tile, floor: Tile, places: Tile, width: PlayerWidth) {
@@ -22,7 +20,6 @@ proof fn nooks_stay_away(rooms: Tile, floor: Tile, places: Tile, width: PlayerWi
     every p: Point { has(places, p) == fits(floor, width, p) }
   claim ground.has_ways_out(places, width)
 
-  unfold has_no_nook(rooms, width)
   prove every p: Point {
     if has(places, p) {
       p.is_between(0, 65 - width) and has(places, ground.out_of_corner(width, p))
@@ -33,10 +30,7 @@ proof fn nooks_stay_away(rooms: Tile, floor: Tile, places: Tile, width: PlayerWi
       and has(floor, p.moved(far, 0))
       and has(floor, p.moved(0, far))
       and has(floor, p.moved(far, far))
-    prove fits(floor, width, ground.out_of_corner(width, p))
   }
-
-  unfold ground.has_ways_out(places, width)
 }
 
 // The places that a walk has added to its starts, and the one that it's at.
@@ -68,14 +62,6 @@ spec fn is_trail(waves: Waves, way: Tile, goal: Point, at: Point) -> Bool {
     }
 }
 
-proof fn starts_a_trail(waves: Waves, goal: Point) {
-  require goal.is_between(0, 64), not has(waves.starts, goal)
-  claim is_trail(waves, waves.starts, goal, goal)
-
-  regions.one_cell_is_joined(trail(waves.starts, waves.starts, goal), goal)
-  unfold is_trail(waves, waves.starts, goal, goal)
-}
-
 proof fn extends_a_trail(
   waves: Waves,
   before: Tile,
@@ -89,12 +75,8 @@ proof fn extends_a_trail(
   require every p: Point { has(after, p) == (has(before, p) or p == from) }
   claim is_trail(waves, after, goal, to)
 
-  unfold is_trail(waves, before, goal, from)
   (shorter, longer) = (trail(waves.starts, before, from), trail(waves.starts, after, to))
-  prove has(shorter, from)
-  regions.grows_by_a_step(shorter, longer)
   regions.growth_stays_joined(shorter, longer)
-  unfold is_trail(waves, after, goal, to)
 }
 
 proof fn ends_a_trail(waves: Waves, way: Tile, goal: Point, at: Point) {
@@ -104,10 +86,7 @@ proof fn ends_a_trail(waves: Waves, way: Tile, goal: Point, at: Point) {
     if has(way, p) { p == goal or has(waves.starts, p) or has(waves.diggable, p) }
   }
 
-  unfold is_trail(waves, way, goal, at)
   dug = trail(waves.starts, way, at)
-  prove has(dug, at)
-  prove every p: Point { has(way, p) == (has(waves.starts, p) or has(dug, p)) }
   regions.joins_up(waves.starts, dug, way)
 }
 
@@ -126,11 +105,4 @@ proof fn digs_a_way(before: Tile, after: Tile, way: Tile, width: PlayerWidth) {
   }
 
   claim if has_no_pinch(before, width) { has_no_pinch(after, width) }
-
-  prove every p: Point {
-    if has(way, p) or fits(before, width, p) { fits(after, width, p) }
-  }
-
-  unfold has_no_pinch(before, width)
-  unfold has_no_pinch(after, width)
 }

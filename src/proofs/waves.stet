@@ -70,22 +70,12 @@ spec fn waves_are_steps(words: [u64], count: Int) -> Bool {
 
 proof fn wave_is_tile(words: [u64], n: Int, wave: Tile) {
   require holds_at(words, first_wave + 64 * n, wave)
-  claim every p: Point { wave_has(words, n, p) == has(wave, p) } by {
-    unfold wave_has(words, n, p)
-    unfold has(wave, p)
-    slot = p.y % 8 * 8 + p.y / 8
-    prove if 0 <= p.y < 64 {
-      words[first_wave + 64 * n + slot] == wave[slot / 8][slot % 8]
-    }
-  }
+  claim every p: Point { wave_has(words, n, p) == has(wave, p) }
 }
 
 proof fn newest_wave(words: [u64], count: Int, starts: Tile, diggable: Tile, newest: Tile) {
   require is_record(words, count, starts, diggable, newest)
   claim every p: Point { wave_has(words, count - 1, p) == has(newest, p) }
-
-  unfold is_record(words, count, starts, diggable, newest)
-  wave_is_tile(words, count - 1, newest)
 }
 
 proof fn starts_a_record(words: [u64], starts: Tile, diggable: Tile) {
@@ -95,9 +85,6 @@ proof fn starts_a_record(words: [u64], starts: Tile, diggable: Tile) {
     }
 
   claim is_record(words, 1, starts, diggable, starts)
-
-  wave_is_tile(words, 0, starts)
-  unfold is_record(words, 1, starts, diggable, starts)
 }
 
 proof fn record_is_kept(
@@ -115,18 +102,9 @@ proof fn record_is_kept(
 
   prove every n in 0..count {
     every p: Point { wave_has(after, n, p) == wave_has(before, n, p) }
-  } by {
-    unfold wave_has(after, n, p)
-    unfold wave_has(before, n, p)
   }
 
-  unfold is_record(before, count, starts, diggable, newest)
-  prove waves_are_steps(after, count) by {
-    unfold waves_are_steps(before, count)
-    unfold waves_are_steps(after, count)
-  }
-
-  unfold is_record(after, count, starts, diggable, newest)
+  prove waves_are_steps(after, count)
 }
 
 proof fn extends_a_record(
@@ -141,17 +119,8 @@ proof fn extends_a_record(
   require holds_at(words, first_wave + 64 * count, seen)
   claim is_record(words, count + 1, starts, diggable, seen)
 
-  unfold is_record(words, count, starts, diggable, newest)
   wave_is_tile(words, count - 1, newest)
   wave_is_tile(words, count, seen)
-  prove waves_grow(words, count + 1)
-  prove waves_keep_to(words, count + 1, starts, diggable)
-  prove waves_are_steps(words, count + 1) by {
-    unfold waves_are_steps(words, count)
-    unfold waves_are_steps(words, count + 1)
-  }
-
-  unfold is_record(words, count + 1, starts, diggable, seen)
 }
 
 // A bit for each of the `directions` in which a step enters wave `n`.
