@@ -44,6 +44,7 @@ pub type Cave { terrain: Terrain }
 
 pub fn Cave.new(seed: u64, recipe: Recipe = Recipe {}) -> Cave fails MarginTooWide {
   claim fails == (recipe.margin() > max_margin)
+  claim if succeeds { result.terrain.sheet() == terrain.sheet_of(seed, recipe) }
   claim never panics
   claim terminates
 

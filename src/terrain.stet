@@ -34,15 +34,7 @@ pub type Terrain {
 
 pub fn Terrain.new(seed: u64, recipe: Recipe) -> Terrain fails MarginTooWide {
   claim fails == (recipe.margin() > max_margin)
-  claim if succeeds {
-    result.sheet() == Sheet {
-      seed,
-      floor_percent: recipe.floor_percent,
-      rules: recipe.rules(),
-      min_pocket: recipe.tiny_pocket + 1,
-      player_width: recipe.player_width,
-    }
-  }
+  claim if succeeds { result.sheet() == sheet_of(seed, recipe) }
 
   margin = recipe.margin()
   if margin > max_margin { fail MarginTooWide { margin } }
@@ -112,6 +104,16 @@ fn Terrain.with_slack(self, chunk_x: Int, chunk_y: Int, slack: Size) -> Field? {
 }
 
 // The rest is what the claims mean.
+
+pub spec fn sheet_of(seed: u64, recipe: Recipe) -> Sheet {
+  Sheet {
+    seed,
+    floor_percent: recipe.floor_percent,
+    rules: recipe.rules(),
+    min_pocket: recipe.tiny_pocket + 1,
+    player_width: recipe.player_width,
+  }
+}
 
 pub spec fn Terrain.sheet(self) -> Sheet {
   Sheet {
