@@ -75,6 +75,7 @@ These are for one core of a recent AMD EPYC. A program picks the code for its pr
 |-|-|-|
 | A chunk of the default recipe | 4.5 µs | 11 µs |
 | A chunk with the most passes | 80 µs | 370 µs |
+| A chunk of the costliest recipe that's known, with the widest player and straggling pockets | 550 µs | 930 µs |
 | bench/main.stet, which explores 250,000 chunks | 1.25 s | 3.0 s |
 
 The benchmark's whole process takes about half a megabyte, and nothing is kept between chunks. To time your machine:
@@ -83,18 +84,32 @@ The benchmark's whole process takes about half a megabyte, and nothing is kept b
     stet build test/frame.stet -o tmp/frame && tmp/frame
 
 ## What's proved, and what isn't
+`stet prove` proves these for every seed, every recipe that's accepted and every chunk, about the tuned code itself.
+
 **Proved**
-- For each cell of a word, the adders count a row of three cells correctly, and each pass turns three such counts into rock or floor as the table above says. The loops that feed them are only tested.
-- The margin is as given above, a recipe is refused exactly when that's over 256, and the steps use up all of the margin that's drawn but the one ring of cells that the openings need. That drawing less of it never changes the terrain is only tested.
-- The openings chosen for a seam are never none, and each of its ends is open exactly when that corner is. Cutting them into the chunk is only tested.
-- `locate` gives a chunk and an offset that add up to the cell.
+- **Neighbors agree.** Two chunks have the same cells where they meet, and the same `openings` there, even where the coordinates wrap around (`neighbors_agree` in caves.stet).
+- **Every side has an opening,** none is narrower than the player, and the player can stand anywhere along one.
+- **The player can walk between any two places where they fit,** a cell at a time and without leaving the chunk, so from any opening to every other. They can cover all of its floor. This and the last are claims on the type `Chunk`.
+- **A chunk always arrives.** No call panics or loops forever, so long as there's memory. `stet add` still counts 7 loops that may not end, since it doesn't read the claims that rule that out.
+- **The terrain has no seams.** What steps 1 to 3 give is, cell for cell, the chunk's part of the endless sheet that src/sheet.stet describes. So drawing less of the margin never changes it, and the whole margin is always enough.
+- The sides are cut exactly as they were chosen. Tunnels only add floor, and none in the outermost cells.
+- `openings` lists all the floor along a side, in order. `nearest_place` gives a place where the player fits, and none is nearer. `locate` gives a chunk and an offset that add up to the cell.
+- The margin is as given above, and a recipe is refused exactly when that's over 256.
+
+**Where the proofs stop**
+- The sheet shares the hash with the code, and the function that writes out a recipe's repeats. That the noise looks random, and that the repeats are in order, is only tested.
+- The proof about the terrain ends before step 4. That a finished chunk still has that terrain away from its sides, apart from tunnels, is only tested.
+- Which openings are chosen and which way a tunnel goes are only tested. The search for a tunnel skips some waves. It's proved to arrive all the same, but that it digs the tunnel that a full search would is only tested.
+- Nothing is proved about time.
 
 **Checked by the compiler:** generating a chunk reads nothing but the cave and the coordinates, and can't change the cave. That's why order doesn't matter.
 
-**Checked on every call:** tunneling only stops once a flood from one place has reached everywhere that the player fits. That flood is only tested, and so is the fact that tunneling stops.
+**Checked at run time:** no rule depends on it. Some guards and three calls of `panic` are still in the code, and it's proved that none of them fires.
 
 **Only tested**
-- The terrain, the openings and the tunnels are the same as those of a plain version (src/plain.tests), which works a cell at a time with a wider margin.
-- Neighbors agree, openings are wide enough, and a plain search can walk the player to all of the floor. These are tried on generated recipes, on every player width, and at the ends of the world.
+- Whole chunks are the same as those of a plain version (src/plain.tests), which works a cell at a time with a wider margin. That's tried on generated recipes with any player and any size of pocket, and at the limits of the margin.
+- The player can walk across a patch of chunks, over the seams.
 - A seed gives the cave that it always has. test/load.sh checks that on an optimized build, for 250,000 chunks.
-- No chunk panics, and the costliest recipes fit in a frame.
+- A chunk fits in a frame. test/frame.stet times the costliest recipes that are known, and searches some 2,000 more on each run. It fails if a chunk takes over a frame, or a recipe's average is over a quarter of one.
+
+The claims are beside the code, and most of their lemmas are in src/proofs/.
