@@ -81,7 +81,7 @@ These are for one core of a recent AMD EPYC. A program picks the code for its pr
 The benchmark's whole process takes about half a megabyte, and nothing is kept between chunks. To time your machine:
 
     stet build bench/main.stet -o tmp/bench && tmp/bench
-    stet build test/frame.stet -o tmp/frame && tmp/frame
+    stet build test/frame.stet -o tmp/frame && tmp/frame --search
 
 ## What's proved, and what isn't
 `stet prove` proves these for every seed, every recipe that's accepted and every chunk, about the tuned code itself.
@@ -104,12 +104,12 @@ The benchmark's whole process takes about half a megabyte, and nothing is kept b
 
 **Checked by the compiler:** generating a chunk reads nothing but the cave and the coordinates, and can't change the cave. That's why order doesn't matter.
 
-**Checked at run time:** no rule depends on it. Some guards and three calls of `panic` are still in the code, and it's proved that none of them fires.
+**Checked at run time:** no rule depends on it. Some guards and four calls of `panic` are still in the code, and it's proved that none of them fires.
 
 **Only tested**
 - Whole chunks are the same as those of a plain version (src/plain.tests), which works a cell at a time with a wider margin. That's tried on generated recipes with any player and any size of pocket, and at the limits of the margin.
 - The player can walk across a patch of chunks, over the seams.
 - A seed gives the cave that it always has. test/load.sh checks that on an optimized build, for 250,000 chunks.
-- A chunk fits in a frame. test/frame.stet times the costliest recipes that are known, and searches some 2,000 more on each run. It fails if a chunk takes over a frame, or a recipe's average is over a quarter of one.
+- A chunk fits in a frame. test/costliest.sh times an optimized build on the costliest recipes that are known, and searches some 2,000 more on each run. It fails if a chunk takes over a frame, or a recipe's average is over a quarter of one.
 
 The claims are beside the code, and most of their lemmas are in src/proofs/.
