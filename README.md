@@ -81,7 +81,7 @@ These are for one core of a recent AMD EPYC. A program picks the code for its pr
 The benchmark's whole process takes about half a megabyte, and nothing is kept between chunks. To time your machine:
 
     stet build bench/main.stet -o tmp/bench && tmp/bench
-    stet build test/frame.stet -o tmp/frame && tmp/frame --search
+    stet build bench/frame.stet -o tmp/frame && tmp/frame
 
 ## What's proved, and what isn't
 `stet prove` proves these for every seed, every recipe that's accepted and every chunk, about the tuned code itself.

@@ -1,5 +1,5 @@
 #!/bin/sh
 # Searches for the costliest recipe on an optimized build, and expects it to leave most of a frame.
 set -e
-stet build test/frame.stet -o tmp/costliest
-tmp/costliest --search
+stet build bench/frame.stet -o tmp/costliest
+tmp/costliest

@@ -1,16 +1,9 @@
 // Times chunks of the default recipe and of the costliest ones that are accepted, and fails if a
 // recipe's chunks don't fit in a frame.
 //
-// As a script it's run a lane at a time, which is up to 100 times slower. So the longer and
-// stricter check is behind --search, and costliest.sh runs that on an optimized build.
+// test/costliest.sh runs it on an optimized build, since a development one is up to 100 times
+// slower.
 import caves { Cave, Recipe }
-import cli
-
-data Options {
-  search: Bool = false,  // also look for costlier recipes, and require most of the frame to be left
-}
-
-Options is cli.Cli
 
 const frame = 16_666us
 const most_on_average = frame / 4
@@ -79,9 +72,8 @@ fn time_chunk(cave: Cave, x: Int, y: Int) -> Duration {
 }
 
 fn main() -> u8 {
-  options = cli.read<Options>("frame") catch e { return cli.report(e) }
   var is_too_slow = false
-  for (name, recipe) in if options.search { recipes() + costliest() } else { recipes() } {
+  for (name, recipe) in recipes() + costliest() {
     cave = Cave.new(2027, recipe)
     var total = 0s, slowest = 0s
     for i in 0..chunk_count {
@@ -92,7 +84,7 @@ fn main() -> u8 {
 
     mean = total / chunk_count
     Console.print("{name}: mean {mean.micros()} us, slowest {slowest.micros()} us, for {recipe}")
-    if slowest > frame or (options.search and mean > most_on_average) { is_too_slow = true }
+    if slowest > frame or mean > most_on_average { is_too_slow = true }
   }
 
   if is_too_slow { 1 } else { 0 }
