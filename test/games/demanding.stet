@@ -1,0 +1,42 @@
+// A game that makes every public call, and whose own claims rely on the package's. So its release
+// has to prove those again.
+import caves { Cave, Recipe, Side }
+
+fn explore(seed: u64, recipe: Recipe, cell_x: Int, cell_y: Int) -> Bool {
+  claim fails == (recipe.margin() > caves.max_margin)
+  claim never panics
+  claim terminates
+
+  (x, column) = caves.locate(cell_x)
+  (y, row) = caves.locate(cell_y)
+  cave = Cave.new(seed, recipe)
+  chunk = cave.chunk(x, y)
+  starts_on_floor(chunk, column, row)
+    and Side.all.all(side => has_a_way_out(chunk, side))
+    and has_no_seam(cave, x, y)
+}
+
+fn starts_on_floor(chunk: caves.Chunk, column: caves.Offset, row: caves.Offset) -> Bool {
+  claim result
+
+  (x, y) = chunk.nearest_place(column, row)
+  chunk.is_floor(x, y)
+}
+
+fn has_a_way_out(chunk: caves.Chunk, side: Side) -> Bool {
+  claim result
+
+  chunk.openings(side)[0].width >= chunk.player_width
+}
+
+fn has_no_seam(cave: Cave, x: Int, y: Int) -> Bool {
+  claim result
+
+  (here, east, south) = (cave.chunk(x, y), cave.chunk(x +% 1, y), cave.chunk(x, y +% 1))
+  proof caves.neighbors_agree(cave, x, y)
+  here.openings(:east) == east.openings(:west) and here.openings(:south) == south.openings(:north)
+}
+
+fn main() -> u8 {
+  if explore(2027, Recipe {}, -1, 130) { 0 } else { 1 }
+}
