@@ -71,6 +71,9 @@ pub fn Cave.chunk(self, x: Int, y: Int) -> Chunk uses nothing {
 // Neighbors have the same cells where they meet, and so the same openings, even where the
 // coordinates wrap around.
 pub proof fn neighbors_agree(cave: Cave, x: Int, y: Int) {
+  // A proof's numbers have no limits, and these have to be ones that code can pass.
+  require Int.min_value() <= x <= Int.max_value(), Int.min_value() <= y <= Int.max_value()
+
   claim if cave.chunk(x, y) returns here and cave.chunk(x +% 1, y) returns east {
     (every at in 0..64 { here.is_floor(63, at) == east.is_floor(0, at) })
       and here.openings(:east) == east.openings(:west)

@@ -178,6 +178,8 @@ pub simd fn Field.keep_square(edit self, x: Length, y: Length, side: Length) {
       }
     }
 
+    // This saves a long search for why the store is in range.
+    proof patch_is_inside(@stride, row)
     cells = @patch_at(32 * strip + x, row + y)
     prove every p: Point {
       if p.is_between(0, side) and is_in_patch(p, Point { x: 32 * strip, y: row }) {

@@ -146,6 +146,8 @@ inline fn merge(edit cells: Field, larger: Field, gate: Gate) {
       }
     }
 
+    // This saves a long search for why the store is in range.
+    proof field.patch_is_inside(cells.stride, y)
     (own, other) = (cells.load(strip, y), larger.patch_at(32 * strip + margin, y + margin))
     made = patch(k => gate.combine(own[k], other[k]))
     proof merges_a_patch(cells, larger, gate, margin, strip, y, other, made)

@@ -97,7 +97,12 @@ pub simd fn column(rows: Rows, x: Int) -> u64 {
 
   var cells: u64 = 0
   for v in 0..8 {
-    cells |= u64(vector.nonzero(words(k => rows[8 * v + k] & (u64(1) << x)))) << (8 * v)
+    // The rows so far are done, and the other bits are clear.
+    invariant every y in 0..64 { has_bit(cells, y) == (y < 8 * v and has_bit(rows[y], x)) }
+
+    found = vector.nonzero(words(k => rows[8 * v + k] & (u64(1) << x)))
+    prove every k in 0..8 { has_bit(found, k) == has_bit(rows[8 * v + k], x) }
+    cells |= u64(found) << (8 * v)
   }
 
   cells
@@ -279,20 +284,8 @@ pub inline fn neighbors(tile: Tile) -> Tile {
     near[v] = words(k => north[k] | south[k] | (rows[k] +% rows[k]) | (rows[k] >> 1))
   }
 
-  prove every y in 0..64 {
-    row_at(near, y)
-      == row_at(tile, y - 1)
-        | row_at(tile, y + 1)
-        | (row_at(tile, y) +% row_at(tile, y))
-        | (row_at(tile, y) >> 1)
-  }
-
-  prove every p: Point {
-    has(near, p) == (p.is_between(0, 64) and is_next_to(tile, p))
-  } by {
-    neighbor_bits(row_at(tile, p.y - 1), row_at(tile, p.y), row_at(tile, p.y + 1), p.x)
-  }
-
+  // Without the lemma, the search for this proof is too long to succeed in a game's project.
+  proof neighbors_by_rows(tile, near)
   near
 }
 

@@ -45,7 +45,15 @@ pub simd fn inside(cells: Field, margin: Length) -> List<Top> {
       proof clears_the_lowest(marked)
       marked &= marked - 1
       proof marks_are_inside(cells, margin, height, marks, at)
+      spec before = found
       list_word(edit found, margin / 32 + at / height, margin + at % height, marks[at])
+
+      // This word is now listed, and the earlier ones still are.
+      prove is_listed(found, margin, height, at, marks[at]) and every other in 0..marks.size {
+        if is_listed(before, margin, height, other, marks[other]) {
+          is_listed(found, margin, height, other, marks[other])
+        }
+      }
     }
   }
 

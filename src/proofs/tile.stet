@@ -22,6 +22,24 @@ proof fn overlap_by_words(a: Tile, b: Tile) {
   }
 }
 
+spec fn neighbors_in_row(tile: Tile, y: Int) -> u64 {
+  row = row_at(tile, y)
+  row_at(tile, y - 1) | row_at(tile, y + 1) | (row +% row) | (row >> 1)
+}
+
+proof fn neighbors_by_rows(tile: Tile, near: Tile) {
+  require every v in 0..8 {
+    every k in 0..8 { near[v][k] == neighbors_in_row(tile, 8 * k + v) }
+  }
+
+  claim every p: Point {
+    has(near, p) == (p.is_between(0, 64) and is_next_to(tile, p))
+  } by {
+    prove if 0 <= p.y < 64 { row_at(near, p.y) == neighbors_in_row(tile, p.y) }
+    neighbor_bits(row_at(tile, p.y - 1), row_at(tile, p.y), row_at(tile, p.y + 1), p.x)
+  }
+}
+
 proof fn neighbor_bits(north: u64, row: u64, south: u64, x: Int) {
   claim has_bit(north | south | (row +% row) | (row >> 1), x)
     == (0 <= x < 64
