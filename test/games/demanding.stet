@@ -1,5 +1,7 @@
 // A game that makes every public call, and whose own claims rely on the package's. So its release
 // has to prove those again.
+must not panic
+
 import caves { Cave, Recipe, Side }
 
 fn explore(seed: u64, recipe: Recipe, cell_x: Int, cell_y: Int) -> Bool {
