@@ -62,6 +62,7 @@ pub fn Cave.chunk(self, x: Int, y: Int) -> Chunk uses nothing {
   cells = @terrain.around(x, y)
   sides = Border.of(cells, seed, x, y, width)
   rooms = sides.cut(cells, width)
+  proof tile.rows_have_one_tile(rooms)
   rows = tunnels.connected(rooms, width, noise.key(seed, :tunnels, x, y))
   proof makes_a_chunk(sides, tile.of_rows(rooms), rows, width)
   prove @has_sides_from(cells, x, y, rows)

@@ -108,8 +108,8 @@ inline fn RowCursor.new(seed: u64, chunk_x: Int, chunk_y: Int, y: Int) -> RowCur
 // Returns what `word` would mix to give the first word of each row.
 inline fn RowCursor.next_eight(edit self) -> Words {
   proved require @y % 8 == 0, -1024 < @y < 1024
-  proved require @has_its_key()
-  claim @has_its_key() and @y == old @y + 8
+  claim @y == old @y + 8
+  claim if (old self).has_its_key() { @has_its_key() }
   claim @seed == old @seed and @chunk_x == old @chunk_x and @chunk_y == old @chunk_y
   claim every k in 0..8 { result[k] == state_of(old @key, (old @y).floor_mod(64) + k) }
 

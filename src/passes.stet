@@ -50,9 +50,10 @@ pub simd fn apply(edit cells: Field, rules: [Rule]) {
   proof unweaves(old cells, rules, woven, cells)
 }
 
+type SquareRow = Int where 0 <= it < 32
+
 // Gives each row k of every square the cells of its row `source(k)`.
-inline fn reorder_rows(edit cells: Field, source: fn(Int) -> Int) {
-  proved require every k in 0..32 { 0 <= source(k) < 32 }
+inline fn reorder_rows(edit cells: Field, source: fn(SquareRow) -> SquareRow) {
   claim cells.side == old cells.side and cells.stride == old cells.stride
   claim every s in 0..cells.side.ceil_div(32) {
     every y in 0..cells.side.round_up(32) {

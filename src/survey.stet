@@ -65,6 +65,7 @@ pub fn Survey.explore(edit self, edit field: Field, top: Top) -> Bool {
     proof reaches_the_edge(self, field)
     return false
   } else {
+    proof pieces_are_inside(self, field)
     @drop_pocket(field)
   }
 
@@ -114,9 +115,7 @@ inline fn Survey.keep_pocket(edit self, field: Field) {
 }
 
 inline fn Survey.drop_pocket(edit self, field: Field) {
-  proved require @is_sound(field),
-    @has_whole_pocket(),
-    every piece in @found { not piece.is_at_edge(field.side) }
+  proved require @is_sound(field), @has_whole_pocket(), @is_clear_of_edges(field)
   claim @is_ready(field) and @min_cells == old @min_cells
   claim hollows.is_thinned(old @floor, @floor, field.side, @min_cells)
     and not @floor.has(old @start)

@@ -431,6 +431,10 @@ pub spec fn row_at(tile: Tile, y: Int) -> u64 {
 
 pub spec fn rows_have(rows: Rows, p: Point) -> Bool { 0 <= p.y < 64 and has_bit(rows[p.y], p.x) }
 
+pub spec fn is_of_rows(tile: Tile, rows: Rows) -> Bool {
+  every p: Point { has(tile, p) == rows_have(rows, p) }
+}
+
 pub spec fn point_of(cell: Int) -> Point { Point { x: cell % 64, y: cell / 64 } }
 
 pub spec fn is_next_to(tile: Tile, p: Point) -> Bool {

@@ -118,9 +118,8 @@ inline fn list_word(edit found: List<Top>, strip: Length, y: Length, marks: u32)
 
 // Marks the cell just east of each top, in strips of `height` words that begin at the margin.
 inline fn mark_all(cells: Field, margin: Length, height: Length) -> List<u32> {
-  proved require margin >= 1,
-    2 * margin <= cells.side,
-    height == (cells.side - 2 * margin).round_up(16)
+  proved require margin >= 1, 2 * margin <= cells.side
+  proved require height % 16 == 0, height - 16 < cells.side - 2 * margin <= height
   claim result.size % 64 == 0 and are_marked(cells, margin, height, result, height, 0)
 
   (first_strip, end) = (margin / 32, cells.side - margin)

@@ -45,13 +45,18 @@ pub spec fn is_dug_from(rooms: Tile, floor: Tile) -> Bool {
 pub simd fn connected(rooms: Rows, width: PlayerWidth, key: u64) -> Rows {
   spec before = tile.of_rows(rooms)
 
-  proved require has_no_nook(before, width)
+  // This is about `before`, but a `proved require` mustn't call ordinary code (see AGENTS.md).
+  proved require every cells: Tile {
+    if tile.is_of_rows(cells, rooms) { has_no_nook(cells, width) }
+  }
+
   claim is_joined(tile.places(tile.of_rows(result), width))
   claim is_dug_from(before, tile.of_rows(result))
   claim if has_no_pinch(before, width) { has_no_pinch(tile.of_rows(result), width) }
   claim never panics
   claim terminates
 
+  prove tile.is_of_rows(before, rooms) and has_no_nook(before, width)
   var dig = Dig {}
   tile.store(edit dig.floor, tile.of_rows(rooms))
   tile.store(edit dig.places, tile.places(tile.load(dig.floor), width))

@@ -136,8 +136,9 @@ pub spec fn Walk.is_on_way(self, waves: Waves) -> Bool {
     @point().is_between(0, 64) and @steps_left() >= 0 and @is_done() == has(waves.starts, @point())
   }
 
+  // `slot_of` is written out, since a `proved require` mustn't call ordinary code (see AGENTS.md).
   0 <= @place < 4096
-    and @slot == slot_of(@place / 64)
+    and @slot == @point().y % 8 * 8 + @point().y / 8
     and @start % 64 == 0
     and 0 <= @steps_left() <= waves.count()
     and waves.count() >= 1
@@ -159,7 +160,7 @@ pub inline fn Walk.is_done(self) -> Bool { @start < 0 }
 
 // Adds the walk's place to `way`, and steps into the last wave that doesn't have that place.
 pub inline fn Walk.step(edit self, waves: Waves, key: u64, edit way: Tile) {
-  proved require @is_on_way(waves), not @is_done()
+  proved require @is_on_way(waves), @steps_left() > 0
   claim @is_on_way(waves) and @steps_left() < (old self).steps_left()
   claim @point().is_beside((old self).point()) and (@is_done() or has(waves.diggable, @point()))
   claim every p: Point { has(way, p) == (has(old way, p) or p == (old self).point()) }

@@ -318,6 +318,12 @@ proof fn visits_the_seeds(survey: Survey, field: Field, seeds: Piece) {
   hollows.joined_are_alike(survey.floor, survey.min_cells, survey.start)
 }
 
+spec fn Survey.is_clear_of_edges(self, field: Field) -> Bool {
+  every p: Point {
+    if @pocket.has(p) { p.is_between(1, field.side - 1) }
+  }
+}
+
 proof fn pieces_are_inside(survey: Survey, field: Field) {
   require survey.is_sound(field)
   claim every piece in survey.found { piece.is_inside(field.side) and piece.cells != 0 }
@@ -475,9 +481,7 @@ proof fn keeps_a_pocket(before: Survey, after: Survey, field: Field) {
 }
 
 proof fn drops_a_pocket(before: Survey, after: Survey, field: Field) {
-  require before.is_sound(field),
-    before.has_whole_pocket(),
-    every piece in before.found { not piece.is_at_edge(field.side) }
+  require before.is_sound(field), before.has_whole_pocket(), before.is_clear_of_edges(field)
   require identical(after.kept, before.kept),
     after.min_cells == before.min_cells,
     after.found.size == 0
@@ -489,7 +493,6 @@ proof fn drops_a_pocket(before: Survey, after: Survey, field: Field) {
   claim after.is_ready(field)
     and hollows.is_thinned(before.floor, after.floor, field.side, after.min_cells)
 
-  pieces_are_inside(before, field)
   hollows.fills_a_hollow(
     before.floor, before.floor, after.floor, before.pocket, field.side, before.min_cells,
   )

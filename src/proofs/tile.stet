@@ -148,6 +148,14 @@ proof fn enters_rows(
   }
 }
 
+pub proof fn rows_have_one_tile(rows: Rows) {
+  claim every cells: Tile {
+    if is_of_rows(cells, rows) { cells == of_rows(rows) }
+  } by {
+    same_cells(cells, of_rows(rows))
+  }
+}
+
 pub proof fn same_cells(a: Tile, b: Tile) {
   require every p: Point { has(a, p) == has(b, p) }
   claim a == b
