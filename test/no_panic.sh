@@ -4,4 +4,4 @@ set -e
 {
   printf 'must not panic\n\n'
   sed -n '/^```stet$/,/^```$/p' README.md | grep -v '^```'
-} | test/games/release.sh
+} | games/release.sh
