@@ -92,13 +92,14 @@ The benchmark's whole process takes about half a megabyte, and nothing is kept b
 - **The player can walk between any two places where they fit,** a cell at a time and without leaving the chunk, so from any opening to every other. They can cover all of its floor. This and the last are claims on the type `Chunk`.
 - **A chunk always arrives.** No call panics or loops forever, so long as there's memory. `stet add` still counts 7 loops that may not end, since it doesn't read the claims that rule that out.
 - **The terrain has no seams.** What steps 1 to 3 give is, cell for cell, the chunk's part of the endless sheet that src/sheet.stet describes. So drawing less of the margin never changes it, and the whole margin is always enough.
+- **No room is lost.** Wherever the player fits in that terrain, clear of a chunk's outermost cells, they fit in the finished chunk.
 - The sides are cut exactly as they were chosen. Tunnels only add floor, and none in the outermost cells.
 - `openings` lists all the floor along a side, in order. `nearest_place` gives a place where the player fits, and none is nearer. `locate` gives a chunk and an offset that add up to the cell.
 - The margin is as given above, and a recipe is refused exactly when that's over 256.
 
 **Where the proofs stop**
 - The sheet shares the hash with the code, and the function that writes out a recipe's repeats. That the noise looks random, and that the repeats are in order, is only tested.
-- The proof about the terrain ends before step 4. That a finished chunk still has that terrain away from its sides, apart from tunnels, is only tested.
+- No proof limits how much rock is dug inside a chunk. That it's only dug for openings and tunnels is only tested.
 - Which openings are chosen and which way a tunnel goes are only tested. The search for a tunnel skips some waves. It's proved to arrive all the same, but that it digs the tunnel that a full search would is only tested.
 - Nothing is proved about time.
 

@@ -55,6 +55,7 @@ pub fn Cave.new(seed: u64, recipe: Recipe = Recipe {}) -> Cave fails MarginTooWi
 pub fn Cave.chunk(self, x: Int, y: Int) -> Chunk uses nothing {
   claim result.player_width == @terrain.player_width
   claim @has_the_sides(x, y, result.rows)
+  claim @keeps_the_rooms(x, y, result.rows)
   claim never panics
   claim terminates
 
@@ -65,6 +66,7 @@ pub fn Cave.chunk(self, x: Int, y: Int) -> Chunk uses nothing {
   proof tile.rows_have_one_tile(rooms)
   rows = tunnels.connected(rooms, width, noise.key(seed, :tunnels, x, y))
   proof makes_a_chunk(sides, tile.of_rows(rooms), rows, width)
+  proof rooms_are_kept(self, x, y, cells, tile.of_rows(rooms), rows)
   prove @has_sides_from(cells, x, y, rows)
   Chunk { rows, player_width: width }
 }
@@ -224,6 +226,18 @@ spec fn has_floor(rows: tile.Rows, p: Point) -> Bool {
 spec fn fits(rows: tile.Rows, width: Int, place: Point) -> Bool {
   every p: Point {
     if p.is_in_square(place, width) { has_floor(rows, p) }
+  }
+}
+
+// True if the player fits wherever they do in the endless terrain, clear of the outermost cells.
+spec fn Cave.keeps_the_rooms(self, x: Int, y: Int, rows: tile.Rows) -> Bool {
+  opaque
+
+  width = @terrain.player_width
+  every place: Point {
+    if place.is_between(1, 64 - width) and @terrain.sheet().has_room(place.moved(64 * x, 64 * y)) {
+      fits(rows, width, place)
+    }
   }
 }
 

@@ -57,6 +57,23 @@ pub spec fn Border.is_cleared_in(self, floor: Tile, width: Int) -> Bool {
   }
 }
 
+// True if the player fits wherever they do in the ringed terrain, clear of the outermost cells.
+pub spec fn has_the_rooms(floor: Tile, terrain: Field, width: Int) -> Bool {
+  opaque
+
+  every place: Point {
+    if place.is_between(1, 64 - width) and has_room(terrain, width, place) {
+      fits(floor, width, place)
+    }
+  }
+}
+
+pub spec fn has_room(terrain: Field, width: Int, place: Point) -> Bool {
+  every p: Point {
+    if p.is_in_square(place, width) { terrain.has(p.moved(1, 1)) }
+  }
+}
+
 // `terrain` is the chunk's, with a ring of its neighbors' cells around it.
 pub simd fn Border.of(terrain: Field, seed: u64, x: Int, y: Int, width: PlayerWidth) -> Border {
   require terrain.side == 66
@@ -182,12 +199,15 @@ pub simd fn Border.cut(self, terrain: Field, width: PlayerWidth) -> Rows {
   claim @is_around(tile.of_rows(result)) and @is_cleared_in(tile.of_rows(result), width)
   claim tunnels.has_no_pinch(tile.of_rows(result), width)
     and tunnels.has_no_nook(tile.of_rows(result), width)
+  claim has_the_rooms(tile.of_rows(result), terrain, width)
 
   (words, stride) = (terrain.words[1..], terrain.stride)
   (west, middle, east) = (words[..64], words[stride..][..64], words[2 * stride..][..64])
   (west_step, east_step) = (runs.span(0, width), runs.span(64 - width, 64))
   var floor = [u64(0); 64]
   for y in 0..64 {
+    invariant every done in 0..y { has_the_row(floor[done], terrain, done) }
+
     inside = if 0 < y < 63 {
       without_ring(west[y], middle[y], east[y]) & runs.span(1, 63)
     } else {
@@ -200,6 +220,7 @@ pub simd fn Border.cut(self, terrain: Field, width: PlayerWidth) -> Rows {
       | (if (@west >> y) & 1 == 1 { west_step } else { 0 })
       | (if (@east >> y) & 1 == 1 { east_step } else { 0 })
     proof cuts_a_row(self, inside, y, width)
+    proof copies_a_row(terrain, y, west[y], middle[y], east[y], floor[y])
   }
 
   // Closing the rest of a side can leave a sliver of floor behind it that's too thin to enter.
@@ -208,6 +229,7 @@ pub simd fn Border.cut(self, terrain: Field, width: PlayerWidth) -> Rows {
     cuts_the_openings(self, floor, width)
     trims_only_slivers(tile.of_rows(floor), rooms, width)
     keeps_the_openings(self, tile.of_rows(floor), rooms, width)
+    keeps_the_rooms(terrain, floor, rooms, width)
     tile.same_cells(tile.of_rows(tile.to_rows(rooms)), rooms)
   }
 

@@ -26,6 +26,13 @@ pub spec fn Sheet.has(self, p: Point) -> Bool {
   @is_left(p) or any pinch: Point { pinch.is_within(@player_width / 2, p) and @is_pinch(pinch) }
 }
 
+// True if the player fits at a place in the finished terrain.
+pub spec fn Sheet.has_room(self, place: Point) -> Bool {
+  every p: Point {
+    if p.is_in_square(place, @player_width) { @has(p) }
+  }
+}
+
 // True if it's floor that the player can't cover.
 spec fn Sheet.is_pinch(self, p: Point) -> Bool {
   opaque

@@ -115,6 +115,46 @@ proof fn keeps_the_openings(border: Border, floor: Tile, rooms: Tile, width: Pla
   }
 }
 
+// True if a row has all the terrain's floor, apart from the chunk's outermost cells.
+spec fn has_the_row(row: u64, terrain: Field, y: Int) -> Bool {
+  opaque
+
+  every x in 1..63 {
+    if 0 < y < 63 and terrain.has(Point { x: x + 1, y: y + 1 }) { has_bit(row, x) }
+  }
+}
+
+proof fn copies_a_row(terrain: Field, y: Int, west: u32, middle: u32, east: u32, row: u64) {
+  require terrain.side == 66, west == terrain.word(0, y + 1), middle == terrain.word(1, y + 1)
+  require if 0 < y < 63 {
+    without_ring(west, middle, east) & runs.span(1, 63) & ~row == 0
+  }
+
+  claim has_the_row(row, terrain, y)
+
+  prove every x in 1..63 {
+    has_bit(without_ring(west, middle, east), x)
+      == (has_bit32(west, x + 1) or has_bit32(middle, x - 31))
+  }
+}
+
+proof fn keeps_the_rooms(terrain: Field, rows: Rows, rooms: Tile, width: PlayerWidth) {
+  spec floor = tile.of_rows(rows)
+
+  require every y in 0..64 { has_the_row(rows[y], terrain, y) }
+  require every p: Point {
+    if fits(floor, width, p) { fits(rooms, width, p) }
+  }
+
+  claim has_the_rooms(rooms, terrain, width)
+
+  prove every p: Point {
+    if p.is_between(1, 63) and terrain.has(p.moved(1, 1)) { has(floor, p) }
+  } by {
+    unfold has_the_row(rows[p.y], terrain, p.y)
+  }
+}
+
 spec fn is_floor_across(terrain: Field, x: Int, y: Int) -> Bool {
   terrain.has(Point { x, y }) and terrain.has(Point { x: x + 1, y })
 }

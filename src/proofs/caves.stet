@@ -37,6 +37,41 @@ proof fn makes_a_chunk(sides: Border, rooms: tile.Tile, rows: tile.Rows, width: 
   }
 }
 
+proof fn rooms_are_kept(
+  cave: Cave,
+  x: Int,
+  y: Int,
+  cells: field.Field,
+  rooms: tile.Tile,
+  rows: tile.Rows,
+) {
+  spec (sheet, width) = (cave.terrain.sheet(), cave.terrain.player_width)
+
+  require terrain.is_named(Point { x, y }, x, y),
+    cells.side == 66,
+    cave.terrain.is_around(cells, x, y)
+  require border.has_the_rooms(rooms, cells, width), tile.is_within(rooms, tile.of_rows(rows))
+
+  claim cave.keeps_the_rooms(x, y, rows)
+
+  fits_are_the_same(rows, width)
+  prove sheet.is_shown_by(cells, terrain.ring_corner(Point { x, y }))
+  prove every p: Point {
+    if p.is_between(0, 64) {
+      cells.has(p.moved(1, 1)) == sheet.has(p.moved(64 * x, 64 * y))
+    }
+  }
+
+  prove every place: Point {
+    if place.is_between(1, 64 - width) and sheet.has_room(place.moved(64 * x, 64 * y)) {
+      fits(rows, width, place)
+    }
+  } by {
+    prove border.has_room(cells, width, place)
+    prove tile.fits(rooms, width, place)
+  }
+}
+
 spec fn Side.of(self, sides: Border) -> u64 {
   match self {
     :north => sides.north
