@@ -206,6 +206,7 @@ pub simd fn Border.cut(self, terrain: Field, width: PlayerWidth) -> Rows {
   (west_step, east_step) = (runs.span(0, width), runs.span(64 - width, 64))
   var floor = [u64(0); 64]
   for y in 0..64 {
+    // The rows so far have all of their terrain.
     invariant every done in 0..y { has_the_row(floor[done], terrain, done) }
 
     inside = if 0 < y < 63 {
@@ -219,7 +220,6 @@ pub simd fn Border.cut(self, terrain: Field, width: PlayerWidth) -> Rows {
       | (if y >= 64 - width { @south } else { 0 })
       | (if (@west >> y) & 1 == 1 { west_step } else { 0 })
       | (if (@east >> y) & 1 == 1 { east_step } else { 0 })
-    proof cuts_a_row(self, inside, y, width)
     proof copies_a_row(terrain, y, west[y], middle[y], east[y], floor[y])
   }
 

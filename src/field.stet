@@ -70,7 +70,6 @@ pub inline fn Field.load(self, strip: Length, y: Size) -> Patch {
   proved require 32 * strip <= @stride, y <= @stride + 16
   claim every k in 0..16 { result[k] == @word(strip, y + k) }
 
-  proof strip_is_inside(self, strip)
   at = strip * @stride + y
   rows = @words[at..at + 16]
   patch(k => rows[k])
@@ -95,11 +94,9 @@ pub inline fn Field.store(edit self, strip: Length, y: Length, cells: Patch) {
       }
   }
 
-  proof strip_is_inside(self, strip)
   at = strip * @stride + y
   edit rows = @words[at..at + 16]
   for k in 0..16 { rows[k] = cells[k] }
-  proof stores_a_patch(old self, self, strip, y, cells)
 }
 
 // Returns the patch whose northwest cell is (x, y).
@@ -113,14 +110,6 @@ pub inline fn Field.patch_at(self, x: Length, y: Length) -> Patch {
 
   (west, east) = (@load(x / 32, y), @load(x / 32 + 1, y))
   cells = patch(k => window(west[k], east[k], x % 32))
-  prove every p: Point {
-    if is_in_patch(p, Point { x, y }) and p.y < @stride {
-      patch_has(cells, Point { x, y }, p) == @bit_at(p)
-    }
-  } by {
-    window_bits(west[p.y - y], east[p.y - y], x % 32, p.x - x)
-    unfold bit_in(@words, @stride, p)
-  }
 
   cells
 }
@@ -181,13 +170,6 @@ pub simd fn Field.keep_square(edit self, x: Length, y: Length, side: Length) {
     // This saves a long search for why the store is in range.
     proof patch_is_inside(@stride, row)
     cells = @patch_at(32 * strip + x, row + y)
-    prove every p: Point {
-      if p.is_between(0, side) and is_in_patch(p, Point { x: 32 * strip, y: row }) {
-        patch_has(cells, Point { x: 32 * strip, y: row }, p) == (old self).bit_at(p.moved(x, y))
-      }
-    } by {
-      prove @bit_at(p.moved(x, y)) == (old self).bit_at(p.moved(x, y))
-    }
 
     @store(strip, row, cells)
   })

@@ -83,8 +83,10 @@ simd fn probe_all(edit cells: Field, starts: [Top], min_cells: Int) -> List<Top>
 
   var unsettled = List<Top>(), small = [Probe {}; batch_size], next = 0
   while next < starts.size {
-    // Only tiny pockets have been filled, and no top has been forgotten.
+    // Only tiny pockets have been filled.
     invariant cells.side == side and is_thinned(floor, cells.floor(), side, min_cells)
+
+    // No top has been forgotten.
     invariant every j in 0..next {
       is_settled(floor, cells.floor(), min_cells, starts[j].cell()) or unsettled.has(starts[j])
     }

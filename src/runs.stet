@@ -54,7 +54,6 @@ pub fn at_least(floor: u64, width: Int) -> u64 {
   claim if floor & span(64 - width, 64) == span(64 - width, 64) { result >> 63 == 1 }
 
   kept = extended(starts(floor, width), width)
-  prove every x in 0..64 { has_bit(kept, x) == is_in_run(floor, width, x) }
   proof span_is_a_run(floor, 64 - width, width)
   kept
 }

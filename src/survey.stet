@@ -65,7 +65,6 @@ pub fn Survey.explore(edit self, edit field: Field, top: Top) -> Bool {
     proof reaches_the_edge(self, field)
     return false
   } else {
-    proof pieces_are_inside(self, field)
     @drop_pocket(field)
   }
 
@@ -99,7 +98,6 @@ inline fn Survey.keep_pocket(edit self, field: Field) {
   proved require @is_sound(field), hollows.is_large(@floor, @min_cells, @start)
   claim @is_ready(field) and @min_cells == old @min_cells and identical(@floor, old @floor)
 
-  proof pieces_are_inside(self, field)
   for done, piece in @found {
     invariant every p: Point {
       @kept.bit_at(p) == ((old @kept).bit_at(p) or any i in 0..done { @found[i].has(p) })

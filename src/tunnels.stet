@@ -56,6 +56,7 @@ pub simd fn connected(rooms: Rows, width: PlayerWidth, key: u64) -> Rows {
   claim never panics
   claim terminates
 
+  // This is what the `proved require` comes to.
   prove tile.is_of_rows(before, rooms) and has_no_nook(before, width)
   var dig = Dig {}
   tile.store(edit dig.floor, tile.of_rows(rooms))

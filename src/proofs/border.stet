@@ -52,18 +52,6 @@ spec fn Border.is_cut_into(self, row: u64, y: Int, width: Int) -> Bool {
   }
 }
 
-proof fn cuts_a_row(border: Border, inside: u64, y: Int, width: PlayerWidth) {
-  require 0 <= y < 64, not has_bit(inside, 0), not has_bit(inside, 63), inside == 0 or 0 < y < 63
-
-  spec row = inside
-    | (if y < width { border.north } else { 0 })
-    | (if y >= 64 - width { border.south } else { 0 })
-    | (if (border.west >> y) & 1 == 1 { runs.span(0, width) } else { 0 })
-    | (if (border.east >> y) & 1 == 1 { runs.span(64 - width, 64) } else { 0 })
-
-  claim border.is_cut_into(row, y, width)
-}
-
 proof fn cuts_the_openings(border: Border, rows: Rows, width: PlayerWidth) {
   require border.is_sound(width), every y in 0..64 { border.is_cut_into(rows[y], y, width) }
 
@@ -131,11 +119,6 @@ proof fn copies_a_row(terrain: Field, y: Int, west: u32, middle: u32, east: u32,
   }
 
   claim has_the_row(row, terrain, y)
-
-  prove every x in 1..63 {
-    has_bit(without_ring(west, middle, east), x)
-      == (has_bit32(west, x + 1) or has_bit32(middle, x - 31))
-  }
 }
 
 proof fn keeps_the_rooms(terrain: Field, rows: Rows, rooms: Tile, width: PlayerWidth) {
@@ -147,12 +130,6 @@ proof fn keeps_the_rooms(terrain: Field, rows: Rows, rooms: Tile, width: PlayerW
   }
 
   claim has_the_rooms(rooms, terrain, width)
-
-  prove every p: Point {
-    if p.is_between(1, 63) and terrain.has(p.moved(1, 1)) { has(floor, p) }
-  } by {
-    unfold has_the_row(rows[p.y], terrain, p.y)
-  }
 }
 
 spec fn is_floor_across(terrain: Field, x: Int, y: Int) -> Bool {

@@ -28,7 +28,6 @@ proof fn makes_a_chunk(sides: Border, rooms: tile.Tile, rows: tile.Rows, width: 
 
   joined_is_one_piece(rows, width)
   fits_are_the_same(rows, width)
-  prove has_no_pinch(rows, width) by { unfold tunnels.has_no_pinch(floor, width) }
 
   prove every side: Side {
     floor_along(rows, side) == side.of(sides) and is_open(rows, width, side)
@@ -54,22 +53,7 @@ proof fn rooms_are_kept(
 
   claim cave.keeps_the_rooms(x, y, rows)
 
-  fits_are_the_same(rows, width)
   prove sheet.is_shown_by(cells, terrain.ring_corner(Point { x, y }))
-  prove every p: Point {
-    if p.is_between(0, 64) {
-      cells.has(p.moved(1, 1)) == sheet.has(p.moved(64 * x, 64 * y))
-    }
-  }
-
-  prove every place: Point {
-    if place.is_between(1, 64 - width) and sheet.has_room(place.moved(64 * x, 64 * y)) {
-      fits(rows, width, place)
-    }
-  } by {
-    prove border.has_room(cells, width, place)
-    prove tile.fits(rooms, width, place)
-  }
 }
 
 spec fn Side.of(self, sides: Border) -> u64 {
@@ -120,8 +104,6 @@ proof fn has_a_place(rows: tile.Rows, width: PlayerWidth) {
   claim any p: Point { p.is_between(0, 64) and fits(rows, width, p) }
 
   prove is_open(rows, width, :north)
-
-  unfold is_open(rows, width, :north)
 }
 
 // True if `nearest` is the best of the places that come before `next`, in order of rows.

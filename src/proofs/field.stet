@@ -17,29 +17,6 @@ pub proof fn strips_are_apart(stride: Int, a: Int, b: Int) {
   claim if b < a { b * stride + stride <= a * stride }
 }
 
-proof fn stores_a_patch(before: Field, after: Field, strip: Int, y: Int, cells: Patch) {
-  spec (at, corner) = (strip * before.stride + y, Point { x: 32 * strip, y })
-
-  require after.stride == before.stride,
-    0 <= 32 * strip <= before.stride,
-    0 <= y <= before.stride - 16
-  require every i in 0..before.words.size {
-    after.words[i] == if at <= i < at + 16 { cells[i - at] } else { before.words[i] }
-  }
-
-  claim every s in 0..64 {
-    every row in 0..before.stride {
-      after.word(s, row)
-        == if s == strip and y <= row < y + 16 { cells[row - y] } else { before.word(s, row) }
-    }
-  }
-
-  claim every p: Point {
-    after.bit_at(p)
-      == if is_in_patch(p, corner) { patch_has(cells, corner, p) } else { before.bit_at(p) }
-  }
-}
-
 pub proof fn window_bits(west: u32, east: u32, offset: Int, i: Int) {
   require 0 <= offset < 32, 0 <= i < 32
   claim has_bit32(window(west, east, offset), i)

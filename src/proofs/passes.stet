@@ -264,7 +264,6 @@ proof fn sweeps_a_square(
   } by {
     unfold is_woven_floor(cells, p)
     unfold is_woven_floor(before, p)
-    prove woven_row(p.y) / 32 == p.y / 32 and woven_row(p.y) >= 0
     if not field.comes_before(p, strip, y) {
       k = p.y % 32 / 2
       row = if p.y % 2 == 0 { upper[k] } else { lower[k] }
@@ -301,7 +300,6 @@ proof fn has_one_more(
     }
   } by {
     unfold is_next_floor(trimmed, rules[done], p)
-    unfold is_floor_after(start, rules, done + 1, p)
     unfold three_after(start, rules, done, p.moved(0, 1))
     unfold three_after(start, rules, done, p.moved(0, 2))
   }

@@ -226,8 +226,6 @@ pub proof fn finds_a_tiny_pocket(probe: Probe, floor: CellSet, side: Int, min_ce
   claim hollows.is_tiny_hollow(probe.pocket(), floor, side, min_cells)
   claim probe.pocket().has(probe.top.cell()) == probe.open().has(probe.top.cell())
 
-  unfold probe.is_sound()
-  unfold is_window(probe.open(), probe.corner(), floor, side)
   prove every from: Point {
     every to: Point {
       if probe.pocket().has(from) and floor.has(to) and to.is_beside(from) {

@@ -223,7 +223,6 @@ proof fn runs_are_joined(field: Field, seeds: Piece, piece: Piece, floor: CellSe
     (u32.wrap(runs.spread_east(row, seeds.cells)), u32.wrap(runs.spread_west(row, seeds.cells)))
   takes_whole_runs(row, seeds.cells)
   row_is_floor(field, seeds)
-  unfold is_joined_row(floor, start, seeds.west(), seeds.cells)
 
   prove every p: Point {
     if piece.has(p) { field.has(p) and are_joined(floor, start, p) }
@@ -497,5 +496,4 @@ proof fn drops_a_pocket(before: Survey, after: Survey, field: Field) {
     before.floor, before.floor, after.floor, before.pocket, field.side, before.min_cells,
   )
   hollows.thinning_keeps_sizes(before.floor, after.floor, before.min_cells)
-  unfold is_split(after.floor, field.floor(), after.kept.floor(), after.pocket, after.min_cells)
 }

@@ -35,6 +35,7 @@ proof fn neighbors_by_rows(tile: Tile, near: Tile) {
   claim every p: Point {
     has(near, p) == (p.is_between(0, 64) and is_next_to(tile, p))
   } by {
+    // First the cell's row is found among the vectors, and then its bit in that row.
     prove if 0 <= p.y < 64 { row_at(near, p.y) == neighbors_in_row(tile, p.y) }
     neighbor_bits(row_at(tile, p.y - 1), row_at(tile, p.y), row_at(tile, p.y + 1), p.x)
   }
