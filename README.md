@@ -26,6 +26,8 @@ fn main() {
 
 x grows to the east and y to the south, and a chunk's coordinates can be any Ints. The player is a square that moves a cell at a time, along x or y. A cave remembers nothing, so keep the chunks that you're using, and share the cave among threads if you like.
 
+Your first `stet release` proves some of the package's claims again, which takes about a minute. Your game can say `must not panic`. It can't say `must terminate`, since seven of the package's loops are only shown to end by claims. Put `claim terminates` on your own functions instead.
+
 | Call | What it gives |
 |-|-|
 | `Cave.new(seed, recipe)` | A cave. The recipe can be left out. |
@@ -65,7 +67,7 @@ The margin is the number of repeats, plus `tiny_pocket`, plus one and a half tim
 1. Noise is drawn for the chunk and its margin (src/noise.stet). Little of the margin for pockets is drawn at first, and if a pocket turns out to need more, steps 1 to 3 are done again.
 2. The passes run, with bitwise adders that count for a vector of 512 cells at once (src/passes.stet).
 3. Tiny pockets are filled, and floor that's too narrow for the player is widened (src/pockets.stet, src/pinches.stet). Each step so far uses up some of the margin, and none knows where chunks begin.
-4. A side is open wherever the player could cross it, or else gets a door (src/border.stet).
+4. A side is open wherever the player could cross it between the corners, or else gets a door (src/border.stet).
 5. Tunnels are dug until everything is joined (src/tunnels.stet, src/ground.stet).
 
 ## Speed
@@ -77,6 +79,16 @@ These are for one core of a recent AMD EPYC. A program picks the code for its pr
 | A chunk with the most passes | 80 µs | 370 µs |
 | A chunk of the costliest recipe that's known, with the widest player and straggling pockets | 550 µs | 930 µs |
 | bench/main.stet, which explores 250,000 chunks | 1.25 s | 3.0 s |
+
+Other builds give the same caves, but more slowly. On a recent Xeon, where the optimized times are much like those above:
+
+| | The default recipe, on average | The slowest chunk that was seen |
+|-|-|-|
+| Wasm, in Node | 0.04 ms | 2 ms |
+| `stet run`, or a `--dev` build | 0.3 ms | 15 ms |
+| JavaScript, in Node | 8 ms | 90 ms |
+
+**JavaScript doesn't keep to a frame,** even with the default recipe, so build a browser game as Wasm.
 
 The benchmark's whole process takes about half a megabyte, and nothing is kept between chunks. To time your machine:
 
@@ -90,7 +102,7 @@ The benchmark's whole process takes about half a megabyte, and nothing is kept b
 - **Neighbors agree.** Two chunks have the same cells where they meet, and the same `openings` there, even where the coordinates wrap around (`neighbors_agree` in caves.stet).
 - **Every side has an opening,** none is narrower than the player, and the player can stand anywhere along one.
 - **The player can walk between any two places where they fit,** a cell at a time and without leaving the chunk, so from any opening to every other. They can cover all of its floor. This and the last are claims on the type `Chunk`.
-- **A chunk always arrives.** No call panics or loops forever, so long as there's memory. `stet add` still counts 7 loops that may not end, since it doesn't read the claims that rule that out.
+- **A chunk always arrives.** No call panics or loops forever, so long as there's memory.
 - **The terrain has no seams.** What steps 1 to 3 give is, cell for cell, the chunk's part of the endless sheet that src/sheet.stet describes. So drawing less of the margin never changes it, and the whole margin is always enough.
 - **No room is lost.** Wherever the player fits in that terrain, clear of a chunk's outermost cells, they fit in the finished chunk.
 - The sides are cut exactly as they were chosen. Tunnels only add floor, and none in the outermost cells.
@@ -111,6 +123,7 @@ The benchmark's whole process takes about half a megabyte, and nothing is kept b
 - Whole chunks are the same as those of a plain version (src/plain.tests), which works a cell at a time with a wider margin. That's tried on generated recipes with any player and any size of pocket, and at the limits of the margin.
 - The player can walk across a patch of chunks, over the seams.
 - A seed gives the cave that it always has. test/load.sh checks that on an optimized build, for 250,000 chunks.
-- A chunk fits in a frame. test/costliest.sh times an optimized build on the costliest recipes that are known, and searches some 2,000 more on each run. It fails if a chunk takes over a frame, or a recipe's average is over a quarter of one.
+- Another project can add the package and be released (test/example.sh, test/game.sh).
+- A chunk fits in a frame. test/costliest.sh times an optimized native build on the costliest recipes that are known, and searches some 2,000 more on each run. It fails if a chunk takes over a frame, or a recipe's average is over a quarter of one.
 
 The claims are beside the code, and most of their lemmas are in src/proofs/.
