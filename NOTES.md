@@ -1,13 +1,7 @@
 # Notes
 
 ## Open questions
-- Does "within a frame" have to hold for a JavaScript build? It doesn't today: a default chunk takes up to 20 ms, and other recipes up to 90. Native and Wasm builds keep to it. JavaScript would need code of its own.
-- SPEC.md doesn't give a chunk's size. It's 64 by 64 cells, so that a row is one word.
-- SPEC.md doesn't give the player's shape. It's a square that moves a cell at a time, and never diagonally. The widest is 62 cells, which is what fits between a chunk's corners.
-- "Within a frame" is taken as a sixtieth of a second, on one core. No recipe of unlimited length could keep to that, so one that needs a margin of over 256 cells is refused. That leaves most of the frame for the game, and room for slower machines.
-- "64 cells at once" is taken as the least. The bitwise adders work on vectors of 512 cells.
-- SPEC.md doesn't define a pinch. It's a floor cell that the player can't cover. Two rooms that only overlap at a corner have no such cell, so that gap is opened only if the tunnels choose it. The player may have to go around. With the default passes, such a gap costs a detour of over 30 steps within at least 0.4% of chunks for a player of width 2, 4% for width 3 and 15% for width 4. Should those be widened too? That would change the cave of every saved seed.
-- Does "seamless" allow the chunks' grid to show faintly? With the default recipe, a chunk's outermost cells are 39% floor and its middle is 44%, and tunnels gather about 8 cells in, where it's 50%. Evening that out would also change every saved seed's cave.
+- A game without vaults is to need no edits, but a chunk now owns its vault's name and marks. So three rare forms stop compiling: a pattern that lists a `Chunk`'s fields without `..`, a `Chunk` passed for a `T: Plain`, and a `for` over an array of chunks that assigns to that array. Is that acceptable? The only way around it is to ask the cave about a vault, and not the chunk.
 
 ## Rules that must always hold
 1. A chunk is the same whenever I ask for it, whatever I asked for before.
@@ -15,9 +9,16 @@
 3. From any opening of a chunk I can walk to every other, by a passage that's wide enough for me.
 4. The cave never ends, and I'm never shut in: every side of every chunk has an opening.
 5. The rooms don't break at the seams: before openings and tunnels, the terrain is what the recipe would make of one endless sheet of noise.
-6. A chunk arrives within a frame, for any recipe that the package accepts.
+6. In an optimized native or Wasm build, a chunk arrives within a frame, for any recipe and vaults that the package accepts.
+7. My vault is exactly as I drew it, where and how the chunk says. No tunnel breaks its walls.
+8. From any opening I can walk to all of a vault's floor, and without entering it, to every other opening and the outside of every doorway.
+9. A vault changes no other chunk, and none of its own chunk's openings.
+10. A saved seed keeps its cave.
 
 ## Other rules
+- A frame is a sixtieth of a second, on one core.
+- A pinch is a floor cell that the player can't cover. Two rooms that only overlap at a corner have no such cell, so that gap is opened only if the tunnels choose it, and the player may have to go around.
+- The chunks' grid shows faintly. With the default recipe, a chunk's outermost cells are 39% floor, its middle is 44%, and tunnels gather about 8 cells in, where it's 50%.
 - A pocket's cells are joined by their sides, and not by their corners. It's measured after the passes and before any widening, and as a whole, even if it lies in several chunks.
 - A pinch is cleared by a square that's centered on it, so for a player of even width the square is a cell wider than they are.
 - Along a seam, floor that isn't part of an opening is filled, along with any floor behind it that the player then can't cover.
@@ -27,3 +28,15 @@
 - A tunnel is just as wide as the player, and isn't always the shortest one.
 - The world wraps around: the chunk east of the largest Int is the one at the smallest, and likewise to the south.
 - `floor_percent` is rounded to the nearest 256th.
+
+### Vaults
+- A drawing has rows of equal length, in which `#` is wall, `.` is floor, and A to Z are floor with a mark. A doorway is a stretch of floor along its edge.
+- A vault lies in one chunk, with at least the player's width plus one cells between it and each side.
+- A pin stands as drawn. A scattered vault's chunks, position and turns go by the seed and its name, whatever other vaults there are.
+- A chunk holds one vault at most: its pin, or else the earliest scattered vault that chose it. It tells of that vault, with the marks in the unturned drawing's reading order.
+- Each doorway is cleared outward, as deep as the player is wide. With the vault counted as rock, the player can walk everywhere else and cover all the other floor, and slivers are filled to make it so. No other room is lost, and rock is dug only for openings, doorways and tunnels.
+- A vault that's badly drawn, doesn't suit the player or can't be placed is refused by the time that the cave is made, with its name and the reason, whatever the seed.
+- Floor at a drawing's corner is a doorway in both edges. Each is cleared straight outward, and the cells diagonally off the corner aren't.
+- A piece of a room that a vault cuts off is kept and gets a tunnel if the player fits in it, even if it's no larger than `tiny_pocket`.
+- Only the first refusal is reported: the recipe's, then the pins' in order, and then the scattered vaults'. Of two vaults that clash, it names the later one, and of too many, the 1,001st.
+- Names are compared byte for byte, and may be empty.
