@@ -35,3 +35,12 @@ pub fn large_recipe(seed: u64) -> Recipe {
   made.tiny_pocket = u16(rng.below(1 + terrain.max_margin - made.margin()))
   made
 }
+
+pub const shrine_rows: List<Text> = [
+  "#######",
+  "#..A..#",
+  "#.....#",
+  "#B....#",
+  "#.....#",
+  "##..###",
+]
