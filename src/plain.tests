@@ -292,3 +292,12 @@ pub fn chunk(seed: u64, recipe: Recipe, x: Int, y: Int) -> Cells {
   cells = with_openings(terrain(seed, recipe, x, y, 1, recipe.margin()), seed, x, y, width)
   connected(cells, width, noise.key(seed, :tunnels, x, y))
 }
+
+// Turns a drawing clockwise, a quarter at a time.
+pub fn turned<T: Plain>(take drawing: List<List<T>>, turns: Int) -> List<List<T>> {
+  for _ in 0..turns {
+    drawing = List.filled_by(drawing[0].size, x => drawing.map(row => row[x]).reversed())
+  }
+
+  drawing
+}

@@ -38,6 +38,12 @@ pub fn Vault.new(name: Str, rows: [Str]) -> Vault fails VaultRefused {
   Vault { name, width, height, rows: Frozen.of(rows.map(row => copy row)) }
 }
 
+pub fn Vault.symbol(self, column: Int, row: Int) -> u8 {
+  require 0 <= column < @width, 0 <= row < @height
+
+  @rows[row][column]
+}
+
 fn is_symbol(byte: u8) -> Bool { byte is '#' | '.' or is_mark(byte) }
 pub fn is_floor(symbol: u8) -> Bool { symbol != '#' }
 pub fn is_mark(symbol: u8) -> Bool { symbol is 'A'..='Z' }
