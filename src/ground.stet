@@ -1,4 +1,5 @@
 // How hard each of a chunk's places is to dig, and the search for the easiest tunnel through them.
+import ./area { Area }
 import ./noise
 import ./pinches { PlayerWidth }
 import ./points { Point }
@@ -25,6 +26,7 @@ pub type Ground {
   inner: Tile,
   soft: Tile,
   near_inner: Tile,
+  pub readonly keep_out: Area?,
   pub readonly width: ProofOnly<PlayerWidth>,
 }
   claim every p: Point { has(@diggable, p) == is_diggable(@width, p) }
@@ -54,11 +56,12 @@ pub spec fn has_ways_out(places: Tile, width: Int) -> Bool {
   }
 }
 
-pub inline fn Ground.new(width: PlayerWidth, key: u64) -> Ground {
+pub inline fn Ground.new(width: PlayerWidth, key: u64, keep_out: Area?) -> Ground {
   claim result.width == width
 
-  diggable = places_clear_of_sides(width, 1)
-  inner = places_clear_of_sides(width, rim_width)
+  blocked = if keep_out is some(vault) { vault.places_over(width) } else { tile.empty }
+  diggable = tile.difference(places_clear_of_sides(width, 1), blocked)
+  inner = tile.difference(places_clear_of_sides(width, rim_width), blocked)
   soft = tile.build((v, k) => inner[v][k] & noise.word(key, 8 * k + v))
   prove every p: Point {
     if has(soft, p) { has(inner, p) }
@@ -71,6 +74,7 @@ pub inline fn Ground.new(width: PlayerWidth, key: u64) -> Ground {
     inner,
     soft,
     near_inner: tile.spread(inner, diggable),
+    keep_out,
     width: proof_only(width),
   }
 }
@@ -85,8 +89,8 @@ inline fn places_clear_of_sides(width: PlayerWidth, gap: Int) -> Tile {
 }
 
 // Spreads from everything that's reached at once, until a wave is next to a goal, which is a place
-// that isn't. Returns the first such goal. It leaves out any waves that can't affect the way back
-// from there.
+// that isn't. Returns the first such goal. If there's nothing to go around, it leaves out any
+// waves that can't affect the way back from there.
 pub simd fn Ground.nearest_goal(self, places: Tile, reached: Tile, edit waves: Waves) -> tile.Cell {
   proved require has_ways_out(places, @width),
     is_within(reached, places),
@@ -109,12 +113,15 @@ pub simd fn Ground.nearest_goal(self, places: Tile, reached: Tile, edit waves: W
   spec var periods = 0
   proof search_has_two_ends(places, reached, goals, near_goals, @width)
 
+  // `cross_rim` expects a short way across the rim, and a vault can make that a long one.
+  can_skip = @keep_out is none
+
   // Until the search gets to the inner places, only the rim's waves move it.
-  if not tile.overlaps(reached, @near_inner) {
+  if can_skip and not tile.overlaps(reached, @near_inner) {
     @add_rim_waves(@cross_rim(tile.load(reached), near_goals).steps, edit waves)
   }
 
-  if tile.overlaps(near_goals, @inner) {
+  if not can_skip or tile.overlaps(near_goals, @inner) {
     loop {
       // The search has all that's within `periods` steps of `from`, so it can't go on beyond `to`.
       invariant periods >= 0 and has_all_within(waves.newest, @width, from, periods)

@@ -1,4 +1,5 @@
 // The plain version, which works a cell at a time. The fast code is tested against it.
+import ./area { Area }
 import ./field { Field }
 import ./noise
 import ./passes { Rule }
@@ -230,7 +231,13 @@ const steps = [(1, 0), (0, 1), (-1, 0), (0, -1)]
 const unseen = Int.max_value()
 
 // A search may enter a place on every so many waves, or never.
-fn period_of(x: Int, y: Int, width: Int, key: u64) -> Int? {
+fn period_of(x: Int, y: Int, width: Int, key: u64, keep_out: Area?) -> Int? {
+  if keep_out is some(vault)
+      and max(x, vault.west) < min(x + width, vault.east)
+      and max(y, vault.north) < min(y + width, vault.south) {
+    return none
+  }
+
   gap = min(min(x, y), 64 - width - max(x, y))
   if gap < 1 { return none }
   if gap < 7 { 16 } else if (noise.word(key, y) >> x) & 1 == 1 { 1 } else { 4 }
@@ -238,7 +245,13 @@ fn period_of(x: Int, y: Int, width: Int, key: u64) -> Int? {
 
 // Spreads from the places whose time is 0, and notes the wave that enters each of the others.
 // Returns the first place that the waves come next to, of those where the player fits already.
-fn search(places: Cells, edit times: List<List<Int>>, width: Int, key: u64) -> (Int, Int) {
+fn search(
+  places: Cells,
+  edit times: List<List<Int>>,
+  width: Int,
+  key: u64,
+  keep_out: Area?,
+) -> (Int, Int) {
   // Each item is the place's y and x, under the wave that enters it.
   var due = Map<Int, List<(Int, Int)>>(), wave = 0
   for y, row in times {
@@ -253,7 +266,8 @@ fn search(places: Cells, edit times: List<List<Int>>, width: Int, key: u64) -> (
     for (from_y, from_x) in entered {
       for (dx, dy) in steps {
         (x, y) = (from_x + dx, from_y + dy)
-        period = (if is_set(places, x, y) { 1 } else { period_of(x, y, width, key) }) else continue
+        period = (if is_set(places, x, y) { 1 } else { period_of(x, y, width, key, keep_out) })
+          else continue
         if times[y][x] != unseen { continue }
         times[y][x] = (wave + 1).round_up(period)
         due.get_or_insert(times[y][x], []).push((y, x))
@@ -265,7 +279,7 @@ fn search(places: Cells, edit times: List<List<Int>>, width: Int, key: u64) -> (
 }
 
 // Digs from the first region of places to the nearest other one, until there's only one.
-pub fn connected(take cells: Cells, width: Int, key: u64) -> Cells {
+pub fn connected(take cells: Cells, width: Int, key: u64, keep_out: Area? = none) -> Cells {
   loop {
     places = standing_places(cells, width)
     parts = regions(places)
@@ -273,7 +287,7 @@ pub fn connected(take cells: Cells, width: Int, key: u64) -> Cells {
 
     var times = places.map(row => row.map(_ => unseen))
     for (x, y) in parts[0] { times[y][x] = 0 }
-    var at = search(places, edit times, width, key)
+    var at = search(places, edit times, width, key, keep_out)
     while times[at.1][at.0] > 0 {
       (x, y) = at
       first_choice = Int(noise.word(key, 64 + 64 * y + x) % 4)

@@ -2,6 +2,7 @@
 //
 // The work is done on the player's places and not on cells, so a tunnel is always wide enough, and
 // a gap that the player can't get through counts as a wall.
+import ./area { Area }
 import ./ground { Ground }
 import ./pinches { PlayerWidth }
 import ./points { Point }
@@ -41,8 +42,9 @@ pub spec fn is_dug_from(rooms: Tile, floor: Tile) -> Bool {
 }
 
 // No tunnel touches the chunk's outermost cells, since the neighbors wouldn't know of it. So each
-// part of the floor needs a place that's clear of those cells, or is one step from being so.
-pub simd fn connected(rooms: Rows, width: PlayerWidth, key: u64) -> Rows {
+// part of the floor needs a place that's clear of those cells, or is one step from being so. Nor
+// does one touch `keep_out`, which has to be all rock, with room for a tunnel on each side of it.
+pub simd fn connected(rooms: Rows, width: PlayerWidth, key: u64, keep_out: Area? = none) -> Rows {
   spec before = tile.of_rows(rooms)
 
   // This is about `before`, but a `proved require` mustn't call ordinary code (see AGENTS.md).
@@ -71,7 +73,7 @@ pub simd fn connected(rooms: Rows, width: PlayerWidth, key: u64) -> Rows {
     return rooms
   }
 
-  rock = Ground.new(width, key)
+  rock = Ground.new(width, key, keep_out)
   var waves = Waves.new()
   loop {
     decreases regions.missing(dig.reached)
