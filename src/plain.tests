@@ -315,3 +315,33 @@ pub fn turned<T: Plain>(take drawing: List<List<T>>, turns: Int) -> List<List<T>
 
   drawing
 }
+
+// Sets a vault's cells into a chunk's rooms, with its northwest cell at (west, north).
+pub fn with_vault(
+  take cells: Cells,
+  vault: Cells,
+  west: Int,
+  north: Int,
+  width: Int,
+  key: u64,
+) -> Cells {
+  (east, south) = (west + vault[0].size, north + vault.size)
+  for y in north..south {
+    for x in west..east {
+      cells[y][x] = false
+      for (dx, dy) in steps {
+        is_way_out = not (west <= x + dx < east and north <= y + dy < south)
+        if is_way_out and vault[y - north][x - west] {
+          for depth in 1..=width { cells[y + depth * dy][x + depth * dx] = true }
+        }
+      }
+    }
+  }
+
+  cells = connected(coverable(cells, width), width, key, Area { west, north, east, south })
+  for y in north..south {
+    for x in west..east { cells[y][x] = vault[y - north][x - west] }
+  }
+
+  cells
+}

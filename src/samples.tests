@@ -44,3 +44,27 @@ pub const shrine_rows: List<Text> = [
   "#.....#",
   "##..###",
 ]
+
+// Returns a drawing of any size that fits. Its floor is the trail of a player who wanders in from
+// an edge, so it suits them, and may have doorways anywhere. Half of them are nearly the largest.
+pub fn drawing(seed: u64, width: Int) -> List<Text> {
+  var rng = random.new(seed)
+  most_spare = 62 - 3 * width
+  least_spare = if rng.below(2) == 0 { 0 } else { max(most_spare - 8, 0) }
+  spare = List.filled_by(2, _ => least_spare + rng.below(most_spare - least_spare + 1))
+  var rows = List.filled(width + spare[1], List.filled(width + spare[0], u8('#')))
+
+  var at = spare.map(most => rng.below(most + 1))
+  entrance = rng.below(2)
+  at[entrance] = rng.below(2) * spare[entrance]
+  for _ in 0..1 + rng.below(20) {
+    (axis, step) = (rng.below(2), 2 * rng.below(2) - 1)
+    for _ in 0..1 + rng.below(30) {
+      for edit row in rows[at[1]..at[1] + width] { row[at[0]..at[0] + width].fill('.') }
+      if rng.below(4) == 0 { rows[at[1]][at[0]] = "ABZ"[rng.below(3)] }
+      at[axis] = (at[axis] + step).clamp(0, spare[axis])
+    }
+  }
+
+  rows.map(row => row.utf8_lossy())
+}
