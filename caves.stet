@@ -10,17 +10,22 @@
 pub module
 must not panic
 
+import ./src/area
 import ./src/border { Border }
+import ./src/doorways
 import ./src/field
 import ./src/noise
 import ./src/pinches
+import ./src/placing { Plan }
 import ./src/points { Point }
 import ./src/recipe
 import ./src/regions { Path }
 import ./src/runs
+import ./src/site
 import ./src/terrain { Terrain }
 import ./src/tile
 import ./src/tunnels
+import ./src/vault
 
 part src/proofs/caves
 
@@ -36,11 +41,20 @@ pub type Percent = noise.Percent
 pub type PlayerWidth = pinches.PlayerWidth
 pub type MarginTooWide = terrain.MarginTooWide
 
+pub type Vault = vault.Vault
+pub type Pin = placing.Pin
+pub type PlacedVault = site.PlacedVault
+pub type Extent = vault.Extent
+pub type Turns = site.Turns
+pub type Mark = site.Mark
+pub type VaultRefused = vault.VaultRefused
+pub type Refusal = vault.Refusal
+
 // A column or a row of a chunk.
-pub type Offset = Int where 0 <= it < chunk_size
+pub type Offset = area.Offset
 
 // A cave never changes and remembers no chunks, so any number of threads can share one.
-pub type Cave { terrain: Terrain }
+pub type Cave { terrain: Terrain, vaults: Plan }
 
 pub fn Cave.new(seed: u64, recipe: Recipe = Recipe {}) -> Cave fails MarginTooWide {
   claim fails == (recipe.margin() > max_margin)
@@ -48,7 +62,16 @@ pub fn Cave.new(seed: u64, recipe: Recipe = Recipe {}) -> Cave fails MarginTooWi
   claim never panics
   claim terminates
 
-  Cave { terrain: Terrain.new(seed, recipe) }
+  Cave { terrain: Terrain.new(seed, recipe), vaults: Plan.without_vaults(recipe.player_width) }
+}
+
+// This is apart from `new` so that a game without vaults has no second failure to handle.
+pub fn Cave.with_vaults(seed: u64, recipe: Recipe = Recipe {}, pinned: [Pin] = []) -> Cave
+    fails MarginTooWide | VaultRefused {
+  claim never panics
+  claim terminates
+
+  Cave { terrain: Terrain.new(seed, recipe), vaults: Plan.new(recipe.player_width, pinned) }
 }
 
 // Generates the chunk whose northwest cell is (64 * x, 64 * y).
@@ -64,11 +87,18 @@ pub fn Cave.chunk(self, x: Int, y: Int) -> Chunk uses nothing {
   sides = Border.of(cells, seed, x, y, width)
   rooms = sides.cut(cells, width)
   proof tile.rows_have_one_tile(rooms)
-  rows = tunnels.connected(rooms, width, noise.key(seed, :tunnels, x, y))
+  key = noise.key(seed, :tunnels, x, y)
+  chosen = @vaults.site_in(x, y)
+  rows = if chosen is some(held) {
+    doorways.connected_around(rooms, held.area(), held.floor(), width, key)
+  } else {
+    tunnels.connected(rooms, width, key)
+  }
+
   proof makes_a_chunk(sides, tile.of_rows(rooms), rows, width)
   proof rooms_are_kept(self, x, y, cells, tile.of_rows(rooms), rows)
   prove @has_sides_from(cells, x, y, rows)
-  Chunk { rows, player_width: width }
+  Chunk { rows, player_width: width, vault: chosen.map(held => held.report()) }
 }
 
 // Neighbors have the same cells where they meet, and so the same openings, even where the
@@ -101,7 +131,11 @@ pub fn locate(cell: Int) -> (Int, Offset) {
 }
 
 // Cell (x, y) is bit x of `rows[y]`, which is 1 for floor and 0 for rock.
-pub type Chunk { pub readonly rows: [u64; chunk_size], pub readonly player_width: PlayerWidth }
+pub type Chunk {
+  pub readonly rows: [u64; chunk_size],
+  pub readonly player_width: PlayerWidth,
+  pub readonly vault: PlacedVault?,
+}
   // The player can walk between any two places where they fit, without leaving the chunk.
   claim is_in_one_piece(@rows, @player_width)
 

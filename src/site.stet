@@ -16,8 +16,8 @@ pub data PlacedVault {
   name: Text,
   x: Offset,
   y: Offset,
-  width: vault.Side,
-  height: vault.Side,
+  width: vault.Extent,
+  height: vault.Extent,
   turns: Turns,
   marks: List<Mark>,
 }
@@ -26,7 +26,7 @@ pub data PlacedVault {
 pub data Mark { letter: Char, x: Offset, y: Offset }
 
 // Returns the width and the height.
-pub fn size_after(drawn: Vault, turns: Turns) -> (vault.Side, vault.Side) {
+pub fn size_after(drawn: Vault, turns: Turns) -> (vault.Extent, vault.Extent) {
   if turns % 2 == 0 { (drawn.width, drawn.height) } else { (drawn.height, drawn.width) }
 }
 

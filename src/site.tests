@@ -12,8 +12,8 @@ test "the shrine with one turn has its doorway to the west" {
 
 test "the floor and the marks are those of the plainly turned drawing" (
   seed: u64,
-  width: vault.Side,
-  height: vault.Side,
+  width: vault.Extent,
+  height: vault.Extent,
   turns: Turns,
 ) {
   var rng = random.new(seed)

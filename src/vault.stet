@@ -1,15 +1,16 @@
 // A place that a game draws by hand, and the reasons to refuse one.
 
 // The longest side that fits in a chunk, which is for the narrowest player.
-const max_side = 60
+const max_extent = 60
 
-pub type Side = Int where 1 <= it <= max_side
+// A width or a height, in cells.
+pub type Extent = Int where 1 <= it <= max_extent
 
 // Copies share their rows, since a game may pin one vault in any number of chunks.
 pub type Vault {
   pub readonly name: Text,
-  pub readonly width: Side,
-  pub readonly height: Side,
+  pub readonly width: Extent,
+  pub readonly height: Extent,
   rows: Frozen<List<Text>>,
 }
 
@@ -28,7 +29,7 @@ pub fn Vault.new(name: Str, rows: [Str]) -> Vault fails VaultRefused {
   }
 
   (width, height) = (rows[0].size, rows.size)
-  if max(width, height) > max_side { fail VaultRefused { name, reason: :too_large } }
+  if max(width, height) > max_extent { fail VaultRefused { name, reason: :too_large } }
 
   has_doorway = rows[0].bytes.any(is_floor)
     or rows[height - 1].bytes.any(is_floor)
@@ -51,7 +52,16 @@ pub fn is_mark(symbol: u8) -> Bool { symbol is 'A'..='Z' }
 pub data VaultRefused { name: Text, reason: Refusal }
 
 // Rows count from 0.
-pub type Refusal = empty | bad_character(row: Int) | ragged(row: Int) | no_doorway | too_large
+pub type Refusal =
+  | empty
+  | bad_character(row: Int)
+  | ragged(row: Int)
+  | no_doorway
+  | too_large
+  | too_narrow
+  | in_pieces
+  | too_near_a_side(chunk_x: Int, chunk_y: Int)
+  | chunk_taken(chunk_x: Int, chunk_y: Int)
 
 pub VaultRefused is Shown {
   fn text(self) -> Text {
@@ -61,6 +71,10 @@ pub VaultRefused is Shown {
       :ragged(row) => "rows 0 and {row} have different lengths"
       :no_doorway => "it has no floor along its edge, and so no doorway"
       :too_large => "it doesn't fit in a chunk, with room for the player to walk around it"
+      :too_narrow => "it has floor that the player can't cover while wholly inside it"
+      :in_pieces => "it has two places that the player can't walk between while wholly inside it"
+      :too_near_a_side(x, y) => "its pin in chunk ({x}, {y}) is too near a side"
+      :chunk_taken(x, y) => "chunk ({x}, {y}) has a pin already"
     }
 
     "the vault \"{@name}\" is refused: {why}"

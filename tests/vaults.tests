@@ -1,0 +1,149 @@
+// Vaults, as a game sees them.
+import caves { Cave, Chunk, Mark, Pin, PlacedVault, Recipe, Refusal, Side, Vault, VaultRefused }
+import /src/plain { Cells }
+import /src/samples { shrine_rows }
+
+fn shrine() -> Vault { Vault.new("shrine", shrine_rows) }
+
+fn shrine_pin() -> Pin {
+  Pin { vault: shrine(), chunk_x: 0, chunk_y: -1, x: 20, y: 30 }
+}
+
+const solid_rock = Recipe { floor_percent: 0, passes: [] }
+
+fn vault_of(chunk: Chunk) -> PlacedVault { chunk.vault else panic("the chunk has no vault") }
+
+fn is_in(vault: PlacedVault, x: Int, y: Int) -> Bool {
+  vault.x <= x < vault.x + vault.width and vault.y <= y < vault.y + vault.height
+}
+
+// Returns a chunk's cells with its whole vault counted as rock.
+fn locked(chunk: Chunk) -> Cells {
+  vault = vault_of(chunk)
+  plain.square(64, (x, y) => chunk.is_floor(x, y) and not is_in(vault, x, y))
+}
+
+fn expect_as_drawn(chunk: Chunk, rows: [Text]) {
+  vault = vault_of(chunk)
+  turned = plain.turned(plain.drawn(rows.join("\n")), vault.turns)
+  expect (vault.width, vault.height) == (turned[0].size, turned.size)
+  for y, row in turned {
+    for x, is_floor in row { expect chunk.is_floor(vault.x + x, vault.y + y) == is_floor }
+  }
+}
+
+test "a pinned shrine stands as drawn, with its doorway cleared, and the chunk tells of it" {
+  chunk = Cave.with_vaults(2027, pinned: [shrine_pin()]).chunk(0, -1)
+  marks: List<Mark> = [Mark { letter: 'A', x: 23, y: 31 }, Mark { letter: 'B', x: 21, y: 33 }]
+  expect chunk.vault
+    == PlacedVault { name: "shrine", x: 20, y: 30, width: 7, height: 6, turns: 0, marks }
+  expect_as_drawn(chunk, shrine_rows)
+  expect [(22, 36), (23, 36), (22, 37), (23, 37)].all(((x, y)) => chunk.is_floor(x, y))
+}
+
+test "it changes none of its chunk's openings, and nothing in its neighbors" {
+  (cave, bare) = (Cave.with_vaults(2027, pinned: [shrine_pin()]), Cave.new(2027))
+  (x, y) = (each(-1..=1), each(-2..=0))
+  for side in Side.all {
+    expect cave.chunk(x, y).openings(side) == bare.chunk(x, y).openings(side)
+  }
+
+  if (x, y) != (0, -1) {
+    expect cave.chunk(x, y) == bare.chunk(x, y) and cave.chunk(x, y).vault is none
+  }
+}
+
+test "in an open world, its walls are the only rock" {
+  open = Recipe { floor_percent: 100, passes: [] }
+  chunk = Cave.with_vaults(2027, open, [shrine_pin()]).chunk(0, -1)
+  expect_as_drawn(chunk, shrine_rows)
+  expect chunk.rows.sum(row => (~row).count_ones()) == 20
+}
+
+fn hall_rows(width: Int, height: Int = 58) -> List<Text> {
+  end = "#".repeat(28) + ".." + "#".repeat(width - 30)
+  middle = "#" + ".".repeat(width - 2) + "#"
+  List.filled_by(height, y => if y == 0 or y == height - 1 { end } else { middle })
+}
+
+fn pin_at(vault: Vault, x: Int, y: Int) -> Pin { Pin { vault, chunk_x: 0, chunk_y: 0, x, y } }
+
+test "the player can walk around the largest hall, to each opening and doorway" {
+  hall = Vault.new("hall", hall_rows(58))
+  chunk = Cave.with_vaults(2027, solid_rock, [pin_at(hall, 3, 3)]).chunk(0, 0)
+  expect (vault_of(chunk).x, vault_of(chunk).y) == (3, 3)
+  expect_as_drawn(chunk, hall_rows(58))
+
+  [outside] = plain.regions(plain.standing_places(locked(chunk), 2)) else panic("it's in pieces")
+  expect outside.has((31, 1)) and outside.has((31, 61))
+  expect outside.has((chunk.openings(:north)[0].start, 0))
+  expect outside.has((chunk.openings(:south)[0].start, 62))
+  expect outside.has((0, chunk.openings(:west)[0].start))
+  expect outside.has((62, chunk.openings(:east)[0].start))
+}
+
+fn refusal_of(pin: Pin, player_width: Int = 2) -> Refusal? {
+  _ = Cave.with_vaults(2027, Recipe { player_width }, [pin]) catch VaultRefused(refused) {
+    expect refused.name == pin.vault.name
+    return refused.reason
+  }
+
+  none
+}
+
+test "a pin that's too near any side is refused" {
+  hall = Vault.new("hall", hall_rows(58))
+  at = each(2, 4, -1, 64, Int.min_value(), Int.max_value())
+  expect refusal_of(pin_at(hall, at, 3)) == :too_near_a_side(0, 0)
+  expect refusal_of(pin_at(hall, 3, at)) == :too_near_a_side(0, 0)
+}
+
+test "a pin's width and height are each held to their own side" {
+  expect refusal_of(Pin { ..shrine_pin(), x: 54, y: 55 }) is none
+  expect refusal_of(Pin { ..shrine_pin(), x: 55, y: 55 }) == :too_near_a_side(0, -1)
+  expect refusal_of(Pin { ..shrine_pin(), x: 54, y: 56 }) == :too_near_a_side(0, -1)
+}
+
+test "a hall that's a cell too large is refused" {
+  hall = Vault.new("hall", each(hall_rows(59), hall_rows(58, 59)))
+  expect refusal_of(pin_at(hall, 3, 3)) == :too_large
+}
+
+test "the shrine's doorway is too narrow for a player of width 3" {
+  expect refusal_of(shrine_pin(), 1) is none and refusal_of(shrine_pin(), 2) is none
+  expect refusal_of(shrine_pin(), 3) == :too_narrow
+  expect refusal_of(shrine_pin(), 62) == :too_large
+}
+
+test "a vault is refused if the player covers it all, but can't walk between its halves" {
+  pin = pin_at(Vault.new("steps", ["..###", "..###", "#..##", "#..##"]), 20, 30)
+  expect refusal_of(pin, 1) is none
+  expect refusal_of(pin, 2) == :in_pieces
+}
+
+test "what the player could do by stepping outside doesn't count" {
+  expect refusal_of(pin_at(Vault.new("ledge", ["...."]), 20, 30)) == :too_narrow
+  expect refusal_of(pin_at(Vault.new("stalls", ["..#..", "..#.."]), 20, 30)) == :in_pieces
+}
+
+test "two pins in one chunk are refused, even if they don't overlap" {
+  first = Pin { vault: shrine(), chunk_x: 5, chunk_y: 5, x: 10, y: 10 }
+  second = Pin { ..first, vault: Vault.new("well", shrine_rows), x: 40 }
+  expect Cave.with_vaults(2027, pinned: [first, shrine_pin(), second]) fails VaultRefused {
+    name: "well",
+    reason: :chunk_taken(5, 5),
+  }
+}
+
+test "a recipe's margin is limited as it is without vaults" {
+  expect Cave.with_vaults(2027, Recipe { tiny_pocket: 300 }, [
+    shrine_pin(),
+  ]) fails caves.MarginTooWide { margin: 326 }
+}
+
+const bare_cave = Cave.new(2027)
+
+test "a game without vaults has only the margin to handle, and its cave can be a constant" {
+  expect Cave.with_vaults(2027).chunk(3, 4) == bare_cave.chunk(3, 4)
+  _ = Cave.new(2027, Recipe { tiny_pocket: 300 }) catch e { expect e.margin == 326 }
+}
