@@ -35,6 +35,9 @@ pub const chunk_size = 64
 // The widest margin that a recipe may need, so that a chunk is ready within a frame.
 pub const max_margin = terrain.max_margin
 
+// The most vaults that a cave can scatter. Pins are unlimited.
+pub const max_scattered = vault.max_scattered
+
 pub type Recipe = recipe.Recipe
 pub type Pass = recipe.Pass
 pub type Percent = noise.Percent
@@ -43,6 +46,7 @@ pub type MarginTooWide = terrain.MarginTooWide
 
 pub type Vault = vault.Vault
 pub type Pin = placing.Pin
+pub type Scatter = placing.Scatter
 pub type PlacedVault = site.PlacedVault
 pub type Extent = vault.Extent
 pub type Turns = site.Turns
@@ -66,12 +70,19 @@ pub fn Cave.new(seed: u64, recipe: Recipe = Recipe {}) -> Cave fails MarginTooWi
 }
 
 // This is apart from `new` so that a game without vaults has no second failure to handle.
-pub fn Cave.with_vaults(seed: u64, recipe: Recipe = Recipe {}, pinned: [Pin] = []) -> Cave
-    fails MarginTooWide | VaultRefused {
+pub fn Cave.with_vaults(
+  seed: u64,
+  recipe: Recipe = Recipe {},
+  pinned: [Pin] = [],
+  scattered: [Scatter] = [],
+) -> Cave fails MarginTooWide | VaultRefused {
   claim never panics
   claim terminates
 
-  Cave { terrain: Terrain.new(seed, recipe), vaults: Plan.new(recipe.player_width, pinned) }
+  Cave {
+    terrain: Terrain.new(seed, recipe),
+    vaults: Plan.new(recipe.player_width, pinned, scattered),
+  }
 }
 
 // Generates the chunk whose northwest cell is (64 * x, 64 * y).
@@ -88,7 +99,7 @@ pub fn Cave.chunk(self, x: Int, y: Int) -> Chunk uses nothing {
   rooms = sides.cut(cells, width)
   proof tile.rows_have_one_tile(rooms)
   key = noise.key(seed, :tunnels, x, y)
-  chosen = @vaults.site_in(x, y)
+  chosen = @vaults.site_in(seed, x, y)
   rows = if chosen is some(held) {
     doorways.connected_around(rooms, held.area(), held.floor(), width, key)
   } else {

@@ -13,7 +13,7 @@ pub type Percent = Int where 0 <= it <= 100
 const draw_bits = 8
 
 // The first part of a key, which keeps the random numbers for different jobs unrelated.
-pub type Purpose = terrain | north_door | west_door | tunnels
+pub type Purpose = terrain | north_door | west_door | tunnels | vaults
 
 // Returns the key for one job in one chunk.
 pub fn key(seed: u64, purpose: Purpose, chunk_x: Int, chunk_y: Int) -> u64 {

@@ -1,5 +1,8 @@
 // A place that a game draws by hand, and the reasons to refuse one.
 
+// Each chunk may have to ask every scattered vault whether it chose that chunk.
+pub const max_scattered = 1000
+
 // The longest side that fits in a chunk, which is for the narrowest player.
 const max_extent = 60
 
@@ -62,6 +65,9 @@ pub type Refusal =
   | in_pieces
   | too_near_a_side(chunk_x: Int, chunk_y: Int)
   | chunk_taken(chunk_x: Int, chunk_y: Int)
+  | one_in_below_one
+  | name_taken
+  | too_many
 
 pub VaultRefused is Shown {
   fn text(self) -> Text {
@@ -75,6 +81,9 @@ pub VaultRefused is Shown {
       :in_pieces => "it has two places that the player can't walk between while wholly inside it"
       :too_near_a_side(x, y) => "its pin in chunk ({x}, {y}) is too near a side"
       :chunk_taken(x, y) => "chunk ({x}, {y}) has a pin already"
+      :one_in_below_one => "its one_in is below 1"
+      :name_taken => "another scattered vault has its name"
+      :too_many => "a cave can scatter at most {max_scattered} vaults"
     }
 
     "the vault \"{@name}\" is refused: {why}"

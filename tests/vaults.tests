@@ -1,5 +1,7 @@
 // Vaults, as a game sees them.
-import caves { Cave, Chunk, Mark, Pin, PlacedVault, Recipe, Refusal, Side, Vault, VaultRefused }
+import caves {
+  Cave, Chunk, Mark, Pin, PlacedVault, Recipe, Refusal, Scatter, Side, Vault, VaultRefused,
+}
 import /src/plain { Cells }
 import /src/samples { shrine_rows }
 
@@ -139,6 +141,132 @@ test "a recipe's margin is limited as it is without vaults" {
   expect Cave.with_vaults(2027, Recipe { tiny_pocket: 300 }, [
     shrine_pin(),
   ]) fails caves.MarginTooWide { margin: 326 }
+}
+
+fn patch(cave: Cave, side: Int) -> List<Chunk> {
+  List.filled_by(side * side, i => cave.chunk(i % side, i / side))
+}
+
+fn scatter(name: Str, one_in: Int) -> Scatter {
+  Scatter { vault: Vault.new(name, shrine_rows), one_in }
+}
+
+test "a shrine that's scattered in every chunk takes every turn, and goes as far as it fits" {
+  chunks = patch(Cave.with_vaults(2027, scattered: [scatter("shrine", 1)]), 20)
+  for chunk in chunks {
+    expect_as_drawn(chunk, shrine_rows)
+    PlacedVault { name, x, y, width, height, turns, marks } = vault_of(chunk)
+    expect name == "shrine"
+    if turns == 1 {
+      expect (width, height) == (6, 7) and chunk.is_floor(x, y + 2) and chunk.is_floor(x, y + 3)
+      expect marks
+        == [Mark { letter: 'A', x: x + 4, y: y + 3 }, Mark { letter: 'B', x: x + 2, y: y + 1 }]
+    }
+  }
+
+  vaults = chunks.map(vault_of)
+  for turns in 0..4 { expect vaults.any(vault => vault.turns == turns) }
+  expect vaults.map(vault => vault.x).min() == 3 and vaults.map(vault => vault.y).min() == 3
+  expect vaults.map(vault => vault.x + vault.width - 1).max() == 60
+  expect vaults.map(vault => vault.y + vault.height - 1).max() == 60
+}
+
+test "one that's kept upright never turns" {
+  upright = Scatter { ..scatter("shrine", 1), is_upright: true }
+  chunks = patch(Cave.with_vaults(2027, scattered: [upright]), 20)
+  expect chunks.all(chunk => vault_of(chunk).turns == 0)
+}
+
+test "a buried shrine gets no moat" {
+  var beside_walls = List<Bool>()
+  for chunk in patch(Cave.with_vaults(2027, solid_rock, scattered: [scatter("shrine", 1)]), 20) {
+    vault = vault_of(chunk)
+    for y in vault.y - 1..=vault.y + vault.height {
+      for x in vault.x - 1..=vault.x + vault.width {
+        if not is_in(vault, x, y) { beside_walls.push(chunk.is_floor(x, y)) }
+      }
+    }
+  }
+
+  expect 2 * beside_walls.count(is_floor => not is_floor) > beside_walls.size
+}
+
+fn vaults_of_world(scattered: [Scatter]) -> List<PlacedVault?> {
+  patch(Cave.with_vaults(2027, scattered: scattered), 100).map(chunk => chunk.vault)
+}
+
+test "about one chunk in N has a shrine, and a well moves none, wherever it's listed" {
+  set_time_limit(300s)
+  (shrines, wells) = (scatter("shrine", 10), scatter("well", 10))
+  alone = vaults_of_world([shrines])
+  (well_last, well_first) = (vaults_of_world([shrines, wells]), vaults_of_world([wells, shrines]))
+
+  expect 850 <= alone.count(vault => vault is not none) <= 1150
+  expect 750 <= well_last.count(vault => vault?.name == "well") <= 1050
+  for at, before in alone {
+    expect well_last[at] == before or (before is none and well_last[at]?.name == "well")
+    expect well_first[at] == before or well_first[at]?.name == "well"
+    if before is none { expect well_first[at] == well_last[at] }
+  }
+
+  expect well_first != well_last
+}
+
+test "a pin takes a scattered vault's place, and changes no other chunk" {
+  shrines = [scatter("shrine", 10)]
+  before = patch(Cave.with_vaults(2027, scattered: shrines), 10)
+  at = before.find_where(chunk => chunk.vault is not none) else panic("there's no shrine")
+  pin = Pin {
+    vault: Vault.new("start", shrine_rows),
+    chunk_x: at % 10,
+    chunk_y: at / 10,
+    x: 9,
+    y: 9,
+  }
+
+  after = patch(Cave.with_vaults(2027, pinned: [pin], scattered: shrines), 10)
+  expect after[at] == Cave.with_vaults(2027, pinned: [pin]).chunk(pin.chunk_x, pin.chunk_y)
+  expect vault_of(after[at]).name == "start"
+  expect after[..at] == before[..at] and after[at + 1..] == before[at + 1..]
+}
+
+// Each is so rare that a chunk has to ask them all.
+fn rare_vaults(count: Int) -> List<Scatter> {
+  List.filled_by(count, i => scatter("vault {i + 1}", Int.max_value()))
+}
+
+test "an N below 1, a name that's scattered twice and a 1,001st scattered vault are refused" {
+  expect Cave.with_vaults(2027, scattered: [
+    scatter("shrine", each(0, -1, Int.min_value())),
+  ]) fails VaultRefused { name: "shrine", reason: :one_in_below_one }
+  twice = [scatter("shrine", 3), scatter("well", 3), scatter("shrine", 4)]
+  expect Cave.with_vaults(2027, scattered: twice) fails VaultRefused {
+    name: "shrine",
+    reason: :name_taken,
+  }
+
+  expect Cave.with_vaults(2027, scattered: rare_vaults(1001)) fails VaultRefused {
+    name: "vault 1001",
+    reason: :too_many,
+  }
+}
+
+test "a scattered vault has to fit, and to suit the player" {
+  hall = Scatter { vault: Vault.new("hall", hall_rows(59)), one_in: 1000 }
+  expect Cave.with_vaults(2027, scattered: [hall]) fails VaultRefused {
+    name: "hall",
+    reason: :too_large,
+  }
+
+  expect Cave.with_vaults(2027, Recipe { player_width: 3 }, scattered: [
+    scatter("shrine", 1000),
+  ]) fails VaultRefused { name: "shrine", reason: :too_narrow }
+}
+
+test "one vault can be pinned twice and also scattered" {
+  pins = [shrine_pin(), pin_at(shrine(), 5, 6)]
+  cave = Cave.with_vaults(2027, pinned: pins, scattered: [scatter("shrine", 1)])
+  expect vault_of(cave.chunk(0, -1)).x == 20 and vault_of(cave.chunk(0, 0)).x == 5
 }
 
 const bare_cave = Cave.new(2027)
