@@ -1,7 +1,9 @@
 // Vaults, as a game sees them.
+import parallel
 import caves {
   Cave, Chunk, Mark, Pin, PlacedVault, Recipe, Refusal, Scatter, Side, Vault, VaultRefused,
 }
+import /src/noise
 import /src/plain { Cells }
 import /src/samples { shrine_rows }
 
@@ -196,7 +198,7 @@ fn vaults_of_world(scattered: [Scatter]) -> List<PlacedVault?> {
 }
 
 test "about one chunk in N has a shrine, and a well moves none, wherever it's listed" {
-  set_time_limit(300s)
+  set_time_limit(120s)
   (shrines, wells) = (scatter("shrine", 10), scatter("well", 10))
   alone = vaults_of_world([shrines])
   (well_last, well_first) = (vaults_of_world([shrines, wells]), vaults_of_world([wells, shrines]))
@@ -267,6 +269,93 @@ test "one vault can be pinned twice and also scattered" {
   pins = [shrine_pin(), pin_at(shrine(), 5, 6)]
   cave = Cave.with_vaults(2027, pinned: pins, scattered: [scatter("shrine", 1)])
   expect vault_of(cave.chunk(0, -1)).x == 20 and vault_of(cave.chunk(0, 0)).x == 5
+}
+
+test "a cave takes 1,000 scattered vaults and 100,000 pins, even at the end of the world" {
+  set_time_limit(120s)
+  last = Pin { ..shrine_pin(), chunk_x: Int.max_value(), chunk_y: Int.min_value() }
+  pins = List.filled_by(99_999, i => Pin { ..last, chunk_x: i % 400, chunk_y: i / 400 }) + [last]
+  cave = Cave.with_vaults(2027, pinned: pins, scattered: rare_vaults(1000))
+  chunk = cave.chunk(Int.max_value(), Int.min_value())
+  expect (vault_of(chunk).x, vault_of(chunk).y) == (20, 30)
+  expect_as_drawn(chunk, shrine_rows)
+  expect cave.chunk(-1, -1).vault is none
+}
+
+// Returns a recipe for any player that a vault can suit, and a drawing that does.
+fn sample(seed: u64) -> (Recipe, List<Text>) {
+  var recipe = samples.recipe(seed)
+  if seed % 3 == 0 { recipe.player_width = 1 + Int(seed / 3 % 20) }
+  (recipe, samples.drawing(seed, recipe.player_width))
+}
+
+fn chunk_with(seed: u64, recipe: Recipe, rows: [Text], x: Int, y: Int) -> Chunk {
+  everywhere = Scatter { vault: Vault.new("sample", rows), one_in: 1 }
+  Cave.with_vaults(seed, recipe, scattered: [everywhere]).chunk(x, y)
+}
+
+test "a chunk with any vault is the plain version's" (seed: u64, x: Int, y: Int) {
+  (recipe, rows) = sample(seed)
+  chunk = chunk_with(seed, recipe, rows, x, y)
+  vault = vault_of(chunk)
+  turned = plain.turned(plain.drawn(rows.join("\n")), vault.turns)
+  (rooms, key) = (plain.rooms(seed, recipe, x, y), noise.key(seed, :tunnels, x, y))
+  expect plain.cells_of_rows(chunk.rows)
+    == plain.with_vault(rooms, turned, vault.x, vault.y, recipe.player_width, key)
+}
+
+test "any vault is as drawn, keeps the openings, and cuts nothing off, even when it's locked" (
+  seed: u64,
+  x: Int,
+  y: Int,
+) {
+  (recipe, rows) = sample(seed)
+  (chunk, bare) = (chunk_with(seed, recipe, rows, x, y), Cave.new(seed, recipe).chunk(x, y))
+  expect_as_drawn(chunk, rows)
+  for side in Side.all { expect chunk.openings(side) == bare.openings(side) }
+  for cells in [plain.cells_of_rows(chunk.rows), locked(chunk)] {
+    expect plain.coverable(cells, recipe.player_width) == cells
+    expect plain.regions(plain.standing_places(cells, recipe.player_width)).size == 1
+  }
+}
+
+test "each drawing of 4 by 4 cells is refused just when the plain version finds fault" {
+  width = each(1..=3)
+  for bits in 0..1 << 16 {
+    cells = plain.square(4, (x, y) => (bits >> (4 * y + x)) & 1 == 1)
+    rows = cells.map(row => row.map(is_floor => if is_floor { "." } else { "#" }).join(""))
+    drawn = Vault.new("square", rows) catch refused {
+      expect refused.reason == :no_doorway and bits & 0b1111_1001_1001_1111 == 0
+      continue
+    }
+
+    expect refusal_of(pin_at(drawn, 20, 30), width)
+      == if plain.coverable(cells, width) != cells {
+        :too_narrow
+      } else if plain.regions(plain.standing_places(cells, width)).size > 1 {
+        :in_pieces
+      } else {
+        none
+      }
+  }
+}
+
+test "threads that share a cave get the vaults that one thread would, in either order" {
+  cave = Cave.with_vaults(5, pinned: [shrine_pin()], scattered: [scatter("well", 2)])
+  spots = List.filled_by(16, i => (i % 4 - 1, i / 4 - 1))
+  expect parallel.map(spots, ((x, y)) => cave.chunk(x, y))
+    == spots.reversed().map(((x, y)) => cave.chunk(x, y)).reversed()
+}
+
+// A game saves no chunks, so a change to this number moves its players' vaults.
+test "a seed gives the vaults that it always has" {
+  var hash: u64 = 0
+  cave = Cave.with_vaults(2027, scattered: [scatter("shrine", 3), scatter("well", 2)])
+  for chunk in patch(cave, 6) {
+    for row in chunk.rows { hash = noise.word(hash ^ row, 0) }
+  }
+
+  expect hash == 17_263_248_249_655_587_686
 }
 
 const bare_cave = Cave.new(2027)
