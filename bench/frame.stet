@@ -1,9 +1,9 @@
-// Times chunks of the default recipe and of the costliest ones that are accepted, and fails if a
-// recipe's chunks don't fit in a frame.
+// Times chunks of the default recipe and of the costliest ones that are accepted, with vaults and
+// without, and fails if a cave's chunks don't fit in a frame.
 //
 // test/costliest.sh runs it on an optimized build, since a development one is up to 100 times
 // slower.
-import caves { Cave, Recipe }
+import caves { Cave, Pin, Recipe, Scatter, Vault }
 
 const frame = 16_666us
 const most_on_average = frame / 4
@@ -30,16 +30,17 @@ fn costliest() -> List<(Text, Recipe)> {
     ),
     (
       "the costliest in a sweep",
-      sweep().max_by(each => rough_time(each)) else panic("the sweep is empty"),
+      sweep([1, 2, 8, 31, 62]).max_by(each => rough_time(bare_cave(each)))
+        else panic("the sweep is empty"),
     ),
   ]
 }
 
 // Returns recipes that share out the whole margin in different ways, for every share of floor. A
 // change to the code can make another recipe the costliest, so that one is searched for each time.
-fn sweep() -> List<Recipe> {
+fn sweep(player_widths: [caves.PlayerWidth]) -> List<Recipe> {
   var all = List<Recipe>()
-  for player_width in [1, 2, 8, 31, 62] {
+  for player_width in player_widths {
     room = caves.max_margin - Recipe { passes: [], tiny_pocket: 0, player_width }.margin()
     for times in [0, 1, room / 2, room] {
       tiny_pocket = u16(room - times)
@@ -52,8 +53,51 @@ fn sweep() -> List<Recipe> {
   all
 }
 
-fn rough_time(recipe: Recipe) -> Duration {
-  cave = Cave.new(1, recipe) catch _ { panic("the sweep keeps within the margin") }
+fn bare_cave(recipe: Recipe) -> Cave {
+  Cave.new(1, recipe) catch _ { panic("the sweep keeps within the margin") }
+}
+
+// A closet leaves the most pockets to join, a gallery makes the longest detours, and a hall has the
+// most marks and leaves only the hardest rock to dig.
+type Shape = closet | gallery | hall
+
+fn Shape.vault(self, player_width: Int) -> Vault {
+  longest = 62 - 2 * player_width
+  width = if self is :closet { player_width } else { longest }
+  height = if self is :hall { longest } else { player_width }
+
+  // Its south side has as many separate doorways as fit.
+  teeth = ("A".repeat(player_width) + "#").repeat(width / (player_width + 1)).pad_end(width, '#')
+  var rows = List.filled(height, "A".repeat(width))
+  if self is :hall { rows[height - 1] = teeth }
+  Vault.new(@name, rows)
+}
+
+fn Shape.everywhere(self, recipe: Recipe) -> Cave {
+  (Cave.with_vaults(
+    1,
+    recipe,
+    scattered: [Scatter { vault: @vault(recipe.player_width), one_in: 1 }],
+  )) catch _ {
+    panic("each shape suits its player")
+  }
+}
+
+// Half of the chunks that are timed have a pin, and the rest get the last of the scattered vaults.
+fn crowded_cave() -> Cave {
+  hall = Shape.hall.vault(2)
+  last = Pin { vault: hall, chunk_x: Int.max_value(), chunk_y: Int.min_value(), x: 3, y: 3 }
+  pins = List.filled_by(99_999, i => Pin { ..last, chunk_x: i % 400 * 2, chunk_y: i / 400 })
+  var scattered = List<Scatter>()
+  for i in 1..caves.max_scattered {
+    scattered.push(Scatter { vault: Vault.new("{i}", ["..", ".."]), one_in: Int.max_value() })
+  }
+
+  scattered.push(Scatter { vault: hall, one_in: 1 })
+  Cave.with_vaults(2027, Recipe {}, pins + [last], scattered)
+}
+
+fn rough_time(cave: Cave) -> Duration {
   time_chunk(cave, 0, 0) + time_chunk(cave, 1, 0) + time_chunk(cave, 2, 0)
 }
 
@@ -71,21 +115,35 @@ fn time_chunk(cave: Cave, x: Int, y: Int) -> Duration {
   best
 }
 
-fn main() -> u8 {
-  var is_too_slow = false
-  for (name, recipe) in recipes() + costliest() {
-    cave = Cave.new(2027, recipe)
-    var total = 0s, slowest = 0s
-    for i in 0..chunk_count {
-      time = time_chunk(cave, i % 10, i / 10)
-      total += time
-      slowest = max(slowest, time)
-    }
-
-    mean = total / chunk_count
-    Console.print("{name}: mean {mean.micros()} us, slowest {slowest.micros()} us, for {recipe}")
-    if slowest > frame or mean > most_on_average { is_too_slow = true }
+// Prints a cave's times, and returns true if they leave most of a frame.
+fn fits_in_a_frame(name: Str, cave: Cave, recipe: Recipe) -> Bool {
+  var total = 0s, slowest = 0s
+  for i in 0..chunk_count {
+    time = time_chunk(cave, i % 10, i / 10)
+    total += time
+    slowest = max(slowest, time)
   }
 
-  if is_too_slow { 1 } else { 0 }
+  mean = total / chunk_count
+  Console.print("{name}: mean {mean.micros()} us, slowest {slowest.micros()} us, for {recipe}")
+  slowest <= frame and mean <= most_on_average
+}
+
+fn main() -> u8 {
+  var verdicts = List<Bool>()
+  for (name, recipe) in recipes() + costliest() {
+    verdicts.push(fits_in_a_frame(name, Cave.new(2027, recipe), recipe))
+  }
+
+  crowded = crowded_cave()
+  verdicts.push(fits_in_a_frame("1,000 scattered vaults and 100,000 pins", crowded, Recipe {}))
+  verdicts.push(time_chunk(crowded, Int.max_value(), Int.min_value()) <= frame)
+
+  for shape in Shape.all {
+    recipe = sweep([1, 2, 20]).max_by(each => rough_time(shape.everywhere(each)))
+      else panic("the sweep is empty")
+    verdicts.push(fits_in_a_frame("the costliest {shape.name}", shape.everywhere(recipe), recipe))
+  }
+
+  if verdicts.has(false) { 1 } else { 0 }
 }
