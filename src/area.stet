@@ -1,5 +1,6 @@
 // A rectangle of a chunk's cells.
 import ./pinches { PlayerWidth }
+import ./points { Point }
 import ./runs
 import ./tile { Tile }
 
@@ -12,6 +13,30 @@ pub data Area { west: Offset, north: Offset, east: Offset, south: Offset }
 
 // Returns the places where a player would be over one of its cells.
 pub inline fn Area.places_over(self, width: PlayerWidth) -> Tile {
+  claim every p: Point {
+    tile.has(result, p) == (p.is_between(0, 64) and @is_under(p, width))
+  }
+
   row = runs.span(@west - width + 1, @east)
   tile.build((v, k) => if @north - width < 8 * k + v < @south { row } else { 0 })
+}
+
+// The rest is for claims.
+
+pub spec fn Area.has(self, p: Point) -> Bool { @west <= p.x < @east and @north <= p.y < @south }
+
+// True if a player at this place is over one of its cells.
+pub spec fn Area.is_under(self, place: Point, width: Int) -> Bool {
+  @west - width < place.x < @east and @north - width < place.y < @south
+}
+
+// True if the player can pass it on each side, clear of the chunk's outermost cells.
+pub spec fn Area.leaves_room(self, width: Int) -> Bool {
+  width < @west and @east < 64 - width and width < @north and @south < 64 - width
+}
+
+pub spec fn Area.is_rock_in(self, floor: Tile) -> Bool {
+  every p: Point {
+    if tile.has(floor, p) { not @has(p) }
+  }
 }

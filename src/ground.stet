@@ -29,14 +29,33 @@ pub type Ground {
   pub readonly keep_out: Area?,
   pub readonly width: ProofOnly<PlayerWidth>,
 }
-  claim every p: Point { has(@diggable, p) == is_diggable(@width, p) }
+  claim every p: Point { has(@diggable, p) == can_dig(@width, @keep_out, p) }
   claim every p: Point {
-    has(@inner, p) == p.is_between(rim_width, 65 - @width - rim_width)
+    has(@inner, p)
+      == (p.is_between(rim_width, 65 - @width - rim_width) and is_clear(@width, @keep_out, p))
   }
   claim is_within(@soft, @inner) and is_within(@inner, @near_inner)
 
 // True if a player at this place is clear of the chunk's outermost cells.
 pub spec fn is_diggable(width: Int, p: Point) -> Bool { p.is_between(1, 64 - width) }
+
+pub spec fn is_clear(width: Int, keep_out: Area?, p: Point) -> Bool {
+  not (keep_out is some(vault) and vault.is_under(p, width))
+}
+
+pub spec fn can_dig(width: Int, keep_out: Area?, p: Point) -> Bool {
+  is_diggable(width, p) and is_clear(width, keep_out, p)
+}
+
+// True if none of the places is over the area, and a tunnel can go around it.
+pub spec fn can_go_around(places: Tile, width: Int, keep_out: Area?) -> Bool {
+  opaque
+
+  vault = keep_out else return true
+  vault.leaves_room(width) and every p: Point {
+    if has(places, p) { not vault.is_under(p, width) }
+  }
+}
 
 // A place in a corner is the only kind that has no diggable one beside it. For such a place, this
 // is the next along the north or south side.
@@ -57,7 +76,7 @@ pub spec fn has_ways_out(places: Tile, width: Int) -> Bool {
 }
 
 pub inline fn Ground.new(width: PlayerWidth, key: u64, keep_out: Area?) -> Ground {
-  claim result.width == width
+  claim result.width == width and result.keep_out == keep_out
 
   blocked = if keep_out is some(vault) { vault.places_over(width) } else { tile.empty }
   diggable = tile.difference(places_clear_of_sides(width, 1), blocked)
@@ -96,11 +115,12 @@ pub simd fn Ground.nearest_goal(self, places: Tile, reached: Tile, edit waves: W
     is_within(reached, places),
     regions.is_flooded(reached, places)
   proved require meets(reached, places), not is_within(places, reached)
+  proved require can_go_around(places, @width, @keep_out)
   claim has(places, tile.point_of(result)) and not has(reached, tile.point_of(result))
   claim waves.count() >= 1
     and waves.starts == reached
     and is_next_to(waves.newest, tile.point_of(result))
-  claim every p: Point { has(waves.diggable, p) == is_diggable(@width, p) }
+  claim every p: Point { has(waves.diggable, p) == can_dig(@width, @keep_out, p) }
   claim never panics
   claim terminates
 
@@ -108,10 +128,9 @@ pub simd fn Ground.nearest_goal(self, places: Tile, reached: Tile, edit waves: W
   goals = tile.difference(places, reached)
   near_goals = tile.intersection(tile.neighbors(goals), @diggable)
 
-  // Each period takes the search at least one step from `from` toward `to`.
+  // The search ends, at the latest, when it has got from `from` to `to`.
   spec (from, to) = (out_of_corner(@width, some_point(reached)), some_point(near_goals))
-  spec var periods = 0
-  proof search_has_two_ends(places, reached, goals, near_goals, @width)
+  proof search_has_two_ends(places, reached, goals, near_goals, @width, @keep_out)
 
   // `cross_rim` expects a short way across the rim, and a vault can make that a long one.
   can_skip = @keep_out is none
@@ -123,22 +142,22 @@ pub simd fn Ground.nearest_goal(self, places: Tile, reached: Tile, edit waves: W
 
   if not can_skip or tile.overlaps(near_goals, @inner) {
     loop {
-      // The search has all that's within `periods` steps of `from`, so it can't go on beyond `to`.
-      invariant periods >= 0 and has_all_within(waves.newest, @width, from, periods)
-      decreases from.distance(to) - periods
+      invariant has(waves.newest, from)
+      decreases regions.missing(waves.newest)
 
       waves.make_room(rim_period)
       spec before = waves.newest
       if @add_period_until(near_goals, edit waves) { break }
-      proof spreads_a_step(before, waves.newest, @width, from, periods)
-      spec periods += 1
+      proof search_gains_ground(self, before, waves.newest, from, to)
     }
   } else {
     // Only a wave of the rim can arrive. And once the search is nearer to a goal than any inner
     // place is, the other waves can't catch up.
     prove has(near_goals, to) and has(waves.newest, from)
     approach = @cross_rim(tile.load(near_goals), waves.last())
+    spec var periods = 0
     while not tile.overlaps(waves.last(), approach.places) {
+      // The search has all that's within `periods` steps of `from`, so it can't go on beyond `to`.
       invariant periods >= 0 and has_all_within(waves.newest, @width, from, periods)
       decreases from.distance(to) - periods
 
@@ -163,7 +182,7 @@ type Crossing { places: Tile, steps: u8 }
 
 // Spreads from some places until they meet some others, or are next to an inner one.
 inline fn Ground.cross_rim(self, starts: Tile, others: Tile) -> Crossing {
-  proved require has_way_in(starts, @width), has_way_in(others, @width)
+  proved require @keep_out is none, has_way_in(starts, @width), has_way_in(others, @width)
   claim is_within(starts, result.places) and is_no_further(result.places, starts, result.steps)
   claim never panics
   claim terminates
@@ -191,7 +210,7 @@ inline fn Ground.cross_rim(self, starts: Tile, others: Tile) -> Crossing {
 }
 
 inline fn Ground.add_rim_waves(self, count: u8, edit waves: Waves) {
-  proved require @is_searched_by(waves)
+  proved require @keep_out is none, @is_searched_by(waves)
   claim waves.continues(old waves)
   claim every p: Point {
     if has(old waves.newest, p) and is_way_in(@width, p) {
@@ -222,7 +241,7 @@ inline fn Ground.add_rim_waves(self, count: u8, edit waves: Waves) {
 
 simd fn Ground.add_period(self, edit waves: Waves) {
   proved require @is_searched_by(waves), waves.room() >= rim_period
-  claim waves.continues(old waves) and has_spread(old waves.newest, waves.newest, @width)
+  claim waves.continues(old waves) and has_spread(old waves.newest, waves.newest, @width, @keep_out)
 
   _ = @spread_for_period(edit waves, _ => false)
 }
@@ -233,7 +252,8 @@ simd fn Ground.add_period_until(self, targets: Tile, edit waves: Waves) -> Bool 
   claim if result {
     meets(waves.newest, targets)
   } else {
-    has_spread(old waves.newest, waves.newest, @width) and not meets(old waves.newest, targets)
+    has_spread(old waves.newest, waves.newest, @width, @keep_out)
+      and not meets(old waves.newest, targets)
   }
 
   @spread_for_period(edit waves, seen => tile.overlaps(seen, targets))
@@ -246,13 +266,15 @@ inline fn Ground.spread_for_period(self, edit waves: Waves, has_arrived: fn(Tile
   claim if result {
     has_arrived(waves.newest)
   } else {
-    has_spread(old waves.newest, waves.newest, @width) and not has_arrived(old waves.newest)
+    has_spread(old waves.newest, waves.newest, @width, @keep_out)
+      and not has_arrived(old waves.newest)
   }
 
   var seen = waves.last()
   for left in reverse 0..rim_period / hard_period {
     invariant left > 0
-      or (has_spread(old waves.newest, seen, @width) and not has_arrived(old waves.newest))
+      or (has_spread(old waves.newest, seen, @width, @keep_out)
+        and not has_arrived(old waves.newest))
 
     for step in 1..hard_period {
       invariant waves.continues(old waves)

@@ -31,3 +31,8 @@ pub spec fn Point.distance(self, other: Point) -> Int {
 pub spec fn Point.is_within(self, radius: Int, other: Point) -> Bool {
   other.x - radius <= @x <= other.x + radius and other.y - radius <= @y <= other.y + radius
 }
+
+// True if it's in the rectangle that has these two cells at opposite corners.
+pub spec fn Point.is_in_box(self, a: Point, b: Point) -> Bool {
+  min(a.x, b.x) <= @x <= max(a.x, b.x) and min(a.y, b.y) <= @y <= max(a.y, b.y)
+}

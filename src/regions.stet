@@ -147,6 +147,28 @@ pub proof fn joins_up(a: Tile, b: Tile, both: Tile) {
   claim is_joined(both)
 }
 
+// A rectangle of open cells is all on one side of a seal.
+pub proof fn box_is_not_split(piece: Tile, open: Tile, from: Point, to: Point) {
+  require is_sealed(piece, open)
+  require every p: Point {
+    if p.is_in_box(from, to) { has(open, p) }
+  }
+
+  decreases from.distance(to)
+  claim has(piece, from) == has(piece, to)
+
+  if from != to {
+    next = if from.x != to.x {
+      from.moved(if from.x < to.x { 1 } else { -1 }, 0)
+    } else {
+      from.moved(0, if from.y < to.y { 1 } else { -1 })
+    }
+
+    box_is_not_split(piece, open, next, to)
+    prove has(open, from) and has(open, next)
+  }
+}
+
 pub proof fn joined_cells_have_paths(cells: Tile, from: Point) {
   require is_joined(cells), has(cells, from)
   claim every to: Point {

@@ -41,25 +41,38 @@ pub spec fn is_dug_from(rooms: Tile, floor: Tile) -> Bool {
   }
 }
 
+// True if any area to keep out of is all rock, and a tunnel can go around it.
+pub spec fn keeps_out(floor: Tile, width: Int, keep_out: Area?) -> Bool {
+  opaque
+
+  vault = keep_out else return true
+  vault.leaves_room(width) and vault.is_rock_in(floor)
+}
+
 // No tunnel touches the chunk's outermost cells, since the neighbors wouldn't know of it. So each
 // part of the floor needs a place that's clear of those cells, or is one step from being so. Nor
-// does one touch `keep_out`, which has to be all rock, with room for a tunnel on each side of it.
+// does one touch `keep_out`.
 pub simd fn connected(rooms: Rows, width: PlayerWidth, key: u64, keep_out: Area? = none) -> Rows {
   spec before = tile.of_rows(rooms)
 
   // This is about `before`, but a `proved require` mustn't call ordinary code (see AGENTS.md).
   proved require every cells: Tile {
-    if tile.is_of_rows(cells, rooms) { has_no_nook(cells, width) }
+    if tile.is_of_rows(cells, rooms) {
+      has_no_nook(cells, width) and keeps_out(cells, width, keep_out)
+    }
   }
 
   claim is_joined(tile.places(tile.of_rows(result), width))
   claim is_dug_from(before, tile.of_rows(result))
+    and keeps_out(tile.of_rows(result), width, keep_out)
   claim if has_no_pinch(before, width) { has_no_pinch(tile.of_rows(result), width) }
   claim never panics
   claim terminates
 
   // This is what the `proved require` comes to.
-  prove tile.is_of_rows(before, rooms) and has_no_nook(before, width)
+  prove tile.is_of_rows(before, rooms)
+    and has_no_nook(before, width)
+    and keeps_out(before, width, keep_out)
   var dig = Dig {}
   tile.store(edit dig.floor, tile.of_rows(rooms))
   tile.store(edit dig.places, tile.places(tile.load(dig.floor), width))
@@ -79,10 +92,12 @@ pub simd fn connected(rooms: Rows, width: PlayerWidth, key: u64, keep_out: Area?
     decreases regions.missing(dig.reached)
 
     proof nooks_stay_away(before, dig.floor, dig.places, width)
+    proof places_keep_out(dig.floor, dig.places, width, keep_out)
     goal = rock.nearest_goal(dig.places, dig.reached, edit waves)
-    spec reached = dig.reached
+    spec (floor, reached) = (dig.floor, dig.reached)
     dig.tunnel_to(goal, waves, width, key)
     proof regions.fewer_missing(reached, dig.reached)
+    proof tunnel_keeps_out(floor, dig.floor, waves.diggable, width, keep_out)
     if dig.is_done() {
       rows = tile.to_rows(dig.floor)
       proof tile.same_cells(tile.of_rows(rows), dig.floor)
@@ -106,9 +121,12 @@ simd fn Dig.tunnel_to(edit self, goal: tile.Cell, waves: Waves, width: PlayerWid
 
   proved require @is_sound(width), has(@places, target), not has(@reached, target)
   proved require waves.count() >= 1, waves.starts == @reached, tile.is_next_to(waves.newest, target)
-  proved require every p: Point { has(waves.diggable, p) == ground.is_diggable(width, p) }
+  proved require every p: Point {
+    if has(waves.diggable, p) { ground.is_diggable(width, p) }
+  }
+
   claim @is_sound(width) and is_within(old @reached, @reached) and has(@reached, target)
-  claim is_dug_from(old @floor, @floor)
+  claim is_dug_from(old @floor, @floor) and is_dug_within(old @floor, @floor, waves.diggable, width)
   claim if has_no_pinch(old @floor, width) { has_no_pinch(@floor, width) }
 
   // Each step of the walk has to wait for the last, so the goal's region is flooded meanwhile.
@@ -133,6 +151,7 @@ simd fn Dig.tunnel_to(edit self, goal: tile.Cell, waves: Waves, width: PlayerWid
   proof ends_a_trail(waves, @reached, target, walk.point())
   floor = tile.union(@floor, tile.covered(tile.load(@reached), width))
   proof digs_a_way(@floor, floor, @reached, width)
+  proof digs_within(@floor, floor, @reached, waves.diggable, width)
   tile.store(edit @floor, floor)
   places = tile.places(floor, width)
   tile.store(edit @places, places)

@@ -1,5 +1,5 @@
 // Why a search arrives. The diggable places are a square, so a search that enters them all spreads
-// like a diamond.
+// like a diamond. A vault makes a hole in that square, but leaves it in one piece.
 part of ground
 
 spec fn Ground.is_searched_by(self, waves: Waves) -> Bool {
@@ -58,9 +58,9 @@ spec fn is_no_further(places: Tile, starts: Tile, steps: Int) -> Bool {
 }
 
 // True if `after` has all of `before`, and each diggable place next to it.
-spec fn has_spread(before: Tile, after: Tile, width: Int) -> Bool {
+spec fn has_spread(before: Tile, after: Tile, width: Int, keep_out: Area?) -> Bool {
   is_within(before, after) and every p: Point {
-    if is_diggable(width, p) and is_next_to(before, p) { has(after, p) }
+    if can_dig(width, keep_out, p) and is_next_to(before, p) { has(after, p) }
   }
 }
 
@@ -68,7 +68,7 @@ proof fn spreads_a_step(before: Tile, after: Tile, width: PlayerWidth, from: Poi
   require is_way_in(width, from),
     steps >= 0,
     has_all_within(before, width, from, steps),
-    has_spread(before, after, width)
+    has_spread(before, after, width, none)
   claim has_all_within(after, width, from, steps + 1)
 }
 
@@ -116,19 +116,23 @@ proof fn search_has_two_ends(
   goals: Tile,
   near_goals: Tile,
   width: PlayerWidth,
+  keep_out: Area?,
 ) {
+  require can_go_around(places, width, keep_out)
   require has_ways_out(places, width),
     is_within(reached, places),
     regions.is_flooded(reached, places)
   require meets(reached, places), not is_within(places, reached)
   require every p: Point { has(goals, p) == (has(places, p) and not has(reached, p)) }
   require every p: Point {
-    has(near_goals, p) == (is_diggable(width, p) and is_next_to(goals, p))
+    has(near_goals, p) == (can_dig(width, keep_out, p) and is_next_to(goals, p))
   }
 
   spec from = out_of_corner(width, some_point(reached))
 
   claim has_ways_out(reached, width) and has(reached, from) and is_way_in(width, from)
+  claim is_clear(width, keep_out, from)
+  claim if keep_out is some(vault) { vault.leaves_room(width) }
   claim has(near_goals, some_point(near_goals))
 
   goal = out_of_corner(width, some_point(goals))
@@ -136,6 +140,43 @@ proof fn search_has_two_ends(
   prove has(reached, from) and is_way_in(width, from)
   prove not from.is_beside(goal) and from != goal
   prove is_next_to(near_goals, goal)
+}
+
+proof fn search_gains_ground(rock: Ground, before: Tile, after: Tile, from: Point, to: Point) {
+  spec width = rock.width
+
+  require if rock.keep_out is some(vault) { vault.leaves_room(width) }
+  require has(before, from), is_way_in(width, from), is_clear(width, rock.keep_out, from)
+  require has(rock.diggable, to),
+    not has(before, to),
+    has_spread(before, after, width, rock.keep_out)
+
+  claim regions.missing(after) < regions.missing(before)
+
+  regions.fewer_missing(before, after)
+  if is_within(after, before) {
+    start = nearest(from, 1, 64 - width)
+    prove has(rock.diggable, start) and has(before, start)
+    prove regions.is_sealed(before, rock.diggable)
+    leads_to_the_northwest(rock, before, start)
+    leads_to_the_northwest(rock, before, to)
+  }
+}
+
+// From south of a vault, the way is west and then north. From anywhere else, it's north and then
+// west.
+proof fn leads_to_the_northwest(rock: Ground, piece: Tile, from: Point) {
+  spec northwest = Point { x: 1, y: 1 }
+
+  require if rock.keep_out is some(vault) { vault.leaves_room(rock.width) }
+  require regions.is_sealed(piece, rock.diggable), has(rock.diggable, from)
+
+  claim has(piece, from) == has(piece, northwest)
+
+  is_south_of_it = rock.keep_out is some(vault) and from.y >= vault.south
+  bend = if is_south_of_it { Point { x: 1, y: from.y } } else { Point { x: from.x, y: 1 } }
+  regions.box_is_not_split(piece, rock.diggable, from, bend)
+  regions.box_is_not_split(piece, rock.diggable, bend, northwest)
 }
 
 proof fn approach_arrives(

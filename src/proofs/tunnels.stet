@@ -106,3 +106,51 @@ proof fn digs_a_way(before: Tile, after: Tile, way: Tile, width: PlayerWidth) {
 
   claim if has_no_pinch(before, width) { has_no_pinch(after, width) }
 }
+
+// True if all the new floor is under a player at one of the diggable places.
+spec fn is_dug_within(before: Tile, after: Tile, diggable: Tile, width: Int) -> Bool {
+  opaque
+
+  every p: Point {
+    if has(after, p) { has(before, p) or tile.is_covered(diggable, width, p) }
+  }
+}
+
+proof fn digs_within(before: Tile, after: Tile, way: Tile, diggable: Tile, width: PlayerWidth) {
+  require every p: Point {
+    if has(way, p) { fits(before, width, p) or has(diggable, p) }
+  }
+
+  require every p: Point {
+    if has(after, p) { has(before, p) or tile.is_covered(way, width, p) }
+  }
+
+  claim is_dug_within(before, after, diggable, width)
+}
+
+proof fn places_keep_out(floor: Tile, places: Tile, width: PlayerWidth, keep_out: Area?) {
+  require keeps_out(floor, width, keep_out),
+    every p: Point { has(places, p) == fits(floor, width, p) }
+  claim ground.can_go_around(places, width, keep_out)
+
+  if keep_out is some(vault) {
+    prove every p: Point {
+      if has(places, p) { not vault.is_under(p, width) }
+    } by {
+      shared = Point { x: max(p.x, vault.west), y: max(p.y, vault.north) }
+      prove if vault.is_under(p, width) { has(floor, shared) and vault.has(shared) }
+    }
+  }
+}
+
+proof fn tunnel_keeps_out(
+  before: Tile,
+  after: Tile,
+  diggable: Tile,
+  width: PlayerWidth,
+  keep_out: Area?,
+) {
+  require keeps_out(before, width, keep_out), is_dug_within(before, after, diggable, width)
+  require every p: Point { has(diggable, p) == ground.can_dig(width, keep_out, p) }
+  claim keeps_out(after, width, keep_out)
+}
