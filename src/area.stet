@@ -2,7 +2,7 @@
 import ./pinches { PlayerWidth }
 import ./points { Point }
 import ./runs
-import ./tile { Tile }
+import ./tile { Rows, Tile }
 
 // A column or a row of a chunk.
 pub type Offset = Int where 0 <= it < 64
@@ -39,4 +39,31 @@ pub spec fn Area.is_rock_in(self, floor: Tile) -> Bool {
   every p: Point {
     if tile.has(floor, p) { not @has(p) }
   }
+}
+
+pub spec fn Area.has_on_edge(self, p: Point) -> Bool {
+  @has(p) and (p.x == @west or p.x == @east - 1 or p.y == @north or p.y == @south - 1)
+}
+
+// The cell of the area that's nearest to `p`.
+pub spec fn Area.nearest(self, p: Point) -> Point {
+  Point { x: min(max(p.x, @west), @east - 1), y: min(max(p.y, @north), @south - 1) }
+}
+
+// True if `p` is straight outward from its nearest cell, by at most so many.
+pub spec fn Area.faces(self, p: Point, depth: Int) -> Bool {
+  not @has(p)
+    and ((@west <= p.x < @east and @north - depth <= p.y < @south + depth)
+      or (@north <= p.y < @south and @west - depth <= p.x < @east + depth))
+}
+
+// Returns the floor with the whole area counted as rock.
+pub spec fn Area.locked(self, rows: Rows) -> Rows {
+  opaque
+
+  claim every p: Point {
+    tile.rows_have(result, p) == (tile.rows_have(rows, p) and not @has(p))
+  }
+
+  tile.to_rows(tile.difference(tile.of_rows(rows), @places_over(1)))
 }

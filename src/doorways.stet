@@ -1,9 +1,15 @@
 // Sets a vault into a chunk, and joins its doorways to the cave around it.
-import ./area { Area }
+import ./area { Area, Offset }
+import ./border
+import ./ground
 import ./pinches { PlayerWidth }
+import ./points { Point }
+import ./regions { is_joined }
 import ./runs
-import ./tile { Rows }
-import ./tunnels
+import ./tile { Rows, Tile, fits, has, rows_have }
+import ./tunnels { has_no_nook, has_no_pinch }
+
+part proofs/doorways
 
 // Returns the finished chunk, in which the vault's area has the floor `inside` and no other.
 //
@@ -16,29 +22,123 @@ pub simd fn connected_around(
   width: PlayerWidth,
   key: u64,
 ) -> Rows {
+  spec before = tile.of_rows(rooms)
+  spec after = tile.of_rows(result)
+  spec locked = tile.of_rows(vault.locked(result))
+
+  proved require vault.leaves_room(width),
+    every p: Point {
+      if rows_have(inside, p) { vault.has(p) }
+    }
+
+  proved require every cells: Tile {
+    if tile.is_of_rows(cells, rooms) { has_no_nook(cells, width) and has_no_pinch(cells, width) }
+  }
+
+  proved require every cells: Tile {
+    if tile.is_of_rows(cells, inside) { has_no_pinch(cells, width) }
+  }
+
+  claim is_set_in(after, vault, tile.of_rows(inside), width)
+  claim is_walkable(locked, width)
+  claim if can_be_visited(vault, tile.of_rows(inside), width) { is_walkable(after, width) }
+  claim keeps_the_rest(before, locked, width, vault) and keeps_the_rest(before, after, width, vault)
+  claim never panics
+  claim terminates
+
+  // This is what the `proved require`s come to.
+  prove tile.is_of_rows(before, rooms) and tile.is_of_rows(tile.of_rows(inside), inside)
+
   // The vault can leave a sliver of floor beside it that's too thin to enter.
   cleared = tile.of_rows(with_doorways(rooms, vault, inside, width))
   trimmed = tile.covered(tile.places(cleared, width), width)
 
-  outside = tunnels.connected(tile.to_rows(trimmed), width, key, vault)
-  tile.to_rows(tile.union(tile.of_rows(outside), tile.of_rows(inside)))
+  proof is_ready_to_dig(before, vault, tile.of_rows(inside), cleared, trimmed, width)
+  proof tile.rows_have_one_tile(tile.to_rows(trimmed))
+  proof tile.same_cells(tile.of_rows(tile.to_rows(trimmed)), trimmed)
+  outside = tile.of_rows(tunnels.connected(tile.to_rows(trimmed), width, key, vault))
+  rows = tile.to_rows(tile.union(outside, tile.of_rows(inside)))
+  proof {
+    tile.same_cells(tile.of_rows(vault.locked(rows)), outside)
+    digging_keeps_the_rest(before, trimmed, outside, width, vault)
+    digging_keeps_the_rest(before, outside, tile.of_rows(rows), width, vault)
+    prove is_set_in(tile.of_rows(rows), vault, tile.of_rows(inside), width)
+    if can_be_visited(vault, tile.of_rows(inside), width) {
+      opens_the_doors(tile.of_rows(rows), vault, tile.of_rows(inside), outside, width)
+    }
+  }
+
+  rows
 }
 
 // Fills the vault's area with rock, and clears each doorway outward for the player to stand at it.
 fn with_doorways(rooms: Rows, vault: Area, inside: Rows, width: PlayerWidth) -> Rows {
-  Area { west, north, east, south } = vault
+  proved require vault.leaves_room(width)
+  claim every p: Point {
+    rows_have(result, p) == is_floor_outside(rooms, vault, inside, width, p)
+  }
+
   var floor = rooms
   for y in 0..64 {
-    if north - width <= y < north {
-      floor[y] |= inside[north]
-    } else if south <= y < south + width {
-      floor[y] |= inside[south - 1]
-    } else if north <= y < south {
-      floor[y] &= ~runs.span(west, east)
-      if (inside[y] >> west) & 1 == 1 { floor[y] |= runs.span(west - width, west) }
-      if (inside[y] >> (east - 1)) & 1 == 1 { floor[y] |= runs.span(east, east + width) }
+    invariant every done in 0..y {
+      is_row_outside(floor[done], done, rooms, vault, inside, width)
     }
+
+    filled = if vault.north <= y < vault.south { runs.span(vault.west, vault.east) } else { 0 }
+    floor[y] = (rooms[y] & ~filled) | doorsteps_in_row(y, vault, inside, width)
+    prove is_row_outside(floor[y], y, rooms, vault, inside, width)
   }
 
   floor
+}
+
+// Returns a row's cells that are straight outward from a doorway, as deep as the player is wide.
+fn doorsteps_in_row(y: Offset, vault: Area, inside: Rows, width: PlayerWidth) -> u64 {
+  claim every x in 0..64 {
+    has_bit(result, x)
+      == (vault.faces(Point { x, y }, width) and rows_have(inside, vault.nearest(Point { x, y })))
+  }
+
+  Area { west, north, east, south } = vault
+  if y < north - width or y >= south + width { return 0 }
+  if y < north { return inside[north] & runs.span(west, east) }
+  if y >= south { return inside[south - 1] & runs.span(west, east) }
+  (if (inside[y] >> west) & 1 == 1 { runs.span(west - width, west) } else { 0 })
+    | (if (inside[y] >> (east - 1)) & 1 == 1 { runs.span(east, east + width) } else { 0 })
+}
+
+// The rest is what the claims mean.
+
+// True if the player can cover all the floor, and walk between any two places in it.
+pub spec fn is_walkable(floor: Tile, width: PlayerWidth) -> Bool {
+  has_no_pinch(floor, width) and is_joined(tile.places(floor, width))
+}
+
+// True if a vault's own floor is walkable, and has a doorway.
+pub spec fn can_be_visited(vault: Area, inside: Tile, width: PlayerWidth) -> Bool {
+  opaque
+
+  is_walkable(inside, width) and any p: Point { has(inside, p) and vault.has_on_edge(p) }
+}
+
+// True if the floor in the area is exactly the vault's, and each doorway is cleared outward.
+pub spec fn is_set_in(floor: Tile, vault: Area, inside: Tile, width: Int) -> Bool {
+  opaque
+
+  (every p: Point { has(inside, p) == (has(floor, p) and vault.has(p)) }) and every p: Point {
+    if vault.faces(p, width) and has(inside, vault.nearest(p)) { has(floor, p) }
+  }
+}
+
+// True if the outermost cells are as they were, and the player still fits wherever they did, clear
+// of any vault.
+pub spec fn keeps_the_rest(rooms: Tile, floor: Tile, width: Int, vault: Area?) -> Bool {
+  opaque
+
+  (every p: Point { p.is_between(1, 63) or has(floor, p) == has(rooms, p) })
+    and every place: Point {
+      if fits(rooms, width, place) and ground.is_clear(width, vault, place) {
+        fits(floor, width, place)
+      }
+    }
 }

@@ -66,7 +66,7 @@ proof fn cuts_the_openings(border: Border, rows: Rows, width: PlayerWidth) {
   }
 }
 
-proof fn trims_only_slivers(floor: Tile, rooms: Tile, width: PlayerWidth) {
+pub proof fn trims_only_slivers(floor: Tile, rooms: Tile, width: PlayerWidth) {
   require rooms == tile.covered(tile.places(floor, width), width)
   claim tile.is_within(rooms, floor) and tunnels.has_no_pinch(rooms, width)
   claim every p: Point {
