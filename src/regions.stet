@@ -169,6 +169,49 @@ pub proof fn box_is_not_split(piece: Tile, open: Tile, from: Point, to: Point) {
   }
 }
 
+// So is a path over open cells.
+pub proof fn path_is_not_split(piece: Tile, open: Tile, from: Point, to: Point) {
+  require is_sealed(piece, open), has_path(open, from, to), has(piece, from)
+  claim has(piece, to)
+
+  prove every path: Path {
+    if path.goes(from, to) and (every p in path.points { has(open, p) }) { has(piece, to) }
+  } by {
+    steps_stay_in(piece, open, path, path.points.size - 1)
+  }
+}
+
+proof fn steps_stay_in(piece: Tile, open: Tile, path: Path, steps: Int) {
+  require 0 <= steps < path.points.size, is_sealed(piece, open), has(piece, path.points[0])
+  require every p in path.points { has(open, p) }
+  require every i in 1..path.points.size { path.points[i].is_beside(path.points[i - 1]) }
+  claim has(piece, path.points[steps])
+
+  if steps > 0 { steps_stay_in(piece, open, path, steps - 1) }
+}
+
+pub proof fn cells_with_paths_are_joined(cells: Tile) {
+  require every from: Point {
+    every to: Point {
+      if has(cells, from) and has(cells, to) { has_path(cells, from, to) }
+    }
+  }
+
+  claim is_joined(cells)
+
+  prove every piece: Tile {
+    every from: Point {
+      every to: Point {
+        if is_sealed(piece, cells) and has(piece, from) and has(cells, from) and has(cells, to) {
+          has(piece, to)
+        }
+      }
+    }
+  } by {
+    path_is_not_split(piece, cells, from, to)
+  }
+}
+
 pub proof fn joined_cells_have_paths(cells: Tile, from: Point) {
   require is_joined(cells), has(cells, from)
   claim every to: Point {

@@ -1,7 +1,14 @@
 // A vault as it stands in a chunk.
 import ./area { Area, Offset }
-import ./tile { Rows }
+import ./doorways
+import ./pinches { PlayerWidth }
+import ./points { Point }
+import ./regions { Path }
+import ./tile { Rows, Tile, rows_have }
+import ./tunnels
 import ./vault { Vault }
+
+part proofs/site
 
 // Quarter turns clockwise.
 pub type Turns = Int where 0 <= it < 4
@@ -37,9 +44,15 @@ pub fn Site.area(self) -> Area {
 
 // Returns a chunk whose only floor is the vault's.
 pub fn Site.floor(self) -> Rows {
+  claim every p: Point { rows_have(result, p) == @has_floor(p) }
+
   var floor = [u64(0); 64]
   for row in 0..@vault.height {
+    invariant @has_floor_up_to(floor, Point { x: 0, y: row })
+
     for column in 0..@vault.width {
+      invariant @has_floor_up_to(floor, Point { x: column, y: row })
+
       (x, y) = @cell_of(column, row)
       if vault.is_floor(@vault.symbol(column, row)) { floor[y] |= u64(1) << x }
     }
@@ -49,14 +62,22 @@ pub fn Site.floor(self) -> Rows {
 }
 
 pub fn Site.report(self) -> PlacedVault {
+  claim @is_told_by(result)
+
   (width, height) = size_after(@vault, @turns)
   PlacedVault { name: @vault.name, x: @x, y: @y, width, height, turns: @turns, marks: @marks() }
 }
 
 fn Site.marks(self) -> List<Mark> {
+  claim @has_marks_up_to(result, Point { x: 0, y: @vault.height })
+
   var marks = List<Mark>()
   for row in 0..@vault.height {
+    invariant @has_marks_up_to(marks, Point { x: 0, y: row })
+
     for column in 0..@vault.width {
+      invariant @has_marks_up_to(marks, Point { x: column, y: row })
+
       symbol = @vault.symbol(column, row)
       (x, y) = @cell_of(column, row)
       if vault.is_mark(symbol) { marks.push(Mark { letter: Char(symbol), x, y }) }
@@ -69,6 +90,9 @@ fn Site.marks(self) -> List<Mark> {
 // Returns where a cell of the drawing is in the chunk.
 fn Site.cell_of(self, column: Int, row: Int) -> (Offset, Offset) {
   require 0 <= column < @vault.width, 0 <= row < @vault.height
+  claim every p: Point {
+    (@drawn_at(p, 1) == Point { x: column, y: row }) == (p == Point { x: result.0, y: result.1 })
+  }
 
   (from_east, from_south) = (@vault.width - 1 - column, @vault.height - 1 - row)
   match @turns {
@@ -78,3 +102,75 @@ fn Site.cell_of(self, column: Int, row: Int) -> (Offset, Offset) {
     3 => (@x + row, @y + from_east)
   }
 }
+
+// The rest is what the claims mean.
+
+// Given the northwest cell of a square in the chunk, returns that of the same square in the
+// drawing.
+pub spec fn Site.drawn_at(self, p: Point, side: Int) -> Point {
+  opaque
+
+  (x, y) = (p.x - @x, p.y - @y)
+  (last_x, last_y) = (@vault.width - side, @vault.height - side)
+  match @turns {
+    0 => Point { x, y }
+    1 => Point { x: y, y: last_y - x }
+    2 => Point { x: last_x - x, y: last_y - y }
+    3 => Point { x: last_x - y, y: x }
+  }
+}
+
+pub spec fn Site.has_floor(self, p: Point) -> Bool { @vault.has_floor(@drawn_at(p, 1)) }
+
+// True if the vault suits the player, and they can pass it clear of the chunk's outermost cells.
+pub spec fn Site.suits(self, player_width: Int) -> Bool {
+  (width, height) = if @turns % 2 == 0 {
+    (@vault.width, @vault.height)
+  } else {
+    (@vault.height, @vault.width)
+  }
+
+  @vault.suits(player_width)
+    and min(@x, @y) > player_width
+    and max(@x + width, @y + height) < 64 - player_width
+}
+
+pub spec fn is_area_of(told: PlacedVault, walls: Area) -> Bool {
+  walls.west == told.x
+    and walls.north == told.y
+    and walls.east == told.x + told.width
+    and walls.south == told.y + told.height
+}
+
+pub spec fn Site.is_told_by(self, told: PlacedVault) -> Bool {
+  told.name == @vault.name
+    and is_area_of(told, @area())
+    and told.turns == @turns
+    and @has_marks_up_to(told.marks, Point { x: 0, y: @vault.height })
+}
+
+// True if these are all the letters that are read before the drawing's cell `next`, in that order.
+spec fn Site.has_marks_up_to(self, marks: [Mark], next: Point) -> Bool {
+  opaque
+
+  (every mark in marks {
+    cell = @drawn_cell(mark)
+    @has_letter(cell) and is_read_before(cell, next) and Int(mark.letter) == @vault.symbol_at(cell)
+  })
+    and (every i in 1..marks.size {
+      is_read_before(@drawn_cell(marks[i - 1]), @drawn_cell(marks[i]))
+    })
+    and every cell: Point {
+      if @has_letter(cell) and is_read_before(cell, next) {
+        any mark in marks { @drawn_cell(mark) == cell }
+      }
+    }
+}
+
+spec fn Site.drawn_cell(self, mark: Mark) -> Point { @drawn_at(Point { x: mark.x, y: mark.y }, 1) }
+
+spec fn Site.has_letter(self, cell: Point) -> Bool {
+  @vault.has(cell) and @vault.symbol_at(cell) is 'A'..='Z'
+}
+
+spec fn is_read_before(a: Point, b: Point) -> Bool { a.y < b.y or (a.y == b.y and a.x < b.x) }

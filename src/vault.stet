@@ -1,4 +1,6 @@
 // A place that a game draws by hand, and the reasons to refuse one.
+import ./points { Point }
+import ./regions { Path }
 
 // Each chunk may have to ask every scattered vault whether it chose that chunk.
 pub const max_scattered = 1000
@@ -16,10 +18,26 @@ pub type Vault {
   pub readonly height: Extent,
   rows: Frozen<List<Text>>,
 }
+  claim @rows.size == @height and every y in 0..@height { @rows[y].size == @width }
+  claim @has_a_doorway()
 
 // In each row, `#` is wall, `.` is floor, and a letter from A to Z is floor with a mark. Whether it
 // suits the player is decided when a cave is made.
 pub fn Vault.new(name: Str, rows: [Str]) -> Vault fails VaultRefused {
+  claim fails == not is_well_drawn(rows)
+  claim if succeeds {
+    result.name == name and result.width == rows[0].size and result.height == rows.size
+  }
+
+  claim if succeeds {
+    every p: Point {
+      if result.has(p) { result.symbol_at(p) == rows[p.y][p.x] }
+    }
+  }
+
+  claim never panics
+  claim terminates
+
   if rows.all(row => row.is_empty()) { fail VaultRefused { name, reason: :empty } }
 
   // This comes before the lengths are compared, since those count bytes.
@@ -42,8 +60,9 @@ pub fn Vault.new(name: Str, rows: [Str]) -> Vault fails VaultRefused {
   Vault { name, width, height, rows: Frozen.of(rows.map(row => copy row)) }
 }
 
-pub fn Vault.symbol(self, column: Int, row: Int) -> u8 {
+internal fn Vault.symbol(self, column: Int, row: Int) -> u8 {
   require 0 <= column < @width, 0 <= row < @height
+  claim result == @symbol_at(Point { x: column, y: row })
 
   @rows[row][column]
 }
@@ -88,4 +107,77 @@ pub VaultRefused is Shown {
 
     "the vault \"{@name}\" is refused: {why}"
   }
+}
+
+// The rest is what the claims mean. Cells outside a drawing count as wall.
+
+spec fn is_well_drawn(rows: [Str]) -> Bool {
+  1 <= rows.size <= 60
+    and 1 <= rows[0].size <= 60
+    and (every row in rows { row.size == rows[0].size })
+    and (every row in rows {
+      every byte in row.bytes { byte is '#' | '.' | 'A'..='Z' }
+    })
+    and any y in 0..rows.size {
+      any x in 0..rows[y].size {
+        rows[y][x] != '#' and (y == 0 or y == rows.size - 1 or x == 0 or x == rows[y].size - 1)
+      }
+    }
+}
+
+internal spec fn Vault.has(self, p: Point) -> Bool { 0 <= p.x < @width and 0 <= p.y < @height }
+
+internal spec fn Vault.symbol_at(self, p: Point) -> u8 {
+  opaque
+
+  if 0 <= p.y < @rows.size and 0 <= p.x < @rows[p.y].size { @rows[p.y][p.x] } else { '#' }
+}
+
+internal spec fn Vault.has_floor(self, p: Point) -> Bool { @has(p) and @symbol_at(p) != '#' }
+
+spec fn Vault.has_a_doorway(self) -> Bool {
+  any y in 0..@height {
+    any x in 0..@width {
+      @has_floor(Point { x, y }) and (y == 0 or y == @height - 1 or x == 0 or x == @width - 1)
+    }
+  }
+}
+
+internal spec fn Vault.fits(self, width: Int, place: Point) -> Bool {
+  every p: Point {
+    if p.is_in_square(place, width) { @has_floor(p) }
+  }
+}
+
+internal spec fn Vault.has_no_pinch(self, width: Int) -> Bool {
+  opaque
+
+  every p: Point {
+    if @has_floor(p) {
+      any place: Point { p.is_in_square(place, width) and @fits(width, place) }
+    }
+  }
+}
+
+internal spec fn Vault.can_walk(self, width: Int, from: Point, to: Point) -> Bool {
+  opaque
+
+  any path: Path {
+    path.goes(from, to) and every place in path.points { @fits(width, place) }
+  }
+}
+
+internal spec fn Vault.is_in_one_piece(self, width: Int) -> Bool {
+  opaque
+
+  every from: Point {
+    every to: Point {
+      if @fits(width, from) and @fits(width, to) { @can_walk(width, from, to) }
+    }
+  }
+}
+
+// True if a player of this width has room to pass it, and can get everywhere inside it.
+internal spec fn Vault.suits(self, width: Int) -> Bool {
+  max(@width, @height) + 2 * (width + 1) <= 64 and @has_no_pinch(width) and @is_in_one_piece(width)
 }

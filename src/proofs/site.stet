@@ -1,0 +1,149 @@
+// Why a vault that suits the player as it's drawn still does when it's moved and turned.
+part of site
+
+spec fn Site.has_floor_up_to(self, floor: Rows, next: Point) -> Bool {
+  every p: Point {
+    rows_have(floor, p) == (@has_floor(p) and is_read_before(@drawn_at(p, 1), next))
+  }
+}
+
+// The opposite of `drawn_at`.
+spec fn Site.placed_at(self, p: Point, side: Int) -> Point {
+  opaque
+
+  claim @drawn_at(result, side) == p
+
+  (last_x, last_y) = (@vault.width - side, @vault.height - side)
+  turned = match @turns {
+    0 => p
+    1 => Point { x: last_y - p.y, y: p.x }
+    2 => Point { x: last_x - p.x, y: last_y - p.y }
+    3 => Point { x: p.y, y: last_x - p.x }
+  }
+
+  turned.moved(@x, @y)
+}
+
+pub proof fn can_be_visited(held: Site, floor: Tile, width: PlayerWidth) {
+  spec walls = held.area()
+
+  require held.suits(width), every p: Point { tile.has(floor, p) == held.has_floor(p) }
+
+  claim walls.leaves_room(width) and every p: Point {
+    if held.has_floor(p) { walls.has(p) }
+  }
+
+  claim tunnels.has_no_pinch(floor, width) and doorways.can_be_visited(walls, floor, width)
+
+  keeps_its_places(held, floor, width)
+  keeps_its_cover(held, floor, width)
+  keeps_its_paths(held, tile.places(floor, width), width)
+  keeps_its_doorway(held, floor)
+}
+
+proof fn keeps_its_doorway(held: Site, floor: Tile) {
+  spec walls = held.area()
+  spec drawn = held.vault
+
+  require every p: Point { tile.has(floor, p) == held.has_floor(p) }
+
+  claim any p: Point { tile.has(floor, p) and walls.has_on_edge(p) }
+
+  prove every y in 0..drawn.height {
+    every x in 0..drawn.width {
+      if drawn.has_floor(Point { x, y })
+          and (y == 0 or y == drawn.height - 1 or x == 0 or x == drawn.width - 1) {
+        any p: Point { tile.has(floor, p) and walls.has_on_edge(p) }
+      }
+    }
+  } by {
+    door = held.placed_at(Point { x, y }, 1)
+    prove tile.has(floor, door) and walls.has_on_edge(door)
+  }
+}
+
+proof fn keeps_a_square(held: Site, cell: Point, place: Point, width: Int) {
+  claim cell.is_in_square(place, width)
+    == held.drawn_at(cell, 1).is_in_square(held.drawn_at(place, width), width)
+}
+
+proof fn keeps_its_places(held: Site, floor: Tile, width: PlayerWidth) {
+  require every p: Point { tile.has(floor, p) == held.has_floor(p) }
+  claim every place: Point {
+    tile.fits(floor, width, place) == held.vault.fits(width, held.drawn_at(place, width))
+  } by {
+    drawn = held.drawn_at(place, width)
+    prove every p: Point {
+      if held.vault.fits(width, drawn) and p.is_in_square(place, width) { tile.has(floor, p) }
+    } by {
+      keeps_a_square(held, p, place, width)
+    }
+
+    prove every p: Point {
+      if tile.fits(floor, width, place) and p.is_in_square(drawn, width) { held.vault.has_floor(p) }
+    } by {
+      keeps_a_square(held, held.placed_at(p, 1), place, width)
+      prove tile.has(floor, held.placed_at(p, 1))
+    }
+  }
+}
+
+proof fn keeps_its_cover(held: Site, floor: Tile, width: PlayerWidth) {
+  require held.vault.has_no_pinch(width), every p: Point { tile.has(floor, p) == held.has_floor(p) }
+  require every p: Point {
+    tile.fits(floor, width, p) == held.vault.fits(width, held.drawn_at(p, width))
+  }
+
+  claim tunnels.has_no_pinch(floor, width)
+
+  prove every p: Point {
+    every drawn: Point {
+      if held.drawn_at(p, 1).is_in_square(drawn, width) and held.vault.fits(width, drawn) {
+        any place: Point {
+          p.is_in_square(place, width) and tile.fits(floor, width, place)
+        }
+      }
+    }
+  } by {
+    keeps_a_square(held, p, held.placed_at(drawn, width), width)
+    prove tile.fits(floor, width, held.placed_at(drawn, width))
+  }
+}
+
+proof fn keeps_its_paths(held: Site, places: Tile, width: PlayerWidth) {
+  require held.vault.is_in_one_piece(width)
+  require every p: Point {
+    tile.has(places, p) == held.vault.fits(width, held.drawn_at(p, width))
+  }
+
+  claim regions.is_joined(places)
+
+  prove every from: Point {
+    every to: Point {
+      if tile.has(places, from) and tile.has(places, to) { regions.has_path(places, from, to) }
+    }
+  } by {
+    (start, end) = (held.drawn_at(from, width), held.drawn_at(to, width))
+    prove held.vault.can_walk(width, start, end)
+    prove held.placed_at(start, width) == from and held.placed_at(end, width) == to
+    prove every path: Path {
+      if path.goes(start, end) and (every p in path.points { held.vault.fits(width, p) }) {
+        regions.has_path(places, from, to)
+      }
+    } by {
+      placed = Path { points: path.points.map(p => held.placed_at(p, width)) }
+      prove every i in 1..path.points.size { placed.points[i].is_beside(placed.points[i - 1]) } by {
+        keeps_a_step(held, path.points[i], path.points[i - 1], width)
+      }
+
+      prove placed.goes(from, to) and every p in placed.points { tile.has(places, p) }
+    }
+  }
+
+  regions.cells_with_paths_are_joined(places)
+}
+
+proof fn keeps_a_step(held: Site, a: Point, b: Point, width: Int) {
+  require a.is_beside(b)
+  claim held.placed_at(a, width).is_beside(held.placed_at(b, width))
+}
