@@ -1,8 +1,13 @@
 // Checks a game's vaults against its player, and decides which one a chunk holds.
 import ./pinches { PlayerWidth }
+import ./points { Point }
+import ./regions
 import ./site { Site }
-import ./tile
+import ./tile { Tile, has }
 import ./vault { Refusal, Vault, VaultRefused }
+
+part proofs/placing
+
 import ./noise
 
 // A vault that stands as drawn in one chunk, with its northwest cell at (x, y) of that chunk.
@@ -13,15 +18,29 @@ pub data Scatter { vault: Vault, one_in: Int, is_upright: Bool = false }
 
 // A cave's vaults, all of which have been accepted.
 pub type Plan {
-  player_width: PlayerWidth,
+  pub readonly player_width: PlayerWidth,
   pinned: Map<(Int, Int), Site> = Map(),
   lotteries: List<Lottery> = [],
 }
+  claim every _, pin in @pinned { pin.suits(@player_width) }
+  claim every lottery in @lotteries { lottery.scatter.vault.suits(@player_width) }
 
-pub fn Plan.without_vaults(player_width: PlayerWidth) -> Plan { Plan { player_width } }
+pub fn Plan.without_vaults(player_width: PlayerWidth) -> Plan {
+  claim result.player_width == player_width and result.is_of([], [])
+
+  Plan { player_width }
+}
 
 pub fn Plan.new(width: PlayerWidth, pinned: [Pin], scattered: [Scatter]) -> Plan
     fails VaultRefused {
+  claim fails == not are_acceptable(pinned, scattered, width)
+  claim if succeeds {
+    result.player_width == width and result.is_of(pinned, scattered)
+  }
+
+  claim never panics
+  claim terminates
+
   Plan {
     player_width: width,
     pinned: pinned_sites(pinned, width),
@@ -31,6 +50,14 @@ pub fn Plan.new(width: PlayerWidth, pinned: [Pin], scattered: [Scatter]) -> Plan
 
 // A pin wins, and then the earliest scattered vault that chose the chunk.
 pub fn Plan.site_in(self, seed: u64, chunk_x: Int, chunk_y: Int) -> Site? {
+  spec is_pinned = @pinned.has((chunk_x, chunk_y))
+
+  claim if result is some(chosen) { chosen.suits(@player_width) }
+  claim if is_pinned { result == @pinned.get((chunk_x, chunk_y)) }
+  claim if not is_pinned and result is some(chosen) {
+    any lottery in @lotteries { is_scattered_by(chosen, lottery.scatter) }
+  }
+
   if @pinned.get((chunk_x, chunk_y)) is some(pin) { return pin }
 
   key = noise.key(seed, :vaults, chunk_x, chunk_y)
@@ -61,6 +88,9 @@ fn Lottery.draw(self, chunk_key: u64, choice: Choice, count: Int) -> Int {
 fn Lottery.chooses(self, chunk_key: u64) -> Bool { @draw(chunk_key, :chunk, @scatter.one_in) == 0 }
 
 fn Lottery.site(self, chunk_key: u64, player_width: PlayerWidth) -> Site {
+  proved require @scatter.vault.suits(player_width)
+  claim is_scattered_by(result, @scatter) and result.suits(player_width)
+
   turns = if @scatter.is_upright { 0 } else { @draw(chunk_key, :turns, 4) }
   (width, height) = site.size_after(@scatter.vault, turns)
   x = gap(player_width) + @draw(chunk_key, :x, max_extent(player_width) - width + 1)
@@ -69,8 +99,14 @@ fn Lottery.site(self, chunk_key: u64, player_width: PlayerWidth) -> Site {
 }
 
 fn lotteries_for(scattered: [Scatter], width: PlayerWidth) -> List<Lottery> fails VaultRefused {
+  claim fails == not every at in 0..scattered.size { can_scatter(scattered, at, width) }
+  claim if succeeds { are_lotteries_for(result, scattered, scattered.size) }
+
   var lotteries = List<Lottery>()
   for at, scatter in scattered {
+    invariant every done in 0..at { can_scatter(scattered, done, width) }
+    invariant are_lotteries_for(lotteries, scattered, at)
+
     name = scatter.vault.name
     if scatter.refusal(scattered[..at], width) is some(reason) {
       fail VaultRefused { name, reason }
@@ -90,8 +126,16 @@ fn Scatter.refusal(self, earlier: [Scatter], width: PlayerWidth) -> Refusal? {
 }
 
 fn pinned_sites(pins: [Pin], width: PlayerWidth) -> Map<(Int, Int), Site> fails VaultRefused {
+  claim fails == not every at in 0..pins.size { can_pin(pins, at, width) }
+  claim if succeeds {
+    are_sites_of(result, pins, pins.size) and every _, held in result { held.suits(width) }
+  }
+
   var sites = Map<(Int, Int), Site>()
-  for pin in pins {
+  for at, pin in pins {
+    invariant every done in 0..at { can_pin(pins, done, width) }
+    invariant are_sites_of(sites, pins, at) and every _, held in sites { held.suits(width) }
+
     (name, x, y) = (pin.vault.name, pin.chunk_x, pin.chunk_y)
     if refusal_for(pin.vault, width) is some(reason) { fail VaultRefused { name, reason } }
     if pin.is_too_near_a_side(width) { fail VaultRefused { name, reason: :too_near_a_side(x, y) } }
@@ -113,14 +157,79 @@ fn Pin.is_too_near_a_side(self, width: PlayerWidth) -> Bool {
 
 // Returns why a vault doesn't suit a player, wherever it stands and however it's turned.
 simd fn refusal_for(drawn: Vault, width: PlayerWidth) -> Refusal? {
+  claim (result is none) == drawn.suits(width)
+  claim never panics
+  claim terminates
+
   if max(drawn.width, drawn.height) > max_extent(width) { return :too_large }
 
   floor = tile.of_rows(Site { vault: drawn, x: 0, y: 0, turns: 0 }.floor())
   places = tile.places(floor, width)
+  prove every p: Point { has(floor, p) == drawn.has_floor(p) }
+  proof finds_any_pinch(drawn, floor, places, width)
   if not tile.is_empty(tile.difference(floor, tile.covered(places, width))) { return :too_narrow }
 
   start = tile.first(places) else panic("the player covers a doorway, so they fit somewhere")
   var reached = tile.of_cell(start)
   tile.flood(places, edit reached)
+  proof finds_any_other_piece(drawn, places, start, reached, width)
   if tile.is_empty(tile.difference(places, reached)) { none } else { :in_pieces }
+}
+
+// The rest is what the claims mean.
+
+pub spec fn are_acceptable(pinned: [Pin], scattered: [Scatter], width: Int) -> Bool {
+  (every at in 0..pinned.size { can_pin(pinned, at, width) })
+    and every at in 0..scattered.size { can_scatter(scattered, at, width) }
+}
+
+spec fn can_pin(pins: [Pin], at: Int, width: Int) -> Bool {
+  pin = pins.get(at) else return false
+  pin.vault.suits(width)
+    and min(pin.x, 64 - pin.x - pin.vault.width) >= width + 1
+    and min(pin.y, 64 - pin.y - pin.vault.height) >= width + 1
+    and every earlier in 0..at { not pins[earlier].is_in(pin.chunk_x, pin.chunk_y) }
+}
+
+spec fn can_scatter(scattered: [Scatter], at: Int, width: Int) -> Bool {
+  scatter = scattered.get(at) else return false
+  scatter.vault.suits(width)
+    and scatter.one_in >= 1
+    and at < 1000
+    and every earlier in 0..at { scattered[earlier].vault.name != scatter.vault.name }
+}
+
+spec fn Pin.is_in(self, chunk_x: Int, chunk_y: Int) -> Bool {
+  @chunk_x == chunk_x and @chunk_y == chunk_y
+}
+
+// True if it has just these vaults.
+pub spec fn Plan.is_of(self, pinned: [Pin], scattered: [Scatter]) -> Bool {
+  are_sites_of(@pinned, pinned, pinned.size)
+    and are_lotteries_for(@lotteries, scattered, scattered.size)
+}
+
+// True if each of the first `count` pins stands as drawn where it was put, and nothing else does.
+spec fn are_sites_of(sites: Map<(Int, Int), Site>, pins: [Pin], count: Int) -> Bool {
+  count <= pins.size
+    and (every at in 0..count {
+      sites.get((pins[at].chunk_x, pins[at].chunk_y)) is some(held) and is_pinned_by(held, pins[at])
+    })
+    and every chunk, _ in sites {
+      any at in 0..count { pins[at].is_in(chunk.0, chunk.1) }
+    }
+}
+
+spec fn is_pinned_by(held: Site, pin: Pin) -> Bool {
+  held.vault == pin.vault and held.x == pin.x and held.y == pin.y and held.turns == 0
+}
+
+spec fn is_scattered_by(held: Site, scatter: Scatter) -> Bool {
+  held.vault == scatter.vault and (held.turns == 0 or not scatter.is_upright)
+}
+
+spec fn are_lotteries_for(lotteries: [Lottery], scattered: [Scatter], count: Int) -> Bool {
+  lotteries.size == count
+    and count <= scattered.size
+    and every at in 0..count { lotteries[at].scatter == scattered[at] }
 }
