@@ -10,7 +10,7 @@
 pub module
 must not panic
 
-import ./src/area
+import ./src/area { Area }
 import ./src/border { Border }
 import ./src/doorways
 import ./src/field
@@ -21,7 +21,7 @@ import ./src/points { Point }
 import ./src/recipe
 import ./src/regions { Path }
 import ./src/runs
-import ./src/site
+import ./src/site { Site }
 import ./src/terrain { Terrain }
 import ./src/tile
 import ./src/tunnels
@@ -59,10 +59,12 @@ pub type Offset = area.Offset
 
 // A cave never changes and remembers no chunks, so any number of threads can share one.
 pub type Cave { terrain: Terrain, vaults: Plan }
+  claim @vaults.player_width == @terrain.player_width
 
 pub fn Cave.new(seed: u64, recipe: Recipe = Recipe {}) -> Cave fails MarginTooWide {
   claim fails == (recipe.margin() > max_margin)
   claim if succeeds { result.terrain.sheet() == terrain.sheet_of(seed, recipe) }
+  claim if succeeds { result.vaults.is_of([], []) }
   claim never panics
   claim terminates
 
@@ -76,6 +78,11 @@ pub fn Cave.with_vaults(
   pinned: [Pin] = [],
   scattered: [Scatter] = [],
 ) -> Cave fails MarginTooWide | VaultRefused {
+  claim fails
+    == (recipe.margin() > max_margin
+      or not placing.are_acceptable(pinned, scattered, recipe.player_width))
+  claim if succeeds { result.terrain.sheet() == terrain.sheet_of(seed, recipe) }
+  claim if succeeds { result.vaults.is_of(pinned, scattered) }
   claim never panics
   claim terminates
 
@@ -89,7 +96,15 @@ pub fn Cave.with_vaults(
 pub fn Cave.chunk(self, x: Int, y: Int) -> Chunk uses nothing {
   claim result.player_width == @terrain.player_width
   claim @has_the_sides(x, y, result.rows)
-  claim @keeps_the_rooms(x, y, result.rows)
+  claim @keeps_the_rooms(x, y, result.rows, result.vault)
+  claim result.holds(@vaults.site_in(@terrain.seed, x, y))
+
+  // The terrain alone decides its sides, and all the rest too if it has no vault.
+  claim @has_sides_from(@terrain.around(x, y), x, y, result.rows)
+  claim if result.vault is none {
+    result.rows == rows_without_vault(@terrain, @terrain.around(x, y), x, y)
+  }
+
   claim never panics
   claim terminates
 
@@ -101,15 +116,29 @@ pub fn Cave.chunk(self, x: Int, y: Int) -> Chunk uses nothing {
   key = noise.key(seed, :tunnels, x, y)
   chosen = @vaults.site_in(seed, x, y)
   rows = if chosen is some(held) {
+    proof site.can_be_visited(held, tile.of_rows(held.floor()), width)
+    proof tile.rows_have_one_tile(held.floor())
     doorways.connected_around(rooms, held.area(), held.floor(), width, key)
   } else {
     tunnels.connected(rooms, width, key)
   }
 
-  proof makes_a_chunk(sides, tile.of_rows(rooms), rows, width)
-  proof rooms_are_kept(self, x, y, cells, tile.of_rows(rooms), rows)
+  told = chosen.map(held => held.report())
+  proof {
+    (before, walls) = (tile.of_rows(rooms), chosen.map(held => held.area()))
+    if chosen is some(held) {
+      stands_as_drawn(held, rows, width)
+      makes_a_lockable_vault(sides, before, rows, width, held)
+    } else {
+      doorways.digging_keeps_the_rest(before, before, tile.of_rows(rows), width, none)
+    }
+
+    makes_a_chunk(sides, before, rows, width, walls)
+    rooms_are_kept(self, x, y, cells, before, rows, walls, told)
+  }
+
   prove @has_sides_from(cells, x, y, rows)
-  Chunk { rows, player_width: width, vault: chosen.map(held => held.report()) }
+  Chunk { rows, player_width: width, vault: told }
 }
 
 // Neighbors have the same cells where they meet, and so the same openings, even where the
@@ -134,6 +163,40 @@ pub proof fn neighbors_agree(cave: Cave, x: Int, y: Int) {
   }
 }
 
+// A vault changes none of its chunk's openings, and a chunk without one is as it would be in a cave
+// that had none.
+pub proof fn vaults_change_nothing_else(cave: Cave, bare: Cave, x: Int, y: Int) {
+  require Int.min_value() <= x <= Int.max_value(), Int.min_value() <= y <= Int.max_value()
+  require cave.terrain.sheet() == bare.terrain.sheet(), bare.vaults.is_of([], [])
+
+  claim if cave.chunk(x, y) returns here and bare.chunk(x, y) returns without {
+    (every side: Side {
+      floor_along(here.rows, side) == floor_along(without.rows, side)
+    }) and (here.vault is not none or here == without)
+  }
+
+  prove cave.terrain == bare.terrain
+
+  if cave.chunk(x, y) returns here and bare.chunk(x, y) returns without {
+    prove without.vault is none
+    unfold cave.has_sides_from(cave.terrain.around(x, y), x, y, here.rows)
+    unfold bare.has_sides_from(bare.terrain.around(x, y), x, y, without.rows)
+    prove here.vault is not none or here.rows == without.rows
+  }
+}
+
+// Every pin is in its chunk, where it was put and as it was drawn.
+pub proof fn pins_stand(cave: Cave, pinned: [Pin], scattered: [Scatter], pin: Pin) {
+  require cave.vaults.is_of(pinned, scattered), pinned.has(pin)
+
+  claim if cave.chunk(pin.chunk_x, pin.chunk_y) returns chunk {
+    (chunk.vault is some(told)
+        and told.name == pin.vault.name
+        and (told.x, told.y, told.turns) == (pin.x, pin.y, 0))
+      and any held: Site { held.vault == pin.vault and chunk.holds(held) }
+  }
+}
+
 // Splits a cell's x or y in the world into its chunk's, and its offset within that chunk.
 pub fn locate(cell: Int) -> (Int, Offset) {
   claim result.0 * chunk_size + result.1 == cell
@@ -155,6 +218,9 @@ pub type Chunk {
 
   // Each side has an opening, none is too narrow, and they can stand anywhere along one.
   claim every side: Side { is_open(@rows, @player_width, side) }
+
+  // All of that holds with the whole vault counted as rock too, and its doorways are cleared.
+  claim if @vault is some(told) { can_be_locked(@rows, @player_width, told) }
 
 pub Chunk is Equal
 
@@ -274,15 +340,52 @@ spec fn fits(rows: tile.Rows, width: Int, place: Point) -> Bool {
   }
 }
 
-// True if the player fits wherever they do in the endless terrain, clear of the outermost cells.
-spec fn Cave.keeps_the_rooms(self, x: Int, y: Int, rows: tile.Rows) -> Bool {
+// True if the player fits wherever they do in the endless terrain, clear of the outermost cells
+// and of any vault.
+spec fn Cave.keeps_the_rooms(self, x: Int, y: Int, rows: tile.Rows, told: PlacedVault?) -> Bool {
   opaque
 
   width = @terrain.player_width
   every place: Point {
     if place.is_between(1, 64 - width) and @terrain.sheet().has_room(place.moved(64 * x, 64 * y)) {
-      fits(rows, width, place)
+      fits(rows, width, place) or is_over(told, width, place)
     }
+  }
+}
+
+spec fn is_over(told: PlacedVault?, width: Int, place: Point) -> Bool {
+  told is some(walls)
+    and walls.x - width < place.x < walls.x + walls.width
+    and walls.y - width < place.y < walls.y + walls.height
+}
+
+// True if it has that vault, or none, and tells the truth about it.
+spec fn Chunk.holds(self, chosen: Site?) -> Bool {
+  held = chosen else return @vault is none
+  @vault is some(told) and held.is_told_by(told) and is_as_drawn(@rows, held)
+}
+
+spec fn is_as_drawn(rows: tile.Rows, held: Site) -> Bool {
+  opaque
+
+  every p: Point {
+    if held.has(p) { has_floor(rows, p) == held.has_floor(p) }
+  }
+}
+
+spec fn can_be_locked(rows: tile.Rows, width: Int, told: PlacedVault) -> Bool {
+  opaque
+
+  any walls: Area {
+    locked = walls.locked(rows)
+    site.is_area_of(told, walls)
+      and walls.leaves_room(width)
+      and is_in_one_piece(locked, width)
+      and has_no_pinch(locked, width)
+      and (every side: Side { is_open(locked, width, side) })
+      and every p: Point {
+        if walls.faces(p, width) and has_floor(rows, walls.nearest(p)) { has_floor(rows, p) }
+      }
   }
 }
 

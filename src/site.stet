@@ -38,6 +38,8 @@ pub fn size_after(drawn: Vault, turns: Turns) -> (vault.Extent, vault.Extent) {
 }
 
 pub fn Site.area(self) -> Area {
+  claim every p: Point { result.has(p) == @has(p) }
+
   (width, height) = size_after(@vault, @turns)
   Area { west: @x, north: @y, east: @x + width, south: @y + height }
 }
@@ -120,6 +122,7 @@ pub spec fn Site.drawn_at(self, p: Point, side: Int) -> Point {
   }
 }
 
+pub spec fn Site.has(self, p: Point) -> Bool { @vault.has(@drawn_at(p, 1)) }
 pub spec fn Site.has_floor(self, p: Point) -> Bool { @vault.has_floor(@drawn_at(p, 1)) }
 
 // True if the vault suits the player, and they can pass it clear of the chunk's outermost cells.

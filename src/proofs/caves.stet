@@ -13,11 +13,18 @@ proof fn fits_are_the_same(rows: tile.Rows, width: Int) {
   }
 }
 
-proof fn makes_a_chunk(sides: Border, rooms: tile.Tile, rows: tile.Rows, width: PlayerWidth) {
+proof fn makes_a_chunk(
+  sides: Border,
+  rooms: tile.Tile,
+  rows: tile.Rows,
+  width: PlayerWidth,
+  walls: Area?,
+) {
   spec floor = tile.of_rows(rows)
 
   require sides.is_sound(width), sides.is_around(rooms), sides.is_cleared_in(rooms, width)
-  require tunnels.is_dug_from(rooms, floor),
+  require doorways.keeps_the_rest(rooms, floor, width, walls),
+    if walls is some(kept_out) { kept_out.leaves_room(width) },
     tunnels.has_no_pinch(floor, width),
     regions.is_joined(tile.places(floor, width))
 
@@ -32,7 +39,41 @@ proof fn makes_a_chunk(sides: Border, rooms: tile.Tile, rows: tile.Rows, width: 
   prove every side: Side {
     floor_along(rows, side) == side.of(sides) and is_open(rows, width, side)
   } by {
-    side_is_kept(sides, rooms, rows, width, side)
+    side_is_kept(sides, rooms, rows, width, walls, side)
+  }
+}
+
+proof fn stands_as_drawn(held: Site, rows: tile.Rows, width: PlayerWidth) {
+  require doorways.is_set_in(tile.of_rows(rows), held.area(), tile.of_rows(held.floor()), width)
+  claim is_as_drawn(rows, held)
+
+  fits_are_the_same(rows, width)
+}
+
+proof fn makes_a_lockable_vault(
+  sides: Border,
+  rooms: tile.Tile,
+  rows: tile.Rows,
+  width: PlayerWidth,
+  held: Site,
+) {
+  spec walls = held.area()
+  spec locked = tile.of_rows(walls.locked(rows))
+
+  require sides.is_sound(width), sides.is_around(rooms), sides.is_cleared_in(rooms, width)
+  require walls.leaves_room(width),
+    doorways.is_walkable(locked, width),
+    doorways.keeps_the_rest(rooms, locked, width, walls)
+  require doorways.is_set_in(tile.of_rows(rows), walls, tile.of_rows(held.floor()), width)
+
+  claim every told: PlacedVault {
+    if site.is_area_of(told, walls) { can_be_locked(rows, width, told) }
+  }
+
+  makes_a_chunk(sides, rooms, walls.locked(rows), width, walls)
+  fits_are_the_same(rows, width)
+  prove every p: Point {
+    if walls.faces(p, width) and has_floor(rows, walls.nearest(p)) { has_floor(rows, p) }
   }
 }
 
@@ -43,15 +84,19 @@ proof fn rooms_are_kept(
   cells: field.Field,
   rooms: tile.Tile,
   rows: tile.Rows,
+  walls: Area?,
+  told: PlacedVault?,
 ) {
   spec (sheet, width) = (cave.terrain.sheet(), cave.terrain.player_width)
 
   require terrain.is_named(Point { x, y }, x, y),
     cells.side == 66,
     cave.terrain.is_around(cells, x, y)
-  require border.has_the_rooms(rooms, cells, width), tile.is_within(rooms, tile.of_rows(rows))
+  require border.has_the_rooms(rooms, cells, width),
+    doorways.keeps_the_rest(rooms, tile.of_rows(rows), width, walls)
+  require if walls is some(kept_out) { told is some(placed) and site.is_area_of(placed, kept_out) }
 
-  claim cave.keeps_the_rooms(x, y, rows)
+  claim cave.keeps_the_rooms(x, y, rows, told)
 
   prove sheet.is_shown_by(cells, terrain.ring_corner(Point { x, y }))
 }
@@ -70,10 +115,12 @@ proof fn side_is_kept(
   rooms: tile.Tile,
   rows: tile.Rows,
   width: PlayerWidth,
+  walls: Area?,
   side: Side,
 ) {
   require sides.is_sound(width), sides.is_around(rooms), sides.is_cleared_in(rooms, width)
-  require tunnels.is_dug_from(rooms, tile.of_rows(rows))
+  require doorways.keeps_the_rest(rooms, tile.of_rows(rows), width, walls)
+  require if walls is some(kept_out) { kept_out.leaves_room(width) }
   claim floor_along(rows, side) == side.of(sides) and is_open(rows, width, side)
 
   fits_are_the_same(rows, width)
@@ -251,6 +298,17 @@ proof fn seams_agree(cave: Cave, x: Int, y: Int, here: tile.Rows, next: tile.Row
     overlap_is_one_sheet(cave.terrain, a, b, Point { x, y }, Point { x, y: y + 1 })
     border.south_meets_north(a, b, seed, x, y, width)
   }
+}
+
+spec fn rows_without_vault(ground: Terrain, cells: field.Field, x: Int, y: Int) -> tile.Rows? {
+  opaque
+
+  if cells.side != 66 { return none }
+  (seed, width, chunk_x, chunk_y) =
+    (ground.seed, ground.player_width, noise.wrapped(x), noise.wrapped(y))
+  rooms = Border.of(cells, seed, chunk_x, chunk_y, width).cut(cells, width)
+  proof tile.rows_have_one_tile(rooms)
+  tunnels.connected(rooms, width, noise.key(seed, :tunnels, chunk_x, chunk_y))
 }
 
 proof fn overlap_is_one_sheet(
