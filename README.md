@@ -4,6 +4,7 @@ A Stet package that grows an endless cave from a seed, in chunks of 64 by 64 cel
 - A chunk is the same whatever order the world is generated in.
 - Neighboring chunks match cell for cell where they meet, and every side has an opening.
 - The player can walk from any opening of a chunk to every other, and to all of its floor, without leaving it.
+- A game can add vaults that it has drawn. The player can get into each one, and around it.
 
 ## Using it
 Add it to your project with `stet add PATH/TO/caves local/caves`.
@@ -31,11 +32,13 @@ Your first `stet release` proves some of the package's claims again, which takes
 | Call | What it gives |
 |-|-|
 | `Cave.new(seed, recipe)` | A cave. The recipe can be left out. |
+| `Cave.with_vaults(seed, recipe, pinned, scattered)` | A cave with [vaults](#vaults). All but the seed can be left out. |
 | `cave.chunk(x, y)` | The chunk whose northwest cell is (64x, 64y) |
 | `chunk.is_floor(x, y)` | One of its cells |
 | `chunk.rows` | All of them, as 64 words. Cell (x, y) is bit x of word y, and floor is 1. |
 | `chunk.openings(side)` | The stretches of floor along `:north`, `:south`, `:west` or `:east` |
 | `chunk.nearest_place(x, y)` | Where the northwest cell of the player can go |
+| `chunk.vault` | The vault that it holds, if any |
 | `caves.locate(cell)` | The chunk and the offset in it, for a world x or y |
 | `recipe.margin()` | The most cells of noise that a chunk can need on each side |
 
@@ -43,6 +46,7 @@ demo/main.stet draws a cave in the terminal, and demo/styles.stet has four recip
 
     stet build demo/main.stet -o tmp/demo
     tmp/demo --style grottoes --seed 7 --player-width 3 -x -50
+    tmp/demo --vaults
 
 ## Recipes
 | Field | Default | Meaning |
@@ -63,12 +67,65 @@ A pass counts the floor in the 3 by 3 block around each cell.
 
 The margin is the number of repeats, plus `tiny_pocket`, plus one and a half times `player_width`, rounded down. `Cave.new` fails with `MarginTooWide` if that's over 256.
 
+## Vaults
+A vault is a place that you draw, such as a start or a shrine. `#` is wall, `.` is floor, and a letter from A to Z is floor with a mark. Any floor along the drawing's edge is a doorway.
+
+```stet
+import local/caves { Cave, Pin, Scatter, Vault }
+
+const shrine_drawing = """
+  #######
+  #..A..#
+  #.....#
+  #B....#
+  #.....#
+  ##..###
+  """
+
+fn main() {
+  shrine = Vault.new("shrine", shrine_drawing.lines())  // This fails if it's badly drawn.
+
+  // This fails if a vault doesn't suit the player, or can't be placed.
+  cave = Cave.with_vaults(
+    2027,
+    pinned: [Pin { vault: shrine, chunk_x: 0, chunk_y: -1, x: 20, y: 30 }],
+    scattered: [Scatter { vault: shrine, one_in: 10 }],
+  )
+
+  if cave.chunk(0, -1).vault is some(found) {
+    Console.print("a {found.name} at {found.x}, {found.y}, with {found.turns} turns")
+    for mark in found.marks { Console.print("{mark.letter} is at {mark.x}, {mark.y}") }
+  }
+}
+```
+
+- A `Pin` stands as drawn, with its northwest cell at (`x`, `y`) of its chunk. Pins are unlimited, and may share names with any vault.
+- A `Scatter` appears in about one chunk in `one_in`, anywhere that it fits, with 0 to 3 quarter turns clockwise, or none if you set `is_upright`. The seed and its name choose all that, so renaming a vault moves it, and adding another doesn't.
+- A chunk holds one vault at most: its pin, or else the earliest scattered vault that chose it.
+- `chunk.vault` has the `name`, the `turns`, and `x`, `y`, `width` and `height` as it stands. Its `marks` have a `letter` and a cell of the chunk each, and come in the unturned drawing's reading order.
+- Each doorway is cleared outward, as deep as the player is wide. You can lock the doors, since the rest of the chunk is joined without the vault.
+
+A refusal never depends on the seed. It's a `VaultRefused`, with the vault's `name` and a `reason`:
+
+| Reason | Meaning |
+|-|-|
+| `:empty`, `:bad_character(row)`, `:ragged(row)` | It's badly drawn. Rows count from 0. |
+| `:no_doorway` | Its edge is all wall. |
+| `:too_narrow`, `:in_pieces` | While wholly inside it, the player can't cover some floor, or can't walk between two places. |
+| `:too_large`, `:too_near_a_side(chunk_x, chunk_y)` | It doesn't leave `player_width` + 1 cells to each side of the chunk. So the default player's largest is 58 by 58. |
+| `:chunk_taken(chunk_x, chunk_y)` | An earlier pin is in that chunk. |
+| `:one_in_below_one`, `:name_taken`, `:too_many` | A scattered vault needs a `one_in` of 1 or more, and a name that no other scattered one has. There can be 1,000. |
+
+Copies of a `Vault` share their drawing, so pins are cheap. That also means that a `Vault` can't be a `const`, though its text can.
+
 ## How a chunk is made
 1. Noise is drawn for the chunk and its margin (src/noise.stet). Little of the margin for pockets is drawn at first, and if a pocket turns out to need more, steps 1 to 3 are done again.
 2. The passes run, with bitwise adders that count for a vector of 512 cells at once (src/passes.stet).
 3. Tiny pockets are filled, and floor that's too narrow for the player is widened (src/pockets.stet, src/pinches.stet). Each step so far uses up some of the margin, and none knows where chunks begin.
 4. A side is open wherever the player could cross it between the corners, or else gets a door (src/border.stet).
-5. Tunnels are dug until everything is joined (src/tunnels.stet, src/ground.stet).
+5. If the chunk holds a vault (src/placing.stet), its area is filled with rock and its doorways are cleared (src/doorways.stet).
+6. Tunnels are dug until everything is joined, and go around any vault (src/tunnels.stet, src/ground.stet).
+7. The vault's own floor is put in (src/site.stet).
 
 ## Speed
 These are for one core of a recent AMD EPYC. A program picks the code for its processor as it runs.
@@ -96,7 +153,7 @@ The benchmark's whole process takes about half a megabyte, and nothing is kept b
     stet build bench/frame.stet -o tmp/frame && tmp/frame
 
 ## What's proved, and what isn't
-`stet prove` proves these for every seed, every recipe that's accepted and every chunk, about the tuned code itself.
+`stet prove` proves these for every seed, every recipe and all vaults that are accepted, and every chunk, about the tuned code itself.
 
 **Proved**
 - **Neighbors agree.** Two chunks have the same cells where they meet, and the same `openings` there, even where the coordinates wrap around (`neighbors_agree` in caves.stet).
@@ -104,26 +161,32 @@ The benchmark's whole process takes about half a megabyte, and nothing is kept b
 - **The player can walk between any two places where they fit,** a cell at a time and without leaving the chunk, so from any opening to every other. They can cover all of its floor. This and the last are claims on the type `Chunk`.
 - **A chunk always arrives.** No call panics or loops forever, so long as there's memory.
 - **The terrain has no seams.** What steps 1 to 3 give is, cell for cell, the chunk's part of the endless sheet that src/sheet.stet describes. So drawing less of the margin never changes it, and the whole margin is always enough.
-- **No room is lost.** Wherever the player fits in that terrain, clear of a chunk's outermost cells, they fit in the finished chunk.
+- **No room is lost.** Wherever the player fits in that terrain, clear of a chunk's outermost cells and of its vault, they fit in the finished chunk.
+- **A vault is exactly as it was drawn,** where and how the chunk says. The chunk lists all of its marks and no others, in reading order.
+- **A vault cuts nothing off.** The player can walk to all of its floor. With the whole vault counted as rock, they can still stand in every opening, walk between any two places and cover all the other floor, which includes the cleared outside of each doorway.
+- **A vault changes none of its chunk's openings,** and a chunk that holds none is the same as in a cave without vaults (`vaults_change_nothing_else`).
+- Every pin stands unturned where it was put (`pins_stand`), and every vault leaves the player's width plus one cells to each side.
+- `Vault.new` and `Cave.with_vaults` fail exactly when one of the rules above is broken.
 - The sides are cut exactly as they were chosen. Tunnels only add floor, and none in the outermost cells.
 - `openings` lists all the floor along a side, in order. `nearest_place` gives a place where the player fits, and none is nearer. `locate` gives a chunk and an offset that add up to the cell.
 - The margin is as given above, and a recipe is refused exactly when that's over 256.
 
 **Where the proofs stop**
 - The sheet shares the hash with the code, and the function that writes out a recipe's repeats. That the noise looks random, and that the repeats are in order, is only tested.
-- No proof limits how much rock is dug inside a chunk. That it's only dug for openings and tunnels is only tested.
+- No proof limits how much rock is dug inside a chunk. That it's only dug for openings, doorways and tunnels is only tested.
 - Which openings are chosen and which way a tunnel goes are only tested. The search for a tunnel skips some waves. It's proved to arrive all the same, but that it digs the tunnel that a full search would is only tested.
+- How vaults are scattered is only tested: how often, where and with what turns, that the earliest wins, and that one vault never moves another. So are the name and the reason that a refusal gives.
 - Nothing is proved about time.
 
 **Checked by the compiler:** generating a chunk reads nothing but the cave and the coordinates, and can't change the cave. That's why order doesn't matter.
 
-**Checked at run time:** no rule depends on it. Some guards and four calls of `panic` are still in the code, and it's proved that none of them fires.
+**Checked at run time:** no rule depends on it. Some guards and five calls of `panic` are still in the code, and it's proved that none of them fires.
 
 **Only tested**
-- Whole chunks are the same as those of a plain version (src/plain.tests), which works a cell at a time with a wider margin. That's tried on generated recipes with any player and any size of pocket, and at the limits of the margin.
+- Whole chunks are the same as those of a plain version (src/plain.tests), which works a cell at a time with a wider margin. That's tried on generated recipes with any player and any size of pocket, at the limits of the margin, and with generated vaults.
 - The player can walk across a patch of chunks, over the seams.
 - A seed gives the cave that it always has. test/load.sh checks that on an optimized build, for 250,000 chunks.
-- Another project can add the package and be released (test/example.sh, test/game.sh).
-- A chunk fits in a frame. test/costliest.sh times an optimized native build on the costliest recipes that are known, and searches some 2,000 more on each run. It fails if a chunk takes over a frame, or a recipe's average is over a quarter of one.
+- Another project can add the package and be released (test/example.sh, test/no_panic.sh, test/game.sh).
+- A chunk fits in a frame. test/costliest.sh times an optimized native build on the costliest recipes that are known, and searches some 2,000 more on each run. It does the same with three shapes of vault, and times a cave with 1,000 scattered vaults and 100,000 pins. It fails if a chunk takes over a frame, or a recipe's average is over a quarter of one.
 
 The claims are beside the code, and most of their lemmas are in src/proofs/.

@@ -170,9 +170,8 @@ pub proof fn vaults_change_nothing_else(cave: Cave, bare: Cave, x: Int, y: Int) 
   require cave.terrain.sheet() == bare.terrain.sheet(), bare.vaults.is_of([], [])
 
   claim if cave.chunk(x, y) returns here and bare.chunk(x, y) returns without {
-    (every side: Side {
-      floor_along(here.rows, side) == floor_along(without.rows, side)
-    }) and (here.vault is not none or here == without)
+    (every side: Side { here.openings(side) == without.openings(side) })
+      and (here.vault is not none or here == without)
   }
 
   prove cave.terrain == bare.terrain

@@ -2,7 +2,7 @@
 // has to prove those again.
 must not panic
 
-import caves { Cave, Recipe, Side }
+import caves { Cave, Pin, Recipe, Scatter, Side, Vault }
 
 fn explore(seed: u64, recipe: Recipe, cell_x: Int, cell_y: Int) -> Bool {
   claim fails == (recipe.margin() > caves.max_margin)
@@ -39,6 +39,25 @@ fn has_no_seam(cave: Cave, x: Int, y: Int) -> Bool {
   here.openings(:east) == east.openings(:west) and here.openings(:south) == south.openings(:north)
 }
 
+fn finds_its_start(seed: u64, rows: [Str], x: Int, y: Int) -> Bool {
+  claim if succeeds { result }
+  claim never panics
+  claim terminates
+
+  start = Vault.new("start", rows)
+  pin = Pin { vault: start, chunk_x: x, chunk_y: y, x: 20, y: 30 }
+  (pinned, scattered) = ([pin], [Scatter { vault: start, one_in: 3 }])
+  (cave, bare) = (Cave.with_vaults(seed, Recipe {}, pinned, scattered), Cave.new(seed))
+  (chunk, without) = (cave.chunk(x, y), bare.chunk(x, y))
+  proof caves.pins_stand(cave, pinned, scattered, pinned[0])
+  proof caves.vaults_change_nothing_else(cave, bare, x, y)
+  chunk.vault?.x == 20 and chunk.openings(:north) == without.openings(:north)
+}
+
 fn main() -> u8 {
-  if explore(2027, Recipe {}, -1, 130) { 0 } else { 1 }
+  if explore(2027, Recipe {}, -1, 130) and finds_its_start(2027, ["S.", ".."], 0, -1) {
+    0
+  } else {
+    1
+  }
 }

@@ -1,5 +1,5 @@
 #!/bin/sh
-# Releases the README's example. A game has to prove some of the package's claims again, and --fresh
-# hides the proofs that this machine has found, since the game's author won't have them.
+# Releases the README's first example. A game has to prove some of the package's claims again, and
+# --fresh hides the proofs that this machine has found, since the game's author won't have them.
 set -e
-sed -n '/^```stet$/,/^```$/p' README.md | grep -v '^```' | games/release.sh --fresh
+games/example.sh 1 | games/release.sh --fresh

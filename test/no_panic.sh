@@ -1,7 +1,9 @@
 #!/bin/sh
-# Releases the README's example, as a game that mustn't panic.
+# Releases each of the README's examples, as a game that mustn't panic.
 set -e
-{
-  printf 'must not panic\n\n'
-  sed -n '/^```stet$/,/^```$/p' README.md | grep -v '^```'
-} | games/release.sh
+for number in 1 2; do
+  {
+    printf 'must not panic\n\n'
+    games/example.sh "$number"
+  } | games/release.sh
+done
