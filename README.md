@@ -137,6 +137,8 @@ These are for one core of a recent AMD EPYC. A program picks the code for its pr
 | A chunk of the costliest recipe that's known, with the widest player and straggling pockets | 550 µs | 930 µs |
 | bench/main.stet, which explores 250,000 chunks | 1.25 s | 3.0 s |
 
+Vaults cost a cave without them nothing that can be measured. With AVX-512, a default chunk that holds the largest vault takes 15 µs, even among 1,000 scattered vaults and 100,000 pins. The slowest chunk with a vault that was seen takes 130 µs, or 1.3 ms as Wasm.
+
 Other builds give the same caves, but more slowly. On a recent Xeon, where the optimized times are much like those above:
 
 | | The default recipe, on average | The slowest chunk that was seen |

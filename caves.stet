@@ -129,8 +129,6 @@ pub fn Cave.chunk(self, x: Int, y: Int) -> Chunk uses nothing {
     if chosen is some(held) {
       stands_as_drawn(held, rows, width)
       makes_a_lockable_vault(sides, before, rows, width, held)
-    } else {
-      doorways.digging_keeps_the_rest(before, before, tile.of_rows(rows), width, none)
     }
 
     makes_a_chunk(sides, before, rows, width, walls)

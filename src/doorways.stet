@@ -60,9 +60,10 @@ pub simd fn connected_around(
   rows = tile.to_rows(tile.union(outside, tile.of_rows(inside)))
   proof {
     tile.same_cells(tile.of_rows(vault.locked(rows)), outside)
+
+    // The tunnels only add floor within the outermost cells, and then so does the vault.
     digging_keeps_the_rest(before, trimmed, outside, width, vault)
     digging_keeps_the_rest(before, outside, tile.of_rows(rows), width, vault)
-    prove is_set_in(tile.of_rows(rows), vault, tile.of_rows(inside), width)
     if can_be_visited(vault, tile.of_rows(inside), width) {
       opens_the_doors(tile.of_rows(rows), vault, tile.of_rows(inside), outside, width)
     }
@@ -86,7 +87,6 @@ fn with_doorways(rooms: Rows, vault: Area, inside: Rows, width: PlayerWidth) -> 
 
     filled = if vault.north <= y < vault.south { runs.span(vault.west, vault.east) } else { 0 }
     floor[y] = (rooms[y] & ~filled) | doorsteps_in_row(y, vault, inside, width)
-    prove is_row_outside(floor[y], y, rooms, vault, inside, width)
   }
 
   floor

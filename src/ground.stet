@@ -142,6 +142,7 @@ pub simd fn Ground.nearest_goal(self, places: Tile, reached: Tile, edit waves: W
 
   if not can_skip or tile.overlaps(near_goals, @inner) {
     loop {
+      // A search that has `from` gains some ground in each period, until it has `to`.
       invariant has(waves.newest, from)
       decreases regions.missing(waves.newest)
 
@@ -162,7 +163,11 @@ pub simd fn Ground.nearest_goal(self, places: Tile, reached: Tile, edit waves: W
       decreases from.distance(to) - periods
 
       waves.make_room(rim_period)
+      spec before = waves.newest
       @add_period(edit waves)
+
+      // Without the lemma, a game's search for this proof is a long one.
+      proof spreads_a_step(before, waves.newest, @width, from, periods)
       spec periods += 1
     }
 

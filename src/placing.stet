@@ -104,9 +104,6 @@ fn lotteries_for(scattered: [Scatter], width: PlayerWidth) -> List<Lottery> fail
 
   var lotteries = List<Lottery>()
   for at, scatter in scattered {
-    invariant every done in 0..at { can_scatter(scattered, done, width) }
-    invariant are_lotteries_for(lotteries, scattered, at)
-
     name = scatter.vault.name
     if scatter.refusal(scattered[..at], width) is some(reason) {
       fail VaultRefused { name, reason }

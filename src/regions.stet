@@ -165,7 +165,6 @@ pub proof fn box_is_not_split(piece: Tile, open: Tile, from: Point, to: Point) {
     }
 
     box_is_not_split(piece, open, next, to)
-    prove has(open, from) and has(open, next)
   }
 }
 

@@ -50,8 +50,6 @@ pub fn Site.floor(self) -> Rows {
 
   var floor = [u64(0); 64]
   for row in 0..@vault.height {
-    invariant @has_floor_up_to(floor, Point { x: 0, y: row })
-
     for column in 0..@vault.width {
       invariant @has_floor_up_to(floor, Point { x: column, y: row })
 
@@ -75,8 +73,6 @@ fn Site.marks(self) -> List<Mark> {
 
   var marks = List<Mark>()
   for row in 0..@vault.height {
-    invariant @has_marks_up_to(marks, Point { x: 0, y: row })
-
     for column in 0..@vault.width {
       invariant @has_marks_up_to(marks, Point { x: column, y: row })
 
@@ -107,8 +103,7 @@ fn Site.cell_of(self, column: Int, row: Int) -> (Offset, Offset) {
 
 // The rest is what the claims mean.
 
-// Given the northwest cell of a square in the chunk, returns that of the same square in the
-// drawing.
+// Given a square's northwest cell in the chunk, returns the square's northwest cell in the drawing.
 pub spec fn Site.drawn_at(self, p: Point, side: Int) -> Point {
   opaque
 

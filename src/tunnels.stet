@@ -150,8 +150,7 @@ simd fn Dig.tunnel_to(edit self, goal: tile.Cell, waves: Waves, width: PlayerWid
 
   proof ends_a_trail(waves, @reached, target, walk.point())
   floor = tile.union(@floor, tile.covered(tile.load(@reached), width))
-  proof digs_a_way(@floor, floor, @reached, width)
-  proof digs_within(@floor, floor, @reached, waves.diggable, width)
+  proof digs_a_way(@floor, floor, @reached, waves.diggable, width)
   tile.store(edit @floor, floor)
   places = tile.places(floor, width)
   tile.store(edit @places, places)

@@ -46,8 +46,6 @@ proof fn makes_a_chunk(
 proof fn stands_as_drawn(held: Site, rows: tile.Rows, width: PlayerWidth) {
   require doorways.is_set_in(tile.of_rows(rows), held.area(), tile.of_rows(held.floor()), width)
   claim is_as_drawn(rows, held)
-
-  fits_are_the_same(rows, width)
 }
 
 proof fn makes_a_lockable_vault(

@@ -51,13 +51,6 @@ proof fn is_ready_to_dig(
   }
 
   border.trims_only_slivers(cleared, trimmed, width)
-  prove every place: Point {
-    if fits(rooms, width, place) and not vault.is_under(place, width) {
-      fits(trimmed, width, place)
-    }
-  } by {
-    prove fits(cleared, width, place)
-  }
 
   sides_are_kept(rooms, trimmed, vault, width)
   prove every p: Point {
@@ -88,8 +81,6 @@ proof fn stands_inside(vault: Area, inside: Tile, width: PlayerWidth, place: Poi
     }
 
   claim vault.has(place) and vault.has(place.moved(width - 1, width - 1))
-
-  prove has(inside, place) and has(inside, place.moved(width - 1, width - 1))
 }
 
 // The player can cover the doorway from inside, and so they fit right outside that place.
@@ -126,11 +117,7 @@ proof fn doorstep_is_no_sliver(
     step = within.moved(toward(cell.x - door.x, width), toward(cell.y - door.y, width))
     prove every p: Point {
       if p.is_in_square(step, width) { has(floor, p) }
-    } by {
-      prove vault.faces(p, width) and vault.nearest(p).is_in_square(within, width)
     }
-
-    prove cell.is_in_square(step, width) and fits(floor, width, step)
   }
 }
 
@@ -138,15 +125,14 @@ spec fn toward(direction: Int, length: Int) -> Int {
   if direction < 0 { -length } else if direction > 0 { length } else { 0 }
 }
 
-pub proof fn digging_keeps_the_rest(
+proof fn digging_keeps_the_rest(
   rooms: Tile,
   before: Tile,
   after: Tile,
   width: PlayerWidth,
   vault: Area?,
 ) {
-  require before == rooms or keeps_the_rest(rooms, before, width, vault),
-    tunnels.is_dug_from(before, after)
+  require keeps_the_rest(rooms, before, width, vault), tunnels.is_dug_from(before, after)
   claim keeps_the_rest(rooms, after, width, vault)
 }
 
@@ -160,8 +146,7 @@ spec data Visit {
   reached: Tile,
 }
 
-// True if every place that's clear of the vault has been reached. The lemmas show that the rest
-// have.
+// True if every place that's clear of the vault has been reached. Then the rest have too.
 spec fn Visit.has_begun(self) -> Bool {
   is_set_in(@floor, @vault, @inside, @width)
     and has_no_pinch(@inside, @width)
@@ -223,7 +208,6 @@ proof fn reaches_every_place(visit: Visit, inner: Tile) {
 
   prove regions.meets(visit.reached, inner)
   prove regions.is_sealed(visit.reached, inner)
-  prove tile.is_within(inner, visit.reached)
   prove every p: Point {
     if has(visit.places, p) and is_deep_inside(vault, width, p) { has(inner, p) }
   }
@@ -249,18 +233,12 @@ proof fn walks_out(visit: Visit, from: Point) {
     } else {
       (is_west, is_north) = (from.x < vault.west, from.y < vault.north)
       corner = corner_place(vault, width, is_west, is_north)
-      prove has(visit.floor, corner_place(vault, 1, is_west, is_north))
       fits_in_the_corner(vault, visit.inside, width, is_west, is_north)
       across = Point { x: corner.x, y: from.y }
-      prove every p: Point {
-        if is_swept(from, across, width, p) { has(visit.floor, p) }
-      } by {
-        prove p.is_in_square(from, width) or vault.nearest(p).is_in_square(corner, width)
-        prove p.is_in_square(from, width) or has(visit.inside, vault.nearest(p))
-      }
 
+      // They step across to the doorway.
       slides(visit, from, across)
-      walks_straight_out(visit, across)
+      walks_straight_out(visit, across)  // They're in line with the vault by now.
     }
   }
 }
@@ -297,8 +275,6 @@ proof fn fits_in_the_corner(
   } by {
     stands_inside(vault, inside, width, place)
   }
-
-  stands_inside(vault, inside, width, corner)
 }
 
 // True if the player is within the vault's columns, or within its rows.
@@ -325,13 +301,6 @@ proof fn walks_straight_out(visit: Visit, from: Point) {
     Point { x: vault.west - width, y: from.y }
   } else {
     Point { x: vault.east, y: from.y }
-  }
-
-  prove every p: Point {
-    if is_swept(from, out, width, p) { has(visit.floor, p) }
-  } by {
-    prove vault.nearest(p).is_in_square(from, width) and (vault.has(p) or vault.faces(p, width))
-    prove has(visit.floor, vault.nearest(p))
   }
 
   slides(visit, from, out)

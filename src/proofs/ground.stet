@@ -157,14 +157,14 @@ proof fn search_gains_ground(rock: Ground, before: Tile, after: Tile, from: Poin
   if is_within(after, before) {
     start = nearest(from, 1, 64 - width)
     prove has(rock.diggable, start) and has(before, start)
-    prove regions.is_sealed(before, rock.diggable)
     leads_to_the_northwest(rock, before, start)
+
+    // A search that gained nothing would have that corner, and so would have `to` already.
     leads_to_the_northwest(rock, before, to)
   }
 }
 
-// From south of a vault, the way is west and then north. From anywhere else, it's north and then
-// west.
+// From south of a vault, the way is west and then north. Otherwise it's north and then west.
 proof fn leads_to_the_northwest(rock: Ground, piece: Tile, from: Point) {
   spec northwest = Point { x: 1, y: 1 }
 

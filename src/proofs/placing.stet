@@ -9,8 +9,6 @@ proof fn finds_any_pinch(drawn: Vault, floor: Tile, places: Tile, width: PlayerW
   claim if drawn.has_no_pinch(width) {
     any p: Point { has(places, p) }
   }
-
-  prove every p: Point { has(places, p) == drawn.fits(width, p) }
 }
 
 proof fn finds_any_other_piece(
@@ -28,16 +26,9 @@ proof fn finds_any_other_piece(
 
   first = tile.point_of(start)
   prove has(reached, first)
-  prove every from: Point {
-    every to: Point {
-      drawn.can_walk(width, from, to) == regions.has_path(places, from, to)
-    }
-  }
 
   if tile.is_within(places, reached) {
-    regions.one_cell_is_joined(tile.of_cell(start), first)
     regions.growth_stays_joined(tile.of_cell(start), reached)
-    tile.same_cells(places, reached)
     prove every from: Point {
       every to: Point {
         if has(places, from) and has(places, to) { drawn.can_walk(width, from, to) }
@@ -46,7 +37,6 @@ proof fn finds_any_other_piece(
       regions.joined_cells_have_paths(places, from)
     }
   } else {
-    prove regions.is_sealed(reached, places)
     prove every to: Point {
       if drawn.can_walk(width, first, to) { has(reached, to) }
     } by {

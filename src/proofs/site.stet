@@ -124,26 +124,16 @@ proof fn keeps_its_paths(held: Site, places: Tile, width: PlayerWidth) {
     }
   } by {
     (start, end) = (held.drawn_at(from, width), held.drawn_at(to, width))
-    prove held.vault.can_walk(width, start, end)
-    prove held.placed_at(start, width) == from and held.placed_at(end, width) == to
     prove every path: Path {
       if path.goes(start, end) and (every p in path.points { held.vault.fits(width, p) }) {
         regions.has_path(places, from, to)
       }
     } by {
       placed = Path { points: path.points.map(p => held.placed_at(p, width)) }
-      prove every i in 1..path.points.size { placed.points[i].is_beside(placed.points[i - 1]) } by {
-        keeps_a_step(held, path.points[i], path.points[i - 1], width)
-      }
 
       prove placed.goes(from, to) and every p in placed.points { tile.has(places, p) }
     }
   }
 
   regions.cells_with_paths_are_joined(places)
-}
-
-proof fn keeps_a_step(held: Site, a: Point, b: Point, width: Int) {
-  require a.is_beside(b)
-  claim held.placed_at(a, width).is_beside(held.placed_at(b, width))
 }

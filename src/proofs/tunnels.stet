@@ -90,16 +90,20 @@ proof fn ends_a_trail(waves: Waves, way: Tile, goal: Point, at: Point) {
   regions.joins_up(waves.starts, dug, way)
 }
 
-proof fn digs_a_way(before: Tile, after: Tile, way: Tile, width: PlayerWidth) {
+proof fn digs_a_way(before: Tile, after: Tile, way: Tile, diggable: Tile, width: PlayerWidth) {
   require every p: Point {
-    if has(way, p) { fits(before, width, p) or ground.is_diggable(width, p) }
+    if has(diggable, p) { ground.is_diggable(width, p) }
+  }
+
+  require every p: Point {
+    if has(way, p) { fits(before, width, p) or has(diggable, p) }
   }
 
   require every p: Point {
     has(after, p) == (has(before, p) or (p.is_between(0, 64) and tile.is_covered(way, width, p)))
   }
 
-  claim is_dug_from(before, after)
+  claim is_dug_from(before, after) and is_dug_within(before, after, diggable, width)
   claim every p: Point {
     if has(way, p) or fits(before, width, p) { fits(after, width, p) }
   }
@@ -114,18 +118,6 @@ spec fn is_dug_within(before: Tile, after: Tile, diggable: Tile, width: Int) -> 
   every p: Point {
     if has(after, p) { has(before, p) or tile.is_covered(diggable, width, p) }
   }
-}
-
-proof fn digs_within(before: Tile, after: Tile, way: Tile, diggable: Tile, width: PlayerWidth) {
-  require every p: Point {
-    if has(way, p) { fits(before, width, p) or has(diggable, p) }
-  }
-
-  require every p: Point {
-    if has(after, p) { has(before, p) or tile.is_covered(way, width, p) }
-  }
-
-  claim is_dug_within(before, after, diggable, width)
 }
 
 proof fn places_keep_out(floor: Tile, places: Tile, width: PlayerWidth, keep_out: Area?) {
