@@ -30,12 +30,7 @@
 - `floor_percent` is rounded to the nearest 256th.
 
 ### Vaults
-- A drawing has rows of equal length, in which `#` is wall, `.` is floor, and A to Z are floor with a mark. A doorway is a stretch of floor along its edge.
-- A vault lies in one chunk, with at least the player's width plus one cells between it and each side.
-- A pin stands as drawn. A scattered vault's chunks, position and turns go by the seed and its name, whatever other vaults there are.
-- A chunk holds one vault at most: its pin, or else the earliest scattered vault that chose it. It tells of that vault, with the marks in the unturned drawing's reading order.
-- Each doorway is cleared outward, as deep as the player is wide. With the vault counted as rock, the player can walk everywhere else and cover all the other floor, and slivers are filled to make it so. No other room is lost, and rock is dug only for openings, doorways and tunnels.
-- A vault that's badly drawn, doesn't suit the player or can't be placed is refused by the time that the cave is made, with its name and the reason, whatever the seed.
+- Floor beside a vault is filled if the player can't cover it without entering the vault.
 - Floor at a drawing's corner is a doorway in both edges. Each is cleared straight outward, and the cells diagonally off the corner aren't.
 - A piece of a room that a vault cuts off is kept and gets a tunnel if the player fits in it, even if it's no larger than `tiny_pocket`.
 - Only the first refusal is reported: the recipe's, then the pins' in order, and then the scattered vaults'. Of two vaults that clash, it names the later one, and of too many, the 1,001st.
