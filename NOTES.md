@@ -1,7 +1,7 @@
 # Notes
 
 ## Open questions
-- A game without vaults is to need no edits, but a chunk now owns its vault's name and marks. So three rare forms stop compiling: a pattern that lists a `Chunk`'s fields without `..`, a `Chunk` passed for a `T: Plain`, and a `for` over an array of chunks that assigns to that array. Is that acceptable? The only way around it is to ask the cave about a vault, and not the chunk.
+- Is it acceptable that layers blend where they meet? If a chunk there were the plain cave's at its own percent, it wouldn't match its neighbor in the next layer, which breaks rules 2 and 5. So each chunk's own noise has its layer's percent, and the noise in its margin has that of the chunks that it lies in. A chunk can then differ from the plain cave's if another percent is within the recipe's margin of it, which is 66 cells by default.
 
 ## Rules that must always hold
 1. A chunk is the same whenever I ask for it, whatever I asked for before.
@@ -9,11 +9,14 @@
 3. From any opening of a chunk I can walk to every other, by a passage that's wide enough for me.
 4. The cave never ends, and I'm never shut in: every side of every chunk has an opening.
 5. The rooms don't break at the seams: before openings and tunnels, the terrain is what the recipe would make of one endless sheet of noise.
-6. In an optimized native or Wasm build, a chunk arrives within a frame, for any recipe and vaults that the package accepts.
+6. In an optimized native or Wasm build, a chunk arrives within a frame, for any recipe, layers and vaults that the package accepts.
 7. My vault is exactly as I drew it, where and how the chunk says. No tunnel breaks its walls.
 8. From any opening I can walk to all of a vault's floor, and without entering it, to every other opening and the outside of every doorway.
 9. A vault changes no other chunk, and none of its own chunk's openings.
 10. A saved seed keeps its cave.
+11. A chunk's floor percent is that of the layer that it lies in, or the recipe's if it's north of them all.
+12. A game without layers gets the caves that it got before there were any, just as fast.
+13. Layers never move or turn a vault.
 
 ## Other rules
 - A frame is a sixtieth of a second, on one core.
@@ -35,3 +38,7 @@
 - A piece of a room that a vault cuts off is kept and gets a tunnel if the player fits in it, even if it's no larger than `tiny_pocket`.
 - Only the first refusal is reported: the recipe's, then the pins' in order, and then the scattered vaults'. Of two vaults that clash, it names the later one, and of too many, the 1,001st.
 - Names are compared byte for byte, and may be empty.
+
+### Layers
+- Since the world wraps around, the last layer meets the northmost row of chunks, and blends with it as any two layers do.
+- A list that's both too long and out of order is refused as too long. Of several layers that are out of order, the refusal names the first.
