@@ -1,6 +1,7 @@
 // The plain version, which works a cell at a time. The fast code is tested against it.
 import ./area { Area }
 import ./field { Field }
+import ./layers { Layer }
 import ./noise
 import ./passes { Rule }
 import ./recipe { Recipe }
@@ -46,6 +47,16 @@ pub fn random_cells(seed: u64, side: Int, floor_percent: Int) -> Cells {
 
 pub fn cropped(cells: Cells, margin: Int) -> Cells {
   square(cells.size - 2 * margin, (x, y) => cells[y + margin][x + margin])
+}
+
+// A layer runs from its first row until the next one begins, and the last takes all that are left.
+pub fn percent_in(layers: [Layer], row: Int, north: Int) -> Int {
+  for at, layer in layers {
+    is_before_next = at + 1 == layers.size or row < layers[at + 1].first_row
+    if layer.first_row <= row and is_before_next { return layer.floor_percent }
+  }
+
+  north
 }
 
 // Only the hash is shared with the fast code, since that defines the world.
