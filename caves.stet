@@ -14,6 +14,7 @@ import ./src/area { Area }
 import ./src/border { Border }
 import ./src/doorways
 import ./src/field
+import ./src/layers
 import ./src/noise
 import ./src/pinches
 import ./src/placing { Plan }
@@ -63,7 +64,10 @@ pub type Cave { terrain: Terrain, vaults: Plan }
 
 pub fn Cave.new(seed: u64, recipe: Recipe = Recipe {}) -> Cave fails MarginTooWide {
   claim fails == (recipe.margin() > max_margin)
-  claim if succeeds { result.terrain.sheet() == terrain.sheet_of(seed, recipe) }
+  claim if succeeds {
+    result.terrain.sheet() == terrain.sheet_of(seed, recipe, layers.no_layers)
+  }
+
   claim if succeeds { result.vaults.is_of([], []) }
   claim never panics
   claim terminates
@@ -81,7 +85,10 @@ pub fn Cave.with_vaults(
   claim fails
     == (recipe.margin() > max_margin
       or not placing.are_acceptable(pinned, scattered, recipe.player_width))
-  claim if succeeds { result.terrain.sheet() == terrain.sheet_of(seed, recipe) }
+  claim if succeeds {
+    result.terrain.sheet() == terrain.sheet_of(seed, recipe, layers.no_layers)
+  }
+
   claim if succeeds { result.vaults.is_of(pinned, scattered) }
   claim never panics
   claim terminates

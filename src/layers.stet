@@ -29,6 +29,8 @@ pub fn Layers.new(list: [Layer]) -> Layers fails LayersRefused {
 
 // Returns the floor percent of a row of chunks. `north` is for those north of the first layer.
 internal inline fn Layers.percent_in(self, row: Int, north: Percent) -> Percent {
+  claim result == percent_of(@list, row, north)
+
   begun = @list.partition_point(layer => layer.first_row <= row)
   if begun == 0 { north } else { @list[begun - 1].floor_percent }
 }
@@ -47,6 +49,18 @@ pub LayersRefused is Shown {
 }
 
 // The rest is what the claims mean.
+
+// A row lies in the last layer that has begun by then.
+pub spec fn percent_of(list: [Layer], row: Int, north: Percent) -> Percent {
+  opaque
+
+  last = list.last() else return north
+  if last.first_row <= row {
+    last.floor_percent
+  } else {
+    percent_of(list[..list.size - 1], row, north)
+  }
+}
 
 spec fn are_in_order(list: [Layer]) -> Bool {
   every at in 1..list.size { list[at - 1].first_row < list[at].first_row }

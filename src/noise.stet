@@ -2,6 +2,7 @@
 //
 // Every saved seed depends on these functions. Changing one changes everybody's caves.
 import ./field { Field, Length }
+import ./layers { Layer, Layers }
 import ./points { Point }
 import ./vector { Lane8, Words, patch, words }
 
@@ -32,15 +33,17 @@ inline fn mix(n: u64) -> u64 {
 }
 
 // Returns the noise in a chunk and in `margin` cells all around it. Chunk coordinates wrap around,
-// so that even the last chunk has neighbors.
+// so that even the last chunk has neighbors. Each cell has the floor percent of the chunk that it
+// lies in, and not of the one that asks, or two neighbors would see different noise.
 pub simd fn around(
   seed: u64,
   floor_percent: Percent,
+  layers: Layers,
   chunk_x: Int,
   chunk_y: Int,
   margin: Length,
 ) -> Field {
-  spec noise = Noise { seed, floor_percent, chunk_x, chunk_y }
+  spec noise = Noise { seed, floor_percent, layers: layers.list, chunk_x, chunk_y }
 
   require margin <= 448
   claim result.side == 64 + 2 * margin
@@ -50,8 +53,6 @@ pub simd fn around(
 
   claim never panics
   claim terminates
-
-  threshold = ((floor_percent << draw_bits) + 50) / 100
 
   // It's drawn in whole words, and eight rows at a time, and then cut down to size.
   (reach, tall_margin) = (margin.ceil_div(64), margin.round_up(8))
@@ -70,7 +71,15 @@ pub simd fn around(
       row = 16 * part
       spec before = cells
       (upper_states, lower_states) = (rows.next_eight(), rows.next_eight())
-      (upper, lower) = draw(upper_states, lower_states, threshold)
+      upper_threshold = threshold_of(floor_percent, layers, chunk_y, row - tall_margin)
+      lower_threshold = threshold_of(floor_percent, layers, chunk_y, row + 8 - tall_margin)
+      var (upper, lower) = draw(upper_states, lower_states, upper_threshold)
+
+      // A layer can begin between the two.
+      if lower_threshold != upper_threshold {
+        lower = draw(upper_states, lower_states, lower_threshold).1
+      }
+
       proof draws_eight_rows(noise, column - reach, row - tall_margin, upper_states, upper)
       proof draws_eight_rows(noise, column - reach, row + 8 - tall_margin, lower_states, lower)
       store_words(edit cells, column, row, upper, lower)
@@ -81,6 +90,11 @@ pub simd fn around(
   cells.keep_square(64 * reach - margin, tall_margin - margin, 64 + 2 * margin)
 
   cells
+}
+
+// `y` counts cells from the top of the chunk at `chunk_y`.
+inline fn threshold_of(floor_percent: Percent, layers: Layers, chunk_y: Int, y: Int) -> Int {
+  ((layers.percent_in(chunk_y +% (y >> 6), floor_percent) << draw_bits) + 50) / 100
 }
 
 // Stores sixteen rows of 64 cells, which take two strips.
@@ -159,7 +173,13 @@ inline fn draw(upper_states: Words, lower_states: Words, threshold: Int) -> (Wor
 // The rest is what the claims mean.
 
 // The endless noise, with cell (0, 0) at the northwest of one chunk.
-pub spec data Noise { seed: u64, floor_percent: Percent, chunk_x: Int, chunk_y: Int }
+pub spec data Noise {
+  seed: u64,
+  floor_percent: Percent,
+  layers: List<Layer>,
+  chunk_x: Int,
+  chunk_y: Int,
+}
 
 pub spec fn Noise.has(self, p: Point) -> Bool {
   opaque
@@ -169,11 +189,13 @@ pub spec fn Noise.has(self, p: Point) -> Bool {
     p.x.floor_mod(64),
     p.y.floor_mod(64),
     draw_bits,
-  ) < @threshold()
+  ) < @threshold(p.y.floor_div(64))
 }
 
-// The percentage, to the nearest 256th.
-spec fn Noise.threshold(self) -> Int { (256 * @floor_percent + 50) / 100 }
+// The percentage of the chunks that are so many south, to the nearest 256th.
+spec fn Noise.threshold(self, south: Int) -> Int {
+  (256 * layers.percent_of(@layers, wrapped(@chunk_y + south), @floor_percent) + 50) / 100
+}
 
 // The key of the chunk that's so many east and south.
 spec fn Noise.key_at(self, east: Int, south: Int) -> u64 {

@@ -60,7 +60,14 @@ pub fn percent_in(layers: [Layer], row: Int, north: Int) -> Int {
 }
 
 // Only the hash is shared with the fast code, since that defines the world.
-pub fn noise_around(seed: u64, percent: Int, chunk_x: Int, chunk_y: Int, margin: Int) -> Cells {
+pub fn noise_around(
+  seed: u64,
+  percent: Int,
+  chunk_x: Int,
+  chunk_y: Int,
+  margin: Int,
+  layers: [Layer] = [],
+) -> Cells {
   square(64 + 2 * margin, (column, row) => {
     (x, y) = (column - margin, row - margin)
     key = noise.key(seed, :terrain, chunk_x +% x.floor_div(64), chunk_y +% y.floor_div(64))
@@ -69,7 +76,7 @@ pub fn noise_around(seed: u64, percent: Int, chunk_x: Int, chunk_y: Int, margin:
       draw += Int((noise.word(key, 64 * place + y.floor_mod(64)) >> x.floor_mod(64)) & 1) << place
     }
 
-    F64(draw) < (F64(percent) * 2.56).round()
+    F64(draw) < (F64(percent_in(layers, chunk_y +% y.floor_div(64), percent)) * 2.56).round()
   })
 }
 
@@ -169,8 +176,16 @@ pub fn widened(cells: Cells, width: Int) -> Cells {
 pub fn drawn(drawing: Str) -> Cells { drawing.lines().map(line => line.bytes.map(b => b != '#')) }
 
 // Returns a chunk's terrain and `extra` cells around it, given plenty of noise beyond those.
-pub fn terrain(seed: u64, recipe: Recipe, x: Int, y: Int, extra: Int, noise_margin: Int) -> Cells {
-  var cells = noise_around(seed, recipe.floor_percent, x, y, extra + noise_margin)
+pub fn terrain(
+  seed: u64,
+  recipe: Recipe,
+  x: Int,
+  y: Int,
+  extra: Int,
+  noise_margin: Int,
+  layers: [Layer] = [],
+) -> Cells {
+  var cells = noise_around(seed, recipe.floor_percent, x, y, extra + noise_margin, layers)
   for pass in recipe.passes {
     (rule, times) = match pass {
       :smooth(n) => (Rule.smooth, n)

@@ -1,5 +1,6 @@
 // Recipes for the tests.
 import random
+import ./layers { Layer }
 import ./recipe { Pass, Recipe }
 import ./terrain
 
@@ -34,6 +35,17 @@ pub fn large_recipe(seed: u64) -> Recipe {
   made.tiny_pocket = 0
   made.tiny_pocket = u16(rng.below(1 + terrain.max_margin - made.margin()))
   made
+}
+
+// Returns layers that begin in some of the rows around `y`, which may be past the end of the world.
+pub fn layers_near(seed: u64, y: Int) -> List<Layer> {
+  var rng = random.new(seed.rotate_left(32)), list = List<Layer>()
+  for south in -4..=4 {
+    floor_percent = if rng.below(4) == 0 { rng.below(101) } else { 40 + rng.below(20) }
+    if rng.below(3) > 0 { list.push(Layer { first_row: y +% south, floor_percent }) }
+  }
+
+  list.sorted_by(layer => layer.first_row)
 }
 
 pub const shrine_rows: List<Text> = [

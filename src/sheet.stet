@@ -2,6 +2,7 @@
 // margins or words, and is only for claims.
 import ./field { Field }
 import ./hollows { CellSet }
+import ./layers { Layer }
 import ./noise { Noise, Percent }
 import ./passes { Rule }
 import ./pinches
@@ -13,6 +14,7 @@ part proofs/sheet
 pub spec data Sheet {
   seed: u64,
   floor_percent: Percent,
+  layers: List<Layer>,
   rules: List<Rule>,
   min_pocket: Int,
   player_width: Int,
@@ -77,7 +79,13 @@ spec fn Sheet.is_floor_after(self, done: Int, p: Point) -> Bool {
   decreases (max(done, 0), 0)
 
   if done <= 0 or done > @rules.size {
-    return Noise { seed: @seed, floor_percent: @floor_percent, chunk_x: 0, chunk_y: 0 }.has(p)
+    return Noise {
+      seed: @seed,
+      floor_percent: @floor_percent,
+      layers: @layers,
+      chunk_x: 0,
+      chunk_y: 0,
+    }.has(p)
   }
 
   count = @three_after(done - 1, p.moved(0, -1))

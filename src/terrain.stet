@@ -1,6 +1,7 @@
 // The cave before any openings or tunnels: noise, then the passes, then tiny pockets filled, then
 // pinches widened. None of these steps knows where chunks begin, so the terrain has no seams.
 import ./field { Field }
+import ./layers { Layers, no_layers }
 import ./noise { Percent }
 import ./passes { Rule }
 import ./pinches { PlayerWidth }
@@ -24,6 +25,7 @@ pub type Terrain {
   pub readonly seed: u64,
   pub readonly player_width: PlayerWidth,
   floor_percent: Percent,
+  layers: Layers,
   rules: List<Rule>,
   min_pocket: Size,
   margin: Size,
@@ -32,9 +34,10 @@ pub type Terrain {
     margin <= max_margin,
     margin == rules.size + pockets.reach(min_pocket) + pinches.reach(player_width) + recipe.ring
 
-pub fn Terrain.new(seed: u64, recipe: Recipe) -> Terrain fails MarginTooWide {
+pub fn Terrain.new(seed: u64, recipe: Recipe, layers: Layers = no_layers) -> Terrain
+    fails MarginTooWide {
   claim fails == (recipe.margin() > max_margin)
-  claim if succeeds { result.sheet() == sheet_of(seed, recipe) }
+  claim if succeeds { result.sheet() == sheet_of(seed, recipe, layers) }
 
   margin = recipe.margin()
   if margin > max_margin { fail MarginTooWide { margin } }
@@ -42,6 +45,7 @@ pub fn Terrain.new(seed: u64, recipe: Recipe) -> Terrain fails MarginTooWide {
     seed,
     player_width: recipe.player_width,
     floor_percent: recipe.floor_percent,
+    layers,
     rules: recipe.rules(),
     min_pocket: recipe.min_pocket(),
     margin,
@@ -87,7 +91,7 @@ fn Terrain.with_slack(self, chunk_x: Int, chunk_y: Int, slack: Size) -> Field? {
   claim terminates
 
   margin = @margin - pockets.reach(@min_pocket) + slack
-  var cells = noise.around(@seed, @floor_percent, chunk_x, chunk_y, margin)
+  var cells = noise.around(@seed, @floor_percent, @layers, chunk_x, chunk_y, margin)
   spec drawn = cells
   passes.apply(edit cells, @rules)
   spec smoothed = cells
@@ -105,10 +109,11 @@ fn Terrain.with_slack(self, chunk_x: Int, chunk_y: Int, slack: Size) -> Field? {
 
 // The rest is what the claims mean.
 
-pub spec fn sheet_of(seed: u64, recipe: Recipe) -> Sheet {
+pub spec fn sheet_of(seed: u64, recipe: Recipe, layers: Layers) -> Sheet {
   Sheet {
     seed,
     floor_percent: recipe.floor_percent,
+    layers: layers.list,
     rules: recipe.rules(),
     min_pocket: recipe.tiny_pocket + 1,
     player_width: recipe.player_width,
@@ -119,6 +124,7 @@ pub spec fn Terrain.sheet(self) -> Sheet {
   Sheet {
     seed: @seed,
     floor_percent: @floor_percent,
+    layers: @layers.list,
     rules: @rules,
     min_pocket: @min_pocket,
     player_width: @player_width,

@@ -18,6 +18,17 @@ test "each chunk's terrain is its part of one large sheet" {
   }
 }
 
+test "it's still one sheet where layers meet, even at the end of the world" {
+  middle = each(0, Int.min_value(), Int.max_value())
+  list = samples.layers_near(9, middle)
+  sheet = plain.terrain(9, Recipe {}, 0, middle, 65, 70, list)
+  terrain = Terrain.new(9, Recipe {}, Layers.new(list))
+  for y in 0..3 {
+    part = plain.square(66, (column, row) => sheet[64 * y + row][64 + column])
+    expect plain.cells_of(terrain.around(0, middle +% (y - 1))) == part
+  }
+}
+
 test "the widest margin is accepted, and one more cell is refused" {
   widest = Recipe { passes: [:melt(100)], tiny_pocket: 153, player_width: 2 }
   expect Terrain.new(1, widest).around(0, 0).side == 66

@@ -105,7 +105,7 @@ proof fn draws_eight_rows(noise: Noise, east: Int, y: Int, states: Words, rows: 
   require y.floor_mod(8) == 0
   require every k in 0..8 {
     states[k] == state_of(key, y.floor_mod(64) + k)
-      and is_compared(rows[k], states[k], noise.threshold(), 8)
+      and is_compared(rows[k], states[k], noise.threshold(y.floor_div(64)), 8)
   }
 
   claim noise.has_rows(east, y, rows)
@@ -115,7 +115,7 @@ proof fn draws_eight_rows(noise: Noise, east: Int, y: Int, states: Words, rows: 
       noise.has(p) == has_bit(rows[p.y - y], p.x - 64 * east)
     }
   } by {
-    unfold is_compared(rows[p.y - y], states[p.y - y], noise.threshold(), 8)
+    unfold is_compared(rows[p.y - y], states[p.y - y], noise.threshold(y.floor_div(64)), 8)
     draws_are_the_same(key, p.x - 64 * east, p.y.floor_mod(64), 8)
   }
 }
@@ -189,9 +189,22 @@ proof fn draws_more(
 }
 
 // The noise is the same whichever chunk it's seen from.
-pub proof fn is_one_sheet(seed: u64, floor_percent: Percent, chunk: Point, p: Point) {
-  spec here = Noise { seed, floor_percent, chunk_x: wrapped(chunk.x), chunk_y: wrapped(chunk.y) }
-  spec origin = Noise { seed, floor_percent, chunk_x: 0, chunk_y: 0 }
+pub proof fn is_one_sheet(
+  seed: u64,
+  floor_percent: Percent,
+  layers: [Layer],
+  chunk: Point,
+  p: Point,
+) {
+  spec here = Noise {
+    seed,
+    floor_percent,
+    layers,
+    chunk_x: wrapped(chunk.x),
+    chunk_y: wrapped(chunk.y),
+  }
+
+  spec origin = Noise { seed, floor_percent, layers, chunk_x: 0, chunk_y: 0 }
   spec place = p.moved(64 * chunk.x, 64 * chunk.y)
 
   claim here.has(p) == origin.has(place)

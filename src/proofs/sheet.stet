@@ -31,6 +31,7 @@ pub proof fn steps_show_the_sheet(
   spec around = Noise {
     seed: sheet.seed,
     floor_percent: sheet.floor_percent,
+    layers: sheet.layers,
     chunk_x: noise.wrapped(chunk.x),
     chunk_y: noise.wrapped(chunk.y),
   }
