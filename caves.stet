@@ -14,7 +14,7 @@ import ./src/area { Area }
 import ./src/border { Border }
 import ./src/doorways
 import ./src/field
-import ./src/layers
+import ./src/layers { no_layers }
 import ./src/noise
 import ./src/pinches
 import ./src/placing { Plan }
@@ -39,11 +39,18 @@ pub const max_margin = terrain.max_margin
 // The most vaults that a cave can scatter. Pins are unlimited.
 pub const max_scattered = vault.max_scattered
 
+// The most layers that a cave can have.
+pub const max_layers = layers.max_layers
+
 pub type Recipe = recipe.Recipe
 pub type Pass = recipe.Pass
 pub type Percent = noise.Percent
 pub type PlayerWidth = pinches.PlayerWidth
 pub type MarginTooWide = terrain.MarginTooWide
+
+pub type Layer = layers.Layer
+pub type Layers = layers.Layers
+pub type LayersRefused = layers.LayersRefused
 
 pub type Vault = vault.Vault
 pub type Pin = placing.Pin
@@ -62,17 +69,21 @@ pub type Offset = area.Offset
 pub type Cave { terrain: Terrain, vaults: Plan }
   claim @vaults.player_width == @terrain.player_width
 
-pub fn Cave.new(seed: u64, recipe: Recipe = Recipe {}) -> Cave fails MarginTooWide {
+pub fn Cave.new(seed: u64, recipe: Recipe = Recipe {}, layers: Layers = no_layers) -> Cave
+    fails MarginTooWide {
   claim fails == (recipe.margin() > max_margin)
   claim if succeeds {
-    result.terrain.sheet() == terrain.sheet_of(seed, recipe, layers.no_layers)
+    result.terrain.sheet() == terrain.sheet_of(seed, recipe, layers)
   }
 
   claim if succeeds { result.vaults.is_of([], []) }
   claim never panics
   claim terminates
 
-  Cave { terrain: Terrain.new(seed, recipe), vaults: Plan.without_vaults(recipe.player_width) }
+  Cave {
+    terrain: Terrain.new(seed, recipe, layers),
+    vaults: Plan.without_vaults(recipe.player_width),
+  }
 }
 
 // This is apart from `new` so that a game without vaults has no second failure to handle.
@@ -81,12 +92,13 @@ pub fn Cave.with_vaults(
   recipe: Recipe = Recipe {},
   pinned: [Pin] = [],
   scattered: [Scatter] = [],
+  layers: Layers = no_layers,
 ) -> Cave fails MarginTooWide | VaultRefused {
   claim fails
     == (recipe.margin() > max_margin
       or not placing.are_acceptable(pinned, scattered, recipe.player_width))
   claim if succeeds {
-    result.terrain.sheet() == terrain.sheet_of(seed, recipe, layers.no_layers)
+    result.terrain.sheet() == terrain.sheet_of(seed, recipe, layers)
   }
 
   claim if succeeds { result.vaults.is_of(pinned, scattered) }
@@ -94,7 +106,7 @@ pub fn Cave.with_vaults(
   claim terminates
 
   Cave {
-    terrain: Terrain.new(seed, recipe),
+    terrain: Terrain.new(seed, recipe, layers),
     vaults: Plan.new(recipe.player_width, pinned, scattered),
   }
 }

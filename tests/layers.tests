@@ -1,0 +1,74 @@
+// Layers, as a game sees them.
+import caves { Cave, Chunk, Layer, Layers, Mark, Pin, Recipe, Scatter, Vault }
+import /src/samples { shrine_rows }
+
+fn layers_of(pairs: [(Int, caves.Percent)]) -> Layers {
+  Layers.new(pairs.map(((first_row, floor_percent)) => Layer { first_row, floor_percent }))
+}
+
+const two_layers = layers_of([(20, 47), (40, 52)])
+const deepening = Cave.new(2027, layers: two_layers)
+
+fn plain_cave(floor_percent: caves.Percent) -> Cave { Cave.new(2027, Recipe { floor_percent }) }
+
+// Returns the chunks of columns 0 to 9, in ten rows.
+fn patch(cave: Cave, first_row: Int) -> List<Chunk> {
+  List.filled_by(100, i => cave.chunk(i % 10, first_row + i / 10))
+}
+
+fn floor_count(chunk: Chunk) -> Int { chunk.rows.sum(row => row.count_ones()) }
+
+test "north of the first layer, the cave is the recipe's" {
+  expect patch(deepening, 0) == patch(Cave.new(2027), 0)
+  expect patch(deepening, 0).sum(floor_count) == 185_328
+  expect deepening.chunk(-7, -1000) == Cave.new(2027).chunk(-7, -1000)
+}
+
+test "it closes in with the first layer" {
+  expect patch(deepening, 25) == patch(plain_cave(47), 25)
+  expect patch(deepening, 25).sum(floor_count) == 140_938
+}
+
+test "it opens out with the last, which takes all the rows that are left" {
+  expect patch(deepening, 45) == patch(plain_cave(52), 45)
+  expect patch(deepening, 45).sum(floor_count) == 258_139
+  expect deepening.chunk(-7, 1_000_000) == plain_cave(52).chunk(-7, 1_000_000)
+}
+
+test "a layer holds the vaults that the plain cave at its percent does" {
+  shrine = Vault.new("shrine", shrine_rows)
+  pinned = [Pin { vault: shrine, chunk_x: 0, chunk_y: 30, x: 20, y: 30 }]
+  scattered = [Scatter { vault: shrine, one_in: 10 }]
+  cave = Cave.with_vaults(2027, Recipe {}, pinned, scattered, two_layers)
+  expect patch(cave, 25)
+    == patch(Cave.with_vaults(2027, Recipe { floor_percent: 47 }, pinned, scattered), 25)
+  expect patch(cave, 25).count(chunk => chunk.vault is not none) == 14
+
+  marks: List<Mark> = [Mark { letter: 'A', x: 23, y: 31 }, Mark { letter: 'B', x: 21, y: 33 }]
+  expect cave.chunk(0, 30).vault?.marks == marks
+}
+
+test "a layer can be all floor or all rock, and can begin north of row 0" {
+  cave = Cave.new(2027, Recipe { passes: [] }, layers_of([(-20, 100), (-10, 0)]))
+  expect floor_count(cave.chunk(3, -15)) == 64 * 64
+  expect cave.chunk(3, 0) == Cave.new(2027, Recipe { passes: [], floor_percent: 0 }).chunk(3, 0)
+  expect floor_count(cave.chunk(3, 0)) == 313
+}
+
+test "no layers, or one with the recipe's percent, give the default cave" {
+  layers = each(layers_of([]), layers_of([(5, 49)]))
+  expect patch(Cave.new(2027, layers: layers), 0) == patch(Cave.new(2027), 0)
+}
+
+test "layers that are out of order or too many are refused" {
+  expect layers_of([(40, 52), (20, 47)]) fails :out_of_order(1)
+  expect layers_of([(20, 47), (20, each(47, 52))]) fails :out_of_order(1)
+  expect layers_of(List.filled_by(1001, i => (20 * i, 47))) fails :too_many(1001)
+}
+
+test "a cave takes 1,000 layers" {
+  cave = Cave.new(2027, layers: layers_of(List.filled_by(1000, i => (20 * i, 45 + i % 9))))
+  expect cave.chunk(0, 10_010) == plain_cave(50).chunk(0, 10_010)
+  expect cave.chunk(0, 10) == plain_cave(45).chunk(0, 10)
+  expect cave.chunk(0, 19_990) == plain_cave(45).chunk(0, 19_990)
+}
