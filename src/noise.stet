@@ -13,6 +13,8 @@ pub type Percent = Int where 0 <= it <= 100
 // Each cell draws a number of this many bits, and is floor if that's under a threshold.
 const draw_bits = 8
 
+type Threshold = Int where 0 <= it <= 256
+
 // The first part of a key, which keeps the random numbers for different jobs unrelated.
 pub type Purpose = terrain | north_door | west_door | tunnels | vaults
 
@@ -56,6 +58,7 @@ pub simd fn around(
 
   // It's drawn in whole words, and eight rows at a time, and then cut down to size.
   (reach, tall_margin) = (margin.ceil_div(64), margin.round_up(8))
+  thresholds = thresholds_around(floor_percent, layers, chunk_y, reach)
   var cells = Field.new(64 + 128 * reach)
   spec corner = Point { x: -64 * reach, y: -tall_margin }
   spec height = 64 + 2 * tall_margin
@@ -71,8 +74,8 @@ pub simd fn around(
       row = 16 * part
       spec before = cells
       (upper_states, lower_states) = (rows.next_eight(), rows.next_eight())
-      upper_threshold = threshold_of(floor_percent, layers, chunk_y, row - tall_margin)
-      lower_threshold = threshold_of(floor_percent, layers, chunk_y, row + 8 - tall_margin)
+      upper_threshold = thresholds[reach + ((row - tall_margin) >> 6)]
+      lower_threshold = thresholds[reach + ((row + 8 - tall_margin) >> 6)]
       var (upper, lower) = draw(upper_states, lower_states, upper_threshold)
 
       // A layer can begin between the two.
@@ -92,9 +95,22 @@ pub simd fn around(
   cells
 }
 
-// `y` counts cells from the top of the chunk at `chunk_y`.
-inline fn threshold_of(floor_percent: Percent, layers: Layers, chunk_y: Int, y: Int) -> Int {
-  ((layers.percent_in(chunk_y +% (y >> 6), floor_percent) << draw_bits) + 50) / 100
+// Returns the threshold of each row of chunks, from `reach` north of `chunk_y` to as many south.
+inline fn thresholds_around(
+  floor_percent: Percent,
+  layers: Layers,
+  chunk_y: Int,
+  reach: Int,
+) -> [Threshold; 15] {
+  require 0 <= reach <= 7
+
+  var thresholds: [Threshold; 15] = [0; 15]
+  for at in 0..2 * reach + 1 {
+    percent = layers.percent_in(chunk_y +% (at - reach), floor_percent)
+    thresholds[at] = ((percent << draw_bits) + 50) / 100
+  }
+
+  thresholds
 }
 
 // Stores sixteen rows of 64 cells, which take two strips.
