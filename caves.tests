@@ -45,6 +45,20 @@ test "so is a chunk at the limits of the margin" {
   expect cells_of(Cave.new(1, sample).chunk(0, 0)) == plain.chunk(1, sample, 0, 0)
 }
 
+test "so is a chunk where layers meet" (seed: u64, x: Int, y: Int) {
+  (sample, list) = (samples.recipe(seed), samples.layers_near(seed, y))
+  expect cells_of(Cave.new(seed, sample, Layers.new(list)).chunk(x, y))
+    == plain.chunk(seed, sample, x, y, list)
+}
+
+test "so is a chunk whose margin crosses several layers" {
+  set_time_limit(120s)
+  sample = Recipe { passes: [:melt(70)], tiny_pocket: 0, player_width: 62 }
+  list = List.filled_by(9, i => Layer { first_row: i - 4, floor_percent: 47 + i % 3 * 3 })
+  expect cells_of(Cave.new(1, sample, Layers.new(list)).chunk(0, 0))
+    == plain.chunk(1, sample, 0, 0, list)
+}
+
 test "so is a chunk of each of the demo's recipes" {
   sample = each(Style.all).recipe(each(1..=4))
   expect cells_of(Cave.new(3, sample).chunk(-1, 2)) == plain.chunk(3, sample, -1, 2)
@@ -81,6 +95,24 @@ test "both hold at the ends of the world" {
   (x, y) = (each(Int.min_value(), -1, Int.max_value()), each(Int.min_value(), -1, Int.max_value()))
   expect_playable(Cave.new(1).chunk(x, y), 2)
   expect_agreement(Cave.new(1), x, y)
+}
+
+test "both hold where layers meet" (seed: u64, x: Int, y: Int) {
+  sample = samples.recipe(seed)
+  cave = Cave.new(seed, sample, Layers.new(samples.layers_near(seed, y)))
+  expect_playable(cave.chunk(x, y), sample.player_width)
+  expect_agreement(cave, x, y)
+}
+
+test "both hold between open floor and solid rock, even where the world wraps around" {
+  (north, south) = each((0, 100), (100, 0), (47, 52))
+  first_row = each(20, Int.min_value() + 1, Int.max_value())
+  layers = Layers.new([Layer { first_row, floor_percent: south }])
+  cave = Cave.new(1, Recipe { floor_percent: north }, layers)
+  for y in [first_row - 1, first_row, Int.max_value()] {
+    expect_playable(cave.chunk(0, y), 2)
+    expect_agreement(cave, 0, y)
+  }
 }
 
 test "the player can walk across a patch of chunks" (seed: u64) {

@@ -328,12 +328,14 @@ pub fn connected(take cells: Cells, width: Int, key: u64, keep_out: Area? = none
 }
 
 // Returns a chunk before any vault or tunnel.
-pub fn rooms(seed: u64, recipe: Recipe, x: Int, y: Int) -> Cells {
-  with_openings(terrain(seed, recipe, x, y, 1, recipe.margin()), seed, x, y, recipe.player_width)
+pub fn rooms(seed: u64, recipe: Recipe, x: Int, y: Int, layers: [Layer] = []) -> Cells {
+  ringed = terrain(seed, recipe, x, y, 1, recipe.margin(), layers)
+  with_openings(ringed, seed, x, y, recipe.player_width)
 }
 
-pub fn chunk(seed: u64, recipe: Recipe, x: Int, y: Int) -> Cells {
-  connected(rooms(seed, recipe, x, y), recipe.player_width, noise.key(seed, :tunnels, x, y))
+pub fn chunk(seed: u64, recipe: Recipe, x: Int, y: Int, layers: [Layer] = []) -> Cells {
+  key = noise.key(seed, :tunnels, x, y)
+  connected(rooms(seed, recipe, x, y, layers), recipe.player_width, key)
 }
 
 // Turns a drawing clockwise, a quarter at a time.

@@ -1,5 +1,7 @@
 // Layers, as a game sees them.
 import caves { Cave, Chunk, Layer, Layers, Mark, Pin, Recipe, Scatter, Vault }
+import parallel
+import /src/noise
 import /src/samples { shrine_rows }
 
 fn layers_of(pairs: [(Int, caves.Percent)]) -> Layers {
@@ -71,4 +73,53 @@ test "a cave takes 1,000 layers" {
   expect cave.chunk(0, 10_010) == plain_cave(50).chunk(0, 10_010)
   expect cave.chunk(0, 10) == plain_cave(45).chunk(0, 10)
   expect cave.chunk(0, 19_990) == plain_cave(45).chunk(0, 19_990)
+}
+
+test "a layer begins on the first cell of its first row" {
+  raw = Recipe { floor_percent: 0, passes: [], tiny_pocket: 0 }
+  cave = Cave.new(2027, raw, layers_of([(20, 100), (21, 0)]))
+  for y in [19, 21] { expect cave.chunk(0, y) == Cave.new(2027, raw).chunk(0, y) }
+  open = cave.chunk(0, 20)
+  for y in 1..63 {
+    for x in 1..63 { expect open.is_floor(x, y) }
+  }
+}
+
+test "a chunk is the plain cave's if its margin is all in its layer" (
+  seed: u64,
+  x: Int,
+  y: i32,
+  north: caves.Percent,
+  south: caves.Percent,
+) {
+  recipe = if seed % 4 == 0 { samples.large_recipe(seed) } else { samples.recipe(seed) }
+  (row, reach) = (Int(y), recipe.margin().ceil_div(64))
+  layers = layers_of([(row - reach, recipe.floor_percent), (row + reach + 1, south)])
+  expect Cave.new(seed, Recipe { ..recipe, floor_percent: north }, layers).chunk(x, row)
+    == Cave.new(seed, recipe).chunk(x, row)
+}
+
+test "layers never move or turn a vault, even where they meet" (seed: u64, x: Int, y: Int) {
+  recipe = samples.recipe(seed)
+  vault = Vault.new("sample", samples.drawing(seed, recipe.player_width))
+  scattered = [Scatter { vault, one_in: 2 }]
+  layers = Layers.new(samples.layers_near(seed, y))
+  expect Cave.with_vaults(seed, recipe, [], scattered, layers).chunk(x, y).vault
+    == Cave.with_vaults(seed, recipe, [], scattered).chunk(x, y).vault
+}
+
+test "threads that share a cave get the layers that one thread would, in either order" {
+  rows = [18, 19, 20, 21, 38, 39, 40, 41]
+  expect parallel.map(rows, y => deepening.chunk(0, y))
+    == rows.reversed().map(y => deepening.chunk(0, y)).reversed()
+}
+
+// A game saves no chunks, so a change to this number changes its players' worlds.
+test "a seed gives the cave that it always has, where layers meet" {
+  var hash: u64 = 0
+  for y in [19, 20, 39, 40, Int.max_value(), Int.min_value()] {
+    for row in deepening.chunk(0, y).rows { hash = noise.word(hash ^ row, 0) }
+  }
+
+  expect hash == 12_401_305_434_425_100_840
 }
