@@ -1,9 +1,9 @@
-// Times chunks of the default recipe and of the costliest ones that are accepted, with vaults and
-// without, and fails if a cave's chunks don't fit in a frame.
+// Times chunks of the default recipe and of the costliest ones that are accepted, with vaults or
+// layers and without, and fails if a cave's chunks don't fit in a frame.
 //
 // test/costliest.sh runs it on an optimized build, since a development one is up to 100 times
 // slower.
-import caves { Cave, Pin, Recipe, Scatter, Vault }
+import caves { Cave, Layer, Layers, Pin, Recipe, Scatter, Vault }
 
 const frame = 16_666us
 const most_on_average = frame / 4
@@ -97,6 +97,18 @@ fn crowded_cave() -> Cave {
   Cave.with_vaults(2027, Recipe {}, pins + [last], scattered)
 }
 
+// It has the most layers, each a row tall, so every margin crosses some. Every other one has the
+// recipe's percent, and the rest go through all that there are.
+fn striped_cave(recipe: Recipe) -> Cave {
+  list = List.filled_by(caves.max_layers, i => {
+    change = if i % 2 == 0 { 0 } else { 37 * i }
+    Layer { first_row: i - 500, floor_percent: (recipe.floor_percent + change) % 101 }
+  })
+
+  layers = Layers.new(list) catch _ { panic("the stripes are in order") }
+  Cave.new(1, recipe, layers) catch _ { panic("the sweep keeps within the margin") }
+}
+
 fn rough_time(cave: Cave) -> Duration {
   time_chunk(cave, 0, 0) + time_chunk(cave, 1, 0) + time_chunk(cave, 2, 0)
 }
@@ -138,6 +150,11 @@ fn main() -> u8 {
   crowded = crowded_cave()
   verdicts.push(fits_in_a_frame("1,000 scattered vaults and 100,000 pins", crowded, Recipe {}))
   verdicts.push(time_chunk(crowded, Int.max_value(), Int.min_value()) <= frame)
+
+  verdicts.push(fits_in_a_frame("1,000 layers", striped_cave(Recipe {}), Recipe {}))
+  striped = sweep([1, 2, 62]).max_by(each => rough_time(striped_cave(each)))
+    else panic("the sweep is empty")
+  verdicts.push(fits_in_a_frame("the costliest in 1,000 layers", striped_cave(striped), striped))
 
   for shape in Shape.all {
     recipe = sweep([1, 2, 20]).max_by(each => rough_time(shape.everywhere(each)))
