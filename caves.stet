@@ -201,6 +201,16 @@ pub proof fn vaults_change_nothing_else(cave: Cave, bare: Cave, x: Int, y: Int) 
   }
 }
 
+// Layers never move or turn a vault, since only the seed and the vaults decide that.
+pub proof fn layers_move_no_vault(cave: Cave, other: Cave, x: Int, y: Int) {
+  require Int.min_value() <= x <= Int.max_value(), Int.min_value() <= y <= Int.max_value()
+  require cave.terrain.seed == other.terrain.seed, identical(cave.vaults, other.vaults)
+
+  claim if cave.chunk(x, y) returns here and other.chunk(x, y) returns there {
+    here.vault == there.vault
+  }
+}
+
 // Every pin is in its chunk, where it was put and as it was drawn.
 pub proof fn pins_stand(cave: Cave, pinned: [Pin], scattered: [Scatter], pin: Pin) {
   require cave.vaults.is_of(pinned, scattered), pinned.has(pin)

@@ -2,7 +2,7 @@
 // has to prove those again.
 must not panic
 
-import caves { Cave, Pin, Recipe, Scatter, Side, Vault }
+import caves { Cave, Layer, Layers, Pin, Recipe, Scatter, Side, Vault }
 
 fn explore(seed: u64, recipe: Recipe, cell_x: Int, cell_y: Int) -> Bool {
   claim fails == (recipe.margin() > caves.max_margin)
@@ -54,10 +54,21 @@ fn finds_its_start(seed: u64, rows: [Str], x: Int, y: Int) -> Bool {
   chunk.vault?.x == 20 and chunk.openings(:north) == without.openings(:north)
 }
 
+fn descends(seed: u64, list: [Layer], x: Int, y: Int) -> Bool {
+  claim if succeeds { result }
+  claim never panics
+  claim terminates
+
+  scattered = [Scatter { vault: Vault.new("well", ["..", ".."]), one_in: 2 }]
+  cave = Cave.with_vaults(seed, Recipe {}, [], scattered, Layers.new(list))
+  level = Cave.with_vaults(seed, Recipe {}, [], scattered)
+  proof caves.layers_move_no_vault(cave, level, x, y)
+  has_no_seam(cave, x, y) and cave.chunk(x, y).vault == level.chunk(x, y).vault
+}
+
 fn main() -> u8 {
-  if explore(2027, Recipe {}, -1, 130) and finds_its_start(2027, ["S.", ".."], 0, -1) {
-    0
-  } else {
-    1
-  }
+  is_sound = explore(2027, Recipe {}, -1, 130)
+    and finds_its_start(2027, ["S.", ".."], 0, -1)
+    and descends(2027, [Layer { first_row: 20, floor_percent: 47 }], 0, 19)
+  if is_sound { 0 } else { 1 }
 }

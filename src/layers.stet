@@ -31,6 +31,13 @@ pub fn Layers.new(list: [Layer]) -> Layers fails LayersRefused {
 internal inline fn Layers.percent_in(self, row: Int, north: Percent) -> Percent {
   claim result == percent_of(@list, row, north)
 
+  // No layer is passed over or spills out of its rows, however thin it is.
+  claim every at in 0..@list.size {
+    if has_row(@list, at, row) { result == @list[at].floor_percent }
+  }
+
+  claim if @list.size == 0 or row < @list[0].first_row { result == north }
+
   begun = @list.partition_point(layer => layer.first_row <= row)
   if begun == 0 { north } else { @list[begun - 1].floor_percent }
 }
@@ -60,6 +67,12 @@ pub spec fn percent_of(list: [Layer], row: Int, north: Percent) -> Percent {
   } else {
     percent_of(list[..list.size - 1], row, north)
   }
+}
+
+spec fn has_row(list: [Layer], at: Int, row: Int) -> Bool {
+  0 <= at < list.size
+    and list[at].first_row <= row
+    and (at == list.size - 1 or row < list[at + 1].first_row)
 }
 
 spec fn are_in_order(list: [Layer]) -> Bool {

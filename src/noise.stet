@@ -76,6 +76,8 @@ pub simd fn around(
       (upper_states, lower_states) = (rows.next_eight(), rows.next_eight())
       upper_threshold = thresholds[reach + ((row - tall_margin) >> 6)]
       lower_threshold = thresholds[reach + ((row + 8 - tall_margin) >> 6)]
+      prove upper_threshold == noise.threshold((row - tall_margin).floor_div(64))
+      prove lower_threshold == noise.threshold((row + 8 - tall_margin).floor_div(64))
       var (upper, lower) = draw(upper_states, lower_states, upper_threshold)
 
       // A layer can begin between the two.
@@ -103,6 +105,9 @@ inline fn thresholds_around(
   reach: Int,
 ) -> [Threshold; 15] {
   require 0 <= reach <= 7
+  claim every at in 0..=2 * reach {
+    result[at] == threshold_in(layers.list, floor_percent, chunk_y + at - reach)
+  }
 
   var thresholds: [Threshold; 15] = [0; 15]
   for at in 0..2 * reach + 1 {
@@ -208,9 +213,16 @@ pub spec fn Noise.has(self, p: Point) -> Bool {
   ) < @threshold(p.y.floor_div(64))
 }
 
-// The percentage of the chunks that are so many south, to the nearest 256th.
+// The threshold of the chunks that are so many south.
 spec fn Noise.threshold(self, south: Int) -> Int {
-  (256 * layers.percent_of(@layers, wrapped(@chunk_y + south), @floor_percent) + 50) / 100
+  threshold_in(@layers, @floor_percent, @chunk_y + south)
+}
+
+// The percentage of a row of chunks, to the nearest 256th.
+spec fn threshold_in(list: [Layer], north: Percent, row: Int) -> Int {
+  opaque
+
+  (256 * layers.percent_of(list, wrapped(row), north) + 50) / 100
 }
 
 // The key of the chunk that's so many east and south.
