@@ -5,6 +5,7 @@ A Stet package that grows an endless cave from a seed, in chunks of 64 by 64 cel
 - Neighboring chunks match cell for cell where they meet, and every side has an opening.
 - The player can walk from any opening of a chunk to every other, and to all of its floor, without leaving it.
 - A game can add vaults that it has drawn. The player can get into each one, and around it.
+- The cave can close in and open out with depth, in layers.
 
 ## Using it
 Add it to your project with `stet add PATH/TO/caves local/caves`.
@@ -31,8 +32,8 @@ Your first `stet release` proves some of the package's claims again, which takes
 
 | Call | What it gives |
 |-|-|
-| `Cave.new(seed, recipe)` | A cave. The recipe can be left out. |
-| `Cave.with_vaults(seed, recipe, pinned, scattered)` | A cave with [vaults](#vaults). All but the seed can be left out. |
+| `Cave.new(seed, recipe, layers)` | A cave. The recipe and the [layers](#layers) can be left out. |
+| `Cave.with_vaults(seed, recipe, pinned, scattered, layers)` | A cave with [vaults](#vaults). All but the seed can be left out. |
 | `cave.chunk(x, y)` | The chunk whose northwest cell is (64x, 64y) |
 | `chunk.is_floor(x, y)` | One of its cells |
 | `chunk.rows` | All of them, as 64 words. Cell (x, y) is bit x of word y, and floor is 1. |
@@ -118,8 +119,36 @@ A refusal never depends on the seed. It's a `VaultRefused`, with the vault's `na
 
 Copies of a `Vault` share their drawing, so pins are cheap. That also means that a `Vault` can't be a `const`, though its text can.
 
+## Layers
+A layer gives the cave another floor percent, from a row of chunks south until the next layer begins. It runs the whole width of the world, and the last one takes all the rows that are left. North of the first, the recipe's percent is used.
+
+```stet
+import local/caves { Cave, Layer, Layers }
+
+fn main() {
+  // This fails if they aren't listed from north to south, or if there are over 1,000.
+  layers = Layers.new([
+    Layer { first_row: 20, floor_percent: 47 },  // The cave closes in,
+    Layer { first_row: 40, floor_percent: 52 },  // and then opens into caverns.
+  ])
+
+  cave = Cave.new(2027, layers: layers)
+  for y in [10, 30, 50] {
+    floor = cave.chunk(0, y).rows.sum(row => row.count_ones())
+    Console.print("the chunk in row {y} has {floor} cells of floor")
+  }
+}
+```
+
+- `first_row` is a chunk's y, and can be any Int. The seed, the rest of the recipe and the margin are the same throughout.
+- Layers blend where they meet, so chunks still match there. A chunk's own noise has its layer's percent, but the passes also read its neighbors' noise, which has theirs.
+- So a chunk is just what a cave with its percent and no layers would give, unless another percent is within `recipe.margin()` cells of it. With the default recipe, that's two rows of chunks on each side of a change.
+- A vault has the chunk, the position and the turns that it would have without layers.
+
+A refusal is a `LayersRefused`. It's `:out_of_order(layer)` if that layer, counting from 0, doesn't begin south of the one before it, or `:too_many(count)`.
+
 ## How a chunk is made
-1. Noise is drawn for the chunk and its margin (src/noise.stet). Little of the margin for pockets is drawn at first, and if a pocket turns out to need more, steps 1 to 3 are done again.
+1. Noise is drawn for the chunk and its margin, with each row of chunks at its own floor percent (src/noise.stet, src/layers.stet). Little of the margin for pockets is drawn at first, and if a pocket turns out to need more, steps 1 to 3 are done again.
 2. The passes run, with bitwise adders that count for a vector of 512 cells at once (src/passes.stet).
 3. Tiny pockets are filled, and floor that's too narrow for the player is widened (src/pockets.stet, src/pinches.stet). Each step so far uses up some of the margin, and none knows where chunks begin.
 4. A side is open wherever the player could cross it between the corners, or else gets a door (src/border.stet).
@@ -139,6 +168,8 @@ These are for one core of a recent AMD EPYC. A program picks the code for its pr
 
 Vaults cost a cave without them nothing that can be measured. With AVX-512, a default chunk that holds the largest vault takes 15 µs, even among 1,000 scattered vaults and 100,000 pins. The slowest chunk with a vault that was seen takes 130 µs, or 1.3 ms as Wasm.
 
+Layers cost a cave without them nothing that can be measured either. Among 1,000 layers, the slowest chunk that was seen is no slower than the costliest recipe's.
+
 Other builds give the same caves, but more slowly. On a recent Xeon, where the optimized times are much like those above:
 
 | | The default recipe, on average | The slowest chunk that was seen |
@@ -155,7 +186,7 @@ The benchmark's whole process takes about half a megabyte, and nothing is kept b
     stet build bench/frame.stet -o tmp/frame && tmp/frame
 
 ## What's proved, and what isn't
-`stet prove` proves these for every seed, every recipe and all vaults that are accepted, and every chunk, about the tuned code itself.
+`stet prove` proves these for every seed, every recipe, and all layers and vaults that are accepted, and every chunk, about the tuned code itself.
 
 **Proved**
 - **Neighbors agree.** Two chunks have the same cells where they meet, and the same `openings` there, even where the coordinates wrap around (`neighbors_agree` in caves.stet).
@@ -163,12 +194,14 @@ The benchmark's whole process takes about half a megabyte, and nothing is kept b
 - **The player can walk between any two places where they fit,** a cell at a time and without leaving the chunk, so from any opening to every other. They can cover all of its floor. This and the last are claims on the type `Chunk`.
 - **A chunk always arrives.** No call panics or loops forever, so long as there's memory.
 - **The terrain has no seams.** What steps 1 to 3 give is, cell for cell, the chunk's part of the endless sheet that src/sheet.stet describes. So drawing less of the margin never changes it, and the whole margin is always enough.
+- **A chunk's noise has the floor percent of the layer that it lies in,** or the recipe's if it's north of them all. That's how the sheet is drawn, so it has no seams where layers meet either.
 - **No room is lost.** Wherever the player fits in that terrain, clear of a chunk's outermost cells and of its vault, they fit in the finished chunk.
 - **A vault is exactly as it was drawn,** where and how the chunk says. The chunk lists all of its marks and no others, in reading order.
 - **A vault cuts nothing off.** The player can walk to all of its floor. With the whole vault counted as rock, they can still stand in every opening, walk between any two places and cover all the other floor, which includes the cleared outside of each doorway.
 - **A vault changes none of its chunk's openings,** and a chunk that holds none is the same as in a cave without vaults (`vaults_change_nothing_else`).
+- **Layers never move or turn a vault** (`layers_move_no_vault`).
 - Every pin stands unturned where it was put (`pins_stand`), and every vault leaves the player's width plus one cells to each side.
-- `Vault.new` and `Cave.with_vaults` fail exactly when one of the rules above is broken.
+- `Vault.new`, `Layers.new` and `Cave.with_vaults` fail exactly when one of the rules above is broken.
 - The sides are cut exactly as they were chosen. Tunnels only add floor, and none in the outermost cells.
 - `openings` lists all the floor along a side, in order. `nearest_place` gives a place where the player fits, and none is nearer. `locate` gives a chunk and an offset that add up to the cell.
 - The margin is as given above, and a recipe is refused exactly when that's over 256.
@@ -177,7 +210,7 @@ The benchmark's whole process takes about half a megabyte, and nothing is kept b
 - The sheet shares the hash with the code, and the function that writes out a recipe's repeats. That the noise looks random, and that the repeats are in order, is only tested.
 - No proof limits how much rock is dug inside a chunk. That it's only dug for openings, doorways and tunnels is only tested.
 - Which openings are chosen and which way a tunnel goes are only tested. The search for a tunnel skips some waves. It's proved to arrive all the same, but that it digs the tunnel that a full search would is only tested.
-- How vaults are scattered is only tested: how often, where and with what turns, that the earliest wins, and that one vault never moves another. So are the name and the reason that a refusal gives.
+- How vaults are scattered is only tested: how often, where and with what turns, that the earliest wins, and that one vault never moves another. So are the name and the reason that a refusal gives, for vaults and for layers.
 - Nothing is proved about time.
 
 **Checked by the compiler:** generating a chunk reads nothing but the cave and the coordinates, and can't change the cave. That's why order doesn't matter.
@@ -185,10 +218,11 @@ The benchmark's whole process takes about half a megabyte, and nothing is kept b
 **Checked at run time:** no rule depends on it. Some guards and five calls of `panic` are still in the code, and it's proved that none of them fires.
 
 **Only tested**
-- Whole chunks are the same as those of a plain version (src/plain.tests), which works a cell at a time with a wider margin. That's tried on generated recipes with any player and any size of pocket, at the limits of the margin, and with generated vaults.
+- Whole chunks are the same as those of a plain version (src/plain.tests), which works a cell at a time with a wider margin. That's tried on generated recipes with any player and any size of pocket, at the limits of the margin, and with generated vaults and layers.
+- A chunk whose margin is all in one layer is the same as in a cave with that percent and no layers.
 - The player can walk across a patch of chunks, over the seams.
 - A seed gives the cave that it always has. test/load.sh checks that on an optimized build, for 250,000 chunks.
 - Another project can add the package and be released (test/example.sh, test/no_panic.sh, test/game.sh).
-- A chunk fits in a frame. test/costliest.sh times an optimized native build on the costliest recipes that are known, and searches some 2,000 more on each run. It does the same with three shapes of vault, and times a cave with 1,000 scattered vaults and 100,000 pins. It fails if a chunk takes over a frame, or a recipe's average is over a quarter of one.
+- A chunk fits in a frame. test/costliest.sh times an optimized native build on the costliest recipes that are known, and searches some 2,000 more on each run. It does the same with three shapes of vault, and times a cave with 1,000 scattered vaults and 100,000 pins. It searches among 1,000 layers too. It fails if a chunk takes over a frame, or a recipe's average is over a quarter of one.
 
 The claims are beside the code, and most of their lemmas are in src/proofs/.
