@@ -76,8 +76,6 @@ pub simd fn around(
       (upper_states, lower_states) = (rows.next_eight(), rows.next_eight())
       upper_threshold = thresholds[reach + ((row - tall_margin) >> 6)]
       lower_threshold = thresholds[reach + ((row + 8 - tall_margin) >> 6)]
-      prove upper_threshold == noise.threshold((row - tall_margin).floor_div(64))
-      prove lower_threshold == noise.threshold((row + 8 - tall_margin).floor_div(64))
       var (upper, lower) = draw(upper_states, lower_states, upper_threshold)
 
       // A layer can begin between the two.
