@@ -28,7 +28,7 @@ fn main() {
 
 x grows to the east and y to the south, and a chunk's coordinates can be any Ints. The player is a square that moves a cell at a time, along x or y. A cave remembers nothing, so keep the chunks that you're using, and share the cave among threads if you like.
 
-Your first `stet release` proves some of the package's claims again, which takes about a minute. Your game can say `must not panic`. It can't say `must terminate`, since seven of the package's loops are only shown to end by claims. Put `claim terminates` on your own functions instead.
+Your first `stet release` proves some of the package's claims again, which takes about a minute. Your game can say `must not panic` and `must terminate`.
 
 | Call | What it gives |
 |-|-|

@@ -1,9 +1,9 @@
 #!/bin/sh
-# Releases each of the README's examples, as a game that mustn't panic.
+# Releases each of the README's examples, as a game that mustn't panic or loop forever.
 set -e
 for number in 1 2 3; do
   {
-    printf 'must not panic\n\n'
+    printf 'must not panic\nmust terminate\n\n'
     games/example.sh "$number"
   } | games/release.sh
 done
