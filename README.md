@@ -186,38 +186,44 @@ The benchmark's whole process takes about half a megabyte, and nothing is kept b
     stet build bench/frame.stet -o tmp/frame && tmp/frame
 
 ## What's proved, and what isn't
-`stet prove` proves these for every seed, every recipe, and all layers and vaults that are accepted, and every chunk, about the tuned code itself.
+These are proved of the code that a game runs, for every seed and every chunk, with any recipe, layers and vaults that are accepted.
 
 **Proved**
 - **Neighbors agree.** Two chunks have the same cells where they meet, and the same `openings` there, even where the coordinates wrap around (`neighbors_agree` in caves.stet).
 - **Every side has an opening,** none is narrower than the player, and the player can stand anywhere along one.
-- **The player can walk between any two places where they fit,** a cell at a time and without leaving the chunk, so from any opening to every other. They can cover all of its floor. This and the last are claims on the type `Chunk`.
-- **A chunk always arrives.** No call panics or loops forever, so long as there's memory.
-- **The terrain has no seams.** What steps 1 to 3 give is, cell for cell, the chunk's part of the endless sheet that src/sheet.stet describes. So drawing less of the margin never changes it, and the whole margin is always enough.
-- **A chunk's noise has the floor percent of the layer that it lies in,** or the recipe's if it's north of them all. That's how the sheet is drawn, so it has no seams where layers meet either.
-- **No room is lost.** Wherever the player fits in that terrain, clear of a chunk's outermost cells and of its vault, they fit in the finished chunk.
-- **A vault is exactly as it was drawn,** where and how the chunk says. The chunk lists all of its marks and no others, in reading order.
+- **The player can walk between any two places where they fit,** a cell at a time and without leaving the chunk, so from any opening to every other. They can cover all of its floor.
+- **A chunk always arrives.** No call panics or loops forever, so long as there's memory. But your game has to keep its own numbers in range: it panics if it passes a percent of 101, or asks for column 64 of a chunk.
+- **The terrain has no seams.** The terrain is the cave before openings, vaults and tunnels (steps 1 to 3). Each chunk's is, cell for cell, its part of one endless sheet (src/sheet.stet), even where layers meet.
+- **A chunk's noise has the floor percent of the layer that it lies in,** or the recipe's if it's north of them all.
+- **No room is lost inside a chunk.** Wherever the player fits in the terrain, clear of the chunk's outermost cells and of its vault, they fit in the finished chunk.
+- **A vault is exactly as it was drawn,** where and how the chunk says. The chunk lists all of its marks and no others, in the drawing's reading order.
 - **A vault cuts nothing off.** The player can walk to all of its floor. With the whole vault counted as rock, they can still stand in every opening, walk between any two places and cover all the other floor, which includes the cleared outside of each doorway.
 - **A vault changes none of its chunk's openings,** and a chunk that holds none is the same as in a cave without vaults (`vaults_change_nothing_else`).
 - **Layers never move or turn a vault** (`layers_move_no_vault`).
-- Every pin stands unturned where it was put (`pins_stand`), and every vault leaves the player's width plus one cells to each side.
-- `Vault.new`, `Layers.new` and `Cave.with_vaults` fail exactly when one of the rules above is broken.
-- The sides are cut exactly as they were chosen. Tunnels only add floor, and none in the outermost cells.
-- `openings` lists all the floor along a side, in order. `nearest_place` gives a place where the player fits, and none is nearer. `locate` gives a chunk and an offset that add up to the cell.
-- The margin is as given above, and a recipe is refused exactly when that's over 256.
+- Every pin stands unturned where it was put (`pins_stand`). Every vault is at least `player_width` + 1 cells from each side of its chunk.
+- A vault or a list of layers is refused exactly when it breaks a rule under [Vaults](#vaults) or [Layers](#layers).
+- A recipe's margin is as given under [Recipes](#recipes), and the recipe is refused exactly when that's over `caves.max_margin`.
+- Tunnels only add floor, and none in a chunk's outermost cells.
+- `openings` lists all the floor along a side, in order.
+- `nearest_place` gives a place where the player fits, and none is nearer in a straight line. It may be inside a vault, so check that if you lock the doors.
+- `locate` gives a chunk and an offset that add up to the cell.
 
 **Where the proofs stop**
-- The sheet shares the hash with the code, and the function that writes out a recipe's repeats. That the noise looks random, and that the repeats are in order, is only tested.
-- No proof limits how much rock is dug inside a chunk. That it's only dug for openings, doorways and tunnels is only tested.
-- Which openings are chosen and which way a tunnel goes are only tested. The search for a tunnel skips some waves. It's proved to arrive all the same, but that it digs the tunnel that a full search would is only tested.
-- How vaults are scattered is only tested: how often, where and with what turns, that the earliest wins, and that one vault never moves another. So are the name and the reason that a refusal gives, for vaults and for layers.
-- Nothing is proved about time.
+
+Each of these is only tested:
+- That the passes which run are the kinds that the recipe lists, in its order and with its repeats, and that `caves.max_margin` is 256.
+- That the noise looks random, and so that its share of floor comes out near the percent.
+- Where the openings are, and so that a room which crosses a seam stays open there.
+- That rock is only dug for openings, doorways and tunnels, and which way a tunnel goes.
+- How vaults are scattered: how often, where and with what turns, that the earliest wins, and that one vault never moves another.
+- The name and the reason that a refusal gives.
+- How long anything takes.
 
 **Checked by the compiler:** generating a chunk reads nothing but the cave and the coordinates, and can't change the cave. That's why order doesn't matter.
 
 **Checked at run time:** no rule depends on it. Some guards and five calls of `panic` are still in the code, and it's proved that none of them fires.
 
-**Only tested**
+**What the tests check**
 - Whole chunks are the same as those of a plain version (src/plain.tests), which works a cell at a time with a wider margin. That's tried on generated recipes with any player and any size of pocket, at the limits of the margin, and with generated vaults and layers.
 - A chunk whose margin is all in one layer is the same as in a cave with that percent and no layers.
 - The player can walk across a patch of chunks, over the seams.
