@@ -223,7 +223,7 @@ Each of these is only tested:
 
 **Checked at run time:** no rule depends on it. Some guards and five calls of `panic` are still in the code, and it's proved that none of them fires.
 
-**What the tests check**
+**Also only tested**
 - Whole chunks are the same as those of a plain version (src/plain.tests), which works a cell at a time with a wider margin. That's tried on generated recipes with any player and any size of pocket, at the limits of the margin, and with generated vaults and layers.
 - A chunk whose margin is all in one layer is the same as in a cave with that percent and no layers.
 - The player can walk across a patch of chunks, over the seams.
