@@ -22,3 +22,22 @@ These three slips were made together in a scratch copy, and `stet prove` still p
 - `:grow` passes shrink.
 - A room that crosses a seam is walled off there, unless it takes in a corner of the chunk.
 - The widest margin is 255.
+
+## 2027-01-08, a second look (b402379)
+No bug was found. This review looked where the one above didn't.
+
+### What was tried
+- **Saved seeds.** 60,000 random recipes, each with a seed and a chunk, gave the same cells, openings, nearest places and refusals in five versions: before tuning, after it, before vaults, before layers and today. Today's gave the same as Wasm too.
+- **Tunnels,** in 12,000 random chunks, of which 7,115 held a vault, against a separate checker. Every cell that was dug belonged to a tunnel that joins two pieces. Nothing was dug in the 3,867 that were in one piece already.
+- **Randomness.** Chunks are no more alike than chance for neighboring seeds, or for neighboring, swapped, negated or far-apart coordinates. 100,000 default chunks over ten seeds were all different. NOTES.md's figures for the faint grid hold.
+- **Time as Wasm and JavaScript,** in Node. bench/frame.stet passes as Wasm, where its slowest chunk took 1.9 ms. The first chunk after a cold start took under 5 ms. JavaScript missed the frame in 18 of 100 default chunks, as the README warns.
+- **Threads and memory,** on optimized builds. A million chunks with vaults and layers were the same from four cores as from one in reverse. Making 2,000 caves and two million chunks stayed under 14 MB, and Valgrind found nothing in a short run. A C host got the same answers from four threads with 128 KB stacks.
+- **Making a large cave.** 100,000 pins took 0.02 to 0.7 s, and a million 0.2 to 7 s, in rows, on diagonals, far apart and with the largest mazes. 1,000 scattered vaults with 10 KB names took 0.2 s.
+- **Other kinds of game.** A web page gave the native answers, both as JavaScript and with a Wasm module, and the latter was released with `--fresh`. A recipe and layers came back whole from JSON and bytes, and numbers out of range in the JSON were refused. A cave with layers can be a `const`. Games that pass `Cave.new` by name, as they could before layers, still compile. Drawings with CR LF or a byte order mark are read rightly.
+
+Not tried: a real browser, since there's none here, and running on ARM, a Mac or Windows.
+
+### For the owner to decide
+The seed is 2027 and the recipe is the default, apart from the player's width.
+1. **`nearest_place` at a vault's mark can put the player outside the vault.** It measures to the player's northwest cell, as the README says, so a place beyond an east or south wall can be nearer than the one that covers the mark. Pin the rows `#...###`, `#.....#`, `#.....#`, `#.....#`, `#....S#` and `#######` at (20, 30), for a player of 3. In chunk (4, 0), `nearest_place` of S at (25, 34) is (27, 34), beyond the wall, though the player would cover S from (23, 32). It was outside in 932 of 2,000 chunks, and in none for a player of 2. A game that starts its player at a mark and locks the doors can shut them out.
+2. **A wide player dissolves the cave,** since each pinch is cleared by a square of their size. The default recipe gives 44% floor for a player of 2, 54% for 4, 86% for 8 and 99% for 16. So the README's layer at 47 hardly closes in for a player of 8, with 78% floor. No rule is broken, but the README offers widths up to 62 with no warning of it.
