@@ -364,3 +364,74 @@ test "a game without vaults has only the margin to handle, and its cave can be a
   expect Cave.with_vaults(2027).chunk(3, 4) == bare_cave.chunk(3, 4)
   _ = Cave.new(2027, Recipe { tiny_pocket: 300 }) catch e { expect e.margin == 326 }
 }
+
+fn start_room() -> Vault {
+  Vault.new("start", ["#...###", "#.....#", "#.....#", "#.....#", "#....S#", "#######"])
+}
+
+fn cave_with_start(player_width: Int) -> Cave {
+  pin = Pin { vault: start_room(), chunk_x: 4, chunk_y: 0, x: 20, y: 30 }
+  Cave.with_vaults(2027, Recipe { player_width }, [pin])
+}
+
+fn position_of(vault: PlacedVault) -> (Int, Int, Int) { (vault.x, vault.y, vault.turns) }
+
+test "a player who starts at a vault's mark stands on it" {
+  expect cave_with_start(3).chunk(4, 0).nearest_place(25, 34) == (23, 32)
+  expect cave_with_start(2).chunk(4, 0).nearest_place(25, 34) == (24, 33)
+  expect cave_with_start(1).chunk(4, 0).nearest_place(25, 34) == (25, 34)
+}
+
+test "they do in a scattered vault too, turned or not" {
+  starts = [Scatter { vault: start_room(), one_in: 1 }]
+  cave = Cave.with_vaults(2027, Recipe { player_width: 3 }, scattered: starts)
+  expect position_of(vault_of(cave.chunk(2, 0))) == (16, 20, 0)
+  expect cave.chunk(2, 0).nearest_place(21, 24) == (19, 22)
+  expect position_of(vault_of(cave.chunk(1, 0))) == (26, 33, 3)
+  expect cave.chunk(1, 0).nearest_place(30, 34) == (28, 34)
+}
+
+test "they do even if a place across the vault's inner wall is nearer" {
+  rooms = Vault.new("two rooms", [
+    "#...#####",
+    "#.......#",
+    "#.......#",
+    "#.......#",
+    "#...#...#",
+    "#...#...#",
+    "#..S#...#",
+    "#####...#",
+    "#####...#",
+    "#########",
+  ])
+
+  chunk = Cave.with_vaults(2027, Recipe { player_width: 3 }, [pin_at(rooms, 20, 30)]).chunk(0, 0)
+  expect chunk.nearest_place(23, 36) == (21, 34)
+  expect chunk.nearest_place(24, 36) == (25, 36)  // This cell is the wall's.
+}
+
+test "a player who starts at a vault's wall is put inside it" {
+  expect cave_with_start(3).chunk(4, 0).nearest_place(26, 34) == (23, 32)
+
+  chunk = Cave.with_vaults(2027, scattered: [scatter("shrine", 1)]).chunk(69, 0)
+  expect position_of(vault_of(chunk)) == (28, 32, 1)
+  expect chunk.nearest_place(32, 32) == (31, 33)
+}
+
+fn start_in_the_open() -> Chunk {
+  open = Recipe { floor_percent: 100, passes: [], player_width: 3 }
+  Cave.with_vaults(2027, open, [pin_at(start_room(), 20, 30)]).chunk(0, 0)
+}
+
+test "a player who starts in a doorway is wholly inside the vault" {
+  chunk = Cave.with_vaults(2027, pinned: [shrine_pin()]).chunk(0, -1)
+  expect chunk.nearest_place(22, 35) == (22, 34) and chunk.nearest_place(23, 35) == (22, 34)
+  expect chunk.nearest_place(22, 32) == (22, 32)
+  expect start_in_the_open().nearest_place(23, 30) == (21, 30)
+}
+
+test "in a chunk without a vault, the nearest place needn't cover the cell" {
+  chunk = cave_with_start(3).chunk(5, 0)
+  expect chunk.vault is none and chunk.nearest_place(25, 34) == (26, 36)
+  expect chunk.is_floor(4, 45) and chunk.nearest_place(4, 45) == (4, 46)
+}
