@@ -260,12 +260,20 @@ pub fn Chunk.is_floor(self, x: Offset, y: Offset) -> Bool {
 // their square, and they can walk from there to every opening.
 pub fn Chunk.nearest_place(self, x: Offset, y: Offset) -> (Offset, Offset) {
   spec cell = Point { x, y }
+  spec place = Point { x: result.0, y: result.1 }
 
-  claim fits(@rows, @player_width, Point { x: result.0, y: result.1 })
+  claim fits(@rows, @player_width, place)
   claim every p: Point {
-    if fits(@rows, @player_width, p) {
-      square_distance(Point { x: result.0, y: result.1 }, cell) <= square_distance(p, cell)
-    }
+    if fits(@rows, @player_width, p) { square_distance(place, cell) <= square_distance(p, cell) }
+  }
+
+  // A player who starts in a vault is wholly inside it, and stands on the cell if it's floor.
+  claim every p: Point {
+    if p.is_in_square(place, @player_width) and is_in(@vault, cell) { is_in(@vault, p) }
+  }
+
+  claim if is_in(@vault, cell) and has_floor(@rows, cell) {
+    cell.is_in_square(place, @player_width)
   }
 
   claim never panics
@@ -377,6 +385,13 @@ spec fn Cave.keeps_the_rooms(self, x: Int, y: Int, rows: tile.Rows, told: Placed
       fits(rows, width, place) or is_over(told, width, place)
     }
   }
+}
+
+// A vault's walls and doorways are in it.
+spec fn is_in(told: PlacedVault?, p: Point) -> Bool {
+  told is some(walls)
+    and walls.x <= p.x < walls.x + walls.width
+    and walls.y <= p.y < walls.y + walls.height
 }
 
 spec fn is_over(told: PlacedVault?, width: Int, place: Point) -> Bool {
