@@ -147,6 +147,7 @@ pub fn Cave.chunk(self, x: Int, y: Int) -> Chunk uses nothing {
     (before, walls) = (tile.of_rows(rooms), chosen.map(held => held.area()))
     if chosen is some(held) {
       stands_as_drawn(held, rows, width)
+      makes_room_inside(held, rows, width)
       makes_a_lockable_vault(sides, before, rows, width, held)
     }
 
@@ -248,6 +249,9 @@ pub type Chunk {
   // All of that holds with the whole vault counted as rock too, and its doorways are cleared.
   claim if @vault is some(told) { can_be_locked(@rows, @player_width, told) }
 
+  // The vault has floor, and they can cover all of it while wholly inside.
+  claim if @vault is some(told) { has_room_inside(@rows, @player_width, told) }
+
 pub Chunk is Equal
 
 pub fn Chunk.is_floor(self, x: Offset, y: Offset) -> Bool {
@@ -257,14 +261,15 @@ pub fn Chunk.is_floor(self, x: Offset, y: Offset) -> Bool {
 }
 
 // Returns a place to put the player, as near to a cell as there is one. It's the northwest cell of
-// their square, and they can walk from there to every opening.
+// their square, and they can walk from there to every opening. For a cell in a vault, they're
+// wholly inside it, and on that cell if it's floor.
 pub fn Chunk.nearest_place(self, x: Offset, y: Offset) -> (Offset, Offset) {
   spec cell = Point { x, y }
   spec place = Point { x: result.0, y: result.1 }
 
   claim fits(@rows, @player_width, place)
-  claim every p: Point {
-    if fits(@rows, @player_width, p) { square_distance(place, cell) <= square_distance(p, cell) }
+  claim @can_start_at(place, cell) and every p: Point {
+    if @can_start_at(p, cell) { is_as_good(place, p, cell) }
   }
 
   // A player who starts in a vault is wholly inside it, and stands on the cell if it's floor.
@@ -280,8 +285,8 @@ pub fn Chunk.nearest_place(self, x: Offset, y: Offset) -> (Offset, Offset) {
   claim terminates
 
   var nearest: (Offset, Offset)? = none, least = Int.max_value()
-  all_places = tile.to_rows(tile.places(tile.of_rows(@rows), @player_width))
-  proof lists_the_places(@rows, @player_width, all_places)
+  all_places = tile.to_rows(@starting_places(x, y))
+  prove every p: Point { has_floor(all_places, p) == @can_start_at(p, cell) }
   for row, places in all_places {
     invariant is_nearest_so_far(all_places, cell, Point { x: 0, y: row }, nearest, least)
 
@@ -298,8 +303,31 @@ pub fn Chunk.nearest_place(self, x: Offset, y: Offset) -> (Offset, Offset) {
     }
   }
 
-  proof has_a_place(@rows, @player_width)
-  nearest else panic("every chunk has an opening that the player fits in")
+  proof has_a_start(self, cell)
+  nearest else panic("the player fits in every opening, and can cover all of a vault's floor")
+}
+
+// Returns the places that `nearest_place` chooses among for a cell.
+fn Chunk.starting_places(self, x: Offset, y: Offset) -> tile.Tile {
+  claim every p: Point { tile.has(result, p) == @can_start_at(p, Point { x, y }) }
+
+  (floor, width) = (tile.of_rows(@rows), @player_width)
+  told = @vault else return tile.places(floor, width)
+  walls = Area {
+    west: told.x,
+    north: told.y,
+    east: told.x + told.width,
+    south: told.y + told.height,
+  }
+
+  if not (walls.west <= x < walls.east and walls.north <= y < walls.south) {
+    return tile.places(floor, width)
+  }
+
+  inside = tile.places(tile.intersection(floor, walls.places_over(1)), width)
+  if not @is_floor(x, y) { return inside }
+  cell = Area { west: x, north: y, east: x + 1, south: y + 1 }
+  tile.intersection(inside, cell.places_over(width))
 }
 
 pub type Side = north | south | west | east
@@ -400,6 +428,21 @@ spec fn is_over(told: PlacedVault?, width: Int, place: Point) -> Bool {
     and walls.y - width < place.y < walls.y + walls.height
 }
 
+spec fn is_wholly_in(told: PlacedVault?, width: Int, place: Point) -> Bool {
+  is_in(told, place) and is_in(told, place.moved(width - 1, width - 1))
+}
+
+// True if the player may be put at a place when a game asks for one near this cell.
+spec fn Chunk.can_start_at(self, place: Point, cell: Point) -> Bool {
+  fits(@rows, @player_width, place)
+    and if is_in(@vault, cell) {
+      is_wholly_in(@vault, @player_width, place)
+        and (cell.is_in_square(place, @player_width) or not has_floor(@rows, cell))
+    } else {
+      true
+    }
+}
+
 // True if it has that vault, or none, and tells the truth about it.
 spec fn Chunk.holds(self, chosen: Site?) -> Bool {
   held = chosen else return @vault is none
@@ -427,6 +470,20 @@ spec fn can_be_locked(rows: tile.Rows, width: Int, told: PlacedVault) -> Bool {
       and every p: Point {
         if walls.faces(p, width) and has_floor(rows, walls.nearest(p)) { has_floor(rows, p) }
       }
+  }
+}
+
+spec fn has_room_inside(rows: tile.Rows, width: Int, told: PlacedVault) -> Bool {
+  opaque
+
+  (any p: Point { is_in(told, p) and has_floor(rows, p) }) and every p: Point {
+    if is_in(told, p) and has_floor(rows, p) {
+      any place: Point {
+        p.is_in_square(place, width)
+          and fits(rows, width, place)
+          and is_wholly_in(told, width, place)
+      }
+    }
   }
 }
 
@@ -496,6 +553,12 @@ spec fn is_list_of(floor: u64, openings: [Opening]) -> Bool {
         any opening in openings { opening.start <= at < opening.start + opening.width }
       }
     }
+}
+
+// True unless the other place is nearer to the cell, or wins a tie by being north or else west.
+spec fn is_as_good(place: Point, other: Point, cell: Point) -> Bool {
+  (square_distance(place, cell), place.y, place.x)
+    <= (square_distance(other, cell), other.y, other.x)
 }
 
 spec fn square_distance(a: Point, b: Point) -> Int {

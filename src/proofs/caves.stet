@@ -1,11 +1,6 @@
 // Turns what's proved of each step into the promises about a chunk.
 part of caves
 
-proof fn lists_the_places(rows: tile.Rows, width: PlayerWidth, places: tile.Rows) {
-  require places == tile.to_rows(tile.places(tile.of_rows(rows), width))
-  claim every p: Point { has_floor(places, p) == fits(rows, width, p) }
-}
-
 proof fn fits_are_the_same(rows: tile.Rows, width: Int) {
   claim every p: Point { has_floor(rows, p) == tile.has(tile.of_rows(rows), p) }
   claim every p: Point {
@@ -46,6 +41,28 @@ proof fn makes_a_chunk(
 proof fn stands_as_drawn(held: Site, rows: tile.Rows, width: PlayerWidth) {
   require doorways.is_set_in(tile.of_rows(rows), held.area(), tile.of_rows(held.floor()), width)
   claim is_as_drawn(rows, held)
+}
+
+proof fn makes_room_inside(held: Site, rows: tile.Rows, width: PlayerWidth) {
+  spec inside = tile.of_rows(held.floor())
+
+  require doorways.is_set_in(tile.of_rows(rows), held.area(), inside, width)
+  require doorways.can_be_visited(held.area(), inside, width)
+
+  claim every told: PlacedVault {
+    if site.is_area_of(told, held.area()) { has_room_inside(rows, width, told) }
+  }
+
+  fits_are_the_same(rows, width)
+  prove every place: Point {
+    if tile.fits(inside, width, place) {
+      fits(rows, width, place)
+        and held.area().has(place)
+        and held.area().has(place.moved(width - 1, width - 1))
+    }
+  } by {
+    prove tile.has(inside, place) and tile.has(inside, place.moved(width - 1, width - 1))
+  }
 }
 
 proof fn makes_a_lockable_vault(
@@ -151,6 +168,12 @@ proof fn has_a_place(rows: tile.Rows, width: PlayerWidth) {
   prove is_open(rows, width, :north)
 }
 
+proof fn has_a_start(chunk: Chunk, cell: Point) {
+  claim any p: Point { p.is_between(0, 64) and chunk.can_start_at(p, cell) }
+
+  has_a_place(chunk.rows, chunk.player_width)
+}
+
 // True if `nearest` is the best of the places that come before `next`, in order of rows.
 spec fn is_nearest_so_far(
   places: tile.Rows,
@@ -160,13 +183,15 @@ spec fn is_nearest_so_far(
   least: Int,
 ) -> Bool {
   (if nearest is some((x, y)) {
-    has_floor(places, Point { x, y }) and least == square_distance(Point { x, y }, cell)
+    has_floor(places, Point { x, y })
+      and 64 * y + x < 64 * next.y + next.x
+      and least == square_distance(Point { x, y }, cell)
   } else {
     least == Int.max_value()
   })
     and every p: Point {
       if has_floor(places, p) and 64 * p.y + p.x < 64 * next.y + next.x {
-        nearest is not none and least <= square_distance(p, cell)
+        nearest is some((x, y)) and is_as_good(Point { x, y }, p, cell)
       }
     }
 }
