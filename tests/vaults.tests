@@ -430,6 +430,21 @@ test "a player who starts in a doorway is wholly inside the vault" {
   expect start_in_the_open().nearest_place(23, 30) == (21, 30)
 }
 
+test "a player who starts beside a vault is put outside it, even if a place inside is nearer" {
+  scattered = Cave.with_vaults(2027, scattered: [scatter("shrine", 1)]).chunk(23, 0)
+  expect position_of(vault_of(scattered)) == (30, 25, 1)
+  expect scattered.nearest_place(32, 32) == (38, 32)
+
+  pinned = Cave.with_vaults(2027, pinned: [shrine_pin()]).chunk(0, -1)
+  expect pinned.nearest_place(27, 32) == (28, 27)
+  expect pinned.nearest_place(22, 36) == (22, 36)
+}
+
+test "a player who starts just outside a doorway isn't put halfway through it" {
+  expect start_in_the_open().nearest_place(21, 29) == (21, 27)
+  expect start_in_the_open().nearest_place(19, 29) == (19, 27)  // It wins a tie with (17, 29).
+}
+
 test "in a chunk without a vault, the nearest place needn't cover the cell" {
   chunk = cave_with_start(3).chunk(5, 0)
   expect chunk.vault is none and chunk.nearest_place(25, 34) == (26, 36)
