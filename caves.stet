@@ -281,6 +281,13 @@ pub fn Chunk.nearest_place(self, x: Offset, y: Offset) -> (Offset, Offset) {
     cell.is_in_square(place, @player_width)
   }
 
+  // Any other player is wholly outside it, and can walk to every opening with its doors locked.
+  claim every p: Point {
+    if p.is_in_square(place, @player_width) and not is_in(@vault, cell) { not is_in(@vault, p) }
+  }
+
+  claim if not is_in(@vault, cell) { @can_leave_from(place) }
+
   claim never panics
   claim terminates
 
@@ -490,6 +497,29 @@ spec fn has_room_inside(rows: tile.Rows, width: Int, told: PlacedVault) -> Bool 
 spec fn can_walk(rows: tile.Rows, width: Int, from: Point, to: Point) -> Bool {
   any path: Path {
     path.goes(from, to) and every place in path.points { fits(rows, width, place) }
+  }
+}
+
+// True if the player can walk from a place to anywhere along every opening, clear of any vault.
+spec fn Chunk.can_leave_from(self, place: Point) -> Bool {
+  opaque
+
+  every side: Side {
+    every at in 0..64 {
+      if runs.is_run(floor_along(@rows, side), at, @player_width) {
+        @can_walk_outside(place, side.place(at, @player_width))
+      }
+    }
+  }
+}
+
+spec fn Chunk.can_walk_outside(self, from: Point, to: Point) -> Bool {
+  opaque
+
+  any path: Path {
+    path.goes(from, to) and every place in path.points {
+      fits(@rows, @player_width, place) and not is_over(@vault, @player_width, place)
+    }
   }
 }
 
