@@ -262,7 +262,7 @@ pub fn Chunk.is_floor(self, x: Offset, y: Offset) -> Bool {
 
 // Returns a place to put the player, as near to a cell as there is one. It's the northwest cell of
 // their square, and they can walk from there to every opening. For a cell in a vault, they're
-// wholly inside it, and on that cell if it's floor.
+// wholly inside it, and on that cell if it's floor. For any other, they're wholly outside it.
 pub fn Chunk.nearest_place(self, x: Offset, y: Offset) -> (Offset, Offset) {
   spec cell = Point { x, y }
   spec place = Point { x: result.0, y: result.1 }
@@ -310,7 +310,16 @@ pub fn Chunk.nearest_place(self, x: Offset, y: Offset) -> (Offset, Offset) {
     }
   }
 
-  proof has_a_start(self, cell)
+  proof {
+    if is_in(@vault, cell) {
+      has_a_start_inside(self, cell)
+    } else {
+      has_a_start_outside(self, cell)
+    }
+
+    can_be_left(self)
+  }
+
   nearest else panic("the player fits in every opening, and can cover all of a vault's floor")
 }
 
@@ -318,23 +327,28 @@ pub fn Chunk.nearest_place(self, x: Offset, y: Offset) -> (Offset, Offset) {
 fn Chunk.starting_places(self, x: Offset, y: Offset) -> tile.Tile {
   claim every p: Point { tile.has(result, p) == @can_start_at(p, Point { x, y }) }
 
-  (floor, width) = (tile.of_rows(@rows), @player_width)
-  told = @vault else return tile.places(floor, width)
-  walls = Area {
-    west: told.x,
-    north: told.y,
-    east: told.x + told.width,
-    south: told.y + told.height,
-  }
+  width = @player_width
+  places = tile.places(tile.of_rows(@rows), width)
+  proof lists_the_places(@rows, width, places)
+  walls = @vault_area() else return places
+  is_in_vault = walls.west <= x < walls.east and walls.north <= y < walls.south
+  if not is_in_vault { return tile.difference(places, walls.places_over(width)) }
 
-  if not (walls.west <= x < walls.east and walls.north <= y < walls.south) {
-    return tile.places(floor, width)
-  }
-
-  inside = tile.places(tile.intersection(floor, walls.places_over(1)), width)
+  inside = tile.intersection(places, walls.places_within(width))
   if not @is_floor(x, y) { return inside }
   cell = Area { west: x, north: y, east: x + 1, south: y + 1 }
   tile.intersection(inside, cell.places_over(width))
+}
+
+fn Chunk.vault_area(self) -> Area? {
+  claim if @vault is some(told) {
+    result is some(walls) and site.is_area_of(told, walls)
+  } else {
+    result is none
+  }
+
+  told = try @vault
+  Area { west: told.x, north: told.y, east: told.x + told.width, south: told.y + told.height }
 }
 
 pub type Side = north | south | west | east
@@ -441,12 +455,14 @@ spec fn is_wholly_in(told: PlacedVault?, width: Int, place: Point) -> Bool {
 
 // True if the player may be put at a place when a game asks for one near this cell.
 spec fn Chunk.can_start_at(self, place: Point, cell: Point) -> Bool {
+  opaque
+
   fits(@rows, @player_width, place)
     and if is_in(@vault, cell) {
       is_wholly_in(@vault, @player_width, place)
         and (cell.is_in_square(place, @player_width) or not has_floor(@rows, cell))
     } else {
-      true
+      not is_over(@vault, @player_width, place)
     }
 }
 

@@ -21,6 +21,16 @@ pub inline fn Area.places_over(self, width: PlayerWidth) -> Tile {
   tile.build((v, k) => if @north - width < 8 * k + v < @south { row } else { 0 })
 }
 
+// Returns the places where a player would be wholly inside it.
+pub inline fn Area.places_within(self, width: PlayerWidth) -> Tile {
+  claim every p: Point {
+    tile.has(result, p) == (@has(p) and @has(p.moved(width - 1, width - 1)))
+  }
+
+  row = runs.span(@west, @east - width + 1)
+  tile.build((v, k) => if @north <= 8 * k + v <= @south - width { row } else { 0 })
+}
+
 // The rest is for claims.
 
 pub spec fn Area.has(self, p: Point) -> Bool { @west <= p.x < @east and @north <= p.y < @south }

@@ -1,6 +1,11 @@
 // Turns what's proved of each step into the promises about a chunk.
 part of caves
 
+proof fn lists_the_places(rows: tile.Rows, width: PlayerWidth, places: tile.Tile) {
+  require places == tile.places(tile.of_rows(rows), width)
+  claim every p: Point { tile.has(places, p) == fits(rows, width, p) }
+}
+
 proof fn fits_are_the_same(rows: tile.Rows, width: Int) {
   claim every p: Point { has_floor(rows, p) == tile.has(tile.of_rows(rows), p) }
   claim every p: Point {
@@ -168,10 +173,79 @@ proof fn has_a_place(rows: tile.Rows, width: PlayerWidth) {
   prove is_open(rows, width, :north)
 }
 
-proof fn has_a_start(chunk: Chunk, cell: Point) {
-  claim any p: Point { p.is_between(0, 64) and chunk.can_start_at(p, cell) }
+// Returns a chunk's floor with any vault counted as rock.
+spec fn Chunk.locked_rows(self) -> tile.Rows {
+  if @vault_area() is some(walls) { walls.locked(@rows) } else { @rows }
+}
 
-  has_a_place(chunk.rows, chunk.player_width)
+proof fn is_sound_when_locked(chunk: Chunk) {
+  spec (locked, width) = (chunk.locked_rows(), chunk.player_width)
+
+  claim is_in_one_piece(locked, width)
+  claim every side: Side {
+    is_open(locked, width, side) and floor_along(locked, side) == floor_along(chunk.rows, side)
+  } by {
+    runs.same_bits(floor_along(locked, side), floor_along(chunk.rows, side))
+  }
+
+  claim every place: Point {
+    fits(locked, width, place)
+      == (fits(chunk.rows, width, place) and not is_over(chunk.vault, width, place))
+  } by {
+    if chunk.vault_area() is some(walls) and walls.is_under(place, width) {
+      prove walls.nearest(place).is_in_square(place, width)
+        and not has_floor(locked, walls.nearest(place))
+    }
+  }
+
+  if chunk.vault_area() is some(walls) { prove walls.leaves_room(width) }
+  prove every p: Point {
+    has_floor(locked, p) == (has_floor(chunk.rows, p) and not is_in(chunk.vault, p))
+  }
+}
+
+proof fn has_a_start_inside(chunk: Chunk, cell: Point) {
+  require is_in(chunk.vault, cell)
+  claim any p: Point { chunk.can_start_at(p, cell) }
+
+  prove every p: Point {
+    if fits(chunk.rows, chunk.player_width, p)
+        and is_wholly_in(chunk.vault, chunk.player_width, p)
+        and (cell.is_in_square(p, chunk.player_width) or not has_floor(chunk.rows, cell)) {
+      chunk.can_start_at(p, cell)
+    }
+  }
+}
+
+proof fn has_a_start_outside(chunk: Chunk, cell: Point) {
+  spec (locked, width) = (chunk.locked_rows(), chunk.player_width)
+
+  require not is_in(chunk.vault, cell)
+
+  claim any p: Point { chunk.can_start_at(p, cell) }
+
+  is_sound_when_locked(chunk)
+  has_a_place(locked, width)
+  prove every p: Point { fits(locked, width, p) == chunk.can_start_at(p, cell) }
+}
+
+proof fn can_be_left(chunk: Chunk) {
+  spec (locked, width) = (chunk.locked_rows(), chunk.player_width)
+
+  claim every place: Point {
+    if fits(chunk.rows, width, place) and not is_over(chunk.vault, width, place) {
+      chunk.can_leave_from(place)
+    }
+  }
+
+  is_sound_when_locked(chunk)
+  prove every from: Point {
+    every to: Point {
+      if fits(locked, width, from) and fits(locked, width, to) { chunk.can_walk_outside(from, to) }
+    }
+  } by {
+    prove can_walk(locked, width, from, to)
+  }
 }
 
 // True if `nearest` is the best of the places that come before `next`, in order of rows.
