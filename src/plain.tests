@@ -376,3 +376,25 @@ pub fn with_vault(
 
   cells
 }
+
+// Returns the nearest place to a cell, on that cell's side of the vault's walls.
+pub fn nearest_place(cells: Cells, is_vault: Cells, width: Int, x: Int, y: Int) -> (Int, Int)? {
+  var allowed = List<(Int, Int)>()
+  for north, places in standing_places(cells, width) {
+    for west, can_stand in places {
+      if not can_stand { continue }
+      under =
+        is_vault[north..north + width].sum(row => row[west..west + width].count(is_in => is_in))
+      covers_cell = west <= x < west + width and north <= y < north + width
+      is_allowed = match (is_vault[y][x], cells[y][x]) {
+        (true, true) => under == width * width and covers_cell
+        (true, false) => under == width * width
+        (false, _) => under == 0
+      }
+
+      if is_allowed { allowed.push((west, north)) }
+    }
+  }
+
+  allowed.min_by(((west, north)) => ((west - x).pow(2) + (north - y).pow(2), north, west))
+}

@@ -450,3 +450,27 @@ test "in a chunk without a vault, the nearest place needn't cover the cell" {
   expect chunk.vault is none and chunk.nearest_place(25, 34) == (26, 36)
   expect chunk.is_floor(4, 45) and chunk.nearest_place(4, 45) == (4, 46)
 }
+
+test "in and around any vault, the nearest place is the plain version's" (
+  seed: u64,
+  across: u8,
+  down: u8,
+) {
+  (recipe, rows) = sample(seed)
+  chunk = chunk_with(seed, recipe, rows, 0, 0)
+  vault = vault_of(chunk)
+  (cells, is_vault) =
+    (plain.cells_of_rows(chunk.rows), plain.square(64, (x, y) => is_in(vault, x, y)))
+
+  // It asks about some marks, both sides of each edge, and a cell that may be anywhere.
+  (east, south) = (vault.x + vault.width, vault.y + vault.height)
+  var asked = vault.marks.first_items(3).map(mark => (mark.x, mark.y))
+  for x in [vault.x - 1, vault.x, east - 1, east, Int(across) % 64] {
+    for y in [vault.y - 1, vault.y, south - 1, south, Int(down) % 64] { asked.push((x, y)) }
+  }
+
+  for (x, y) in asked {
+    expect chunk.nearest_place(x, y)
+      == plain.nearest_place(cells, is_vault, recipe.player_width, x, y)
+  }
+}
