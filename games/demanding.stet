@@ -25,6 +25,29 @@ fn starts_on_floor(chunk: caves.Chunk, column: caves.Offset, row: caves.Offset) 
   chunk.is_floor(x, y)
 }
 
+fn starts_on_its_mark(chunk: caves.Chunk, column: caves.Offset, row: caves.Offset) -> Bool {
+  claim if is_in_vault(chunk, column, row) and chunk.is_floor(column, row) { result }
+
+  (x, y) = chunk.nearest_place(column, row)
+  is_in_vault(chunk, x, y)
+    and x <= column < x + chunk.player_width
+    and y <= row < y + chunk.player_width
+}
+
+// This is the README's way to be sure of starting outside.
+fn starts_outside(chunk: caves.Chunk, column: caves.Offset) -> Bool {
+  claim result
+
+  (x, y) = chunk.nearest_place(column, 0)
+  not is_in_vault(chunk, x, y)
+}
+
+fn is_in_vault(chunk: caves.Chunk, x: Int, y: Int) -> Bool {
+  chunk.vault is some(found)
+    and found.x <= x < found.x + found.width
+    and found.y <= y < found.y + found.height
+}
+
 fn has_a_way_out(chunk: caves.Chunk, side: Side) -> Bool {
   claim result
 
@@ -67,8 +90,12 @@ fn descends(seed: u64, list: [Layer], x: Int, y: Int) -> Bool {
 }
 
 fn main() -> u8 {
+  pin = Pin { vault: Vault.new("start", ["..", ".S"]), chunk_x: 0, chunk_y: 0, x: 20, y: 3 }
+  home = Cave.with_vaults(2027, pinned: [pin]).chunk(0, 0)
   is_sound = explore(2027, Recipe {}, -1, 130)
     and finds_its_start(2027, ["S.", ".."], 0, -1)
+    and starts_on_its_mark(home, 21, 4)
+    and starts_outside(home, 20)
     and descends(2027, [Layer { first_row: 20, floor_percent: 47 }], 0, 19)
   if is_sound { 0 } else { 1 }
 }
