@@ -17,6 +17,8 @@
 11. A chunk's floor percent is that of the layer that it lies in, or the recipe's if it's north of them all.
 12. A game without layers gets the caves that it got before there were any, just as fast.
 13. Layers never move or turn a vault.
+14. If I ask for a place near a cell in a vault, my player is wholly inside it, and stands on that cell if it's floor.
+15. If I ask near any other cell, my player is wholly outside the vault, and can walk to every opening with its doors locked.
 
 ## Other rules
 - A frame is a sixtieth of a second, on one core.

@@ -38,7 +38,7 @@ Your first `stet release` proves some of the package's claims again, which takes
 | `chunk.is_floor(x, y)` | One of its cells |
 | `chunk.rows` | All of them, as 64 words. Cell (x, y) is bit x of word y, and floor is 1. |
 | `chunk.openings(side)` | The stretches of floor along `:north`, `:south`, `:west` or `:east` |
-| `chunk.nearest_place(x, y)` | Where the northwest cell of the player can go |
+| `chunk.nearest_place(x, y)` | Where the northwest cell of the player can go, [on that cell's side](#placing-the-player) of a vault's walls |
 | `chunk.vault` | The vault that it holds, if any |
 | `caves.locate(cell)` | The chunk and the offset in it, for a world x or y |
 | `recipe.margin()` | The most cells of noise that a chunk can need on each side |
@@ -147,6 +147,33 @@ fn main() {
 
 A refusal is a `LayersRefused`. It's `:out_of_order(layer)` if that layer, counting from 0, doesn't begin south of the one before it, or `:too_many(count)`.
 
+## Placing the player
+`chunk.nearest_place(x, y)` gives the nearest place to a cell where the player fits, and there always is one. It measures in a straight line to their northwest cell, and a tie goes to the northmost and then the westmost.
+
+In a chunk that holds a vault, it only chooses among the places below, so the player is never put halfway through a doorway. A cell is in the vault if it's in its rectangle as it stands, walls and doorways included.
+
+| If the cell is | The player is |
+|-|-|
+| The vault's floor, marks and doorways included | Wholly in the vault, and on that cell |
+| The vault's wall | Wholly in the vault |
+| Any other | Wholly outside it, and can walk to every opening with its doors locked |
+
+**A scattered vault can land on the very cell that you ask about,** and then the player starts inside it. To be sure of starting outside, ask about a cell along a side of the chunk, where x or y is 0 or 63, since no vault reaches there.
+
+```stet
+import local/caves { Cave, Scatter, Vault }
+
+fn main() {
+  den = Vault.new("den", ["#..#", "#..#", "#.S#", "####"])
+  chunk = Cave.with_vaults(2027, scattered: [Scatter { vault: den, one_in: 1 }]).chunk(0, 0)
+
+  Console.print("to start outside any vault, use {chunk.nearest_place(32, 0)}")
+  if chunk.vault?.marks.first() is some(mark) {
+    Console.print("to start on the den's mark, use {chunk.nearest_place(mark.x, mark.y)}")
+  }
+}
+```
+
 ## How a chunk is made
 1. Noise is drawn for the chunk and its margin, with each row of chunks at its own floor percent (src/noise.stet, src/layers.stet). Little of the margin for pockets is drawn at first, and if a pocket turns out to need more, steps 1 to 3 are done again.
 2. The passes run, with bitwise adders that count for a vector of 512 cells at once (src/passes.stet).
@@ -199,13 +226,14 @@ These are proved of the code that a game runs, for every seed and every chunk, w
 - **A vault is exactly as it was drawn,** where and how the chunk says. The chunk lists all of its marks and no others, in the drawing's reading order.
 - **A vault cuts nothing off.** The player can walk to all of its floor. With the whole vault counted as rock, they can still stand in every opening, walk between any two places and cover all the other floor, which includes the cleared outside of each doorway.
 - **A vault changes none of its chunk's openings,** and a chunk that holds none is the same as in a cave without vaults (`vaults_change_nothing_else`).
+- **The player starts on the right side of a vault's walls.** For a cell in a vault, `nearest_place` puts them wholly inside it, and on that cell if it's floor. For any other, they're wholly outside it, and can walk to every opening without entering it.
 - **Layers never move or turn a vault** (`layers_move_no_vault`).
 - Every pin stands unturned where it was put (`pins_stand`). Every vault is at least `player_width` + 1 cells from each side of its chunk.
 - A vault or a list of layers is refused exactly when it breaks a rule under [Vaults](#vaults) or [Layers](#layers).
 - A recipe's margin is as given under [Recipes](#recipes), and the recipe is refused exactly when that's over `caves.max_margin`.
 - Tunnels only add floor, and none in a chunk's outermost cells.
 - `openings` lists all the floor along a side, in order.
-- `nearest_place` gives a place where the player fits, and none is nearer in a straight line. It may be inside a vault, so check that if you lock the doors.
+- `nearest_place` gives a place where the player fits, and it's the nearest that [Placing the player](#placing-the-player) allows, with ties settled as it says.
 - `locate` gives a chunk and an offset that add up to the cell.
 
 **Where the proofs stop**
