@@ -55,7 +55,9 @@ demo/main.stet draws a cave in the terminal, and demo/styles.stet has four recip
 | `floor_percent` | 49 | How much of the noise is floor. The passes magnify it, so try 45 to 53. |
 | `passes` | `[:melt(20), :smooth(3)]` | What's done to the noise, in order, and how many times |
 | `tiny_pocket` | 40 | A pocket of at most this many cells is filled. |
-| `player_width` | 2 | The side of the player's square, from 1 to 62. Add 1 if you want elbow room. |
+| `player_width` | 2 | The side of the player's square, from 1 to 62, but see below. Add 1 if you want elbow room. |
+
+**A wide player dissolves the cave,** since floor that's too narrow for them is widened. The default recipe gives 45% floor for a player of 2, 55% for 4, 87% for 8 and 99% for 16. To get walls again, end with shrinking passes and then growing ones, half the player's width of each, which fills the narrow floor first. For a player of 8, `[:melt(20), :smooth(3), :shrink(4), :grow(4)]` gives 42% floor. By a width of 16 that fills the default recipe's rooms too, and leaves little but tunnels.
 
 A pass counts the floor in the 3 by 3 block around each cell.
 

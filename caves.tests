@@ -219,3 +219,24 @@ test "so does a recipe with the most passes, the largest pockets or a wide playe
   expect fingerprint(Cave.new(4, Recipe { floor_percent: 44, player_width: 13 }))
     == 17_033_216_279_699_799_739
 }
+
+fn floor_in_100_chunks(sample: Recipe) -> Int {
+  cave = Cave.new(2027, sample)
+  chunks = List.filled_by(100, i => cave.chunk(i % 10, i / 10))
+  chunks.sum(chunk => chunk.rows.sum(row => row.count_ones()))
+}
+
+// The README gives these as shares of the 409,600 cells.
+test "a wide player dissolves the cave, and shrinking and then growing brings its walls back" {
+  expect [2, 4, 8, 16].map(player_width => floor_in_100_chunks(Recipe { player_width }))
+    == [185_328, 225_671, 356_223, 407_182]
+
+  walled = Recipe { passes: [:melt(20), :smooth(3), :shrink(4), :grow(4)], player_width: 8 }
+  expect floor_in_100_chunks(walled) == 174_026
+}
+
+test "for a player of 16, that leaves hardly more floor than solid rock would" {
+  walled = Recipe { passes: [:melt(20), :smooth(3), :shrink(8), :grow(8)], player_width: 16 }
+  expect floor_in_100_chunks(walled) == 205_567
+  expect floor_in_100_chunks(Recipe { floor_percent: 0, player_width: 16 }) == 205_183
+}
