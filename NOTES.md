@@ -1,7 +1,7 @@
 # Notes
 
 ## Open questions
-- Is it acceptable that layers blend where they meet? If a chunk there were the plain cave's at its own percent, it wouldn't match its neighbor in the next layer, which breaks rules 2 and 5. So each chunk's own noise has its layer's percent, and the noise in its margin has that of the chunks that it lies in. A chunk can then differ from the plain cave's if another percent is within the recipe's margin of it, which is 66 cells by default.
+None.
 
 ## Rules that must always hold
 1. A chunk is the same whenever I ask for it, whatever I asked for before.

@@ -1,4 +1,5 @@
 # Reviews
+The owner has settled every point that the two reviews below left to decide. `nearest_place` now keeps to its cell's side of a vault's walls, README.md warns of wide players, and the rest stays as it was.
 
 ## 2027-01-08, after layers (2914b2b)
 No bug was found.
