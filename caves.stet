@@ -194,6 +194,7 @@ pub proof fn vaults_change_nothing_else(cave: Cave, bare: Cave, x: Int, y: Int) 
 
   prove cave.terrain == bare.terrain
 
+  // Without all of these steps, a game has a long search for this proof.
   if cave.chunk(x, y) returns here and bare.chunk(x, y) returns without {
     prove without.vault is none
     unfold cave.has_sides_from(cave.terrain.around(x, y), x, y, here.rows)
@@ -293,7 +294,6 @@ pub fn Chunk.nearest_place(self, x: Offset, y: Offset) -> (Offset, Offset) {
 
   var nearest: (Offset, Offset)? = none, least = Int.max_value()
   all_places = tile.to_rows(@starting_places(x, y))
-  prove every p: Point { has_floor(all_places, p) == @can_start_at(p, cell) }
   for row, places in all_places {
     invariant is_nearest_so_far(all_places, cell, Point { x: 0, y: row }, nearest, least)
 

@@ -65,8 +65,6 @@ proof fn makes_room_inside(held: Site, rows: tile.Rows, width: PlayerWidth) {
         and held.area().has(place)
         and held.area().has(place.moved(width - 1, width - 1))
     }
-  } by {
-    prove tile.has(inside, place) and tile.has(inside, place.moved(width - 1, width - 1))
   }
 }
 
@@ -197,24 +195,11 @@ proof fn is_sound_when_locked(chunk: Chunk) {
         and not has_floor(locked, walls.nearest(place))
     }
   }
-
-  if chunk.vault_area() is some(walls) { prove walls.leaves_room(width) }
-  prove every p: Point {
-    has_floor(locked, p) == (has_floor(chunk.rows, p) and not is_in(chunk.vault, p))
-  }
 }
 
 proof fn has_a_start_inside(chunk: Chunk, cell: Point) {
   require is_in(chunk.vault, cell)
   claim any p: Point { chunk.can_start_at(p, cell) }
-
-  prove every p: Point {
-    if fits(chunk.rows, chunk.player_width, p)
-        and is_wholly_in(chunk.vault, chunk.player_width, p)
-        and (cell.is_in_square(p, chunk.player_width) or not has_floor(chunk.rows, cell)) {
-      chunk.can_start_at(p, cell)
-    }
-  }
 }
 
 proof fn has_a_start_outside(chunk: Chunk, cell: Point) {
@@ -226,7 +211,6 @@ proof fn has_a_start_outside(chunk: Chunk, cell: Point) {
 
   is_sound_when_locked(chunk)
   has_a_place(locked, width)
-  prove every p: Point { fits(locked, width, p) == chunk.can_start_at(p, cell) }
 }
 
 proof fn can_be_left(chunk: Chunk) {
@@ -243,8 +227,6 @@ proof fn can_be_left(chunk: Chunk) {
     every to: Point {
       if fits(locked, width, from) and fits(locked, width, to) { chunk.can_walk_outside(from, to) }
     }
-  } by {
-    prove can_walk(locked, width, from, to)
   }
 }
 
