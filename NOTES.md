@@ -1,24 +1,17 @@
 # Notes
 
-## Open questions
-None.
-
 ## Rules that must always hold
-1. A chunk is the same whenever I ask for it, whatever I asked for before.
+1. A chunk is the same whenever I ask for it, whatever I asked for before, and a saved seed keeps its cave in later versions.
 2. Two neighboring chunks agree about their shared openings, so I never walk off one chunk into the next one's rock.
-3. From any opening of a chunk I can walk to every other, by a passage that's wide enough for me.
+3. From any opening of a chunk, or any place that I'm given, I can walk to every opening and to all of a vault's floor, by a passage that's wide enough for me. If I start outside the vault, I can get to every opening and to the outside of every doorway with its doors locked.
 4. The cave never ends, and I'm never shut in: every side of every chunk has an opening.
 5. The rooms don't break at the seams: before openings and tunnels, the terrain is what the recipe would make of one endless sheet of noise.
 6. In an optimized native or Wasm build, a chunk arrives within a frame, for any recipe, layers and vaults that the package accepts.
 7. My vault is exactly as I drew it, where and how the chunk says. No tunnel breaks its walls.
-8. From any opening I can walk to all of a vault's floor, and without entering it, to every other opening and the outside of every doorway.
-9. A vault changes no other chunk, and none of its own chunk's openings.
-10. A saved seed keeps its cave.
-11. A chunk's floor percent is that of the layer that it lies in, or the recipe's if it's north of them all.
-12. A game without layers gets the caves that it got before there were any, just as fast.
-13. Layers never move or turn a vault.
-14. If I ask for a place near a cell in a vault, my player is wholly inside it, and stands on that cell if it's floor.
-15. If I ask near any other cell, my player is wholly outside the vault, and can walk to every opening with its doors locked.
+8. A vault changes no other chunk, and none of its own chunk's openings.
+9. If I ask for a place near a cell in a vault, my player is wholly inside it, and stands on that cell if it's floor. Near any other cell, my player is wholly outside it.
+10. A chunk's floor percent is that of the layer that it lies in, or the recipe's if it's north of them all.
+11. Layers never move or turn a vault.
 
 ## Other rules
 - A frame is a sixtieth of a second, on one core.
