@@ -2,6 +2,7 @@ import parallel
 import ./demo/styles { Style }
 import ./src/plain { Cells }
 import ./src/samples
+import ./tests/helpers { fingerprint, floor_count, patch }
 
 fn cells_of(chunk: Chunk) -> Cells { plain.square(64, (x, y) => chunk.is_floor(x, y)) }
 
@@ -9,7 +10,7 @@ fn cells_of(chunk: Chunk) -> Cells { plain.square(64, (x, y) => chunk.is_floor(x
 fn expect_playable(chunk: Chunk, width: Int) {
   cells = cells_of(chunk)
   expect plain.coverable(cells, width) == cells
-  expect plain.regions(plain.standing_places(cells, width)).size == 1
+  expect plain.walkable_regions(cells, width).size == 1
   expect cells[0].has(true) and cells[63].has(true)
   expect cells.any(row => row[0]) and cells.any(row => row[63])
 }
@@ -117,10 +118,9 @@ test "both hold between open floor and solid rock, even where the world wraps ar
 
 test "the player can walk across a patch of chunks" (seed: u64) {
   sample = samples.recipe(seed)
-  cave = Cave.new(seed, sample)
-  chunks = List.filled_by(4, i => cave.chunk(i % 2 - 1, i / 2 - 1))
-  patch = plain.square(128, (x, y) => chunks[y / 64 * 2 + x / 64].is_floor(x % 64, y % 64))
-  expect plain.regions(plain.standing_places(patch, sample.player_width)).size == 1
+  chunks = patch(Cave.new(seed, sample), 2, west: -1, north: -1)
+  cells = plain.square(128, (x, y) => chunks[y / 64 * 2 + x / 64].is_floor(x % 64, y % 64))
+  expect plain.walkable_regions(cells, sample.player_width).size == 1
 }
 
 test "a chunk is the same whatever was generated before it" (seed: u64, route: List<(i8, i8)>) {
@@ -180,7 +180,7 @@ test "the player can stand anywhere along an opening" (seed: u64, x: Int, y: Int
 
 test "the nearest place holds the player, and none is nearer" (seed: u64, x: Offset, y: Offset) {
   chunk = Cave.new(seed, samples.recipe(seed)).chunk(0, 0)
-  places = plain.regions(plain.standing_places(cells_of(chunk), chunk.player_width))[0]
+  places = plain.walkable_regions(cells_of(chunk), chunk.player_width)[0]
   distances = places.map(((column, row)) => (column - x).pow(2) + (row - y).pow(2))
   found = places.find(chunk.nearest_place(x, y)) else panic("the player doesn't fit there")
   expect distances[found] == distances.min()
@@ -195,36 +195,25 @@ test "threads that share a cave get the chunks that one thread would" {
     == spots.map(((x, y)) => cave.chunk(x, y))
 }
 
-fn fingerprint(cave: Cave) -> u64 {
-  var hash: u64 = 0
-  for i in 0..9 {
-    for row in cave.chunk(i % 3 - 1, i / 3 - 1).rows { hash = noise.word(hash ^ row, 0) }
-  }
-
-  hash
-}
+fn around_origin(cave: Cave) -> List<Chunk> { patch(cave, 3, west: -1, north: -1) }
 
 // A game saves only its seed and recipe, so a change to these numbers changes its players' worlds.
 test "a seed gives the cave that it always has" {
   sparse = Recipe { floor_percent: 45, passes: [:melt(9), :shrink(1), :grow(2)], player_width: 3 }
-  expect fingerprint(Cave.new(2027)) == 7_370_155_141_752_456_854
-  expect fingerprint(Cave.new(1, sparse)) == 7_971_027_033_057_784_872
+  expect fingerprint(around_origin(Cave.new(2027))) == 7_370_155_141_752_456_854
+  expect fingerprint(around_origin(Cave.new(1, sparse))) == 7_971_027_033_057_784_872
 }
 
 test "so does a recipe with the most passes, the largest pockets or a wide player" {
   molten = Recipe { floor_percent: 50, passes: [:melt(255)], tiny_pocket: 0, player_width: 1 }
   raw = Recipe { floor_percent: 55, passes: [], tiny_pocket: 255, player_width: 1 }
-  expect fingerprint(Cave.new(4, molten)) == 17_913_986_447_443_749_846
-  expect fingerprint(Cave.new(4, raw)) == 4_476_187_466_238_014_516
-  expect fingerprint(Cave.new(4, Recipe { floor_percent: 44, player_width: 13 }))
+  expect fingerprint(around_origin(Cave.new(4, molten))) == 17_913_986_447_443_749_846
+  expect fingerprint(around_origin(Cave.new(4, raw))) == 4_476_187_466_238_014_516
+  expect fingerprint(around_origin(Cave.new(4, Recipe { floor_percent: 44, player_width: 13 })))
     == 17_033_216_279_699_799_739
 }
 
-fn floor_in_100_chunks(sample: Recipe) -> Int {
-  cave = Cave.new(2027, sample)
-  chunks = List.filled_by(100, i => cave.chunk(i % 10, i / 10))
-  chunks.sum(chunk => chunk.rows.sum(row => row.count_ones()))
-}
+fn floor_in_100_chunks(sample: Recipe) -> Int { patch(Cave.new(2027, sample), 10).sum(floor_count) }
 
 // The README gives these as shares of the 409,600 cells.
 test "a wide player dissolves the cave, and shrinking and then growing brings its walls back" {

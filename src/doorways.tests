@@ -24,5 +24,5 @@ test "a vault is set in as the plain version's is, and the player can get to all
   floor = plain.cells_of_rows(connected_around(rooms, vault, plain.rows_of(inside), width, seed))
   expect floor == plain.with_vault(plain.cells_of_rows(rooms), drawn, west, north, width, seed)
   expect plain.coverable(floor, width) == floor
-  expect plain.regions(plain.standing_places(floor, width)).size == 1
+  expect plain.walkable_regions(floor, width).size == 1
 }

@@ -142,6 +142,11 @@ pub fn standing_places(cells: Cells, width: Int) -> Cells {
   })
 }
 
+// Returns each group of places that the player can walk between.
+pub fn walkable_regions(cells: Cells, width: Int) -> List<List<(Int, Int)>> {
+  regions(standing_places(cells, width))
+}
+
 // Returns the floor that the player can cover.
 pub fn coverable(cells: Cells, width: Int) -> Cells {
   var covered = square(cells.size, (_, _) => false)

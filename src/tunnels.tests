@@ -16,7 +16,7 @@ fn scattered_rooms(seed: u64, count: Int, width: Int) -> Rows {
 }
 
 fn region_count(floor: Rows, width: Int) -> Int {
-  plain.regions(plain.standing_places(plain.cells_of_rows(floor), width)).size
+  plain.walkable_regions(plain.cells_of_rows(floor), width).size
 }
 
 test "all the rooms are joined, and none is lost" (seed: u64, count: u8, width: SmallWidth) {

@@ -1,7 +1,7 @@
 // Layers, as a game sees them.
-import caves { Cave, Chunk, Layer, Layers, Mark, Pin, Recipe, Scatter, Vault }
+import caves { Cave, Layer, Layers, Mark, Pin, Recipe, Scatter, Vault }
 import parallel
-import /src/noise
+import ./helpers { fingerprint, floor_count, patch }
 import /src/samples { shrine_rows }
 
 fn layers_of(pairs: [(Int, caves.Percent)]) -> Layers {
@@ -11,40 +11,34 @@ fn layers_of(pairs: [(Int, caves.Percent)]) -> Layers {
 const two_layers = layers_of([(20, 47), (40, 52)])
 const deepening = Cave.new(2027, layers: two_layers)
 
-fn plain_cave(floor_percent: caves.Percent) -> Cave { Cave.new(2027, Recipe { floor_percent }) }
-
-// Returns the chunks of columns 0 to 9, in ten rows.
-fn patch(cave: Cave, first_row: Int) -> List<Chunk> {
-  List.filled_by(100, i => cave.chunk(i % 10, first_row + i / 10))
-}
-
-fn floor_count(chunk: Chunk) -> Int { chunk.rows.sum(row => row.count_ones()) }
+// Returns a cave that has no layers, and this percent throughout.
+fn uniform_cave(floor_percent: caves.Percent) -> Cave { Cave.new(2027, Recipe { floor_percent }) }
 
 test "north of the first layer, the cave is the recipe's" {
-  expect patch(deepening, 0) == patch(Cave.new(2027), 0)
-  expect patch(deepening, 0).sum(floor_count) == 185_328
+  expect patch(deepening, 10) == patch(Cave.new(2027), 10)
+  expect patch(deepening, 10).sum(floor_count) == 185_328
   expect deepening.chunk(-7, -1000) == Cave.new(2027).chunk(-7, -1000)
 }
 
 test "it closes in with the first layer" {
-  expect patch(deepening, 25) == patch(plain_cave(47), 25)
-  expect patch(deepening, 25).sum(floor_count) == 140_938
+  expect patch(deepening, 10, north: 25) == patch(uniform_cave(47), 10, north: 25)
+  expect patch(deepening, 10, north: 25).sum(floor_count) == 140_938
 }
 
 test "it opens out with the last, which takes all the rows that are left" {
-  expect patch(deepening, 45) == patch(plain_cave(52), 45)
-  expect patch(deepening, 45).sum(floor_count) == 258_139
-  expect deepening.chunk(-7, 1_000_000) == plain_cave(52).chunk(-7, 1_000_000)
+  expect patch(deepening, 10, north: 45) == patch(uniform_cave(52), 10, north: 45)
+  expect patch(deepening, 10, north: 45).sum(floor_count) == 258_139
+  expect deepening.chunk(-7, 1_000_000) == uniform_cave(52).chunk(-7, 1_000_000)
 }
 
-test "a layer holds the vaults that the plain cave at its percent does" {
+test "a layer holds the vaults that the uniform cave at its percent does" {
   shrine = Vault.new("shrine", shrine_rows)
   pinned = [Pin { vault: shrine, chunk_x: 0, chunk_y: 30, x: 20, y: 30 }]
   scattered = [Scatter { vault: shrine, one_in: 10 }]
   cave = Cave.with_vaults(2027, Recipe {}, pinned, scattered, two_layers)
-  expect patch(cave, 25)
-    == patch(Cave.with_vaults(2027, Recipe { floor_percent: 47 }, pinned, scattered), 25)
-  expect patch(cave, 25).count(chunk => chunk.vault is not none) == 14
+  expect patch(cave, 10, north: 25)
+    == patch(Cave.with_vaults(2027, Recipe { floor_percent: 47 }, pinned, scattered), 10, north: 25)
+  expect patch(cave, 10, north: 25).count(chunk => chunk.vault is not none) == 14
 
   marks: List<Mark> = [Mark { letter: 'A', x: 23, y: 31 }, Mark { letter: 'B', x: 21, y: 33 }]
   expect cave.chunk(0, 30).vault?.marks == marks
@@ -59,7 +53,7 @@ test "a layer can be all floor or all rock, and can begin north of row 0" {
 
 test "no layers, or one with the recipe's percent, give the default cave" {
   layers = each(layers_of([]), layers_of([(5, 49)]))
-  expect patch(Cave.new(2027, layers: layers), 0) == patch(Cave.new(2027), 0)
+  expect patch(Cave.new(2027, layers: layers), 10) == patch(Cave.new(2027), 10)
 }
 
 test "layers that are out of order or too many are refused" {
@@ -70,9 +64,9 @@ test "layers that are out of order or too many are refused" {
 
 test "a cave takes 1,000 layers" {
   cave = Cave.new(2027, layers: layers_of(List.filled_by(1000, i => (20 * i, 45 + i % 9))))
-  expect cave.chunk(0, 10_010) == plain_cave(50).chunk(0, 10_010)
-  expect cave.chunk(0, 10) == plain_cave(45).chunk(0, 10)
-  expect cave.chunk(0, 19_990) == plain_cave(45).chunk(0, 19_990)
+  expect cave.chunk(0, 10_010) == uniform_cave(50).chunk(0, 10_010)
+  expect cave.chunk(0, 10) == uniform_cave(45).chunk(0, 10)
+  expect cave.chunk(0, 19_990) == uniform_cave(45).chunk(0, 19_990)
 }
 
 test "a layer begins on the first cell of its first row" {
@@ -85,7 +79,7 @@ test "a layer begins on the first cell of its first row" {
   }
 }
 
-test "a chunk is the plain cave's if its margin is all in its layer" (
+test "a chunk is the uniform cave's if its margin is all in its layer" (
   seed: u64,
   x: Int,
   y: i32,
@@ -116,10 +110,6 @@ test "threads that share a cave get the layers that one thread would, in either 
 
 // A game saves no chunks, so a change to this number changes its players' worlds.
 test "a seed gives the cave that it always has, where layers meet" {
-  var hash: u64 = 0
-  for y in [19, 20, 39, 40, Int.max_value(), Int.min_value()] {
-    for row in deepening.chunk(0, y).rows { hash = noise.word(hash ^ row, 0) }
-  }
-
-  expect hash == 12_401_305_434_425_100_840
+  chunks = [19, 20, 39, 40, Int.max_value(), Int.min_value()].map(y => deepening.chunk(0, y))
+  expect fingerprint(chunks) == 12_401_305_434_425_100_840
 }

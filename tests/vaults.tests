@@ -3,6 +3,7 @@ import parallel
 import caves {
   Cave, Chunk, Mark, Pin, PlacedVault, Recipe, Refusal, Scatter, Side, Vault, VaultRefused,
 }
+import ./helpers { fingerprint, floor_count, patch }
 import /src/noise
 import /src/plain { Cells }
 import /src/samples { shrine_rows }
@@ -61,7 +62,7 @@ test "in an open world, its walls are the only rock" {
   open = Recipe { floor_percent: 100, passes: [] }
   chunk = Cave.with_vaults(2027, open, [shrine_pin()]).chunk(0, -1)
   expect_as_drawn(chunk, shrine_rows)
-  expect chunk.rows.sum(row => (~row).count_ones()) == 20
+  expect floor_count(chunk) == 64 * 64 - 20
 }
 
 fn hall_rows(width: Int, height: Int = 58) -> List<Text> {
@@ -78,7 +79,7 @@ test "the player can walk around the largest hall, to each opening and doorway" 
   expect (vault_of(chunk).x, vault_of(chunk).y) == (3, 3)
   expect_as_drawn(chunk, hall_rows(58))
 
-  [outside] = plain.regions(plain.standing_places(locked(chunk), 2)) else panic("it's in pieces")
+  [outside] = plain.walkable_regions(locked(chunk), 2) else panic("it's in pieces")
   expect outside.has((31, 1)) and outside.has((31, 61))
   expect outside.has((chunk.openings(:north)[0].start, 0))
   expect outside.has((chunk.openings(:south)[0].start, 62))
@@ -143,10 +144,6 @@ test "a recipe's margin is limited as it is without vaults" {
   expect Cave.with_vaults(2027, Recipe { tiny_pocket: 300 }, [
     shrine_pin(),
   ]) fails caves.MarginTooWide { margin: 326 }
-}
-
-fn patch(cave: Cave, side: Int) -> List<Chunk> {
-  List.filled_by(side * side, i => cave.chunk(i % side, i / side))
 }
 
 fn scatter(name: Str, one_in: Int) -> Scatter {
@@ -315,7 +312,7 @@ test "any vault is as drawn, keeps the openings, and cuts nothing off, even when
   for side in Side.all { expect chunk.openings(side) == bare.openings(side) }
   for cells in [plain.cells_of_rows(chunk.rows), locked(chunk)] {
     expect plain.coverable(cells, recipe.player_width) == cells
-    expect plain.regions(plain.standing_places(cells, recipe.player_width)).size == 1
+    expect plain.walkable_regions(cells, recipe.player_width).size == 1
   }
 }
 
@@ -332,7 +329,7 @@ test "each drawing of 4 by 4 cells is refused just when the plain version finds 
     expect refusal_of(pin_at(drawn, 20, 30), width)
       == if plain.coverable(cells, width) != cells {
         :too_narrow
-      } else if plain.regions(plain.standing_places(cells, width)).size > 1 {
+      } else if plain.walkable_regions(cells, width).size > 1 {
         :in_pieces
       } else {
         none
@@ -349,13 +346,8 @@ test "threads that share a cave get the vaults that one thread would, in either 
 
 // A game saves no chunks, so a change to this number moves its players' vaults.
 test "a seed gives the vaults that it always has" {
-  var hash: u64 = 0
   cave = Cave.with_vaults(2027, scattered: [scatter("shrine", 3), scatter("well", 2)])
-  for chunk in patch(cave, 6) {
-    for row in chunk.rows { hash = noise.word(hash ^ row, 0) }
-  }
-
-  expect hash == 17_263_248_249_655_587_686
+  expect fingerprint(patch(cave, 6)) == 17_263_248_249_655_587_686
 }
 
 const bare_cave = Cave.new(2027)
