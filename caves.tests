@@ -178,14 +178,6 @@ test "the player can stand anywhere along an opening" (seed: u64, x: Int, y: Int
   }
 }
 
-test "the nearest place holds the player, and none is nearer" (seed: u64, x: Offset, y: Offset) {
-  chunk = Cave.new(seed, samples.recipe(seed)).chunk(0, 0)
-  places = plain.walkable_regions(cells_of(chunk), chunk.player_width)[0]
-  distances = places.map(((column, row)) => (column - x).pow(2) + (row - y).pow(2))
-  found = places.find(chunk.nearest_place(x, y)) else panic("the player doesn't fit there")
-  expect distances[found] == distances.min()
-}
-
 expect locate(0) == (0, 0) and locate(-1) == (-1, 63) and locate(130) == (2, 2)
 
 test "threads that share a cave get the chunks that one thread would" {

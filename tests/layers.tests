@@ -1,8 +1,8 @@
 // Layers, as a game sees them.
 import caves { Cave, Layer, Layers, Mark, Pin, Recipe, Scatter, Vault }
 import parallel
-import ./helpers { fingerprint, floor_count, patch }
-import /src/samples { shrine_rows }
+import ./helpers { fingerprint, floor_count, patch, scatter, shrine_pin }
+import /src/samples
 
 fn layers_of(pairs: [(Int, caves.Percent)]) -> Layers {
   Layers.new(pairs.map(((first_row, floor_percent)) => Layer { first_row, floor_percent }))
@@ -32,9 +32,8 @@ test "it opens out with the last, which takes all the rows that are left" {
 }
 
 test "a layer holds the vaults that the uniform cave at its percent does" {
-  shrine = Vault.new("shrine", shrine_rows)
-  pinned = [Pin { vault: shrine, chunk_x: 0, chunk_y: 30, x: 20, y: 30 }]
-  scattered = [Scatter { vault: shrine, one_in: 10 }]
+  pinned = [Pin { ..shrine_pin(), chunk_y: 30 }]
+  scattered = [scatter("shrine", 10)]
   cave = Cave.with_vaults(2027, Recipe {}, pinned, scattered, two_layers)
   expect patch(cave, 10, north: 25)
     == patch(Cave.with_vaults(2027, Recipe { floor_percent: 47 }, pinned, scattered), 10, north: 25)

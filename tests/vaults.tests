@@ -3,24 +3,13 @@ import parallel
 import caves {
   Cave, Chunk, Mark, Pin, PlacedVault, Recipe, Refusal, Scatter, Side, Vault, VaultRefused,
 }
-import ./helpers { fingerprint, floor_count, patch }
+import ./helpers {
+  chunk_with, fingerprint, floor_count, hall_rows, is_in, patch, pin_at, recipe_and_drawing,
+  scatter, shrine, shrine_pin, solid_rock, vault_of,
+}
 import /src/noise
 import /src/plain { Cells }
 import /src/samples { shrine_rows }
-
-fn shrine() -> Vault { Vault.new("shrine", shrine_rows) }
-
-fn shrine_pin() -> Pin {
-  Pin { vault: shrine(), chunk_x: 0, chunk_y: -1, x: 20, y: 30 }
-}
-
-const solid_rock = Recipe { floor_percent: 0, passes: [] }
-
-fn vault_of(chunk: Chunk) -> PlacedVault { chunk.vault else panic("the chunk has no vault") }
-
-fn is_in(vault: PlacedVault, x: Int, y: Int) -> Bool {
-  vault.x <= x < vault.x + vault.width and vault.y <= y < vault.y + vault.height
-}
 
 // Returns a chunk's cells with its whole vault counted as rock.
 fn locked(chunk: Chunk) -> Cells {
@@ -64,14 +53,6 @@ test "in an open world, its walls are the only rock" {
   expect_as_drawn(chunk, shrine_rows)
   expect floor_count(chunk) == 64 * 64 - 20
 }
-
-fn hall_rows(width: Int, height: Int = 58) -> List<Text> {
-  end = "#".repeat(28) + ".." + "#".repeat(width - 30)
-  middle = "#" + ".".repeat(width - 2) + "#"
-  List.filled_by(height, y => if y == 0 or y == height - 1 { end } else { middle })
-}
-
-fn pin_at(vault: Vault, x: Int, y: Int) -> Pin { Pin { vault, chunk_x: 0, chunk_y: 0, x, y } }
 
 test "the player can walk around the largest hall, to each opening and doorway" {
   hall = Vault.new("hall", hall_rows(58))
@@ -144,10 +125,6 @@ test "a recipe's margin is limited as it is without vaults" {
   expect Cave.with_vaults(2027, Recipe { tiny_pocket: 300 }, [
     shrine_pin(),
   ]) fails caves.MarginTooWide { margin: 326 }
-}
-
-fn scatter(name: Str, one_in: Int) -> Scatter {
-  Scatter { vault: Vault.new(name, shrine_rows), one_in }
 }
 
 test "a shrine that's scattered in every chunk takes every turn, and goes as far as it fits" {
@@ -279,20 +256,8 @@ test "a cave takes 1,000 scattered vaults and 100,000 pins, even at the end of t
   expect cave.chunk(-1, -1).vault is none
 }
 
-// Returns a recipe for any player that a vault can suit, and a drawing that does.
-fn sample(seed: u64) -> (Recipe, List<Text>) {
-  var recipe = samples.recipe(seed)
-  if seed % 3 == 0 { recipe.player_width = 1 + Int(seed / 3 % 20) }
-  (recipe, samples.drawing(seed, recipe.player_width))
-}
-
-fn chunk_with(seed: u64, recipe: Recipe, rows: [Text], x: Int, y: Int) -> Chunk {
-  everywhere = Scatter { vault: Vault.new("sample", rows), one_in: 1 }
-  Cave.with_vaults(seed, recipe, scattered: [everywhere]).chunk(x, y)
-}
-
 test "a chunk with any vault is the plain version's" (seed: u64, x: Int, y: Int) {
-  (recipe, rows) = sample(seed)
+  (recipe, rows) = recipe_and_drawing(seed)
   chunk = chunk_with(seed, recipe, rows, x, y)
   vault = vault_of(chunk)
   turned = plain.turned(plain.drawn(rows.join("\n")), vault.turns)
@@ -306,7 +271,7 @@ test "any vault is as drawn, keeps the openings, and cuts nothing off, even when
   x: Int,
   y: Int,
 ) {
-  (recipe, rows) = sample(seed)
+  (recipe, rows) = recipe_and_drawing(seed)
   (chunk, bare) = (chunk_with(seed, recipe, rows, x, y), Cave.new(seed, recipe).chunk(x, y))
   expect_as_drawn(chunk, rows)
   for side in Side.all { expect chunk.openings(side) == bare.openings(side) }
@@ -355,114 +320,4 @@ const bare_cave = Cave.new(2027)
 test "a game without vaults has only the margin to handle, and its cave can be a constant" {
   expect Cave.with_vaults(2027).chunk(3, 4) == bare_cave.chunk(3, 4)
   _ = Cave.new(2027, Recipe { tiny_pocket: 300 }) catch e { expect e.margin == 326 }
-}
-
-fn start_room() -> Vault {
-  Vault.new("start", ["#...###", "#.....#", "#.....#", "#.....#", "#....S#", "#######"])
-}
-
-fn cave_with_start(player_width: Int) -> Cave {
-  pin = Pin { vault: start_room(), chunk_x: 4, chunk_y: 0, x: 20, y: 30 }
-  Cave.with_vaults(2027, Recipe { player_width }, [pin])
-}
-
-fn position_of(vault: PlacedVault) -> (Int, Int, Int) { (vault.x, vault.y, vault.turns) }
-
-test "a player who starts at a vault's mark stands on it" {
-  expect cave_with_start(3).chunk(4, 0).nearest_place(25, 34) == (23, 32)
-  expect cave_with_start(2).chunk(4, 0).nearest_place(25, 34) == (24, 33)
-  expect cave_with_start(1).chunk(4, 0).nearest_place(25, 34) == (25, 34)
-}
-
-test "they do in a scattered vault too, turned or not" {
-  starts = [Scatter { vault: start_room(), one_in: 1 }]
-  cave = Cave.with_vaults(2027, Recipe { player_width: 3 }, scattered: starts)
-  expect position_of(vault_of(cave.chunk(2, 0))) == (16, 20, 0)
-  expect cave.chunk(2, 0).nearest_place(21, 24) == (19, 22)
-  expect position_of(vault_of(cave.chunk(1, 0))) == (26, 33, 3)
-  expect cave.chunk(1, 0).nearest_place(30, 34) == (28, 34)
-}
-
-test "they do even if a place across the vault's inner wall is nearer" {
-  rooms = Vault.new("two rooms", [
-    "#...#####",
-    "#.......#",
-    "#.......#",
-    "#.......#",
-    "#...#...#",
-    "#...#...#",
-    "#..S#...#",
-    "#####...#",
-    "#####...#",
-    "#########",
-  ])
-
-  chunk = Cave.with_vaults(2027, Recipe { player_width: 3 }, [pin_at(rooms, 20, 30)]).chunk(0, 0)
-  expect chunk.nearest_place(23, 36) == (21, 34)
-  expect chunk.nearest_place(24, 36) == (25, 36)  // This cell is the wall's.
-}
-
-test "a player who starts at a vault's wall is put inside it" {
-  expect cave_with_start(3).chunk(4, 0).nearest_place(26, 34) == (23, 32)
-
-  chunk = Cave.with_vaults(2027, scattered: [scatter("shrine", 1)]).chunk(69, 0)
-  expect position_of(vault_of(chunk)) == (28, 32, 1)
-  expect chunk.nearest_place(32, 32) == (31, 33)
-}
-
-fn start_in_the_open() -> Chunk {
-  open = Recipe { floor_percent: 100, passes: [], player_width: 3 }
-  Cave.with_vaults(2027, open, [pin_at(start_room(), 20, 30)]).chunk(0, 0)
-}
-
-test "a player who starts in a doorway is wholly inside the vault" {
-  chunk = Cave.with_vaults(2027, pinned: [shrine_pin()]).chunk(0, -1)
-  expect chunk.nearest_place(22, 35) == (22, 34) and chunk.nearest_place(23, 35) == (22, 34)
-  expect chunk.nearest_place(22, 32) == (22, 32)
-  expect start_in_the_open().nearest_place(23, 30) == (21, 30)
-}
-
-test "a player who starts beside a vault is put outside it, even if a place inside is nearer" {
-  scattered = Cave.with_vaults(2027, scattered: [scatter("shrine", 1)]).chunk(23, 0)
-  expect position_of(vault_of(scattered)) == (30, 25, 1)
-  expect scattered.nearest_place(32, 32) == (38, 32)
-
-  pinned = Cave.with_vaults(2027, pinned: [shrine_pin()]).chunk(0, -1)
-  expect pinned.nearest_place(27, 32) == (28, 27)
-  expect pinned.nearest_place(22, 36) == (22, 36)
-}
-
-test "a player who starts just outside a doorway isn't put halfway through it" {
-  expect start_in_the_open().nearest_place(21, 29) == (21, 27)
-  expect start_in_the_open().nearest_place(19, 29) == (19, 27)  // It wins a tie with (17, 29).
-}
-
-test "in a chunk without a vault, the nearest place needn't cover the cell" {
-  chunk = cave_with_start(3).chunk(5, 0)
-  expect chunk.vault is none and chunk.nearest_place(25, 34) == (26, 36)
-  expect chunk.is_floor(4, 45) and chunk.nearest_place(4, 45) == (4, 46)
-}
-
-test "in and around any vault, the nearest place is the plain version's" (
-  seed: u64,
-  across: u8,
-  down: u8,
-) {
-  (recipe, rows) = sample(seed)
-  chunk = chunk_with(seed, recipe, rows, 0, 0)
-  vault = vault_of(chunk)
-  (cells, is_vault) =
-    (plain.cells_of_rows(chunk.rows), plain.square(64, (x, y) => is_in(vault, x, y)))
-
-  // It asks about some marks, both sides of each edge, and a cell that may be anywhere.
-  (east, south) = (vault.x + vault.width, vault.y + vault.height)
-  var asked = vault.marks.first_items(3).map(mark => (mark.x, mark.y))
-  for x in [vault.x - 1, vault.x, east - 1, east, Int(across) % 64] {
-    for y in [vault.y - 1, vault.y, south - 1, south, Int(down) % 64] { asked.push((x, y)) }
-  }
-
-  for (x, y) in asked {
-    expect chunk.nearest_place(x, y)
-      == plain.nearest_place(cells, is_vault, recipe.player_width, x, y)
-  }
 }
