@@ -178,7 +178,24 @@ test "the player can stand anywhere along an opening" (seed: u64, x: Int, y: Int
   }
 }
 
-expect locate(0) == (0, 0) and locate(-1) == (-1, 63) and locate(130) == (2, 2)
+test locate {
+  0               => (0, 0)
+  63              => (0, 63)
+  64              => (1, 0)
+  130             => (2, 2)
+  -1              => (-1, 63)
+  -64             => (-1, 0)
+  -65             => (-2, 63)
+  Int.min_value() => (-144_115_188_075_855_872, 0)
+  Int.max_value() => (144_115_188_075_855_871, 63)
+}
+
+test "a pass can be split, or repeated no times" {
+  split = Recipe { passes: [:melt(12), :grow(0), :melt(8), :smooth(3)] }
+  expect split.margin() == 66 and Recipe {}.margin() == 66
+  chunk = Cave.new(2027, split).chunk(-3, 7)
+  expect chunk == Cave.new(2027).chunk(-3, 7) and floor_count(chunk) == 1500
+}
 
 test "threads that share a cave get the chunks that one thread would" {
   cave = Cave.new(5)

@@ -44,6 +44,8 @@ pub fn pin_at(vault: Vault, x: Int, y: Int) -> Pin { Pin { vault, chunk_x: 0, ch
 
 pub fn vault_of(chunk: Chunk) -> PlacedVault { chunk.vault else panic("the chunk has no vault") }
 
+pub fn position_of(vault: PlacedVault) -> (Int, Int, Int) { (vault.x, vault.y, vault.turns) }
+
 pub fn is_in(vault: PlacedVault, x: Int, y: Int) -> Bool {
   vault.x <= x < vault.x + vault.width and vault.y <= y < vault.y + vault.height
 }

@@ -1,6 +1,9 @@
 // Placing the player, as a game sees it.
-import caves { Cave, Chunk, Offset, Pin, PlacedVault, Recipe, Scatter, Vault }
-import ./helpers { chunk_with, is_in, pin_at, recipe_and_drawing, scatter, shrine_pin, vault_of }
+import caves { Cave, Chunk, Layer, Layers, Offset, Opening, Pin, Recipe, Scatter, Side, Vault }
+import ./helpers {
+  chunk_with, floor_count, hall_rows, is_in, pin_at, position_of, recipe_and_drawing, scatter,
+  shrine_pin, solid_rock, vault_of,
+}
 import /src/plain
 import /src/samples
 
@@ -12,8 +15,6 @@ fn cave_with_start(player_width: Int) -> Cave {
   pin = Pin { vault: start_room(), chunk_x: 4, chunk_y: 0, x: 20, y: 30 }
   Cave.with_vaults(2027, Recipe { player_width }, [pin])
 }
-
-fn position_of(vault: PlacedVault) -> (Int, Int, Int) { (vault.x, vault.y, vault.turns) }
 
 test "a player who starts at a vault's mark stands on it" {
   expect cave_with_start(3).chunk(4, 0).nearest_place(25, 34) == (23, 32)
@@ -88,6 +89,48 @@ test "in a chunk without a vault, the nearest place needn't cover the cell" {
   chunk = cave_with_start(3).chunk(5, 0)
   expect chunk.vault is none and chunk.nearest_place(25, 34) == (26, 36)
   expect chunk.is_floor(4, 45) and chunk.nearest_place(4, 45) == (4, 46)
+}
+
+test "the largest hall has places outside it, in its doorway and near its corners" {
+  hall = Vault.new("hall", hall_rows(58))
+  chunk = Cave.with_vaults(2027, solid_rock, [pin_at(hall, 3, 3)]).chunk(0, 0)
+  expect chunk.nearest_place(32, 0) == (31, 1) and chunk.nearest_place(31, 2) == (31, 1)
+  expect chunk.nearest_place(31, 3) == (31, 3)
+  expect chunk.nearest_place(3, 3) == (4, 4) and chunk.nearest_place(60, 60) == (58, 58)
+}
+
+test "the smallest vault is a doorway in all four edges, and has a place in it and at each" {
+  pin = pin_at(Vault.new("spot", ["X"]), 2, 2)
+  chunk = Cave.with_vaults(2027, Recipe { ..solid_rock, player_width: 1 }, [pin]).chunk(0, 0)
+  expect floor_count(chunk) == 160
+  expect vault_of(chunk).marks == [caves.Mark { letter: 'X', x: 2, y: 2 }]
+  for (x, y) in [(2, 1), (1, 2), (3, 2), (2, 3), (2, 2)] {
+    expect chunk.is_floor(x, y) and chunk.nearest_place(x, y) == (x, y)
+  }
+}
+
+test "a layer changes the places around a vault, but not the one on its mark" {
+  pinned = [Pin { ..shrine_pin(), chunk_y: 20 }]
+  layers = Layers.new([Layer { first_row: 20, floor_percent: 47 }])
+  layered = Cave.with_vaults(2027, pinned: pinned, layers: layers).chunk(0, 20)
+  expect floor_count(layered) == 1302
+  expect layered.nearest_place(27, 32) == (23, 36) and layered.nearest_place(32, 0) == (35, 5)
+
+  uniform = Cave.with_vaults(2027, pinned: pinned).chunk(0, 20)
+  expect floor_count(uniform) == 1770
+  expect uniform.nearest_place(27, 32) == (25, 36) and uniform.nearest_place(32, 0) == (33, 5)
+
+  expect layered.nearest_place(23, 31) == (23, 31) and uniform.nearest_place(23, 31) == (23, 31)
+}
+
+test "the widest player in solid rock has one opening a side, and is placed by ties" {
+  chunk = Cave.new(2027, Recipe { ..solid_rock, player_width: 62 }).chunk(0, 0)
+  expect floor_count(chunk) == 4092
+  for side in Side.all {
+    expect chunk.openings(side) == [Opening { start: 1, width: 62 }]
+  }
+
+  expect chunk.nearest_place(0, 0) == (1, 0) and chunk.nearest_place(63, 63) == (2, 1)
 }
 
 test "without a vault, the nearest place is the plain version's" (seed: u64, x: Offset, y: Offset) {

@@ -4,8 +4,8 @@ import caves {
   Cave, Chunk, Mark, Pin, PlacedVault, Recipe, Refusal, Scatter, Side, Vault, VaultRefused,
 }
 import ./helpers {
-  chunk_with, fingerprint, floor_count, hall_rows, is_in, patch, pin_at, recipe_and_drawing,
-  scatter, shrine, shrine_pin, solid_rock, vault_of,
+  chunk_with, fingerprint, floor_count, hall_rows, is_in, patch, pin_at, position_of,
+  recipe_and_drawing, scatter, shrine, shrine_pin, solid_rock, vault_of,
 }
 import /src/noise
 import /src/plain { Cells }
@@ -237,6 +237,33 @@ test "a scattered vault has to fit, and to suit the player" {
   expect Cave.with_vaults(2027, Recipe { player_width: 3 }, scattered: [
     scatter("shrine", 1000),
   ]) fails VaultRefused { name: "shrine", reason: :too_narrow }
+}
+
+fn message_for(recipe: Recipe, pinned: [Pin], scattered: [Scatter]) -> Text? {
+  _ = Cave.with_vaults(2027, recipe, pinned, scattered) catch refused { return "{refused}" }
+  none
+}
+
+test "only the first refusal is reported: the recipe's, then a pin's, then a scattered vault's" {
+  pins = [
+    Pin { vault: shrine(), chunk_x: 0, chunk_y: -1, x: 2, y: 30 },
+    Pin { vault: shrine(), chunk_x: 5, chunk_y: 5, x: 20, y: 2 },
+  ]
+
+  wells = [scatter("well", 0)]
+  expect message_for(Recipe { tiny_pocket: 300 }, pins, wells)
+    == "the recipe needs a margin of 326 cells, and the most that fits in a frame is 256"
+  expect message_for(Recipe {}, pins, wells)
+    == `the vault "shrine" is refused: its pin in chunk (0, -1) is too near a side`
+  expect message_for(Recipe {}, [], wells) == `the vault "well" is refused: its one_in is below 1`
+}
+
+test "names are compared byte for byte, and may be empty" {
+  all = [scatter("shrine", 1), scatter("Shrine", 1), scatter("", 1)]
+  expect message_for(Recipe {}, [], all) is none
+
+  alone = all.map(one => vault_of(Cave.with_vaults(2027, scattered: [one]).chunk(0, 0)))
+  expect alone.map(position_of) == [(30, 28, 3), (35, 44, 2), (28, 18, 3)]
 }
 
 test "one vault can be pinned twice and also scattered" {
