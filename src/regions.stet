@@ -109,11 +109,6 @@ pub proof fn grows_by_a_step(starts: Tile, cells: Tile) {
   claim grows_from(starts, cells)
 }
 
-pub proof fn grows_further(a: Tile, b: Tile, c: Tile) {
-  require grows_from(a, b), grows_from(b, c)
-  claim grows_from(a, c)
-}
-
 pub proof fn growth_stays_joined(starts: Tile, cells: Tile) {
   require is_joined(starts), grows_from(starts, cells)
   claim is_joined(cells)
@@ -130,14 +125,6 @@ pub proof fn growth_stays_joined(starts: Tile, cells: Tile) {
     prove if not meets(piece, starts) { is_within(starts, rest) and is_within(cells, rest) }
     prove is_within(starts, piece)
   }
-}
-
-pub proof fn one_cell_is_joined(cells: Tile, only: Point) {
-  require every p: Point {
-    if has(cells, p) { p == only }
-  }
-
-  claim is_joined(cells)
 }
 
 // Two joined sets make one, if they share a cell.

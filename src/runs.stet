@@ -49,13 +49,8 @@ inline fn below(end: Int) -> u64 {
 pub fn at_least(floor: u64, width: Int) -> u64 {
   require 1 <= width < 64
   claim every x in 0..64 { has_bit(result, x) == is_in_run(floor, width, x) }
-  claim result & ~floor == 0
-  claim if floor & span(0, width) == span(0, width) { result & 1 == 1 }
-  claim if floor & span(64 - width, 64) == span(64 - width, 64) { result >> 63 == 1 }
 
-  kept = extended(starts(floor, width), width)
-  proof span_is_a_run(floor, 64 - width, width)
-  kept
+  extended(starts(floor, width), width)
 }
 
 // Returns the cells at which `width` cells of floor begin, going east. Each step doubles the

@@ -1,20 +1,9 @@
 // Where a field's cells are among its words.
 part of field
 
-pub proof fn strip_is_inside(cells: Field, strip: Int) {
-  require 0 <= 32 * strip <= cells.stride
-  claim 0 <= strip * cells.stride and strip * cells.stride + cells.stride + 32 <= cells.words.size
-}
-
 pub proof fn patch_is_inside(stride: Int, y: Int) {
   require stride % 32 == 0, y % 16 == 0, y < stride
   claim y + 16 <= stride
-}
-
-pub proof fn strips_are_apart(stride: Int, a: Int, b: Int) {
-  require stride >= 0
-  claim if a < b { a * stride + stride <= b * stride }
-  claim if b < a { b * stride + stride <= a * stride }
 }
 
 pub proof fn window_bits(west: u32, east: u32, offset: Int, i: Int) {

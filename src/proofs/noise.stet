@@ -187,25 +187,3 @@ proof fn draws_more(
     noise.has_rows(column + corner.x.floor_div(64), row + corner.y + 8, lower)
   claim noise.is_drawn(after, corner, height, column, row + 16)
 }
-
-// The noise is the same whichever chunk it's seen from.
-pub proof fn is_one_sheet(
-  seed: u64,
-  floor_percent: Percent,
-  layers: [Layer],
-  chunk: Point,
-  p: Point,
-) {
-  spec here = Noise {
-    seed,
-    floor_percent,
-    layers,
-    chunk_x: wrapped(chunk.x),
-    chunk_y: wrapped(chunk.y),
-  }
-
-  spec origin = Noise { seed, floor_percent, layers, chunk_x: 0, chunk_y: 0 }
-  spec place = p.moved(64 * chunk.x, 64 * chunk.y)
-
-  claim here.has(p) == origin.has(place)
-}

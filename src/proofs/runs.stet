@@ -21,34 +21,11 @@ proof fn steps_west_are_a_walk(floor: u64, starts: u64, made: u64) {
   claim walks(floor, starts, made, 1) by bits
 }
 
-pub proof fn bits_are_within(part: u64, whole: u64) {
-  require every x in 0..64 {
-    if has_bit(part, x) { has_bit(whole, x) }
-  }
-
-  claim part & ~whole == 0 by bits
-}
-
 pub proof fn same_bits(a: u64, b: u64) {
   require every x in 0..64 { has_bit(a, x) == has_bit(b, x) }
   claim a == b by bits
 }
 
-proof fn span_is_a_run(floor: u64, start: Int, width: Int) {
-  require 0 <= start, 1 <= width, start + width <= 64
-  claim if floor & span(start, start + width) == span(start, start + width) {
-    is_run(floor, start, width)
-  }
-}
-
 spec fn has_one_behind(starts: u64, x: Int, width: Int) -> Bool {
   any start in x - width + 1..x + 1 { has_bit(starts, start) }
-}
-
-pub proof fn adds_sixteen_bits(word: u64, bits: u16, part: Int) {
-  require 0 <= part < 4
-  claim every i in 0..64 {
-    has_bit(word | (u64(bits) << (16 * part)), i)
-      == (has_bit(word, i) or has_bit(bits, i - 16 * part))
-  }
 }
