@@ -23,7 +23,7 @@ import ./src/recipe
 import ./src/regions { Path }
 import ./src/runs
 import ./src/site { Site }
-import ./src/terrain { Terrain }
+import ./src/terrain { Terrain, ringed_side }
 import ./src/tile
 import ./src/tunnels
 import ./src/vault

@@ -5,6 +5,7 @@ import ./noise
 import ./pinches { PlayerWidth }
 import ./points { Point }
 import ./runs { is_in_run, is_run }
+import ./terrain { ringed_side }
 import ./tile { Rows, Tile, fits, has }
 import ./tunnels
 import ./vector
@@ -76,7 +77,7 @@ pub spec fn has_room(terrain: Field, width: Int, place: Point) -> Bool {
 
 // `terrain` is the chunk's, with a ring of its neighbors' cells around it.
 pub simd fn Border.of(terrain: Field, seed: u64, x: Int, y: Int, width: PlayerWidth) -> Border {
-  require terrain.side == 66
+  require terrain.side == ringed_side
   claim result.is_sound(width)
 
   northwest = is_corner_open(terrain, 0, 0)
@@ -145,7 +146,7 @@ inline fn is_corner_open(terrain: Field, x: Int, y: Int) -> Bool {
 
 // Returns where this row and the next are both floor, leaving out the ring's columns.
 inline fn floor_in_rows(terrain: Field, y: Int) -> u64 {
-  require y == 0 or y == 64, terrain.side == 66
+  require y == 0 or y == 64, terrain.side == ringed_side
   claim every at in 0..64 {
     has_bit(result, at)
       == (terrain.has(Point { x: at + 1, y }) and terrain.has(Point { x: at + 1, y: y + 1 }))
@@ -155,7 +156,7 @@ inline fn floor_in_rows(terrain: Field, y: Int) -> u64 {
 }
 
 inline fn row_of(terrain: Field, y: Int) -> u64 {
-  require 0 <= y < 66, terrain.side == 66
+  require 0 <= y < ringed_side, terrain.side == ringed_side
   claim every at in 0..64 { has_bit(result, at) == terrain.has(Point { x: at + 1, y }) }
 
   (west, middle, east) = (terrain.row(0, y), terrain.row(1, y), terrain.row(2, y))
@@ -168,7 +169,7 @@ inline fn without_ring(west: u64, middle: u64, east: u64) -> u64 {
 
 // The same for a column and the next. They're the first two of a strip.
 inline fn floor_in_columns(terrain: Field, x: Int) -> u64 {
-  require x == 0 or x == 64, terrain.side == 66
+  require x == 0 or x == 64, terrain.side == ringed_side
   claim every at in 0..64 { has_bit(result, at) == is_floor_across(terrain, x, at + 1) }
 
   var floor: u64 = 0
@@ -194,7 +195,7 @@ inline fn floor_in_columns(terrain: Field, x: Int) -> u64 {
 // Returns the chunk's terrain with exactly these openings in its sides. Each is cleared far enough
 // in for the player to stand in it, wholly inside the chunk.
 pub simd fn Border.cut(self, terrain: Field, width: PlayerWidth) -> Rows {
-  require terrain.side == 66
+  require terrain.side == ringed_side
   proved require @is_sound(width)
   claim @is_around(tile.of_rows(result)) and @is_cleared_in(tile.of_rows(result), width)
   claim tunnels.has_no_pinch(tile.of_rows(result), width)

@@ -46,7 +46,7 @@ test "a seam with no way across gets a door, anywhere between the corners" {
 }
 
 test "each side is read from its own two lines of terrain" (seed: u64) {
-  cells = plain.random_cells(seed, 66, 80)
+  cells = plain.random_cells(seed, ringed_side, 80)
   border = Border.of(plain.field_of(cells), seed, 0, 0, 1)
   for at in 2..62 {
     expect is_set(border.north, at) == (cells[0][at + 1] and cells[1][at + 1])

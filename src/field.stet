@@ -12,6 +12,9 @@ part proofs/field
 // The widest margin makes a field of 576 cells, and this range lets the compiler drop guards.
 pub type Length = Int where 0 <= it < 1024
 
+// A stride is the side rounded up to a multiple of 32, and has to be a Length too.
+pub const max_side = 1024 - 32
+
 // The words are stored in vertical strips that are 32 cells wide and `stride` words apart. A word's
 // lowest bit is its westmost cell. Bits beyond the east and south sides mean nothing, and there are
 // enough of them that a step can always work on whole patches and read the ones beside them.
@@ -23,7 +26,7 @@ pub type Field {
   claim @side <= @stride and @stride % 32 == 0 and @words.size == word_count(@stride)
 
 pub inline fn Field.new(side: Length) -> Field {
-  require side <= 992
+  require side <= max_side
   claim result.side == side and result.stride == side.round_up(32)
   claim every p: Point { not result.bit_at(p) }
 

@@ -15,6 +15,13 @@ const draw_bits = 8
 
 type Threshold = Int where 0 <= it <= 256
 
+// Noise is drawn in whole chunks. This is the most that a field has room for, on each side of the
+// middle one.
+const max_reach = (field.max_side - 64) / 128
+
+// One for each row of chunks in a field.
+type Thresholds = [Threshold; 2 * max_reach + 1]
+
 // The first part of a key, which keeps the random numbers for different jobs unrelated.
 pub type Purpose = terrain | north_door | west_door | tunnels | vaults
 
@@ -47,7 +54,7 @@ pub simd fn around(
 ) -> Field {
   spec noise = Noise { seed, floor_percent, layers: layers.list, chunk_x, chunk_y }
 
-  require margin <= 448
+  require margin <= 64 * max_reach
   claim result.side == 64 + 2 * margin
   claim every p: Point {
     if p.is_between(0, result.side) { result.has(p) == noise.has(p.moved(-margin, -margin)) }
@@ -78,7 +85,9 @@ pub simd fn around(
       lower_threshold = thresholds[reach + ((row + 8 - tall_margin) >> 6)]
       var (upper, lower) = draw(upper_states, lower_states, upper_threshold)
 
-      // A layer can begin between the two.
+      // A layer can begin between the two. That's rare, so all sixteen rows are drawn again to keep
+      // eight. Drawing eight at a time would waste none, but makes every cave slower, since the two
+      // vectors would no longer share their branches and overlap their multiplications.
       if lower_threshold != upper_threshold {
         lower = draw(upper_states, lower_states, lower_threshold).1
       }
@@ -101,13 +110,13 @@ inline fn thresholds_around(
   layers: Layers,
   chunk_y: Int,
   reach: Int,
-) -> [Threshold; 15] {
-  require 0 <= reach <= 7
+) -> Thresholds {
+  require 0 <= reach <= max_reach
   claim every at in 0..=2 * reach {
     result[at] == threshold_in(layers.list, floor_percent, chunk_y + at - reach)
   }
 
-  var thresholds: [Threshold; 15] = [0; 15]
+  var thresholds: Thresholds = [0; 2 * max_reach + 1]
   for at in 0..2 * reach + 1 {
     percent = layers.percent_in(chunk_y +% (at - reach), floor_percent)
     thresholds[at] = ((percent << draw_bits) + 50) / 100

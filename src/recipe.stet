@@ -18,7 +18,8 @@ pub data Recipe {
   player_width: PlayerWidth = 2,
 }
 
-// A chunk also needs the nearest cells of its neighbors, to agree on its openings.
+// A chunk also needs the nearest cells of its neighbors, to agree on its openings. The offsets
+// and shifts in border.stet rely on there being just one ring of them.
 pub const ring = 1
 
 // Returns the most cells of noise that a chunk can need on each of its sides. It stops at the

@@ -13,6 +13,9 @@ import ./sheet { Sheet }
 // A chunk's time grows with the cube of its margin, and this keeps it well within a frame.
 pub const max_margin = 256
 
+// The side of a chunk's terrain, with the ring of its neighbors' cells around it.
+pub const ringed_side = 64 + 2 * recipe.ring
+
 pub data MarginTooWide { margin: Int }
 
 pub MarginTooWide is Shown {
@@ -54,7 +57,7 @@ pub fn Terrain.new(seed: u64, recipe: Recipe, layers: Layers = no_layers) -> Ter
 
 // Returns a chunk's terrain, with a ring of its neighbors' cells around it.
 pub fn Terrain.around(self, chunk_x: Int, chunk_y: Int) -> Field {
-  claim result.side == 64 + 2 * recipe.ring and @is_around(result, chunk_x, chunk_y)
+  claim result.side == ringed_side and @is_around(result, chunk_x, chunk_y)
   claim never panics
   claim terminates
 
@@ -78,7 +81,7 @@ fn Terrain.with_slack(self, chunk_x: Int, chunk_y: Int, slack: Size) -> Field? {
   require slack <= pockets.reach(@min_pocket), slack > 0 or @min_pocket == 1
 
   // Each step uses up its own part of the margin, and together they leave just the ring.
-  claim if result is some(made) { made.side == 64 + 2 * recipe.ring }
+  claim if result is some(made) { made.side == ringed_side }
 
   // A narrower margin may give no terrain, but never a different one.
   claim if result is some(made) {

@@ -12,7 +12,7 @@ test "each chunk's terrain is its part of one large sheet" {
   terrain = Terrain.new(9, Recipe {})
   for y in 0..3 {
     for x in 0..3 {
-      part = plain.square(66, (column, row) => sheet[64 * y + row][64 * x + column])
+      part = plain.square(ringed_side, (column, row) => sheet[64 * y + row][64 * x + column])
       expect plain.cells_of(terrain.around(x - 1, y - 1)) == part
     }
   }
@@ -24,7 +24,7 @@ test "it's still one sheet where layers meet, even at the end of the world" {
   sheet = plain.terrain(9, Recipe {}, 0, middle, 65, 70, list)
   terrain = Terrain.new(9, Recipe {}, Layers.new(list))
   for y in 0..3 {
-    part = plain.square(66, (column, row) => sheet[64 * y + row][64 + column])
+    part = plain.square(ringed_side, (column, row) => sheet[64 * y + row][64 + column])
     expect plain.cells_of(terrain.around(0, middle +% (y - 1))) == part
   }
 }

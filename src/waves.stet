@@ -179,7 +179,9 @@ pub inline fn Walk.step(edit self, waves: Waves, key: u64, edit way: Tile) {
   prove ways == ways_into(waves.words, n, from)
   add_place(edit way, @slot, x)
 
-  // Ties are broken at random, or every tunnel would bend the same way.
+  // Ties are broken at random, or every tunnel would bend the same way. The key's first 64 words
+  // are skipped, since `Ground.new` chose each row's soft places with them. Every saved seed
+  // depends on this index.
   first_choice = Int(noise.word(key, 64 + @place) % 4)
   move = moves[@slot / 8][first_choice][ways]
   proof moves_into_the_wave(waves.words, n, @place, first_choice)

@@ -113,7 +113,9 @@ spec fn has_the_row(row: u64, terrain: Field, y: Int) -> Bool {
 }
 
 proof fn copies_a_row(terrain: Field, y: Int, west: u32, middle: u32, east: u32, row: u64) {
-  require terrain.side == 66, west == terrain.word(0, y + 1), middle == terrain.word(1, y + 1)
+  require terrain.side == ringed_side,
+    west == terrain.word(0, y + 1),
+    middle == terrain.word(1, y + 1)
   require if 0 < y < 63 {
     without_ring(west, middle, east) & runs.span(1, 63) & ~row == 0
   }
@@ -139,15 +141,15 @@ spec fn is_floor_across(terrain: Field, x: Int, y: Int) -> Bool {
 proof fn reads_two_columns(terrain: Field, x: Int, y: Int) {
   spec row = terrain.word(x / 32, y)
 
-  require x == 0 or x == 64, terrain.side == 66, 0 <= y < 66
+  require x == 0 or x == 64, terrain.side == ringed_side, 0 <= y < ringed_side
 
   claim (row & (row >> 1) & 1 != 0) == is_floor_across(terrain, x, y)
 }
 
 // True if two chunks' terrain is the same where it overlaps, given how far apart they are in cells.
 pub spec fn overlap_is_the_same(a: Field, b: Field, east: Int, south: Int) -> Bool {
-  a.side == 66 and b.side == 66 and every p: Point {
-    if p.is_between(0, 66) and p.moved(east, south).is_between(0, 66) {
+  a.side == ringed_side and b.side == ringed_side and every p: Point {
+    if p.is_between(0, ringed_side) and p.moved(east, south).is_between(0, ringed_side) {
       b.has(p) == a.has(p.moved(east, south))
     }
   }

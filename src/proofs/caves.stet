@@ -108,7 +108,7 @@ proof fn rooms_are_kept(
   spec (sheet, width) = (cave.terrain.sheet(), cave.terrain.player_width)
 
   require terrain.is_named(Point { x, y }, x, y),
-    cells.side == 66,
+    cells.side == ringed_side,
     cave.terrain.is_around(cells, x, y)
   require border.has_the_rooms(rooms, cells, width),
     doorways.keeps_the_rest(rooms, tile.of_rows(rows), width, walls)
@@ -332,7 +332,7 @@ spec fn Cave.has_the_sides(self, x: Int, y: Int, rows: tile.Rows) -> Bool {
 spec fn Cave.has_sides_from(self, cells: field.Field, x: Int, y: Int, rows: tile.Rows) -> Bool {
   opaque
 
-  cells.side == 66 and @terrain.is_around(cells, x, y) and every side: Side {
+  cells.side == ringed_side and @terrain.is_around(cells, x, y) and every side: Side {
     floor_along(rows, side) == side.of(
       Border.of(cells, @terrain.seed, noise.wrapped(x), noise.wrapped(y), @terrain.player_width)
     )
@@ -382,7 +382,7 @@ proof fn seams_agree(cave: Cave, x: Int, y: Int, here: tile.Rows, next: tile.Row
 spec fn rows_without_vault(ground: Terrain, cells: field.Field, x: Int, y: Int) -> tile.Rows? {
   opaque
 
-  if cells.side != 66 { return none }
+  if cells.side != ringed_side { return none }
   (seed, width, chunk_x, chunk_y) =
     (ground.seed, ground.player_width, noise.wrapped(x), noise.wrapped(y))
   rooms = Border.of(cells, seed, chunk_x, chunk_y, width).cut(cells, width)
@@ -397,7 +397,8 @@ proof fn overlap_is_one_sheet(
   first: Point,
   second: Point,
 ) {
-  require a.side == 66, ground.is_around(a, noise.wrapped(first.x), noise.wrapped(first.y))
-  require b.side == 66, ground.is_around(b, noise.wrapped(second.x), noise.wrapped(second.y))
+  require a.side == ringed_side, ground.is_around(a, noise.wrapped(first.x), noise.wrapped(first.y))
+  require b.side == ringed_side,
+    ground.is_around(b, noise.wrapped(second.x), noise.wrapped(second.y))
   claim border.overlap_is_the_same(a, b, 64 * (second.x - first.x), 64 * (second.y - first.y))
 }
