@@ -22,7 +22,7 @@ import ./src/points { Point }
 import ./src/recipe
 import ./src/regions { Path }
 import ./src/runs
-import ./src/site { Site }
+import ./src/site { Site, can_be_visited, is_area_of }
 import ./src/terrain { Terrain, ringed_side }
 import ./src/tile
 import ./src/tunnels
@@ -134,29 +134,29 @@ pub fn Cave.chunk(self, x: Int, y: Int) -> Chunk uses nothing {
   proof tile.rows_have_one_tile(rooms)
   key = noise.key(seed, :tunnels, x, y)
   chosen = @vaults.site_in(seed, x, y)
-  rows = if chosen is some(held) {
-    proof site.can_be_visited(held, tile.of_rows(held.floor()), width)
-    proof tile.rows_have_one_tile(held.floor())
-    doorways.connected_around(rooms, held.area(), held.floor(), width, key)
+  rows = if chosen is some(site) {
+    proof can_be_visited(site, tile.of_rows(site.floor()), width)
+    proof tile.rows_have_one_tile(site.floor())
+    doorways.connected_around(rooms, site.area(), site.floor(), width, key)
   } else {
     tunnels.connected(rooms, width, key)
   }
 
-  told = chosen.map(held => held.report())
+  placed = chosen.map(site => site.report())
   proof {
-    (before, walls) = (tile.of_rows(rooms), chosen.map(held => held.area()))
-    if chosen is some(held) {
-      stands_as_drawn(held, rows, width)
-      makes_room_inside(held, rows, width)
-      makes_a_lockable_vault(sides, before, rows, width, held)
+    (before, vault_area) = (tile.of_rows(rooms), chosen.map(site => site.area()))
+    if chosen is some(site) {
+      stands_as_drawn(site, rows, width)
+      makes_room_inside(site, rows, width)
+      makes_a_lockable_vault(sides, before, rows, width, site)
     }
 
-    makes_a_chunk(sides, before, rows, width, walls)
-    rooms_are_kept(self, x, y, cells, before, rows, walls, told)
+    makes_a_chunk(sides, before, rows, width, vault_area)
+    rooms_are_kept(self, x, y, cells, before, rows, vault_area, placed)
   }
 
   prove @has_sides_from(cells, x, y, rows)
-  Chunk { rows, player_width: width, vault: told }
+  Chunk { rows, player_width: width, vault: placed }
 }
 
 // Neighbors have the same cells where they meet, and so the same openings, even where the
@@ -218,10 +218,10 @@ pub proof fn pins_stand(cave: Cave, pinned: [Pin], scattered: [Scatter], pin: Pi
   require cave.vaults.is_of(pinned, scattered), pinned.has(pin)
 
   claim if cave.chunk(pin.chunk_x, pin.chunk_y) returns chunk {
-    (chunk.vault is some(told)
-        and told.name == pin.vault.name
-        and (told.x, told.y, told.turns) == (pin.x, pin.y, 0))
-      and any held: Site { held.vault == pin.vault and chunk.holds(held) }
+    (chunk.vault is some(placed)
+        and placed.name == pin.vault.name
+        and (placed.x, placed.y, placed.turns) == (pin.x, pin.y, 0))
+      and any site: Site { site.vault == pin.vault and chunk.holds(site) }
   }
 }
 
@@ -248,10 +248,10 @@ pub type Chunk {
   claim every side: Side { is_open(@rows, @player_width, side) }
 
   // All of that holds with the whole vault counted as rock too, and its doorways are cleared.
-  claim if @vault is some(told) { can_be_locked(@rows, @player_width, told) }
+  claim if @vault is some(placed) { can_be_locked(@rows, @player_width, placed) }
 
   // The vault has floor, and they can cover all of it while wholly inside.
-  claim if @vault is some(told) { has_room_inside(@rows, @player_width, told) }
+  claim if @vault is some(placed) { has_room_inside(@rows, @player_width, placed) }
 
 pub Chunk is Equal
 
@@ -330,25 +330,32 @@ fn Chunk.starting_places(self, x: Offset, y: Offset) -> tile.Tile {
   width = @player_width
   places = tile.places(tile.of_rows(@rows), width)
   proof lists_the_places(@rows, width, places)
-  walls = @vault_area() else return places
-  is_in_vault = walls.west <= x < walls.east and walls.north <= y < walls.south
-  if not is_in_vault { return tile.difference(places, walls.places_over(width)) }
+  vault_area = @vault_area() else return places
+  is_in_vault = vault_area.west <= x < vault_area.east and vault_area.north <= y < vault_area.south
+  if not is_in_vault {
+    return tile.difference(places, vault_area.places_over(width))
+  }
 
-  inside = tile.intersection(places, walls.places_within(width))
+  inside = tile.intersection(places, vault_area.places_within(width))
   if not @is_floor(x, y) { return inside }
   cell = Area { west: x, north: y, east: x + 1, south: y + 1 }
   tile.intersection(inside, cell.places_over(width))
 }
 
 fn Chunk.vault_area(self) -> Area? {
-  claim if @vault is some(told) {
-    result is some(walls) and site.is_area_of(told, walls)
+  claim if @vault is some(placed) {
+    result is some(vault_area) and is_area_of(placed, vault_area)
   } else {
     result is none
   }
 
-  told = try @vault
-  Area { west: told.x, north: told.y, east: told.x + told.width, south: told.y + told.height }
+  placed = try @vault
+  Area {
+    west: placed.x,
+    north: placed.y,
+    east: placed.x + placed.width,
+    south: placed.y + placed.height,
+  }
 }
 
 pub type Side = north | south | west | east
@@ -425,32 +432,32 @@ spec fn fits(rows: tile.Rows, width: Int, place: Point) -> Bool {
 
 // True if the player fits wherever they do in the endless terrain, clear of the outermost cells
 // and of any vault.
-spec fn Cave.keeps_the_rooms(self, x: Int, y: Int, rows: tile.Rows, told: PlacedVault?) -> Bool {
+spec fn Cave.keeps_the_rooms(self, x: Int, y: Int, rows: tile.Rows, placed: PlacedVault?) -> Bool {
   opaque
 
   width = @terrain.player_width
   every place: Point {
     if place.is_between(1, 64 - width) and @terrain.sheet().has_room(place.moved(64 * x, 64 * y)) {
-      fits(rows, width, place) or is_over(told, width, place)
+      fits(rows, width, place) or is_over(placed, width, place)
     }
   }
 }
 
 // A vault's walls and doorways are in it.
-spec fn is_in(told: PlacedVault?, p: Point) -> Bool {
-  told is some(walls)
-    and walls.x <= p.x < walls.x + walls.width
-    and walls.y <= p.y < walls.y + walls.height
+spec fn is_in(placed: PlacedVault?, p: Point) -> Bool {
+  placed is some(found)
+    and found.x <= p.x < found.x + found.width
+    and found.y <= p.y < found.y + found.height
 }
 
-spec fn is_over(told: PlacedVault?, width: Int, place: Point) -> Bool {
-  told is some(walls)
-    and walls.x - width < place.x < walls.x + walls.width
-    and walls.y - width < place.y < walls.y + walls.height
+spec fn is_over(placed: PlacedVault?, width: Int, place: Point) -> Bool {
+  placed is some(found)
+    and found.x - width < place.x < found.x + found.width
+    and found.y - width < place.y < found.y + found.height
 }
 
-spec fn is_wholly_in(told: PlacedVault?, width: Int, place: Point) -> Bool {
-  is_in(told, place) and is_in(told, place.moved(width - 1, width - 1))
+spec fn is_wholly_in(placed: PlacedVault?, width: Int, place: Point) -> Bool {
+  is_in(placed, place) and is_in(placed, place.moved(width - 1, width - 1))
 }
 
 // True if the player may be put at a place when a game asks for one near this cell.
@@ -468,43 +475,45 @@ spec fn Chunk.can_start_at(self, place: Point, cell: Point) -> Bool {
 
 // True if it has that vault, or none, and tells the truth about it.
 spec fn Chunk.holds(self, chosen: Site?) -> Bool {
-  held = chosen else return @vault is none
-  @vault is some(told) and held.is_told_by(told) and is_as_drawn(@rows, held)
+  site = chosen else return @vault is none
+  @vault is some(placed) and site.is_reported_by(placed) and is_as_drawn(@rows, site)
 }
 
-spec fn is_as_drawn(rows: tile.Rows, held: Site) -> Bool {
+spec fn is_as_drawn(rows: tile.Rows, site: Site) -> Bool {
   opaque
 
   every p: Point {
-    if held.has(p) { has_floor(rows, p) == held.has_floor(p) }
+    if site.has(p) { has_floor(rows, p) == site.has_floor(p) }
   }
 }
 
-spec fn can_be_locked(rows: tile.Rows, width: Int, told: PlacedVault) -> Bool {
+spec fn can_be_locked(rows: tile.Rows, width: Int, placed: PlacedVault) -> Bool {
   opaque
 
-  any walls: Area {
-    locked = walls.locked(rows)
-    site.is_area_of(told, walls)
-      and walls.leaves_room(width)
+  any vault_area: Area {
+    locked = vault_area.locked(rows)
+    is_area_of(placed, vault_area)
+      and vault_area.leaves_room(width)
       and is_in_one_piece(locked, width)
       and has_no_pinch(locked, width)
       and (every side: Side { is_open(locked, width, side) })
       and every p: Point {
-        if walls.faces(p, width) and has_floor(rows, walls.nearest(p)) { has_floor(rows, p) }
+        if vault_area.faces(p, width) and has_floor(rows, vault_area.nearest(p)) {
+          has_floor(rows, p)
+        }
       }
   }
 }
 
-spec fn has_room_inside(rows: tile.Rows, width: Int, told: PlacedVault) -> Bool {
+spec fn has_room_inside(rows: tile.Rows, width: Int, placed: PlacedVault) -> Bool {
   opaque
 
-  (any p: Point { is_in(told, p) and has_floor(rows, p) }) and every p: Point {
-    if is_in(told, p) and has_floor(rows, p) {
+  (any p: Point { is_in(placed, p) and has_floor(rows, p) }) and every p: Point {
+    if is_in(placed, p) and has_floor(rows, p) {
       any place: Point {
         p.is_in_square(place, width)
           and fits(rows, width, place)
-          and is_wholly_in(told, width, place)
+          and is_wholly_in(placed, width, place)
       }
     }
   }

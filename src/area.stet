@@ -1,4 +1,4 @@
-// A rectangle of a chunk's cells.
+// A rectangle of a chunk's cells. A `vault_area` is all of a vault: its walls, floor and doorways.
 import ./pinches { PlayerWidth }
 import ./points { Point }
 import ./runs

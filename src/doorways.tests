@@ -18,10 +18,11 @@ test "a vault is set in as the plain version's is, and the player can get to all
   drawn = plain.drawn(samples.drawing(seed, width).join("\n"))
   west = width + 1 + rng.below(63 - 2 * width - drawn[0].size)
   north = width + 1 + rng.below(63 - 2 * width - drawn.size)
-  vault = Area { west, north, east: west + drawn[0].size, south: north + drawn.size }
+  vault_area = Area { west, north, east: west + drawn[0].size, south: north + drawn.size }
   inside = plain.square(64, (x, y) => drawn.get(y - north)?.get(x - west) else false)
 
-  floor = plain.cells_of_rows(connected_around(rooms, vault, plain.rows_of(inside), width, seed))
+  floor =
+    plain.cells_of_rows(connected_around(rooms, vault_area, plain.rows_of(inside), width, seed))
   expect floor == plain.with_vault(plain.cells_of_rows(rooms), drawn, west, north, width, seed)
   expect plain.coverable(floor, width) == floor
   expect plain.walkable_regions(floor, width).size == 1

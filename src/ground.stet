@@ -26,34 +26,34 @@ pub type Ground {
   inner: Tile,
   soft: Tile,
   near_inner: Tile,
-  pub readonly keep_out: Area?,
+  pub readonly vault_area: Area?,
   pub readonly width: ProofOnly<PlayerWidth>,
 }
-  claim every p: Point { has(@diggable, p) == can_dig(@width, @keep_out, p) }
+  claim every p: Point { has(@diggable, p) == can_dig(@width, @vault_area, p) }
   claim every p: Point {
     has(@inner, p)
-      == (p.is_between(rim_width, 65 - @width - rim_width) and is_clear(@width, @keep_out, p))
+      == (p.is_between(rim_width, 65 - @width - rim_width) and is_clear(@width, @vault_area, p))
   }
   claim is_within(@soft, @inner) and is_within(@inner, @near_inner)
 
 // True if a player at this place is clear of the chunk's outermost cells.
 pub spec fn is_diggable(width: Int, p: Point) -> Bool { p.is_between(1, 64 - width) }
 
-pub spec fn is_clear(width: Int, keep_out: Area?, p: Point) -> Bool {
-  not (keep_out is some(vault) and vault.is_under(p, width))
+pub spec fn is_clear(width: Int, vault_area: Area?, p: Point) -> Bool {
+  not (vault_area is some(area) and area.is_under(p, width))
 }
 
-pub spec fn can_dig(width: Int, keep_out: Area?, p: Point) -> Bool {
-  is_diggable(width, p) and is_clear(width, keep_out, p)
+pub spec fn can_dig(width: Int, vault_area: Area?, p: Point) -> Bool {
+  is_diggable(width, p) and is_clear(width, vault_area, p)
 }
 
 // True if none of the places is over the area, and a tunnel can go around it.
-pub spec fn can_go_around(places: Tile, width: Int, keep_out: Area?) -> Bool {
+pub spec fn can_go_around(places: Tile, width: Int, vault_area: Area?) -> Bool {
   opaque
 
-  vault = keep_out else return true
-  vault.leaves_room(width) and every p: Point {
-    if has(places, p) { not vault.is_under(p, width) }
+  area = vault_area else return true
+  area.leaves_room(width) and every p: Point {
+    if has(places, p) { not area.is_under(p, width) }
   }
 }
 
@@ -75,10 +75,10 @@ pub spec fn has_ways_out(places: Tile, width: Int) -> Bool {
   }
 }
 
-pub inline fn Ground.new(width: PlayerWidth, key: u64, keep_out: Area?) -> Ground {
-  claim result.width == width and result.keep_out == keep_out
+pub inline fn Ground.new(width: PlayerWidth, key: u64, vault_area: Area?) -> Ground {
+  claim result.width == width and result.vault_area == vault_area
 
-  blocked = if keep_out is some(vault) { vault.places_over(width) } else { tile.empty }
+  blocked = if vault_area is some(area) { area.places_over(width) } else { tile.empty }
   diggable = tile.difference(places_clear_of_sides(width, 1), blocked)
   inner = tile.difference(places_clear_of_sides(width, rim_width), blocked)
   soft = tile.build((v, k) => inner[v][k] & noise.word(key, 8 * k + v))
@@ -93,7 +93,7 @@ pub inline fn Ground.new(width: PlayerWidth, key: u64, keep_out: Area?) -> Groun
     inner,
     soft,
     near_inner: tile.spread(inner, diggable),
-    keep_out,
+    vault_area,
     width: proof_only(width),
   }
 }
@@ -115,12 +115,12 @@ pub simd fn Ground.nearest_goal(self, places: Tile, reached: Tile, edit waves: W
     is_within(reached, places),
     regions.is_flooded(reached, places)
   proved require meets(reached, places), not is_within(places, reached)
-  proved require can_go_around(places, @width, @keep_out)
+  proved require can_go_around(places, @width, @vault_area)
   claim has(places, tile.point_of(result)) and not has(reached, tile.point_of(result))
   claim waves.count() >= 1
     and waves.starts == reached
     and is_next_to(waves.newest, tile.point_of(result))
-  claim every p: Point { has(waves.diggable, p) == can_dig(@width, @keep_out, p) }
+  claim every p: Point { has(waves.diggable, p) == can_dig(@width, @vault_area, p) }
   claim never panics
   claim terminates
 
@@ -130,10 +130,10 @@ pub simd fn Ground.nearest_goal(self, places: Tile, reached: Tile, edit waves: W
 
   // The search ends, at the latest, when it has got from `from` to `to`.
   spec (from, to) = (out_of_corner(@width, some_point(reached)), some_point(near_goals))
-  proof search_has_two_ends(places, reached, goals, near_goals, @width, @keep_out)
+  proof search_has_two_ends(places, reached, goals, near_goals, @width, @vault_area)
 
   // `cross_rim` expects a short way across the rim, and a vault can make that a long one.
-  can_skip = @keep_out is none
+  can_skip = @vault_area is none
 
   // Until the search gets to the inner places, only the rim's waves move it.
   if can_skip and not tile.overlaps(reached, @near_inner) {
@@ -187,7 +187,7 @@ type Crossing { places: Tile, steps: u8 }
 
 // Spreads from some places until they meet some others, or are next to an inner one.
 inline fn Ground.cross_rim(self, starts: Tile, others: Tile) -> Crossing {
-  proved require @keep_out is none, has_way_in(starts, @width), has_way_in(others, @width)
+  proved require @vault_area is none, has_way_in(starts, @width), has_way_in(others, @width)
   claim is_within(starts, result.places) and is_no_further(result.places, starts, result.steps)
   claim never panics
   claim terminates
@@ -215,7 +215,7 @@ inline fn Ground.cross_rim(self, starts: Tile, others: Tile) -> Crossing {
 }
 
 inline fn Ground.add_rim_waves(self, count: u8, edit waves: Waves) {
-  proved require @keep_out is none, @is_searched_by(waves)
+  proved require @vault_area is none, @is_searched_by(waves)
   claim waves.continues(old waves)
   claim every p: Point {
     if has(old waves.newest, p) and is_way_in(@width, p) {
@@ -246,7 +246,8 @@ inline fn Ground.add_rim_waves(self, count: u8, edit waves: Waves) {
 
 simd fn Ground.add_period(self, edit waves: Waves) {
   proved require @is_searched_by(waves), waves.room() >= rim_period
-  claim waves.continues(old waves) and has_spread(old waves.newest, waves.newest, @width, @keep_out)
+  claim waves.continues(old waves)
+    and has_spread(old waves.newest, waves.newest, @width, @vault_area)
 
   _ = @spread_for_period(edit waves, _ => false)
 }
@@ -257,7 +258,7 @@ simd fn Ground.add_period_until(self, targets: Tile, edit waves: Waves) -> Bool 
   claim if result {
     meets(waves.newest, targets)
   } else {
-    has_spread(old waves.newest, waves.newest, @width, @keep_out)
+    has_spread(old waves.newest, waves.newest, @width, @vault_area)
       and not meets(old waves.newest, targets)
   }
 
@@ -271,14 +272,14 @@ inline fn Ground.spread_for_period(self, edit waves: Waves, has_arrived: fn(Tile
   claim if result {
     has_arrived(waves.newest)
   } else {
-    has_spread(old waves.newest, waves.newest, @width, @keep_out)
+    has_spread(old waves.newest, waves.newest, @width, @vault_area)
       and not has_arrived(old waves.newest)
   }
 
   var seen = waves.last()
   for left in reverse 0..rim_period / hard_period {
     invariant left > 0
-      or (has_spread(old waves.newest, seen, @width, @keep_out)
+      or (has_spread(old waves.newest, seen, @width, @vault_area)
         and not has_arrived(old waves.newest))
 
     for step in 1..hard_period {

@@ -1,14 +1,13 @@
 // Checks a game's vaults against its player, and decides which one a chunk holds.
+import ./noise
 import ./pinches { PlayerWidth }
 import ./points { Point }
 import ./regions
 import ./site { Site }
 import ./tile { Tile, has }
-import ./vault { Refusal, Vault, VaultRefused }
+import ./vault { Refusal, Vault, VaultRefused, gap, max_extent_for }
 
 part proofs/placing
-
-import ./noise
 
 // A vault that stands as drawn in one chunk, with its northwest cell at (x, y) of that chunk.
 pub data Pin { vault: Vault, chunk_x: Int, chunk_y: Int, x: Int, y: Int }
@@ -93,8 +92,8 @@ fn Lottery.site(self, chunk_key: u64, player_width: PlayerWidth) -> Site {
 
   turns = if @scatter.is_upright { 0 } else { @draw(chunk_key, :turns, 4) }
   (width, height) = site.size_after(@scatter.vault, turns)
-  x = gap(player_width) + @draw(chunk_key, :x, max_extent(player_width) - width + 1)
-  y = gap(player_width) + @draw(chunk_key, :y, max_extent(player_width) - height + 1)
+  x = gap(player_width) + @draw(chunk_key, :x, max_extent_for(player_width) - width + 1)
+  y = gap(player_width) + @draw(chunk_key, :y, max_extent_for(player_width) - height + 1)
   Site { vault: @scatter.vault, x, y, turns }
 }
 
@@ -125,13 +124,13 @@ fn Scatter.refusal(self, earlier: [Scatter], width: PlayerWidth) -> Refusal? {
 fn pinned_sites(pins: [Pin], width: PlayerWidth) -> Map<(Int, Int), Site> fails VaultRefused {
   claim fails == not every at in 0..pins.size { can_pin(pins, at, width) }
   claim if succeeds {
-    are_sites_of(result, pins, pins.size) and every _, held in result { held.suits(width) }
+    are_sites_of(result, pins, pins.size) and every _, site in result { site.suits(width) }
   }
 
   var sites = Map<(Int, Int), Site>()
   for at, pin in pins {
     invariant every done in 0..at { can_pin(pins, done, width) }
-    invariant are_sites_of(sites, pins, at) and every _, held in sites { held.suits(width) }
+    invariant are_sites_of(sites, pins, at) and every _, site in sites { site.suits(width) }
 
     (name, x, y) = (pin.vault.name, pin.chunk_x, pin.chunk_y)
     if refusal_for(pin.vault, width) is some(reason) { fail VaultRefused { name, reason } }
@@ -142,10 +141,6 @@ fn pinned_sites(pins: [Pin], width: PlayerWidth) -> Map<(Int, Int), Site> fails 
 
   sites
 }
-
-// How many cells a vault leaves on each side: the outermost one, and room for a tunnel inside that.
-fn gap(width: PlayerWidth) -> Int { width + 1 }
-fn max_extent(width: PlayerWidth) -> Int { 64 - 2 * gap(width) }
 
 fn Pin.is_too_near_a_side(self, width: PlayerWidth) -> Bool {
   end = 64 - gap(width)
@@ -158,7 +153,7 @@ simd fn refusal_for(drawn: Vault, width: PlayerWidth) -> Refusal? {
   claim never panics
   claim terminates
 
-  if max(drawn.width, drawn.height) > max_extent(width) { return :too_large }
+  if max(drawn.width, drawn.height) > max_extent_for(width) { return :too_large }
 
   floor = tile.of_rows(Site { vault: drawn, x: 0, y: 0, turns: 0 }.floor())
   places = tile.places(floor, width)
@@ -210,19 +205,19 @@ pub spec fn Plan.is_of(self, pinned: [Pin], scattered: [Scatter]) -> Bool {
 spec fn are_sites_of(sites: Map<(Int, Int), Site>, pins: [Pin], count: Int) -> Bool {
   count <= pins.size
     and (every at in 0..count {
-      sites.get((pins[at].chunk_x, pins[at].chunk_y)) is some(held) and is_pinned_by(held, pins[at])
+      sites.get((pins[at].chunk_x, pins[at].chunk_y)) is some(site) and is_pinned_by(site, pins[at])
     })
     and every chunk, _ in sites {
       any at in 0..count { pins[at].is_in(chunk.0, chunk.1) }
     }
 }
 
-spec fn is_pinned_by(held: Site, pin: Pin) -> Bool {
-  held.vault == pin.vault and held.x == pin.x and held.y == pin.y and held.turns == 0
+spec fn is_pinned_by(site: Site, pin: Pin) -> Bool {
+  site.vault == pin.vault and site.x == pin.x and site.y == pin.y and site.turns == 0
 }
 
-spec fn is_scattered_by(held: Site, scatter: Scatter) -> Bool {
-  held.vault == scatter.vault and (held.turns == 0 or not scatter.is_upright)
+spec fn is_scattered_by(site: Site, scatter: Scatter) -> Bool {
+  site.vault == scatter.vault and (site.turns == 0 or not scatter.is_upright)
 }
 
 spec fn are_lotteries_for(lotteries: [Lottery], scattered: [Scatter], count: Int) -> Bool {

@@ -262,10 +262,10 @@ const steps = [(1, 0), (0, 1), (-1, 0), (0, -1)]
 const unseen = Int.max_value()
 
 // A search may enter a place on every so many waves, or never.
-fn period_of(x: Int, y: Int, width: Int, key: u64, keep_out: Area?) -> Int? {
-  if keep_out is some(vault)
-      and max(x, vault.west) < min(x + width, vault.east)
-      and max(y, vault.north) < min(y + width, vault.south) {
+fn period_of(x: Int, y: Int, width: Int, key: u64, vault_area: Area?) -> Int? {
+  if vault_area is some(area)
+      and max(x, area.west) < min(x + width, area.east)
+      and max(y, area.north) < min(y + width, area.south) {
     return none
   }
 
@@ -281,7 +281,7 @@ fn search(
   edit times: List<List<Int>>,
   width: Int,
   key: u64,
-  keep_out: Area?,
+  vault_area: Area?,
 ) -> (Int, Int) {
   // Each item is the place's y and x, under the wave that enters it.
   var due = Map<Int, List<(Int, Int)>>(), wave = 0
@@ -297,7 +297,7 @@ fn search(
     for (from_y, from_x) in entered {
       for (dx, dy) in steps {
         (x, y) = (from_x + dx, from_y + dy)
-        period = (if is_set(places, x, y) { 1 } else { period_of(x, y, width, key, keep_out) })
+        period = (if is_set(places, x, y) { 1 } else { period_of(x, y, width, key, vault_area) })
           else continue
         if times[y][x] != unseen { continue }
         times[y][x] = (wave + 1).round_up(period)
@@ -310,7 +310,7 @@ fn search(
 }
 
 // Digs from the first region of places to the nearest other one, until there's only one.
-pub fn connected(take cells: Cells, width: Int, key: u64, keep_out: Area? = none) -> Cells {
+pub fn connected(take cells: Cells, width: Int, key: u64, vault_area: Area? = none) -> Cells {
   loop {
     places = standing_places(cells, width)
     parts = regions(places)
@@ -318,7 +318,7 @@ pub fn connected(take cells: Cells, width: Int, key: u64, keep_out: Area? = none
 
     var times = places.map(row => row.map(_ => unseen))
     for (x, y) in parts[0] { times[y][x] = 0 }
-    var at = search(places, edit times, width, key, keep_out)
+    var at = search(places, edit times, width, key, vault_area)
     while times[at.1][at.0] > 0 {
       (x, y) = at
       first_choice = Int(noise.word(key, 64 + 64 * y + x) % 4)

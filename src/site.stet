@@ -62,7 +62,7 @@ pub fn Site.floor(self) -> Rows {
 }
 
 pub fn Site.report(self) -> PlacedVault {
-  claim @is_told_by(result)
+  claim @is_reported_by(result)
 
   (width, height) = size_after(@vault, @turns)
   PlacedVault { name: @vault.name, x: @x, y: @y, width, height, turns: @turns, marks: @marks() }
@@ -133,18 +133,18 @@ pub spec fn Site.suits(self, player_width: Int) -> Bool {
     and max(@x + width, @y + height) < 64 - player_width
 }
 
-pub spec fn is_area_of(told: PlacedVault, walls: Area) -> Bool {
-  walls.west == told.x
-    and walls.north == told.y
-    and walls.east == told.x + told.width
-    and walls.south == told.y + told.height
+pub spec fn is_area_of(placed: PlacedVault, vault_area: Area) -> Bool {
+  vault_area.west == placed.x
+    and vault_area.north == placed.y
+    and vault_area.east == placed.x + placed.width
+    and vault_area.south == placed.y + placed.height
 }
 
-pub spec fn Site.is_told_by(self, told: PlacedVault) -> Bool {
-  told.name == @vault.name
-    and is_area_of(told, @area())
-    and told.turns == @turns
-    and @has_marks_up_to(told.marks, Point { x: 0, y: @vault.height })
+pub spec fn Site.is_reported_by(self, placed: PlacedVault) -> Bool {
+  placed.name == @vault.name
+    and is_area_of(placed, @area())
+    and placed.turns == @turns
+    and @has_marks_up_to(placed.marks, Point { x: 0, y: @vault.height })
 }
 
 // True if these are all the letters that are read before the drawing's cell `next`, in that order.

@@ -21,7 +21,7 @@ test "the floor and the marks are those of the plainly turned drawing" (
   rows[0][0] = '.'
   (x, y) = (rng.below(64 - max(width, height)), rng.below(64 - max(width, height)))
   texts = rows.map(row => row.utf8_lossy())
-  placed = Site { vault: Vault.new("", texts), x, y, turns }
+  site = Site { vault: Vault.new("", texts), x, y, turns }
 
   // Each cell is numbered in reading order, and takes its number along as it turns.
   numbers = List.filled_by(height, row => List.filled_by(width, column => row * width + column))
@@ -36,6 +36,6 @@ test "the floor and the marks are those of the plainly turned drawing" (
     }
   }
 
-  expect placed.floor() == floor
-  expect placed.report().marks == marks.sorted_by(mark => mark.0).map(mark => mark.1)
+  expect site.floor() == floor
+  expect site.report().marks == marks.sorted_by(mark => mark.0).map(mark => mark.1)
 }

@@ -41,30 +41,30 @@ pub spec fn is_dug_from(rooms: Tile, floor: Tile) -> Bool {
   }
 }
 
-// True if any area to keep out of is all rock, and a tunnel can go around it.
-pub spec fn keeps_out(floor: Tile, width: Int, keep_out: Area?) -> Bool {
+// True if any vault's area is all rock, and a tunnel can go around it.
+pub spec fn keeps_out(floor: Tile, width: Int, vault_area: Area?) -> Bool {
   opaque
 
-  vault = keep_out else return true
-  vault.leaves_room(width) and vault.is_rock_in(floor)
+  area = vault_area else return true
+  area.leaves_room(width) and area.is_rock_in(floor)
 }
 
 // No tunnel touches the chunk's outermost cells, since the neighbors wouldn't know of it. So each
 // part of the floor needs a place that's clear of those cells, or is one step from being so. Nor
-// does one touch `keep_out`.
-pub simd fn connected(rooms: Rows, width: PlayerWidth, key: u64, keep_out: Area? = none) -> Rows {
+// does one touch a vault's area.
+pub simd fn connected(rooms: Rows, width: PlayerWidth, key: u64, vault_area: Area? = none) -> Rows {
   spec before = tile.of_rows(rooms)
 
   // This is about `before`, but a `proved require` mustn't call ordinary code (see AGENTS.md).
   proved require every cells: Tile {
     if tile.is_of_rows(cells, rooms) {
-      has_no_nook(cells, width) and keeps_out(cells, width, keep_out)
+      has_no_nook(cells, width) and keeps_out(cells, width, vault_area)
     }
   }
 
   claim is_joined(tile.places(tile.of_rows(result), width))
   claim is_dug_from(before, tile.of_rows(result))
-    and keeps_out(tile.of_rows(result), width, keep_out)
+    and keeps_out(tile.of_rows(result), width, vault_area)
   claim if has_no_pinch(before, width) { has_no_pinch(tile.of_rows(result), width) }
   claim never panics
   claim terminates
@@ -72,7 +72,7 @@ pub simd fn connected(rooms: Rows, width: PlayerWidth, key: u64, keep_out: Area?
   // This is what the `proved require` comes to.
   prove tile.is_of_rows(before, rooms)
     and has_no_nook(before, width)
-    and keeps_out(before, width, keep_out)
+    and keeps_out(before, width, vault_area)
   var dig = Dig {}
   tile.store(edit dig.floor, tile.of_rows(rooms))
   tile.store(edit dig.places, tile.places(tile.load(dig.floor), width))
@@ -86,18 +86,18 @@ pub simd fn connected(rooms: Rows, width: PlayerWidth, key: u64, keep_out: Area?
     return rooms
   }
 
-  rock = Ground.new(width, key, keep_out)
+  rock = Ground.new(width, key, vault_area)
   var waves = Waves.new()
   loop {
     decreases regions.missing(dig.reached)
 
     proof nooks_stay_away(before, dig.floor, dig.places, width)
-    proof places_keep_out(dig.floor, dig.places, width, keep_out)
+    proof places_keep_out(dig.floor, dig.places, width, vault_area)
     goal = rock.nearest_goal(dig.places, dig.reached, edit waves)
     spec (floor, reached) = (dig.floor, dig.reached)
     dig.tunnel_to(goal, waves, width, key)
     proof regions.fewer_missing(reached, dig.reached)
-    proof tunnel_keeps_out(floor, dig.floor, waves.diggable, width, keep_out)
+    proof tunnel_keeps_out(floor, dig.floor, waves.diggable, width, vault_area)
     if dig.is_done() {
       rows = tile.to_rows(dig.floor)
       proof tile.same_cells(tile.of_rows(rows), dig.floor)

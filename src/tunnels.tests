@@ -98,25 +98,25 @@ test "tunnels go around an area, as the plain version's do" (seed: u64, width: R
   (start, end) = (width + 1, 63 - width)
   (west, north) = (start + rng.below(end - start), start + rng.below(end - start))
   (east, south) = (end - rng.below(end - west), end - rng.below(end - north))
-  keep_out = Area { west, north, east, south }
+  vault_area = Area { west, north, east, south }
 
   var rooms = scattered_rooms(seed, 30, width)
   for edit row in rooms[north..south] { row &= ~runs.span(west, east) }
   cells = plain.coverable(plain.cells_of_rows(rooms), width)
 
-  floor = connected(plain.rows_of(cells), width, seed, keep_out)
+  floor = connected(plain.rows_of(cells), width, seed, vault_area)
   expect floor[north..south].all(row => row & runs.span(west, east) == 0)
-  expect plain.cells_of_rows(floor) == plain.connected(cells, width, seed, keep_out)
+  expect plain.cells_of_rows(floor) == plain.connected(cells, width, seed, vault_area)
 }
 
 test "the longest tunnel around the largest area is dug" {
   width = each(1, 2, 6, 7, 30)
   (start, end) = (width + 1, 63 - width)
-  keep_out = Area { west: start, north: start, east: end, south: end }
+  vault_area = Area { west: start, north: start, east: end, south: end }
   rooms = plain.square(64, (x, y) => {
     (1 <= min(x, y) and max(x, y) < start) or (end <= min(x, y) and max(x, y) < 63)
   })
 
-  floor = connected(plain.rows_of(rooms), width, 1, keep_out)
-  expect plain.cells_of_rows(floor) == plain.connected(rooms, width, 1, keep_out)
+  floor = connected(plain.rows_of(rooms), width, 1, vault_area)
+  expect plain.cells_of_rows(floor) == plain.connected(rooms, width, 1, vault_area)
 }

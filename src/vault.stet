@@ -1,12 +1,19 @@
 // A place that a game draws by hand, and the reasons to refuse one.
+import ./pinches { PlayerWidth }
 import ./points { Point }
 import ./regions { Path }
 
 // Each chunk may have to ask every scattered vault whether it chose that chunk.
 pub const max_scattered = 1000
 
-// The longest side that fits in a chunk, which is for the narrowest player.
-const max_extent = 60
+// How many cells a vault leaves on each side: the outermost one, and room for a tunnel inside that.
+pub fn gap(width: PlayerWidth) -> Int { width + 1 }
+
+// Returns the longest side that fits in a chunk, between those gaps.
+pub fn max_extent_for(width: PlayerWidth) -> Int { 64 - 2 * gap(width) }
+
+// A drawing is read before its player is known, so it's held to the narrowest one's limit.
+const max_extent = max_extent_for(1)
 
 // A width or a height, in cells.
 pub type Extent = Int where 1 <= it <= max_extent

@@ -18,13 +18,13 @@ proof fn makes_a_chunk(
   rooms: tile.Tile,
   rows: tile.Rows,
   width: PlayerWidth,
-  walls: Area?,
+  vault_area: Area?,
 ) {
   spec floor = tile.of_rows(rows)
 
   require sides.is_sound(width), sides.is_around(rooms), sides.is_cleared_in(rooms, width)
-  require doorways.keeps_the_rest(rooms, floor, width, walls),
-    if walls is some(kept_out) { kept_out.leaves_room(width) },
+  require doorways.keeps_the_rest(rooms, floor, width, vault_area),
+    if vault_area is some(area) { area.leaves_room(width) },
     tunnels.has_no_pinch(floor, width),
     regions.is_joined(tile.places(floor, width))
 
@@ -39,31 +39,31 @@ proof fn makes_a_chunk(
   prove every side: Side {
     floor_along(rows, side) == side.of(sides) and is_open(rows, width, side)
   } by {
-    side_is_kept(sides, rooms, rows, width, walls, side)
+    side_is_kept(sides, rooms, rows, width, vault_area, side)
   }
 }
 
-proof fn stands_as_drawn(held: Site, rows: tile.Rows, width: PlayerWidth) {
-  require doorways.is_set_in(tile.of_rows(rows), held.area(), tile.of_rows(held.floor()), width)
-  claim is_as_drawn(rows, held)
+proof fn stands_as_drawn(site: Site, rows: tile.Rows, width: PlayerWidth) {
+  require doorways.is_set_in(tile.of_rows(rows), site.area(), tile.of_rows(site.floor()), width)
+  claim is_as_drawn(rows, site)
 }
 
-proof fn makes_room_inside(held: Site, rows: tile.Rows, width: PlayerWidth) {
-  spec inside = tile.of_rows(held.floor())
+proof fn makes_room_inside(site: Site, rows: tile.Rows, width: PlayerWidth) {
+  spec inside = tile.of_rows(site.floor())
 
-  require doorways.is_set_in(tile.of_rows(rows), held.area(), inside, width)
-  require doorways.can_be_visited(held.area(), inside, width)
+  require doorways.is_set_in(tile.of_rows(rows), site.area(), inside, width)
+  require doorways.can_be_visited(site.area(), inside, width)
 
-  claim every told: PlacedVault {
-    if site.is_area_of(told, held.area()) { has_room_inside(rows, width, told) }
+  claim every placed: PlacedVault {
+    if is_area_of(placed, site.area()) { has_room_inside(rows, width, placed) }
   }
 
   fits_are_the_same(rows, width)
   prove every place: Point {
     if tile.fits(inside, width, place) {
       fits(rows, width, place)
-        and held.area().has(place)
-        and held.area().has(place.moved(width - 1, width - 1))
+        and site.area().has(place)
+        and site.area().has(place.moved(width - 1, width - 1))
     }
   }
 }
@@ -73,25 +73,25 @@ proof fn makes_a_lockable_vault(
   rooms: tile.Tile,
   rows: tile.Rows,
   width: PlayerWidth,
-  held: Site,
+  site: Site,
 ) {
-  spec walls = held.area()
-  spec locked = tile.of_rows(walls.locked(rows))
+  spec vault_area = site.area()
+  spec locked = tile.of_rows(vault_area.locked(rows))
 
   require sides.is_sound(width), sides.is_around(rooms), sides.is_cleared_in(rooms, width)
-  require walls.leaves_room(width),
+  require vault_area.leaves_room(width),
     doorways.is_walkable(locked, width),
-    doorways.keeps_the_rest(rooms, locked, width, walls)
-  require doorways.is_set_in(tile.of_rows(rows), walls, tile.of_rows(held.floor()), width)
+    doorways.keeps_the_rest(rooms, locked, width, vault_area)
+  require doorways.is_set_in(tile.of_rows(rows), vault_area, tile.of_rows(site.floor()), width)
 
-  claim every told: PlacedVault {
-    if site.is_area_of(told, walls) { can_be_locked(rows, width, told) }
+  claim every placed: PlacedVault {
+    if is_area_of(placed, vault_area) { can_be_locked(rows, width, placed) }
   }
 
-  makes_a_chunk(sides, rooms, walls.locked(rows), width, walls)
+  makes_a_chunk(sides, rooms, vault_area.locked(rows), width, vault_area)
   fits_are_the_same(rows, width)
   prove every p: Point {
-    if walls.faces(p, width) and has_floor(rows, walls.nearest(p)) { has_floor(rows, p) }
+    if vault_area.faces(p, width) and has_floor(rows, vault_area.nearest(p)) { has_floor(rows, p) }
   }
 }
 
@@ -102,8 +102,8 @@ proof fn rooms_are_kept(
   cells: field.Field,
   rooms: tile.Tile,
   rows: tile.Rows,
-  walls: Area?,
-  told: PlacedVault?,
+  vault_area: Area?,
+  placed: PlacedVault?,
 ) {
   spec (sheet, width) = (cave.terrain.sheet(), cave.terrain.player_width)
 
@@ -111,10 +111,10 @@ proof fn rooms_are_kept(
     cells.side == ringed_side,
     cave.terrain.is_around(cells, x, y)
   require border.has_the_rooms(rooms, cells, width),
-    doorways.keeps_the_rest(rooms, tile.of_rows(rows), width, walls)
-  require if walls is some(kept_out) { told is some(placed) and site.is_area_of(placed, kept_out) }
+    doorways.keeps_the_rest(rooms, tile.of_rows(rows), width, vault_area)
+  require if vault_area is some(area) { placed is some(found) and is_area_of(found, area) }
 
-  claim cave.keeps_the_rooms(x, y, rows, told)
+  claim cave.keeps_the_rooms(x, y, rows, placed)
 
   prove sheet.is_shown_by(cells, terrain.ring_corner(Point { x, y }))
 }
@@ -133,12 +133,12 @@ proof fn side_is_kept(
   rooms: tile.Tile,
   rows: tile.Rows,
   width: PlayerWidth,
-  walls: Area?,
+  vault_area: Area?,
   side: Side,
 ) {
   require sides.is_sound(width), sides.is_around(rooms), sides.is_cleared_in(rooms, width)
-  require doorways.keeps_the_rest(rooms, tile.of_rows(rows), width, walls)
-  require if walls is some(kept_out) { kept_out.leaves_room(width) }
+  require doorways.keeps_the_rest(rooms, tile.of_rows(rows), width, vault_area)
+  require if vault_area is some(area) { area.leaves_room(width) }
   claim floor_along(rows, side) == side.of(sides) and is_open(rows, width, side)
 
   fits_are_the_same(rows, width)
@@ -173,7 +173,7 @@ proof fn has_a_place(rows: tile.Rows, width: PlayerWidth) {
 
 // Returns a chunk's floor with any vault counted as rock.
 spec fn Chunk.locked_rows(self) -> tile.Rows {
-  if @vault_area() is some(walls) { walls.locked(@rows) } else { @rows }
+  if @vault_area() is some(vault_area) { vault_area.locked(@rows) } else { @rows }
 }
 
 proof fn is_sound_when_locked(chunk: Chunk) {
@@ -190,9 +190,9 @@ proof fn is_sound_when_locked(chunk: Chunk) {
     fits(locked, width, place)
       == (fits(chunk.rows, width, place) and not is_over(chunk.vault, width, place))
   } by {
-    if chunk.vault_area() is some(walls) and walls.is_under(place, width) {
-      prove walls.nearest(place).is_in_square(place, width)
-        and not has_floor(locked, walls.nearest(place))
+    if chunk.vault_area() is some(vault_area) and vault_area.is_under(place, width) {
+      prove vault_area.nearest(place).is_in_square(place, width)
+        and not has_floor(locked, vault_area.nearest(place))
     }
   }
 }

@@ -58,9 +58,9 @@ spec fn is_no_further(places: Tile, starts: Tile, steps: Int) -> Bool {
 }
 
 // True if `after` has all of `before`, and each diggable place next to it.
-spec fn has_spread(before: Tile, after: Tile, width: Int, keep_out: Area?) -> Bool {
+spec fn has_spread(before: Tile, after: Tile, width: Int, vault_area: Area?) -> Bool {
   is_within(before, after) and every p: Point {
-    if can_dig(width, keep_out, p) and is_next_to(before, p) { has(after, p) }
+    if can_dig(width, vault_area, p) and is_next_to(before, p) { has(after, p) }
   }
 }
 
@@ -116,23 +116,23 @@ proof fn search_has_two_ends(
   goals: Tile,
   near_goals: Tile,
   width: PlayerWidth,
-  keep_out: Area?,
+  vault_area: Area?,
 ) {
-  require can_go_around(places, width, keep_out)
+  require can_go_around(places, width, vault_area)
   require has_ways_out(places, width),
     is_within(reached, places),
     regions.is_flooded(reached, places)
   require meets(reached, places), not is_within(places, reached)
   require every p: Point { has(goals, p) == (has(places, p) and not has(reached, p)) }
   require every p: Point {
-    has(near_goals, p) == (can_dig(width, keep_out, p) and is_next_to(goals, p))
+    has(near_goals, p) == (can_dig(width, vault_area, p) and is_next_to(goals, p))
   }
 
   spec from = out_of_corner(width, some_point(reached))
 
   claim has_ways_out(reached, width) and has(reached, from) and is_way_in(width, from)
-  claim is_clear(width, keep_out, from)
-  claim if keep_out is some(vault) { vault.leaves_room(width) }
+  claim is_clear(width, vault_area, from)
+  claim if vault_area is some(area) { area.leaves_room(width) }
   claim has(near_goals, some_point(near_goals))
 
   goal = out_of_corner(width, some_point(goals))
@@ -145,11 +145,11 @@ proof fn search_has_two_ends(
 proof fn search_gains_ground(rock: Ground, before: Tile, after: Tile, from: Point, to: Point) {
   spec width = rock.width
 
-  require if rock.keep_out is some(vault) { vault.leaves_room(width) }
-  require has(before, from), is_way_in(width, from), is_clear(width, rock.keep_out, from)
+  require if rock.vault_area is some(area) { area.leaves_room(width) }
+  require has(before, from), is_way_in(width, from), is_clear(width, rock.vault_area, from)
   require has(rock.diggable, to),
     not has(before, to),
-    has_spread(before, after, width, rock.keep_out)
+    has_spread(before, after, width, rock.vault_area)
 
   claim regions.missing(after) < regions.missing(before)
 
@@ -168,12 +168,12 @@ proof fn search_gains_ground(rock: Ground, before: Tile, after: Tile, from: Poin
 proof fn leads_to_the_northwest(rock: Ground, piece: Tile, from: Point) {
   spec northwest = Point { x: 1, y: 1 }
 
-  require if rock.keep_out is some(vault) { vault.leaves_room(rock.width) }
+  require if rock.vault_area is some(area) { area.leaves_room(rock.width) }
   require regions.is_sealed(piece, rock.diggable), has(rock.diggable, from)
 
   claim has(piece, from) == has(piece, northwest)
 
-  is_south_of_it = rock.keep_out is some(vault) and from.y >= vault.south
+  is_south_of_it = rock.vault_area is some(area) and from.y >= area.south
   bend = if is_south_of_it { Point { x: 1, y: from.y } } else { Point { x: from.x, y: 1 } }
   regions.box_is_not_split(piece, rock.diggable, from, bend)
   regions.box_is_not_split(piece, rock.diggable, bend, northwest)

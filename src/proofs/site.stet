@@ -24,96 +24,96 @@ spec fn Site.placed_at(self, p: Point, side: Int) -> Point {
   turned.moved(@x, @y)
 }
 
-pub proof fn can_be_visited(held: Site, floor: Tile, width: PlayerWidth) {
-  spec walls = held.area()
+pub proof fn can_be_visited(site: Site, floor: Tile, width: PlayerWidth) {
+  spec vault_area = site.area()
 
-  require held.suits(width), every p: Point { tile.has(floor, p) == held.has_floor(p) }
+  require site.suits(width), every p: Point { tile.has(floor, p) == site.has_floor(p) }
 
-  claim walls.leaves_room(width) and every p: Point {
-    if held.has_floor(p) { walls.has(p) }
+  claim vault_area.leaves_room(width) and every p: Point {
+    if site.has_floor(p) { vault_area.has(p) }
   }
 
-  claim tunnels.has_no_pinch(floor, width) and doorways.can_be_visited(walls, floor, width)
+  claim tunnels.has_no_pinch(floor, width) and doorways.can_be_visited(vault_area, floor, width)
 
-  keeps_its_places(held, floor, width)
-  keeps_its_cover(held, floor, width)
-  keeps_its_paths(held, tile.places(floor, width), width)
-  keeps_its_doorway(held, floor)
+  keeps_its_places(site, floor, width)
+  keeps_its_cover(site, floor, width)
+  keeps_its_paths(site, tile.places(floor, width), width)
+  keeps_its_doorway(site, floor)
 }
 
-proof fn keeps_its_doorway(held: Site, floor: Tile) {
-  spec walls = held.area()
-  spec drawn = held.vault
+proof fn keeps_its_doorway(site: Site, floor: Tile) {
+  spec vault_area = site.area()
+  spec drawn = site.vault
 
-  require every p: Point { tile.has(floor, p) == held.has_floor(p) }
+  require every p: Point { tile.has(floor, p) == site.has_floor(p) }
 
-  claim any p: Point { tile.has(floor, p) and walls.has_on_edge(p) }
+  claim any p: Point { tile.has(floor, p) and vault_area.has_on_edge(p) }
 
   prove every y in 0..drawn.height {
     every x in 0..drawn.width {
       if drawn.has_floor(Point { x, y })
           and (y == 0 or y == drawn.height - 1 or x == 0 or x == drawn.width - 1) {
-        any p: Point { tile.has(floor, p) and walls.has_on_edge(p) }
+        any p: Point { tile.has(floor, p) and vault_area.has_on_edge(p) }
       }
     }
   } by {
-    door = held.placed_at(Point { x, y }, 1)
-    prove tile.has(floor, door) and walls.has_on_edge(door)
+    door = site.placed_at(Point { x, y }, 1)
+    prove tile.has(floor, door) and vault_area.has_on_edge(door)
   }
 }
 
-proof fn keeps_a_square(held: Site, cell: Point, place: Point, width: Int) {
+proof fn keeps_a_square(site: Site, cell: Point, place: Point, width: Int) {
   claim cell.is_in_square(place, width)
-    == held.drawn_at(cell, 1).is_in_square(held.drawn_at(place, width), width)
+    == site.drawn_at(cell, 1).is_in_square(site.drawn_at(place, width), width)
 }
 
-proof fn keeps_its_places(held: Site, floor: Tile, width: PlayerWidth) {
-  require every p: Point { tile.has(floor, p) == held.has_floor(p) }
+proof fn keeps_its_places(site: Site, floor: Tile, width: PlayerWidth) {
+  require every p: Point { tile.has(floor, p) == site.has_floor(p) }
   claim every place: Point {
-    tile.fits(floor, width, place) == held.vault.fits(width, held.drawn_at(place, width))
+    tile.fits(floor, width, place) == site.vault.fits(width, site.drawn_at(place, width))
   } by {
-    drawn = held.drawn_at(place, width)
+    drawn = site.drawn_at(place, width)
     prove every p: Point {
-      if held.vault.fits(width, drawn) and p.is_in_square(place, width) { tile.has(floor, p) }
+      if site.vault.fits(width, drawn) and p.is_in_square(place, width) { tile.has(floor, p) }
     } by {
-      keeps_a_square(held, p, place, width)
+      keeps_a_square(site, p, place, width)
     }
 
     prove every p: Point {
-      if tile.fits(floor, width, place) and p.is_in_square(drawn, width) { held.vault.has_floor(p) }
+      if tile.fits(floor, width, place) and p.is_in_square(drawn, width) { site.vault.has_floor(p) }
     } by {
-      keeps_a_square(held, held.placed_at(p, 1), place, width)
-      prove tile.has(floor, held.placed_at(p, 1))
+      keeps_a_square(site, site.placed_at(p, 1), place, width)
+      prove tile.has(floor, site.placed_at(p, 1))
     }
   }
 }
 
-proof fn keeps_its_cover(held: Site, floor: Tile, width: PlayerWidth) {
-  require held.vault.has_no_pinch(width), every p: Point { tile.has(floor, p) == held.has_floor(p) }
+proof fn keeps_its_cover(site: Site, floor: Tile, width: PlayerWidth) {
+  require site.vault.has_no_pinch(width), every p: Point { tile.has(floor, p) == site.has_floor(p) }
   require every p: Point {
-    tile.fits(floor, width, p) == held.vault.fits(width, held.drawn_at(p, width))
+    tile.fits(floor, width, p) == site.vault.fits(width, site.drawn_at(p, width))
   }
 
   claim tunnels.has_no_pinch(floor, width)
 
   prove every p: Point {
     every drawn: Point {
-      if held.drawn_at(p, 1).is_in_square(drawn, width) and held.vault.fits(width, drawn) {
+      if site.drawn_at(p, 1).is_in_square(drawn, width) and site.vault.fits(width, drawn) {
         any place: Point {
           p.is_in_square(place, width) and tile.fits(floor, width, place)
         }
       }
     }
   } by {
-    keeps_a_square(held, p, held.placed_at(drawn, width), width)
-    prove tile.fits(floor, width, held.placed_at(drawn, width))
+    keeps_a_square(site, p, site.placed_at(drawn, width), width)
+    prove tile.fits(floor, width, site.placed_at(drawn, width))
   }
 }
 
-proof fn keeps_its_paths(held: Site, places: Tile, width: PlayerWidth) {
-  require held.vault.is_in_one_piece(width)
+proof fn keeps_its_paths(site: Site, places: Tile, width: PlayerWidth) {
+  require site.vault.is_in_one_piece(width)
   require every p: Point {
-    tile.has(places, p) == held.vault.fits(width, held.drawn_at(p, width))
+    tile.has(places, p) == site.vault.fits(width, site.drawn_at(p, width))
   }
 
   claim regions.is_joined(places)
@@ -123,13 +123,13 @@ proof fn keeps_its_paths(held: Site, places: Tile, width: PlayerWidth) {
       if tile.has(places, from) and tile.has(places, to) { regions.has_path(places, from, to) }
     }
   } by {
-    (start, end) = (held.drawn_at(from, width), held.drawn_at(to, width))
+    (start, end) = (site.drawn_at(from, width), site.drawn_at(to, width))
     prove every path: Path {
-      if path.goes(start, end) and (every p in path.points { held.vault.fits(width, p) }) {
+      if path.goes(start, end) and (every p in path.points { site.vault.fits(width, p) }) {
         regions.has_path(places, from, to)
       }
     } by {
-      placed = Path { points: path.points.map(p => held.placed_at(p, width)) }
+      placed = Path { points: path.points.map(p => site.placed_at(p, width)) }
 
       prove placed.goes(from, to) and every p in placed.points { tile.has(places, p) }
     }

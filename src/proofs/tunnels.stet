@@ -120,17 +120,17 @@ spec fn is_dug_within(before: Tile, after: Tile, diggable: Tile, width: Int) -> 
   }
 }
 
-proof fn places_keep_out(floor: Tile, places: Tile, width: PlayerWidth, keep_out: Area?) {
-  require keeps_out(floor, width, keep_out),
+proof fn places_keep_out(floor: Tile, places: Tile, width: PlayerWidth, vault_area: Area?) {
+  require keeps_out(floor, width, vault_area),
     every p: Point { has(places, p) == fits(floor, width, p) }
-  claim ground.can_go_around(places, width, keep_out)
+  claim ground.can_go_around(places, width, vault_area)
 
-  if keep_out is some(vault) {
+  if vault_area is some(area) {
     prove every p: Point {
-      if has(places, p) { not vault.is_under(p, width) }
+      if has(places, p) { not area.is_under(p, width) }
     } by {
-      shared = Point { x: max(p.x, vault.west), y: max(p.y, vault.north) }
-      prove if vault.is_under(p, width) { has(floor, shared) and vault.has(shared) }
+      shared = Point { x: max(p.x, area.west), y: max(p.y, area.north) }
+      prove if area.is_under(p, width) { has(floor, shared) and area.has(shared) }
     }
   }
 }
@@ -140,9 +140,9 @@ proof fn tunnel_keeps_out(
   after: Tile,
   diggable: Tile,
   width: PlayerWidth,
-  keep_out: Area?,
+  vault_area: Area?,
 ) {
-  require keeps_out(before, width, keep_out), is_dug_within(before, after, diggable, width)
-  require every p: Point { has(diggable, p) == ground.can_dig(width, keep_out, p) }
-  claim keeps_out(after, width, keep_out)
+  require keeps_out(before, width, vault_area), is_dug_within(before, after, diggable, width)
+  require every p: Point { has(diggable, p) == ground.can_dig(width, vault_area, p) }
+  claim keeps_out(after, width, vault_area)
 }
