@@ -14,6 +14,7 @@ import ./src/area { Area }
 import ./src/border { Border }
 import ./src/doorways
 import ./src/field
+import ./src/finishing
 import ./src/layers { no_layers }
 import ./src/noise
 import ./src/pinches
@@ -22,7 +23,7 @@ import ./src/points { Point }
 import ./src/recipe
 import ./src/regions { Path }
 import ./src/runs
-import ./src/site { Site, can_be_visited, is_area_of }
+import ./src/site { Site, area_of, is_area_of }
 import ./src/terrain { Terrain, ringed_side }
 import ./src/tile
 import ./src/tunnels
@@ -132,30 +133,9 @@ pub fn Cave.chunk(self, x: Int, y: Int) -> Chunk uses nothing {
   sides = Border.of(cells, seed, x, y, width)
   rooms = sides.cut(cells, width)
   proof tile.rows_have_one_tile(rooms)
-  key = noise.key(seed, :tunnels, x, y)
-  chosen = @vaults.site_in(seed, x, y)
-  rows = if chosen is some(site) {
-    proof can_be_visited(site, tile.of_rows(site.floor()), width)
-    proof tile.rows_have_one_tile(site.floor())
-    doorways.connected_around(rooms, site.area(), site.floor(), width, key)
-  } else {
-    tunnels.connected(rooms, width, key)
-  }
-
-  placed = chosen.map(site => site.report())
-  proof {
-    (before, vault_area) = (tile.of_rows(rooms), chosen.map(site => site.area()))
-    if chosen is some(site) {
-      stands_as_drawn(site, rows, width)
-      makes_room_inside(site, rows, width)
-      makes_a_lockable_vault(sides, before, rows, width, site)
-    }
-
-    makes_a_chunk(sides, before, rows, width, vault_area)
-    rooms_are_kept(self, x, y, cells, before, rows, vault_area, placed)
-  }
-
-  prove @has_sides_from(cells, x, y, rows)
+  site = @vaults.site_in(seed, x, y)
+  (rows, placed) = finishing.finish(rooms, site, width, noise.key(seed, :tunnels, x, y))
+  proof keeps_its_promises(self, x, y, cells, sides, rooms, site, rows, placed)
   Chunk { rows, player_width: width, vault: placed }
 }
 
@@ -330,7 +310,8 @@ fn Chunk.starting_places(self, x: Offset, y: Offset) -> tile.Tile {
   width = @player_width
   places = tile.places(tile.of_rows(@rows), width)
   proof lists_the_places(@rows, width, places)
-  vault_area = @vault_area() else return places
+  placed = @vault else return places
+  vault_area = area_of(placed)
   is_in_vault = vault_area.west <= x < vault_area.east and vault_area.north <= y < vault_area.south
   if not is_in_vault {
     return tile.difference(places, vault_area.places_over(width))
@@ -340,22 +321,6 @@ fn Chunk.starting_places(self, x: Offset, y: Offset) -> tile.Tile {
   if not @is_floor(x, y) { return inside }
   cell = Area { west: x, north: y, east: x + 1, south: y + 1 }
   tile.intersection(inside, cell.places_over(width))
-}
-
-fn Chunk.vault_area(self) -> Area? {
-  claim if @vault is some(placed) {
-    result is some(vault_area) and is_area_of(placed, vault_area)
-  } else {
-    result is none
-  }
-
-  placed = try @vault
-  Area {
-    west: placed.x,
-    north: placed.y,
-    east: placed.x + placed.width,
-    south: placed.y + placed.height,
-  }
 }
 
 pub type Side = north | south | west | east

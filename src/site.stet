@@ -1,4 +1,7 @@
 // A vault as it stands in a chunk.
+//
+// A Site has the drawing and where it goes. The chunk keeps only its report, a PlacedVault, which
+// is what a game sees. Code that needs just the rectangle gets it from that report, by `area_of`.
 import ./area { Area, Offset }
 import ./doorways
 import ./pinches { PlayerWidth }
@@ -37,11 +40,17 @@ pub fn size_after(drawn: Vault, turns: Turns) -> (vault.Extent, vault.Extent) {
   if turns % 2 == 0 { (drawn.width, drawn.height) } else { (drawn.height, drawn.width) }
 }
 
-pub fn Site.area(self) -> Area {
-  claim every p: Point { result.has(p) == @has(p) }
+// It isn't a method, since a game could then call it.
+pub fn area_of(placed: PlacedVault) -> Area {
+  proved require placed.x + placed.width < 64, placed.y + placed.height < 64
+  claim is_area_of(placed, result)
 
-  (width, height) = size_after(@vault, @turns)
-  Area { west: @x, north: @y, east: @x + width, south: @y + height }
+  Area {
+    west: placed.x,
+    north: placed.y,
+    east: placed.x + placed.width,
+    south: placed.y + placed.height,
+  }
 }
 
 // Returns a chunk whose only floor is the vault's.
@@ -63,6 +72,7 @@ pub fn Site.floor(self) -> Rows {
 
 pub fn Site.report(self) -> PlacedVault {
   claim @is_reported_by(result)
+  claim every p: Point { area_of(result).has(p) == @has(p) }
 
   (width, height) = size_after(@vault, @turns)
   PlacedVault { name: @vault.name, x: @x, y: @y, width, height, turns: @turns, marks: @marks() }
@@ -142,8 +152,8 @@ pub spec fn is_area_of(placed: PlacedVault, vault_area: Area) -> Bool {
 
 pub spec fn Site.is_reported_by(self, placed: PlacedVault) -> Bool {
   placed.name == @vault.name
-    and is_area_of(placed, @area())
-    and placed.turns == @turns
+    and (placed.x, placed.y, placed.turns) == (@x, @y, @turns)
+    and (placed.width, placed.height) == size_after(@vault, @turns)
     and @has_marks_up_to(placed.marks, Point { x: 0, y: @vault.height })
 }
 

@@ -13,6 +13,60 @@ proof fn fits_are_the_same(rows: tile.Rows, width: Int) {
   }
 }
 
+proof fn keeps_its_promises(
+  cave: Cave,
+  x: Int,
+  y: Int,
+  cells: field.Field,
+  sides: Border,
+  cut: tile.Rows,
+  chosen: Site?,
+  rows: tile.Rows,
+  report: PlacedVault?,
+) {
+  spec (seed, width) = (cave.terrain.seed, cave.terrain.player_width)
+  spec rooms = tile.of_rows(cut)
+
+  require terrain.is_named(Point { x, y }, x, y),
+    cells.side == ringed_side,
+    cave.terrain.is_around(cells, x, y)
+  require sides == Border.of(cells, seed, x, y, width)
+  require sides.is_around(rooms),
+    sides.is_cleared_in(rooms, width),
+    border.has_the_rooms(rooms, cells, width)
+  require cut == sides.cut(cells, width), finishing.is_finished(rooms, chosen, width, rows, report)
+  require if report is none {
+    rows == tunnels.connected(cut, width, noise.key(seed, :tunnels, x, y))
+  }
+
+  claim is_in_one_piece(rows, width) and has_no_pinch(rows, width)
+  claim every side: Side { is_open(rows, width, side) }
+  claim cave.has_sides_from(cells, x, y, rows) and cave.keeps_the_rooms(x, y, rows, report)
+  claim if report is none { rows == rows_without_vault(cave.terrain, cells, x, y) }
+  claim if chosen is some(site) {
+    report is some(placed)
+      and site.is_reported_by(placed)
+      and is_as_drawn(rows, site)
+      and can_be_locked(rows, width, placed)
+      and has_room_inside(rows, width, placed)
+  } else {
+    report is none
+  }
+
+  unfold finishing.is_finished(rooms, chosen, width, rows, report)
+  if chosen is some(site) and report is some(placed) {
+    (vault_area, inside) = (area_of(placed), tile.of_rows(site.floor()))
+    stands_as_drawn(site, vault_area, rows, width)
+    makes_room_inside(vault_area, inside, rows, width)
+    makes_a_lockable_vault(sides, rooms, rows, width, vault_area, inside)
+    makes_a_chunk(sides, rooms, rows, width, vault_area)
+    rooms_are_kept(cave, x, y, cells, rooms, rows, vault_area, placed)
+  } else {
+    makes_a_chunk(sides, rooms, rows, width, none)
+    rooms_are_kept(cave, x, y, cells, rooms, rows, none, none)
+  }
+}
+
 proof fn makes_a_chunk(
   sides: Border,
   rooms: tile.Tile,
@@ -43,27 +97,31 @@ proof fn makes_a_chunk(
   }
 }
 
-proof fn stands_as_drawn(site: Site, rows: tile.Rows, width: PlayerWidth) {
-  require doorways.is_set_in(tile.of_rows(rows), site.area(), tile.of_rows(site.floor()), width)
+proof fn stands_as_drawn(site: Site, vault_area: Area, rows: tile.Rows, width: PlayerWidth) {
+  require every p: Point { vault_area.has(p) == site.has(p) }
+  require doorways.is_set_in(tile.of_rows(rows), vault_area, tile.of_rows(site.floor()), width)
   claim is_as_drawn(rows, site)
 }
 
-proof fn makes_room_inside(site: Site, rows: tile.Rows, width: PlayerWidth) {
-  spec inside = tile.of_rows(site.floor())
-
-  require doorways.is_set_in(tile.of_rows(rows), site.area(), inside, width)
-  require doorways.can_be_visited(site.area(), inside, width)
+proof fn makes_room_inside(
+  vault_area: Area,
+  inside: tile.Tile,
+  rows: tile.Rows,
+  width: PlayerWidth,
+) {
+  require doorways.is_set_in(tile.of_rows(rows), vault_area, inside, width)
+  require doorways.can_be_visited(vault_area, inside, width)
 
   claim every placed: PlacedVault {
-    if is_area_of(placed, site.area()) { has_room_inside(rows, width, placed) }
+    if is_area_of(placed, vault_area) { has_room_inside(rows, width, placed) }
   }
 
   fits_are_the_same(rows, width)
   prove every place: Point {
     if tile.fits(inside, width, place) {
       fits(rows, width, place)
-        and site.area().has(place)
-        and site.area().has(place.moved(width - 1, width - 1))
+        and vault_area.has(place)
+        and vault_area.has(place.moved(width - 1, width - 1))
     }
   }
 }
@@ -73,16 +131,16 @@ proof fn makes_a_lockable_vault(
   rooms: tile.Tile,
   rows: tile.Rows,
   width: PlayerWidth,
-  site: Site,
+  vault_area: Area,
+  inside: tile.Tile,
 ) {
-  spec vault_area = site.area()
   spec locked = tile.of_rows(vault_area.locked(rows))
 
   require sides.is_sound(width), sides.is_around(rooms), sides.is_cleared_in(rooms, width)
   require vault_area.leaves_room(width),
     doorways.is_walkable(locked, width),
     doorways.keeps_the_rest(rooms, locked, width, vault_area)
-  require doorways.is_set_in(tile.of_rows(rows), vault_area, tile.of_rows(site.floor()), width)
+  require doorways.is_set_in(tile.of_rows(rows), vault_area, inside, width)
 
   claim every placed: PlacedVault {
     if is_area_of(placed, vault_area) { can_be_locked(rows, width, placed) }
@@ -173,7 +231,7 @@ proof fn has_a_place(rows: tile.Rows, width: PlayerWidth) {
 
 // Returns a chunk's floor with any vault counted as rock.
 spec fn Chunk.locked_rows(self) -> tile.Rows {
-  if @vault_area() is some(vault_area) { vault_area.locked(@rows) } else { @rows }
+  if @vault is some(placed) { area_of(placed).locked(@rows) } else { @rows }
 }
 
 proof fn is_sound_when_locked(chunk: Chunk) {
@@ -190,9 +248,9 @@ proof fn is_sound_when_locked(chunk: Chunk) {
     fits(locked, width, place)
       == (fits(chunk.rows, width, place) and not is_over(chunk.vault, width, place))
   } by {
-    if chunk.vault_area() is some(vault_area) and vault_area.is_under(place, width) {
-      prove vault_area.nearest(place).is_in_square(place, width)
-        and not has_floor(locked, vault_area.nearest(place))
+    if chunk.vault is some(placed) and area_of(placed).is_under(place, width) {
+      cell = area_of(placed).nearest(place)
+      prove cell.is_in_square(place, width) and not has_floor(locked, cell)
     }
   }
 }

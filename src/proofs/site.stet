@@ -24,8 +24,10 @@ spec fn Site.placed_at(self, p: Point, side: Int) -> Point {
   turned.moved(@x, @y)
 }
 
-pub proof fn can_be_visited(site: Site, floor: Tile, width: PlayerWidth) {
-  spec vault_area = site.area()
+pub proof fn can_be_visited(site: Site, placed: PlacedVault, floor: Tile, width: PlayerWidth) {
+  require site.is_reported_by(placed)
+
+  spec vault_area = area_of(placed)
 
   require site.suits(width), every p: Point { tile.has(floor, p) == site.has_floor(p) }
 
@@ -38,11 +40,13 @@ pub proof fn can_be_visited(site: Site, floor: Tile, width: PlayerWidth) {
   keeps_its_places(site, floor, width)
   keeps_its_cover(site, floor, width)
   keeps_its_paths(site, tile.places(floor, width), width)
-  keeps_its_doorway(site, floor)
+  keeps_its_doorway(site, placed, floor)
 }
 
-proof fn keeps_its_doorway(site: Site, floor: Tile) {
-  spec vault_area = site.area()
+proof fn keeps_its_doorway(site: Site, placed: PlacedVault, floor: Tile) {
+  require site.is_reported_by(placed)
+
+  spec vault_area = area_of(placed)
   spec drawn = site.vault
 
   require every p: Point { tile.has(floor, p) == site.has_floor(p) }
