@@ -115,7 +115,6 @@ pub fn Cave.with_vaults(
 // Generates the chunk whose northwest cell is (64 * x, 64 * y).
 pub fn Cave.chunk(self, x: Int, y: Int) -> Chunk uses nothing {
   claim result.player_width == @terrain.player_width
-  claim @has_the_sides(x, y, result.rows)
   claim @keeps_the_rooms(x, y, result.rows, result.vault)
   claim result.holds(@vaults.site_in(@terrain.seed, x, y))
 
@@ -156,8 +155,8 @@ pub proof fn neighbors_agree(cave: Cave, x: Int, y: Int) {
   }
 
   if cave.chunk(x, y) returns here {
-    if cave.chunk(x +% 1, y) returns east { seams_agree(cave, x, y, here.rows, east.rows) }
-    if cave.chunk(x, y +% 1) returns south { seams_agree(cave, x, y, here.rows, south.rows) }
+    if cave.chunk(x +% 1, y) returns east { east_seam_agrees(cave, x, y, here.rows, east.rows) }
+    if cave.chunk(x, y +% 1) returns south { south_seam_agrees(cave, x, y, here.rows, south.rows) }
   }
 }
 
@@ -179,6 +178,10 @@ pub proof fn vaults_change_nothing_else(cave: Cave, bare: Cave, x: Int, y: Int) 
     prove without.vault is none
     unfold cave.has_sides_from(cave.terrain.around(x, y), x, y, here.rows)
     unfold bare.has_sides_from(bare.terrain.around(x, y), x, y, without.rows)
+    prove every side: Side {
+      floor_along(here.rows, side) == floor_along(without.rows, side)
+    }
+
     prove here.vault is not none or here.rows == without.rows
   }
 }

@@ -378,15 +378,6 @@ proof fn openings_are_wide(rows: tile.Rows, width: PlayerWidth, side: Side, foun
   }
 }
 
-// True if a chunk's sides are the ones that are chosen for its part of the sheet.
-spec fn Cave.has_the_sides(self, x: Int, y: Int, rows: tile.Rows) -> Bool {
-  opaque
-
-  any cells: field.Field {
-    @has_sides_from(cells, noise.wrapped(x), noise.wrapped(y), rows)
-  }
-}
-
 spec fn Cave.has_sides_from(self, cells: field.Field, x: Int, y: Int, rows: tile.Rows) -> Bool {
   opaque
 
@@ -397,44 +388,36 @@ spec fn Cave.has_sides_from(self, cells: field.Field, x: Int, y: Int, rows: tile
   }
 }
 
-proof fn seams_agree(cave: Cave, x: Int, y: Int, here: tile.Rows, next: tile.Rows) {
-  spec (east, south) = (noise.wrapped(x + 1), noise.wrapped(y + 1))
+proof fn east_seam_agrees(cave: Cave, x: Int, y: Int, here: tile.Rows, next: tile.Rows) {
+  require noise.wrapped(x) == x, noise.wrapped(y) == y
 
-  require noise.wrapped(x) == x, noise.wrapped(y) == y, cave.has_the_sides(x, y, here)
+  spec east = noise.wrapped(x + 1)
+  spec (a, b) = (cave.terrain.around(x, y), cave.terrain.around(east, y))
 
-  claim if cave.has_the_sides(east, y, next) {
-    floor_along(here, :east) == floor_along(next, :west)
-  }
+  require cave.has_sides_from(a, x, y, here), cave.has_sides_from(b, east, y, next)
 
-  claim if cave.has_the_sides(x, south, next) {
-    floor_along(here, :south) == floor_along(next, :north)
-  }
+  claim floor_along(here, :east) == floor_along(next, :west)
 
-  (seed, width) = (cave.terrain.seed, cave.terrain.player_width)
-  prove every a: field.Field {
-    every b: field.Field {
-      if cave.has_sides_from(a, x, y, here) and cave.has_sides_from(b, east, y, next) {
-        floor_along(here, :east) == floor_along(next, :west)
-      }
-    }
-  } by {
-    unfold cave.has_sides_from(a, x, y, here)
-    unfold cave.has_sides_from(b, east, y, next)
-    overlap_is_one_sheet(cave.terrain, a, b, Point { x, y }, Point { x: x + 1, y })
-    border.east_meets_west(a, b, seed, x, y, width)
-  }
+  unfold cave.has_sides_from(a, x, y, here)
+  unfold cave.has_sides_from(b, east, y, next)
+  overlap_is_one_sheet(cave.terrain, a, b, Point { x, y }, Point { x: x + 1, y })
+  border.east_meets_west(a, b, cave.terrain.seed, x, y, cave.terrain.player_width)
+}
 
-  prove every a: field.Field {
-    every b: field.Field {
-      if cave.has_sides_from(a, x, y, here) and cave.has_sides_from(b, x, south, next) {
-        floor_along(here, :south) == floor_along(next, :north)
-      }
-    }
-  } by {
-    unfold cave.has_sides_from(b, x, south, next)
-    overlap_is_one_sheet(cave.terrain, a, b, Point { x, y }, Point { x, y: y + 1 })
-    border.south_meets_north(a, b, seed, x, y, width)
-  }
+proof fn south_seam_agrees(cave: Cave, x: Int, y: Int, here: tile.Rows, next: tile.Rows) {
+  require noise.wrapped(x) == x, noise.wrapped(y) == y
+
+  spec south = noise.wrapped(y + 1)
+  spec (a, b) = (cave.terrain.around(x, y), cave.terrain.around(x, south))
+
+  require cave.has_sides_from(a, x, y, here), cave.has_sides_from(b, x, south, next)
+
+  claim floor_along(here, :south) == floor_along(next, :north)
+
+  unfold cave.has_sides_from(a, x, y, here)
+  unfold cave.has_sides_from(b, x, south, next)
+  overlap_is_one_sheet(cave.terrain, a, b, Point { x, y }, Point { x, y: y + 1 })
+  border.south_meets_north(a, b, cave.terrain.seed, x, y, cave.terrain.player_width)
 }
 
 spec fn rows_without_vault(ground: Terrain, cells: field.Field, x: Int, y: Int) -> tile.Rows? {
