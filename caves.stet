@@ -17,6 +17,7 @@ import ./src/field
 import ./src/finishing
 import ./src/layers { no_layers }
 import ./src/noise
+import ./src/openings { is_list_of, openings_in }
 import ./src/pinches
 import ./src/placing { Plan }
 import ./src/points { Point }
@@ -329,7 +330,7 @@ fn Chunk.starting_places(self, x: Offset, y: Offset) -> tile.Tile {
 pub type Side = north | south | west | east
 
 // A stretch of floor along a side. `start` is an x for north and south, and a y for west and east.
-pub data Opening { start: Offset, width: Int }
+pub type Opening = openings.Opening
 
 // Returns all the floor along a side, in order. There's at least one opening, each is as wide as
 // the player or wider, and the neighbor has the same ones on its facing side.
@@ -342,7 +343,7 @@ pub simd fn Chunk.openings(self, side: Side) -> List<Opening> {
   claim terminates
 
   found = openings_in(floor_along(@rows, side))
-  proof openings_are_wide(@rows, @player_width, side, found)
+  proof openings.are_wide(floor, @player_width, found)
   found
 }
 
@@ -355,34 +356,6 @@ inline fn floor_along(rows: tile.Rows, side: Side) -> u64 {
     :west => tile.column(rows, 0)
     :east => tile.column(rows, chunk_size - 1)
   }
-}
-
-inline fn openings_in(floor: u64) -> List<Opening> {
-  claim is_list_of(floor, result)
-
-  var starts = floor & ~(floor <<% 1), ends = floor & ~(floor >> 1), found = List<Opening>()
-  found.reserve(starts.count_ones())
-  spec var rest = floor
-  spec var done = 0
-  while starts != 0 {
-    invariant is_rest(floor, rest, done)
-      and starts == rest & ~(rest <<% 1)
-      and ends == rest & ~(rest >> 1)
-    invariant lists_up_to(floor, found, done)
-    decreases 64 - done
-
-    start = starts.trailing_zeros()
-    spec end = ends.trailing_zeros() + 1
-    proof takes_a_run(floor, rest, done)
-    found.push(Opening { start, width: ends.trailing_zeros() + 1 - start })
-    starts &= starts - 1
-    ends &= ends - 1
-    spec rest = without_first_run(rest)
-    spec done = end
-  }
-
-  prove rest == 0
-  found
 }
 
 // The rest is what the claims above mean. Cells outside the chunk count as rock.
@@ -556,25 +529,6 @@ spec fn is_open(rows: tile.Rows, width: Int, side: Side) -> Bool {
     })
     and every at in 0..64 {
       if runs.is_run(floor, at, width) { fits(rows, width, side.place(at, width)) }
-    }
-}
-
-// True if it's the whole of a stretch of floor, with rock or a corner at each end.
-spec fn Opening.is_of(self, floor: u64) -> Bool {
-  @width >= 1
-    and runs.is_run(floor, @start, @width)
-    and not has_bit(floor, @start - 1)
-    and not has_bit(floor, @start + @width)
-}
-
-// True if these are all the stretches of floor, in order.
-spec fn is_list_of(floor: u64, openings: [Opening]) -> Bool {
-  (every opening in openings { opening.is_of(floor) })
-    and (every i in 1..openings.size { openings[i - 1].start < openings[i].start })
-    and every at in 0..64 {
-      if has_bit(floor, at) {
-        any opening in openings { opening.start <= at < opening.start + opening.width }
-      }
     }
 }
 
