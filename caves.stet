@@ -30,7 +30,7 @@ import ./src/tile
 import ./src/tunnels
 import ./src/vault
 
-part src/proofs/caves
+part src/nearest, src/proofs/caves, src/proofs/nearest
 
 // How many cells a chunk has along each side.
 pub const chunk_size = 64
@@ -276,55 +276,10 @@ pub fn Chunk.nearest_place(self, x: Offset, y: Offset) -> (Offset, Offset) {
   claim never panics
   claim terminates
 
-  var nearest: (Offset, Offset)? = none, least = Int.max_value()
-  all_places = tile.to_rows(@starting_places(x, y))
-  for row, places in all_places {
-    invariant is_nearest_so_far(all_places, cell, Point { x: 0, y: row }, nearest, least)
-
-    for column in 0..chunk_size {
-      invariant is_nearest_so_far(all_places, cell, Point { x: column, y: row }, nearest, least)
-
-      distance = (column - x) * (column - x) + (row - y) * (row - y)
-      prove distance == square_distance(Point { x: column, y: row }, cell)
-
-      if (places >> column) & 1 == 1 and distance < least {
-        nearest = (column, row)
-        least = distance
-      }
-    }
-  }
-
-  proof {
-    if is_in(@vault, cell) {
-      has_a_start_inside(self, cell)
-    } else {
-      has_a_start_outside(self, cell)
-    }
-
-    can_be_left(self)
-  }
-
-  nearest else panic("the player fits in every opening, and can cover all of a vault's floor")
-}
-
-// Returns the places that `nearest_place` chooses among for a cell.
-fn Chunk.starting_places(self, x: Offset, y: Offset) -> tile.Tile {
-  claim every p: Point { tile.has(result, p) == @can_start_at(p, Point { x, y }) }
-
-  width = @player_width
-  places = tile.places(tile.of_rows(@rows), width)
-  proof lists_the_places(@rows, width, places)
-  placed = @vault else return places
-  vault_area = area_of(placed)
-  is_in_vault = vault_area.west <= x < vault_area.east and vault_area.north <= y < vault_area.south
-  if not is_in_vault {
-    return tile.difference(places, vault_area.places_over(width))
-  }
-
-  inside = tile.intersection(places, vault_area.places_within(width))
-  if not @is_floor(x, y) { return inside }
-  cell = Area { west: x, north: y, east: x + 1, south: y + 1 }
-  tile.intersection(inside, cell.places_over(width))
+  proof has_a_start(self, cell)
+  proof can_be_left(self)
+  nearest_among(tile.to_rows(@starting_places(x, y)), x, y)
+    else panic("the player fits in every opening, and can cover all of a vault's floor")
 }
 
 pub type Side = north | south | west | east
