@@ -5,7 +5,7 @@
 //     if chunk.is_floor(10, 20) { … }
 //
 // x grows to the east and y to the south. The player is a square of cells, which moves a cell at a
-// time along x or y.
+// time along x or y. The words that the claims use are defined in src/promises.stet.
 
 pub module
 must not panic
@@ -30,7 +30,7 @@ import ./src/tile
 import ./src/tunnels
 import ./src/vault
 
-part src/nearest, src/proofs/caves, src/proofs/nearest
+part src/nearest, src/promises, src/proofs/caves, src/proofs/nearest
 
 // How many cells a chunk has along each side.
 pub const chunk_size = 64
@@ -139,76 +139,6 @@ pub fn Cave.chunk(self, x: Int, y: Int) -> Chunk uses nothing {
   Chunk { rows, player_width: width, vault: placed }
 }
 
-// Neighbors have the same cells where they meet, and so the same openings, even where the
-// coordinates wrap around.
-pub proof fn neighbors_agree(cave: Cave, x: Int, y: Int) {
-  // A proof's numbers have no limits, and these have to be ones that code can pass.
-  require Int.min_value() <= x <= Int.max_value(), Int.min_value() <= y <= Int.max_value()
-
-  claim if cave.chunk(x, y) returns here and cave.chunk(x +% 1, y) returns east {
-    (every at in 0..64 { here.is_floor(63, at) == east.is_floor(0, at) })
-      and here.openings(:east) == east.openings(:west)
-  }
-
-  claim if cave.chunk(x, y) returns here and cave.chunk(x, y +% 1) returns south {
-    (every at in 0..64 { here.is_floor(at, 63) == south.is_floor(at, 0) })
-      and here.openings(:south) == south.openings(:north)
-  }
-
-  if cave.chunk(x, y) returns here {
-    if cave.chunk(x +% 1, y) returns east { east_seam_agrees(cave, x, y, here.rows, east.rows) }
-    if cave.chunk(x, y +% 1) returns south { south_seam_agrees(cave, x, y, here.rows, south.rows) }
-  }
-}
-
-// A vault changes none of its chunk's openings, and a chunk without one is as it would be in a cave
-// that had none.
-pub proof fn vaults_change_nothing_else(cave: Cave, bare: Cave, x: Int, y: Int) {
-  require Int.min_value() <= x <= Int.max_value(), Int.min_value() <= y <= Int.max_value()
-  require cave.terrain.sheet() == bare.terrain.sheet(), bare.vaults.is_of([], [])
-
-  claim if cave.chunk(x, y) returns here and bare.chunk(x, y) returns without {
-    (every side: Side { here.openings(side) == without.openings(side) })
-      and (here.vault is not none or here == without)
-  }
-
-  prove cave.terrain == bare.terrain
-
-  // Without all of these steps, a game has a long search for this proof.
-  if cave.chunk(x, y) returns here and bare.chunk(x, y) returns without {
-    prove without.vault is none
-    unfold cave.has_sides_from(cave.terrain.around(x, y), x, y, here.rows)
-    unfold bare.has_sides_from(bare.terrain.around(x, y), x, y, without.rows)
-    prove every side: Side {
-      floor_along(here.rows, side) == floor_along(without.rows, side)
-    }
-
-    prove here.vault is not none or here.rows == without.rows
-  }
-}
-
-// Layers never move or turn a vault, since only the seed and the vaults decide that.
-pub proof fn layers_move_no_vault(cave: Cave, other: Cave, x: Int, y: Int) {
-  require Int.min_value() <= x <= Int.max_value(), Int.min_value() <= y <= Int.max_value()
-  require cave.terrain.seed == other.terrain.seed, identical(cave.vaults, other.vaults)
-
-  claim if cave.chunk(x, y) returns here and other.chunk(x, y) returns there {
-    here.vault == there.vault
-  }
-}
-
-// Every pin is in its chunk, where it was put and as it was drawn.
-pub proof fn pins_stand(cave: Cave, pinned: [Pin], scattered: [Scatter], pin: Pin) {
-  require cave.vaults.is_of(pinned, scattered), pinned.has(pin)
-
-  claim if cave.chunk(pin.chunk_x, pin.chunk_y) returns chunk {
-    (chunk.vault is some(placed)
-        and placed.name == pin.vault.name
-        and (placed.x, placed.y, placed.turns) == (pin.x, pin.y, 0))
-      and any site: Site { site.vault == pin.vault and chunk.holds(site) }
-  }
-}
-
 // Splits a cell's x or y in the world into its chunk's, and its offset within that chunk.
 pub fn locate(cell: Int) -> (Int, Offset) {
   claim result.0 * chunk_size + result.1 == cell
@@ -313,188 +243,74 @@ inline fn floor_along(rows: tile.Rows, side: Side) -> u64 {
   }
 }
 
-// The rest is what the claims above mean. Cells outside the chunk count as rock.
+// The rest are promises that no one call can claim. A game can cite them in its own proofs.
 
-spec fn has_floor(rows: tile.Rows, p: Point) -> Bool {
-  p.is_between(0, 64) and has_bit(rows[p.y], p.x)
-}
+// Neighbors have the same cells where they meet, and so the same openings, even where the
+// coordinates wrap around.
+pub proof fn neighbors_agree(cave: Cave, x: Int, y: Int) {
+  // A proof's numbers have no limits, and these have to be ones that code can pass.
+  require Int.min_value() <= x <= Int.max_value(), Int.min_value() <= y <= Int.max_value()
 
-// True if a player whose northwest cell is at `place` has only floor under them.
-spec fn fits(rows: tile.Rows, width: Int, place: Point) -> Bool {
-  every p: Point {
-    if p.is_in_square(place, width) { has_floor(rows, p) }
+  claim if cave.chunk(x, y) returns here and cave.chunk(x +% 1, y) returns east {
+    (every at in 0..64 { here.is_floor(63, at) == east.is_floor(0, at) })
+      and here.openings(:east) == east.openings(:west)
+  }
+
+  claim if cave.chunk(x, y) returns here and cave.chunk(x, y +% 1) returns south {
+    (every at in 0..64 { here.is_floor(at, 63) == south.is_floor(at, 0) })
+      and here.openings(:south) == south.openings(:north)
+  }
+
+  if cave.chunk(x, y) returns here {
+    if cave.chunk(x +% 1, y) returns east { east_seam_agrees(cave, x, y, here.rows, east.rows) }
+    if cave.chunk(x, y +% 1) returns south { south_seam_agrees(cave, x, y, here.rows, south.rows) }
   }
 }
 
-// True if the player fits wherever they do in the endless terrain, clear of the outermost cells
-// and of any vault.
-spec fn Cave.keeps_the_rooms(self, x: Int, y: Int, rows: tile.Rows, placed: PlacedVault?) -> Bool {
-  opaque
+// A vault changes none of its chunk's openings, and a chunk without one is as it would be in a cave
+// that had none.
+pub proof fn vaults_change_nothing_else(cave: Cave, bare: Cave, x: Int, y: Int) {
+  require Int.min_value() <= x <= Int.max_value(), Int.min_value() <= y <= Int.max_value()
+  require cave.terrain.sheet() == bare.terrain.sheet(), bare.vaults.is_of([], [])
 
-  width = @terrain.player_width
-  every place: Point {
-    if place.is_between(1, 64 - width) and @terrain.sheet().has_room(place.moved(64 * x, 64 * y)) {
-      fits(rows, width, place) or is_over(placed, width, place)
+  claim if cave.chunk(x, y) returns here and bare.chunk(x, y) returns without {
+    (every side: Side { here.openings(side) == without.openings(side) })
+      and (here.vault is not none or here == without)
+  }
+
+  prove cave.terrain == bare.terrain
+
+  // Without all of these steps, a game has a long search for this proof.
+  if cave.chunk(x, y) returns here and bare.chunk(x, y) returns without {
+    prove without.vault is none
+    unfold cave.has_sides_from(cave.terrain.around(x, y), x, y, here.rows)
+    unfold bare.has_sides_from(bare.terrain.around(x, y), x, y, without.rows)
+    prove every side: Side {
+      floor_along(here.rows, side) == floor_along(without.rows, side)
     }
+
+    prove here.vault is not none or here.rows == without.rows
   }
 }
 
-// A vault's walls and doorways are in it.
-spec fn is_in(placed: PlacedVault?, p: Point) -> Bool {
-  placed is some(found)
-    and found.x <= p.x < found.x + found.width
-    and found.y <= p.y < found.y + found.height
-}
+// Layers never move or turn a vault, since only the seed and the vaults decide that.
+pub proof fn layers_move_no_vault(cave: Cave, other: Cave, x: Int, y: Int) {
+  require Int.min_value() <= x <= Int.max_value(), Int.min_value() <= y <= Int.max_value()
+  require cave.terrain.seed == other.terrain.seed, identical(cave.vaults, other.vaults)
 
-spec fn is_over(placed: PlacedVault?, width: Int, place: Point) -> Bool {
-  placed is some(found)
-    and found.x - width < place.x < found.x + found.width
-    and found.y - width < place.y < found.y + found.height
-}
-
-spec fn is_wholly_in(placed: PlacedVault?, width: Int, place: Point) -> Bool {
-  is_in(placed, place) and is_in(placed, place.moved(width - 1, width - 1))
-}
-
-// True if the player may be put at a place when a game asks for one near this cell.
-spec fn Chunk.can_start_at(self, place: Point, cell: Point) -> Bool {
-  opaque
-
-  fits(@rows, @player_width, place)
-    and if is_in(@vault, cell) {
-      is_wholly_in(@vault, @player_width, place)
-        and (cell.is_in_square(place, @player_width) or not has_floor(@rows, cell))
-    } else {
-      not is_over(@vault, @player_width, place)
-    }
-}
-
-// True if it has that vault, or none, and tells the truth about it.
-spec fn Chunk.holds(self, chosen: Site?) -> Bool {
-  site = chosen else return @vault is none
-  @vault is some(placed) and site.is_reported_by(placed) and is_as_drawn(@rows, site)
-}
-
-spec fn is_as_drawn(rows: tile.Rows, site: Site) -> Bool {
-  opaque
-
-  every p: Point {
-    if site.has(p) { has_floor(rows, p) == site.has_floor(p) }
+  claim if cave.chunk(x, y) returns here and other.chunk(x, y) returns there {
+    here.vault == there.vault
   }
 }
 
-spec fn can_be_locked(rows: tile.Rows, width: Int, placed: PlacedVault) -> Bool {
-  opaque
+// Every pin is in its chunk, where it was put and as it was drawn.
+pub proof fn pins_stand(cave: Cave, pinned: [Pin], scattered: [Scatter], pin: Pin) {
+  require cave.vaults.is_of(pinned, scattered), pinned.has(pin)
 
-  any vault_area: Area {
-    locked = vault_area.locked(rows)
-    is_area_of(placed, vault_area)
-      and vault_area.leaves_room(width)
-      and is_in_one_piece(locked, width)
-      and has_no_pinch(locked, width)
-      and (every side: Side { is_open(locked, width, side) })
-      and every p: Point {
-        if vault_area.faces(p, width) and has_floor(rows, vault_area.nearest(p)) {
-          has_floor(rows, p)
-        }
-      }
+  claim if cave.chunk(pin.chunk_x, pin.chunk_y) returns chunk {
+    (chunk.vault is some(placed)
+        and placed.name == pin.vault.name
+        and (placed.x, placed.y, placed.turns) == (pin.x, pin.y, 0))
+      and any site: Site { site.vault == pin.vault and chunk.holds(site) }
   }
-}
-
-spec fn has_room_inside(rows: tile.Rows, width: Int, placed: PlacedVault) -> Bool {
-  opaque
-
-  (any p: Point { is_in(placed, p) and has_floor(rows, p) }) and every p: Point {
-    if is_in(placed, p) and has_floor(rows, p) {
-      any place: Point {
-        p.is_in_square(place, width)
-          and fits(rows, width, place)
-          and is_wholly_in(placed, width, place)
-      }
-    }
-  }
-}
-
-spec fn can_walk(rows: tile.Rows, width: Int, from: Point, to: Point) -> Bool {
-  any path: Path {
-    path.goes(from, to) and every place in path.points { fits(rows, width, place) }
-  }
-}
-
-// True if the player can walk from a place to anywhere along every opening, clear of any vault.
-spec fn Chunk.can_leave_from(self, place: Point) -> Bool {
-  opaque
-
-  every side: Side {
-    every at in 0..64 {
-      if runs.is_run(floor_along(@rows, side), at, @player_width) {
-        @can_walk_outside(place, side.place(at, @player_width))
-      }
-    }
-  }
-}
-
-spec fn Chunk.can_walk_outside(self, from: Point, to: Point) -> Bool {
-  opaque
-
-  any path: Path {
-    path.goes(from, to) and every place in path.points {
-      fits(@rows, @player_width, place) and not is_over(@vault, @player_width, place)
-    }
-  }
-}
-
-spec fn is_in_one_piece(rows: tile.Rows, width: Int) -> Bool {
-  opaque
-
-  every from: Point {
-    every to: Point {
-      if fits(rows, width, from) and fits(rows, width, to) { can_walk(rows, width, from, to) }
-    }
-  }
-}
-
-spec fn has_no_pinch(rows: tile.Rows, width: Int) -> Bool {
-  opaque
-
-  every p: Point {
-    if has_floor(rows, p) {
-      any place: Point { p.is_in_square(place, width) and fits(rows, width, place) }
-    }
-  }
-}
-
-// Where a square of some width is, when it's against this side and `at` cells along it.
-spec fn Side.place(self, at: Int, width: Int) -> Point {
-  match self {
-    :north => Point { x: at, y: 0 }
-    :south => Point { x: at, y: 64 - width }
-    :west => Point { x: 0, y: at }
-    :east => Point { x: 64 - width, y: at }
-  }
-}
-
-spec fn is_open(rows: tile.Rows, width: Int, side: Side) -> Bool {
-  opaque
-
-  floor = floor_along(rows, side)
-  floor != 0
-    and (every at in 0..64 {
-      if has_bit(floor, at) { runs.is_in_run(floor, width, at) }
-    })
-    and every at in 0..64 {
-      if runs.is_run(floor, at, width) { fits(rows, width, side.place(at, width)) }
-    }
-}
-
-// True unless the other place is nearer to the cell, or wins a tie by being north or else west.
-spec fn is_as_good(place: Point, other: Point, cell: Point) -> Bool {
-  (square_distance(place, cell), place.y, place.x)
-    <= (square_distance(other, cell), other.y, other.x)
-}
-
-spec fn square_distance(a: Point, b: Point) -> Int {
-  opaque
-
-  (a.x - b.x) * (a.x - b.x) + (a.y - b.y) * (a.y - b.y)
 }

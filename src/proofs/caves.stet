@@ -172,15 +172,6 @@ proof fn rooms_are_kept(
   prove sheet.is_shown_by(cells, terrain.ring_corner(Point { x, y }))
 }
 
-spec fn Side.of(self, sides: Border) -> u64 {
-  match self {
-    :north => sides.north
-    :south => sides.south
-    :west => sides.west
-    :east => sides.east
-  }
-}
-
 proof fn side_is_kept(
   sides: Border,
   rooms: tile.Tile,
@@ -217,16 +208,6 @@ proof fn joined_is_one_piece(rows: tile.Rows, width: PlayerWidth) {
   }
 }
 
-spec fn Cave.has_sides_from(self, cells: field.Field, x: Int, y: Int, rows: tile.Rows) -> Bool {
-  opaque
-
-  cells.side == ringed_side and @terrain.is_around(cells, x, y) and every side: Side {
-    floor_along(rows, side) == side.of(
-      Border.of(cells, @terrain.seed, noise.wrapped(x), noise.wrapped(y), @terrain.player_width)
-    )
-  }
-}
-
 proof fn east_seam_agrees(cave: Cave, x: Int, y: Int, here: tile.Rows, next: tile.Rows) {
   require noise.wrapped(x) == x, noise.wrapped(y) == y
 
@@ -257,17 +238,6 @@ proof fn south_seam_agrees(cave: Cave, x: Int, y: Int, here: tile.Rows, next: ti
   unfold cave.has_sides_from(b, x, south, next)
   overlap_is_one_sheet(cave.terrain, a, b, Point { x, y }, Point { x, y: y + 1 })
   border.south_meets_north(a, b, cave.terrain.seed, x, y, cave.terrain.player_width)
-}
-
-spec fn rows_without_vault(ground: Terrain, cells: field.Field, x: Int, y: Int) -> tile.Rows? {
-  opaque
-
-  if cells.side != ringed_side { return none }
-  (seed, width, chunk_x, chunk_y) =
-    (ground.seed, ground.player_width, noise.wrapped(x), noise.wrapped(y))
-  rooms = Border.of(cells, seed, chunk_x, chunk_y, width).cut(cells, width)
-  proof tile.rows_have_one_tile(rooms)
-  tunnels.connected(rooms, width, noise.key(seed, :tunnels, chunk_x, chunk_y))
 }
 
 proof fn overlap_is_one_sheet(
