@@ -1,4 +1,4 @@
-// Fills each pocket of floor that has too few cells. CellSet are joined by their sides, and not by
+// Fills each pocket of floor that has too few cells. Cells are joined by their sides, and not by
 // their corners.
 //
 // Every pocket has a top: a run of floor with none just north of it. A probe floods a patch around

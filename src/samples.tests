@@ -1,4 +1,4 @@
-// Recipes for the tests.
+// Recipes, layers and drawings of vaults for the tests. All but the shrine are made from a seed.
 import random
 import ./layers { Layer }
 import ./recipe { Pass, Recipe }
