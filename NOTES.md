@@ -14,7 +14,6 @@
 11. Layers never move or turn a vault.
 
 ## Other rules
-- A frame is a sixtieth of a second, on one core.
 - A pinch is a floor cell that the player can't cover. Two rooms that only overlap at a corner have no such cell, so that gap is opened only if the tunnels choose it, and the player may have to go around.
 - The chunks' grid shows faintly. With the default recipe, a chunk's outermost cells are 39% floor, its middle is 44%, and tunnels gather about 8 cells in, where it's 50%.
 - A pocket's cells are joined by their sides, and not by their corners. It's measured after the passes and before any widening, and as a whole, even if it lies in several chunks.
