@@ -72,6 +72,8 @@ fn finds_its_start(seed: u64, rows: [Str], x: Int, y: Int) -> Bool {
   (pinned, scattered) = ([pin], [Scatter { vault: start, one_in: 3 }])
   (cave, bare) = (Cave.with_vaults(seed, Recipe {}, pinned, scattered), Cave.new(seed))
   (chunk, without) = (cave.chunk(x, y), bare.chunk(x, y))
+
+  // The claim holds without this, but citing it shows that a game can.
   proof caves.pins_stand(cave, pinned, scattered, pinned[0])
   proof caves.vaults_change_nothing_else(cave, bare, x, y)
   chunk.vault?.x == 20 and chunk.openings(:north) == without.openings(:north)

@@ -20,7 +20,6 @@ pub inline fn finish(
   claim is_finished(tile.of_rows(rooms), chosen, width, result.0, result.1)
   claim if result.1 is none { result.0 == tunnels.connected(rooms, width, key) }
 
-  proof tile.rows_have_one_tile(rooms)
   site = chosen else return (tunnels.connected(rooms, width, key), none)
 
   (placed, inside) = (site.report(), site.floor())

@@ -34,8 +34,6 @@ inline fn nearest_among(all_places: tile.Rows, x: Offset, y: Offset) -> (Offset,
 
   var nearest: (Offset, Offset)? = none, least = Int.max_value()
   for row, places in all_places {
-    invariant is_nearest_so_far(all_places, cell, Point { x: 0, y: row }, nearest, least)
-
     for column in 0..chunk_size {
       invariant is_nearest_so_far(all_places, cell, Point { x: column, y: row }, nearest, least)
 

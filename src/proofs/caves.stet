@@ -48,7 +48,6 @@ proof fn keeps_its_promises(
     report is none
   }
 
-  unfold finishing.is_finished(rooms, chosen, width, rows, report)
   if chosen is some(site) and report is some(placed) {
     (vault_area, inside) = (area_of(placed), tile.of_rows(site.floor()))
     stands_as_drawn(site, vault_area, rows, width)
